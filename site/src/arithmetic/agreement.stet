@@ -1,0 +1,131 @@
+// Decides whether some unrounded values could make all of a statement's facts true.
+//
+// Let x be the size of the start divided by 100%, and y the change. Every fact is then a
+// straight-line limit on x and y, even a percentage, which says that y / x is in some range.
+import ./facts {
+  Actual, Direction, Facts, actual_total, describes, has_its_percent, is_in, is_true_of, rounds_to,
+}
+import ./limits { Limit, Point, can_meet, meets, meets_all }
+import ./rounded { Rounded, hundred_percent, sum_of }
+
+// The start is x times this. A percentage is taken of the start's size, so the two are tried apart.
+pub table StartSign | per_x: i128 {
+  positive          | hundred_percent
+  negative          | -hundred_percent
+}
+
+pub fn could_agree(facts: Facts) -> Bool {
+  claim every actual: Actual {
+    if is_true_of(facts, actual) { result }
+  }
+
+  can_meet(limits_of(facts, :positive)) or can_meet(limits_of(facts, :negative))
+}
+
+spec fn sign_of(actual: Actual) -> StartSign {
+  if actual.start < 0 { :negative } else { :positive }
+}
+
+spec fn point_of(actual: Actual) -> Point {
+  Point {
+    x: actual.start.abs(),
+    y: (actual.end - actual.start) * hundred_percent,
+    per: actual.per * hundred_percent,
+  }
+}
+
+pub fn limits_of(facts: Facts, sign: StartSign) -> List<Limit> {
+  claim every actual: Actual {
+    if is_true_of(facts, actual) and sign == sign_of(actual) { meets_all(point_of(actual), result) }
+  }
+
+  var found: List<Limit> = [Limit { x_times: 1 }]
+  found.append(direction_limits(facts.directions))
+  found.append(amount_limits(sign.per_x, 0, facts.start))
+  found.append(amount_limits(sign.per_x, 1, facts.end))
+  found.append(amount_limits(0, 1, facts.change))
+  found.append(percent_limits(facts.percent))
+  found.append(cause_limits(facts, sign))
+  found
+}
+
+// "Flat" is a change of exactly zero, so it takes two limits.
+fn direction_limits(directions: [Direction]) -> List<Limit> {
+  claim every actual: Actual {
+    if actual.per > 0
+        and (every direction in directions { describes(direction, actual.end - actual.start) }) {
+      meets_all(point_of(actual), result)
+    }
+  }
+
+  var found = List<Limit>()
+  if directions.has(:rise) { found.push(Limit { y_times: 1, is_strict: true }) }
+  if directions.has(:fall) { found.push(Limit { y_times: -1, is_strict: true }) }
+  if directions.has(:flat) { found.extend([Limit { y_times: 1 }, Limit { y_times: -1 }]) }
+  found
+}
+
+// Keeps `x_times * x + y_times * y` inside the figure's range.
+fn amount_limits(x_times: i128, y_times: i128, figure: Rounded?) -> List<Limit> {
+  claim every point: Point {
+    if point.per > 0 and rounds_to(x_times * point.x + y_times * point.y, point.per, figure) {
+      meets_all(point, result)
+    }
+  }
+
+  range = figure?.range else return []
+  [
+    Limit { x_times, y_times, plus: -range.low },
+    Limit { x_times: -x_times, y_times: -y_times, plus: range.high },
+  ]
+}
+
+// Keeps y / x inside the figure's range. Nothing is a percentage of zero.
+fn percent_limits(figure: Rounded?) -> List<Limit> {
+  claim if figure is none { result.is_empty() }
+  claim every actual: Actual {
+    if actual.per > 0
+        and has_its_percent(actual)
+        and rounds_to(actual.percent, actual.per, figure) {
+      meets_all(point_of(actual), result)
+    }
+  }
+
+  range = figure?.range else return []
+  [
+    Limit { x_times: 1, is_strict: true },
+    Limit { x_times: -range.low, y_times: 1 },
+    Limit { x_times: range.high, y_times: -1 },
+  ]
+}
+
+fn cause_limits(facts: Facts, sign: StartSign) -> List<Limit> {
+  claim every actual: Actual {
+    if is_true_of(facts, actual) and sign == sign_of(actual) { meets_all(point_of(actual), result) }
+  }
+
+  if facts.causes.is_empty() { return [] }
+  sum = sum_of(facts.causes)
+  prove every actual: Actual {
+    if is_true_of(facts, actual) {
+      is_in(actual_total(facts.total, actual), actual.per, sum.range)
+    }
+  } by {
+    sum_stays_in_range(actual.causes, actual.per, facts.causes)
+  }
+
+  match facts.total {
+    :change => amount_limits(0, 1, sum)
+    :percent => percent_limits(sum)
+    :end => amount_limits(sign.per_x, 1, sum)
+  }
+}
+
+proof fn sum_stays_in_range(values: [Int], per: Int, figures: [Rounded]) {
+  require values.size == figures.size
+  require every i in 0..figures.size { is_in(values[i], per, figures[i].range) }
+  claim figures.sum(part => part.range.low) * per <= values.sum()
+  claim values.sum() <= figures.sum(part => part.range.high) * per
+
+  if values.size > 0 { sum_stays_in_range(values[1..], per, figures[1..]) }
+}

@@ -1,0 +1,74 @@
+// What a statement asserts, with its words taken away.
+import ./rounded { Range, Rounded, hundred_percent }
+
+pub type Direction = rise | fall | flat
+
+// What a list of causes has to add up to.
+pub type Total = change | percent | end
+
+// Every figure has its sign, so "fell 3%" has a negative percentage. When the start and the end are
+// rates themselves, the change is in percentage points.
+pub data Facts {
+  directions: List<Direction> = [],
+  start: Rounded? = none,
+  end: Rounded? = none,
+  change: Rounded? = none,
+  percent: Rounded? = none,
+  causes: List<Rounded> = [],
+  total: Total = :change,
+}
+
+// The values before they were rounded. Each is a fraction over `per`, so it may have any precision.
+pub spec data Actual { start: Int, end: Int, percent: Int, causes: [Int], per: Int }
+
+pub spec fn is_in(value: Int, per: Int, range: Range) -> Bool {
+  range.low * per <= value <= range.high * per
+}
+
+// Whether someone who had these values could honestly have written these facts.
+pub spec fn is_true_of(facts: Facts, actual: Actual) -> Bool {
+  change = actual.end - actual.start
+  has_percent = facts.percent is not none or (facts.total == :percent and facts.causes.size > 0)
+
+  actual.per > 0
+    and (every direction in facts.directions { describes(direction, change) })
+    and rounds_to(actual.start, actual.per, facts.start)
+    and rounds_to(actual.end, actual.per, facts.end)
+    and rounds_to(change, actual.per, facts.change)
+    and rounds_to(actual.percent, actual.per, facts.percent)
+    and (has_its_percent(actual) or not has_percent)
+    and (facts.causes.size == 0 or causes_add_up(facts, actual))
+}
+
+pub spec fn describes(direction: Direction, change: Int) -> Bool {
+  match direction {
+    :rise => change > 0
+    :fall => change < 0
+    :flat => change == 0
+  }
+}
+
+pub spec fn rounds_to(value: Int, per: Int, figure: Rounded?) -> Bool {
+  if figure is some(given) { is_in(value, per, given.range) } else { true }
+}
+
+pub spec fn has_its_percent(actual: Actual) -> Bool {
+  change = actual.end - actual.start
+  actual.start != 0 and actual.percent * actual.start.abs() == change * hundred_percent * actual.per
+}
+
+spec fn causes_add_up(facts: Facts, actual: Actual) -> Bool {
+  actual.causes.size == facts.causes.size
+    and (every i in 0..facts.causes.size {
+      is_in(actual.causes[i], actual.per, facts.causes[i].range)
+    })
+    and actual.causes.sum() == actual_total(facts.total, actual)
+}
+
+pub spec fn actual_total(total: Total, actual: Actual) -> Int {
+  match total {
+    :change => actual.end - actual.start
+    :percent => actual.percent
+    :end => actual.end
+  }
+}
