@@ -1,0 +1,146 @@
+// Reads one figure, such as "$4.6 million", "(12)%" or "two percentage points".
+import ../arithmetic/rounded {
+  Range, Rounded, Scale, last_place, max_amount, max_percent, value_of,
+}
+import ./pieces { Piece, phrase_at, text_at }
+import ./span { Span }
+import ./units { Suffix, Unit, currencies, number_words, scales, suffixes }
+
+pub type Sign = unsigned | plus | minus
+
+// What a word such as "about" or "more than" does to the figure after it.
+pub type Hedge = plain | about | at_least | at_most
+
+// Which of a whole number's trailing zeros may be rounding. `in_long_numbers` is those after the
+// second digit, in a number of four digits or more, such as 4,600,000.
+pub type Zeros = exact | in_long_numbers | all_rounded
+
+// The value and its last place have no sign. `digits` is where the number itself is.
+pub data Figure {
+  span: Span,
+  digits: Span,
+  unit: Unit,
+  currency: Text,
+  scale: Scale,
+  decimals: Size,
+  value: i128,
+  place: i128,
+  sign: Sign,
+  hedge: Hedge = :plain,
+}
+
+// The range that the figure stands for, without its sign.
+pub fn Figure.size(self, zeros: Zeros) -> Rounded {
+  var size = Rounded(@value, @step(zeros))
+  if @hedge == :at_least { size.range.high = @unit.largest }
+  if @hedge == :at_most { size.range.low = 0 }
+  size
+}
+
+pub fn Figure.is_bound(self) -> Bool { @hedge is :at_least | :at_most }
+
+// Cents have no currency of their own, so they go with any.
+pub fn Figure.is_like(self, other: Figure) -> Bool {
+  @unit == other.unit and (@currency == other.currency or @currency == "" or other.currency == "")
+}
+
+// What the figure may have been rounded to.
+fn Figure.step(self, zeros: Zeros) -> i128 {
+  if @decimals > 0 or @value == 0 { return @place }
+  is_long = @value >= 1000 * @place
+  var step = @place
+  if zeros == :all_rounded or @hedge == :about {
+    while @value % (10 * step) == 0 { step *= 10 }
+  } else if zeros == :in_long_numbers and is_long {
+    while @value % (10 * step) == 0 and @value >= 100 * step { step *= 10 }
+  }
+
+  step
+}
+
+// The figure that starts at this piece, and the position of the piece after it.
+pub fn figure_at(pieces: [Piece], first: Int) -> (Figure, Int)? {
+  Opening { sign, currency, has_bracket, number_at } = opening_at(pieces, first)
+  number = try pieces.get(number_at)
+  (digits, decimals) = try digits_of(number)
+  if has_bracket and text_at(pieces, number_at + 1) != ")" { return none }
+  after_number = number_at + if has_bracket { 2 } else { 1 }
+  (suffix, next) = suffix_at(pieces, after_number, currency)
+
+  // "(1)" numbers an item, "($5)" may be an aside, and "three items" and "3rd" aren't amounts.
+  if pieces[first].text == "(" and next == after_number { return none }
+  if number.kind == :word and next == after_number { return none }
+  if pieces.get(next) is some(after) and after.kind == :word and after.is_attached { return none }
+
+  value = try value_of(digits, decimals, suffix.scale)
+  if value > suffix.unit.largest { return none }
+  figure = Figure {
+    span: pieces[first].span.through(pieces[next - 1].span),
+    digits: number.span,
+    unit: suffix.unit,
+    currency: suffix.currency,
+    scale: suffix.scale,
+    decimals,
+    value,
+    place: try last_place(suffix.scale, decimals),
+    sign: if has_bracket { :minus } else { sign },
+  }
+
+  (figure, next)
+}
+
+// What comes before the digits. An accountant's brackets, as in "$(0.1) million", are a minus.
+data Opening {
+  sign: Sign = :unsigned,
+  currency: Text = "",
+  has_bracket: Bool = false,
+  number_at: Int,
+}
+
+fn opening_at(pieces: [Piece], first: Int) -> Opening {
+  var opening = Opening { number_at: first }
+  loop {
+    at = opening.number_at
+    if opening.currency == "" and phrase_at(pieces, at, currencies) is some((currency, length)) {
+      opening.currency = currency
+      opening.number_at += length
+    } else if opening.sign == :unsigned and is_sign(pieces, at, first) {
+      opening.sign = if pieces[at].text == "-" { :minus } else { :plus }
+      opening.number_at += 1
+    } else if not opening.has_bracket and text_at(pieces, at) == "(" {
+      opening.has_bracket = true
+      opening.number_at += 1
+    } else {
+      return opening
+    }
+  }
+}
+
+// The dashes in "10-12%" and "Pricing - $2m" aren't signs.
+fn is_sign(pieces: [Piece], at: Int, first: Int) -> Bool {
+  text_at(pieces, at) is "-" | "+"
+    and (pieces.get(at + 1)?.is_attached else false)
+    and (at > first or not pieces[at].is_attached or text_at(pieces, at - 1) == "(")
+}
+
+fn suffix_at(pieces: [Piece], first: Int, currency: Str) -> (Suffix, Int) {
+  scale = scales.get(text_at(pieces, first))
+  at = if scale is none { first } else { first + 1 }
+  if currency != "" {
+    return (Suffix { unit: :money, currency, scale: scale else :unit }, at)
+  }
+
+  (suffix, length) = phrase_at(pieces, at, suffixes) else (Suffix { unit: :count }, 0)
+  (Suffix { ..suffix, scale: scale else suffix.scale }, at + length)
+}
+
+// A number's digits without its point, and how many of them are decimals.
+fn digits_of(number: Piece) -> (Int, Size)? {
+  if number.kind != :number { return (try number_words.find(number.text), 0) }
+  (whole, rest) = number.text.cut('.')
+  fraction = rest else ""
+
+  // "4,6" is a decimal in much of Europe, and reading it as 46 would be worse than not reading it.
+  if whole.cut_last(',') is (_, some(group)) and group.size != 3 { return none }
+  (try "{whole.replace(",", "")}{fraction}".to_int(), fraction.size)
+}
