@@ -1,0 +1,147 @@
+// Gives each word, phrase, figure and mark its meaning.
+import ./figure { Figure, figure_at }
+import ./pieces { Piece, phrase_at, pieces_of, text_at }
+import ./span { Span }
+import ./vocabulary { Meaning, Wording, meanings }
+
+// The text is that of the token's first piece.
+pub data Token { meaning: Meaning, span: Span, text: Text }
+
+pub fn Token.is_figure(self) -> Bool { @meaning is :figure(_) }
+
+pub fn Token.is_verb(self) -> Bool { @meaning is :direction(wording) and wording.form == :verb }
+
+// Past either end, it's as if a sentence had ended.
+pub fn meaning_at(tokens: [Token], at: Int) -> Meaning { tokens.get(at)?.meaning else :stop }
+
+const calendar_words = """
+  january february march april may june july august september october november december
+  jan feb mar apr jun jul aug sep sept oct nov dec week weeks month months quarter quarters year years
+  """
+
+pub fn tokens_of(text: Str) -> List<Token> {
+  pieces = pieces_of(text)
+  var tokens = List<Token>(), at = 0
+  while at < pieces.size {
+    (meaning, next) = next_meaning(pieces, at)
+    span = pieces[at].span.through(pieces[next - 1].span)
+    if not is_wrapped_line(pieces, at, text, meaning_at(tokens, tokens.size - 1)) {
+      tokens.push(Token { meaning, span, text: pieces[at].text })
+    }
+
+    join_hedge(edit tokens)
+    join_brackets(edit tokens)
+    at = next
+  }
+
+  tokens
+}
+
+fn next_meaning(pieces: [Piece], at: Int) -> (Meaning, Int) {
+  if bullet_end(pieces, at) is some(next) { return (:bullet, next) }
+  if is_stop(pieces, at) { return (:stop, at + 1) }
+  if is_prior_period(pieces, at) { return (:versus, at + 1) }
+  if figure_at(pieces, at) is some((figure, next)) {
+    is_skipped = is_in_range(pieces, at, next) or is_date(pieces, at, next)
+    return (if is_skipped { :other } else { :figure(figure) }, next)
+  }
+
+  (meaning, length) = phrase_at(pieces, at, meanings) else (:other, 1)
+  (meaning, at + length)
+}
+
+fn bullet_end(pieces: [Piece], at: Int) -> Int? {
+  if text_at(pieces, at - 1) is not "" | "\n" { return none }
+  is_numbered = pieces[at].kind == :number and text_at(pieces, at + 1) is "." | ")"
+  next = at + if is_numbered { 2 } else { 1 }
+  is_bullet = is_numbered or pieces[at].text is "-" | "*" | "•" | "·"
+  if is_bullet and not is_attached(pieces, next) { next } else { none }
+}
+
+fn is_attached(pieces: [Piece], at: Int) -> Bool { pieces.get(at)?.is_attached else false }
+
+fn is_stop(pieces: [Piece], at: Int) -> Bool {
+  is_mid_word = is_attached(pieces, at + 1) and pieces[at + 1].kind != :mark
+  pieces[at].text == "\n" or (pieces[at].text is "." | "!" | "?" and not is_mid_word)
+}
+
+// Text that's pasted from a PDF has line breaks in the middle of its sentences.
+fn is_wrapped_line(pieces: [Piece], at: Int, text: Str, before: Meaning) -> Bool {
+  next = pieces.get(at + 1) else return false
+  if pieces[at].text != "\n" or next.text == "\n" or bullet_end(pieces, at + 1) is not none {
+    return false
+  }
+
+  match text[next.span.start] {
+    'a'..='z' => true
+    'A'..='Z' => false
+    else => before is :to
+      | :from
+      | :versus
+      | :by
+      | :was
+      | :of
+      | :also_called
+      | :joiner
+      | :comma
+      | :filler
+      | :hedge(_)
+      | :direction(_)
+  }
+}
+
+// British reports put the comparison after a colon, as in "£4.6m (H1 2025: £4.1m)".
+fn is_prior_period(pieces: [Piece], at: Int) -> Bool {
+  pieces[at].text == ":"
+    and text_at(pieces, at - 1).bytes.any(byte => byte.is_digit())
+    and (text_at(pieces, at - 2) == "(" or text_at(pieces, at - 3) == "(")
+}
+
+// Neither number in "10-12%" or "9/30" is a figure by itself.
+fn is_in_range(pieces: [Piece], first: Int, next: Int) -> Bool {
+  joins_numbers(pieces, first - 1) or joins_numbers(pieces, next)
+}
+
+fn joins_numbers(pieces: [Piece], at: Int) -> Bool {
+  text_at(pieces, at) is "-" | "/"
+    and is_attached(pieces, at)
+    and is_attached(pieces, at + 1)
+    and figure_at(pieces, at + 1) is not none
+}
+
+fn is_date(pieces: [Piece], first: Int, next: Int) -> Bool {
+  if next > first + 1 { return false }
+  number = pieces[first].text.to_int() else return false
+  1900 <= number <= 2100
+    or calendar_words.words()
+      .any(word => word == text_at(pieces, first - 1) or word == text_at(pieces, next))
+}
+
+// "Rose over 10%" hedges a figure, but "up 10% over $4 million" compares one.
+fn join_hedge(edit tokens: List<Token>) {
+  last = tokens.size - 1
+  (:hedge(hedge), :figure(figure)) =
+    (meaning_at(tokens, last - 1), meaning_at(tokens, last)) else return
+  if hedge != :about and meaning_at(tokens, last - 2) is :figure(_) {
+    tokens[last - 1].meaning = :versus
+  } else {
+    tokens[last].meaning = :figure(Figure { ..figure, hedge })
+    _ = tokens.remove(last - 1)
+  }
+}
+
+// Brackets make a minus in "fell to ($0.05)", where they can't be an aside.
+fn join_brackets(edit tokens: List<Token>) {
+  [.., cue, opening, inside, closing] = tokens[..] else return
+  :figure(figure) = inside.meaning else return
+  if opening.text != "("
+      or closing.text != ")"
+      or cue.meaning is not :to | :from | :versus | :was | :of {
+    return
+  }
+
+  span = opening.span.through(closing.span)
+  joined = Token { ..inside, span, meaning: :figure(Figure { ..figure, span, sign: :minus }) }
+  tokens.truncate(tokens.size - 3)
+  tokens.push(joined)
+}

@@ -1,0 +1,36 @@
+fn figures_in(text: Str) -> List<Text> {
+  tokens_of(text).filter(token => token.is_figure()).map(token => token.span.text_in(text))
+}
+
+fn stops_in(text: Str) -> Int { tokens_of(text).count(token => token.meaning is :stop) }
+
+test "dates, periods and ranges aren't figures" {
+  expect figures_in("In Q3 2026, the 3 months to September 30, sales were 1,950.") == ["1,950"]
+  expect figures_in("By 9/30 we guided to 10-12% on a 12-month view, or $4–5m.") == []
+}
+
+test "a sentence doesn't end at a decimal point, an abbreviation or a wrapped line" {
+  expect stops_in("U.S. sales were $4.6m vs. $4.1m.") == 1
+  expect stops_in("Sales rose to\n$4.6m from\nthe $4.1m of last year") == 0
+  expect stops_in("Sales were $40k. Costs were $30k.") == 2
+  expect stops_in("Sales\nCosts\n\nmargin") == 2
+}
+
+test "a bullet isn't a minus, and an item's number isn't a figure" {
+  expect figures_in("- $2m from price\n2. $3m from volume\n-$1m from mix") == ["$2m", "$3m", "-$1m"]
+}
+
+test "a hedge belongs to its figure" {
+  expect tokens_of("rose more than 10%")[1].meaning is :figure(Figure { hedge: :at_least, .. })
+  expect tokens_of("up 10% over $4m")[2].meaning is :versus
+}
+
+test "brackets are a minus only where they can't be an aside" {
+  expect figures_in("fell to ($0.05), driven by tax ($0.02)") == ["($0.05)", "$0.02"]
+}
+
+test "any text can be cut into tokens, which come in order" (text: Text) {
+  tokens = tokens_of(text)
+  for i in 1..tokens.size { expect tokens[i - 1].span.end <= tokens[i].span.start }
+  expect tokens.all(token => token.span.text_in(text) != "")
+}

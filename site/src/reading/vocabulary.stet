@@ -1,0 +1,135 @@
+// The words that give a figure its part in a sentence.
+import ../arithmetic/facts { Direction }
+import ./figure { Figure, Hedge }
+import ./units { by_spelling }
+
+// "Rose" always says how something moved. "Increase", "higher" and "up" may be part of a name.
+pub type Form = verb | noun | comparative | particle
+
+// A word such as "improved" has no direction, since costs improve by falling.
+pub data Wording { direction: Direction?, form: Form, opposite: Text = "" }
+
+// What a figure is compared with. An adjusted percentage isn't that of the reported figures.
+pub type Basis = year | quarter | plan | adjusted
+
+pub type Meaning =
+  | figure(Figure)
+  | direction(Wording)
+  | hedge(Hedge)
+  | basis(Basis)
+  | to
+  | from
+  | versus
+  | by
+  | was
+  | of
+  | also_called
+  | filler
+  | loss
+  | profit
+  | because
+  | comprising
+  | including
+  | partly
+  | contributed
+  | subtracted
+  | offset
+  | joiner
+  | aside
+  | contrast
+  | comma
+  | colon
+  | semicolon
+  | bullet
+  | stop
+  | other
+
+// Each pair has a word for a rise, and then the word for a fall that would replace it.
+const verbs = """
+  rose fell, increased decreased, grew declined, climbed dropped, jumped dropped,
+  gained fell, advanced retreated, surged plunged, soared tumbled, expanded contracted,
+  widened narrowed, accelerated slowed, grew shrank, rose dipped, rose slipped, rose slid,
+  rose sank, rose eased, expanded compressed, risen fallen, grown shrunk, rises falls,
+  grows shrinks, rising falling, increasing decreasing, growing declining, climbing dropping
+  """
+const nouns = """
+  increase decrease, rise fall, rise decline, rise drop, increase reduction,
+  jump drop, growth decline, expansion contraction, grow shrink
+  """
+const comparatives = "higher lower, above below"
+const particles = "up down"
+
+pub const meanings = all_meanings()
+
+fn all_meanings() -> Map<Text, Meaning> {
+  var all = by_spelling<Meaning>([
+    (:direction(Wording { direction: :flat, form: :verb }), "flat, unchanged"),
+    (
+      :direction(Wording { direction: none, form: :verb }),
+      "improved, worsened, deteriorated, changed, moved, swung, recovered",
+    ),
+    (:direction(Wording { direction: none, form: :noun }), "improvement, change, swing"),
+    (:hedge(:about), "about, approximately, approx, around, roughly, nearly, almost, some, ~"),
+    (:hedge(:at_least), "more than, over, at least, in excess of, >"),
+    (:hedge(:at_most), "less than, under, at most, no more than, as much as, <"),
+    (:basis(:year), "last year, last year's, prior year, prior year's, previous year, yoy, y / y"),
+    (:basis(:year), "a year ago, year ago, a year earlier, year over year, year on year"),
+    (:basis(:quarter), "last quarter, last quarter's, prior quarter, previous quarter, qoq, q / q"),
+    (:basis(:quarter), "sequentially, sequential, quarter over quarter, quarter on quarter"),
+    (:basis(:plan), "budget, plan, forecast, guidance, target, consensus, expectations"),
+    (:basis(:adjusted), "constant, organic, organically, underlying, like for like, annualized"),
+    (:basis(:adjusted), "a year, per year, per annum, annually, cagr, currency neutral"),
+    (:to, "to, at, reaching, to reach"),
+    (:from, "from"),
+    (:versus, "compared with, compared to, as compared with, as compared to"),
+    (:versus, "versus, vs, against, than"),
+    (:by, "by"),
+    (:was, "was, were, is, are, reached, totaled, totalled, hit"),
+    (:of, "of"),
+    (:also_called, "or, representing"),
+    (:filler, "a, an, the, just, only, record, total, net, further, another"),
+    (:filler, "slightly, sharply, modestly, significantly"),
+    (:loss, "loss, losses, deficit, outflow, negative"),
+    (:profit, "profit, income, earnings, surplus, inflow, positive"),
+    (:because, "driven, due, reflecting, reflects, reflected, because, owing, thanks, as a result"),
+    (:because, "attributable, explained, caused, resulting from, resulted from"),
+    (:comprising, "comprising, comprised, consisting, consisted, made up of"),
+    (:including, "including, includes, included, led, helped, of which"),
+    (:partly, "mainly, primarily, mostly, largely, chiefly, principally, predominantly, partly"),
+    (:partly, "partially, in part, notably, among other, such as, main, key, major, largest"),
+    (:contributed, "added, adding, contributed, contributing, accounted, accounting for"),
+    (:subtracted, "subtracted, subtracting, took off, shaved, removed, cut, reduced, saved"),
+    (:offset, "offset, offsetting, partly offset, partially offset, offset in part, despite"),
+    (:offset, "largely offset, mostly offset, more than offset, less, net of, minus"),
+    (:joiner, "and, plus, as well as, along with, together with"),
+    (:aside, "which, that, where, when, as, with, after, excluding, so"),
+    (:aside, "took, taking, brought, bringing, lifted, lifting, pushed, pushing, drove, leaving"),
+    (:contrast, "while, whilst, whereas, but, although, though, however, meanwhile"),
+    (:colon, ":, —"),
+    (:semicolon, ";"),
+    (:other, "by up to, of up to, make up, makes up, made up, write down, ramp up, start up"),
+    (:other, "broadly flat, roughly flat, essentially flat, relatively flat, largely flat"),
+    (:other, "nearly flat, almost flat, broadly unchanged, largely unchanged"),
+    (:other, "sales and marketing, research and development, general and administrative"),
+    (:other, "salaries and benefits, depreciation and amortization, travel and entertainment"),
+  ])
+  all[","] = :comma
+  add_opposites(edit all, verbs, :verb)
+  add_opposites(edit all, nouns, :noun)
+  add_opposites(edit all, comparatives, :comparative)
+  add_opposites(edit all, particles, :particle)
+  all
+}
+
+fn add_opposites(edit all: Map<Text, Meaning>, pairs: Str, form: Form) {
+  for pair in pairs.split(',') {
+    [rise, fall] = pair.words().list() else panic("each pair has two words")
+    if not all.has(rise) {
+      all[rise] = :direction(Wording { direction: :rise, form, opposite: fall })
+    }
+
+    if not all.has(fall) {
+      all[fall] = :direction(Wording { direction: :fall, form, opposite: rise })
+    }
+  }
+}
