@@ -1,0 +1,135 @@
+// Works out what part a figure or a direction word plays, from the words around it. Whatever is in
+// doubt gets no part, since a wrong guess would flag a sentence that's true.
+import ./tokens { Token, meaning_at }
+import ./vocabulary { Meaning, Wording }
+
+pub type Part = start | end | change
+
+// `first` is where the figure's phrase begins.
+pub fn part_of(tokens: [Token], at: Int, first: Int) -> Part? {
+  if is_adjusted(tokens, at) { return none }
+  if restates_change(tokens, at) { return :change }
+  cue = cue_before(tokens, at)
+  if is_named_change(tokens, at, cue) { return :change }
+  match meaning_at(tokens, cue) {
+    :to => :end
+    :from | :versus => :start
+    :by => :change
+    :direction(_) if wording_at(tokens, cue) is none => none
+    :direction(_) => if is_above_or_below(tokens[cue]) { :start } else { :change }
+    :was | :of => part_after_link(tokens, at, first)
+    else => part_without_cue(tokens, at, first)
+  }
+}
+
+// The word here, if it says how something moved. In "on higher costs", "higher" doesn't.
+pub fn wording_at(tokens: [Token], at: Int) -> Wording? {
+  :direction(wording) = meaning_at(tokens, at) else return none
+  before = meaning_at(tokens, at - if meaning_at(tokens, at - 1) is :basis(_) { 2 } else { 1 })
+  after = meaning_after(tokens, at)
+  is_used = match wording.form {
+    :verb => not is_adjective(tokens, at)
+    :noun => before is :figure(_) or after is :of | :from or is_the_subject(tokens, at)
+    _ if is_above_or_below(tokens[at]) => before is :figure(_) | :comma
+    else => before is :figure(_) or after is :figure(_) | :to | :from | :by | :versus
+  }
+
+  if is_used { wording } else { none }
+}
+
+// Whether the figure is called a loss, as in "a net loss of $2m", or a profit, or neither.
+pub fn is_called_loss(tokens: [Token], at: Int) -> Bool? {
+  around = tokens[cue_before(tokens, at) + 1..min(at + 2, tokens.size)]
+  around.first_where(token => token.meaning is :loss | :profit).map(token => token.meaning is :loss)
+}
+
+// Looks back past words that change nothing, as in "to a record" and "from last year's loss of".
+fn cue_before(tokens: [Token], at: Int) -> Int {
+  var cue = at - 1
+  if meaning_at(tokens, cue) is :of and meaning_at(tokens, cue - 1) is not :other { cue -= 1 }
+  while meaning_at(tokens, cue) is :filler | :basis(_) | :loss | :profit { cue -= 1 }
+  cue
+}
+
+fn meaning_after(tokens: [Token], at: Int) -> Meaning {
+  tokens[at + 1..].first_where(token => token.meaning is not :filler | :basis(_))?.meaning
+    else :stop
+}
+
+fn is_above_or_below(token: Token) -> Bool { token.text is "above" | "below" }
+
+// As in "on increased costs".
+fn is_adjective(tokens: [Token], at: Int) -> Bool {
+  follows_subject = tokens.get(at - 1) is some(before)
+    and (before.meaning is :other | :loss | :profit | :was | :basis(_) | :figure(_)
+      or before.text == "which")
+    and before.text is not "on" | "in" | "amid"
+  meaning_at(tokens, at + 1) is :other | :loss | :profit and not follows_subject
+}
+
+// As in "The increase was $0.5m". Growth is a rate with ups and downs of its own.
+fn is_the_subject(tokens: [Token], at: Int) -> Bool {
+  tokens[at].text != "growth" and tokens.get(at - 1)?.text == "the"
+}
+
+// As in "a 12% increase", "$0.5m higher" and "(+12%)".
+fn is_named_change(tokens: [Token], at: Int, cue: Int) -> Bool {
+  is_set_off = meaning_at(tokens, cue) is :comma or tokens.get(cue)?.text == "("
+  match meaning_after(tokens, at) {
+    :direction(wording) if wording.form is :noun | :comparative =>
+      meaning_at(tokens, cue) is not :to | :from
+    :direction(wording) if wording.form == :particle => is_set_off
+    else => is_set_off and tokens[at].meaning is :figure(figure) and figure.sign != :unsigned
+  }
+}
+
+// As in "rose $0.5m, or 12%", but not "rose $0.5m, or $0.05 per share".
+fn restates_change(tokens: [Token], at: Int) -> Bool {
+  [.., _, link] = tokens[..at] else return false
+  if link.meaning is not :also_called and link.text != "(" { return false }
+  earlier = at - if meaning_at(tokens, at - 2) is :comma { 3 } else { 2 }
+  meaning_at(tokens, earlier) is :figure(_)
+    and meaning_at(tokens, cue_before(tokens, earlier)) is :direction(_) | :by
+    and (tokens.get(at + 1)?.text else "") is not "of" | "per" | "a" | "in" | "on" | "excluding"
+      | "before"
+}
+
+// As in "10% in constant currency" and "an annualized 8%".
+fn is_adjusted(tokens: [Token], at: Int) -> Bool {
+  :figure(figure) = tokens[at].meaning else return false
+  if figure.unit != :percent { return false }
+  for token in tokens[at + 1..min(at + 4, tokens.size)] {
+    if token.meaning is :basis(:adjusted) { return true }
+    if token.meaning is :figure(_) | :stop | :comma { break }
+  }
+
+  meaning_at(tokens, at - 1) is :basis(:adjusted)
+}
+
+// "Was" and "of" lead to the ending value, except in "The increase in sales was $0.5m" and
+// "compared with sales of $4.1m".
+fn part_after_link(tokens: [Token], at: Int, first: Int) -> Part? {
+  for index in reverse first..at {
+    if tokens[index].is_figure() { return none }
+    if wording_at(tokens, index) is some(wording) {
+      return if wording.form == :noun { :change } else { none }
+    }
+  }
+
+  if tokens[first].meaning is :versus { :start } else { :end }
+}
+
+// As in "We grew revenue 12% to $4.6m", "Profit of $2m" and "Revenue $4.6m vs $4.1m".
+fn part_without_cue(tokens: [Token], at: Int, first: Int) -> Part? {
+  if tokens[first..at].any(token => token.is_figure()) { return none }
+  if tokens[first..at].any(token => token.is_verb()) {
+    return if meaning_after(tokens, at) is :to | :from { :change } else { none }
+  }
+
+  follows_name = meaning_at(tokens, at - 1) is :other | :loss | :profit | :colon | :of
+  if follows_name and tokens[at].meaning is :figure(figure) and figure.unit != :count {
+    part_after_link(tokens, at, first)
+  } else {
+    none
+  }
+}
