@@ -1,0 +1,166 @@
+// Groups tokens into clauses, each of which is about one move of one thing.
+//
+// The tokens are first cut into short phrases. A phrase then joins the clause before it if it goes
+// on about the same move, as ", up from $4.1m" does and ", down 2% on last quarter" doesn't.
+import ./cues { Part, is_called_loss, part_of, wording_at }
+import ./figure { Figure }
+import ./span { Span }
+import ./tokens { Token, meaning_at }
+import ./vocabulary { Basis, Meaning, Wording }
+
+pub data Word { span: Span, wording: Wording }
+
+pub data Level { figure: Figure, is_loss: Bool? }
+
+// A clause has the tokens from `first` up to `next`. One that `is_sequel` has no subject of its
+// own.
+pub data Clause {
+  first: Int,
+  next: Int,
+  is_sequel: Bool,
+  has_figure: Bool = false,
+  words: List<Word> = [],
+  start: Level? = none,
+  end: Level? = none,
+  changes: List<Figure> = [],
+  basis: Basis? = none,
+}
+
+pub fn clauses_of(tokens: [Token]) -> List<Clause> {
+  var clauses = List<Clause>(), at = 0
+  while at < tokens.size {
+    var phrase = phrase_from(tokens, at)
+    at = phrase.next
+    if clauses.last() is some(last) and belongs(tokens, last, phrase) {
+      clauses[clauses.size - 1].absorb(phrase)
+      continue
+    }
+
+    // A second comparison has the same end, as in "…, and down from $4.8m last quarter".
+    if phrase.end is none and is_second_comparison(tokens, phrase) {
+      phrase.end = clauses.last()?.end
+    }
+
+    clauses.push(phrase)
+  }
+
+  clauses
+}
+
+fn phrase_from(tokens: [Token], first: Int) -> Clause {
+  var phrase = Clause { first, next: first, is_sequel: is_sequel(tokens, first) }
+  for at in first..tokens.size {
+    if at > first and starts_phrase(tokens, at, phrase.has_figure) { break }
+    phrase.next = at + 1
+    if wording_at(tokens, at) is some(wording) {
+      // In "The decline in sales slowed", only the verb says how the figures moved.
+      if not phrase.has_figure { phrase.words.clear() }
+      phrase.words.push(Word { span: tokens[at].span, wording })
+    }
+
+    if tokens[at].meaning is :basis(basis) and basis != :adjusted { phrase.basis = basis }
+    if tokens[at].meaning is :figure(figure) {
+      phrase.has_figure = true
+      if part_of(tokens, at, first) is some(part) {
+        phrase.add(part, Level { figure, is_loss: is_called_loss(tokens, at) })
+      }
+    }
+  }
+
+  phrase
+}
+
+fn Clause.add(edit self, part: Part, level: Level) {
+  taken = if part == :start { @start } else { @end }
+  match part {
+    :change => @changes.push(level.figure)
+    // After "from $4m to $5m in June to $6m", there's no telling which step a change is for.
+    _ if taken is some(earlier) => if earlier.figure.is_like(level.figure) { @changes.clear() }
+    :start => @start = level
+    :end => @end = level
+  }
+}
+
+fn Clause.absorb(edit self, phrase: Clause) {
+  if not @has_figure and not phrase.words.is_empty() { @words.clear() }
+  @next = phrase.next
+  @has_figure = @has_figure or phrase.has_figure
+  @words.extend(phrase.words)
+  @changes.extend(phrase.changes)
+  if @start is none { @start = phrase.start }
+  if @end is none { @end = phrase.end }
+  if @basis is none { @basis = phrase.basis }
+}
+
+fn starts_phrase(tokens: [Token], at: Int, follows_figure: Bool) -> Bool {
+  match tokens[at].meaning {
+    :comma | :colon | :joiner | :aside => true
+    :versus => meaning_at(tokens, at - 1) is not :direction(_)
+    :direction(wording) => follows_figure
+      and (wording.form == :verb
+        or (wording.form == :particle and meaning_at(tokens, at + 1) is :figure(_)))
+    else => is_break(tokens[at].meaning)
+  }
+}
+
+pub fn is_break(meaning: Meaning) -> Bool {
+  meaning is :stop | :bullet | :semicolon | :contrast | :because | :comprising | :including
+    | :offset
+}
+
+fn is_sequel(tokens: [Token], first: Int) -> Bool {
+  if first == 0 { return false }
+  for at in first..tokens.size {
+    match tokens[at].meaning {
+      :comma | :colon | :filler | :basis(_) | :was => continue
+      :to | :from | :versus | :by | :also_called | :figure(_) => return true
+      else => return wording_at(tokens, at) is not none
+    }
+  }
+
+  false
+}
+
+fn is_second_comparison(tokens: [Token], phrase: Clause) -> Bool {
+  phrase.is_sequel
+    and phrase.start is not none
+    and tokens[phrase.first].meaning is not :versus
+    and phrase.words.any(word => word.wording.form != :verb)
+}
+
+fn belongs(tokens: [Token], clause: Clause, phrase: Clause) -> Bool {
+  opening = tokens[phrase.first].meaning
+  if is_break(opening) { return false }
+  if not clause.has_figure and clause.words.is_empty() { return true }
+  if not phrase.has_figure and phrase.words.is_empty() { return opening is :comma | :versus }
+  phrase.is_sequel
+    and (clause.start is none or phrase.start is none)
+    and (clause.end is none or phrase.end is none)
+    and has_same_basis(clause, phrase)
+    and (phrase.words.is_empty() or is_same_move(tokens, clause, phrase))
+}
+
+fn has_same_basis(clause: Clause, phrase: Clause) -> Bool {
+  if clause.words.is_empty() and clause.start is none { return true }
+  basis = phrase.basis else return true
+  if clause.basis is some(earlier) { basis == earlier } else { basis != :plan }
+}
+
+// Whether a phrase that has its own direction word is still about the clause's move.
+fn is_same_move(tokens: [Token], clause: Clause, phrase: Clause) -> Bool {
+  wording = phrase.words[0].wording
+  if tokens[phrase.first].meaning is :versus { return false }
+  if phrase.changes.any(change => clause.changes.any(earlier => earlier.unit == change.unit)) {
+    return false
+  }
+
+  if clause.words.is_empty() and clause.start is none { return true }
+
+  // In ", down 3% in Europe", the extra words may well name another move.
+  is_qualified = tokens[phrase.first..phrase.next].any(token => token.meaning is :other)
+  if phrase.start is none and is_qualified and wording.form != :noun { return false }
+  if clause.start is not none and clause.end is not none { return true }
+  clause.words.all(
+    word => word.wording.direction == wording.direction or word.wording.direction is none
+  ) and (clause.changes.is_empty() or phrase.changes.is_empty() or phrase.start is none)
+}

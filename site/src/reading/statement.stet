@@ -1,0 +1,140 @@
+// What one clause says about one move.
+import ./clauses { Clause, Level, Word, is_break }
+import ./cues { wording_at }
+import ./figure { Figure }
+import ./span { Span }
+import ./tokens { Token }
+
+pub type Role = start | end | change | percent
+
+pub data Statement {
+  span: Span,
+  subject: Text,
+  words: List<Word>,
+  start: Figure? = none,
+  end: Figure? = none,
+  change: Figure? = none,
+  percent: Figure? = none,
+}
+
+pub fn Statement.figure(self, role: Role) -> Figure? {
+  match role {
+    :start => @start
+    :end => @end
+    :change => @change
+    :percent => @percent
+  }
+}
+
+pub fn Statement.figures(self) -> List<(Role, Figure)> {
+  roles: List<Role> = [:start, :end, :change, :percent]
+  roles.filter_map(role => @figure(role).map(figure => (role, figure)))
+}
+
+// The end if there is one, or else the start.
+pub fn Statement.level(self) -> Figure? {
+  if @end is none { @start } else { @end }
+}
+
+// Whether the thing that moved is a percentage itself, as a margin is.
+pub fn Statement.is_about_rate(self) -> Bool { @level()?.unit == some(:percent) }
+
+pub fn statement_of(clause: Clause, tokens: [Token], text: Str) -> Statement? {
+  if not clause.has_figure { return none }
+  own = tokens[clause.first..clause.next]
+  subject = subject_of(clause, tokens)
+  opening = try own.first_where(token => not is_pause(token))
+  var statement = Statement {
+    span: opening.span.through(own[own.size - 1].span),
+    subject: if subject is [first, ..] {
+      first.span.through(subject[subject.size - 1].span).text_in(text)
+    } else {
+      ""
+    },
+    words: clause.words,
+  }
+
+  statement.set_levels(
+    clause,
+    subject.last_where(token => token.meaning is :loss | :profit)?.meaning is some(:loss),
+  )
+  for change in clause.changes { statement.add_change(change, own, text) }
+  statement
+}
+
+fn is_pause(token: Token) -> Bool {
+  token.meaning is :comma | :colon | :joiner | :aside or is_break(token.meaning)
+}
+
+// The words that lead up to the first verb or figure, back as far as a comma.
+fn subject_of(clause: Clause, tokens: [Token]) -> List<Token> {
+  var next = clause.first
+  while tokens[next].meaning is not :figure(_) | :was and wording_at(tokens, next) is none {
+    next += 1
+  }
+
+  while next > clause.first
+      and tokens[next - 1].meaning is not :other | :loss | :profit | :direction(_) {
+    next -= 1
+  }
+
+  var first = next
+  while first > clause.first and tokens[first - 1].meaning is not :comma | :colon { first -= 1 }
+  while first < next and is_pause(tokens[first]) { first += 1 }
+  tokens[first..next]
+}
+
+// A loss is negative beside a profit, but "the loss rose" means that it got bigger.
+fn Statement.set_levels(edit self, clause: Clause, is_about_loss: Bool) {
+  @start = clause.start.map(level => signed(level, is_about_loss))
+  @end = clause.end.map(level => signed(level, is_about_loss))
+  if (@start, @end) is (some(start), some(end)) and not start.is_like(end) { @start = none }
+  if (@start, @end) is (some(start), some(end)) { @start = start.sharing_scale(end) }
+
+  is_about_size =
+    is_about_loss or @words.any(word => word.wording.opposite is "widened" | "narrowed")
+  losses = [@start, @end].count(level => level?.sign == some(:minus))
+  if not is_about_size or losses == 0 { return }
+  is_all_losses = losses == [@start, @end].count(level => level is not none)
+  if is_all_losses {
+    @start = @start.map(figure => Figure { ..figure, sign: :unsigned })
+    @end = @end.map(figure => Figure { ..figure, sign: :unsigned })
+  }
+
+  // "A loss of $2m, up from a loss of $3m" is as fair as "down from", so neither is held to it.
+  for edit word in @words {
+    is_two_faced = word.wording.form != :verb and clause.start?.is_loss == some(true)
+    if is_two_faced or not is_all_losses { word.wording.direction = none }
+  }
+}
+
+fn signed(level: Level, is_about_loss: Bool) -> Figure {
+  if level.is_loss else is_about_loss {
+    Figure { ..level.figure, sign: :minus }
+  } else {
+    level.figure
+  }
+}
+
+fn Statement.add_change(edit self, change: Figure, own: [Token], text: Str) {
+  if change.unit == :percent {
+    if @percent is none { @percent = change }
+    return
+  }
+
+  level = @level() else change
+  is_index_points = level.unit == :count
+    and change.scale == :unit
+    and not change.span.text_in(text).contains("percent")
+  if change.is_like(level)
+      or (change.unit == :points and (level.unit == :percent or is_index_points)) {
+    if @change is none { @change = change }
+  } else if change.unit == :points {
+    // Money doesn't move by points, so this is a misnamed percentage, unless there's a rate nearby.
+    has_rate = own.any(token => token.meaning is :figure(figure) and figure.unit == :percent)
+    if not has_rate and @start is not none and @end is not none { @percent = change }
+  } else if level.unit == :percent {
+    // In "Costs rose $1m to 30% of sales from 32%", it isn't the rate that rose.
+    (@start, @end, @change) = (none, none, change)
+  }
+}
