@@ -70,6 +70,10 @@ fn phrase_from(tokens: [Token], first: Int) -> Clause {
   phrase
 }
 
+fn Clause.is_idle(self) -> Bool {
+  @words.is_empty() and @changes.is_empty() and @start is none and @end is none
+}
+
 fn Clause.add(edit self, part: Part, level: Level) {
   taken = if part == :start { @start } else { @end }
   match part {
@@ -109,7 +113,7 @@ pub fn is_break(meaning: Meaning) -> Bool {
 }
 
 fn is_sequel(tokens: [Token], first: Int) -> Bool {
-  if first == 0 { return false }
+  if first == 0 or (tokens[first].meaning is :colon and tokens[first].text == ":") { return false }
   for at in first..tokens.size {
     match tokens[at].meaning {
       :comma | :colon | :filler | :basis(_) | :was => continue
@@ -132,7 +136,7 @@ fn belongs(tokens: [Token], clause: Clause, phrase: Clause) -> Bool {
   opening = tokens[phrase.first].meaning
   if is_break(opening) { return false }
   if not clause.has_figure and clause.words.is_empty() { return true }
-  if not phrase.has_figure and phrase.words.is_empty() { return opening is :comma | :versus }
+  if phrase.is_idle() { return opening is :comma | :versus }
   phrase.is_sequel
     and (clause.start is none or phrase.start is none)
     and (clause.end is none or phrase.end is none)

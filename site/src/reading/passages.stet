@@ -1,7 +1,64 @@
-// Finds the statements in a passage.
+// Cuts a draft into passages, and finds the statements in each. A passage is a sentence, with any
+// sentences or bullets after it that give its causes, so it can be read with nothing around it.
+import ./causes { announced_in, causes_after }
 import ./clauses { clauses_of }
+import ./span { Span }
 import ./statement { Statement, statement_of }
-import ./tokens { tokens_of }
+import ./tokens { Token, meaning_at, tokens_of }
+
+pub fn passages_of(text: Str) -> List<Span> {
+  var passages = List<List<Token>>()
+  for sentence in sentences_of(tokens_of(text)) {
+    if passages.last() is some(passage) and gives_causes(passage, sentence, text) {
+      passages[passages.size - 1].extend(sentence)
+    } else {
+      passages.push(sentence)
+    }
+  }
+
+  passages.map(tokens => tokens[0].span.through(tokens[tokens.size - 1].span))
+}
+
+fn sentences_of(tokens: [Token]) -> List<List<Token>> {
+  var sentences = List<List<Token>>()
+  for at, token in tokens {
+    if token.meaning is :stop { continue }
+    if meaning_at(tokens, at - 1) is :stop { sentences.push([]) }
+    sentences[sentences.size - 1].push(token)
+  }
+
+  sentences
+}
+
+fn gives_causes(passage: [Token], sentence: [Token], text: Str) -> Bool {
+  if not passage.any(token => token.is_figure()) { return false }
+  last = passage[passage.size - 1]
+  line_breaks = text[last.span.end..sentence[0].span.start].bytes.count(byte => byte == '\n')
+  has_bullets = passage[1..].any(token => token.meaning is :bullet)
+  if sentence[0].meaning is :bullet {
+    return passage[0].meaning is not :bullet
+      and (has_bullets or last.meaning is :colon or announced_in(passage) is not none)
+  }
+
+  if line_breaks > 1 or (line_breaks == 1 and has_bullets) { return false }
+  is_in_plain_list = passage[0].span.through(sentence[0].span).text_in(text).contains(":\n")
+  is_in_plain_list or has_bullets or refers_back(sentence) or is_contribution(sentence)
+}
+
+// As in "The increase was driven by…" and "This was partly offset by…".
+fn refers_back(sentence: [Token]) -> Bool {
+  cue = sentence.find_where(token => token.meaning is :because | :offset) else return false
+  (sentence[0].text is "this" | "that" | "these" | "it"
+      or meaning_at(sentence, 1) is :direction(_)
+      or sentence[0].text == "growth")
+    and sentence[..cue].all(token => not token.is_figure() and not token.is_verb())
+}
+
+// As in "Pricing added $0.3m".
+fn is_contribution(sentence: [Token]) -> Bool {
+  sentence.any(token => token.meaning is :contributed | :subtracted)
+    and not sentence.any(token => token.is_verb())
+}
 
 pub fn statements_in(passage: Str) -> List<Statement> {
   tokens = tokens_of(passage)
@@ -9,17 +66,34 @@ pub fn statements_in(passage: Str) -> List<Statement> {
   // Its figures are paired by their order, and not by the words beside them.
   if tokens.any(token => token.text == "respectively") { return [] }
 
-  var statements = List<Statement>(), subject = ""
+  var statements = List<Statement>(), subject = "", read_to = 0
   for clause in clauses_of(tokens) {
     var statement = statement_of(clause, tokens, passage) else continue
     if statement.subject == "" { statement.subject = subject }
     subject = statement.subject
-    if tells_of_move(statement) { statements.push(statement) }
+
+    // A cause can be a statement too, as in "driven by cloud, which rose $1m to $3m from $2m".
+    if statement.span.start < read_to {
+      if statement.start is not none and statement.end is not none { statements.push(statement) }
+      continue
+    }
+
+    if causes_after(clause, statement.direction(), tokens, passage) is some(causes) {
+      statement.explain(causes)
+    }
+
+    if says_enough(statement) {
+      read_to = statement.span.end
+      statements.push(statement)
+    }
   }
 
   statements
 }
 
-fn tells_of_move(statement: Statement) -> Bool {
-  statement.figures().size >= if statement.words.is_empty() { 2 } else { 1 }
+// "Cash was $4m" is only a figure, with no move to check, even if a reason follows.
+fn says_enough(statement: Statement) -> Bool {
+  own_figures = statement.figures().size - statement.listed().size
+  needs_one = not statement.words.is_empty() or (statement.causes?.may_be_parts else false)
+  own_figures >= if needs_one { 1 } else { 2 }
 }

@@ -1,11 +1,14 @@
 // What one clause says about one move.
+import ../arithmetic/facts { Direction }
+import ./cause { Cause }
+import ./causes { Causes }
 import ./clauses { Clause, Level, Word, is_break }
 import ./cues { wording_at }
 import ./figure { Figure }
 import ./span { Span }
 import ./tokens { Token }
 
-pub type Role = start | end | change | percent
+pub type Role = start | end | change | percent | cause(Int)
 
 pub data Statement {
   span: Span,
@@ -15,6 +18,7 @@ pub data Statement {
   end: Figure? = none,
   change: Figure? = none,
   percent: Figure? = none,
+  causes: Causes? = none,
 }
 
 pub fn Statement.figure(self, role: Role) -> Figure? {
@@ -23,12 +27,33 @@ pub fn Statement.figure(self, role: Role) -> Figure? {
     :end => @end
     :change => @change
     :percent => @percent
+    :cause(index) => @listed().get(index)?.figure
   }
 }
 
 pub fn Statement.figures(self) -> List<(Role, Figure)> {
   roles: List<Role> = [:start, :end, :change, :percent]
-  roles.filter_map(role => @figure(role).map(figure => (role, figure)))
+  (roles + List.filled_by(@listed().size, index => Role.cause(index))).filter_map(
+    role => @figure(role).map(figure => (role, figure))
+  )
+}
+
+pub fn Statement.listed(self) -> List<Cause> { @causes?.items else [] }
+
+// The way that its words say it moved.
+pub fn Statement.direction(self) -> Direction? {
+  @words.filter_map(word => word.wording.direction).first()
+}
+
+// Causes are only taken if they're all points, or all amounts of what moved.
+pub fn Statement.explain(edit self, causes: Causes) {
+  figures = causes.items.map(cause => cause.figure)
+  amounts = figures + [@level(), @change].filter_map(figure => figure)
+  if figures.all(figure => figure.unit is :points | :percent)
+      or amounts.all(figure => figure.is_like(amounts[0])) {
+    @causes = causes
+    @span = @span.through(causes.span)
+  }
 }
 
 // The end if there is one, or else the start.
@@ -80,7 +105,10 @@ fn subject_of(clause: Clause, tokens: [Token]) -> List<Token> {
 
   var first = next
   while first > clause.first and tokens[first - 1].meaning is not :comma | :colon { first -= 1 }
-  while first < next and is_pause(tokens[first]) { first += 1 }
+  while first < next and (is_pause(tokens[first]) or tokens[first].meaning is :by | :to) {
+    first += 1
+  }
+
   tokens[first..next]
 }
 

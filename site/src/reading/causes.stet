@@ -1,0 +1,140 @@
+// Finds the list of causes that follows a clause.
+import ../arithmetic/facts { Direction }
+import ./cause { Cause, cause_in, is_naming, may_be_level, share_positions }
+import ./clauses { Clause }
+import ./cues { wording_at }
+import ./span { Span }
+import ./tokens { Token, meaning_at }
+import ./units { number_words }
+
+// The "three" in "driven by three items".
+pub data Announced { span: Span, count: Int }
+
+// Only a list that `is_complete` has to reach the total. One that says "mainly", or that has an
+// item with no figure, doesn't. One that `may_be_parts` may add up to the end instead of the
+// change.
+pub data Causes {
+  cue: Span,
+  span: Span,
+  items: List<Cause> = [],
+  announced: Announced?,
+  is_complete: Bool,
+  may_be_parts: Bool,
+}
+
+pub fn causes_after(clause: Clause, move: Direction?, tokens: [Token], text: Str) -> Causes? {
+  cue = try cue_after(clause, tokens)
+  first = first_item_at(tokens, cue)
+  last_figure = tokens[..clause.next].find_last_where(token => token.is_figure()) else clause.first
+  first_share = first + (share_positions(tokens[first..]).first() else 0)
+  var causes = Causes {
+    cue: tokens[cue].span,
+    span: tokens[cue].span,
+    announced: announced_in(tokens[cue..]),
+    is_complete: tokens[cue].meaning is :because | :comprising | :colon
+      and tokens[last_figure..first_share].all(token => token.meaning is not :partly | :including),
+    may_be_parts: tokens[cue].meaning is :comprising | :colon,
+  }
+
+  causes.read_items(tokens[first..], move, text)
+
+  // Causes in sentences of their own are only all there is if that many were announced.
+  is_in_prose = meaning_at(tokens, first - 1) is :stop and tokens[first - 1].text != "\n"
+  if is_in_prose and causes.announced?.count != some(causes.items.size) {
+    causes.is_complete = false
+  }
+
+  if causes.may_be_parts and causes.items.size < 2 { return none }
+  causes
+}
+
+fn Causes.read_items(edit self, tokens: [Token], move: Direction?, text: Str) {
+  var is_offset = false
+  for item in items_of(tokens) {
+    if is_new_subject(item) { break }
+    if item[0].meaning is :stop | :bullet | :semicolon | :because { is_offset = false }
+    if item[0].meaning is :offset { is_offset = true }
+    if cause_in(item, move, is_offset, text) is some(cause) {
+      @items.push(cause)
+      @span = @span.through(item[item.size - 1].span)
+      if may_be_level(item) and not @may_be_parts { @is_complete = false }
+      if may_be_own_statement(item) and @announced is none { @is_complete = false }
+    } else if item.any(token => is_naming(token) or token.is_figure()) {
+      @span = @span.through(item[item.size - 1].span)
+      @is_complete = false
+    }
+  }
+}
+
+// Words such as "driven by", so long as nothing else has been said since the clause. With no such
+// words, as in "…, as pricing added $0.3m", the list starts where the clause ends.
+fn cue_after(clause: Clause, tokens: [Token]) -> Int? {
+  if meaning_at(tokens, clause.next) is :colon
+      and meaning_at(tokens, clause.next + 1) is not :because | :partly {
+    return clause.next
+  }
+
+  for at in clause.next..tokens.size {
+    if tokens[at].meaning is :because | :comprising | :including { return at }
+    if tokens[at].meaning is :contributed | :subtracted { return clause.next }
+    if tokens[at].is_figure() or tokens[at].is_verb() or tokens[at].meaning is :contrast { break }
+  }
+
+  none
+}
+
+// Passes over "by", or over a whole introduction such as "by three items:".
+fn first_item_at(tokens: [Token], cue: Int) -> Int {
+  var first = cue + 1
+  while meaning_at(tokens, first) is :by | :to | :of | :partly { first += 1 }
+  introduction = tokens[first..first + (share_positions(tokens[first..]).first() else 0)]
+  if introduction.find_where(token => token.meaning is :bullet) is some(at) { return first + at }
+  if introduction.find_last_where(token => token.meaning is :stop) is some(at) {
+    return first + at + 1
+  }
+
+  first + (introduction.find_where(token => token.meaning is :colon) else 0)
+}
+
+pub fn announced_in(tokens: [Token]) -> Announced? {
+  noun = try tokens.find_where(
+    token => token.text is "items" | "factors" | "things" | "drivers" | "causes" | "reasons"
+  )
+  number = try tokens.get(noun - 1)
+  Announced {
+    span: number.span,
+    count: number_words.find(number.text) else try number.text.to_int(),
+  }
+}
+
+// Each item begins with the comma or the word that parts it from the one before.
+fn items_of(tokens: [Token]) -> List<List<Token>> {
+  var items = List<List<Token>>()
+  for at, token in tokens {
+    is_parting = match token.meaning {
+      :comma => tokens.get(at + 1)?.text != "which"
+      :semicolon | :joiner | :offset | :contrast | :stop | :bullet => true
+      else => false
+    }
+
+    if is_parting or items.is_empty() { items.push([]) }
+    items[items.size - 1].push(token)
+  }
+
+  items
+}
+
+// As in "…, while costs fell 3%".
+fn is_new_subject(item: [Token]) -> Bool {
+  item[0].meaning is :contrast
+    and item.any(is_naming)
+    and item.all(token => token.meaning is not :contributed | :subtracted)
+}
+
+// As in "…, and costs fell $0.2m".
+fn may_be_own_statement(item: [Token]) -> Bool {
+  verb = item.find_where(token => token.is_verb()) else return false
+  item[0].meaning is not :bullet
+    and wording_at(item, verb) is not none
+    and item.get(verb - 1)?.text != "which"
+}
