@@ -1,0 +1,116 @@
+// Works out what values the other figures leave for one of them. These answers are only shown or
+// offered, and never decide what's flagged.
+import ./agreement { StartSign, could_agree, limits_of }
+import ./facts { Facts, Total }
+import ./limits { Limit, can_meet }
+import ./rounded { Range, Rounded, hundred_percent, max_amount, sum_of }
+
+pub type Quantity = start | end | change | percent
+
+pub table quantity_of(total: Total) -> Quantity {
+  :change  => :change
+  :percent => :percent
+  :end     => :end
+}
+
+// It's none if the facts don't pin the quantity down, or if they can't agree.
+fn room_for(facts: Facts, quantity: Quantity) -> Range? {
+  if not could_agree(facts) { return none }
+  if Quantity.all.count(known => is_given(facts, known)) < 2 {
+    return given(facts, quantity)?.range
+  }
+
+  signs = StartSign.all.filter(sign => can_meet(limits_of(facts, sign)))
+  first = try room_with_sign(facts, quantity, signs[0])
+
+  // A rise of $1m and 10% could be from minus $10m, but nobody would mean that.
+  if signs.size == 1 or (facts.start is none and is_given(facts, :percent)) { return first }
+  second = try room_with_sign(facts, quantity, signs[1])
+  Range { low: min(first.low, second.low), high: max(first.high, second.high) }
+}
+
+// The quantity's range, along with what a calculator would give from the figures as they're
+// written. If those only agree before rounding, the middle of the range stands in.
+pub fn implied(facts: Facts, quantity: Quantity) -> Rounded? {
+  range = try room_for(facts, quantity)
+  Rounded { written: (room_for(as_exact(facts), quantity) else range).middle(), range }
+}
+
+fn as_exact(facts: Facts) -> Facts {
+  Facts {
+    ..facts,
+    start: facts.start.map(exactly),
+    end: facts.end.map(exactly),
+    change: facts.change.map(exactly),
+    percent: facts.percent.map(exactly),
+    causes: facts.causes.map(exactly),
+  }
+}
+
+fn exactly(figure: Rounded) -> Rounded { Rounded(figure.written, 0) }
+
+fn is_given(facts: Facts, quantity: Quantity) -> Bool { given(facts, quantity) is not none }
+
+fn given(facts: Facts, quantity: Quantity) -> Rounded? {
+  stated: Rounded? = match quantity {
+    :start => facts.start
+    :end => facts.end
+    :change if facts.directions.has(:flat) => Rounded(0, 0)
+    :change => facts.change
+    :percent => facts.percent
+  }
+
+  is_total = not facts.causes.is_empty() and quantity_of(facts.total) == quantity
+  if stated is none and is_total { sum_of(facts.causes) } else { stated }
+}
+
+// No figure is this large, so a region that reaches it has no end.
+const farthest_x = 4 * max_amount / hundred_percent
+
+// The limits mark out a polygon, and each quantity is largest and smallest at one of its corners.
+fn room_with_sign(facts: Facts, quantity: Quantity, sign: StartSign) -> Range? {
+  var values = List<i128>()
+  for corner in corners_of(limits_of(facts, sign) + [Limit { x_times: -1, plus: farthest_x }]) {
+    if corner.x == farthest_x * corner.per or (quantity == :percent and corner.x == 0) {
+      return none
+    }
+
+    values.push(match quantity {
+      :start => sign.per_x * corner.x / corner.per
+      :end => (sign.per_x * corner.x + corner.y) / corner.per
+      :change => corner.y / corner.per
+      :percent => corner.y / corner.x
+    })
+  }
+
+  Range { low: try values.min(), high: try values.max() }
+}
+
+// The point (x / per, y / per), where `per` is positive.
+data Corner { x: i128, y: i128, per: i128 }
+
+fn corners_of(limits: [Limit]) -> List<Corner> {
+  var corners = List<Corner>()
+  for index, first in limits {
+    for second in limits[..index] {
+      corner = crossing(first, second) else continue
+      if limits.all(
+        limit => limit.x_times * corner.x + limit.y_times * corner.y + limit.plus * corner.per >= 0
+      ) {
+        corners.push(corner)
+      }
+    }
+  }
+
+  corners
+}
+
+fn crossing(a: Limit, b: Limit) -> Corner? {
+  per = a.x_times * b.y_times - b.x_times * a.y_times
+  if per == 0 { return none }
+  Corner {
+    x: (a.y_times * b.plus - b.y_times * a.plus) * per.sign(),
+    y: (b.x_times * a.plus - a.x_times * b.plus) * per.sign(),
+    per: per.abs(),
+  }
+}
