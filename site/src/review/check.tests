@@ -1,0 +1,144 @@
+fn outcomes(text: Str, zeros: Zeros = :in_long_numbers) -> List<Outcome> {
+  checks_in(text, zeros).map(check => check.outcome)
+}
+
+test "what could be true before rounding agrees" {
+  text = each(
+    "Revenue rose 12% to $4.6 million from $4.1 million, driven by three items.",
+    "Revenue rose 15% to $4.6 million from $4.1 million.",
+    "Revenue rose 2% to $4.6 million from $4.6 million.",
+    "Revenue rose $250,000 to $1.2 million from $950 thousand.",
+    "Debt fell $300 million to $900 million from $1.2 billion.",
+    "Margin rose 2 points, or 5%, to 42% from 40%.",
+    "Margin rose 5% to 42% from 40%.",
+    "Uptime rose 1% to 99% from 98%.",
+    "Margin fell 150 bps to 40.5% from 42.0%, due to 200 bps from freight, offset by 50 bps from mix.",
+    "Sales rose 12%, driven by 8 points of volume and 4 points of price.",
+    "Sales were $4.6m, comprising $3.0m of goods and $1.6m of services.",
+    "Sales fell 8% to $4.6m from $5.0m: $3.0m from goods and $1.6m from services.",
+    "Costs improved 10% to $1.8m from $2.0m.",
+    "The net loss narrowed 20% to $4.0m from $5.0m.",
+    "Income fell $3.0m to a loss of $2.0m from a profit of $1.0m.",
+    "EPS rose 5 cents to $1.05 from $1.00.",
+    "The index rose 12 points to 4,612 from 4,600.",
+    "Revenue rose more than 5% to $4.6m from $4.1m.",
+    "Revenue rose about 20% to $4.75m from $4.10m.",
+    "Profit rose $5.0m, reflecting a $7.0m increase in sales and a $2.0m increase in costs.",
+    "Cash was unchanged at $4.6m, compared with $4.6m.",
+  )
+  expect outcomes(text) == [:agrees]
+}
+
+test "what can't be true is flagged for the right reason" {
+  (text, problem) = each(
+    ("Revenue rose to $4.1m from $4.6m.", Problem.direction),
+    ("Revenue rose to $900 million from $1.2 billion.", Problem.direction),
+    ("Revenue rose to $4m from $5m.", Problem.direction),
+    ("Income rose to a loss of $2m from a profit of $1m.", Problem.direction),
+    ("The net loss narrowed to $5m from $3m.", Problem.direction),
+    ("Revenue rose to $4.6m from $4.1m, a decrease of 12%.", Problem.direction),
+    ("Cash was flat at $4.6m versus $4.1m.", Problem.direction),
+    ("Revenue rose 16% to $4.6m from $4.1m.", Problem.percent),
+    ("Revenue rose 9% to $4.6m from $4.1m.", Problem.percent),
+    ("Revenue rose 15% to $4.60m from $4.10m.", Problem.percent),
+    ("Revenue rose more than 20% to $4.6m from $4.1m.", Problem.percent),
+    ("Revenue rose $0.5m, or 20%, to $4.6m.", Problem.percent),
+    ("Revenue rose $0.5 billion to $4.6 million from $4.1 million.", Problem.change),
+    ("Margin rose 2% to 42.0% from 40.0%.", Problem.means_points),
+    ("Margin rose 5 points to 42% from 40%.", Problem.means_percent),
+    ("Revenue rose 12 points to $4.6m from $4.1m.", Problem.means_percent),
+    ("Sales rose $0.9m, driven by $0.3m from price and $0.2m from mix.", Problem.causes),
+    ("Sales fell $0.9m, due to $0.7m from price, offset by $0.2m from mix.", Problem.causes),
+    ("Sales were $4.6m, comprising $3.0m of goods and $1.2m of services.", Problem.causes),
+    (
+      "Sales rose $0.5m, driven by three items: $0.3m from price and $0.2m from mix.",
+      Problem.count,
+    ),
+  )
+  expect outcomes(text) == [:flagged(problem)]
+}
+
+test "what only a stretch of rounding saves is neither flagged nor accepted" {
+  expect outcomes("Revenue rose to $4.6m from $5m.") == [:doubt(:direction)]
+  expect outcomes("The rate rose 1% to 5% from 4%.") == [:doubt(:means_points)]
+}
+
+test "a statement that nothing could contradict isn't said to add up" {
+  text = each(
+    "Revenue rose 12% to $4.6m.",
+    "Sales rose $0.9m, mainly due to $0.3m from price.",
+    "Sales were $5m versus $4m.",
+  )
+  expect outcomes(text) == [:unchecked]
+}
+
+test "the setting for trailing zeros decides a round figure's range" {
+  expect outcomes("Staff rose by 50 to 1,200 from 1,123.") == [:agrees]
+  expect outcomes("Staff rose by 50 to 1,200 from 1,123.", zeros: :exact) == [:flagged(:change)]
+  expect outcomes("Sales rose 30% to $120m from $100m.") == [:flagged(:percent)]
+  expect outcomes("Sales rose 30% to $120m from $100m.", zeros: :all_rounded) == [:agrees]
+}
+
+type Dollars = Int where 1 <= it <= 9_000_000_000
+type Decimals = Int where 0 <= it <= 3
+
+table Scale | word: Str  | size: Int {
+  dollars   | ""         | 1
+  thousands | "k"        | 1000
+  millions  | " million" | 1_000_000
+  billions  | "bn"       | 1_000_000_000
+}
+
+data Style { scale: Scale, decimals: Decimals }
+
+// Rounds as an analyst's spreadsheet would, with none of the page's own code.
+fn decimal(top: Int, bottom: Int, decimals: Decimals) -> Text {
+  shift = 10.pow(decimals)
+  digits = (2 * top.abs() * shift + bottom) / (2 * bottom)
+  whole = (digits / shift).with_commas()
+  if decimals == 0 { whole } else { "{whole}.{(digits % shift).zero_pad(decimals)}" }
+}
+
+fn money(dollars: Int, style: Style) -> Text {
+  "${decimal(dollars, style.scale.size, style.decimals)}{style.scale.word}"
+}
+
+test "a true sentence is never flagged, however each figure is rounded" (
+  start: Dollars,
+  price: Dollars,
+  volume: Dollars,
+  offset: Dollars,
+  styles: [Style; 7],
+  is_rise: Bool,
+) {
+  size = price + volume - offset
+  if size <= 0 { return }
+  (from, to) = if is_rise { (start + 0, start + size) } else { (start + size, start + 0) }
+  text = "Sales {if is_rise { "rose" } else { "fell" }} {money(size, styles[0])}, "
+    + "or {decimal(100 * size, from, styles[1].decimals)}%, "
+    + "to {money(to, styles[2])} from {money(from, styles[3])}, "
+    + "driven by {money(price, styles[4])} from price and {money(volume, styles[5])} from volume, "
+    + "partly offset by {money(offset, styles[6])} from FX."
+  [check] = checks_in(text, :exact) else panic("it's one statement")
+  expect check.outcome is :agrees | :doubt(:direction)
+  expect check.facts.causes.size == 3
+}
+
+test "rose is never accepted for a fall, whatever the scales" (
+  end: Dollars,
+  drop: Dollars,
+  style: Style,
+) {
+  exact = Style { scale: :thousands, decimals: 3 }
+  plain = Style { scale: :dollars, decimals: style.decimals }
+  expect outcomes(
+    "Sales rose to {money(end, plain)} from {money(end + drop, exact)}.",
+    zeros: :exact,
+  ) == [:flagged(:direction)]
+
+  (to, from) = (money(end, style), money(end + drop, style))
+  if to != from {
+    expect outcomes("Sales rose to {to} from {from}.")
+      is [:flagged(:direction) | :doubt(:direction)]
+  }
+}
