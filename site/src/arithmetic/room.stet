@@ -3,7 +3,7 @@
 import ./agreement { StartSign, could_agree, limits_of }
 import ./facts { Facts, Total }
 import ./limits { Limit, can_meet }
-import ./rounded { Range, Rounded, hundred_percent, max_amount, sum_of }
+import ./rounded { Range, Rounded, hundred_percent, max_amount, max_percent, sum_of }
 
 pub type Quantity = start | end | change | percent
 
@@ -33,6 +33,12 @@ fn room_for(facts: Facts, quantity: Quantity) -> Range? {
 // written. If those only agree before rounding, the middle of the range stands in.
 pub fn implied(facts: Facts, quantity: Quantity) -> Rounded? {
   range = try room_for(facts, quantity)
+
+  // From a start that's written as zero, a percentage can be as large as you like.
+  if quantity == :percent and max(range.high, -range.low) >= max_percent {
+    return Rounded { written: i128(0).clamp(range.low, range.high), range }
+  }
+
   Rounded { written: (room_for(as_exact(facts), quantity) else range).middle(), range }
 }
 
@@ -71,14 +77,13 @@ const farthest_x = 4 * max_amount / hundred_percent
 fn room_with_sign(facts: Facts, quantity: Quantity, sign: StartSign) -> Range? {
   var values = List<i128>()
   for corner in corners_of(limits_of(facts, sign) + [Limit { x_times: -1, plus: farthest_x }]) {
-    if corner.x == farthest_x * corner.per or (quantity == :percent and corner.x == 0) {
-      return none
-    }
+    if corner.x == farthest_x * corner.per { return none }
 
     values.push(match quantity {
       :start => sign.per_x * corner.x / corner.per
       :end => (sign.per_x * corner.x + corner.y) / corner.per
       :change => corner.y / corner.per
+      :percent if corner.x == 0 => corner.y.sign() * max_percent
       :percent => corner.y / corner.x
     })
   }

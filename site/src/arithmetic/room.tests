@@ -14,6 +14,11 @@ test "a start is worked back from the end" {
     == some(Range { low: -one, high: one })
 }
 
+test "from zero, the percentage is the least that would do" {
+  expect implied(Facts { start: whole(0), end: whole(5) }, :percent)
+    == some(Rounded { written: 800 * one, range: Range { low: 800 * one, high: max_percent } })
+}
+
 test "causes stand in for their total" {
   expect implied(Facts { start: whole(10), causes: [whole(3), whole(-1)] }, :end)?.written
     == some(12 * one)
@@ -21,7 +26,6 @@ test "causes stand in for their total" {
 
 test "there's no answer from too few figures, or from figures that disagree" {
   expect room_for(Facts { end: whole(46) }, :start) is none
-  expect room_for(Facts { start: whole(0), end: whole(5) }, :percent) is none
   expect room_for(Facts { change: whole(5), percent: whole(0) }, :start) is none
   expect room_for(Facts { start: whole(41), end: whole(46), change: whole(9) }, :percent) is none
 }

@@ -1,0 +1,45 @@
+// Offers a proposal only after making it on a copy of the passage, and checking that afresh.
+import ../reading/figure { Zeros }
+import ./check { Check, checks_in }
+import ./list_proposals { list_proposals_for }
+import ./proposals { Proposal, proposals_for }
+import ./readings { stages_passed }
+
+// A fix that isn't `enough` clears its warning, but the statement has another mistake too.
+pub data Fix { proposal: Proposal, is_enough: Bool }
+
+// The fixes for the passage's statement at this position, with at most one for each suspect.
+pub fn fixes_for(passage: Str, position: Int, zeros: Zeros) -> List<Fix> {
+  check = checks_in(passage, zeros)[position]
+  if is_settled(check) { return [] }
+  var fixes = List<Fix>()
+  for proposal in list_proposals_for(check, passage) + proposals_for(check, passage) {
+    if fixes.any(fix => fix.proposal.suspect == proposal.suspect) { continue }
+    mended = proposal.replacement.applied_to(passage) else panic("it was made for this passage")
+    after = checks_in(mended, zeros).get(position) else continue
+
+    // A warning mustn't go just because one of the figures can no longer be read.
+    has_lost_figure = after.statement.figures().size < check.statement.figures().size
+    if has_lost_figure and proposal.suspect != :vast_percent { continue }
+    if progress(after) > progress(check) {
+      fixes.push(Fix { proposal, is_enough: is_settled(after) })
+    }
+  }
+
+  fixes.sorted_by(fix => not fix.is_enough)
+}
+
+fn is_settled(check: Check) -> Bool { check.outcome is :agrees | :unchecked }
+
+// How far the statement gets through the checks, in the order that they're made.
+fn progress(check: Check) -> (Int, Int) {
+  beyond_arithmetic = match check.outcome {
+    _ if check.verdict is :conflict(_) => 0
+    :flagged(:count) => 1
+    :flagged(_) => 0
+    :doubt(_) => 2
+    :agrees | :unchecked => 3
+  }
+
+  (stages_passed(check.verdict), beyond_arithmetic)
+}

@@ -1,0 +1,113 @@
+fn fixes_of(text: Str) -> List<Fix> { fixes_for(text, 0, :in_long_numbers) }
+
+fn applied(fix: Fix, text: Str) -> Text {
+  fix.proposal.replacement.applied_to(text) else panic("the fix applies")
+}
+
+fn mended(text: Str) -> List<Text> { fixes_of(text).map(fix => applied(fix, text)) }
+
+test "any of the three figures may be the wrong one" {
+  // 0.5 / 4.1 is 12.2%, 4.6 / 1.2 is 3.83, and 4.1 * 1.2 is 4.92.
+  expect mended("Sales rose 20% to $4.6m from $4.1m.") == [
+    "Sales rose 12% to $4.6m from $4.1m.",
+    "Sales rose 20% to $4.6m from $3.8m.",
+    "Sales rose 20% to $4.9m from $4.1m.",
+  ]
+}
+
+test "a wrong direction is mended by the word or by the figures" {
+  expect mended("Debt rose to $900m from $1.2bn.")
+    == ["Debt fell to $900m from $1.2bn.", "Debt rose to $1.2bn from $900m."]
+  expect mended("Debt rose from $4.6 to $4.1 million.")[1] == "Debt rose from $4.1 to $4.6 million."
+  expect mended("Debt was $4.0m versus $5.0m, an increase of 20%.")[0]
+    == "Debt was $4.0m versus $5.0m, a decrease of 20%."
+  expect mended("Cash was flat at $4.6m versus $4.1m.")
+    == ["Cash was flat at $4.6m versus $4.6m.", "Cash was flat at $4.1m versus $4.1m."]
+}
+
+test "percent and points are mended by the unit or by the number" {
+  expect mended("Margin rose 2% to 42.0% from 40.0%.")[..2] == [
+    "Margin rose 2 percentage points to 42.0% from 40.0%.",
+    "Margin rose 5% to 42.0% from 40.0%.",
+  ]
+  expect mended("Margin rose 500 bps to 42% from 40%.")[..2]
+    == ["Margin rose 5% to 42% from 40%.", "Margin rose 200 bps to 42% from 40%."]
+  expect mended("Sales rose 12 points to $4.6m from $4.1m.")
+    == ["Sales rose 12% to $4.6m from $4.1m."]
+}
+
+test "a slip of scale is mended by the scale" {
+  expect mended("Sales rose $0.5 million to $4.6 billion from $4.1 million.")
+    .has("Sales rose $0.5 million to $4.6 million from $4.1 million.")
+}
+
+test "causes that fall short are mended by an item, a hedge or any figure" {
+  expect mended("Sales rose $0.9m, due to two items: $0.3m from price and $0.2m from mix.") == [
+    "Sales rose $0.9m, due to three items: $0.3m from price and $0.2m from mix, plus $0.4m from other items.",
+    "Sales rose $0.9m, partly due to two items: $0.3m from price and $0.2m from mix.",
+    "Sales rose $0.5m, due to two items: $0.3m from price and $0.2m from mix.",
+    "Sales rose $0.9m, due to two items: $0.7m from price and $0.2m from mix.",
+    "Sales rose $0.9m, due to two items: $0.3m from price and $0.6m from mix.",
+  ]
+}
+
+test "a new item is worded to match its list" {
+  (text, item) = each(
+    ("Sales fell $0.5m, due to $0.9m from price", ", partly offset by $0.4m from other items"),
+    (
+      "Sales rose $0.9m, due to $0.7m from price, offset by $0.2m from mix",
+      "; other items contributed $0.4m",
+    ),
+    ("Sales rose $0.9m, due to:\n  • Price: $0.5m", "\n  • Other items: $0.4m"),
+    ("Sales rose $0.1m, due to:\n1. Price: $0.5m", "\n2. Offset by other items: $0.4m"),
+  )
+  expect mended(text)[0] == "{text}{item}"
+}
+
+test "a miscount is mended by the count" {
+  expect mended("Sales rose $5m, due to three items: $3m from price and $2m from mix.")
+    == ["Sales rose $5m, due to two items: $3m from price and $2m from mix."]
+}
+
+test "with two mistakes, a fix says that it isn't enough" {
+  fixes = fixes_of("Sales rose $0.9m, or 40%, to $4.6m from $4.1m.")
+  expect fixes.map(fix => (fix.proposal.offered, fix.is_enough))
+    == [("$0.5m", false), ("$3.7m", false), ("$5.0m", false)]
+}
+
+type Tenths = Int where 0 <= it <= 3000
+type Verb = rose | fell | improved
+
+fn sentences(verb: Verb, numbers: [Tenths; 6]) -> List<Text> {
+  [a, b, c, d, e, f] =
+    numbers.map(tenths => "{tenths / 10}.{tenths % 10}") else panic("there are six")
+  [
+    "Sales {verb.name} {a}% to ${b}m from ${c}bn.",
+    "Sales {verb.name} ${a}m, or {b}%, to ${c}m.",
+    "Sales {verb.name} ${a}m, or {b}%, to ${c}m from ${d}m, due to ${e}m from price, offset by ${f}k from mix.",
+    "Sales {verb.name} {a}%, driven by {b} points of price and {c} points of volume.",
+    "Margin {verb.name} {a} points to {b}% from {c}%.",
+    "Income {verb.name} ${a}m to a loss of ${b}m from a profit of ${c}m.",
+    "Sales {verb.name} to ${a}m from ${b}m, an increase of {c}%.",
+    "Sales {verb.name} {a}% to ${b}m.",
+    "Sales {verb.name} -{a}% to ${b}m from ${c}m.",
+  ]
+}
+
+test "every warning has a fix, and any choice of fixes ends with no warning" (
+  verb: Verb,
+  numbers: [Tenths; 6],
+  pattern: u8,
+  choices: [u8; 6],
+) {
+  all = sentences(verb, numbers)
+  var text = copy all[pattern % all.size]
+  for choice in choices {
+    if is_settled(checks_in(text, :in_long_numbers)[0]) { return }
+    fixes = fixes_of(text)
+    if fixes.is_empty() { panic("there's no fix for: {text}") }
+    text = applied(fixes[choice % fixes.size], text)
+  }
+
+  panic("there's still a warning for: {text}")
+}
