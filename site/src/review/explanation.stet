@@ -1,0 +1,118 @@
+// Puts a verdict into words.
+import ../reading/statement { Role }
+import ./check { Check, Outcome }
+import ./working { bridge_of, comparison_of }
+
+pub table headline(outcome: Outcome) -> Str {
+  :flagged(:direction)                    => "Wrong direction"
+  :flagged(:change) or :flagged(:percent) => "Can’t all be true"
+  :flagged(:causes)                       => "Causes miss the total"
+  :flagged(:means_points)                 => "Points, not percent"
+  :flagged(:means_percent)                => "Percent, not points"
+  :flagged(:count)                        => "Miscounted"
+  :doubt(_)                               => "Too rounded to confirm"
+  :agrees                                 => "Adds up"
+  :unchecked                              => "Not checked"
+}
+
+pub fn explanation(check: Check, text: Str) -> Text {
+  main = match check.outcome {
+    :flagged(:direction) => wrong_direction(check, text)
+    :flagged(:change) => misfit(check, :change, text)
+    :flagged(:percent) => misfit(check, :percent, text)
+    :flagged(:causes) => missed_total(check, text)
+    :flagged(:means_points) =>
+      "The gap between two percentages is in points. {misfit(check, :percent, text)}"
+    :flagged(:means_percent) if check.statement.change is none =>
+      "Points measure the gap between two percentages, and these figures are amounts."
+    :flagged(:means_percent) => "That number is the relative change. {misfit(check, :change, text)}"
+    :flagged(:count) => miscount(check, text)
+    :doubt(:direction) => "As written, {wrong_direction(check, text)} That could be true before rounding, and another digit would settle it."
+    :doubt(_) => "{quoted(check, :percent, text)} is just possible as a relative change, but it’s also the gap in percentage points."
+    :agrees => agreement(check, text)
+    :unchecked => what_is_missing(check)
+  }
+
+  "{main}{note_on_causes(check)}"
+}
+
+fn quoted(check: Check, role: Role, text: Str) -> Text {
+  check.statement.figure(role).map(figure => figure.span.text_in(text))
+    else panic("the outcome is about this figure")
+}
+
+fn wrong_direction(check: Check, text: Str) -> Text {
+  (some(start), some(end)) =
+    (check.facts.start, check.facts.end) else return "The words say that it went both ways."
+  move = if end.written > start.written {
+    "a rise"
+  } else if end.written < start.written {
+    "a fall"
+  } else {
+    "no change"
+  }
+
+  words = check.statement.words.map(word => "“{word.span.text_in(text)}”").join(" and ")
+  "{quoted(check, :start, text)} to {quoted(check, :end, text)} is {move}, but the text says {words}."
+}
+
+fn misfit(check: Check, role: Role, text: Str) -> Text {
+  if comparison_of(check, role, text) is some(comparison) and comparison.needs is some(needs) {
+    "The other figures make it {comparison.style.signed(needs.written)}. Rounding allows {comparison.range_text(needs)}, but not {quoted(check, role, text)}."
+  } else {
+    "No values could make this true, however they were rounded."
+  }
+}
+
+fn missed_total(check: Check, text: Str) -> Text {
+  bridge =
+    bridge_of(check, text) else return "Together, the causes don’t go the way that the text says."
+  (sum, total) =
+    (bridge.style.signed(bridge.sum.written), bridge.style.signed(bridge.total.written))
+  "The causes come to {sum}, against a total of {total}. Rounding can’t close a gap of {bridge.style.size(bridge.gap())}."
+}
+
+fn miscount(check: Check, text: Str) -> Text {
+  announced = check.statement.causes?.announced else panic("a miscount has a count")
+  "The text says “{announced.span.text_in(text)}”, but lists {check.statement.listed().size}."
+}
+
+// Says so if a reader with a calculator would get something else.
+fn agreement(check: Check, text: Str) -> Text {
+  for role in [Role.percent, :change] {
+    comparison = comparison_of(check, role, text) else continue
+    if comparison.needs is some(needs) and not comparison.stated.range.has(needs.written) {
+      return "The other figures make it {comparison.style.signed(needs.written)} as written, but {quoted(check, role, text)} is possible before rounding."
+    }
+  }
+
+  "These figures can all be true together."
+}
+
+fn what_is_missing(check: Check) -> Text {
+  statement = check.statement
+  missing = match (statement.start, statement.end) {
+    (none, none) => "no starting or ending value"
+    (none, _) => "no starting value"
+    (_, none) => "no ending value"
+    else => "no change or direction"
+  }
+
+  hint = if statement.is_about_rate() and statement.percent is not none {
+    " If the rate moved by that many points, say so."
+  } else {
+    ""
+  }
+
+  "Found {missing} to check this against.{hint}"
+}
+
+fn note_on_causes(check: Check) -> Str {
+  causes = check.statement.causes else return ""
+  if causes.items.is_empty() { return " The causes have no amounts to add up." }
+  if check.facts.causes.is_empty() {
+    " The causes weren’t added up, since the list may not be the whole story."
+  } else {
+    ""
+  }
+}
