@@ -1,0 +1,43 @@
+// Every statement in a draft, checked.
+import ../reading/figure { Zeros }
+import ../reading/passages { passages_of }
+import ../reading/span { Span }
+import ./check { Check, checks_in }
+
+// The check's spans count from the start of its passage, which is `offset` into the draft.
+// `position` is its place among that passage's statements.
+pub data Finding { passage: Text, offset: Int, position: Int, check: Check }
+
+pub type Status = flagged | doubt | agrees | unchecked
+
+pub fn findings_in(text: Str, zeros: Zeros) -> List<Finding> {
+  var findings = List<Finding>()
+  for span in passages_of(text) {
+    passage = span.text_in(text)
+    for position, check in checks_in(passage, zeros) {
+      findings.push(Finding { passage, offset: span.start, position, check })
+    }
+  }
+
+  findings
+}
+
+pub fn Finding.span(self) -> Span { @check.statement.span.moved(@offset) }
+
+pub fn Finding.status(self) -> Status {
+  match @check.outcome {
+    :flagged(_) => :flagged
+    :doubt(_) => :doubt
+    :agrees => :agrees
+    :unchecked => :unchecked
+  }
+}
+
+// The innermost finding at the caret. One that's just been ended with a period still counts.
+pub fn finding_at(findings: [Finding], caret: Int) -> Int? {
+  if findings.find_last_where(finding => finding.span().touches(caret)) is some(index) {
+    return index
+  }
+
+  findings.find_last_where(finding => finding.span().touches(caret - 1))
+}

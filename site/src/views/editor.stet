@@ -1,0 +1,44 @@
+// A textarea can't style its own text, so the marks are drawn on a copy that lies just behind it.
+import browser
+import ../draft
+import ../review/marks { runs_of }
+
+pub view Editor() {
+  <div class="desk">
+    <div class="sheet">
+      <Marks/>
+      <textarea
+        id="commentary"
+        aria-label="Commentary"
+        placeholder="Write or paste your commentary, such as “Revenue rose 12% to $4.6 million from $4.1 million.”"
+        spellcheck="false"
+        value={draft.text}
+        on.input={draft.type_text(value, event.selection?.1 else value.size)}
+        on.keyup={if event.selection is some((start, _)) { draft.move_caret(start) }}
+        on.click={follow_click()}
+      ></textarea>
+    </div>
+  </div>
+}
+
+// A click's event doesn't say where the caret is, and the browser counts in UTF-16.
+fn follow_click() {
+  field = document.get_element_by_id("commentary")?.as<HTMLTextAreaElement>() else return
+  draft.move_caret(String.slice(draft.text, 0, field.selection_start).size)
+}
+
+view Marks() {
+  live runs = runs_of(draft.text, draft.findings)
+
+  <div class="marks" aria-hidden="true">
+    for index, run in @runs key index {
+      <span
+        data-mark={run.mark.name}
+        data-status={run.status?.name}
+        class.selected={run.finding is not none and run.finding == draft.selected}
+      >
+        {run.text}
+      </span>
+    }
+  </div>
+}

@@ -1,0 +1,82 @@
+import icons { Icon }
+import ../draft
+import ../review/explanation { explanation, headline }
+import ../review/findings { Finding, Status }
+import ../review/working { capitalized }
+
+pub view Review() {
+  <aside aria-label="Review">
+    <Tally/>
+    <div class="cards">
+      for index, finding in draft.findings key index {
+        <Card index={index} finding={finding} is_selected={draft.selected == index}/>
+      }
+      if draft.findings.is_empty() {
+        <p class="empty">
+          "Each sentence that says how a figure moved is checked here as you write."
+        </p>
+      }
+    </div>
+  </aside>
+}
+
+fn count(status: Status) -> Int { draft.findings.count(finding => finding.status() == status) }
+
+view Tally() {
+  live others = [
+    (count(:doubt), "in doubt"),
+    (count(:agrees), if count(:agrees) == 1 { "adds up" } else { "add up" }),
+    (count(:unchecked), "not checked"),
+  ]
+
+  <header>
+    <hgroup role="status">
+      <h2>
+        if draft.findings.is_empty() {
+          "Nothing to check yet"
+        } else if count(:flagged) == 0 {
+          "No warnings"
+        } else {
+          {count(:flagged).with_noun("warning", "warnings")}
+        }
+      </h2>
+      <p>
+        {@others
+          .filter(other => other.0 > 0)
+          .map(((number, words)) => "{number} {words}")
+          .join(" · ")}
+      </p>
+    </hgroup>
+  </header>
+}
+
+view Card(index: Int, finding: Finding, is_selected: Bool) {
+  task keep_in_view {
+    run while is_selected
+    Window.scroll_into_view("card-{index}")
+  }
+
+  <article id="card-{index}" data-status={finding.status().name} class.selected={is_selected}>
+    <button
+      class="plain title"
+      aria-expanded={is_selected}
+      on.click={draft.move_caret(finding.span().start)}
+    >
+      <StatusIcon status={finding.status()}/>
+      <span class="subject">{capitalized(finding.check.statement.subject)}</span>
+      <span class="headline">{headline(finding.check.outcome)}</span>
+    </button>
+    if is_selected or finding.status() is :flagged | :doubt {
+      <p class="explanation">{explanation(finding.check, finding.passage)}</p>
+    }
+  </article>
+}
+
+view StatusIcon(status: Status) {
+  match status {
+    :flagged => <Icon name={icons.equal_not}/>
+    :doubt => <Icon name={icons.equal_approximately}/>
+    :agrees => <Icon name={icons.check}/>
+    :unchecked => <Icon name={icons.circle_dashed}/>
+  }
+}
