@@ -23,3 +23,11 @@
 [data-mark="end"] { --ink: light-dark(#2455d0, #8fb0ff) }
 [data-mark="change"] { --ink: light-dark(#8a36b8, #d6a1f5) }
 [data-mark="cause"] { --ink: light-dark(#9a5b00, #f0b560) }
+
+h3 {
+  margin: 0 0 0.125rem;
+  color: var(--muted-foreground);
+  font-size: 0.6875rem;
+  letter-spacing: 0.06em;
+  text-transform: uppercase;
+}

@@ -13,7 +13,7 @@ header {
   border-bottom: 1px solid var(--border);
 }
 
-h1 { font-size: clamp(0.9375rem, 3.5vw, 1.375rem); line-height: 1.2 }
+h1 { margin: 0; font-size: clamp(0.9375rem, 3.5vw, 1.375rem); line-height: 1.2 }
 
 /* Accountants rule a total twice. */
 h1 span {

@@ -1,6 +1,10 @@
 import extra/panes { Pane, Panes }
+import widgets/shortcuts { Command }
+import widgets/tooltips
+import ./draft
 import ./views/editor { Editor }
 import ./views/review { Review }
+import ./views/toolbar { Toolbar }
 
 const side_by_side = [
   Pane { label: "Draft", least: 360 },
@@ -9,6 +13,15 @@ const side_by_side = [
 
 const stacked = [Pane { label: "Draft", least: 120 }, Pane { label: "Review", least: 48 }]
 
+type Shortcut = undo | redo
+
+const commands = [
+  Command { id: Shortcut.undo, label: "Undo", keys: "mod+z" },
+  Command { id: Shortcut.redo, label: "Redo", keys: "mod+shift+z" },
+  Command { id: Shortcut.redo, label: "Redo", keys: "mod+y" },
+]
+
+var listener = shortcuts.Listener()
 var is_narrow = false
 
 task follow_width {
@@ -18,9 +31,16 @@ task follow_width {
   }
 }
 
+fn press(event: KeyEvent) {
+  // The page has its own history, so these keys are taken from the textarea too.
+  shortcut = @listener.press(KeyEvent { ..event, in_text_field: false }, commands) else return
+  if shortcut == :undo { draft.undo() } else { draft.redo() }
+  if event.in_text_field { draft.restore_caret() }
+}
+
 view Page() {
-  <div class="app">
-    <header><h1>"Commentary That " <span>"Adds Up"</span></h1></header>
+  <div class="app" on.keydown={press(event)}>
+    <header><h1>"Commentary That " <span>"Adds Up"</span></h1><Toolbar/></header>
     <main>
       <Panes panes={if @is_narrow { stacked } else { side_by_side }} is_stacked={@is_narrow}>
         view pane(index) {
@@ -28,5 +48,6 @@ view Page() {
         }
       </Panes>
     </main>
+    <tooltips.Tooltips/>
   </div>
 }

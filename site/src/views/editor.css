@@ -67,6 +67,8 @@ textarea:focus-visible { outline: 1px solid color-mix(in srgb, var(--primary) 45
 
 .selected { --strength: 22% }
 
+.previewed { --strength: 38%; outline: 2px solid var(--ink); outline-offset: 1px }
+
 .selected::before {
   position: absolute;
   bottom: 100%;

@@ -8,13 +8,14 @@ pub view Editor() {
     <div class="sheet">
       <Marks/>
       <textarea
-        id="commentary"
+        id={draft.field_id}
         aria-label="Commentary"
         placeholder="Write or paste your commentary, such as “Revenue rose 12% to $4.6 million from $4.1 million.”"
         spellcheck="false"
         value={draft.text}
         on.input={draft.type_text(value, event.selection?.1 else value.size)}
         on.keyup={if event.selection is some((start, _)) { draft.move_caret(start) }}
+        on.beforeinput={redirect_undo(event)}
         on.click={follow_click()}
       ></textarea>
     </div>
@@ -23,8 +24,20 @@ pub view Editor() {
 
 // A click's event doesn't say where the caret is, and the browser counts in UTF-16.
 fn follow_click() {
-  field = document.get_element_by_id("commentary")?.as<HTMLTextAreaElement>() else return
+  field = document.get_element_by_id(draft.field_id)?.as<HTMLTextAreaElement>() else return
   draft.move_caret(String.slice(draft.text, 0, field.selection_start).size)
+}
+
+// The browser's own Undo, in its menus, knows nothing of the fixes.
+fn redirect_undo(event: TextEvent) {
+  match event.input_type {
+    "historyUndo" => draft.undo()
+    "historyRedo" => draft.redo()
+    else => return
+  }
+
+  event.prevent_default()
+  draft.restore_caret()
 }
 
 view Marks() {
@@ -36,6 +49,11 @@ view Marks() {
         data-mark={run.mark.name}
         data-status={run.status?.name}
         class.selected={run.finding is not none and run.finding == draft.selected}
+        class.previewed={
+          draft.previewed is some(span)
+            and span.start < run.start + run.text.size
+            and run.start < span.end
+        }
       >
         {run.text}
       </span>

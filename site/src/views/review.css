@@ -19,7 +19,7 @@ hgroup {
   gap: 0 0.75rem;
 }
 
-h2 { font-size: 1.375rem }
+h2 { font-family: var(--font-serif); font-size: 1.375rem }
 
 .cards {
   display: grid;

@@ -3,6 +3,7 @@ import ../draft
 import ../review/explanation { explanation, headline }
 import ../review/findings { Finding, Status }
 import ../review/working { capitalized }
+import ./choices { Choices }
 
 pub view Review() {
   <aside aria-label="Review">
@@ -56,7 +57,12 @@ view Card(index: Int, finding: Finding, is_selected: Bool) {
     Window.scroll_into_view("card-{index}")
   }
 
-  <article id="card-{index}" data-status={finding.status().name} class.selected={is_selected}>
+  <article
+    id="card-{index}"
+    tabindex="-1"
+    data-status={finding.status().name}
+    class.selected={is_selected}
+  >
     <button
       class="plain title"
       aria-expanded={is_selected}
@@ -69,6 +75,7 @@ view Card(index: Int, finding: Finding, is_selected: Bool) {
     if is_selected or finding.status() is :flagged | :doubt {
       <p class="explanation">{explanation(finding.check, finding.passage)}</p>
     }
+    if finding.status() is :flagged | :doubt { <Choices finding={finding}/> }
   </article>
 }
 
