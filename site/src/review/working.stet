@@ -88,8 +88,10 @@ pub fn bridge_of(check: Check, text: Str) -> Bridge? {
     })
   }
 
+  stated = [check.facts.change, check.facts.start, check.facts.end].filter_map(fact => fact)
+  written = (check.facts.causes + stated).map(fact => fact.written)
   Bridge {
-    style: style_of(check.statement.listed()[0].figure, text).unsigned(),
+    style: style_of(check.statement.listed()[0].figure, text).unsigned().exact_for(written),
     steps,
     sum: sum_of(check.facts.causes),
     total: try total_to_explain(check.facts),

@@ -40,6 +40,17 @@ pub fn Style.size(self, value: i128) -> Text {
 
 pub fn Style.signed(self, value: i128) -> Text { "{minus_if(value)}{@unsigned().size(value)}" }
 
+// A style with enough decimals to write each of these exactly, so that a column of them adds up.
+pub fn Style.exact_for(self, values: [i128]) -> Style {
+  var decimals = @decimals
+  while last_place(@scale, decimals + 1) is some(finer)
+      and values.any(value => value % (10 * finer) != 0) {
+    decimals += 1
+  }
+
+  Style { ..self, decimals }
+}
+
 // The ends of a range get an extra decimal where they need it, as in "$4.55 million".
 pub fn Style.range(self, range: Range) -> Text {
   style = @unsigned().suited_to(max(range.low.abs(), range.high.abs()))

@@ -4,6 +4,7 @@ import ../review/explanation { explanation, headline }
 import ../review/findings { Finding, Status }
 import ../review/working { capitalized }
 import ./choices { Choices }
+import ./charts { Charts }
 
 pub view Review() {
   <aside aria-label="Review">
@@ -76,6 +77,7 @@ view Card(index: Int, finding: Finding, is_selected: Bool) {
       <p class="explanation">{explanation(finding.check, finding.passage)}</p>
     }
     if finding.status() is :flagged | :doubt { <Choices finding={finding}/> }
+    if is_selected { <Charts finding={finding}/> }
   </article>
 }
 

@@ -1,0 +1,81 @@
+// Draws the working behind a verdict.
+import ../arithmetic/rounded { Rounded }
+import ../review/findings { Finding }
+import ../review/marks { mark_for }
+import ../review/working { Bridge, Comparison, bridge_of, comparisons_of, name_of }
+import ./axis { Axis, Bar }
+
+pub view Charts(finding: Finding) {
+  live comparisons = comparisons_of(finding.check, finding.passage)
+
+  if bridge_of(finding.check, finding.passage) is some(bridge) {
+    <Waterfall bridge={bridge} is_short={finding.check.verdict == :conflict(:causes)}/>
+  }
+  <section>
+    <h3>"What each figure could stand for"</h3>
+    for comparison in @comparisons key comparison.role {
+      <Gauge name={name_of(comparison.role, finding.check.statement)} comparison={comparison}/>
+    }
+  </section>
+}
+
+// The statement can be true just if the figure's two bars overlap.
+view Gauge(name: Str, comparison: Comparison) {
+  live shown = [some(comparison.stated), comparison.needs].filter_map(value => value)
+  live axis = Axis(@shown.flat_map(value => landmarks(comparison, value)))
+
+  <div class="gauge" data-mark={mark_for(comparison.role).name}>
+    <span class="name">{name}</span>
+    <span class="track">
+      if comparison.needs is not none {
+        <Block class="solid" bar={@axis.over(comparison.stated.range)}/>
+      }
+    </span>
+    <span class="value">{comparison.range_text(comparison.stated)}</span>
+    if comparison.needs is some(needs) {
+      <span class="muted">"the rest allow"</span>
+      <span class="track"><Block class="hollow" bar={@axis.over(needs.range)}/></span>
+      <span class="value muted">{comparison.range_text(needs)}</span>
+    }
+  </div>
+}
+
+// An endless range runs off the axis, and doesn't stretch it.
+fn landmarks(comparison: Comparison, value: Rounded) -> List<i128> {
+  if comparison.is_endless(value) {
+    [0, 2 * value.written]
+  } else {
+    [value.range.low, value.range.high]
+  }
+}
+
+view Waterfall(bridge: Bridge, is_short: Bool) {
+  live axis = Axis(bridge.steps.map(step => step.to) + [0, bridge.total.written])
+
+  <section>
+    <h3>"How the causes add up"</h3>
+    <div class="waterfall" data-mark="cause">
+      for index, step in bridge.steps key index {
+        <span>{step.label}</span>
+        <span class="track"><Block class="solid" bar={@axis.between(step.from, step.to)}/></span>
+        <span class="value">{bridge.style.signed(step.to - step.from)}</span>
+      }
+      if bridge.gap() != 0 {
+        <span class="rest" class.short={is_short}>
+          if is_short { "Unexplained" } else { "Rounding" }
+        </span>
+        <span class="track rest" class.short={is_short}>
+          <Block class="hollow" bar={@axis.between(bridge.sum.written, bridge.total.written)}/>
+        </span>
+        <span class="value rest" class.short={is_short}>{bridge.style.signed(bridge.gap())}</span>
+      }
+      <strong>"Total"</strong>
+      <span class="track" data-mark="change">
+        <Block class="solid" bar={@axis.between(0, bridge.total.written)}/>
+      </span>
+      <strong class="value">{bridge.style.signed(bridge.total.written)}</strong>
+    </div>
+  </section>
+}
+
+view Block(bar: Bar, ...i) {<i style.left="{bar.left}%" style.width="{bar.width}%" ...></i>}

@@ -1,0 +1,47 @@
+import test_tabs { BrowserTab, css, open_tab }
+
+with test_tabs
+
+fn tab_with(text: Str) -> BrowserTab {
+  tab = open_tab("/")
+  tab.type("Commentary", text)
+  tab
+}
+
+fn bar(tab: BrowserTab, selector: Str) -> Text {
+  tab.attribute(css(selector), "style") else "no bar"
+}
+
+test "each figure's range is shown beside what the rest allow" {
+  tab = tab_with("Sales fell $7m to $10m from $20m.")
+  expect tab.texts(css(".gauge .name")) == ["Starting value", "Ending value", "Change"]
+  expect tab.texts(css(".gauge .value:not(.muted)"))
+    == ["$19.5m to $20.5m", "$9.5m to $10.5m", "$6.5m to $7.5m"]
+  expect tab.texts(css(".gauge .value.muted")) == ["$16m to $18m", "$12m to $14m", "$9m to $11m"]
+
+  // The change's axis runs from 6.5 to 11.
+  expect bar(tab, ".gauge[data-mark=change] .solid") == "left: 0%; width: 22.2%;"
+  expect bar(tab, ".gauge[data-mark=change] .hollow") == "left: 55.5%; width: 44.5%;"
+}
+
+test "the waterfall takes off an offset, and shows what's left" {
+  tab = tab_with("Sales rose $1.0m, due to $0.6m from price, offset by $150k from mix.")
+  expect tab.texts(css(".waterfall > :not(.track)"))
+    == ["Price", "$0.60m", "Mix", "−$0.15m", "Unexplained", "$0.55m", "Total", "$1.00m"]
+  expect [2, 5, 8, 11].map(cell => bar(tab, ".waterfall > :nth-child({cell}) i")) == [
+    "left: 0%; width: 60%;",
+    "left: 45%; width: 15%;",
+    "left: 45%; width: 55%;",
+    "left: 0%; width: 100%;",
+  ]
+}
+
+test "a gap that rounding explains is called that" {
+  tab = tab_with("Sales rose $5m, due to $2m from price and $2m from mix.")
+  expect tab.texts(css(".rest:not(.track)")) == ["Rounding", "$1m"]
+}
+
+test "a hedged figure's range has no top" {
+  tab = tab_with("Sales rose more than 5% to $46m from $41m.")
+  expect tab.texts(css(".gauge[data-mark=change] .value")) == ["4.5% or more", "9.6% to 14.8%"]
+}
