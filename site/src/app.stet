@@ -1,5 +1,7 @@
 import extra/panes { Pane, Panes }
+import widgets/dialog
 import widgets/shortcuts { Command }
+import widgets/toasts
 import widgets/tooltips
 import ./draft
 import ./views/editor { Editor }
@@ -49,5 +51,7 @@ view Page() {
       </Panes>
     </main>
     <tooltips.Tooltips/>
+    <toasts.ToastList/>
+    <dialog.ConfirmDialog/>
   </div>
 }

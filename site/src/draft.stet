@@ -1,4 +1,6 @@
 // The analyst's draft, and what the page has found in it. Only this file can change the draft.
+import json { Json }
+import storage
 import extra/undo { History }
 import ./examples
 import ./reading/span { Span }
@@ -12,7 +14,11 @@ const typing_pause = 1s
 
 data Version { text: Text, caret: Int? }
 
-pub var text = examples.quarter_end
+data Saved { text: Text = examples.quarter_end }
+Saved is Json
+
+live saved = storage.slot("draft", Saved {}, area: :unsent, on.outside_change: forget_history())
+pub live text = @saved.value.text
 
 // Where the analyst is in the text. Until they go somewhere, the first warning is selected.
 var caret: Int? = none
@@ -51,6 +57,11 @@ pub fn apply_fix(finding: Finding, replacement: Replacement) {
   show(Version { text: mended, caret: finding.span().start })
 }
 
+pub fn start_over(text: Str) {
+  @history.record(current())
+  show(Version { text, caret: none })
+}
+
 pub fn undo() {
   var version = current()
   if @history.undo(edit version) { show(version) }
@@ -69,8 +80,15 @@ pub fn restore_caret() {
 fn current() -> Version { Version { text: @text, caret: @caret } }
 
 fn show(version: Version) {
-  @text = version.text
+  @saved.change(it => it.text = copy version.text)
   @caret = version.caret
   @previewed = none
   @last_typed_at = none
+}
+
+// After another tab has changed the draft, an Undo here would erase its work.
+fn forget_history() {
+  @history.clear()
+  @last_typed_at = none
+  @previewed = none
 }

@@ -62,3 +62,33 @@ test "typing is undone as far as its last pause" {
   tab.click("Redo")
   expect tab.value("Commentary") == "Sales ro"
 }
+
+test "the draft is still there after a reload, even if it's empty" {
+  typed = each(mistaken, "")
+  tab = open_tab("/")
+  tab.type("Commentary", typed)
+  wait(1s)
+  tab.reload()
+  expect tab.value("Commentary") == typed
+}
+
+test "typing and checking go on when the draft can't be saved" {
+  tab = open_tab("/")
+  tab.set_storage_full(true)
+  tab.type("Commentary", mistaken)
+  expect tab.value("Commentary") == mistaken and tab.is_visible("1 warning")
+}
+
+test "two tabs work on one draft, and neither can undo the other's work" {
+  first = open_tab("/")
+  second = open_tab("/")
+  first.type("Commentary", mistaken)
+  wait(1s)
+  second.type("Commentary", "Note. {mistaken}")
+  wait(1s)
+  expect first.is_disabled("Undo")
+  first.click(css(".suspect", text: "Percentage"))
+  wait(1s)
+  expect second.value("Commentary")
+    == "Note. Café tax rose 20%. Sales rose 12% to $4.6m from $4.1m. Cash is $4.6m."
+}

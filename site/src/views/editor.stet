@@ -16,7 +16,7 @@ pub view Editor() {
         on.input={draft.type_text(value, event.selection?.1 else value.size)}
         on.keyup={if event.selection is some((start, _)) { draft.move_caret(start) }}
         on.beforeinput={redirect_undo(event)}
-        on.click={follow_click()}
+        on.mouseup={follow_click()}
       ></textarea>
     </div>
   </div>
