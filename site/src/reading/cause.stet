@@ -46,6 +46,13 @@ pub fn may_be_level(item: [Token]) -> Bool {
     and item.all(token => token.meaning is not :direction(_) | :contributed | :subtracted | :from)
 }
 
+// The figure in "the $10m loan" or "buying Acme for $20m" is that thing's size, and not its effect.
+pub fn may_be_size(item: [Token]) -> Bool {
+  [at] = share_positions(item) else return false
+  item.get(at - 1)?.text == "for"
+    or (item.get(at + 1) is some(next) and (is_naming(next) or next.meaning is :direction(_)))
+}
+
 fn effect_of(item: [Token], move: Direction?) -> Effect {
   if item.any(token => two_edged_words.words().any(word => word == token.text)) { return :either }
   if move is some(:rise) and item.any(token => token.meaning is :subtracted) {

@@ -1,6 +1,6 @@
 // Finds the list of causes that follows a clause.
 import ../arithmetic/facts { Direction }
-import ./cause { Cause, cause_in, is_naming, may_be_level, share_positions }
+import ./cause { Cause, cause_in, is_naming, may_be_level, may_be_size, share_positions }
 import ./clauses { Clause }
 import ./cues { wording_at }
 import ./span { Span }
@@ -37,10 +37,15 @@ pub fn causes_after(clause: Clause, move: Direction?, tokens: [Token], text: Str
   }
 
   causes.read_items(tokens[first..], move, text)
+  causes.doubt_brackets(text)
 
   // Causes in sentences of their own are only all there is if that many were announced.
   is_in_prose = meaning_at(tokens, first - 1) is :stop and tokens[first - 1].text != "\n"
   if is_in_prose and causes.announced?.count != some(causes.items.size) {
+    causes.is_complete = false
+  }
+
+  if causes.items.size == 1 and items_of(tokens[first..]).any(may_be_size) {
     causes.is_complete = false
   }
 
@@ -63,6 +68,15 @@ fn Causes.read_items(edit self, tokens: [Token], move: Direction?, text: Str) {
       @span = @span.through(item[item.size - 1].span)
       @is_complete = false
     }
+  }
+}
+
+// If only some of the figures are in brackets, those may be an accountant's negatives.
+fn Causes.doubt_brackets(edit self, text: Str) {
+  in_brackets = @items.map(cause => text[..cause.figure.span.start].ends_with("("))
+  if not in_brackets.has(false) { return }
+  for index, is_bracketed in in_brackets {
+    if is_bracketed and @items[index].effect == :with_move { @items[index].effect = :either }
   }
 }
 
@@ -131,8 +145,9 @@ fn is_new_subject(item: [Token]) -> Bool {
     and item.all(token => token.meaning is not :contributed | :subtracted)
 }
 
-// As in "…, and costs fell $0.2m".
+// As in "…, and costs fell $0.2m", or a later sentence such as "Europe contributed $1.2m".
 fn may_be_own_statement(item: [Token]) -> Bool {
+  if item[0].text == "." and item.any(token => token.meaning is :contributed) { return true }
   verb = item.find_where(token => token.is_verb()) else return false
   item[0].meaning is not :bullet
     and wording_at(item, verb) is not none

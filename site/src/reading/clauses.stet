@@ -50,7 +50,7 @@ pub fn clauses_of(tokens: [Token]) -> List<Clause> {
 fn phrase_from(tokens: [Token], first: Int) -> Clause {
   var phrase = Clause { first, next: first, is_sequel: is_sequel(tokens, first) }
   for at in first..tokens.size {
-    if at > first and starts_phrase(tokens, at, phrase.has_figure) { break }
+    if at > first and starts_phrase(tokens, at, phrase) { break }
     phrase.next = at + 1
     if wording_at(tokens, at) is some(wording) {
       // In "The decline in sales slowed", only the verb says how the figures moved.
@@ -59,6 +59,7 @@ fn phrase_from(tokens: [Token], first: Int) -> Clause {
     }
 
     if tokens[at].meaning is :basis(basis) and basis != :adjusted { phrase.basis = basis }
+    if phrase.start is not none and is_earlier_quarter(tokens, at) { phrase.basis = :quarter }
     if tokens[at].meaning is :figure(figure) {
       phrase.has_figure = true
       if part_of(tokens, at, first) is some(part) {
@@ -68,6 +69,12 @@ fn phrase_from(tokens: [Token], first: Int) -> Clause {
   }
 
   phrase
+}
+
+// As in "from $4.5m in Q2", with no year after it.
+fn is_earlier_quarter(tokens: [Token], at: Int) -> Bool {
+  tokens[at].text is "q1" | "q2" | "q3" | "q4" | "quarter"
+    and meaning_at(tokens, at + 1) is :stop | :comma
 }
 
 fn Clause.is_idle(self) -> Bool {
@@ -96,13 +103,15 @@ fn Clause.absorb(edit self, phrase: Clause) {
   if @basis is none { @basis = phrase.basis }
 }
 
-fn starts_phrase(tokens: [Token], at: Int, follows_figure: Bool) -> Bool {
+fn starts_phrase(tokens: [Token], at: Int, phrase: Clause) -> Bool {
   match tokens[at].meaning {
     :comma | :colon | :joiner | :aside => true
     :versus => meaning_at(tokens, at - 1) is not :direction(_)
-    :direction(wording) => follows_figure
+    :direction(wording) => phrase.has_figure
       and (wording.form == :verb
         or (wording.form == :particle and meaning_at(tokens, at + 1) is :figure(_)))
+    // As in "Profit rose to $5m on sales up 3%".
+    :other => phrase.end is not none and tokens[at].text is "on" | "amid" | "following" | "given"
     else => is_break(tokens[at].meaning)
   }
 }

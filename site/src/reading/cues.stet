@@ -12,6 +12,10 @@ pub fn part_of(tokens: [Token], at: Int, first: Int) -> Part? {
   cue = cue_before(tokens, at)
   if is_named_change(tokens, at, cue) { return :change }
   match meaning_at(tokens, cue) {
+    // As in "from a $2m increase in sales".
+    _ if meaning_at(tokens, at + 1) is :direction(wording) and wording.form == :noun => none
+    // As in "grew at 5%".
+    :to if tokens[cue].text == "at" and is_moving_verb(tokens, cue - 1) => none
     :to => :end
     :from | :versus => :start
     :by => :change
@@ -27,8 +31,11 @@ pub fn wording_at(tokens: [Token], at: Int) -> Wording? {
   :direction(wording) = meaning_at(tokens, at) else return none
   before = meaning_at(tokens, at - if meaning_at(tokens, at - 1) is :basis(_) { 2 } else { 1 })
   after = meaning_after(tokens, at)
+  describes_level =
+    before is :figure(_) and meaning_at(tokens, cue_before(tokens, at - 1)) is :to | :from
   is_used = match wording.form {
     :verb => not is_adjective(tokens, at)
+    :noun if describes_level => false
     :noun => before is :figure(_) or after is :of | :from or is_the_subject(tokens, at)
     _ if is_above_or_below(tokens[at]) => before is :figure(_) | :comma
     else => before is :figure(_) or after is :figure(_) | :to | :from | :by | :versus
@@ -57,6 +64,12 @@ fn meaning_after(tokens: [Token], at: Int) -> Meaning {
 }
 
 fn is_above_or_below(token: Token) -> Bool { token.text is "above" | "below" }
+
+fn is_moving_verb(tokens: [Token], at: Int) -> Bool {
+  wording_at(tokens, at) is some(wording)
+    and wording.form == :verb
+    and wording.direction != some(:flat)
+}
 
 // As in "on increased costs".
 fn is_adjective(tokens: [Token], at: Int) -> Bool {
@@ -116,7 +129,11 @@ fn part_after_link(tokens: [Token], at: Int, first: Int) -> Part? {
     }
   }
 
-  if tokens[first].meaning is :versus { :start } else { :end }
+  if tokens[first].meaning is not :versus { return :end }
+
+  // It has to be the same thing, which "…, against costs of $3m" isn't.
+  name = try tokens[..at].last_where(token => token.meaning is :other)
+  if tokens[..first].any(token => token.text == name.text) { :start } else { none }
 }
 
 // As in "We grew revenue 12% to $4.6m", "Profit of $2m" and "Revenue $4.6m vs $4.1m".

@@ -1,11 +1,11 @@
 import ./tokens { tokens_of }
 
 // The part of each figure in a phrase, with a dash for one that has none.
-fn parts_in(text: Str) -> Text {
+fn parts_in(text: Str, first: Int = 0) -> Text {
   tokens = tokens_of(text)
   var parts = List<Text>()
   for at, token in tokens {
-    if token.is_figure() { parts.push(part_of(tokens, at, 0)?.name else "-") }
+    if token.is_figure() { parts.push(part_of(tokens, at, first)?.name else "-") }
   }
 
   parts.join(" ")
@@ -26,7 +26,8 @@ test "the words before a figure give it its part" {
   expect parts_in("We grew sales 12% to $4.6m") == "change end"
   expect parts_in("Sales of $4.6m were up by $0.5m") == "end change"
   expect parts_in("Net profit of $2m") == "end"
-  expect parts_in("compared with sales of $4.1m") == "start"
+  expect parts_in("Sales compared with sales of $4.1m", first: 1) == "start"
+  expect parts_in("Sales compared with costs of $4.1m", first: 1) == "-"
   expect parts_in("The increase in sales was $0.5m") == "change"
 }
 

@@ -77,6 +77,7 @@ fn all_meanings() -> Map<Text, Meaning> {
     (:basis(:quarter), "last quarter, last quarter's, prior quarter, previous quarter, qoq, q / q"),
     (:basis(:quarter), "sequentially, sequential, quarter over quarter, quarter on quarter"),
     (:basis(:plan), "budget, plan, forecast, guidance, target, consensus, expectations"),
+    (:basis(:plan), "budgeted, planned, expected, estimate, estimates, outlook"),
     (:basis(:adjusted), "constant, organic, organically, underlying, like for like, annualized"),
     (:basis(:adjusted), "a year, per year, per annum, annually, cagr, currency neutral"),
     (:to, "to, at, reaching, to reach"),

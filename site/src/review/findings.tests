@@ -1,0 +1,24 @@
+fn statuses(text: Str) -> List<Status> {
+  findings_in(text, :in_long_numbers).map(finding => finding.status())
+}
+
+test "a figure that's about something else doesn't get a true sentence flagged" {
+  text = each(
+    "Revenue rose 12% year over year to $4.6m, up from $4.5m in Q2.",
+    "Revenue rose 12% to $4.6m versus analysts' estimates of $4.5m.",
+    "Revenue rose 12% to $4.6m vs. $4.5m expected.",
+    "Revenue rose 12% to $4.6m, against costs of $3.0m.",
+    "Revenue rose to $4.6m from $4.1m, down 3% in Europe.",
+    "Profit rose to $5.0m from $4.0m on a 3% decline in costs.",
+    "Profit rose to $5.0m from $4.0m on sales up 5%.",
+    "Profit rose $1.0m to $5.0m from a $2.0m increase in sales.",
+    "Sales grew at 5%, compared with 8% last year.",
+    "Sales rose 5% to $4.6m, down from 8% growth last year.",
+    "Revenue rose $0.5m due to the acquisition of Acme for $20m.",
+    "Interest rose $0.5m due to a $10m increase in borrowings.",
+    "Profit rose 12%, driven by a 150 basis point improvement in gross margin.",
+    "Sales rose $0.5m, due to $0.3m from price and $0.2m from mix. Europe contributed $1.2m.",
+    "Sales rose $50m, driven by three items: pricing $40m, volume $20m and FX ($10m).",
+  )
+  expect not statuses(text).is_empty() and not statuses(text).has(:flagged)
+}
