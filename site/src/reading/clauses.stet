@@ -125,7 +125,7 @@ fn is_sequel(tokens: [Token], first: Int) -> Bool {
   if first == 0 or (tokens[first].meaning is :colon and tokens[first].text == ":") { return false }
   for at in first..tokens.size {
     match tokens[at].meaning {
-      :comma | :colon | :filler | :basis(_) | :was => continue
+      :comma | :colon | :joiner | :contrast | :filler | :basis(_) | :was => continue
       :to | :from | :versus | :by | :also_called | :figure(_) => return true
       else => return wording_at(tokens, at) is not none
     }
@@ -147,6 +147,7 @@ fn belongs(tokens: [Token], clause: Clause, phrase: Clause) -> Bool {
   if not clause.has_figure and clause.words.is_empty() { return true }
   if phrase.is_idle() { return opening is :comma | :versus }
   phrase.is_sequel
+    and opening is not :joiner
     and (clause.start is none or phrase.start is none)
     and (clause.end is none or phrase.end is none)
     and has_same_basis(clause, phrase)

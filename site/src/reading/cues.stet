@@ -1,7 +1,8 @@
 // Works out what part a figure or a direction word plays, from the words around it. Whatever is in
 // doubt gets no part, since a wrong guess would flag a sentence that's true.
 import ./tokens { Token, meaning_at }
-import ./vocabulary { Meaning, Wording }
+import ./vocabulary { Meaning, Wording, transitive_verbs }
+import ./figure
 
 pub type Part = start | end | change
 
@@ -18,6 +19,7 @@ pub fn part_of(tokens: [Token], at: Int, first: Int) -> Part? {
     :to if tokens[cue].text == "at" and is_moving_verb(tokens, cue - 1) => none
     :to => :end
     :from | :versus => :start
+    :hedge(_) if tokens[cue].text == "over" and meaning_at(tokens, cue - 1) is :figure(_) => :start
     :by => :change
     :direction(_) if wording_at(tokens, cue) is none => none
     :direction(_) => if is_above_or_below(tokens[cue]) { :start } else { :change }
@@ -28,7 +30,7 @@ pub fn part_of(tokens: [Token], at: Int, first: Int) -> Part? {
 
 // The word here, if it says how something moved. In "on higher costs", "higher" doesn't.
 pub fn wording_at(tokens: [Token], at: Int) -> Wording? {
-  :direction(wording) = meaning_at(tokens, at) else return none
+  :direction(wording) = meaning_at(tokens, at) else return transitive_at(tokens, at)
   before = meaning_at(tokens, at - if meaning_at(tokens, at - 1) is :basis(_) { 2 } else { 1 })
   after = meaning_after(tokens, at)
   describes_level =
@@ -36,12 +38,24 @@ pub fn wording_at(tokens: [Token], at: Int) -> Wording? {
   is_used = match wording.form {
     :verb => not is_adjective(tokens, at)
     :noun if describes_level => false
+    :noun if before is :to => after is :figure(_) | :by | :to | :from
     :noun => before is :figure(_) or after is :of | :from or is_the_subject(tokens, at)
     _ if is_above_or_below(tokens[at]) => before is :figure(_) | :comma
     else => before is :figure(_) or after is :figure(_) | :to | :from | :by | :versus
   }
 
   if is_used { wording } else { none }
+}
+
+// The object has to lead straight to a figure, as it doesn't in "cut costs to lift margin to 42%".
+fn transitive_at(tokens: [Token], at: Int) -> Wording? {
+  wording = try transitive_verbs.get((try tokens.get(at)).text)
+  var next = at + 1
+  while meaning_at(tokens, next) is :other | :filler | :loss | :profit { next += 1 }
+  has_object = at + 1 < next <= at + 4 and not is_adjective(tokens, at)
+  leads_to_figure =
+    meaning_at(tokens, next) is :to | :from | :by and meaning_at(tokens, next + 1) is :figure(_)
+  if has_object and leads_to_figure { wording } else { none }
 }
 
 // Whether the figure is called a loss, as in "a net loss of $2m", or a profit, or neither.
@@ -102,9 +116,18 @@ fn restates_change(tokens: [Token], at: Int) -> Bool {
   if link.meaning is not :also_called and link.text != "(" { return false }
   earlier = at - if meaning_at(tokens, at - 2) is :comma { 3 } else { 2 }
   meaning_at(tokens, earlier) is :figure(_)
-    and meaning_at(tokens, cue_before(tokens, earlier)) is :direction(_) | :by
+    and (meaning_at(tokens, cue_before(tokens, earlier)) is :direction(_) | :by
+      or ends_move(tokens, earlier, at))
     and (tokens.get(at + 1)?.text else "") is not "of" | "per" | "a" | "in" | "on" | "excluding"
       | "before"
+}
+
+// As in "from $4.1m to $4.6m, or 12%", where `end` is the position of the second amount.
+fn ends_move(tokens: [Token], end: Int, percent: Int) -> Bool {
+  meaning_at(tokens, end - 3) is :from
+    and meaning_at(tokens, end - 1) is :to
+    and tokens[percent].meaning is :figure(figure.Figure { unit: :percent, .. })
+    and meaning_at(tokens, percent + 1) is :stop | :comma
 }
 
 // As in "10% in constant currency" and "an annualized 8%".
@@ -141,6 +164,11 @@ fn part_without_cue(tokens: [Token], at: Int, first: Int) -> Part? {
   if tokens[first..at].any(token => token.is_figure()) { return none }
   if tokens[first..at].any(token => token.is_verb()) {
     return if meaning_after(tokens, at) is :to | :from { :change } else { none }
+  }
+
+  if tokens[at].meaning is :figure(figure.Figure { unit: :percent, .. })
+      and tokens.get(at + 1)?.text == "to" {
+    return :change
   }
 
   follows_name = meaning_at(tokens, at - 1) is :other | :loss | :profit | :colon | :of

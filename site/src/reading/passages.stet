@@ -66,7 +66,7 @@ pub fn statements_in(passage: Str) -> List<Statement> {
   // Its figures are paired by their order, and not by the words beside them.
   if tokens.any(token => token.text == "respectively") { return [] }
 
-  var statements = List<Statement>(), subject = "", read_to = 0
+  var statements = List<Statement>(), subject = "Statement", read_to = 0
   for clause in clauses_of(tokens) {
     var statement = statement_of(clause, tokens, passage) else continue
     if statement.subject == "" { statement.subject = subject }

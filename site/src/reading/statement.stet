@@ -81,7 +81,7 @@ pub fn statement_of(clause: Clause, tokens: [Token], text: Str) -> Statement? {
 
   statement.set_levels(
     clause,
-    subject.last_where(token => token.meaning is :loss | :profit)?.meaning is some(:loss),
+    subject.first_where(token => token.meaning is :loss | :profit)?.meaning is some(:loss),
   )
   for change in clause.changes { statement.add_change(change, own, text) }
   statement

@@ -54,10 +54,16 @@ const verbs = """
   """
 const nouns = """
   increase decrease, rise fall, rise decline, rise drop, increase reduction,
-  jump drop, growth decline, expansion contraction, grow shrink
+  jump drop, gain decline, growth decline, expansion contraction, grow shrink
   """
 const comparatives = "higher lower, above below"
 const particles = "up down"
+
+// These take an object, as in "We cut debt to $2m", and have other uses besides.
+pub const transitive_verbs = by_spelling<Wording>([
+  (Wording { direction: :rise, form: :verb, opposite: "lowered" }, "raised, boosted"),
+  (Wording { direction: :fall, form: :verb, opposite: "raised" }, "lowered, cut, reduced, trimmed"),
+])
 
 pub const meanings = all_meanings()
 

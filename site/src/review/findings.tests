@@ -22,3 +22,18 @@ test "a figure that's about something else doesn't get a true sentence flagged" 
   )
   expect not statuses(text).is_empty() and not statuses(text).has(:flagged)
 }
+
+test "less usual wording is checked too" {
+  (before, right, wrong, after) = each(
+    ("Revenue rose from $4.1m to $4.6m, or ", "12%", "20%", "."),
+    ("Revenue went from $4.1m to $4.6m, a ", "12%", "20%", " gain."),
+    ("Higher prices lifted revenue ", "12%", "20%", " to $4.6m from $4.1m."),
+    ("We expect revenue to increase ", "12%", "20%", " to $4.6m from $4.1m."),
+    ("Revenue was $4.6m, up ", "12%", "20%", " over the prior year's $4.1m."),
+    ("Revenue was $4.6m, up 12% on last year but down ", "4%", "20%", " from $4.8m in Q2."),
+    ("We ", "reduced", "raised", " debt to $2.0m from $2.5m."),
+    ("The loss before income taxes ", "widened", "narrowed", " to $5m from a loss of $3m."),
+  )
+  expect statuses("{before}{right}{after}").last() == some(:agrees)
+  expect statuses("{before}{wrong}{after}").last() == some(:flagged)
+}
