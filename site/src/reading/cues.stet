@@ -2,7 +2,7 @@
 // doubt gets no part, since a wrong guess would flag a sentence that's true.
 import ./tokens { Token, meaning_at }
 import ./vocabulary { Meaning, Wording, transitive_verbs }
-import ./figure
+import ./figure { Figure }
 
 pub type Part = start | end | change
 
@@ -126,7 +126,7 @@ fn restates_change(tokens: [Token], at: Int) -> Bool {
 fn ends_move(tokens: [Token], end: Int, percent: Int) -> Bool {
   meaning_at(tokens, end - 3) is :from
     and meaning_at(tokens, end - 1) is :to
-    and tokens[percent].meaning is :figure(figure.Figure { unit: :percent, .. })
+    and tokens[percent].meaning is :figure(Figure { unit: :percent, .. })
     and meaning_at(tokens, percent + 1) is :stop | :comma
 }
 
@@ -166,7 +166,7 @@ fn part_without_cue(tokens: [Token], at: Int, first: Int) -> Part? {
     return if meaning_after(tokens, at) is :to | :from { :change } else { none }
   }
 
-  if tokens[at].meaning is :figure(figure.Figure { unit: :percent, .. })
+  if tokens[at].meaning is :figure(Figure { unit: :percent, .. })
       and tokens.get(at + 1)?.text == "to" {
     return :change
   }

@@ -84,6 +84,7 @@ pub fn statement_of(clause: Clause, tokens: [Token], text: Str) -> Statement? {
     subject.first_where(token => token.meaning is :loss | :profit)?.meaning is some(:loss),
   )
   for change in clause.changes { statement.add_change(change, own, text) }
+  statement.drop_stray_words()
   statement
 }
 
@@ -134,6 +135,17 @@ fn Statement.set_levels(edit self, clause: Clause, is_about_loss: Bool) {
     is_two_faced = word.wording.form != :verb and clause.start?.is_loss == some(true)
     if is_two_faced or not is_all_losses { word.wording.direction = none }
   }
+}
+
+// "Flat at $4.6m, up 1%" is only loose talk. And words that disagree are left alone unless there's
+// a start and an end to say which is right.
+fn Statement.drop_stray_words(edit self) {
+  if @words.any(word => word.wording.direction is some(:rise | :fall)) {
+    @words.retain(word => word.wording.direction is not some(:flat))
+  }
+
+  direction = @direction()
+  if @start is none or @end is none { @words.retain(word => word.wording.direction == direction) }
 }
 
 fn signed(level: Level, is_about_loss: Bool) -> Figure {

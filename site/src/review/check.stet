@@ -37,12 +37,12 @@ fn outcome_of(statement: Statement, facts: Facts, verdict: Verdict) -> Outcome {
 
 // Percent and points are taken to be confused if the same number fits as the other one.
 fn diagnosis(statement: Statement, facts: Facts, stage: Stage) -> Problem {
+  may_mean_points = statement.is_about_rate() and statement.change is none
+  may_mean_percent = statement.change?.unit is some(:points) and statement.percent is none
   swapped = Facts { ..facts, change: facts.percent, percent: facts.change }
-  if stages_passed(judge(swapped)) > max(Int(stage), Int(Stage.percent)) {
-    if statement.is_about_rate() and statement.change is none { return :means_points }
-    if statement.change?.unit is some(:points) and statement.percent is none {
-      return :means_percent
-    }
+  if (may_mean_points or may_mean_percent)
+      and stages_passed(judge(swapped)) > max(Int(stage), Int(Stage.percent)) {
+    return if may_mean_points { :means_points } else { :means_percent }
   }
 
   match stage {

@@ -21,8 +21,25 @@ test "a wrong direction is mended by the word or by the figures" {
   expect mended("Debt rose from $4.6 to $4.1 million.")[1] == "Debt rose from $4.1 to $4.6 million."
   expect mended("Debt was $4.0m versus $5.0m, an increase of 20%.")[0]
     == "Debt was $4.0m versus $5.0m, a decrease of 20%."
-  expect mended("Cash was flat at $4.6m versus $4.1m.")
-    == ["Cash was flat at $4.6m versus $4.6m.", "Cash was flat at $4.1m versus $4.1m."]
+  expect mended("Cash was flat at $4.6m versus $4.1m.") == [
+    "Cash was up at $4.6m versus $4.1m.",
+    "Cash was flat at $4.6m versus $4.6m.",
+    "Cash was flat at $4.1m versus $4.1m.",
+  ]
+}
+
+test "two wrong words are mended together" {
+  expect mended("Debt rose to $4.0m from $5.0m, an increase of 20%.")[0]
+    == "Debt fell to $4.0m from $5.0m, a decrease of 20%."
+}
+
+test "a sign that contradicts its word is mended either way" {
+  expect mended("Sales rose (5)%.") == ["Sales fell (5)%.", "Sales rose 5%."]
+}
+
+test "a huge amount is never tried as a percentage, which would overflow" {
+  expect mended("Debt rose $900 trillion to $300 trillion from $100 trillion.")[0]
+    == "Debt rose $200 trillion to $300 trillion from $100 trillion."
 }
 
 test "percent and points are mended by the unit or by the number" {

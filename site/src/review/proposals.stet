@@ -1,4 +1,5 @@
 // Thinks of ways to mend a statement. It needn't be right, since fixes.stet tries each one.
+import ../arithmetic/facts { Direction }
 import ../arithmetic/rounded { max_percent }
 import ../reading/clauses { Word }
 import ../reading/figure { Figure }
@@ -7,7 +8,7 @@ import ../reading/statement { Role }
 import ./check { Check }
 import ./fitting { fitting_value }
 import ./replacement { Replacement, replacing }
-import ./writing { Style, style_of }
+import ./writing { Style, capitalized, style_of }
 
 // What the analyst says was wrong, by choosing the proposal.
 pub type Suspect =
@@ -30,7 +31,7 @@ pub fn Proposal.new(suspect: Suspect, replacement: Replacement) -> Proposal {
 // The likeliest come first.
 pub fn proposals_for(check: Check, text: Str) -> List<Proposal> {
   statement = check.statement
-  statement.words.filter_map(word => opposite_word(word, text))
+  Direction.all.filter_map(direction => reversed_words(check, direction, text))
     + [swapped_levels(check, text), other_unit(check, text), in_words(check, text)].filter_map(
       proposal => proposal
     )
@@ -39,25 +40,38 @@ pub fn proposals_for(check: Check, text: Str) -> List<Proposal> {
       .flat_map(((role, figure)) => refitted(check, role, figure, text))
 }
 
-fn opposite_word(word: Word, text: Str) -> Proposal? {
-  var opposite = word.wording.opposite
-  if opposite == "" { return none }
-  if text[word.span.start] is 'A'..='Z' {
-    opposite = "{opposite[..1].upper_ascii()}{opposite[1..]}"
+// Words that agree are changed together, as in "rose to $4m, an increase of 5%".
+fn reversed_words(check: Check, direction: Direction, text: Str) -> Proposal? {
+  words = check.statement.words.filter(word => word.wording.direction == direction)
+  parts = words.map(word => reworded(word, opposite_of(word, check), text))
+  var replacement = try parts.first()
+  for part in parts[1..] { replacement = replacement.and_also(part, text) }
+  Proposal {
+    suspect: :word,
+    replacement,
+    struck: parts.map(part => part.before).join(", "),
+    offered: parts.map(part => part.after).join(", "),
   }
+}
 
-  // "An increase" becomes "a decrease".
+fn opposite_of(word: Word, check: Check) -> Text {
+  if word.wording.direction is not some(:flat) { return word.wording.opposite }
+  is_fall =
+    (check.facts.start, check.facts.end) is (some(start), some(end)) and end.written < start.written
+  if is_fall { "down" } else { "up" }
+}
+
+// Keeps a capital letter, and turns "an increase" into "a decrease".
+fn reworded(word: Word, new_word: Str, text: Str) -> Replacement {
   for article in [" a ", " an ", "(a ", "(an "] {
     if text[..word.span.start].ends_with(article) {
       span = Span { ..word.span, start: word.span.start - article.size + 1 }
-      return Proposal(
-        :word,
-        replacing(text, span, "{if opposite[0] is 'e' | 'i' { "an" } else { "a" }} {opposite}"),
-      )
+      return replacing(text, span, "{if new_word[0] is 'e' | 'i' { "an" } else { "a" }} {new_word}")
     }
   }
 
-  Proposal(:word, replacing(text, word.span, opposite))
+  is_capital = text[word.span.start] is 'A'..='Z'
+  replacing(text, word.span, if is_capital { capitalized(new_word) } else { Text(new_word) })
 }
 
 fn swapped_levels(check: Check, text: Str) -> Proposal? {
@@ -101,11 +115,17 @@ fn in_words(check: Check, text: Str) -> Proposal? {
   Proposal(:vast_percent, replacing(text, figure.span, "many times over"))
 }
 
-// The second proposal is for when the figure's own sign is the mistake.
+// The later proposals are for when the figure's own sign is the mistake.
 fn refitted(check: Check, role: Role, figure: Figure, text: Str) -> List<Proposal> {
-  value = fitting_value(check, role) else return []
   style = style_of(figure, text)
-  [style.size(value.written), style.signed(value.written)].map(
-    after => Proposal(:figure(role), replacing(text, figure.span, after))
-  )
+  var offers = List<Text>()
+  if fitting_value(check, role) is some(value) {
+    offers = [style.size(value.written), style.signed(value.written)]
+  }
+
+  if role is :change | :percent and figure.sign != :unsigned {
+    offers.push(style.signed(figure.value))
+  }
+
+  offers.map(after => Proposal(:figure(role), replacing(text, figure.span, after)))
 }

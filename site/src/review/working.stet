@@ -6,7 +6,7 @@ import ../reading/statement { Role, Statement }
 import ./check { Check }
 import ./fitting { fitting_value }
 import ./readings { total_to_explain }
-import ./writing { Style, style_of }
+import ./writing { Style, capitalized, style_of }
 
 // A figure beside the value that the rest of its statement `needs`. Both have the sign that the
 // figure was written with, so "fell 3%" is 3.
@@ -62,11 +62,6 @@ pub fn name_of(role: Role, statement: Statement) -> Text {
     :percent => "Percentage"
     :cause(index) => capitalized(statement.listed()[index].label)
   }
-}
-
-pub fn capitalized(text: Str) -> Text {
-  initial = text.first_bytes(1)
-  "{initial.upper_ascii()}{text[initial.size..]}"
 }
 
 // One cause takes the running total `from` one value `to` the next.

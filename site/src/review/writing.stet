@@ -62,6 +62,11 @@ pub fn Style.range(self, range: Range) -> Text {
   "{low}{if style.suffix.size <= 2 { style.suffix } else { "" }} to {high}{style.suffix}"
 }
 
+pub fn capitalized(text: Str) -> Text {
+  initial = text.first_bytes(1)
+  "{initial.upper_ascii()}{text[initial.size..]}"
+}
+
 fn minus_if(value: i128) -> Str {
   if value < 0 { "−" } else { "" }
 }

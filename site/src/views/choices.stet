@@ -15,7 +15,9 @@ pub view Choices(finding: Finding) {
   live fixes = fixes_for(@passage, @position, :in_long_numbers)
 
   <div class="choices">
-    if not @fixes.is_empty() {
+    if @fixes.is_empty() {
+      <p class="muted">"No one change would mend this, so try rewording it."</p>
+    } else {
       <h3>
         if finding.status() == :flagged { "Which one is wrong?" } else { "If it’s a slip" }
       </h3>

@@ -2,7 +2,7 @@ import icons { Icon }
 import ../draft
 import ../review/explanation { explanation, headline }
 import ../review/findings { Finding, Status }
-import ../review/working { capitalized }
+import ../review/writing { capitalized }
 import ./choices { Choices }
 import ./charts { Charts }
 

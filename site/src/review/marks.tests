@@ -1,0 +1,41 @@
+import ../reading/figure { Zeros }
+import ./explanation { explanation }
+import ./findings { findings_in }
+import ./fixes { fixes_for }
+import ./working { bridge_of, comparisons_of }
+
+const links = """
+  to|from|by|to|from|, or|, up|, down| rose| fell| was| flat at| improved|, an increase of| versus| of
+  |, driven by|, due to three items:| and|, offset by|. Mix added|, comprising|:|;| to a loss of| about
+  | more than| less than| (|)|. Café sales rose| while|, which rose| on| we cut debt to|,|. This was| -
+  """
+const figures = """
+  $4.6m|$4.1 million|$0m|€3bn|12%|40.0%|0%|120%|2 points|150 bps|-$2m|(5)%|+3%|1,200|5 cents|$4.1|($2m)
+  |$1,000 trillion|100,000%|$0.00001|$0.3m from price|9% higher|2026|last year|two points|costs
+  """
+
+fn pick(choices: Str, choice: u8) -> Text {
+  all = choices.split('|').list()
+  all[choice % all.size]
+}
+
+test "any jumble of commentary can be marked, explained and searched for fixes" (
+  steps: List<(u8, u8)>,
+  zeros: Zeros,
+) {
+  text = "Sales rose "
+    + steps.map(((link, figure)) => "{pick(links, link)} {pick(figures, figure)}").join(" ")
+  findings = findings_in(text, zeros)
+  expect runs_of(text, findings).map(run => run.text).join("") == text
+  for Finding { passage, position, check, .. } in findings {
+    expect explanation(check, passage) != ""
+    expect comparisons_of(check, passage).all(row => row.stated.range.has(row.stated.written))
+    if bridge_of(check, passage) is some(bridge) {
+      expect bridge.steps.last()?.to == some(bridge.sum.written)
+    }
+
+    for fix in fixes_for(passage, position, zeros) {
+      expect fix.proposal.replacement.before != fix.proposal.replacement.after
+    }
+  }
+}
