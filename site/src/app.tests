@@ -50,3 +50,34 @@ test "opening a card selects its sentence" {
   expect tab.texts(css(".marks .selected")).join(" ")
     == "Cash rose to $950 thousand from $1.2 million"
 }
+
+test "Next goes round the warnings, and the first fix for each clears the sample" {
+  tab = open_tab("/")
+  for subject in ["Gross margin", "Operating expenses", "Cash", "Operating profit"] {
+    tab.click("Next warning")
+    expect tab.texts(css("article.selected .subject")) == [subject]
+    tab.click(css("article.selected .choice:first-of-type"))
+  }
+
+  expect tab.texts(css("hgroup > *")) == ["No warnings", "6 add up"]
+  expect not tab.is_visible("Next warning")
+}
+
+test "a click in a sentence opens its card, even after wide characters" {
+  tab = open_tab("/")
+  tab.type("Commentary", "€€€€€€€€€€€€ tax rose 2%.\nRent rose 3%.\nFuel rose 4%.")
+  figure = tab.bounding_box(css(".marks [data-mark=change]", text: "3%"))
+  field = tab.bounding_box("Commentary")
+  tab.point_at("Commentary", figure.x - field.x + 2.0, figure.y - field.y + 5.0)
+  tab.pointer_down()
+  tab.pointer_up()
+  expect tab.texts(css("article.selected .subject")) == ["Rent"]
+}
+
+test "on a phone the page fits, and Next scrolls to the sentence" {
+  tab = open_tab("/")
+  tab.resize(390, 800)
+  for _ in 0..3 { tab.click("Next warning") }
+  expect not tab.overflows_horizontally(css("html"))
+  expect 0.0 < tab.bounding_box(css(".marks .selected[data-mark=end]")).y < 400.0
+}

@@ -40,6 +40,21 @@ pub live selected: Int? = match @caret {
 
 pub fn move_caret(caret: Int) { @caret = caret }
 
+// Selects a finding, and brings its sentence into view.
+pub fn go_to(finding: Finding) {
+  @caret = finding.span().start
+  Window.scroll_into_view("run-{finding.span().start}")
+}
+
+// After the last warning comes the first again.
+pub fn go_to_next_warning() {
+  warnings = @findings.filter(finding => finding.status() == :flagged)
+  here = @selected.map(index => @findings[index].span().start) else @caret else -1
+  go_to(
+    warnings.first_where(finding => finding.span().start > here) else warnings.first() else return
+  )
+}
+
 pub fn preview(span: Span?) { @previewed = span }
 
 pub fn type_text(typed: Str, caret: Int) {
@@ -54,7 +69,8 @@ pub fn apply_fix(finding: Finding, replacement: Replacement) {
   mended =
     Replacement { ..replacement, at: finding.offset + replacement.at }.applied_to(@text) else return
   @history.record(Version { text: @text, caret: finding.span().start })
-  show(Version { text: mended, caret: finding.span().start })
+  show(Version { text: mended, caret: none })
+  go_to(finding)
 }
 
 pub fn start_over(text: Str) {

@@ -50,6 +50,7 @@ textarea:focus-visible { outline: 1px solid color-mix(in srgb, var(--primary) 45
 .marks::after { content: "\200b" }
 
 .marks span {
+  scroll-margin-block: 2rem 6rem;
   text-decoration-skip-ink: none;
   text-underline-offset: 0.35em;
 }

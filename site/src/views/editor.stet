@@ -45,10 +45,12 @@ view Marks() {
 
   <div class="marks" aria-hidden="true">
     for index, run in @runs key index {
+      is_selected = run.finding is not none and run.finding == draft.selected
       <span
+        id={if is_selected { some("run-{run.start}") } else { none }}
         data-mark={run.mark.name}
         data-status={run.status?.name}
-        class.selected={run.finding is not none and run.finding == draft.selected}
+        class.selected={is_selected}
         class.previewed={
           draft.previewed is some(span)
             and span.start < run.start + run.text.size

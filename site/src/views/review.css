@@ -9,7 +9,8 @@ header {
   align-items: center;
   justify-content: space-between;
   gap: 0.5rem;
-  padding: 0.75rem 1rem 0.25rem;
+  padding: 0.625rem 1rem;
+  border-bottom: 1px solid var(--border);
 }
 
 hgroup {
@@ -26,7 +27,7 @@ h2 { font-family: var(--font-serif); font-size: 1.375rem }
   grid-template-columns: minmax(0, 1fr);
   align-content: start;
   gap: 0.5rem;
-  padding: 0.5rem 1rem 1rem;
+  padding: 0.75rem 1rem 1rem;
   overflow-y: auto;
   scroll-padding: 0.5rem;
 }

@@ -49,6 +49,11 @@ view Tally() {
           .join(" · ")}
       </p>
     </hgroup>
+    if count(:flagged) > 0 {
+      <button class="small" aria-label="Next warning" on.click={draft.go_to_next_warning()}>
+        "Next" <Icon name={icons.arrow_down}/>
+      </button>
+    }
   </header>
 }
 
@@ -64,11 +69,7 @@ view Card(index: Int, finding: Finding, is_selected: Bool) {
     data-status={finding.status().name}
     class.selected={is_selected}
   >
-    <button
-      class="plain title"
-      aria-expanded={is_selected}
-      on.click={draft.move_caret(finding.span().start)}
-    >
+    <button class="plain title" aria-expanded={is_selected} on.click={draft.go_to(finding)}>
       <StatusIcon status={finding.status()}/>
       <span class="subject">{capitalized(finding.check.statement.subject)}</span>
       <span class="headline">{headline(finding.check.outcome)}</span>
