@@ -3,6 +3,7 @@ import json { Json }
 import storage
 import extra/undo { History }
 import ./examples
+import ./reading/figure { Zeros }
 import ./reading/span { Span }
 import ./review/findings { Finding, finding_at, findings_in }
 import ./review/replacement { Replacement }
@@ -14,11 +15,12 @@ const typing_pause = 1s
 
 data Version { text: Text, caret: Int? }
 
-data Saved { text: Text = examples.quarter_end }
+data Saved { text: Text = examples.quarter_end, zeros: Zeros = :in_long_numbers }
 Saved is Json
 
 live saved = storage.slot("draft", Saved {}, area: :unsent, on.outside_change: forget_history())
 pub live text = @saved.value.text
+pub live zeros = @saved.value.zeros
 
 // Where the analyst is in the text. Until they go somewhere, the first warning is selected.
 var caret: Int? = none
@@ -29,7 +31,7 @@ pub var previewed: Span? = none
 var history = History<Version>.new(max_steps: 200)
 var last_typed_at: Moment? = none
 
-pub live findings = findings_in(@text, :in_long_numbers)
+pub live findings = findings_in(@text, @zeros)
 pub live can_undo = @history.can_undo()
 pub live can_redo = @history.can_redo()
 
@@ -37,6 +39,8 @@ pub live selected: Int? = match @caret {
   some(caret) => finding_at(@findings, caret)
   none => @findings.find_where(finding => finding.status() == :flagged)
 }
+
+pub fn set_zeros(zeros: Zeros) { @saved.change(it => it.zeros = zeros) }
 
 pub fn move_caret(caret: Int) { @caret = caret }
 

@@ -1,4 +1,5 @@
 // Reads one figure, such as "$4.6 million", "(12)%" or "two percentage points".
+import json { Json }
 import ../arithmetic/rounded {
   Range, Rounded, Scale, last_place, max_amount, max_percent, value_of,
 }
@@ -14,6 +15,7 @@ pub type Hedge = plain | about | at_least | at_most
 // Which of a whole number's trailing zeros may be rounding. `in_long_numbers` is those after the
 // second digit, in a number of four digits or more, such as 4,600,000.
 pub type Zeros = exact | in_long_numbers | all_rounded
+pub Zeros is Json
 
 // The value and its last place have no sign. `digits` is where the number itself is.
 pub data Figure {

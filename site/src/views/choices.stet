@@ -12,7 +12,7 @@ pub view Choices(finding: Finding) {
   // These don't change as the analyst types elsewhere, so the fixes aren't sought again.
   live passage = finding.passage
   live position = finding.position
-  live fixes = fixes_for(@passage, @position, :in_long_numbers)
+  live fixes = fixes_for(@passage, @position, draft.zeros)
 
   <div class="choices">
     if @fixes.is_empty() {

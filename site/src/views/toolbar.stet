@@ -5,6 +5,7 @@ import widgets/menus
 import widgets/toasts
 import ../draft
 import ../examples { Example }
+import ./guide { Guide }
 
 pub view Toolbar() {
   <div class="toolbar">
@@ -26,6 +27,7 @@ pub view Toolbar() {
     >
       <Icon name={icons.redo_2}/>
     </button>
+    <Guide/>
     <menus.Menu class="ghost" aria-label="New">
       view label() {
         <Icon name={icons.file_plus}/><span class="wide-only">"New"</span>

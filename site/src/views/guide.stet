@@ -1,0 +1,70 @@
+// Says how the page reads a sentence, and lets the analyst choose how it reads round numbers.
+import icons { Icon }
+import widgets/dialog
+import ../draft
+import ../reading/figure { Zeros }
+
+table title_of(zeros: Zeros) -> Str {
+  :exact           => "They’re always exact"
+  :in_long_numbers => "They may be rounding in a long number"
+  :all_rounded     => "They may always be rounding"
+}
+
+table example_of(zeros: Zeros) -> Str {
+  :exact           => "$500,000 is to the nearest dollar."
+  :in_long_numbers => "$500,000 is $495,000 to $505,000, and 20% is 19.5% to 20.5%."
+  :all_rounded     => "$500,000 is $450,000 to $550,000, and 20% is 15% to 25%."
+}
+
+pub view Guide() {
+  var is_open = false
+
+  <button class="ghost" aria-label="How it reads" on.click={@is_open = true}>
+    <Icon name={icons.book_open}/>
+    <span class="wide-only">"How it reads"</span>
+  </button>
+  if @is_open {
+    <dialog.Dialog aria-label="How it reads your commentary" on.close={@is_open = false}>
+      <div class="stack">
+        <h2>"How it reads your commentary"</h2>
+        <Rules/>
+        <ZerosChoice/>
+        <p class="muted">"Your draft is kept in this browser, and is never sent anywhere."</p>
+        <button class="primary" on.click={@is_open = false}>"Done"</button>
+      </div>
+    </dialog.Dialog>
+  }
+}
+
+view Rules() {
+  <p>
+    <strong>"A figure is a range. "</strong>
+    "$4.6 million is anything from $4.55 to $4.65 million. A statement is flagged when no values in its ranges could make all of it true."
+  </p>
+  <p>
+    <strong>"Causes have to reach the total "</strong>
+    "after “driven by” or “due to”, in a sentence or in bullets. “Offset by” takes away. A list that says “mainly” or “including” isn’t added up."
+  </p>
+  <p>
+    <strong>"Only tinted figures were read. "</strong>
+    "It knows the usual English for a move, and checks each statement by itself. Click a sentence to see which part each figure was given."
+  </p>
+}
+
+view ZerosChoice() {
+  <fieldset>
+    <legend>"Zeros at the end of a whole number"</legend>
+    for zeros in Zeros.all {
+      <label>
+        <input
+          type="radio"
+          name="zeros"
+          value={zeros.name}
+          checked={draft.zeros == zeros}
+          on.change={draft.set_zeros(zeros)}
+        />
+        <span>{title_of(zeros)} <br/> <small class="muted">{example_of(zeros)}</small></span>
+      </label>
+    }
+  </fieldset>
+}

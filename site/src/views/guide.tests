@@ -1,0 +1,27 @@
+import test_tabs { css, open_tab, wait }
+
+test "each choice for zeros gives the ranges that it says, and outlasts a reload" with test_tabs {
+  (zeros, ranges) = each(
+    ("exact", ["$499,999.5 to $500,000.5", "19.5% to 20.5%"]),
+    ("in_long_numbers", ["$495,000 to $505,000", "19.5% to 20.5%"]),
+    ("all_rounded", ["$450,000 to $550,000", "15% to 25%"]),
+  )
+  tab = open_tab("/")
+  tab.click("How it reads")
+  tab.click(css("input[value={zeros}]"))
+  tab.click("Done")
+  wait(1s)
+  tab.reload()
+  tab.type("Commentary", "Sales rose 20% to $500,000.")
+  expect tab.texts(css(".gauge .value")) == [ranges[0], ranges[1]]
+}
+
+test "a warning that the choice brings about has its fixes" with test_tabs {
+  tab = open_tab("/")
+  tab.type("Commentary", "Staff rose by 50 to 1,200 from 1,123.")
+  expect tab.is_visible("No warnings")
+  tab.click("How it reads")
+  tab.click(css("input[value=exact]"))
+  tab.click("Done")
+  expect tab.texts(css(".choice ins")) == ["77", "1,150", "1,173"]
+}
