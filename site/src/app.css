@@ -21,3 +21,9 @@ h1 span {
   color: var(--primary-text);
   white-space: nowrap;
 }
+
+.tagline { flex: 1; margin: 0 0 0 0.75rem }
+
+@media (max-width: 1180px) {
+  .tagline { display: none }
+}

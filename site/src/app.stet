@@ -42,7 +42,13 @@ fn press(event: KeyEvent) {
 
 view Page() {
   <div class="app" on.keydown={press(event)}>
-    <header><h1>"Commentary That " <span>"Adds Up"</span></h1><Toolbar/></header>
+    <header>
+      <h1>"Commentary That " <span>"Adds Up"</span></h1>
+      <p class="muted tagline">
+        "Type or paste below, and it checks the arithmetic in each sentence."
+      </p>
+      <Toolbar/>
+    </header>
     <main>
       <Panes panes={if @is_narrow { stacked } else { side_by_side }} is_stacked={@is_narrow}>
         view pane(index) {

@@ -21,11 +21,10 @@ pub fn explanation(check: Check, text: Str) -> Text {
     :flagged(:change) => misfit(check, :change, text)
     :flagged(:percent) => misfit(check, :percent, text)
     :flagged(:causes) => missed_total(check, text)
-    :flagged(:means_points) =>
-      "The gap between two percentages is in points. {misfit(check, :percent, text)}"
+    :flagged(:means_points) => mixed_up(check, :percent, text)
     :flagged(:means_percent) if check.statement.change is none =>
       "Points measure the gap between two percentages, and these figures are amounts."
-    :flagged(:means_percent) => "That number is the relative change. {misfit(check, :change, text)}"
+    :flagged(:means_percent) => mixed_up(check, :change, text)
     :flagged(:count) => miscount(check, text)
     :doubt(:direction) => "As written, {wrong_direction(check, text)} That could be true before rounding, and another digit would settle it."
     :doubt(_) => "{quoted(check, :percent, text)} is just possible as a relative change, but it’s also the gap in percentage points."
@@ -62,6 +61,15 @@ fn misfit(check: Check, role: Role, text: Str) -> Text {
   } else {
     "No values could make this true, however they were rounded."
   }
+}
+
+fn mixed_up(check: Check, role: Role, text: Str) -> Text {
+  (points, relative) = ("percentage points", "a relative change")
+  (fits, written) = if role == :percent { (points, relative) } else { (relative, points) }
+  opening = "The number in “{quoted(check, role, text)}” only fits as {fits}."
+  comparison = comparison_of(check, role, text) else return opening
+  needs = comparison.needs else return opening
+  "{opening} As {written}, the move is {comparison.style.signed(needs.written)}."
 }
 
 fn missed_total(check: Check, text: Str) -> Text {

@@ -35,3 +35,10 @@ test "it says what it didn't check" {
   expect explained("Sales rose to $4.6m from $4.1m, mainly due to $0.1m from mix.")
     == "These figures can all be true together. The causes weren’t added up, since the list may not be the whole story."
 }
+
+test "percent and points are told apart" {
+  expect explained("Margin rose 2% to 42.0% from 40.0%.")
+    == "The number in “2%” only fits as percentage points. As a relative change, the move is 5%."
+  expect explained("Margin rose 5 points to 42% from 40%.")
+    == "The number in “5 points” only fits as a relative change. As percentage points, the move is 2 points."
+}

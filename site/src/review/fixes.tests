@@ -61,11 +61,16 @@ test "a slip of scale is mended by the scale" {
 test "causes that fall short are mended by an item, a hedge or any figure" {
   expect mended("Sales rose $0.9m, due to two items: $0.3m from price and $0.2m from mix.") == [
     "Sales rose $0.9m, due to three items: $0.3m from price and $0.2m from mix, plus $0.4m from other items.",
-    "Sales rose $0.9m, partly due to two items: $0.3m from price and $0.2m from mix.",
+    "Sales rose $0.9m, mainly due to two items: $0.3m from price and $0.2m from mix.",
     "Sales rose $0.5m, due to two items: $0.3m from price and $0.2m from mix.",
     "Sales rose $0.9m, due to two items: $0.7m from price and $0.2m from mix.",
     "Sales rose $0.9m, due to two items: $0.3m from price and $0.6m from mix.",
   ]
+}
+
+test "a list that explains under half is only said to explain part" {
+  expect mended("Sales fell $9m, due to $2m from price.")[1]
+    == "Sales fell $9m, partly due to $2m from price."
 }
 
 test "a new item is worded to match its list" {

@@ -11,7 +11,7 @@ import ./writing { style_of }
 pub fn list_proposals_for(check: Check, text: Str) -> List<Proposal> {
   causes = check.statement.causes else return []
   proposals: List<Proposal?> = match check.outcome {
-    :flagged(:causes) => [remainder(check, causes, text), hedged(causes, text)]
+    :flagged(:causes) => [remainder(check, causes, text), hedged(check, causes, text)]
     :flagged(:count) => [
       recount(causes, causes.items.size, text).map(replacement => Proposal(:count, replacement)),
     ]
@@ -65,9 +65,12 @@ fn next_bullet(list: Str) -> Text? {
   }
 }
 
-fn hedged(causes: Causes, text: Str) -> Proposal? {
+fn hedged(check: Check, causes: Causes, text: Str) -> Proposal? {
   if causes.may_be_parts { return none }
-  Proposal(:wording, replacing(text, causes.cue, "partly {causes.cue.text_in(text)}"))
+  total = (try total_to_explain(check.facts)).written
+  is_most = 2 * (try shortfall(check.facts)) * total.sign() < total.abs()
+  hedge = if is_most { "mainly" } else { "partly" }
+  Proposal(:wording, replacing(text, causes.cue, "{hedge} {causes.cue.text_in(text)}"))
 }
 
 fn recount(causes: Causes, count: Size, text: Str) -> Replacement? {

@@ -14,30 +14,42 @@ pub view Charts(finding: Finding) {
   <section>
     <h3>"What each figure could stand for"</h3>
     for comparison in @comparisons key comparison.role {
-      <Gauge name={name_of(comparison.role, finding.check.statement)} comparison={comparison}/>
+      <Gauge
+        name={name_of(comparison.role, finding.check.statement)}
+        comparison={comparison}
+        axis={axis_for(comparison, @comparisons)}
+      />
     }
   </section>
 }
 
-// The statement can be true just if the figure's two bars overlap.
-view Gauge(name: Str, comparison: Comparison) {
-  live shown = [some(comparison.stated), comparison.needs].filter_map(value => value)
-  live axis = Axis(@shown.flat_map(value => landmarks(comparison, value)))
-
+// A figure fits the rest if its two bars overlap.
+view Gauge(name: Str, comparison: Comparison, axis: Axis?) {
   <div class="gauge" data-mark={mark_for(comparison.role).name}>
     <span class="name">{name}</span>
     <span class="track">
-      if comparison.needs is not none {
-        <Block class="solid" bar={@axis.over(comparison.stated.range)}/>
+      if axis is some(own) {
+        <Block class="solid" bar={own.over(comparison.stated.range)}/>
       }
     </span>
     <span class="value">{comparison.range_text(comparison.stated)}</span>
-    if comparison.needs is some(needs) {
+    if comparison.needs is some(needs) and axis is some(own) {
       <span class="muted">"the rest allow"</span>
-      <span class="track"><Block class="hollow" bar={@axis.over(needs.range)}/></span>
+      <span class="track"><Block class="hollow" bar={own.over(needs.range)}/></span>
       <span class="value muted">{comparison.range_text(needs)}</span>
     }
   </div>
+}
+
+// If the rest say nothing about the start or the end, those two are drawn against each other.
+fn axis_for(comparison: Comparison, all: [Comparison]) -> Axis? {
+  if comparison.needs is some(needs) {
+    return Axis(landmarks(comparison, comparison.stated) + landmarks(comparison, needs))
+  }
+
+  levels = all.filter(other => other.role is :start | :end and other.needs is none)
+  if levels.size < 2 or not levels.has(comparison) { return none }
+  Axis(levels.flat_map(level => landmarks(level, level.stated)))
 }
 
 // An endless range runs off the axis, and doesn't stretch it.

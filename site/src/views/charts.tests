@@ -45,3 +45,9 @@ test "a hedged figure's range has no top" {
   tab = tab_with("Sales rose more than 5% to $46m from $41m.")
   expect tab.texts(css(".gauge[data-mark=change] .value")) == ["4.5% or more", "9.6% to 14.8%"]
 }
+
+test "a wrong direction shows the end beside the start" {
+  tab = tab_with("Cash rose to $1m from $4m.")
+  expect bar(tab, ".gauge[data-mark=start] .solid") == "left: 75%; width: 25%;"
+  expect bar(tab, ".gauge[data-mark=end] .solid") == "left: 0%; width: 25%;"
+}

@@ -7,6 +7,7 @@
   display: flex;
   flex-wrap: wrap;
   align-items: center;
+  justify-content: start;
   gap: 0.125rem 0.75rem;
   padding: 0.4375rem 0.625rem;
   border: 1px solid var(--border);

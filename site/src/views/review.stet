@@ -74,12 +74,17 @@ view Card(index: Int, finding: Finding, is_selected: Bool) {
       <span class="subject">{capitalized(finding.check.statement.subject)}</span>
       <span class="headline">{headline(finding.check.outcome)}</span>
     </button>
-    if is_selected or finding.status() is :flagged | :doubt {
+    if is_selected or has_unsummed_causes(finding) or finding.status() is :flagged | :doubt {
       <p class="explanation">{explanation(finding.check, finding.passage)}</p>
     }
     if finding.status() is :flagged | :doubt { <Choices finding={finding}/> }
     if is_selected { <Charts finding={finding}/> }
   </article>
+}
+
+// Its causes are tinted as if they'd been checked, so the card always says that they weren't.
+fn has_unsummed_causes(finding: Finding) -> Bool {
+  finding.check.statement.listed().size > finding.check.facts.causes.size
 }
 
 view StatusIcon(status: Status) {
