@@ -1,4 +1,5 @@
 import test_tabs { css, open_tab }
+import ./examples
 
 with test_tabs
 
@@ -80,4 +81,21 @@ test "on a phone the page fits, and Next scrolls to the sentence" {
   for _ in 0..3 { tab.click("Next warning") }
   expect not tab.overflows_horizontally(css("html"))
   expect 0.0 < tab.bounding_box(css(".marks .selected[data-mark=end]")).y < 400.0
+}
+
+test "a long draft is checked to its end, and can still be typed in" {
+  set_time_limit(120s)
+  tab = open_tab("/")
+  tab.type("Commentary", "")
+  tab.paste("Commentary", "{examples.quarter_end}\n\n".repeat(40) + "Tax rose to 5 from ")
+  expect tab.texts(css("hgroup > *")) == ["160 warnings", "80 add up · 1 not checked"]
+  tab.press("3")
+  expect tab.texts(css("hgroup > *")) == ["160 warnings", "81 add up"]
+  tab.press("0")
+  expect tab.texts(css("hgroup > *")) == ["161 warnings", "80 add up"]
+}
+
+test "random clicking, typing and reloading never breaks the page" {
+  set_time_limit(120s)
+  open_tab("/").run_random_steps(60)
 }
