@@ -1,8 +1,8 @@
 // Works out what part a figure or a direction word plays, from the words around it. Whatever is in
 // doubt gets no part, since a wrong guess would flag a sentence that's true.
+import ./figure { Figure }
 import ./tokens { Token, meaning_at }
 import ./vocabulary { Meaning, Wording, transitive_verbs }
-import ./figure { Figure }
 
 pub type Part = start | end | change
 

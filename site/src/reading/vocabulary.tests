@@ -1,0 +1,22 @@
+const rises = """
+  above accelerated advanced climbed climbing expanded expansion gain gained grew grow growing grown
+  grows growth higher increase increased increasing jump jumped rise risen rises rising rose soared
+  surged up widened
+  """
+const falls = """
+  below compressed contracted contraction decline declined declining decrease decreased decreasing
+  dipped down drop dropped dropping eased fall fallen falling falls fell lower narrowed plunged
+  reduction retreated sank shrank shrink shrinks shrunk slid slipped slowed tumbled
+  """
+
+fn words_for(direction: Direction) -> Text {
+  meanings.keys()
+    .filter(word => meanings[word] is :direction(wording) and wording.direction == direction)
+    .sorted()
+    .join(" ")
+}
+
+test "each direction word points the way that it should" {
+  expect words_for(:rise) == rises.words().list().join(" ")
+  expect words_for(:fall) == falls.words().list().join(" ")
+}
