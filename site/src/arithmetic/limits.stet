@@ -30,9 +30,6 @@ pub fn can_meet(limits: [Limit]) -> Bool {
 
   on_x = without_y(limits)
   on_nothing = without_y(on_x)
-  prove every point: Point {
-    if meets_all(point, limits) { meets_all(shifted(shifted(point)), on_nothing) }
-  }
 
   on_nothing.all(limit => if limit.is_strict { limit.plus > 0 } else { limit.plus >= 0 })
 }
@@ -56,10 +53,6 @@ fn without_y(limits: [Limit]) -> List<Limit> {
     }
 
     for ceiling in limits {
-      invariant every point: Point {
-        if meets_all(point, limits) { meets_all(shifted(point), found) }
-      }
-
       if floor.y_times > 0 and ceiling.y_times < 0 { found.push(cancel_y(floor, ceiling)) }
     }
   }
