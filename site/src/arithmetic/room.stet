@@ -29,8 +29,7 @@ fn room_for(facts: Facts, quantity: Quantity) -> Range? {
   Range { low: min(first.low, second.low), high: max(first.high, second.high) }
 }
 
-// The quantity's range, along with what a calculator would give from the figures as they're
-// written. If those only agree before rounding, the middle of the range stands in.
+// The quantity's range, along with the value in it that a reader would expect.
 pub fn implied(facts: Facts, quantity: Quantity) -> Rounded? {
   range = try room_for(facts, quantity)
 
@@ -39,7 +38,22 @@ pub fn implied(facts: Facts, quantity: Quantity) -> Rounded? {
     return Rounded { written: i128(0).clamp(range.low, range.high), range }
   }
 
-  Rounded { written: (room_for(as_exact(facts), quantity) else range).middle(), range }
+  Rounded {
+    written: calculated(facts, quantity).first_where(value => range.has(value)) else range.middle(),
+    range,
+  }
+}
+
+// What a calculator would give from the figures as they're written. Those may only agree before
+// rounding, so it's tried with fewer and fewer of them, down to the start and the end.
+fn calculated(facts: Facts, quantity: Quantity) -> List<i128> {
+  attempts = [
+    facts,
+    Facts { ..facts, causes: [] },
+    Facts { ..facts, causes: [], percent: none },
+    Facts { start: facts.start, end: facts.end },
+  ]
+  attempts.filter_map(attempt => room_for(as_exact(attempt), quantity)?.middle())
 }
 
 fn as_exact(facts: Facts) -> Facts {

@@ -90,7 +90,7 @@ fn agreement(check: Check, text: Str) -> Text {
   for role in [Role.percent, :change] {
     comparison = comparison_of(check, role, text) else continue
     if comparison.needs is some(needs) and not comparison.stated.range.has(needs.written) {
-      return "The other figures make it {comparison.style.signed(needs.written)} as written, but {quoted(check, role, text)} is possible before rounding."
+      return "The other figures suggest {comparison.style.signed(needs.written)}, but {quoted(check, role, text)} is possible before rounding."
     }
   }
 

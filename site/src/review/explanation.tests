@@ -27,7 +27,7 @@ test "a missed total gives the gap, with offsets taken off" {
 
 test "it says when only rounding saves a figure" {
   expect explained("Sales rose 14% to $4.6m from $4.1m.")
-    == "The other figures make it 12% as written, but 14% is possible before rounding."
+    == "The other figures suggest 12%, but 14% is possible before rounding."
 }
 
 test "it says what it didn't check" {

@@ -51,3 +51,9 @@ test "a wrong direction shows the end beside the start" {
   expect bar(tab, ".gauge[data-mark=start] .solid") == "left: 75%; width: 25%;"
   expect bar(tab, ".gauge[data-mark=end] .solid") == "left: 0%; width: 25%;"
 }
+
+test "the total is the end less the start, even if the other figures are a little off that" {
+  tab = tab_with("Sales rose 12% to $4.6m from $4.1m, due to $0.5m from price and $40k from mix.")
+  expect tab.texts(css(".waterfall .value")) == ["$0.50m", "$0.04m", "−$0.04m", "$0.50m"]
+  expect tab.texts(css(".explanation")) == ["These figures can all be true together."]
+}
