@@ -1,5 +1,6 @@
 // Words such as "improved", from the sentence through to its verdict and its fixes.
 import ./check { Outcome, checks_in }
+import ./findings { findings_in }
 import ./fixes { fixes_for }
 
 fn outcomes(text: Str) -> List<Outcome> {
@@ -49,4 +50,91 @@ test "if there's no telling which way is better, only the figures are checked" {
   expect outcomes(right) is [outcome] and outcome is not :agrees | :flagged(_) | :doubt(_)
   expect outcomes(wrong) == [:flagged(:change)]
   expect first_fix(wrong) == some(right)
+}
+
+const higher_is_better = """
+  Revenue|Revenues|Net sales|Gross profit|Profits|Net income|Earnings|Adjusted EBITDA|Diluted EPS|
+  Gross margin|Margins|Net income (loss)|Net (loss) income|After-tax profit|Debt advisory revenue
+  """
+const smaller_is_better = """
+  Unit cost|Costs|Income tax expense|Sales and marketing expenses|Net loss|Fixed income losses|
+  Net debt|Bad debts|Revenue churn|Net loss margin|Loss margins|All-in costs
+  """
+const neither_is_better = """
+  Headcount|SG&A|The loss ratio|Revenue growth|Sales and marketing|Cost savings|The deficit|
+  Debt-to-EBITDA|Cost/income|Cash used|Revenue guidance|It
+  """
+
+// None of these has any say in which way is better.
+const openings = "|In Q3,|As a share of sales,|Despite a higher cost of sales,|Costs were high and"
+const qualifiers = """
+  |as a percentage of sales|of debt|for the year|in sales|from fees, interest and debt|per sale|
+  before interest, tax and other costs|after credit losses|excluding other income|(at cost)|
+  (including fees, net of losses)|, excluding one-off costs,|, our largest expense,
+  """
+
+table Verb     | noun: Str         | is_better: Bool {
+  improved     | "an improvement"  | true
+  recovered    | "an improvement"  | true
+  strengthened | "an improvement"  | true
+  worsened     | "a deterioration" | false
+  deteriorated | "a deterioration" | false
+  weakened     | "a deterioration" | false
+}
+
+type Tenths = Int where 1 <= it <= 999
+
+data Sentence { picks: [u8; 4], verb: Verb, low: Tenths, gap: Tenths, is_rise: Bool }
+
+fn pick(choices: Str, choice: u8) -> Text {
+  all = choices.split('|').list()
+  all[choice % all.size].trim()
+}
+
+fn millions(tenths: Int) -> Text { "${tenths / 10}.{tenths % 10}m" }
+
+// The change is out by `slip`.
+fn Sentence.about(self, subjects: Str, slip: Int = 0) -> Text {
+  (low, high, change) = (millions(@low), millions(@low + @gap), millions(@gap + slip))
+  (start, end) = if @is_rise { (low, high) } else { (high, low) }
+  move = match @picks[0] % 4 {
+    0 => "{@verb.name} {change} to {end} from {start}"
+    1 => "has {@verb.name} by {change}, from {start} to {end}"
+    2 => "was {end} versus {start}, {@verb.noun} of {change}"
+    else =>
+      "{@verb.name}, {if @is_rise { "rising" } else { "falling" }} {change} to {end} from {start}"
+  }
+
+  "{pick(openings, @picks[1])} {pick(subjects, @picks[2])} {pick(qualifiers, @picks[3])} {move}."
+}
+
+test "a statement adds up just when its word for better or worse is true" (sentence: Sentence) {
+  (subjects, is_better) =
+    each((higher_is_better, sentence.is_rise), (smaller_is_better, not sentence.is_rise))
+  text = sentence.about(subjects)
+  expected: Outcome = if is_better == sentence.verb.is_better {
+    :agrees
+  } else {
+    :flagged(:direction)
+  }
+
+  expect (text, outcomes(text)) == (text, [expected])
+}
+
+test "any other subject never adds up, and is only flagged for its figures" (sentence: Sentence) {
+  text = sentence.about(neither_is_better)
+  expect (text, findings_in(text, :exact).map(finding => finding.status())) == (text, [:unchecked])
+  expect outcomes(sentence.about(neither_is_better, slip: 2)) == [:flagged(:change)]
+}
+
+test "from a loss to a profit is better, whatever the subject and the sizes" (
+  verb: Verb,
+  loss: Tenths,
+  profit: Tenths,
+) {
+  subject = each("Net income", "Net loss", "The result")
+  (worse, better) = ("a loss of {millions(loss)}", "a profit of {millions(profit)}")
+  (start, end) = if verb.is_better { (worse, better) } else { (better, worse) }
+  expect outcomes("{subject} {verb.name} to {end} from {start}.") == [:agrees]
+  expect outcomes("{subject} {verb.name} to {start} from {end}.") == [:flagged(:direction)]
 }
