@@ -121,6 +121,10 @@ pub fn is_break(meaning: Meaning) -> Bool {
     | :offset
 }
 
+pub fn is_pause(token: Token) -> Bool {
+  token.meaning is :comma | :colon | :joiner | :aside or is_break(token.meaning)
+}
+
 fn is_sequel(tokens: [Token], first: Int) -> Bool {
   if first == 0 or (tokens[first].meaning is :colon and tokens[first].text == ":") { return false }
   for at in first..tokens.size {

@@ -2,7 +2,7 @@
 import ../arithmetic/facts { Direction }
 import ./cause { Cause }
 import ./causes { Causes }
-import ./clauses { Clause, Level, Word, is_break }
+import ./clauses { Clause, Level, Word, is_pause }
 import ./cues { wording_at }
 import ./figure { Figure }
 import ./span { Span }
@@ -86,10 +86,6 @@ pub fn statement_of(clause: Clause, tokens: [Token], text: Str) -> Statement? {
   for change in clause.changes { statement.add_change(change, own, text) }
   statement.drop_stray_words()
   statement
-}
-
-fn is_pause(token: Token) -> Bool {
-  token.meaning is :comma | :colon | :joiner | :aside or is_break(token.meaning)
 }
 
 // The words that lead up to the first verb or figure, back as far as a comma.

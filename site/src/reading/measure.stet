@@ -1,0 +1,151 @@
+// Works out what kind of thing a clause is about, from one deciding word of its subject.
+import ../arithmetic/facts { Direction }
+import ./clauses { Clause, is_break, is_pause }
+import ./tokens { Token }
+import ./units { by_spelling }
+
+// `better` is the way that it moves when it improves, if that's known. One that `is_loss` is below
+// zero even where its figures have no sign.
+pub data Measure { better: Direction? = none, is_loss: Bool = false }
+
+const loss = Measure { better: :fall, is_loss: true }
+
+const measures = by_spelling<Measure>([
+  (Measure { better: :rise }, "revenue, revenues, sale, sales, profit, profits, income, incomes"),
+  (Measure { better: :rise }, "earning, earnings, ebitda, ebitdas, eps, margin, margins"),
+  (Measure { better: :fall }, "cost, costs, expense, expenses"),
+  (Measure { better: :fall }, "debt, debts, churn, churns"),
+  (loss, "loss, losses, loss margin, loss margins"),
+])
+
+// A word such as "including" starts a clause, so the subject may begin as far back as `first`.
+pub fn measure_of(clause: Clause, first: Int, tokens: [Token], text: Str) -> Measure {
+  var next = clause.first
+  while not tokens[next].is_figure() and some(tokens[next].span) != clause.words.first()?.span {
+    next += 1
+  }
+
+  if tokens[next].is_verb() and has_object(tokens[next + 1..], text) { return Measure {} }
+  subject = subject_in(outside_brackets(tokens[first..next]), text)
+  name = subject[..subject.find_where(token => is_qualifier(token, text)) else subject.size]
+  measure_named(name, text) else Measure {}
+}
+
+fn measure_named(name: [Token], text: Str) -> Measure? {
+  last = try name.find_last_where(is_noun)
+
+  // The last word says nothing of "revenue less costs", and "debt-to-EBITDA" is all one word.
+  if name[..last].any(token => is_break(token.meaning)) or is_joined(name[last], text) {
+    return none
+  }
+
+  word = name[last].span.text_in(text).lower_ascii()
+  before = name.get(last - 1)?.text else ""
+  measure = measures.get("{before} {word}") else try measures.get(word)
+  if name.all(token => token.text != "negative") { return measure }
+  if measure.better == some(:rise) { loss } else { none }
+}
+
+fn is_qualifier(token: Token, text: Str) -> Bool {
+  token.text is "as" | "of" | "for" | "in" | "from" | "per" | "before" | "after" | "excluding"
+    and not is_joined(token, text)
+}
+
+// As in "after-tax" and "cost/income", but not "(loss)/income".
+fn is_joined(token: Token, text: Str) -> Bool {
+  before = text[..token.span.start]
+  text[token.span.end..].starts_with("-")
+    or before.ends_with("-")
+    or (before.ends_with("/") and not before.ends_with(")/"))
+}
+
+// Whether a name could end with this, as it can't with the "net" in "expense, net".
+fn is_noun(token: Token) -> Bool {
+  token.meaning is :other | :loss | :profit | :direction(_) | :basis(:plan)
+    and token.text[0] is 'a'..='z'
+    and not token.text.ends_with("ly")
+    and token.text is not "has" | "have" | "had" | "also" | "again" | "now" | "then" | "somewhat"
+      | "overall"
+}
+
+// Whether this begins a phrase about the move, such as "in Q3" or "despite higher costs".
+fn is_preposition(token: Token, text: Str) -> Bool {
+  if is_joined(token, text) { return false }
+  is_qualifier(token, text)
+    or token.meaning is :to | :by | :versus | :because | :including | :offset
+    or token.text is "on" | "with" | "during" | "over" | "since" | "across" | "amid" | "following"
+      | "given" | "within" | "unlike" | "turning" | "looking"
+}
+
+// In "Lower costs improved margin to 42%", it isn't the subject that moved.
+fn has_object(after_verb: [Token], text: Str) -> Bool {
+  next = after_verb.first_where(token => token.meaning is not :filler | :basis(_)) else return false
+  is_noun(next) and not is_preposition(next, text) and next.text != "this"
+}
+
+fn outside_brackets(tokens: [Token]) -> List<Token> {
+  var outside = List<Token>(), depth = 0
+  for token in tokens {
+    match token.text {
+      "(" | "[" => depth += 1
+      ")" | "]" if depth > 0 => depth -= 1
+      else => if depth == 0 { outside.push(token) }
+    }
+  }
+
+  outside
+}
+
+// Finds the subject among all that leads up to a clause's first word or figure.
+fn subject_in(lead: [Token], text: Str) -> List<Token> {
+  last = lead.find_last_where(is_noun) else return []
+  first = lead[..last].find_last_where(starts_afresh).map(at => at + 1) else 0
+  without_aside(without_opening(beside_was(lead[first..]), text))
+}
+
+// As in "Sales lagged, but margin" and "Lower cost of sales lifted margin".
+fn starts_afresh(token: Token) -> Bool {
+  token.meaning is :stop | :bullet | :semicolon | :contrast
+    or token.text == ":"
+    or (token.meaning is :aside
+      and token.text is not "as" | "with" | "after" | "excluding" | "which")
+}
+
+// The subject comes before "was a loss of", but after "Sales were strong and".
+fn beside_was(lead: [Token]) -> List<Token> {
+  was = lead.find_last_where(token => token.meaning is :was) else return lead
+  if lead[was..].find_where(is_pause) is some(pause) { return lead[was + pause..] }
+  earlier = lead[..was].find_last_where(token => token.meaning is :was) else return lead[..was]
+  pause = lead[earlier..was].find_where(is_pause) else return []
+  lead[earlier + pause..was]
+}
+
+// Leaves out "and", "In Q3," and the like.
+fn without_opening(lead: [Token], text: Str) -> List<Token> {
+  last = lead.find_last_where(is_noun) else return []
+  var first = 0
+  while first < last {
+    opening = lead[first]
+    comma = lead[first..last].find_where(token => token.meaning is :comma)
+    if is_preposition(opening, text) and comma is some(length) {
+      first += length
+    } else if opening.meaning is :comma | :joiner | :partly or opening.text is "as" | "with" {
+      first += 1
+    } else if is_preposition(opening, text) {
+      // With no comma after "Due to sales in Europe", there's no telling where the subject begins.
+      rest = lead[first + 1..]
+      return if rest.any(token => is_qualifier(token, text)) { [] } else { rest }
+    } else {
+      break
+    }
+  }
+
+  lead[first..]
+}
+
+// As in "Churn, a drag on revenue, improved".
+fn without_aside(subject: [Token]) -> List<Token> {
+  if subject.last()?.text != "," { return subject }
+  opening = subject[..subject.size - 1].find_last_where(token => token.meaning is :comma)
+  subject[..opening else subject.size]
+}
