@@ -45,6 +45,28 @@ test "the tally doesn't count a doubtful or unchecked statement as adding up" {
   expect tab.is_visible("Nothing to check yet") and tab.count(css("article")) == 0
 }
 
+test "a wrong word for better or worse is mended without changing a figure" {
+  tab = open_tab("/")
+  tab.type("Commentary", "Gross margin improved 200 basis points to 38.0% from 40.0%.")
+  expect tab.texts(css(".headline")) == ["Wrong direction"]
+  tab.click(css(".choice ins", text: "worsened"))
+  expect tab.value("Commentary") == "Gross margin worsened 200 basis points to 38.0% from 40.0%."
+  expect tab.texts(css(".headline")) == ["Adds up"]
+}
+
+test "a card says that its word wasn't checked, even when it isn't selected" {
+  tab = open_tab("/")
+  tab.type(
+    "Commentary",
+    "SG&A as a percentage of sales improved 80 basis points to 27.5% from 28.3%. That is all.",
+  )
+  expect tab.texts(css("hgroup > *")) == ["No warnings", "1 not checked"]
+  expect tab.texts(css(".headline")) == ["Not checked"]
+  expect tab.texts(css("article:not(.selected) .explanation")) == [
+    "The figures agree, but the word wasn’t checked. The page can’t tell which way is better here.",
+  ]
+}
+
 test "opening a card selects its sentence" {
   tab = open_tab("/")
   tab.click(css("#card-4 .title"))

@@ -2,15 +2,18 @@
 //
 // The tokens are first cut into short phrases. A phrase then joins the clause before it if it goes
 // on about the same move, as ", up from $4.1m" does and ", down 2% on last quarter" doesn't.
-import ./cues { Part, is_called_loss, part_of, wording_at }
+import ./cues { Part, is_called_loss, is_called_result, part_of, wording_at }
 import ./figure { Figure }
+import ./measure { measure_of }
 import ./span { Span }
 import ./tokens { Token, meaning_at }
 import ./vocabulary { Basis, Meaning, Wording }
 
 pub data Word { span: Span, wording: Wording }
 
-pub data Level { figure: Figure, is_loss: Bool? }
+pub fn Word.has_merit(self) -> Bool { @wording.merit is not none }
+
+pub data Level { figure: Figure, is_loss: Bool?, is_result: Bool }
 
 // A clause has the tokens from `first` up to `next`. One that `is_sequel` has no subject of its
 // own.
@@ -26,12 +29,26 @@ pub data Clause {
   basis: Basis? = none,
 }
 
-pub fn clauses_of(tokens: [Token]) -> List<Clause> {
+// As in "…, but weakened 4% from last quarter", but not "…, and a 10% improvement in costs".
+pub fn Clause.shares_subject(self, tokens: [Token]) -> Bool {
+  for at in @first + 1..@next {
+    if tokens[at].text == "in"
+        and tokens[at - 1].meaning is :direction(Wording { form: :noun, .. }) {
+      return false
+    }
+  }
+
+  @is_sequel and not tokens[@first].is_verb()
+}
+
+pub fn clauses_of(tokens: [Token], text: Str) -> List<Clause> {
   var clauses = List<Clause>(), at = 0
   while at < tokens.size {
     var phrase = phrase_from(tokens, at)
     at = phrase.next
-    if clauses.last() is some(last) and belongs(tokens, last, phrase) {
+    if clauses.last() is some(last)
+        and belongs(tokens, last, phrase)
+        and not is_counterpoint(tokens, last, phrase, text) {
       clauses[clauses.size - 1].absorb(phrase)
       continue
     }
@@ -63,7 +80,11 @@ fn phrase_from(tokens: [Token], first: Int) -> Clause {
     if tokens[at].meaning is :figure(figure) {
       phrase.has_figure = true
       if part_of(tokens, at, first) is some(part) {
-        phrase.add(part, Level { figure, is_loss: is_called_loss(tokens, at) })
+        phrase.add(part, Level {
+          figure,
+          is_loss: is_called_loss(tokens, at),
+          is_result: is_called_result(tokens, at),
+        })
       }
     }
   }
@@ -93,7 +114,8 @@ fn Clause.add(edit self, part: Part, level: Level) {
 }
 
 fn Clause.absorb(edit self, phrase: Clause) {
-  if not @has_figure and not phrase.words.is_empty() { @words.clear() }
+  // "Margin improved, falling to 38%" still says that it got better.
+  if not @has_figure and not phrase.words.is_empty() { @words.retain(word => word.has_merit()) }
   @next = phrase.next
   @has_figure = @has_figure or phrase.has_figure
   @words.extend(phrase.words)
@@ -156,6 +178,17 @@ fn belongs(tokens: [Token], clause: Clause, phrase: Clause) -> Bool {
     and (clause.end is none or phrase.end is none)
     and has_same_basis(clause, phrase)
     and (phrase.words.is_empty() or is_same_move(tokens, clause, phrase))
+}
+
+// As in "Sales improved 12% to $4.6m, down from $4.8m last quarter", which has two moves.
+fn is_counterpoint(tokens: [Token], clause: Clause, phrase: Clause, text: Str) -> Bool {
+  ([judgment], [word, ..]) = (clause.words[..], phrase.words[..]) else return false
+  names_its_start = phrase.start is not none
+    and tokens[phrase.first..phrase.next].any(token => token.meaning is :basis(_) | :other)
+  if not judgment.has_merit() or clause.changes.is_empty() or not names_its_start { return false }
+  better = measure_of(clause, clause.first, tokens, text).better
+  ways = [judgment, word].filter_map(said => said.wording.direction_given(better))
+  ways.has(:rise) and ways.has(:fall)
 }
 
 fn has_same_basis(clause: Clause, phrase: Clause) -> Bool {

@@ -60,8 +60,17 @@ fn transitive_at(tokens: [Token], at: Int) -> Wording? {
 
 // Whether the figure is called a loss, as in "a net loss of $2m", or a profit, or neither.
 pub fn is_called_loss(tokens: [Token], at: Int) -> Bool? {
+  sign_word(tokens, at).map(token => token.meaning is :loss)
+}
+
+// Whether it's called that in so many words. An outflow is negative too, but needn't be bad.
+pub fn is_called_result(tokens: [Token], at: Int) -> Bool {
+  sign_word(tokens, at)?.text is some("loss" | "losses" | "profit" | "income" | "earnings")
+}
+
+fn sign_word(tokens: [Token], at: Int) -> Token? {
   around = tokens[cue_before(tokens, at) + 1..min(at + 2, tokens.size)]
-  around.first_where(token => token.meaning is :loss | :profit).map(token => token.meaning is :loss)
+  around.first_where(token => token.meaning is :loss | :profit)
 }
 
 // Looks back past words that change nothing, as in "to a record" and "from last year's loss of".

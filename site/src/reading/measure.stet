@@ -18,13 +18,35 @@ const measures = by_spelling<Measure>([
   (loss, "loss, losses, loss margin, loss margins"),
 ])
 
-// A word such as "including" starts a clause, so the subject may begin as far back as `first`.
-pub fn measure_of(clause: Clause, first: Int, tokens: [Token], text: Str) -> Measure {
-  var next = clause.first
-  while not tokens[next].is_figure() and some(tokens[next].span) != clause.words.first()?.span {
-    next += 1
+// There's one for each clause.
+pub fn measures_of(clauses: [Clause], tokens: [Token], text: Str) -> List<Measure> {
+  var found = List<Measure>(), first = 0
+  for clause in clauses {
+    // This may be only the start of a subject, as in "Sales growth from tea, cake and jam".
+    if not clause.has_figure and clause.words.all(word => word.wording.form == :noun) {
+      found.push(Measure {})
+      continue
+    }
+
+    found.push(
+      if clause.shares_subject(tokens) {
+        found[found.size - 1]
+      } else {
+        measure_of(clause, first, tokens, text)
+      }
+    )
+    first = clause.next
   }
 
+  found
+}
+
+// A word such as "including" starts a clause, so the subject may begin as far back as `first`.
+pub fn measure_of(clause: Clause, first: Int, tokens: [Token], text: Str) -> Measure {
+  figures = [clause.start, clause.end].filter_map(level => level?.figure) + clause.changes
+  spans = figures.map(figure => figure.span) + clause.words.map(word => word.span)
+  next = first
+    + (tokens[first..clause.next].find_where(token => spans.has(token.span)) else return Measure {})
   if tokens[next].is_verb() and has_object(tokens[next + 1..], text) { return Measure {} }
   subject = subject_in(outside_brackets(tokens[first..next]), text)
   name = subject[..subject.find_where(token => is_qualifier(token, text)) else subject.size]
@@ -80,20 +102,21 @@ fn is_preposition(token: Token, text: Str) -> Bool {
 // In "Lower costs improved margin to 42%", it isn't the subject that moved.
 fn has_object(after_verb: [Token], text: Str) -> Bool {
   next = after_verb.first_where(token => token.meaning is not :filler | :basis(_)) else return false
-  is_noun(next) and not is_preposition(next, text) and next.text != "this"
+  is_noun(next) and not is_preposition(next, text) and next.text is not "this" | "back" | "little"
 }
 
+// If a bracket is still open at the end, the clause is inside it, and so is its subject.
 fn outside_brackets(tokens: [Token]) -> List<Token> {
-  var outside = List<Token>(), depth = 0
+  var kept = List<Token>(), openings = List<Int>()
   for token in tokens {
     match token.text {
-      "(" | "[" => depth += 1
-      ")" | "]" if depth > 0 => depth -= 1
-      else => if depth == 0 { outside.push(token) }
+      "(" | "[" => openings.push(kept.size)
+      ")" | "]" => if openings.pop() is some(opening) { kept.truncate(opening) }
+      else => kept.push(token)
     }
   }
 
-  outside
+  kept[(openings.last() else 0)..]
 }
 
 // Finds the subject among all that leads up to a clause's first word or figure.
@@ -145,7 +168,11 @@ fn without_opening(lead: [Token], text: Str) -> List<Token> {
 
 // As in "Churn, a drag on revenue, improved".
 fn without_aside(subject: [Token]) -> List<Token> {
-  if subject.last()?.text != "," { return subject }
-  opening = subject[..subject.size - 1].find_last_where(token => token.meaning is :comma)
+  closing = subject.find_last_where(token => token.meaning is :comma) else return subject
+  if subject[closing..].any(token => is_noun(token) or token.text is "net" | "which") {
+    return subject
+  }
+
+  opening = subject[..closing].find_last_where(token => token.meaning is :comma)
   subject[..opening else subject.size]
 }

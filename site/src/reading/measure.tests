@@ -4,7 +4,7 @@ import ./tokens { tokens_of }
 fn measure_in(lead: Str) -> Measure {
   text = "{lead} to $2m from $1m"
   tokens = tokens_of(text)
-  measure_of(clauses_of(tokens).last() else panic("there's a clause"), 0, tokens, text)
+  measure_of(clauses_of(tokens, text).last() else panic("there's a clause"), 0, tokens, text)
 }
 
 test "the last word before any qualifier decides" {
@@ -42,7 +42,10 @@ test "the words around the subject don't decide" {
     "Profit was higher as churn improved",
     "Profit was helped by churn, which improved",
     "Churn, a drag on revenue, improved",
+    "Churn, a drag on revenue, has improved",
     "Churn, despite lower sales, improved",
+    "Profit was good (churn improved",
+    "Revenue (see note 3) churn improved",
     "Churn, however, improved",
     "Churn has also steadily improved",
     "Churn was much improved",
@@ -56,6 +59,7 @@ test "a subject that's in doubt isn't guessed at" {
     "Improved",
     "Sales and marketing improved",
     "Cost reduction from automation improved",
+    "Revenue growth from fees, interest and debt improved",
     "Revenue less costs improved",
     "Debt-to-EBITDA improved",
     "Lower costs improved the margin",

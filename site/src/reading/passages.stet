@@ -2,6 +2,7 @@
 // sentences or bullets after it that give its causes, so it can be read with nothing around it.
 import ./causes { announced_in, causes_after }
 import ./clauses { clauses_of }
+import ./measure { measures_of }
 import ./span { Span }
 import ./statement { Statement, statement_of }
 import ./tokens { Token, meaning_at, tokens_of }
@@ -67,8 +68,10 @@ pub fn statements_in(passage: Str) -> List<Statement> {
   if tokens.any(token => token.text == "respectively") { return [] }
 
   var statements = List<Statement>(), subject = "Statement", read_to = 0
-  for clause in clauses_of(tokens) {
-    var statement = statement_of(clause, tokens, passage) else continue
+  clauses = clauses_of(tokens, passage)
+  measures = measures_of(clauses, tokens, passage)
+  for index, clause in clauses {
+    var statement = statement_of(clause, measures[index], tokens, passage) else continue
     if statement.subject == "" { statement.subject = subject }
     subject = statement.subject
 
@@ -78,9 +81,10 @@ pub fn statements_in(passage: Str) -> List<Statement> {
       continue
     }
 
-    if causes_after(clause, statement.direction(), tokens, passage) is some(causes) {
-      statement.explain(causes)
-    }
+    // A loss worsens by growing, but its causes may be worded by what they took from profit.
+    is_two_faced = measures[index].is_loss and statement.words.all(word => word.has_merit())
+    move = if is_two_faced { none } else { statement.direction() }
+    if causes_after(clause, move, tokens, passage) is some(causes) { statement.explain(causes) }
 
     if says_enough(statement) {
       read_to = statement.span.end

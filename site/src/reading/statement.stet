@@ -5,11 +5,14 @@ import ./causes { Causes }
 import ./clauses { Clause, Level, Word, is_pause }
 import ./cues { wording_at }
 import ./figure { Figure }
+import ./measure { Measure }
+import ./remarks { remarks_in }
 import ./span { Span }
 import ./tokens { Token }
 
 pub type Role = start | end | change | percent | cause(Int)
 
+// In one that `is_by_size`, a start and an end that are negative have lost their signs.
 pub data Statement {
   span: Span,
   subject: Text,
@@ -19,6 +22,7 @@ pub data Statement {
   change: Figure? = none,
   percent: Figure? = none,
   causes: Causes? = none,
+  is_by_size: Bool = false,
 }
 
 pub fn Statement.figure(self, role: Role) -> Figure? {
@@ -45,6 +49,11 @@ pub fn Statement.direction(self) -> Direction? {
   @words.filter_map(word => word.wording.direction).first()
 }
 
+// Its words for better or worse that can't be held to its figures.
+pub fn Statement.unchecked_words(self) -> List<Word> {
+  @words.filter(word => word.has_merit() and word.wording.direction is none)
+}
+
 // Causes are only taken if they're all points, or all amounts of what moved.
 pub fn Statement.explain(edit self, causes: Causes) {
   figures = causes.items.map(cause => cause.figure)
@@ -64,7 +73,7 @@ pub fn Statement.level(self) -> Figure? {
 // Whether the thing that moved is a percentage itself, as a margin is.
 pub fn Statement.is_about_rate(self) -> Bool { @level()?.unit == some(:percent) }
 
-pub fn statement_of(clause: Clause, tokens: [Token], text: Str) -> Statement? {
+pub fn statement_of(clause: Clause, measure: Measure, tokens: [Token], text: Str) -> Statement? {
   if not clause.has_figure { return none }
   own = tokens[clause.first..clause.next]
   subject = subject_of(clause, tokens)
@@ -79,12 +88,29 @@ pub fn statement_of(clause: Clause, tokens: [Token], text: Str) -> Statement? {
     words: clause.words,
   }
 
-  statement.set_levels(
-    clause,
-    subject.first_where(token => token.meaning is :loss | :profit)?.meaning is some(:loss),
-  )
+  remarks = remarks_in(clause, own)
+  for remark in remarks {
+    if remark.is_about_move { statement.words.push(remark.word) }
+  }
+
+  // Where the deciding word says which way is better, it has to give the figures their sign too.
+  is_about_loss = if measure.better is not none and statement.words.any(word => word.has_merit()) {
+    measure.is_loss
+  } else {
+    subject.first_where(token => token.meaning is :loss | :profit)?.meaning is some(:loss)
+  }
+
+  statement.set_levels(clause, is_about_loss)
+  statement.direct_merits(statement.better_way(clause, measure))
   for change in clause.changes { statement.add_change(change, own, text) }
   statement.drop_stray_words()
+
+  // These come last, so that they're given no direction.
+  for remark in remarks {
+    if not remark.is_about_move { statement.words.push(remark.word) }
+  }
+
+  statement.words.sort_by(word => word.span.start)
   statement
 }
 
@@ -120,8 +146,8 @@ fn Statement.set_levels(edit self, clause: Clause, is_about_loss: Bool) {
     is_about_loss or @words.any(word => word.wording.opposite is "widened" | "narrowed")
   losses = [@start, @end].count(level => level?.sign == some(:minus))
   if not is_about_size or losses == 0 { return }
-  is_all_losses = losses == [@start, @end].count(level => level is not none)
-  if is_all_losses {
+  @is_by_size = losses == [@start, @end].count(level => level is not none)
+  if @is_by_size {
     @start = @start.map(figure => Figure { ..figure, sign: :unsigned })
     @end = @end.map(figure => Figure { ..figure, sign: :unsigned })
   }
@@ -129,7 +155,26 @@ fn Statement.set_levels(edit self, clause: Clause, is_about_loss: Bool) {
   // "A loss of $2m, up from a loss of $3m" is as fair as "down from", so neither is held to it.
   for edit word in @words {
     is_two_faced = word.wording.form != :verb and clause.start?.is_loss == some(true)
-    if is_two_faced or not is_all_losses { word.wording.direction = none }
+    if is_two_faced or not @is_by_size { word.wording.direction = none }
+  }
+}
+
+// The way that its figures move when things get better, if that's known.
+fn Statement.better_way(self, clause: Clause, measure: Measure) -> Direction? {
+  is_result = [clause.start, clause.end].any(level => level?.is_result else false)
+  crosses_zero =
+    (@start, @end) is (some(start), some(end)) and (start.sign == :minus) != (end.sign == :minus)
+  if is_result and crosses_zero { return :rise }
+  better = try measure.better
+  if @is_by_size { return :fall }
+
+  // These figures are profits, or losses with their signs, whatever the subject calls them.
+  if is_result or (measure.is_loss and @level() is not none) { :rise } else { better }
+}
+
+fn Statement.direct_merits(edit self, better: Direction?) {
+  for edit word in @words {
+    word.wording.direction = word.wording.direction_given(better)
   }
 }
 
@@ -140,8 +185,11 @@ fn Statement.drop_stray_words(edit self) {
     @words.retain(word => word.wording.direction is not some(:flat))
   }
 
+  if @start is not none and @end is not none { return }
+  directions = @words.filter_map(word => word.wording.direction)
+  if directions.has(:rise) and directions.has(:fall) { @direct_merits(none) }
   direction = @direction()
-  if @start is none or @end is none { @words.retain(word => word.wording.direction == direction) }
+  @words.retain(word => word.wording.direction == direction or word.has_merit())
 }
 
 fn signed(level: Level, is_about_loss: Bool) -> Figure {

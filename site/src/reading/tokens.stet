@@ -47,7 +47,11 @@ fn next_meaning(pieces: [Piece], at: Int) -> (Meaning, Int) {
   }
 
   (meaning, length) = phrase_at(pieces, at, meanings) else (:other, 1)
-  (meaning, at + length)
+
+  // As in "fell 5% on weakened demand to $4m".
+  is_adjective = meaning is :direction(Wording { form: :verb, merit: some(_), .. })
+    and text_at(pieces, at - 1) is "on" | "in" | "amid"
+  (if is_adjective { :other } else { meaning }, at + length)
 }
 
 fn bullet_end(pieces: [Piece], at: Int) -> Int? {

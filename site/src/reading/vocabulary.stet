@@ -6,8 +6,22 @@ import ./units { by_spelling }
 // "Rose" always says how something moved. "Increase", "higher" and "up" may be part of a name.
 pub type Form = verb | noun | comparative | particle
 
-// A word such as "improved" has no direction, since costs improve by falling.
-pub data Wording { direction: Direction?, form: Form, opposite: Text = "" }
+pub type Merit = better | worse
+
+// A word such as "improved" has a merit. Costs improve by falling, so it has no direction until its
+// statement gives it one.
+pub data Wording { direction: Direction?, form: Form, opposite: Text = "", merit: Merit? = none }
+
+// The way that the word says a thing moved, given the way that's `better` for that thing.
+pub fn Wording.direction_given(self, better: Direction?) -> Direction? {
+  match (@merit, better) {
+    (none, _) => @direction
+    (some(:better), _) => better
+    (some(:worse), some(:rise)) => :fall
+    (some(:worse), some(:fall)) => :rise
+    else => none
+  }
+}
 
 // What a figure is compared with. An adjusted percentage isn't that of the reported figures.
 pub type Basis = year | quarter | plan | adjusted
@@ -59,6 +73,12 @@ const nouns = """
 const comparatives = "higher lower, above below"
 const particles = "up down"
 
+// Each pair has a word for better, and then one for worse.
+const merit_verbs =
+  "improved worsened, improved deteriorated, recovered worsened, strengthened weakened"
+
+const merit_nouns = "improvement deterioration"
+
 // These take an object, as in "We cut debt to $2m", and have other uses besides.
 pub const transitive_verbs = by_spelling<Wording>([
   (Wording { direction: :rise, form: :verb, opposite: "lowered" }, "raised, boosted"),
@@ -70,11 +90,8 @@ pub const meanings = all_meanings()
 fn all_meanings() -> Map<Text, Meaning> {
   var all = by_spelling<Meaning>([
     (:direction(Wording { direction: :flat, form: :verb }), "flat, unchanged"),
-    (
-      :direction(Wording { direction: none, form: :verb }),
-      "improved, worsened, deteriorated, changed, moved, swung, recovered",
-    ),
-    (:direction(Wording { direction: none, form: :noun }), "improvement, change, swing"),
+    (:direction(Wording { direction: none, form: :verb }), "changed, moved, swung"),
+    (:direction(Wording { direction: none, form: :noun }), "change, swing"),
     (:hedge(:about), "about, approximately, approx, around, roughly, nearly, almost, some, ~"),
     (:hedge(:at_least), "more than, over, at least, in excess of, >"),
     (:hedge(:at_most), "less than, under, at most, no more than, as much as, <"),
@@ -125,7 +142,20 @@ fn all_meanings() -> Map<Text, Meaning> {
   add_opposites(edit all, nouns, :noun)
   add_opposites(edit all, comparatives, :comparative)
   add_opposites(edit all, particles, :particle)
+  add_merits(edit all, merit_verbs, :verb)
+  add_merits(edit all, merit_nouns, :noun)
   all
+}
+
+fn add_merits(edit all: Map<Text, Meaning>, pairs: Str, form: Form) {
+  for pair in pairs.split(',') {
+    [better, worse] = pair.words().list() else panic("each pair has two words")
+    for (word, opposite, merit) in [(better, worse, Merit.better), (worse, better, Merit.worse)] {
+      if not all.has(word) {
+        all[word] = :direction(Wording { direction: none, form, opposite, merit })
+      }
+    }
+  }
 }
 
 fn add_opposites(edit all: Map<Text, Meaning>, pairs: Str, form: Form) {

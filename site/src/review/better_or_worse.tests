@@ -47,9 +47,66 @@ test "a word for better or worse has the same allowance for rounding as any othe
 test "if there's no telling which way is better, only the figures are checked" {
   right = "SG&A as a percentage of sales improved 80 basis points to 27.5% from 28.3%."
   wrong = right.replace("80", "180")
-  expect outcomes(right) is [outcome] and outcome is not :agrees | :flagged(_) | :doubt(_)
+  expect outcomes(right) == [:word_unchecked]
   expect outcomes(wrong) == [:flagged(:change)]
   expect first_fix(wrong) == some(right)
+}
+
+test "words that go wrong together are mended together" {
+  expect first_fix("Sales rose to $4m from $5m, an improvement, up 20%.")
+    == some("Sales fell to $4m from $5m, a deterioration, down 20%.")
+}
+
+test "growth isn't taken for the thing that grew" {
+  expect outcomes("Revenue growth improved 2 points to 8% from 10%.") == [:word_unchecked]
+  expect outcomes("Revenue growth of tea was $0.1m versus $0.2m, an improvement of $0.1m.")
+    == [:unchecked, :unchecked]
+}
+
+test "less usual wording is held to its figures too" {
+  (before, right, wrong, after) = each(
+    ("Sales rose 12% to $4.6m, but ", "weakened", "improved", " to $4.6m from $4.8m in Q2."),
+    ("Sales improved 12% to $4.6m, ", "down", "up", " from $4.8m last quarter."),
+    ("Sales improved 12% to $4.6m, ", "a deterioration", "an improvement", " from $4.8m in Q2."),
+    ("Sales fell 20% to $4.0m from $5.0m, a big ", "deterioration", "improvement", "."),
+    ("Margin ", "worsened", "improved", " 200 bps to 38.0%, down from 40.0%."),
+    ("Costs rose to $2.2m from $2.0m, a 10% ", "deterioration", "improvement", "."),
+    ("Net loss was $5m versus a loss of $3m, a $2m ", "deterioration", "improvement", "."),
+    ("Net loss ", "improved", "worsened", " $4m to a profit of $1m from $3m."),
+    ("Net (loss) income ", "improved", "worsened", " $3m to $2m from $(1)m."),
+    ("Margin narrowed to (5)% from (8)%, a 3 point ", "improvement", "deterioration", "."),
+    ("Negative EBITDA ", "improved", "worsened", " to $1m from $3m."),
+    ("Net churn ", "improved", "worsened", " to negative 2% from positive 1%."),
+    ("Net loss ", "worsened", "improved", " to $3.5m from $3.0m, as FX subtracted $0.5m."),
+  )
+  expect outcomes("{before}{right}{after}").last() == some(:agrees)
+  expect outcomes("{before}{wrong}{after}").last() == some(:flagged(:direction))
+}
+
+test "a word that may not be about these figures isn't checked" {
+  text = each(
+    "Sales fell 20% to $4.0m from $5.0m, an improvement on the recent trend.",
+    "Sales improved $1m to $4m, a decrease of 20%.",
+    "We saw an improvement in sales by 20% to $4m from $5m.",
+    "Sales were $5m, and a 10% improvement in costs to $1.8m from $2.0m helped.",
+    "Lower costs improved margin to 42% from 40%.",
+  )
+  expect outcomes(text) == [:word_unchecked]
+}
+
+test "a word that passes no judgment on the move leaves it to add up" {
+  verb = each("changed", "moved", "swung")
+  text = each(
+    "Revenue {verb} $1m to $4m from $5m.",
+    "Revenue {verb} $1m to $5m from $4m.",
+    "Headcount {verb} by 5 to 45 from 50.",
+    "Due to an improvement in pricing, sales rose 25% to $5m from $4m.",
+    "Sales rose 25% to $5m from $4m, on an improvement in pricing.",
+    "Sales fell 20% on weakened demand to $4m from $5m.",
+    "Home improvement sales rose 25% to $5m from $4m.",
+    "Sales fell 20% to $4m from $5m despite improved pricing.",
+  )
+  expect outcomes(text) == [:agrees]
 }
 
 const higher_is_better = """
@@ -61,7 +118,7 @@ const smaller_is_better = """
   Net debt|Bad debts|Revenue churn|Net loss margin|Loss margins|All-in costs
   """
 const neither_is_better = """
-  Headcount|SG&A|The loss ratio|Revenue growth|Sales and marketing|Cost savings|The deficit|
+  Headcount|SG&A|The loss ratio|Sales growth rate|Sales and marketing|Cost savings|The deficit|
   Debt-to-EBITDA|Cost/income|Cash used|Revenue guidance|It
   """
 

@@ -9,17 +9,32 @@ import ./readings { fairest, readings_of, stages_passed, total_to_explain }
 
 pub type Problem = direction | change | percent | causes | means_points | means_percent | count
 
-// A statement that's in `doubt` could be true, but only by a stretch of its rounding.
-pub type Outcome = flagged(Problem) | doubt(Problem) | agrees | unchecked
+// A statement that's in `doubt` could be true, but only by a stretch of its rounding. One has its
+// `word_unchecked` if its figures agree, but there's no telling whether they got better or worse.
+pub type Outcome = flagged(Problem) | doubt(Problem) | agrees | word_unchecked | unchecked
 
 pub data Check { statement: Statement, facts: Facts, verdict: Verdict, outcome: Outcome }
 
 pub fn checks_in(passage: Str, zeros: Zeros) -> List<Check> {
-  statements_in(passage).map(statement => {
-    facts = fairest(readings_of(statement, zeros))
-    verdict = judge(facts)
-    Check { statement, facts, verdict, outcome: outcome_of(statement, facts, verdict) }
-  })
+  statements_in(passage).map(statement => check_of(statement, zeros))
+}
+
+fn check_of(statement: Statement, zeros: Zeros) -> Check {
+  // A statement only adds up if each of its words for better or worse has been given a direction,
+  // and its figures as written don't go the other way.
+  claim every word in statement.words {
+    if result.outcome is :agrees and word.wording.merit is not none {
+      word.wording.direction is not none
+        and (if result.facts.start is some(start) and result.facts.end is some(end) {
+          (end.written >= start.written or word.wording.direction != some(:rise))
+            and (end.written <= start.written or word.wording.direction != some(:fall))
+        })
+    }
+  }
+
+  facts = fairest(readings_of(statement, zeros))
+  verdict = judge(facts)
+  Check { statement, facts, verdict, outcome: outcome_of(statement, facts, verdict) }
 }
 
 fn outcome_of(statement: Statement, facts: Facts, verdict: Verdict) -> Outcome {
@@ -32,6 +47,11 @@ fn outcome_of(statement: Statement, facts: Facts, verdict: Verdict) -> Outcome {
   if is_miscounted(statement) { return :flagged(:count) }
   if verdict is :too_rounded { return :doubt(:direction) }
   if looks_like_points(statement, facts) { return :doubt(:means_points) }
+  has_move = facts.start is not none and facts.end is not none
+  if not statement.unchecked_words().is_empty() and (has_move or has_cross_check(facts)) {
+    return :word_unchecked
+  }
+
   if has_cross_check(facts) { :agrees } else { :unchecked }
 }
 

@@ -12,7 +12,7 @@ pub table headline(outcome: Outcome) -> Str {
   :flagged(:count)                        => "Miscounted"
   :doubt(_)                               => "Too rounded to confirm"
   :agrees                                 => "Adds up"
-  :unchecked                              => "Not checked"
+  :word_unchecked or :unchecked           => "Not checked"
 }
 
 pub fn explanation(check: Check, text: Str) -> Text {
@@ -29,6 +29,7 @@ pub fn explanation(check: Check, text: Str) -> Text {
     :doubt(:direction) => "As written, {wrong_direction(check, text)} That could be true before rounding, and another digit would settle it."
     :doubt(_) => "{quoted(check, :percent, text)} is just possible as a relative change, but it’s also the gap in percentage points."
     :agrees => agreement(check, text)
+    :word_unchecked => "The figures agree, but the word wasn’t checked. The page can’t tell which way is better here."
     :unchecked => what_is_missing(check)
   }
 

@@ -29,7 +29,7 @@ pub fn Finding.status(self) -> Status {
     :flagged(_) => :flagged
     :doubt(_) => :doubt
     :agrees => :agrees
-    :unchecked => :unchecked
+    :word_unchecked | :unchecked => :unchecked
   }
 }
 

@@ -39,7 +39,7 @@ fn is_improved(before: Check, proposal: Proposal, rechecks: [Check]) -> Bool {
 
 fn unsettled(checks: [Check]) -> Int { checks.count(check => not is_settled(check)) }
 
-fn is_settled(check: Check) -> Bool { check.outcome is :agrees | :unchecked }
+fn is_settled(check: Check) -> Bool { check.outcome is :agrees | :word_unchecked | :unchecked }
 
 // How far the statement gets through the checks, in the order that they're made.
 fn progress(check: Check) -> (Int, Int) {
@@ -48,7 +48,7 @@ fn progress(check: Check) -> (Int, Int) {
     :flagged(:count) => 1
     :flagged(_) => 0
     :doubt(_) => 2
-    :agrees | :unchecked => 3
+    :agrees | :word_unchecked | :unchecked => 3
   }
 
   (stages_passed(check.verdict), beyond_arithmetic)

@@ -8,6 +8,7 @@ const links = """
   to|from|by|to|from|, or|, up|, down| rose| fell| was| flat at| improved|, an increase of| versus| of
   |, driven by|, due to three items:| and|, offset by|. Mix added|, comprising|:|;| to a loss of| about
   | more than| less than| (|)|. Café sales rose| while|, which rose| on| we cut debt to|,|. This was| -
+  |, an improvement,|, a deterioration of|, but weakened| in|; net loss recovered to|. Costs rose to
   """
 const figures = """
   $4.6m|$4.1 million|$0m|€3bn|12%|40.0%|0%|120%|2 points|150 bps|-$2m|(5)%|+3%|1,200|5 cents|$4.1|($2m)

@@ -11,6 +11,11 @@ import ../reading/statement { Statement }
 const max_open_causes = 6
 
 pub fn readings_of(statement: Statement, zeros: Zeros) -> List<Facts> {
+  // No way of taking a statement lets it off one of its direction words.
+  claim every reading in result {
+    reading.directions == statement.words.filter_map(word => word.wording.direction)
+  }
+
   var readings = List<Facts>()
   for is_rise in possible_moves(statement, zeros) {
     facts = Facts {

@@ -74,7 +74,7 @@ view Card(index: Int, finding: Finding, is_selected: Bool) {
       <span class="subject">{capitalized(finding.check.statement.subject)}</span>
       <span class="headline">{headline(finding.check.outcome)}</span>
     </button>
-    if is_selected or has_unsummed_causes(finding) or finding.status() is :flagged | :doubt {
+    if is_selected or is_partly_checked(finding) or finding.status() is :flagged | :doubt {
       <p class="explanation">{explanation(finding.check, finding.passage)}</p>
     }
     if finding.status() is :flagged | :doubt { <Choices finding={finding}/> }
@@ -82,9 +82,10 @@ view Card(index: Int, finding: Finding, is_selected: Bool) {
   </article>
 }
 
-// Its causes are tinted as if they'd been checked, so the card always says that they weren't.
-fn has_unsummed_causes(finding: Finding) -> Bool {
-  finding.check.statement.listed().size > finding.check.facts.causes.size
+// Its word or its causes are tinted as if they'd been checked, so the card always says otherwise.
+fn is_partly_checked(finding: Finding) -> Bool {
+  finding.check.outcome == :word_unchecked
+    or finding.check.statement.listed().size > finding.check.facts.causes.size
 }
 
 view StatusIcon(status: Status) {
