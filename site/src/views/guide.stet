@@ -46,6 +46,14 @@ view Rules() {
     "after “driven by” or “due to”, in a sentence or in bullets. “Offset by” takes away. A list that says “mainly” or “including” isn’t added up."
   </p>
   <p>
+    <strong>"“Improved” and “worsened” go by one word: "</strong>
+    "the subject’s last, leaving out brackets and everything from “as”, “of”, “for”, “in”, “from”, “per”, “before”, “after” or “excluding”. Higher is better for revenue, sales, profit, income, earnings, EBITDA, EPS and margin. Smaller is better for cost, expense, loss, loss margin, debt and churn. From a loss to a profit is always better."
+  </p>
+  <p>
+    <strong>"It can’t always tell which way is better. "</strong>
+    "For any other subject the figures are checked and the word isn’t. One word can also mislead: “debt to EBITDA” is taken for EBITDA."
+  </p>
+  <p>
     <strong>"Only tinted figures were read. "</strong>
     "It knows the usual English for a move, and checks each statement by itself. Click a sentence to see which part each figure was given."
   </p>

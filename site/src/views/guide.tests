@@ -25,3 +25,10 @@ test "a warning that the choice brings about has its fixes" with test_tabs {
   tab.click("Done")
   expect tab.texts(css(".choice ins")) == ["77", "1,150", "1,173"]
 }
+
+test "it gives the rule for better and worse, and that rule's limit" with test_tabs {
+  tab = open_tab("/")
+  tab.click("How it reads")
+  expect tab.screen().contains("Higher is better for revenue")
+  expect tab.screen().contains("For any other subject the figures are checked and the word isn’t.")
+}
