@@ -3,11 +3,11 @@ import ./check { Outcome, checks_in }
 import ./findings { findings_in }
 import ./fixes { fixes_for }
 
-fn outcomes(text: Str) -> List<Outcome> {
+pub fn outcomes(text: Str) -> List<Outcome> {
   checks_in(text, :in_long_numbers).map(check => check.outcome)
 }
 
-fn first_fix(text: Str) -> Text? {
+pub fn first_fix(text: Str) -> Text? {
   (try fixes_for(text, 0, :in_long_numbers).first()).proposal.replacement.applied_to(text)
 }
 
