@@ -139,16 +139,16 @@ table Verb     | noun: Str         | is_better: Bool {
   weakened     | "a deterioration" | false
 }
 
-type Tenths = Int where 1 <= it <= 999
+pub type Tenths = Int where 1 <= it <= 999
 
 data Sentence { picks: [u8; 4], verb: Verb, low: Tenths, gap: Tenths, is_rise: Bool }
 
-fn pick(choices: Str, choice: u8) -> Text {
+pub fn pick(choices: Str, choice: u8) -> Text {
   all = choices.split('|').list()
   all[choice % all.size].trim()
 }
 
-fn millions(tenths: Int) -> Text { "${tenths / 10}.{tenths % 10}m" }
+pub fn millions(tenths: Int) -> Text { "${tenths / 10}.{tenths % 10}m" }
 
 // The change is out by `slip`.
 fn Sentence.about(self, subjects: Str, slip: Int = 0) -> Text {

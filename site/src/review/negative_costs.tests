@@ -1,5 +1,6 @@
 // Costs that are written as negatives, from the sentence through to its verdict and its fixes.
-import ./better_or_worse { first_fix, outcomes }
+import ./better_or_worse { Tenths, first_fix, millions, outcomes, pick }
+import ./fixes { fixes_for }
 
 test "an expense in brackets increases when it gets larger" {
   right = "Interest expense increased $2.0 million, or 67%, to $(5.0) million from $(3.0) million."
@@ -15,4 +16,66 @@ test "cash used moves by its size, and net income or expense by its sign" {
     "Other income (expense), net decreased $2.0 million to $(5.0) million from $(3.0) million.",
   )
   expect outcomes(text) == [:agrees]
+}
+
+const costs = """
+  Interest expense|Interest expense, net|Income tax expenses|Cost of sales|Finance costs (net)|
+  In Q3, costs, including fees,|Net cash used in investing activities|Cash used by operations
+  """
+const verbs = "increased|decreased|rose|fell|was up|was down|improved|worsened|changed"
+
+table Notation | opening: Str | closing: Str {
+  inner        | "$("         | ")m"
+  outer        | "($"         | "m)"
+  hyphen       | "-$"         | "m"
+  after_dollar | "$−"         | "m"
+}
+
+fn Notation.negative(self, tenths: Int) -> Text {
+  "{@opening}{tenths / 10}.{tenths % 10}{@closing}"
+}
+
+data Move { subject: u8, verb: u8, start: Tenths, end: Tenths, wrong_change: Tenths? }
+
+fn Move.written(self, level: fn(Int) -> Text) -> Text {
+  change = millions(if @wrong_change is some(wrong) { wrong } else { (@end - @start).abs() })
+  "{pick(costs, @subject)} {pick(verbs, @verb)} {change} to {level(@end)} from {level(@start)}."
+}
+
+test "a cost has the same verdict whether or not it's written as a negative" (
+  move: Move,
+  notation: Notation,
+) {
+  text = move.written(tenths => notation.negative(tenths))
+  expect outcomes(text) == outcomes(move.written(millions))
+}
+
+test "a start or an end that's offered keeps the analyst's brackets or sign" (
+  move: Move,
+  notation: Notation,
+) {
+  text = move.written(tenths => notation.negative(tenths))
+  fixes = fixes_for(text, 0, :exact)
+  expect fixes.is_empty() == (outcomes(text) is not [:flagged(_)])
+  for fix in fixes.filter(fix => fix.proposal.suspect is :figure(:start | :end)) {
+    offered = fix.proposal.offered
+    expect offered.starts_with(notation.opening) and offered.has(')') == notation.closing.has(')')
+  }
+}
+
+test "any other negative figure rises towards zero" (
+  near: Tenths,
+  gap: Tenths,
+  notation: Notation,
+) {
+  subject = each(
+    "Other income (expense), net",
+    "Income after interest expense",
+    "Net cash provided by (used in) operations",
+    "Net cash (used in) provided by operations",
+    "Net debt",
+  )
+  move = "to {notation.negative(near)} from {notation.negative(near + gap)}"
+  expect outcomes("{subject} increased {move}.") == [:agrees]
+  expect outcomes("{subject} decreased {move}.") == [:flagged(:direction)]
 }
