@@ -5,15 +5,15 @@ import ./tokens { Token }
 import ./units { by_spelling }
 
 // `better` is the way that it moves when it improves, if that's known. One that `is_loss` is below
-// zero even where its figures have no sign.
-pub data Measure { better: Direction? = none, is_loss: Bool = false }
+// zero even where its figures have no sign. One that `is_cost` may be written as a negative.
+pub data Measure { better: Direction? = none, is_loss: Bool = false, is_cost: Bool = false }
 
 const loss = Measure { better: :fall, is_loss: true }
 
 const measures = by_spelling<Measure>([
   (Measure { better: :rise }, "revenue, revenues, sale, sales, profit, profits, income, incomes"),
   (Measure { better: :rise }, "earning, earnings, ebitda, ebitdas, eps, margin, margins"),
-  (Measure { better: :fall }, "cost, costs, expense, expenses"),
+  (Measure { better: :fall, is_cost: true }, "cost, costs, expense, expenses"),
   (Measure { better: :fall }, "debt, debts, churn, churns"),
   (loss, "loss, losses, loss margin, loss margins"),
 ])
@@ -50,7 +50,9 @@ pub fn measure_of(clause: Clause, first: Int, tokens: [Token], text: Str) -> Mea
   if tokens[next].is_verb() and has_object(tokens[next + 1..], text) { return Measure {} }
   subject = subject_in(outside_brackets(tokens[first..next]), text)
   name = subject[..subject.find_where(token => is_qualifier(token, text)) else subject.size]
-  measure_named(name, text) else Measure {}
+  measure = measure_named(name, text) else Measure {}
+  says_cash_used = subject.map(token => token.text).join(" ").contains("cash used")
+  Measure { ..measure, is_cost: measure.is_cost or says_cash_used }
 }
 
 fn measure_named(name: [Token], text: Str) -> Measure? {
@@ -157,13 +159,19 @@ fn without_opening(lead: [Token], text: Str) -> List<Token> {
     } else if is_preposition(opening, text) {
       // With no comma after "Due to sales in Europe", there's no telling where the subject begins.
       rest = lead[first + 1..]
-      return if rest.any(token => is_qualifier(token, text)) { [] } else { rest }
+      qualifier = rest.find_where(token => is_qualifier(token, text)) else return rest
+      return if rest[..qualifier].any(is_period) { rest } else { [] }
     } else {
       break
     }
   }
 
   lead[first..]
+}
+
+// As in "Q3", "2026" and "the year".
+fn is_period(token: Token) -> Bool {
+  token.text is "quarter" | "half" | "year" or token.text.bytes.any(byte => byte.is_digit())
 }
 
 // As in "Churn, a drag on revenue, improved".

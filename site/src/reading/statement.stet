@@ -12,7 +12,8 @@ import ./tokens { Token }
 
 pub type Role = start | end | change | percent | cause(Int)
 
-// In one that `is_by_size`, a start and an end that are negative have lost their signs.
+// In one that `is_by_size`, a start and an end that are negative have lost their signs. They're
+// losses, unless it `has_negative_costs`, as an income statement does.
 pub data Statement {
   span: Span,
   subject: Text,
@@ -23,6 +24,7 @@ pub data Statement {
   percent: Figure? = none,
   causes: Causes? = none,
   is_by_size: Bool = false,
+  has_negative_costs: Bool = false,
 }
 
 pub fn Statement.figure(self, role: Role) -> Figure? {
@@ -86,6 +88,7 @@ pub fn statement_of(clause: Clause, measure: Measure, tokens: [Token], text: Str
       ""
     },
     words: clause.words,
+    has_negative_costs: measure.is_cost and [clause.start, clause.end].all(level => level?.figure.sign == some(:minus)),
   }
 
   remarks = remarks_in(clause, own)
@@ -135,7 +138,8 @@ fn subject_of(clause: Clause, tokens: [Token]) -> List<Token> {
   tokens[first..next]
 }
 
-// A loss is negative beside a profit, but "the loss rose" means that it got bigger.
+// A loss is negative beside a profit, but "the loss rose" means that it got bigger. So does "costs
+// rose".
 fn Statement.set_levels(edit self, clause: Clause, is_about_loss: Bool) {
   @start = clause.start.map(level => signed(level, is_about_loss))
   @end = clause.end.map(level => signed(level, is_about_loss))
@@ -143,7 +147,7 @@ fn Statement.set_levels(edit self, clause: Clause, is_about_loss: Bool) {
   if (@start, @end) is (some(start), some(end)) { @start = start.sharing_scale(end) }
 
   is_about_size =
-    is_about_loss or @words.any(word => word.wording.opposite is "widened" | "narrowed")
+    is_about_loss or @has_negative_costs or @words.any(word => word.wording.opposite is "widened" | "narrowed")
   losses = [@start, @end].count(level => level?.sign == some(:minus))
   if not is_about_size or losses == 0 { return }
   @is_by_size = losses == [@start, @end].count(level => level is not none)
@@ -169,7 +173,11 @@ fn Statement.better_way(self, clause: Clause, measure: Measure) -> Direction? {
   if @is_by_size { return :fall }
 
   // These figures are profits, or losses with their signs, whatever the subject calls them.
-  if is_result or (measure.is_loss and @level() is not none) { :rise } else { better }
+  if is_result or (measure.is_loss and @level() is not none) { return :rise }
+
+  // By itself, a cost in brackets may be either a charge or a credit.
+  is_lone_negative = (@start is none or @end is none) and @level()?.sign == some(:minus)
+  if measure.is_cost and is_lone_negative { none } else { better }
 }
 
 fn Statement.direct_merits(edit self, better: Direction?) {

@@ -18,9 +18,15 @@ test "cash used moves by its size, and net income or expense by its sign" {
   expect outcomes(text) == [:agrees]
 }
 
+test "there's no telling whether a cost improved from one figure in brackets" {
+  (percent, end) = each(("40%", "$(3.0)m"), ("67%", "$(5.0)m"))
+  expect outcomes("Tax expense improved $2.0m, or {percent}, to {end}.") == [:word_unchecked]
+}
+
 const costs = """
   Interest expense|Interest expense, net|Income tax expenses|Cost of sales|Finance costs (net)|
-  In Q3, costs, including fees,|Net cash used in investing activities|Cash used by operations
+  In Q3, costs, including fees,|Net cash used in investing activities|Cash used by operations|
+  In Q3 cash used in financing
   """
 const verbs = "increased|decreased|rose|fell|was up|was down|improved|worsened|changed"
 

@@ -54,6 +54,10 @@ view Rules() {
     "For any other subject the figures are checked and the word isn’t. One word can also mislead: “debt to EBITDA” is taken for EBITDA."
   </p>
   <p>
+    <strong>"A cost in brackets moves by its size. "</strong>
+    "From $(3.0) million to $(5.0) million is an increase in a cost, an expense or cash used. The same goes for minus signs."
+  </p>
+  <p>
     <strong>"Only tinted figures were read. "</strong>
     "It knows the usual English for a move, and checks each statement by itself. Click a sentence to see which part each figure was given."
   </p>
