@@ -18,6 +18,18 @@ test "cash used moves by its size, and net income or expense by its sign" {
   expect outcomes(text) == [:agrees]
 }
 
+test "a change or a cause may be in brackets as the cost is, or because it lessens the cost" {
+  text = each(
+    "Tax expense changed by $(2.0)m to $(5.0)m from $(3.0)m.",
+    "Tax expense increased $(2.0)m, or (67)%, to $(5.0)m from $(3.0)m.",
+    "Tax expense decreased $(2.0)m, or (40)%, to $(3.0)m from $(5.0)m.",
+    "Costs rose to $(5.5)m from $(3.0)m, due to $(2.0)m from rent and $(0.5)m from fuel.",
+    "Costs rose to $(4.5)m from $(3.0)m, due to $2.0m from rent and $(0.5)m from fuel.",
+  )
+  expect outcomes(text) == [:agrees]
+  expect outcomes(text.replace("2.0", "3.0")) is [:flagged(:change | :causes)]
+}
+
 test "there's no telling whether a cost improved from one figure in brackets" {
   (percent, end) = each(("40%", "$(3.0)m"), ("67%", "$(5.0)m"))
   expect outcomes("Tax expense improved $2.0m, or {percent}, to {end}.") == [:word_unchecked]

@@ -16,6 +16,32 @@ pub fn readings_of(statement: Statement, zeros: Zeros) -> List<Facts> {
     reading.directions == statement.words.filter_map(word => word.wording.direction)
   }
 
+  // Beside negative costs, "$(2.0)m" may be either two million less cost or two million more.
+  as_signed = readings_as_signed(statement, zeros)
+  if not statement.has_negative_costs { return as_signed }
+  as_signed + readings_as_signed(with_changes_reversed(statement), zeros)
+}
+
+fn with_changes_reversed(statement: Statement) -> Statement {
+  var reversed = statement
+  reversed.change = statement.change.map(with_other_sign)
+  reversed.percent = statement.percent.map(with_other_sign)
+  if edit reversed.causes is some(causes) {
+    for edit cause in causes.items { cause.figure = with_other_sign(cause.figure) }
+  }
+
+  reversed
+}
+
+fn with_other_sign(figure: Figure) -> Figure {
+  match figure.sign {
+    :unsigned => figure
+    :plus => Figure { ..figure, sign: :minus }
+    :minus => Figure { ..figure, sign: :plus }
+  }
+}
+
+fn readings_as_signed(statement: Statement, zeros: Zeros) -> List<Facts> {
   var readings = List<Facts>()
   for is_rise in possible_moves(statement, zeros) {
     facts = Facts {
@@ -86,8 +112,7 @@ fn may_break_down_end(statement: Statement) -> Bool {
   is_summed(statement) and (statement.causes?.may_be_parts else false) and statement.end is not none
 }
 
-// Whether the move is a rise. "Improved" may be either, and the way that the figures go comes
-// first.
+// Whether the move is a rise. "Changed" may be either, and the way that the figures go comes first.
 fn possible_moves(statement: Statement, zeros: Zeros) -> List<Bool> {
   if statement.direction() is some(:rise) { return [true] }
   if statement.direction() is some(:fall) { return [false] }
