@@ -26,7 +26,8 @@ pub view Guide() {
   if @is_open {
     <dialog.Dialog aria-label="How it reads your commentary" on.close={@is_open = false}>
       <div class="stack">
-        <h2>"How it reads your commentary"</h2>
+        // The focus starts here, or a small screen would open partway down.
+        <h2 tabindex="-1" autofocus>"How it reads your commentary"</h2>
         <Rules/>
         <ZerosChoice/>
         <p class="muted">"Your draft is kept in this browser, and is never sent anywhere."</p>

@@ -32,3 +32,11 @@ test "it gives the rule for better and worse, and that rule's limit" with test_t
   expect tab.screen().contains("Higher is better for revenue")
   expect tab.screen().contains("For any other subject the figures are checked and the word isn’t.")
 }
+
+test "on a phone it opens at its top" with test_tabs {
+  tab = open_tab("/")
+  tab.resize(390, 800)
+  tab.click("How it reads")
+  wait(1s)
+  expect tab.bounding_box(css("dialog h2")).y > 0.0
+}
