@@ -133,7 +133,7 @@ fn starts_afresh(token: Token) -> Bool {
   token.meaning is :stop | :bullet | :semicolon | :contrast
     or token.text == ":"
     or (token.meaning is :aside
-      and token.text is not "as" | "with" | "after" | "excluding" | "which")
+      and token.text is not "as" | "with" | "after" | "excluding" | "which" | "that" | "where")
 }
 
 // The subject comes before "was a loss of", but after "Sales were strong and".

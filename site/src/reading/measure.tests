@@ -17,6 +17,7 @@ test "the last word before any qualifier decides" {
     "Other income (expense), net improved",
     "Net (loss)/income improved",
     "Net income/(loss) improved",
+    "Revenue from products that carry higher costs improved",
     "Per-share earnings improved",
     "On-site revenue from repairs improved",
     "Adjusted EBITDA* improved",
