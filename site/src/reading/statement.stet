@@ -51,9 +51,9 @@ pub fn Statement.direction(self) -> Direction? {
   @words.filter_map(word => word.wording.direction).first()
 }
 
-// Its words for better or worse that can't be held to its figures.
-pub fn Statement.unchecked_words(self) -> List<Word> {
-  @words.filter(word => word.has_merit() and word.wording.direction is none)
+// Whether it has a word for better or worse that can't be held to its figures.
+pub fn Statement.has_unchecked_word(self) -> Bool {
+  @words.any(word => word.has_merit() and word.wording.direction is none)
 }
 
 // Causes are only taken if they're all points, or all amounts of what moved.
@@ -88,7 +88,8 @@ pub fn statement_of(clause: Clause, measure: Measure, tokens: [Token], text: Str
       ""
     },
     words: clause.words,
-    has_negative_costs: measure.is_cost and [clause.start, clause.end].all(level => level?.figure.sign == some(:minus)),
+    has_negative_costs: measure.is_cost
+      and [clause.start, clause.end].all(level => level?.figure.sign == some(:minus)),
   }
 
   remarks = remarks_in(clause, own)
@@ -138,16 +139,16 @@ fn subject_of(clause: Clause, tokens: [Token]) -> List<Token> {
   tokens[first..next]
 }
 
-// A loss is negative beside a profit, but "the loss rose" means that it got bigger. So does "costs
-// rose".
+// A loss is negative beside a profit, but a loss or a cost that "rose" got bigger.
 fn Statement.set_levels(edit self, clause: Clause, is_about_loss: Bool) {
   @start = clause.start.map(level => signed(level, is_about_loss))
   @end = clause.end.map(level => signed(level, is_about_loss))
   if (@start, @end) is (some(start), some(end)) and not start.is_like(end) { @start = none }
   if (@start, @end) is (some(start), some(end)) { @start = start.sharing_scale(end) }
 
-  is_about_size =
-    is_about_loss or @has_negative_costs or @words.any(word => word.wording.opposite is "widened" | "narrowed")
+  is_about_size = is_about_loss
+    or @has_negative_costs
+    or @words.any(word => word.wording.opposite is "widened" | "narrowed")
   losses = [@start, @end].count(level => level?.sign == some(:minus))
   if not is_about_size or losses == 0 { return }
   @is_by_size = losses == [@start, @end].count(level => level is not none)

@@ -48,7 +48,7 @@ fn outcome_of(statement: Statement, facts: Facts, verdict: Verdict) -> Outcome {
   if verdict is :too_rounded { return :doubt(:direction) }
   if looks_like_points(statement, facts) { return :doubt(:means_points) }
   has_move = facts.start is not none and facts.end is not none
-  if not statement.unchecked_words().is_empty() and (has_move or has_cross_check(facts)) {
+  if statement.has_unchecked_word() and (has_move or has_cross_check(facts)) {
     return :word_unchecked
   }
 
