@@ -49,12 +49,7 @@ pub fn Figure.is_like(self, other: Figure) -> Bool {
 // In "from $4.1 to $4.6 million", the first figure is in millions too. In "from $900 to $1.2
 // million" it isn't, so it mustn't come out over ten times the second.
 pub fn Figure.sharing_scale(self, next: Figure) -> Figure {
-  if @scale != :unit
-      or next.scale.size <= @scale.size
-      or next.span.start - @span.end != " to ".size {
-    return self
-  }
-
+  if @scale != :unit or next.scale.size <= @scale.size { return self }
   factor = next.scale.size / @scale.size
   if @value * factor > min(10 * next.value, @unit.largest) { return self }
   Figure { ..self, scale: next.scale, value: @value * factor, place: @place * factor }

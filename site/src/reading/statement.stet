@@ -104,7 +104,7 @@ pub fn statement_of(clause: Clause, measure: Measure, tokens: [Token], text: Str
     subject.first_where(token => token.meaning is :loss | :profit)?.meaning is some(:loss)
   }
 
-  statement.set_levels(clause, is_about_loss)
+  statement.set_levels(clause, is_about_loss, own)
   statement.direct_merits(statement.better_way(clause, measure))
   for change in clause.changes { statement.add_change(change, own, text) }
   statement.drop_stray_words()
@@ -140,11 +140,13 @@ fn subject_of(clause: Clause, tokens: [Token]) -> List<Token> {
 }
 
 // A loss is negative beside a profit, but a loss or a cost that "rose" got bigger.
-fn Statement.set_levels(edit self, clause: Clause, is_about_loss: Bool) {
+fn Statement.set_levels(edit self, clause: Clause, is_about_loss: Bool, own: [Token]) {
   @start = clause.start.map(level => signed(level, is_about_loss))
   @end = clause.end.map(level => signed(level, is_about_loss))
   if (@start, @end) is (some(start), some(end)) and not start.is_like(end) { @start = none }
-  if (@start, @end) is (some(start), some(end)) { @start = start.sharing_scale(end) }
+  if (@start, @end) is (some(start), some(end)) and leads_straight_to(start, end, own) {
+    @start = start.sharing_scale(end)
+  }
 
   is_about_size = is_about_loss
     or @has_negative_costs
@@ -162,6 +164,12 @@ fn Statement.set_levels(edit self, clause: Clause, is_about_loss: Bool) {
     is_two_faced = word.wording.form != :verb and clause.start?.is_loss == some(true)
     if is_two_faced or not @is_by_size { word.wording.direction = none }
   }
+}
+
+// As in "from $4.1 to about $4.6 million", where the hedge is part of the second figure.
+fn leads_straight_to(start: Figure, end: Figure, own: [Token]) -> Bool {
+  between = own.filter(token => start.span.end <= token.span.start < end.span.start)
+  between is [link] and link.meaning is :to
 }
 
 // The way that its figures move when things get better, if that's known.

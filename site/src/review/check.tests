@@ -79,6 +79,16 @@ test "the setting for trailing zeros decides a round figure's range" {
   expect outcomes("Sales rose 30% to $120m from $100m.", zeros: :all_rounded) == [:agrees]
 }
 
+test "a scale word is shared across a hedge, or any kind of space" {
+  link = each(" to ", " to about ", "  to ", " to\u{a0}", " to \n")
+  expect outcomes("Sales rose 12% from $4.1{link}$4.6 million.") == [:agrees]
+  expect outcomes("Sales rose from $4.6{link}$4.1 million.") == [:flagged(:direction)]
+}
+
+test "a scale word isn't shared across other words" {
+  expect outcomes("Sales rose from $900 in our first week to $100 million.") == [:agrees]
+}
+
 type Dollars = Int where 1 <= it <= 9_000_000_000
 type Decimals = Int where 0 <= it <= 3
 
