@@ -26,11 +26,13 @@ pub fn causes_after(clause: Clause, move: Direction?, tokens: [Token], text: Str
   cue = try cue_after(clause, tokens)
   first = first_item_at(tokens, cue)
   last_figure = tokens[..clause.next].find_last_where(token => token.is_figure()) else clause.first
-  first_share = first + (share_positions(tokens[first..]).first() else 0)
+  shares = share_positions(tokens[first..]).map(at => first + at)
+  first_share = shares.first() else first
   var causes = Causes {
     cue: tokens[cue].span,
     span: tokens[cue].span,
-    announced: announced_in(tokens[cue..]),
+    // A count comes before its list, so "$2m from selling 400 items" isn't one.
+    announced: announced_in(tokens[cue..(shares.first() else tokens.size)]),
     is_complete: tokens[cue].meaning is :because | :comprising | :colon
       and tokens[last_figure..first_share].all(token => token.meaning is not :partly | :including),
     may_be_parts: tokens[cue].meaning is :comprising | :colon,

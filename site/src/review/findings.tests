@@ -18,6 +18,7 @@ test "a figure that's about something else doesn't get a true sentence flagged" 
     "Interest rose $0.5m due to a $10m increase in borrowings.",
     "Profit rose 12%, driven by a 150 basis point improvement in gross margin.",
     "Sales rose $0.5m, due to $0.3m from price and $0.2m from mix. Europe contributed $1.2m.",
+    "Sales rose $5m, driven by $3m from price and $2m from selling 400 items.",
     "Sales rose $50m, driven by three items: pricing $40m, volume $20m and FX ($10m).",
   )
   expect not statuses(text).is_empty() and not statuses(text).has(:flagged)
