@@ -3,10 +3,11 @@
 // Let x be the size of the start divided by 100%, and y the change. Every fact is then a
 // straight-line limit on x and y, even a percentage, which says that y / x is in some range.
 import ./facts {
-  Actual, Direction, Facts, actual_total, describes, has_its_percent, is_in, is_true_of, rounds_to,
+  Actual, Direction, Facts, actual_total, describes, has_its_percent, is_in, is_true_of,
+  percent_rounds_to, rounds_to,
 }
 import ./limits { Limit, Point, can_meet, meets, meets_all }
-import ./rounded { Rounded, hundred_percent, sum_of }
+import ./rounded { Rounded, hundred_percent, max_percent, sum_of }
 
 // The start is x times this. A percentage is taken of the start's size, so the two are tried apart.
 pub table StartSign | per_x: i128 {
@@ -44,7 +45,7 @@ pub fn limits_of(facts: Facts, sign: StartSign) -> List<Limit> {
   found.append(amount_limits(sign.per_x, 0, facts.start))
   found.append(amount_limits(sign.per_x, 1, facts.end))
   found.append(amount_limits(0, 1, facts.change))
-  found.append(percent_limits(facts.percent))
+  found.append(stated_percent_limits(facts.percent))
   found.append(cause_limits(facts, sign))
   found
 }
@@ -80,7 +81,7 @@ fn amount_limits(x_times: i128, y_times: i128, figure: Rounded?) -> List<Limit> 
   ]
 }
 
-// Keeps y / x inside the figure's range. Nothing is a percentage of zero.
+// Keeps y / x inside the figure's range.
 fn percent_limits(figure: Rounded?) -> List<Limit> {
   claim if figure is none { result.is_empty() }
   claim every actual: Actual {
@@ -92,11 +93,48 @@ fn percent_limits(figure: Rounded?) -> List<Limit> {
   }
 
   range = figure?.range else return []
-  [
-    Limit { x_times: 1, is_strict: true },
-    Limit { x_times: -range.low, y_times: 1 },
-    Limit { x_times: range.high, y_times: -1 },
-  ]
+  [nonzero_start, percent_at_least(range.low), percent_at_most(range.high)]
+}
+
+// A thing can grow by more than the largest percentage that's read, so that one is no limit.
+fn stated_percent_limits(figure: Rounded?) -> List<Limit> {
+  claim if figure is none { result.is_empty() }
+  claim every actual: Actual {
+    if actual.per > 0
+        and has_its_percent(actual)
+        and percent_rounds_to(actual.percent, actual.per, figure) {
+      meets_all(point_of(actual), result)
+    }
+  }
+
+  range = figure?.range else return []
+  var found: List<Limit> = [nonzero_start]
+  if range.low != -max_percent { found.push(percent_at_least(range.low)) }
+  if range.high != max_percent { found.push(percent_at_most(range.high)) }
+  found
+}
+
+// Nothing is a percentage of zero.
+const nonzero_start = Limit { x_times: 1, is_strict: true }
+
+fn percent_at_least(low: i128) -> Limit {
+  claim every actual: Actual {
+    if actual.per > 0 and has_its_percent(actual) and low * actual.per <= actual.percent {
+      meets(point_of(actual), result)
+    }
+  }
+
+  Limit { x_times: -low, y_times: 1 }
+}
+
+fn percent_at_most(high: i128) -> Limit {
+  claim every actual: Actual {
+    if actual.per > 0 and has_its_percent(actual) and actual.percent <= high * actual.per {
+      meets(point_of(actual), result)
+    }
+  }
+
+  Limit { x_times: high, y_times: -1 }
 }
 
 fn cause_limits(facts: Facts, sign: StartSign) -> List<Limit> {

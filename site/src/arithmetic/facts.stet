@@ -1,5 +1,5 @@
 // What a statement asserts, with its words taken away.
-import ./rounded { Range, Rounded, hundred_percent }
+import ./rounded { Range, Rounded, hundred_percent, max_percent }
 
 pub type Direction = rise | fall | flat
 
@@ -35,7 +35,7 @@ pub spec fn is_true_of(facts: Facts, actual: Actual) -> Bool {
     and rounds_to(actual.start, actual.per, facts.start)
     and rounds_to(actual.end, actual.per, facts.end)
     and rounds_to(change, actual.per, facts.change)
-    and rounds_to(actual.percent, actual.per, facts.percent)
+    and percent_rounds_to(actual.percent, actual.per, facts.percent)
     and (has_its_percent(actual) or not has_percent)
     and (facts.causes.size == 0 or causes_add_up(facts, actual))
 }
@@ -50,6 +50,13 @@ pub spec fn describes(direction: Direction, change: Int) -> Bool {
 
 pub spec fn rounds_to(value: Int, per: Int, figure: Rounded?) -> Bool {
   if figure is some(given) { is_in(value, per, given.range) } else { true }
+}
+
+// "More than 50%" has no top, which its range shows by ending at the largest percentage.
+pub spec fn percent_rounds_to(value: Int, per: Int, figure: Rounded?) -> Bool {
+  range = figure?.range else return true
+  (range.low == -max_percent or range.low * per <= value)
+    and (range.high == max_percent or value <= range.high * per)
 }
 
 pub spec fn has_its_percent(actual: Actual) -> Bool {

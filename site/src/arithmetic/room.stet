@@ -87,10 +87,17 @@ fn given(facts: Facts, quantity: Quantity) -> Rounded? {
 // No figure is this large, so a region that reaches it has no end.
 const farthest_x = 4 * max_amount / hundred_percent
 
+// After "more than 50%" the change has no end either, so it's cut off far beyond any figure.
+const fence: List<Limit> = [
+  Limit { x_times: -1, plus: farthest_x },
+  Limit { y_times: -1, plus: 8 * max_amount },
+  Limit { y_times: 1, plus: 8 * max_amount },
+]
+
 // The limits mark out a polygon, and each quantity is largest and smallest at one of its corners.
 fn room_with_sign(facts: Facts, quantity: Quantity, sign: StartSign) -> Range? {
   var values = List<i128>()
-  for corner in corners_of(limits_of(facts, sign) + [Limit { x_times: -1, plus: farthest_x }]) {
+  for corner in corners_of(limits_of(facts, sign) + fence) {
     if corner.x == farthest_x * corner.per { return none }
 
     values.push(match quantity {

@@ -89,6 +89,16 @@ test "a scale word isn't shared across other words" {
   expect outcomes("Sales rose from $900 in our first week to $100 million.") == [:agrees]
 }
 
+test "more than a percentage has no top" {
+  text = each(
+    "Users grew more than 1,000% to 2 million from 500.",
+    "Income fell more than 100% to a loss of $5m from a profit of $2k.",
+    "Sales rose more than 99,999% to $999 trillion from $0.01.",
+  )
+  expect outcomes(text) == [:agrees]
+  expect outcomes(text.replace("more than ", "")) == [:flagged(:percent)]
+}
+
 type Dollars = Int where 1 <= it <= 9_000_000_000
 type Decimals = Int where 0 <= it <= 3
 

@@ -44,6 +44,9 @@ test "a gap that rounding explains is called that" {
 test "a hedged figure's range has no top" {
   tab = tab_with("Sales rose more than 5% to $46m from $41m.")
   expect tab.texts(css(".gauge[data-mark=change] .value")) == ["4.5% or more", "9.6% to 14.8%"]
+
+  // 40.5 * 1.045 is 42.3.
+  expect tab.texts(css(".gauge[data-mark=end] .value")) == ["$45.5m to $46.5m", "$42m or more"]
 }
 
 test "a wrong direction shows the end beside the start" {
