@@ -1,8 +1,9 @@
 // Offers a proposal only after making it on a copy of the passage, and checking that afresh.
-import ../reading/figure { Zeros }
+import ../reading/figure { Figure, Zeros }
+import ../reading/statement { Role, Statement }
 import ./check { Check, checks_in }
 import ./list_proposals { list_proposals_for }
-import ./proposals { Proposal, proposals_for }
+import ./proposals { Proposal, Suspect, proposals_for }
 import ./readings { stages_passed }
 
 // A fix that isn't `enough` clears its warning, but leaves another.
@@ -18,7 +19,13 @@ pub fn fixes_for(passage: Str, position: Int, zeros: Zeros) -> List<Fix> {
     if fixes.any(fix => fix.proposal.suspect == proposal.suspect) { continue }
     mended = proposal.replacement.applied_to(passage) else panic("it was made for this passage")
     rechecks = checks_in(mended, zeros)
-    if is_improved(check, proposal, rechecks) {
+
+    // A new word can join two statements into one, so this one is found by where it was.
+    after = rechecks.last_where(
+      recheck => recheck.statement.span.touches(check.statement.span.start)
+    ) else continue
+    if is_improved(check, after, proposal.suspect)
+        and keeps_the_rest(check.statement, passage, after.statement, mended, proposal.suspect) {
       // Two statements can share a figure, so mending one may break the other.
       fixes.push(Fix { proposal, is_enough: unsettled(rechecks) < unsettled(checks) })
     }
@@ -27,14 +34,39 @@ pub fn fixes_for(passage: Str, position: Int, zeros: Zeros) -> List<Fix> {
   fixes.sorted_by(fix => not fix.is_enough)
 }
 
-fn is_improved(before: Check, proposal: Proposal, rechecks: [Check]) -> Bool {
-  // A new word can join two statements into one, so this one is found by where it was.
-  after = rechecks.last_where(check => check.statement.span.touches(before.statement.span.start))
-    else return false
-
+fn is_improved(before: Check, after: Check, suspect: Suspect) -> Bool {
   // A warning mustn't go just because one of the figures can no longer be read.
   has_its_figures = after.statement.figures().size >= before.statement.figures().size
-  progress(after) > progress(before) and (has_its_figures or proposal.suspect == :vast_percent)
+  progress(after) > progress(before) and (has_its_figures or suspect == :vast_percent)
+}
+
+// A figure can change without being touched. In "from $900 to $800 million", an end of "$1.4
+// billion" would leave the start in dollars.
+fn keeps_the_rest(
+  before: Statement,
+  passage: Str,
+  after: Statement,
+  mended: Str,
+  suspect: Suspect,
+) -> Bool {
+  before.figures().all(
+    ((role, figure)) => may_change(suspect, role, before.percent is not none)
+      or (after.figure(role) is some(kept) and is_same(figure, passage, kept, mended))
+  )
+}
+
+table may_change(suspect: Suspect, role: Role, has_percent: Bool) -> Bool {
+  :figure(chosen)        | _              | _     => role == chosen
+  :order                 | :start or :end | _     => true
+  :unit or :vast_percent | :percent       | _     => true
+  :unit                  | :change        | false => true
+  _                      | _              | _     => false
+}
+
+fn is_same(figure: Figure, passage: Str, kept: Figure, mended: Str) -> Bool {
+  kept.span.text_in(mended) == figure.span.text_in(passage)
+    and (kept.value, kept.place, kept.unit, kept.hedge)
+      == (figure.value, figure.place, figure.unit, figure.hedge)
 }
 
 fn unsettled(checks: [Check]) -> Int { checks.count(check => not is_settled(check)) }

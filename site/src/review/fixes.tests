@@ -58,6 +58,12 @@ test "a slip of scale is mended by the scale" {
     .has("Sales rose $0.5 million to $4.6 million from $4.1 million.")
 }
 
+test "a new end keeps the scale word that the start shares" {
+  fixes = mended("Sales rose 50% from $900 to $800 million.")
+  expect fixes.has("Sales rose 50% from $900 to $1,350 million.")
+  expect fixes.all(text => text.ends_with(" million."))
+}
+
 test "causes that fall short are mended by an item, a hedge or any figure" {
   expect mended("Sales rose $0.9m, due to two items: $0.3m from price and $0.2m from mix.") == [
     "Sales rose $0.9m, due to three items: $0.3m from price and $0.2m from mix, plus $0.4m from other items.",

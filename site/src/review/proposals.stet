@@ -121,6 +121,9 @@ fn refitted(check: Check, role: Role, figure: Figure, text: Str) -> List<Proposa
   var offers = List<Text>()
   if fitting_value(check, role) is some(value) {
     offers = [style.size(value.written), style.signed(value.written)]
+
+    // The start may share the end's scale word, which then has to stay.
+    if role == :end { offers.push(style.size_in_own_scale(value.written)) }
   }
 
   if role is :change | :percent and figure.sign != :unsigned {

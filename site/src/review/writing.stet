@@ -33,9 +33,10 @@ pub fn Style.unsigned(self) -> Style {
 }
 
 // Writes the value's size, with more decimals if the style's own would be out by over a twentieth.
-pub fn Style.size(self, value: i128) -> Text {
-  style = @suited_to(value.abs())
-  style.around(style.digits(value.abs(), value.abs() / 20))
+pub fn Style.size(self, value: i128) -> Text { @suited_to(value.abs()).size_in_own_scale(value) }
+
+pub fn Style.size_in_own_scale(self, value: i128) -> Text {
+  @around(@digits(value.abs(), value.abs() / 20))
 }
 
 pub fn Style.signed(self, value: i128) -> Text { "{minus_if(value)}{@unsigned().size(value)}" }
