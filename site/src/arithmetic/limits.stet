@@ -2,6 +2,7 @@
 //
 // Checking a sentence's figures a pair at a time isn't enough. Its amount might only fit if the
 // start was rounded up, and its percentage only if the start was rounded down.
+part proofs/limits
 
 // Says that `x_times * x + y_times * y + plus` is at least zero, or above zero if it's strict.
 pub data Limit { x_times: i128 = 0, y_times: i128 = 0, plus: i128 = 0, is_strict: Bool = false }
@@ -21,6 +22,10 @@ pub spec fn meets_all(point: Point, limits: [Limit]) -> Bool {
   point.per > 0 and every limit in limits { meets(point, limit) }
 }
 
+pub spec fn is_solvable(limits: [Limit]) -> Bool {
+  any point: Point { meets_all(point, limits) }
+}
+
 // This is Fourier-Motzkin elimination. With both unknowns gone, each limit is plainly true or
 // false.
 pub fn can_meet(limits: [Limit]) -> Bool {
@@ -28,8 +33,16 @@ pub fn can_meet(limits: [Limit]) -> Bool {
     if meets_all(point, limits) { result }
   }
 
+  // Limits that no point meets are caught.
+  claim if result { is_solvable(limits) }
+
   on_x = without_y(limits)
   on_nothing = without_y(on_x)
+
+  // Any point will do for limits that have no unknowns.
+  prove if (every limit in on_nothing { is_enough(limit.plus, limit.is_strict) }) {
+    meets_all(Point { x: 0, y: 0, per: 1 }, on_nothing)
+  }
 
   on_nothing.all(limit => if limit.is_strict { limit.plus > 0 } else { limit.plus >= 0 })
 }
@@ -42,8 +55,16 @@ fn without_y(limits: [Limit]) -> List<Limit> {
     if meets_all(point, limits) { meets_all(shifted(point), result) }
   }
 
+  claim if is_solvable(result) { is_solvable(limits) }
+
   var found = List<Limit>()
-  for floor in limits {
+  for index, floor in limits {
+    invariant every at: Point {
+      if meets_all(at, found) {
+        every done in limits[..index] { leaves_room(done, limits, at) }
+      }
+    }
+
     invariant every point: Point {
       if meets_all(point, limits) { meets_all(shifted(point), found) }
     }
@@ -52,9 +73,21 @@ fn without_y(limits: [Limit]) -> List<Limit> {
       found.push(Limit { ..floor, x_times: 0, y_times: floor.x_times })
     }
 
-    for ceiling in limits {
+    spec earlier = found
+    for paired, ceiling in limits {
+      invariant every limit in earlier { found.has(limit) }
+      invariant every at: Point {
+        if meets_all(at, found) { leaves_room(floor, limits[..paired], at) }
+      }
+
       if floor.y_times > 0 and ceiling.y_times < 0 { found.push(cancel_y(floor, ceiling)) }
     }
+  }
+
+  prove every at: Point {
+    if meets_all(at, found) { is_solvable(limits) }
+  } by {
+    gap_has_a_point(limits, at)
   }
 
   found
@@ -69,6 +102,8 @@ fn cancel_y(floor: Limit, ceiling: Limit) -> Limit {
     prove slack(result, shifted(point))
       == floor.y_times * slack(ceiling, point) - ceiling.y_times * slack(floor, point)
   }
+
+  claim every at: Point { meets(at, result) == is_under(floor, ceiling, at) }
 
   Limit {
     y_times: floor.y_times * ceiling.x_times - ceiling.y_times * floor.x_times,
