@@ -3,11 +3,13 @@
 // Let x be the size of the start divided by 100%, and y the change. Every fact is then a
 // straight-line limit on x and y, even a percentage, which says that y / x is in some range.
 import ./facts {
-  Actual, Direction, Facts, actual_total, describes, has_its_percent, is_in, is_true_of,
-  percent_rounds_to, rounds_to,
+  Actual, Direction, Facts, actual_total, could_be_true, describes, has_its_percent, is_in,
+  is_true_of, percent_rounds_to, rounds_to,
 }
 import ./limits { Limit, Point, can_meet, meets, meets_all }
 import ./rounded { Rounded, hundred_percent, max_percent, sum_of }
+
+part proofs/agreement
 
 // The start is x times this. A percentage is taken of the start's size, so the two are tried apart.
 pub table StartSign | per_x: i128 {
@@ -18,6 +20,17 @@ pub table StartSign | per_x: i128 {
 pub fn could_agree(facts: Facts) -> Bool {
   claim every actual: Actual {
     if is_true_of(facts, actual) { result }
+  }
+
+  // Figures that can't agree are caught.
+  claim if result { could_be_true(facts) }
+
+  prove every sign: StartSign {
+    every point: Point {
+      if fits(point, facts, sign) { could_be_true(facts) }
+    }
+  } by {
+    fitting_point_is_true(point, facts, sign)
   }
 
   can_meet(limits_of(facts, :positive)) or can_meet(limits_of(facts, :negative))
@@ -40,6 +53,10 @@ pub fn limits_of(facts: Facts, sign: StartSign) -> List<Limit> {
     if is_true_of(facts, actual) and sign == sign_of(actual) { meets_all(point_of(actual), result) }
   }
 
+  claim every point: Point {
+    if meets_all(point, result) { fits(point, facts, sign) }
+  }
+
   var found: List<Limit> = [Limit { x_times: 1 }]
   found.append(direction_limits(facts.directions))
   found.append(amount_limits(sign.per_x, 0, facts.start))
@@ -59,6 +76,12 @@ fn direction_limits(directions: [Direction]) -> List<Limit> {
     }
   }
 
+  claim every point: Point {
+    if meets_all(point, result) {
+      every direction in directions { describes(direction, point.y) }
+    }
+  }
+
   var found = List<Limit>()
   if directions.has(:rise) { found.push(Limit { y_times: 1, is_strict: true }) }
   if directions.has(:fall) { found.push(Limit { y_times: -1, is_strict: true }) }
@@ -71,6 +94,12 @@ fn amount_limits(x_times: i128, y_times: i128, figure: Rounded?) -> List<Limit> 
   claim every point: Point {
     if point.per > 0 and rounds_to(x_times * point.x + y_times * point.y, point.per, figure) {
       meets_all(point, result)
+    }
+  }
+
+  claim every point: Point {
+    if meets_all(point, result) {
+      rounds_to(x_times * point.x + y_times * point.y, point.per, figure)
     }
   }
 
@@ -92,6 +121,12 @@ fn percent_limits(figure: Rounded?) -> List<Limit> {
     }
   }
 
+  claim every point: Point {
+    if meets_all(point, result) {
+      (figure is none or point.x > 0) and rounds_to(point.y, point.x, figure)
+    }
+  }
+
   range = figure?.range else return []
   [nonzero_start, percent_at_least(range.low), percent_at_most(range.high)]
 }
@@ -104,6 +139,12 @@ fn stated_percent_limits(figure: Rounded?) -> List<Limit> {
         and has_its_percent(actual)
         and percent_rounds_to(actual.percent, actual.per, figure) {
       meets_all(point_of(actual), result)
+    }
+  }
+
+  claim every point: Point {
+    if meets_all(point, result) {
+      (figure is none or point.x > 0) and percent_rounds_to(point.y, point.x, figure)
     }
   }
 
@@ -140,6 +181,10 @@ fn percent_at_most(high: i128) -> Limit {
 fn cause_limits(facts: Facts, sign: StartSign) -> List<Limit> {
   claim every actual: Actual {
     if is_true_of(facts, actual) and sign == sign_of(actual) { meets_all(point_of(actual), result) }
+  }
+
+  claim every point: Point {
+    if meets_all(point, result) { fits_causes(point, facts, sign) }
   }
 
   if facts.causes.is_empty() { return [] }

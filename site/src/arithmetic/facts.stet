@@ -40,6 +40,10 @@ pub spec fn is_true_of(facts: Facts, actual: Actual) -> Bool {
     and (facts.causes.size == 0 or causes_add_up(facts, actual))
 }
 
+pub spec fn could_be_true(facts: Facts) -> Bool {
+  any actual: Actual { is_true_of(facts, actual) }
+}
+
 pub spec fn describes(direction: Direction, change: Int) -> Bool {
   match direction {
     :rise => change > 0

@@ -20,7 +20,7 @@ pub table Scale | size: i128 {
 }
 
 // Both ends are included.
-pub data Range { low: i128, high: i128 }
+pub data Range { low: i128, high: i128 } where low <= high
 
 pub fn Range.has(self, value: i128) -> Bool { @low <= value <= @high }
 
