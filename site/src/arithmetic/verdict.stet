@@ -1,6 +1,7 @@
 // The rules about what's flagged and what's accepted.
 import ./agreement { could_agree }
-import ./facts { Actual, Direction, Facts, is_true_of }
+import ./facts { Actual, Direction, Facts, could_be_true, is_true_of }
+import ./rounded { Rounded }
 
 // Facts are taken on in this order, and a conflict is named for the first that doesn't fit. The
 // ones before it agree, so there's always some value for it that would.
@@ -15,6 +16,16 @@ pub fn judge(facts: Facts) -> Verdict {
   claim every actual: Actual {
     if is_true_of(facts, actual) { result is not :conflict(_) }
   }
+
+  // Figures that can't agree always are.
+  claim if not could_be_true(facts) { result is :conflict(_) }
+
+  // A conflict is blamed on the percentage or the causes only if the facts before them agree.
+  claim if result == :conflict(:percent) {
+    could_be_true(Facts { ..facts, percent: none, causes: [] })
+  }
+
+  claim if result == :conflict(:causes) { could_be_true(Facts { ..facts, causes: [] }) }
 
   // "Rose" is never accepted for a fall, nor "fell" for a rise, whatever else is said.
   claim if result is :agrees and facts.start is some(start) and facts.end is some(end) {
@@ -31,6 +42,13 @@ pub fn judge(facts: Facts) -> Verdict {
     }
   }
 
+  // A change or a percentage that goes against its word is flagged, even with no start or end.
+  claim every direction in facts.directions {
+    if goes_against(direction, facts.change) or goes_against(direction, facts.percent) {
+      result is :conflict(_)
+    }
+  }
+
   if not facts.directions.all(direction => is_possible(direction, facts)) {
     return :conflict(:direction)
   }
@@ -40,6 +58,16 @@ pub fn judge(facts: Facts) -> Verdict {
     :agrees
   } else {
     :too_rounded
+  }
+}
+
+// Whether no value that the move could stand for goes this way.
+pub spec fn goes_against(direction: Direction, move: Rounded?) -> Bool {
+  range = move?.range else return false
+  match direction {
+    :rise => range.high <= 0
+    :fall => range.low >= 0
+    :flat => range.low > 0 or range.high < 0
   }
 }
 

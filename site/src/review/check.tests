@@ -38,6 +38,10 @@ test "what can't be true is flagged for the right reason" {
     ("The net loss narrowed to $5m from $3m.", Problem.direction),
     ("Revenue rose to $4.6m from $4.1m, a decrease of 12%.", Problem.direction),
     ("Cash was flat at $4.6m versus $4.1m.", Problem.direction),
+    ("Revenue rose -5%.", Problem.percent),
+    ("Revenue fell +5%.", Problem.percent),
+    ("Revenue rose $(0.1)m.", Problem.change),
+    ("Revenue fell +$0.1m to $4.6m.", Problem.change),
     ("Revenue rose 16% to $4.6m from $4.1m.", Problem.percent),
     ("Revenue rose 9% to $4.6m from $4.1m.", Problem.percent),
     ("Revenue rose 15% to $4.60m from $4.10m.", Problem.percent),
