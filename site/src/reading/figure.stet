@@ -1,7 +1,7 @@
 // Reads one figure, such as "$4.6 million", "(12)%" or "two percentage points".
 import json { Json }
 import ../arithmetic/rounded {
-  Range, Rounded, Scale, last_place, max_amount, max_percent, value_of,
+  Range, Rounded, Scale, last_place, max_amount, max_percent, one, value_of,
 }
 import ./pieces { Piece, phrase_at, text_at }
 import ./span { Span }
@@ -30,9 +30,37 @@ pub data Figure {
   sign: Sign,
   hedge: Hedge = :plain,
 }
+  where 0 <= value <= unit.largest
+    and 0 < place <= scale.size
+    and place % 10 == 0
+    and value % place == 0
 
 // The range that the figure stands for, without its sign.
 pub fn Figure.size(self, zeros: Zeros) -> Rounded {
+  claim never panics
+  claim result.written == @value
+
+  // It reaches half a step each way, unless a hedge opens one end.
+  claim if @hedge == :at_most {
+    result.range.low == 0
+  } else {
+    2 * (@value - result.range.low) == @step(zeros)
+  }
+
+  claim if @hedge == :at_least {
+    result.range.high == @unit.largest
+  } else {
+    2 * (result.range.high - @value) == @step(zeros)
+  }
+
+  // Whatever the setting or the hedge, no readable size that rounds to these digits is left out.
+  claim every size: i128 {
+    if 0 <= size <= @unit.largest and 2 * (size - @value).abs() <= @place { result.range.has(size) }
+  }
+
+  // Rounding never turns a figure into one of the other sign.
+  claim if @value > 0 { result.range.low >= 0 }
+
   var size = Rounded(@value, @step(zeros))
   if @hedge == :at_least { size.range.high = @unit.largest }
   if @hedge == :at_most { size.range.low = 0 }
@@ -49,6 +77,19 @@ pub fn Figure.is_like(self, other: Figure) -> Bool {
 // In "from $4.1 to $4.6 million", the first figure is in millions too. In "from $900 to $1.2
 // million" it isn't, so it mustn't come out over ten times the second.
 pub fn Figure.sharing_scale(self, next: Figure) -> Figure {
+  spec is_bare = @scale == :unit and next.scale is :thousand | :million | :billion | :trillion
+  spec is_near = @value * next.scale.size <= min(10 * next.value, @unit.largest) * one
+
+  claim never panics
+  claim result.scale == if is_bare and is_near { next.scale } else { @scale }
+
+  // It has the same digits in its new scale, exactly, and nothing else about it changes.
+  claim result.value * @scale.size == @value * result.scale.size
+  claim result.place * @scale.size == @place * result.scale.size
+  claim (result.span, result.digits, result.decimals) == (@span, @digits, @decimals)
+  claim (result.unit, result.currency, result.sign, result.hedge)
+    == (@unit, @currency, @sign, @hedge)
+
   if @scale != :unit or next.scale.size <= @scale.size { return self }
   factor = next.scale.size / @scale.size
   if @value * factor > min(10 * next.value, @unit.largest) { return self }
@@ -57,6 +98,24 @@ pub fn Figure.sharing_scale(self, next: Figure) -> Figure {
 
 // What the figure may have been rounded to.
 fn Figure.step(self, zeros: Zeros) -> i128 {
+  spec is_whole = @decimals == 0 and @value > 0
+  spec takes_every_zero = @value % (10 * result) != 0
+
+  claim never panics
+
+  // Only zeros are ever taken for rounding.
+  claim is_tens_of(result, @place) and result >= @place and result % 10 == 0
+  claim @value % result == 0 and (@value == 0 or result <= @value)
+
+  claim if is_whole and (zeros == :all_rounded or @hedge == :about) {
+    takes_every_zero
+  } else if is_whole and zeros == :in_long_numbers and @value >= 1000 * @place {
+    // It takes every zero after the second digit.
+    10 * result <= @value and (takes_every_zero or @value < 100 * result)
+  } else {
+    result == @place
+  }
+
   if @decimals > 0 or @value == 0 { return @place }
   is_long = @value >= 1000 * @place
   var step = @place
@@ -67,6 +126,29 @@ fn Figure.step(self, zeros: Zeros) -> i128 {
   }
 
   step
+}
+
+// Whether the step is the place times a power of ten.
+spec fn is_tens_of(step: Int, place: Int) -> Bool {
+  step == place or (step > 0 and step % 10 == 0 and is_tens_of(step / 10, place))
+}
+
+// Sharing a scale word gives the value that the figure would have had with a word of its own.
+pub proof fn sharing_is_as_if_written(figure: Figure, next: Figure, digits: Int) {
+  require figure.value * 10.power(figure.decimals) == digits * figure.scale.size
+
+  spec shared = figure.sharing_scale(next)
+  claim if value_of(digits, figure.decimals, shared.scale) returns some(value) {
+    shared.value == value
+  }
+
+  prove shared.value * 10.power(figure.decimals) == digits * shared.scale.size by {
+    cases next.scale
+  }
+
+  prove if value_of(digits, figure.decimals, shared.scale) returns some(value) {
+    value * 10.power(figure.decimals) == digits * shared.scale.size
+  }
 }
 
 // The figure that starts at this piece, and the position of the piece after it.

@@ -69,3 +69,48 @@ test "what can't be read exactly isn't read" {
   )
   expect try_read(text) is none
 }
+
+test "a hedge opens one end of a range, and after about every zero may be rounding" {
+  (hedge, low, high) = each(
+    (Hedge.plain, 195, 205),
+    (Hedge.about, 150, 250),
+    (Hedge.at_least, 195, 1_000_000),
+    (Hedge.at_most, 0, 205),
+  )
+  expect Figure { ..read_all("20%"), hedge }.size(:exact).range
+    == Range { low: low * one / 10, high: high * one / 10 }
+}
+
+type Decimals = Int where 0 <= it <= 3
+type Digits = Int where 0 <= it <= 999
+
+test "a figure stands for what its digits and its scale word say" (
+  digits: Digits,
+  decimals: Decimals,
+) {
+  (word, power) = each(
+    ("", 0),
+    (" thousand", 3),
+    ("k", 3),
+    (" million", 6),
+    (" millions", 6),
+    ("m", 6),
+    ("MM", 6),
+    ("mn", 6),
+    (" mln", 6),
+    (" billion", 9),
+    (" billions", 9),
+    ("B", 9),
+    ("bn", 9),
+    (" bln", 9),
+    (" trillion", 12),
+    ("T", 12),
+    ("tn", 12),
+    (" trn", 12),
+  )
+  shift = 10.pow(decimals)
+  fraction = if decimals == 0 { "" } else { ".{(digits % shift).zero_pad(decimals)}" }
+  place = one * 10.pow(power) / shift
+  expect read_all("${digits / shift}{fraction}{word}").size(:exact).range
+    == Range { low: digits * place - place / 2, high: digits * place + place / 2 }
+}
