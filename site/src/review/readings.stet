@@ -6,6 +6,11 @@ import ../arithmetic/rounded { Rounded, sum_of }
 import ../arithmetic/verdict { Stage, Verdict, judge }
 import ../reading/figure { Figure, Zeros }
 import ../reading/statement { Statement }
+import ./meaning {
+  Signs, are_shares_of, has_causes, is_reading_as, is_reading_of, is_reading_with, is_share_of,
+  may_be_total, stands_for,
+}
+import ../reading/cause
 
 // Each cause that may count either way doubles the readings, so a list with more isn't added up.
 const max_open_causes = 6
@@ -16,54 +21,68 @@ pub fn readings_of(statement: Statement, zeros: Zeros) -> List<Facts> {
     reading.directions == statement.words.filter_map(word => word.wording.direction)
   }
 
+  // Every fair way to take it is here, and nothing else is.
+  claim every facts: Facts { result.has(facts) == is_reading_of(statement, zeros, facts) }
+  claim not result.is_empty()
+
   // Beside negative costs, "$(2.0)m" may be either two million less cost or two million more.
-  as_signed = readings_as_signed(statement, zeros)
-  if not statement.has_negative_costs { return as_signed }
-  as_signed + readings_as_signed(with_changes_reversed(statement), zeros)
+  as_written = readings_with(statement, :as_written, zeros)
+  if not statement.has_negative_costs { return as_written }
+  as_written + readings_with(statement, :reversed, zeros)
 }
 
-fn with_changes_reversed(statement: Statement) -> Statement {
-  var reversed = statement
-  reversed.change = statement.change.map(with_other_sign)
-  reversed.percent = statement.percent.map(with_other_sign)
-  if edit reversed.causes is some(causes) {
-    for edit cause in causes.items { cause.figure = with_other_sign(cause.figure) }
+fn readings_with(statement: Statement, signs: Signs, zeros: Zeros) -> List<Facts> {
+  claim every reading in result { is_reading_with(statement, zeros, signs, reading) }
+  claim every reading: Facts {
+    if is_reading_with(statement, zeros, signs, reading) { result.has(reading) }
   }
 
-  reversed
+  claim not result.is_empty()
+
+  possible_moves(statement, zeros)
+    .flat_map(is_rise => readings_of_move(statement, is_rise, signs, zeros))
 }
 
-fn with_other_sign(figure: Figure) -> Figure {
-  match figure.sign {
-    :unsigned => figure
-    :plus => Figure { ..figure, sign: :minus }
-    :minus => Figure { ..figure, sign: :plus }
+fn readings_of_move(
+  statement: Statement,
+  is_rise: Bool,
+  signs: Signs,
+  zeros: Zeros,
+) -> List<Facts> {
+  claim every reading in result { is_reading_as(statement, is_rise, signs, zeros, reading) }
+  claim every reading: Facts {
+    if is_reading_as(statement, is_rise, signs, zeros, reading) { result.has(reading) }
   }
-}
 
-fn readings_as_signed(statement: Statement, zeros: Zeros) -> List<Facts> {
+  claim not result.is_empty()
+
+  facts = Facts {
+    directions: statement.words.filter_map(word => word.wording.direction),
+    start: statement.start.map(figure => signed(figure, true, :as_written, zeros)),
+    end: statement.end.map(figure => signed(figure, true, :as_written, zeros)),
+    change: statement.change.map(figure => signed(figure, is_rise, signs, zeros)),
+    percent: statement.percent.map(figure => signed(figure, is_rise, signs, zeros)),
+  }
+
   var readings = List<Facts>()
-  for is_rise in possible_moves(statement, zeros) {
-    facts = Facts {
-      directions: statement.words.filter_map(word => word.wording.direction),
-      start: statement.start.map(figure => signed(figure, true, zeros)),
-      end: statement.end.map(figure => signed(figure, true, zeros)),
-      change: statement.change.map(figure => signed(figure, is_rise, zeros)),
-      percent: statement.percent.map(figure => signed(figure, is_rise, zeros)),
-    }
+  if total_of_move(statement) is some(total) {
+    readings.append(with_each(facts, possible_causes(statement, is_rise, signs, zeros), total))
+  }
 
-    for causes in possible_causes(statement, is_rise, zeros) {
-      for total in possible_totals(statement) { readings.push(Facts { ..facts, causes, total }) }
-    }
-
-    if may_break_down_end(statement) {
-      for causes in possible_causes(statement, true, zeros) {
-        readings.push(Facts { ..facts, causes, total: :end })
-      }
-    }
+  if may_break_down_end(statement) {
+    readings.append(with_each(facts, possible_causes(statement, true, signs, zeros), :end))
   }
 
   readings
+}
+
+fn with_each(facts: Facts, lists: [List<Rounded>], total: Total) -> List<Facts> {
+  claim every reading: Facts {
+    result.has(reading)
+      == (lists.has(reading.causes) and reading == Facts { ..facts, causes: reading.causes, total })
+  }
+
+  lists.map(causes => Facts { ..facts, causes, total })
 }
 
 pub fn fairest(readings: [Facts]) -> Facts {
@@ -117,36 +136,100 @@ fn possible_moves(statement: Statement, zeros: Zeros) -> List<Bool> {
   if statement.direction() is some(:rise) { return [true] }
   if statement.direction() is some(:fall) { return [false] }
   looks_like_fall = (statement.start, statement.end) is (some(start), some(end))
-    and signed(end, true, zeros).written < signed(start, true, zeros).written
+    and signed(end, true, :as_written, zeros).written
+      < signed(start, true, :as_written, zeros).written
   [not looks_like_fall, looks_like_fall]
 }
 
-fn possible_causes(statement: Statement, is_rise: Bool, zeros: Zeros) -> List<List<Rounded>> {
+fn possible_causes(
+  statement: Statement,
+  is_rise: Bool,
+  signs: Signs,
+  zeros: Zeros,
+) -> List<List<Rounded>> {
+  claim every list: List<Rounded> {
+    result.has(list) == has_causes(statement, is_rise, signs, zeros, list)
+  }
+
+  claim not result.is_empty()
+
   var lists: List<List<Rounded>> = [[]]
   if not is_summed(statement) { return lists }
-  for cause in statement.listed() {
-    share = signed(cause.figure, is_rise != (cause.effect == :against_move), zeros)
-    is_open = cause.effect == :either and cause.figure.sign == :unsigned
-    shares: List<Rounded> = if is_open { [share, share.negated()] } else { [share] }
-    lists = lists.flat_map(list => shares.map(next => list + [next]))
+  causes = statement.listed()
+  for index, cause in causes {
+    invariant not lists.is_empty()
+    invariant every list in lists { are_shares_of(causes[..index], is_rise, signs, zeros, list) }
+    invariant every list: List<Rounded> {
+      if are_shares_of(causes[..index], is_rise, signs, zeros, list) { lists.has(list) }
+    }
+
+    prove every list: List<Rounded> {
+      if are_shares_of(causes[..index + 1], is_rise, signs, zeros, list) {
+        any shorter in lists { shorter == list[..index] }
+      }
+    } by {
+      prove are_shares_of(causes[..index], is_rise, signs, zeros, list[..index])
+    }
+
+    lists = each_extended(lists, possible_shares(cause, is_rise, signs, zeros))
   }
 
   lists
 }
 
+fn each_extended(lists: [List<Rounded>], shares: [Rounded]) -> List<List<Rounded>> {
+  claim every list in result { is_extension(list, lists, shares) }
+  claim every list: List<Rounded> {
+    if is_extension(list, lists, shares) { result.has(list) }
+  }
+
+  claim result.is_empty() == (lists.is_empty() or shares.is_empty())
+
+  lists.flat_map(list => shares.map(next => list + [next]))
+}
+
+spec fn is_extension(list: [Rounded], lists: [List<Rounded>], shares: [Rounded]) -> Bool {
+  list.size > 0
+    and shares.has(list[list.size - 1])
+    and any shorter in lists { shorter == list[..list.size - 1] }
+}
+
+fn possible_shares(cause: cause.Cause, is_rise: Bool, signs: Signs, zeros: Zeros) -> List<Rounded> {
+  claim every value: Rounded {
+    result.has(value) == is_share_of(cause, is_rise, signs, zeros, value)
+  }
+
+  share = signed(cause.figure, is_rise != (cause.effect == :against_move), signs, zeros)
+  is_open = cause.effect == :either and cause.figure.sign == :unsigned
+  if is_open { [share, share.negated()] } else { [share] }
+}
+
 // In "Sales rose 12%, driven by 8 points of volume…", the points are parts of the percentage.
-fn possible_totals(statement: Statement) -> List<Total> {
+fn total_of_move(statement: Statement) -> Total? {
+  claim every total: Total {
+    (result == some(total)) == (total != :end and may_be_total(statement, total))
+  }
+
   has_move =
     statement.start is not none or statement.change is not none or statement.percent is not none
-  if not has_move and may_break_down_end(statement) { return [] }
+  if not has_move and may_break_down_end(statement) { return none }
   moves_by_points =
     [statement.level(), statement.change].any(figure => figure?.unit is some(:percent | :points))
   has_points = statement.listed().any(cause => cause.figure.unit is :percent | :points)
-  if has_points and not moves_by_points { [:percent] } else { [:change] }
+  if has_points and not moves_by_points { :percent } else { :change }
 }
 
 // A figure's own sign counts for more than the words around it.
-fn signed(figure: Figure, is_positive: Bool, zeros: Zeros) -> Rounded {
-  is_negative = figure.sign == :minus or (figure.sign == :unsigned and not is_positive)
+fn signed(figure: Figure, is_positive: Bool, signs: Signs, zeros: Zeros) -> Rounded {
+  claim every value: Rounded {
+    (value == result) == stands_for(figure, is_positive, signs, zeros, value)
+  }
+
+  is_negative = if figure.sign == :unsigned {
+    not is_positive
+  } else {
+    (figure.sign == :minus) == (signs == :as_written)
+  }
+
   if is_negative { figure.size(zeros).negated() } else { figure.size(zeros) }
 }
