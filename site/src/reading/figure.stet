@@ -102,6 +102,7 @@ fn Figure.step(self, zeros: Zeros) -> i128 {
   spec takes_every_zero = @value % (10 * result) != 0
 
   claim never panics
+  claim terminates
 
   // Only zeros are ever taken for rounding.
   claim is_tens_of(result, @place) and result >= @place and result % 10 == 0

@@ -1,10 +1,11 @@
 // Checks a statement, and names what's wrong with it.
-import ../arithmetic/facts { Facts }
+import ../arithmetic/facts { Direction, Facts, could_be_true }
 import ../arithmetic/room { implied }
-import ../arithmetic/verdict { Stage, Verdict, judge }
-import ../reading/figure { Zeros }
+import ../arithmetic/verdict { Stage, Verdict, goes_against, judge }
+import ../reading/figure { Figure, Zeros }
 import ../reading/passages { statements_in }
 import ../reading/statement { Statement }
+import ./meaning { is_reading_of }
 import ./readings { fairest, readings_of, stages_passed, total_to_explain }
 
 pub type Problem = direction | change | percent | causes | means_points | means_percent | count
@@ -16,10 +17,41 @@ pub type Outcome = flagged(Problem) | doubt(Problem) | agrees | word_unchecked |
 pub data Check { statement: Statement, facts: Facts, verdict: Verdict, outcome: Outcome }
 
 pub fn checks_in(passage: Str, zeros: Zeros) -> List<Check> {
+  // Every statement is checked, with the analyst's setting.
+  claim result.size == statements_in(passage).size
+  claim every i, statement in statements_in(passage) { result[i] == check_of(statement, zeros) }
+
   statements_in(passage).map(statement => check_of(statement, zeros))
 }
 
 fn check_of(statement: Statement, zeros: Zeros) -> Check {
+  spec is_possible = any facts: Facts {
+    is_reading_of(statement, zeros, facts) and could_be_true(facts)
+  }
+
+  claim result.statement == statement and is_reading_of(statement, zeros, result.facts)
+
+  // Figures that could agree before rounding are never flagged, and those that can't always are.
+  claim if is_possible and not has_wrong_wording(statement) { result.outcome is not :flagged(_) }
+  claim if not is_possible or has_wrong_wording(statement) { result.outcome is :flagged(_) }
+
+  // "Rose" is never accepted for a fall, and nor is any other word that goes against its figures.
+  claim every word in statement.words {
+    if word.wording.direction is some(direction) and levels_deny(direction, statement) {
+      result.outcome is :flagged(_) | :doubt(:direction)
+    }
+  }
+
+  // "Rose -5%" and "fell +$1m" are flagged, with or without a start and an end.
+  claim every word in statement.words {
+    if word.wording.direction is some(direction)
+        and not statement.has_negative_costs
+        and (sign_denies(direction, statement.change)
+          or sign_denies(direction, statement.percent)) {
+      result.outcome is :flagged(_)
+    }
+  }
+
   // A statement only adds up if each of its words for better or worse has been given a direction,
   // and its figures as written don't go the other way.
   claim every word in statement.words {
@@ -35,6 +67,38 @@ fn check_of(statement: Statement, zeros: Zeros) -> Check {
   facts = fairest(readings_of(statement, zeros))
   verdict = judge(facts)
   Check { statement, facts, verdict, outcome: outcome_of(statement, facts, verdict) }
+}
+
+// Whether the start and the end, as they're written, go some other way.
+spec fn levels_deny(direction: Direction, statement: Statement) -> Bool {
+  (some(start), some(end)) = (statement.start, statement.end) else return false
+  match direction {
+    :rise => as_written(end) < as_written(start)
+    :fall => as_written(end) > as_written(start)
+    :flat => as_written(end) != as_written(start)
+  }
+}
+
+spec fn as_written(figure: Figure) -> Int {
+  if figure.sign == :minus { -figure.value } else { figure.value }
+}
+
+spec fn sign_denies(direction: Direction, move: Figure?) -> Bool {
+  figure = move else return false
+  figure.value > 0 and (direction, figure.sign) is (:rise, :minus) | (:fall, :plus)
+}
+
+// The two warnings that aren't about arithmetic: an amount that moves by points, and a whole list
+// that has fewer items than it announces, or more even without those that may be offsets.
+spec fn has_wrong_wording(statement: Statement) -> Bool {
+  if statement.percent is some(percent) and percent.unit == :points { return true }
+  causes = statement.causes else return false
+  count = causes.announced?.count else return false
+  causes.is_complete
+    and causes.items.size > 0
+    and (causes.items.size < count
+      or causes.items.count(cause => cause.effect == :with_move and cause.figure.sign == :unsigned)
+        > count)
 }
 
 fn outcome_of(statement: Statement, facts: Facts, verdict: Verdict) -> Outcome {
