@@ -9,8 +9,29 @@ pub fn replacing(text: Str, span: Span, after: Str) -> Replacement {
 
 pub fn Replacement.span(self) -> Span { Span { start: @at, end: @at + @before.size } }
 
+spec fn end_of(replacement: Replacement) -> Int { replacement.at + replacement.before.size }
+
+spec fn fits(replacement: Replacement, text: Str) -> Bool {
+  0 <= replacement.at
+    and end_of(replacement) <= text.size
+    and text.bytes[replacement.at..end_of(replacement)] == replacement.before.bytes
+}
+
 // Makes one replacement of two that don't overlap, keeping the text between them.
 pub fn Replacement.and_also(self, other: Replacement, text: Str) -> Replacement {
+  spec first = if other.at < @at { other } else { self }
+  spec second = if other.at < @at { self } else { other }
+
+  // It makes both changes, and the text before, between and after them stays as it was.
+  claim if fits(first, text) and fits(second, text) {
+    fits(result, text)
+      and end_of(first) <= second.at
+      and result.at == first.at
+      and end_of(result) == end_of(second)
+      and result.after.bytes
+        == first.after.bytes + text.bytes[end_of(first)..second.at] + second.after.bytes
+  }
+
   if other.at < @at { return other.and_also(self, text) }
   between = text[@span().end..other.at]
   Replacement {

@@ -13,3 +13,17 @@ test "two replacements join in either order" {
   expect amount.and_also(percent_to_9(), text).applied_to(text) == some("€4.5m, up 9% from 12%")
   expect percent_to_9().and_also(amount, text) == amount.and_also(percent_to_9(), text)
 }
+
+test "a joined replacement keeps the text around and between its parts" (parts: [Text; 7]) {
+  [head, old_first, middle, old_second, tail, new_first, new_second] = parts
+  whole = "{head}{old_first}{middle}{old_second}{tail}"
+  first = Replacement { at: head.size, before: old_first, after: new_first }
+  second = Replacement {
+    at: "{head}{old_first}{middle}".size,
+    before: old_second,
+    after: new_second,
+  }
+
+  expect first.and_also(second, whole).applied_to(whole)
+    == some("{head}{new_first}{middle}{new_second}{tail}")
+}
