@@ -27,7 +27,19 @@ pub data Statement {
   has_negative_costs: Bool = false,
 }
 
+pub spec fn figure_in(statement: Statement, role: Role) -> Figure? {
+  match role {
+    :start => statement.start
+    :end => statement.end
+    :change => statement.change
+    :percent => statement.percent
+    :cause(index) => (try statement.causes).items.get(index)?.figure
+  }
+}
+
 pub fn Statement.figure(self, role: Role) -> Figure? {
+  claim result == figure_in(self, role)
+
   match role {
     :start => @start
     :end => @end
@@ -38,10 +50,32 @@ pub fn Statement.figure(self, role: Role) -> Figure? {
 }
 
 pub fn Statement.figures(self) -> List<(Role, Figure)> {
-  roles: List<Role> = [:start, :end, :change, :percent]
-  (roles + List.filled_by(@listed().size, index => Role.cause(index))).filter_map(
-    role => @figure(role).map(figure => (role, figure))
-  )
+  claim every (role, figure) in result { figure_in(self, role) == some(figure) }
+  claim every role: Role {
+    if figure_in(self, role) is some(figure) { result.has((role, figure)) }
+  }
+
+  @roles().filter_map(role => @figure(role).map(figure => (role, figure)))
+}
+
+fn Statement.roles(self) -> List<Role> {
+  claim every role: Role {
+    if figure_in(self, role) is not none { result.has(role) }
+  } by {
+    cases role
+  }
+
+  own: List<Role> = [:start, :end, :change, :percent]
+  causes = List.filled_by(@listed().size, index => Role.cause(index))
+  prove every index in 0..causes.size { causes.has(:cause(index)) } by {
+    prove causes[index] == :cause(index)
+  }
+
+  prove every role: Role {
+    if role is :cause(index) and 0 <= index < causes.size { causes[index] == role }
+  }
+
+  own + causes
 }
 
 pub fn Statement.listed(self) -> List<Cause> { @causes?.items else [] }

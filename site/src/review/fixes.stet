@@ -1,9 +1,9 @@
 // Offers a proposal only after making it on a copy of the passage, and checking that afresh.
 import ../reading/figure { Figure, Zeros }
-import ../reading/statement { Role, Statement }
+import ../reading/statement { Role, Statement, figure_in }
 import ./check { Check, checks_in }
 import ./list_proposals { list_proposals_for }
-import ./proposals { Proposal, Suspect, proposals_for }
+import ./proposals { Proposal, Suspect, is_on_target, proposals_for }
 import ./readings { stages_passed }
 
 // A fix that isn't `enough` clears its warning, but leaves another.
@@ -11,27 +11,111 @@ pub data Fix { proposal: Proposal, is_enough: Bool }
 
 // The fixes for the passage's statement at this position, with at most one for each suspect.
 pub fn fixes_for(passage: Str, position: Int, zeros: Zeros) -> List<Fix> {
+  spec statement = checks_in(passage, zeros)[position].statement
+  claim every fix in result { is_on_target(fix.proposal, statement) }
+  claim every fix in result { leaves_the_rest(fix.proposal, statement, passage, zeros) }
+
   checks = checks_in(passage, zeros)
   check = checks[position]
   if is_settled(check) { return [] }
   var fixes = List<Fix>()
-  for proposal in list_proposals_for(check, passage) + proposals_for(check, passage) {
-    if fixes.any(fix => fix.proposal.suspect == proposal.suspect) { continue }
-    mended = proposal.replacement.applied_to(passage) else panic("it was made for this passage")
-    rechecks = checks_in(mended, zeros)
-
-    // A new word can join two statements into one, so this one is found by where it was.
-    after = rechecks.last_where(
-      recheck => recheck.statement.span.touches(check.statement.span.start)
-    ) else continue
-    if is_improved(check, after, proposal.suspect)
-        and keeps_the_rest(check.statement, passage, after.statement, mended, proposal.suspect) {
-      // Two statements can share a figure, so mending one may break the other.
-      fixes.push(Fix { proposal, is_enough: unsettled(rechecks) < unsettled(checks) })
+  proposals = list_proposals_for(check, passage) + proposals_for(check, passage)
+  prove every proposal in proposals { is_on_target(proposal, check.statement) }
+  for proposal in proposals {
+    invariant every fix in fixes { is_on_target(fix.proposal, check.statement) }
+    invariant every fix in fixes {
+      leaves_the_rest(fix.proposal, check.statement, passage, zeros)
     }
+
+    if fixes.any(fix => fix.proposal.suspect == proposal.suspect) { continue }
+    rechecks = tried(proposal, check, passage, zeros) else continue
+
+    // Two statements can share a figure, so mending one may break the other.
+    fixes.push(Fix { proposal, is_enough: unsettled(rechecks) < unsettled(checks) })
   }
 
+  enough_first(fixes)
+}
+
+fn enough_first(fixes: [Fix]) -> List<Fix> {
+  claim every fix in result { fixes.has(fix) }
+
   fixes.sorted_by(fix => not fix.is_enough)
+}
+
+// Once the proposal is made, each of the statement's figures that the analyst didn't choose is
+// still read in the same part, with the same words and the same size.
+spec fn leaves_the_rest(proposal: Proposal, before: Statement, passage: Str, zeros: Zeros) -> Bool {
+  opaque
+
+  if proposal.replacement.applied_to(passage) returns applied {
+    applied is some(mended)
+      and (if checks_in(mended, zeros) returns rechecks {
+        any after in rechecks {
+          has_the_rest(before, passage, after.statement, mended, proposal.suspect)
+        }
+      })
+  }
+}
+
+spec fn has_the_rest(
+  before: Statement,
+  passage: Str,
+  after: Statement,
+  mended: Str,
+  suspect: Suspect,
+) -> Bool {
+  opaque
+
+  after.span.start <= before.span.start <= after.span.end and every role: Role {
+    is_chosen(role, suspect, before) or is_kept(role, before, passage, after, mended)
+  }
+}
+
+spec fn is_chosen(role: Role, suspect: Suspect, statement: Statement) -> Bool {
+  suspect == :figure(role) or match role {
+    :start | :end => suspect == :order
+    :percent => suspect is :unit | :vast_percent
+    :change => suspect == :unit and statement.percent is none
+    :cause(_) => false
+  }
+}
+
+spec fn is_kept(
+  role: Role,
+  before: Statement,
+  passage: Str,
+  after: Statement,
+  mended: Str,
+) -> Bool {
+  was = figure_in(before, role) else return true
+  figure_in(after, role) is some(now)
+    and words_of(now, mended) is some(words)
+    and words_of(was, passage) == some(words)
+    and now.value == was.value
+    and now.place == was.place
+    and now.unit == was.unit
+    and now.hedge == was.hedge
+}
+
+spec fn words_of(figure: Figure, text: Str) -> [u8]? {
+  (start, end) = (figure.span.start, figure.span.end)
+  if 0 <= start <= end <= text.size { some(text.bytes[start..end]) } else { none }
+}
+
+// The passage's checks once the proposal is made. It's none if that doesn't help, or does harm.
+fn tried(proposal: Proposal, check: Check, passage: Str, zeros: Zeros) -> List<Check>? {
+  claim if result is not none { leaves_the_rest(proposal, check.statement, passage, zeros) }
+
+  mended = proposal.replacement.applied_to(passage) else panic("it was made for this passage")
+  rechecks = checks_in(mended, zeros)
+
+  // A new word can join two statements into one, so this one is found by where it was.
+  after =
+    try rechecks.last_where(recheck => recheck.statement.span.touches(check.statement.span.start))
+  is_good = is_improved(check, after, proposal.suspect)
+    and keeps_the_rest(check.statement, passage, after.statement, mended, proposal.suspect)
+  if is_good { rechecks } else { none }
 }
 
 fn is_improved(before: Check, after: Check, suspect: Suspect) -> Bool {
@@ -49,6 +133,12 @@ fn keeps_the_rest(
   mended: Str,
   suspect: Suspect,
 ) -> Bool {
+  claim every role: Role {
+    if result and not is_chosen(role, suspect, before) {
+      is_kept(role, before, passage, after, mended)
+    }
+  }
+
   before.figures().all(
     ((role, figure)) => may_change(suspect, role, before.percent is not none)
       or (after.figure(role) is some(kept) and is_same(figure, passage, kept, mended))

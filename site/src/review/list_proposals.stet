@@ -9,6 +9,8 @@ import ./replacement { Replacement, replacing }
 import ./writing { style_of }
 
 pub fn list_proposals_for(check: Check, text: Str) -> List<Proposal> {
+  claim every proposal in result { proposal.suspect is :missing_cause | :wording | :count }
+
   causes = check.statement.causes else return []
   proposals: List<Proposal?> = match check.outcome {
     :flagged(:causes) => [remainder(check, causes, text), hedged(check, causes, text)]

@@ -4,7 +4,7 @@ import ../arithmetic/rounded { max_percent }
 import ../reading/clauses { Word }
 import ../reading/figure { Figure }
 import ../reading/span { Span }
-import ../reading/statement { Role }
+import ../reading/statement { Role, Statement, figure_in }
 import ./check { Check }
 import ./fitting { fitting_value }
 import ./replacement { Replacement, replacing }
@@ -28,8 +28,24 @@ pub fn Proposal.new(suspect: Suspect, replacement: Replacement) -> Proposal {
   Proposal { suspect, replacement, struck: replacement.before, offered: replacement.after }
 }
 
+// A proposal for one figure replaces just that figure's words.
+pub spec fn is_on_target(proposal: Proposal, statement: Statement) -> Bool {
+  target = match proposal.suspect {
+    :figure(role) => figure_in(statement, role)
+    :vast_percent => statement.percent
+    :unit => if statement.percent is none { statement.change } else { statement.percent }
+    else => return true
+  }
+
+  target is some(figure)
+    and proposal.replacement.at == figure.span.start
+    and proposal.replacement.before.size == figure.span.end - figure.span.start
+}
+
 // The likeliest come first.
 pub fn proposals_for(check: Check, text: Str) -> List<Proposal> {
+  claim every proposal in result { is_on_target(proposal, check.statement) }
+
   statement = check.statement
   Direction.all.filter_map(direction => reversed_words(check, direction, text))
     + [swapped_levels(check, text), other_unit(check, text), in_words(check, text)].filter_map(
@@ -42,6 +58,8 @@ pub fn proposals_for(check: Check, text: Str) -> List<Proposal> {
 
 // Words that agree are changed together, as in "rose to $4m, an increase of 5%".
 fn reversed_words(check: Check, direction: Direction, text: Str) -> Proposal? {
+  claim if result is some(proposal) { proposal.suspect == :word }
+
   words = check.statement.words.filter(word => word.wording.direction == direction)
   parts = words.map(word => reworded(word, opposite_of(word, check), text))
   var replacement = try parts.first()
@@ -75,6 +93,8 @@ fn reworded(word: Word, new_word: Str, text: Str) -> Replacement {
 }
 
 fn swapped_levels(check: Check, text: Str) -> Proposal? {
+  claim if result is some(proposal) { proposal.suspect == :order }
+
   (some(start), some(end)) = (check.statement.start, check.statement.end) else return none
 
   // Where they share a scale word, as in "from $4.6 to $4.1 million", it has to stay last.
@@ -90,6 +110,8 @@ fn swapped_levels(check: Check, text: Str) -> Proposal? {
 }
 
 fn other_unit(check: Check, text: Str) -> Proposal? {
+  claim if result is some(proposal) { is_on_target(proposal, check.statement) }
+
   (:flagged(problem) | :doubt(problem)) = check.outcome else return none
   suffix = match problem {
     :means_points => " percentage points"
@@ -110,6 +132,8 @@ fn other_unit(check: Check, text: Str) -> Proposal? {
 
 // From almost nothing, the percentage that fits may be too large to write.
 fn in_words(check: Check, text: Str) -> Proposal? {
+  claim if result is some(proposal) { is_on_target(proposal, check.statement) }
+
   figure = try check.statement.percent
   if (try fitting_value(check, :percent)).written.abs() < max_percent { return none }
   Proposal(:vast_percent, replacing(text, figure.span, "many times over"))
@@ -117,6 +141,10 @@ fn in_words(check: Check, text: Str) -> Proposal? {
 
 // The later proposals are for when the figure's own sign is the mistake.
 fn refitted(check: Check, role: Role, figure: Figure, text: Str) -> List<Proposal> {
+  claim every proposal in result {
+    if figure_in(check.statement, role) == some(figure) { is_on_target(proposal, check.statement) }
+  }
+
   style = style_of(figure, text)
   var offers = List<Text>()
   if fitting_value(check, role) is some(value) {
