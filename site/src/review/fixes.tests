@@ -139,3 +139,68 @@ test "every warning has a fix, and any choice of fixes ends with no warning" (
 
   panic("there's still a warning for: {text}")
 }
+
+// S is the start, E the end, C the change and P the percentage. A and B are causes.
+const templates = [
+  "sales rose C, or P, to E from S, due to two items: A from price and B from mix",
+  "sales fell P from S to E, a decrease of C, while costs rose 3% to $7m from $6m",
+  "in 2026, café sales improved to E from S, up P, and 12 shops opened",
+  "sales rose C, driven by three factors: A from 40 new shops, offset by B from 2 closures",
+]
+
+fn letter_of(role: Role) -> Str {
+  match role {
+    :start => "S"
+    :end => "E"
+    :change => "C"
+    :percent => "P"
+    :cause(index) => if index == 0 { "A" } else { "B" }
+  }
+}
+
+fn filled(template: Str, numbers: [Tenths; 6]) -> Text {
+  var text = Text(template)
+  for index, letter in ["S", "E", "C", "P", "A", "B"] {
+    digits = "{numbers[index] / 10}.{numbers[index] % 10}"
+    text = text.replace(letter, if letter == "P" { "{digits}%" } else { "€{digits}m" })
+  }
+
+  text
+}
+
+fn numbers_in(text: Str) -> List<Text> {
+  text.words()
+    .list()
+    .filter(word => word.bytes.any(byte => byte.is_digit()))
+    .map(word => word.replace(",", "").replace(";", ""))
+}
+
+test "a fix changes no number in the passage but the one that was chosen" (
+  drawn: [Tenths; 6],
+  has_right_move: Bool,
+) {
+  template = templates[each(0..4)]
+
+  // Only a move that's right lets the check get as far as the causes.
+  numbers: [Tenths; 6] = if has_right_move {
+    [200, 300, 100, 500, drawn[4] / 20 + 100, drawn[5] / 20]
+  } else {
+    drawn
+  }
+
+  text = filled(template, numbers)
+  for fix in fixes_of(text) {
+    after = applied(fix, text)
+    match fix.proposal.suspect {
+      :figure(role) =>
+        expect after == filled(template.replace(letter_of(role), fix.proposal.offered), numbers)
+      :unit | :vast_percent =>
+        expect after == filled(template.replace("P", fix.proposal.offered), numbers)
+      :order => expect after
+        == filled(template.replace("S", "_").replace("E", "S").replace("_", "E"), numbers)
+      :word | :wording | :count => expect numbers_in(after) == numbers_in(text)
+      :missing_cause =>
+        expect numbers_in(after) == numbers_in(text) + numbers_in(fix.proposal.offered)
+    }
+  }
+}
