@@ -4,9 +4,28 @@ import widgets/shortcuts { Command }
 import widgets/toasts
 import widgets/tooltips
 import ./draft
+import ./views/choices
 import ./views/editor { Editor }
 import ./views/review { Review }
 import ./views/toolbar { Toolbar }
+
+// The draft is only written by typing, by a fix, by New, and by Undo or Redo. Checking and looking
+// never change it.
+claim never uses Storage.set except [draft.show, draft.set_zeros]
+
+claim never uses draft.show except [
+  draft.type_text,
+  draft.apply_fix,
+  draft.start_over,
+  draft.undo,
+  draft.redo,
+]
+
+claim never uses draft.type_text except [Editor]
+claim never uses draft.start_over except [Toolbar]
+
+// A fix is only made by its own button.
+claim never uses draft.apply_fix except [choices.Choice]
 
 const side_by_side = [
   Pane { label: "Draft", least: 360 },

@@ -25,6 +25,7 @@ test "nothing changes while the analyst only looks" {
   tab.click(css("#card-1 .title"))
   tab.hover(css(".suspect", text: "Starting value"))
   expect tab.texts(css(".previewed")) == ["$4.1m"]
+  tab.press_in(css(".choice:first-of-type"), "tab")
   wait(10m)
   expect tab.value("Commentary") == mistaken
 }

@@ -11,6 +11,9 @@ pub data Finding { passage: Text, offset: Int, position: Int, check: Check }
 pub type Status = flagged | doubt | agrees | unchecked
 
 pub fn findings_in(text: Str, zeros: Zeros) -> List<Finding> {
+  // Each passage is where its finding says, so a fix lands on the words that it was made for.
+  claim every finding in result { is_in_place(finding, text) }
+
   var findings = List<Finding>()
   for span in passages_of(text) {
     passage = span.text_in(text)
@@ -22,9 +25,16 @@ pub fn findings_in(text: Str, zeros: Zeros) -> List<Finding> {
   findings
 }
 
+spec fn is_in_place(finding: Finding, text: Str) -> Bool {
+  finding.offset >= 0 and appears_at(text.bytes, finding.passage.bytes, finding.offset)
+}
+
 pub fn Finding.span(self) -> Span { @check.statement.span.moved(@offset) }
 
 pub fn Finding.status(self) -> Status {
+  claim (result == :flagged) == (@check.outcome is :flagged(_))
+  claim (result == :agrees) == (@check.outcome is :agrees)
+
   match @check.outcome {
     :flagged(_) => :flagged
     :doubt(_) => :doubt

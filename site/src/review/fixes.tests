@@ -179,6 +179,7 @@ test "a fix changes no number in the passage but the one that was chosen" (
   drawn: [Tenths; 6],
   has_right_move: Bool,
 ) {
+  set_time_limit(120s)
   template = templates[each(0..4)]
 
   // Only a move that's right lets the check get as far as the causes.
