@@ -19,6 +19,15 @@ test "from zero, the percentage is the least that would do" {
     == some(Rounded { written: 800 * one, range: Range { low: 800 * one, high: max_percent } })
 }
 
+test "a move of more than a percentage leaves the end no limit on that side" {
+  over_half = Rounded { written: 50 * one, range: Range { low: 50 * one, high: max_percent } }
+  start = Rounded(10 * one, 0)
+  risen = room_for(Facts { start, percent: over_half }, :end)
+  fallen = room_for(Facts { start, percent: over_half.negated() }, :end)
+  expect risen is some(range) and range.low == 15 * one and range.high > max_amount
+  expect fallen is some(range) and range.high == 5 * one and range.low < -max_amount
+}
+
 test "causes stand in for their total" {
   expect implied(Facts { start: whole(10), causes: [whole(3), whole(-1)] }, :end)?.written
     == some(12 * one)

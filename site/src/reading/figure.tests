@@ -36,10 +36,31 @@ test "each scale has its own size" {
 }
 
 test "points aren't percentages" {
-  points = read_all(each("2 points", "2pp", "two percentage points", "200 bps", "200-basis-point"))
+  points = read_all(
+    each(
+      "2 points",
+      "2 pts",
+      "2pt",
+      "2pp",
+      "2ppt",
+      "2 ppts",
+      "2% points",
+      "two percentage points",
+      "200 bps",
+      "200bp",
+      "200-basis-point",
+    )
+  )
   percent = read_all(each("2%", "2 percent", "two per cent"))
   expect (points.unit, points.value) == (Unit.points, 2 * one)
   expect (percent.unit, percent.value) == (Unit.percent, 2 * one)
+}
+
+test "each number word has its value" {
+  for value, word in "zero one two three four five six seven eight nine ten eleven twelve".words()
+      .list() {
+    expect read_all("{word} percent").value == one * value
+  }
 }
 
 test "a minus or an accountant's brackets make a figure negative" {

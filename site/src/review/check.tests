@@ -72,6 +72,8 @@ test "a statement that nothing could contradict isn't said to add up" {
     "Revenue rose 12% to $4.6m.",
     "Sales rose $0.9m, mainly due to $0.3m from price.",
     "Sales were $5m versus $4m.",
+    "Sales rose to $5m, driven by $1m from price and $2m from mix.",
+    "Sales rose $5m, driven by €1m from price and €2m from mix.",
   )
   expect outcomes(text) == [:unchecked]
 }
@@ -101,6 +103,28 @@ test "more than a percentage has no top" {
   )
   expect outcomes(text) == [:agrees]
   expect outcomes(text.replace("more than ", "")) == [:flagged(:percent)]
+}
+
+test "each hedge makes room on its own side of a figure" {
+  (hedges, agreeing) = each(
+    ("about,approximately,approx,around,roughly,nearly,almost,some,~", "117 120 123"),
+    ("more than,over,at least,in excess of,>", "120 123 135"),
+    ("less than,under,at most,no more than,as much as,<", "105 117 120"),
+    ("", "120"),
+  )
+  for hedge in hedges.split(',') {
+    for end in ["105", "117", "120", "123", "135"] {
+      text = "Sales rose {hedge} 20% to ${end}.0m from $100.0m."
+      expected: Outcome = if agreeing.contains(end) { :agrees } else { :flagged(:percent) }
+      expect (text, outcomes(text)) == (text, [expected])
+    }
+  }
+}
+
+test "a list isn't added up if over six of its causes may count either way" {
+  opening = "Profit rose $90m, driven by $1m from price"
+  expect outcomes(opening + ", $2m from costs".repeat(6)) == [:flagged(:causes)]
+  expect outcomes(opening + ", $2m from costs".repeat(7)) == [:unchecked]
 }
 
 type Dollars = Int where 1 <= it <= 9_000_000_000
@@ -146,6 +170,25 @@ test "a true sentence is never flagged, however each figure is rounded" (
   [check] = checks_in(text, :exact) else panic("it's one statement")
   expect check.outcome is :agrees | :doubt(:direction)
   expect check.facts.causes.size == 3
+}
+
+test "one figure that's out by more than rounding is always flagged" (
+  start: Dollars,
+  price: Dollars,
+  offset: Dollars,
+  slip: Dollars,
+  is_rise: Bool,
+) {
+  (from, to) = if is_rise { (start + 0, start + price) } else { (start + price, start + 0) }
+  var amounts: List<Int> = [price, to, from, price + offset, offset]
+
+  // Each sum has three figures, which may be out by half a dollar each.
+  amounts[each(0..5)] += slip + 1
+  written = amounts.map(amount => money(amount, Style { scale: :thousands, decimals: 3 }))
+  text =
+    "Sales {if is_rise { "rose" } else { "fell" }} {written[0]} to {written[1]} from {written[2]}, "
+      + "driven by {written[3]} from price, partly offset by {written[4]} from FX."
+  expect outcomes(text) is [:flagged(:direction | :change | :causes)]
 }
 
 test "rose is never accepted for a fall, whatever the scales" (
