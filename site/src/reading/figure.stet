@@ -167,7 +167,10 @@ pub fn figure_at(pieces: [Piece], first: Int) -> (Figure, Int)? {
   if pieces.get(next) is some(after) and after.kind == :word and after.is_attached { return none }
 
   value = try value_of(digits, decimals, suffix.scale)
-  if value > suffix.unit.largest { return none }
+  place = try last_place(suffix.scale, decimals)
+
+  // "0 trillion percent" is small, but its range isn't.
+  if max(value, place) > suffix.unit.largest { return none }
   figure = Figure {
     span: pieces[first].span.through(pieces[next - 1].span),
     digits: number.span,
@@ -176,7 +179,7 @@ pub fn figure_at(pieces: [Piece], first: Int) -> (Figure, Int)? {
     scale: suffix.scale,
     decimals,
     value,
-    place: try last_place(suffix.scale, decimals),
+    place,
     sign: if has_bracket { :minus } else { sign },
   }
 

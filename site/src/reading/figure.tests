@@ -87,6 +87,7 @@ test "what can't be read exactly isn't read" {
     "0.0000001",
     "99999999999999999999",
     "$2,000 trillion",
+    "0 trillion percent",
   )
   expect try_read(text) is none
 }
