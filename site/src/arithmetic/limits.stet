@@ -73,9 +73,7 @@ fn without_y(limits: [Limit]) -> List<Limit> {
       found.push(Limit { ..floor, x_times: 0, y_times: floor.x_times })
     }
 
-    spec earlier = found
     for paired, ceiling in limits {
-      invariant every limit in earlier { found.has(limit) }
       invariant every at: Point {
         if meets_all(at, found) { leaves_room(floor, limits[..paired], at) }
       }

@@ -143,9 +143,7 @@ pub proof fn sharing_is_as_if_written(figure: Figure, next: Figure, digits: Int)
     shared.value == value
   }
 
-  prove shared.value * 10.power(figure.decimals) == digits * shared.scale.size by {
-    cases next.scale
-  }
+  prove shared.value * 10.power(figure.decimals) == digits * shared.scale.size
 
   prove if value_of(digits, figure.decimals, shared.scale) returns some(value) {
     value * 10.power(figure.decimals) == digits * shared.scale.size

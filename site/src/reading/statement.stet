@@ -61,15 +61,10 @@ pub fn Statement.figures(self) -> List<(Role, Figure)> {
 fn Statement.roles(self) -> List<Role> {
   claim every role: Role {
     if figure_in(self, role) is not none { result.has(role) }
-  } by {
-    cases role
   }
 
   own: List<Role> = [:start, :end, :change, :percent]
   causes = List.filled_by(@listed().size, index => Role.cause(index))
-  prove every index in 0..causes.size { causes.has(:cause(index)) } by {
-    prove causes[index] == :cause(index)
-  }
 
   prove every role: Role {
     if role is :cause(index) and 0 <= index < causes.size { causes[index] == role }

@@ -19,9 +19,7 @@ pub fn fixes_for(passage: Str, position: Int, zeros: Zeros) -> List<Fix> {
   check = checks[position]
   if is_settled(check) { return [] }
   var fixes = List<Fix>()
-  proposals = list_proposals_for(check, passage) + proposals_for(check, passage)
-  prove every proposal in proposals { is_on_target(proposal, check.statement) }
-  for proposal in proposals {
+  for proposal in list_proposals_for(check, passage) + proposals_for(check, passage) {
     invariant every fix in fixes { is_on_target(fix.proposal, check.statement) }
     invariant every fix in fixes {
       leaves_the_rest(fix.proposal, check.statement, passage, zeros)

@@ -1,5 +1,5 @@
-// The fair ways to take a statement. Only claims use this. It shares no code with readings.stet,
-// which is proved against it, so that one slip can't change both.
+// The fair ways to take a statement. readings.stet is proved against this. So that one slip can't
+// change both, the only code that they share is `Figure.size`, which has its own claims.
 import ../arithmetic/facts { Facts, Total }
 import ../arithmetic/rounded { Rounded }
 import ../reading/cause { Cause }

@@ -157,7 +157,6 @@ fn possible_causes(
   if not is_summed(statement) { return lists }
   causes = statement.listed()
   for index, cause in causes {
-    invariant not lists.is_empty()
     invariant every list in lists { are_shares_of(causes[..index], is_rise, signs, zeros, list) }
     invariant every list: List<Rounded> {
       if are_shares_of(causes[..index], is_rise, signs, zeros, list) { lists.has(list) }

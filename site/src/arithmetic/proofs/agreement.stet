@@ -50,9 +50,7 @@ proof fn shares_add_up(total: Int, per: Int, figures: [Rounded]) {
   }
 
   if figures.first() is some(first) {
-    prove least(figures[1..]) <= most(figures[1..])
     prove least(figures) == first.range.low + least(figures[1..])
-    prove most(figures) == first.range.high + most(figures[1..])
     shares_add_up(total - shares_of(total, per, figures)[0], per, figures[1..])
   }
 }
@@ -84,10 +82,6 @@ proof fn widening_keeps_rounding(value: Int, per: Int, figure: Rounded?, wider: 
   claim if percent_rounds_to(value, per, figure) {
     percent_rounds_to(value * wider, per * wider, figure)
   }
-
-  if figure?.range is some(range) {
-    widening_keeps_order(range.low, value, range.high, per, wider)
-  }
 }
 
 proof fn total_is_within_sum(point: Point, facts: Facts, sign: StartSign) {
@@ -107,8 +101,6 @@ proof fn total_is_within_sum(point: Point, facts: Facts, sign: StartSign) {
 proof fn percent_is_right(point: Point, facts: Facts, sign: StartSign) {
   require point.x > 0
   claim has_its_percent(actual_of(point, facts, sign))
-
-  prove actual_of(point, facts, sign).start.abs() == hundred_percent * point.x * point.x
 }
 
 proof fn fitting_point_is_true(point: Point, facts: Facts, sign: StartSign) {

@@ -110,15 +110,6 @@ proof fn meets_between(limit: Limit, low: Height, high: Height, at: Point) {
   require room(limit, at, low) >= 0 and room(limit, at, high) >= 0
   require is_enough(room(limit, at, low) + room(limit, at, high), limit.is_strict)
   claim meets(between(low, high, at), limit)
-
-  prove slack(limit, between(low, high, at)) == room(limit, at, low) + room(limit, at, high)
-}
-
-proof fn meets_at_any_height(limit: Limit, low: Height, high: Height, at: Point) {
-  require limit.y_times == 0 and is_enough(base(limit, at), limit.is_strict)
-  claim meets(between(low, high, at), limit)
-
-  prove slack(limit, between(low, high, at)) == base(limit, at) * max(low.per + high.per, 1)
 }
 
 proof fn gap_suits(limits: [Limit], at: Point, limit: Limit) {
@@ -126,17 +117,15 @@ proof fn gap_suits(limits: [Limit], at: Point, limit: Limit) {
   claim meets(with_y(limits, at), limit)
 
   (low, high) = (bound(:floor, limits, at), bound(:ceiling, limits, at))
-  if limit.y_times == 0 {
-    meets_at_any_height(limit, low, high, at)
-  } else if limit.y_times > 0 {
+  if limit.y_times > 0 {
+    // A floor is no higher than the highest floor, and is under the lowest ceiling.
     bound_suits_its_side(:floor, limits, at, limit)
     prove if tightest(:ceiling, limits, at) is some(ceiling) { is_under(limit, ceiling, at) }
-    prove is_enough(room(limit, at, high), limit.is_strict)
     meets_between(limit, low, high, at)
-  } else {
+  } else if limit.y_times < 0 {
+    // A ceiling is no lower than the lowest ceiling, and is over the highest floor.
     bound_suits_its_side(:ceiling, limits, at, limit)
     prove if tightest(:floor, limits, at) is some(floor) { is_under(floor, limit, at) }
-    prove is_enough(room(limit, at, low), limit.is_strict)
     meets_between(limit, low, high, at)
   }
 }
@@ -148,6 +137,4 @@ proof fn gap_has_a_point(limits: [Limit], at: Point) {
   prove every limit in limits { meets(with_y(limits, at), limit) } by {
     gap_suits(limits, at, limit)
   }
-
-  prove meets_all(with_y(limits, at), limits)
 }
