@@ -64,6 +64,15 @@ fn check_of(statement: Statement, zeros: Zeros) -> Check {
     }
   }
 
+  // Nor does it add up if its direction went unread: a word that has an opposite was given no
+  // direction, or there's no word at all for a move that has no sign.
+  claim if result.outcome is :agrees {
+    (every word in statement.words {
+      word.wording.opposite == "" or word.wording.direction is not none
+    })
+      and (not statement.words.is_empty() or not has_only_unsigned_moves(statement))
+  }
+
   facts = fairest(readings_of(statement, zeros))
   verdict = judge(facts)
   Check { statement, facts, verdict, outcome: outcome_of(statement, facts, verdict) }
@@ -86,6 +95,12 @@ spec fn as_written(figure: Figure) -> Int {
 spec fn sign_denies(direction: Direction, move: Figure?) -> Bool {
   figure = move else return false
   figure.value > 0 and (direction, figure.sign) is (:rise, :minus) | (:fall, :plus)
+}
+
+spec fn has_only_unsigned_moves(statement: Statement) -> Bool {
+  (statement.change is not none or statement.percent is not none)
+    and statement.change?.sign is none | some(:unsigned)
+    and statement.percent?.sign is none | some(:unsigned)
 }
 
 // The two warnings that aren't about arithmetic: an amount that moves by points, and a whole list

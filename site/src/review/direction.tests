@@ -1,5 +1,5 @@
 // A direction word that's wrong must never get a tick, however the sentence is put.
-import ./better_or_worse { outcomes }
+import ./better_or_worse { Tenths, millions, outcomes, pick }
 
 test "a move doesn't add up if its verb wasn't read" {
   text = each(
@@ -9,4 +9,30 @@ test "a move doesn't add up if its verb wasn't read" {
     "Net loss fell $4.0m to $3.0m from a profit of $1.0m.",
   )
   expect outcomes(text).last() == some(:word_unchecked)
+}
+
+// The last two aren't words that the page knows.
+const rises = "rose|grew|were up|surged|leapt|spiked|rocketed|ballooned|are firming"
+const falls = "fell|shrank|were down|slid|slumped|plummeted|dived|cratered|are sagging"
+const asides = "|, as expected,|, driven by price,| with volume| in Q3| 5% in Asia and"
+
+data Move { picks: [u8; 3], low: Tenths, gap: Tenths, is_rise: Bool }
+
+// Its figures all agree with each other.
+fn Move.told_with(self, verbs: Str) -> Text {
+  (low, high, change) = (millions(@low), millions(@low + @gap), millions(@gap))
+  (start, end) = if @is_rise { (low, high) } else { (high, low) }
+  figures = pick(
+    "by {change} to {end} from {start}|from {start} to {end}, due to {change} from mix",
+    @picks[0],
+  )
+  "Sales {pick(verbs, @picks[1])} {pick(asides, @picks[2])} {figures}."
+}
+
+test "a wrong verb never adds up, whether or not it's known, and a right one isn't flagged" (
+  move: Move,
+) {
+  (right, wrong) = if move.is_rise { (rises, falls) } else { (falls, rises) }
+  expect not outcomes(move.told_with(wrong)).has(:agrees)
+  expect outcomes(move.told_with(right)).all(outcome => outcome is not :flagged(_))
 }
