@@ -153,7 +153,8 @@ fn is_sequel(tokens: [Token], first: Int) -> Bool {
     match tokens[at].meaning {
       :comma | :colon | :joiner | :contrast | :filler | :basis(_) | :was => continue
       :to | :from | :versus | :by | :also_called | :figure(_) => return true
-      else => return wording_at(tokens, at) is not none
+      :direction(_) => return wording_at(tokens, at) is not none
+      else => return false
     }
   }
 

@@ -53,8 +53,10 @@ fn transitive_at(tokens: [Token], at: Int) -> Wording? {
   var next = at + 1
   while meaning_at(tokens, next) is :other | :filler | :loss | :profit { next += 1 }
   has_object = at + 1 < next <= at + 4 and not is_adjective(tokens, at)
-  leads_to_figure =
-    meaning_at(tokens, next) is :to | :from | :by and meaning_at(tokens, next + 1) is :figure(_)
+  leads_to_figure = (meaning_at(tokens, next), meaning_at(tokens, next + 1)) is (
+    :to | :from | :by,
+    :figure(_),
+  ) | (:figure(_), :to | :from)
   if has_object and leads_to_figure { wording } else { none }
 }
 

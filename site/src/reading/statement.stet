@@ -13,7 +13,8 @@ import ./tokens { Token }
 pub type Role = start | end | change | percent | cause(Int)
 
 // In one that `is_by_size`, a start and an end that are negative have lost their signs. They're
-// losses, unless it `has_negative_costs`, as an income statement does.
+// losses, unless it `has_negative_costs`, as an income statement does. One that `says_from` tells
+// of a move, and doesn't just set two figures side by side.
 pub data Statement {
   span: Span,
   subject: Text,
@@ -25,6 +26,7 @@ pub data Statement {
   causes: Causes? = none,
   is_by_size: Bool = false,
   has_negative_costs: Bool = false,
+  says_from: Bool = false,
 }
 
 pub spec fn figure_in(statement: Statement, role: Role) -> Figure? {
@@ -80,9 +82,17 @@ pub fn Statement.direction(self) -> Direction? {
   @words.filter_map(word => word.wording.direction).first()
 }
 
-// Whether it has a word for better or worse that can't be held to its figures.
+// Whether it says which way things went, in a word that can't be held to its figures. A move with
+// no word and no sign must have a verb that wasn't read.
 pub fn Statement.has_unchecked_word(self) -> Bool {
-  @words.any(word => word.has_merit() and word.wording.direction is none)
+  if @words.is_empty() {
+    moves = [@change, @percent].filter_map(figure => figure)
+    return (@says_from or not moves.is_empty()) and moves.all(move => move.sign == :unsigned)
+  }
+
+  @words.any(
+    word => word.wording.direction is none and (word.has_merit() or word.wording.opposite != "")
+  )
 }
 
 // Causes are only taken if they're all points, or all amounts of what moved.
@@ -119,6 +129,7 @@ pub fn statement_of(clause: Clause, measure: Measure, tokens: [Token], text: Str
     words: clause.words,
     has_negative_costs: measure.is_cost
       and [clause.start, clause.end].all(level => level?.figure.sign == some(:minus)),
+    says_from: own.any(token => token.meaning is :from),
   }
 
   remarks = remarks_in(clause, own)

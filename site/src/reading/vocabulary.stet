@@ -63,7 +63,8 @@ const verbs = """
   rose fell, increased decreased, grew declined, climbed dropped, jumped dropped,
   gained fell, advanced retreated, surged plunged, soared tumbled, expanded contracted,
   widened narrowed, accelerated slowed, grew shrank, rose dipped, rose slipped, rose slid,
-  rose sank, rose eased, expanded compressed, risen fallen, grown shrunk, rises falls,
+  rose sank, rose eased, rose slumped, soared plummeted, jumped dived, leapt dropped, spiked dropped,
+  rocketed plunged, expanded compressed, risen fallen, grown shrunk, rises falls,
   grows shrinks, rising falling, increasing decreasing, growing declining, climbing dropping
   """
 const nouns = """
@@ -81,7 +82,7 @@ const merit_nouns = "improvement deterioration"
 
 // These take an object, as in "We cut debt to $2m", and have other uses besides.
 pub const transitive_verbs = by_spelling<Wording>([
-  (Wording { direction: :rise, form: :verb, opposite: "lowered" }, "raised, boosted"),
+  (Wording { direction: :rise, form: :verb, opposite: "lowered" }, "raised, boosted, lifted"),
   (Wording { direction: :fall, form: :verb, opposite: "raised" }, "lowered, cut, reduced, trimmed"),
 ])
 
@@ -90,7 +91,7 @@ pub const meanings = all_meanings()
 fn all_meanings() -> Map<Text, Meaning> {
   var all = by_spelling<Meaning>([
     (:direction(Wording { direction: :flat, form: :verb }), "flat, unchanged"),
-    (:direction(Wording { direction: none, form: :verb }), "changed, moved, swung"),
+    (:direction(Wording { direction: none, form: :verb }), "changed, moved, swung, went"),
     (:direction(Wording { direction: none, form: :noun }), "change, swing"),
     (:hedge(:about), "about, approximately, approx, around, roughly, nearly, almost, some, ~"),
     (:hedge(:at_least), "more than, over, at least, in excess of, >"),

@@ -1,12 +1,13 @@
 const rises = """
   above accelerated advanced climbed climbing expanded expansion gain gained grew grow growing grown
-  grows growth higher increase increased increasing jump jumped rise risen rises rising rose soared
-  surged up widened
+  grows growth higher increase increased increasing jump jumped leapt rise risen rises rising
+  rocketed rose soared spiked surged up widened
   """
 const falls = """
   below compressed contracted contraction decline declined declining decrease decreased decreasing
-  dipped down drop dropped dropping eased fall fallen falling falls fell lower narrowed plunged
-  reduction retreated sank shrank shrink shrinks shrunk slid slipped slowed tumbled
+  dipped dived down drop dropped dropping eased fall fallen falling falls fell lower narrowed
+  plummeted plunged reduction retreated sank shrank shrink shrinks shrunk slid slipped slowed
+  slumped tumbled
   """
 
 fn words_for(direction: Direction) -> Text {

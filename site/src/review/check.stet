@@ -11,7 +11,7 @@ import ./readings { fairest, readings_of, stages_passed, total_to_explain }
 pub type Problem = direction | change | percent | causes | means_points | means_percent | count
 
 // A statement that's in `doubt` could be true, but only by a stretch of its rounding. One has its
-// `word_unchecked` if its figures agree, but there's no telling whether they got better or worse.
+// `word_unchecked` if its figures agree, but there's no telling which way its words say they went.
 pub type Outcome = flagged(Problem) | doubt(Problem) | agrees | word_unchecked | unchecked
 
 pub data Check { statement: Statement, facts: Facts, verdict: Verdict, outcome: Outcome }
@@ -69,8 +69,7 @@ fn check_of(statement: Statement, zeros: Zeros) -> Check {
   claim if result.outcome is :agrees {
     (every word in statement.words {
       word.wording.opposite == "" or word.wording.direction is not none
-    })
-      and (not statement.words.is_empty() or not has_only_unsigned_moves(statement))
+    }) and (not statement.words.is_empty() or not has_only_unsigned_moves(statement))
   }
 
   facts = fairest(readings_of(statement, zeros))

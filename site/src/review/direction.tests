@@ -36,3 +36,18 @@ test "a wrong verb never adds up, whether or not it's known, and a right one isn
   expect not outcomes(move.told_with(wrong)).has(:agrees)
   expect outcomes(move.told_with(right)).all(outcome => outcome is not :flagged(_))
 }
+
+test "a move that needs no word for its direction still adds up" {
+  text = each(
+    "Sales went from $4.1m to $4.6m, or 12%.",
+    "Sales +12% to $4.6m from $4.1m.",
+    "Sales were $4.6m versus $4.1m, due to $0.3m from price and $0.2m from mix.",
+  )
+  expect outcomes(text) == [:agrees]
+}
+
+test "a verb with an object is held to that object's figures" {
+  expect outcomes("Higher prices lifted revenue 11% to $4.1m from $4.6m.") == [:flagged(:direction)]
+  expect outcomes("We cut costs 12% to $4.6m from $4.1m.") == [:flagged(:direction)]
+  expect outcomes("Growth of 12% lifted margin to 42% from 40%.").last() == some(:agrees)
+}

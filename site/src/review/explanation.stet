@@ -29,7 +29,7 @@ pub fn explanation(check: Check, text: Str) -> Text {
     :doubt(:direction) => "As written, {wrong_direction(check, text)} That could be true before rounding, and another digit would settle it."
     :doubt(_) => "{quoted(check, :percent, text)} is just possible as a relative change, but it’s also the gap in percentage points."
     :agrees => agreement(check, text)
-    :word_unchecked => "The figures agree, but the word wasn’t checked. The page can’t tell which way is better here."
+    :word_unchecked => "The figures agree, but the word wasn’t checked. The page can’t tell which way {unclear_way(check)}."
     :unchecked => what_is_missing(check)
   }
 
@@ -96,6 +96,14 @@ fn agreement(check: Check, text: Str) -> Text {
   }
 
   "These figures can all be true together."
+}
+
+fn unclear_way(check: Check) -> Str {
+  if check.statement.words.any(word => word.has_merit()) {
+    "is better here"
+  } else {
+    "the text says they went"
+  }
 }
 
 fn what_is_missing(check: Check) -> Text {
