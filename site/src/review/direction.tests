@@ -51,3 +51,8 @@ test "a verb with an object is held to that object's figures" {
   expect outcomes("We cut costs 12% to $4.6m from $4.1m.") == [:flagged(:direction)]
   expect outcomes("Growth of 12% lifted margin to 42% from 40%.").last() == some(:agrees)
 }
+
+test "a wrong verb isn't excused by a right word after it" {
+  text = each("Sales rose to $4.1m, down from $4.6m.", "Sales rose, falling to $4.1m from $4.6m.")
+  expect outcomes(text) == [:flagged(:direction)]
+}
