@@ -1,5 +1,5 @@
 // A direction word that's wrong must never get a tick, however the sentence is put.
-import ./better_or_worse { Tenths, millions, outcomes, pick }
+import ./better_or_worse { Tenths, first_fix, millions, outcomes, pick }
 
 test "a move doesn't add up if its verb wasn't read" {
   text = each(
@@ -55,4 +55,53 @@ test "a verb with an object is held to that object's figures" {
 test "a wrong verb isn't excused by a right word after it" {
   text = each("Sales rose to $4.1m, down from $4.6m.", "Sales rose, falling to $4.1m from $4.6m.")
   expect outcomes(text) == [:flagged(:direction)]
+}
+
+// V is a verb and W is a second word, which has a form for a rise and a form for a fall.
+const two_word_sentences = [
+  ("V to E, W from S", "up", "down"),
+  ("V C to E, W from S", "up", "down"),
+  ("V to E, W C from S", "up", "down"),
+  ("V to E, W from S", "an increase", "a decrease"),
+  ("V to E, W of C from S", "an increase", "a decrease"),
+  ("V to E from S, W C", "up", "down"),
+  ("V, W to E from S", "rising", "falling"),
+  ("V, W C to E from S", "up", "down"),
+]
+
+test "with two words for one move, either is flagged if it's wrong, and is mended" (
+  low: Tenths,
+  gap: Tenths,
+  is_rise: Bool,
+  says_rose: Bool,
+  says_up: Bool,
+) {
+  (template, up, down) = two_word_sentences[each(0..8)]
+  (start, end) = if is_rise { (low + 0, low + gap) } else { (low + gap, low + 0) }
+  move =
+    template.replace("S", millions(start)).replace("E", millions(end)).replace("C", millions(gap))
+  [text, right] = [(says_rose, says_up), (is_rise, is_rise)].map(((first, second)) => {
+    verb = if first { "rose" } else { "fell" }
+    "Sales {move.replace("V", verb).replace("W", if second { up } else { down })}."
+  }) else panic("there are two")
+
+  if text == right {
+    expect outcomes(text) == [:agrees]
+  } else {
+    expect (text, outcomes(text)) == (text, [:flagged(:direction)])
+    expect first_fix(text) == some(right)
+  }
+}
+
+test "a second word that may be about something else isn't held against the verb" {
+  text = each(
+    "Sales rose to $4.1m, down from $4.6m last quarter.",
+    "Sales rose to $4.1m, down from a record $4.6m.",
+    "Sales rose to $4.1m, but were down from $4.6m.",
+    "Sales rose sequentially to $4.1m, down from $4.6m.",
+    "Sales grew 12%, down from 15%.",
+    "Net loss narrowed to $(2)m, up from $(3)m.",
+    "Sales slowed, rising 3% to $5.15m from $5.00m.",
+  )
+  expect outcomes(text).all(outcome => outcome is not :flagged(_))
 }
