@@ -13,6 +13,10 @@ pub data Word { span: Span, wording: Wording }
 
 pub fn Word.has_merit(self) -> Bool { @wording.merit is not none }
 
+fn Word.is_plain_verb(self) -> Bool {
+  @wording.form == :verb and @wording.direction is some(:rise | :fall) and not @wording.is_of_pace
+}
+
 pub data Level { figure: Figure, is_loss: Bool?, is_result: Bool }
 
 // A clause has the tokens from `first` up to `next`. One that `is_sequel` has no subject of its
@@ -114,8 +118,12 @@ fn Clause.add(edit self, part: Part, level: Level) {
 }
 
 fn Clause.absorb(edit self, phrase: Clause) {
-  // "Margin improved, falling to 38%" still says that it got better.
-  if not @has_figure and not phrase.words.is_empty() { @words.retain(word => word.has_merit()) }
+  // "Margin improved, falling to 38%" still says that it got better, and "rose, up 5%" that it
+  // rose.
+  if not @has_figure and not phrase.words.is_empty() {
+    @words.retain(word => word.has_merit() or word.is_plain_verb())
+  }
+
   @next = phrase.next
   @has_figure = @has_figure or phrase.has_figure
   @words.extend(phrase.words)
@@ -202,6 +210,7 @@ fn has_same_basis(clause: Clause, phrase: Clause) -> Bool {
 fn is_same_move(tokens: [Token], clause: Clause, phrase: Clause) -> Bool {
   wording = phrase.words[0].wording
   if tokens[phrase.first].meaning is :versus { return false }
+  if contradicts_verb(tokens, clause, phrase) { return true }
   if phrase.changes.any(change => clause.changes.any(earlier => earlier.unit == change.unit)) {
     return false
   }
@@ -215,4 +224,22 @@ fn is_same_move(tokens: [Token], clause: Clause, phrase: Clause) -> Bool {
   clause.words.all(
     word => word.wording.direction == wording.direction or word.wording.direction is none
   ) and (clause.changes.is_empty() or phrase.changes.is_empty() or phrase.start is none)
+}
+
+// "Rose to $4.1m, down from $4.6m" names no second comparison, so one of its words is wrong. Beside
+// a negative, or after "a record", both may be right.
+fn contradicts_verb(tokens: [Token], clause: Clause, phrase: Clause) -> Bool {
+  end = if clause.end is none { phrase.end } else { clause.end }
+  (some(from), some(to)) = (phrase.start, end) else return false
+  from.figure.is_like(to.figure)
+    and from.figure.sign != :minus
+    and clause.basis is none
+    and not clause.words.is_empty()
+    and clause.words.all(
+      word => word.is_plain_verb() and word.wording.direction != phrase.words[0].wording.direction
+    )
+    and tokens[phrase.first..phrase.next].all(
+      token => token.meaning is :comma | :direction(_) | :figure(_) | :to | :from | :by | :of
+        or token.text is "a" | "an"
+    )
 }

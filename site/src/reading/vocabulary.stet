@@ -9,8 +9,14 @@ pub type Form = verb | noun | comparative | particle
 pub type Merit = better | worse
 
 // A word such as "improved" has a merit. Costs improve by falling, so it has no direction until its
-// statement gives it one.
-pub data Wording { direction: Direction?, form: Form, opposite: Text = "", merit: Merit? = none }
+// statement gives it one. "Slowed" `is_of_pace`, since sales that slowed may still have risen.
+pub data Wording {
+  direction: Direction?,
+  form: Form,
+  opposite: Text = "",
+  merit: Merit? = none,
+  is_of_pace: Bool = false,
+}
 
 // The way that the word says a thing moved, given the way that's `better` for that thing.
 pub fn Wording.direction_given(self, better: Direction?) -> Direction? {
@@ -145,6 +151,10 @@ fn all_meanings() -> Map<Text, Meaning> {
   add_opposites(edit all, particles, :particle)
   add_merits(edit all, merit_verbs, :verb)
   add_merits(edit all, merit_nouns, :noun)
+  for word in ["accelerated", "slowed", "eased"] {
+    if edit all[word] is :direction(wording) { wording.is_of_pace = true }
+  }
+
   all
 }
 

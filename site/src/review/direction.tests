@@ -105,3 +105,7 @@ test "a second word that may be about something else isn't held against the verb
   )
   expect outcomes(text).all(outcome => outcome is not :flagged(_))
 }
+
+test "a second change that goes the same way is still checked" {
+  expect outcomes("Sales rose 12% to $4.6m, up 20% from $4.1m.").last() == some(:flagged(:percent))
+}
