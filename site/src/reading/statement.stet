@@ -141,7 +141,7 @@ pub fn statement_of(clause: Clause, measure: Measure, tokens: [Token], text: Str
   is_about_loss = if measure.better is not none and statement.words.any(word => word.has_merit()) {
     measure.is_loss
   } else {
-    subject.first_where(token => token.meaning is :loss | :profit)?.meaning is some(:loss)
+    names_a_loss(subject)
   }
 
   statement.set_levels(clause, is_about_loss, own)
@@ -179,11 +179,20 @@ fn subject_of(clause: Clause, tokens: [Token]) -> List<Token> {
   tokens[first..next]
 }
 
+// In "Net (loss) income" and "loss/income", the word only says what brackets on a figure mean.
+fn names_a_loss(subject: [Token]) -> Bool {
+  at = subject.find_where(token => token.meaning is :loss | :profit) else return false
+  subject[at].meaning is :loss
+    and subject.get(at - 1)?.text is not some("(" | "/")
+    and subject.get(at + 1)?.text is not some("/")
+}
+
 // A loss is negative beside a profit, but a loss or a cost that "rose" got bigger.
 fn Statement.set_levels(edit self, clause: Clause, is_about_loss: Bool, own: [Token]) {
   @start = clause.start.map(level => signed(level, is_about_loss))
   @end = clause.end.map(level => signed(level, is_about_loss))
   if (@start, @end) is (some(start), some(end)) and not start.is_like(end) { @start = none }
+  if is_about_loss and has_uneven_signs(clause) { @start = none }
   if (@start, @end) is (some(start), some(end)) and leads_straight_to(start, end, own) {
     @start = start.sharing_scale(end)
   }
@@ -204,6 +213,13 @@ fn Statement.set_levels(edit self, clause: Clause, is_about_loss: Bool, own: [To
     is_two_faced = word.wording.form != :verb and clause.start?.is_loss == some(true)
     if is_two_faced or not @is_by_size { word.wording.direction = none }
   }
+}
+
+// In "Net loss was $(5)m versus $4m", the second figure may be either a loss or a profit.
+fn has_uneven_signs(clause: Clause) -> Bool {
+  levels = [clause.start, clause.end].filter_map(level => level)
+  levels.any(level => level.figure.sign == :minus)
+    and levels.any(level => level.figure.sign != :minus and level.is_loss is none)
 }
 
 // As in "from $4.1 to about $4.6 million", where the hedge is part of the second figure.
