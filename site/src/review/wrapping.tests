@@ -10,3 +10,36 @@ test "a scale word on the next line still counts" {
   expect outcomes("Sales rose to $4.6 million from $4.9\nmillion.") == [:flagged(:direction)]
   expect outcomes("Sales rose 12% to $4.6\nmillion from $4.1 million.") == [:agrees]
 }
+
+const sentences = [
+  "Sales rose 12% to $4.6 million from $4.1 million.",
+  "Sales rose to USD 900 thousand from USD 1.2 billion.",
+  "Sales were US$4.6m, compared with US$4.1m a year ago, an increase of more than 5 per cent.",
+  "Margin rose 200 basis points to 42.0 % from 40.0 %.",
+  "Margin rose 5 percentage points to 42.0% from 40.0%.",
+  "Sales rose $5.0 million, driven in part by $3.0 million from price.",
+  "Sales rose $5.0m as a result of $4.0m from Europe and $2.0m from the Americas, offset by $1.0m from FX.",
+  "Sales rose $5.0m, as pricing added $3.0m and volume added $2.0m.",
+]
+
+test "a sentence reads the same wherever its lines break" (breaks: [Bool; 20]) {
+  sentence = sentences[each(0..8)]
+  var wrapped = ""
+  for index, word in sentence.words().list() {
+    if index > 0 {
+      wrapped.add(if breaks[index] { "\n" } else { " " })
+    }
+
+    wrapped.add(word)
+  }
+
+  [expected] = findings_in(sentence, :exact) else panic("it's one statement")
+  expect (wrapped, findings_in(wrapped, :exact).map(finding => finding.check.facts))
+    == (wrapped, [expected.check.facts])
+}
+
+test "lines that are notes of their own stay apart" {
+  expect outcomes("Sales rose\nCosts $2m versus $3m, down 33%\nTax rose to $2m from $1m")
+    == [:agrees, :agrees]
+  expect outcomes("a) sales rose 50% from $200 to $300\nb) costs were steady") == [:agrees]
+}
