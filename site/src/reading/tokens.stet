@@ -2,6 +2,7 @@
 import ./figure { Figure, figure_at }
 import ./pieces { Piece, phrase_at, pieces_of, text_at }
 import ./span { Span }
+import ./units { currencies }
 import ./vocabulary { Meaning, Wording, meanings }
 
 // The text is that of the token's first piece.
@@ -20,7 +21,7 @@ const calendar_words = """
   """
 
 pub fn tokens_of(text: Str) -> List<Token> {
-  pieces = pieces_of(text)
+  pieces = unwrapped(pieces_of(text), text)
   var tokens = List<Token>(), at = 0
   while at < pieces.size {
     (meaning, next) = next_meaning(pieces, at)
@@ -69,28 +70,41 @@ fn is_stop(pieces: [Piece], at: Int) -> Bool {
   pieces[at].text == "\n" or (pieces[at].text is "." | "!" | "?" and not is_mid_word)
 }
 
-// Text that's pasted from a PDF has line breaks in the middle of its sentences.
+// Text that's pasted from a PDF has line breaks in the middle of its sentences. Those that could
+// split a figure or a phrase, as in "$4.6" and then "million", have to go before either is read.
+fn unwrapped(pieces: [Piece], text: Str) -> List<Piece> {
+  var kept = List<Piece>()
+  for at, piece in pieces {
+    if piece.text != "\n" or not carries_on(pieces, at + 1, text) { kept.push(piece) }
+  }
+
+  kept
+}
+
+// Whether the line that starts at this piece plainly belongs with the one before.
+fn carries_on(pieces: [Piece], first: Int, text: Str) -> Bool {
+  piece = pieces.get(first) else return false
+  if text_at(pieces, first - 2) == "\n" { return false }
+  is_lettered_item = piece.text.size == 1 and text_at(pieces, first + 1) == ")"
+  (text[piece.span.start] is 'a'..='z' | '%' and not is_lettered_item)
+    or (piece.kind == :number and currencies.has(text_at(pieces, first - 2)))
+}
+
+// A line with a capital or a figure first carries on if the one before can't end as it does. A note
+// can end with "rose" or "total", so those only lead on to a figure.
 fn is_wrapped_line(pieces: [Piece], at: Int, text: Str, before: Meaning) -> Bool {
   next = pieces.get(at + 1) else return false
   if pieces[at].text != "\n" or next.text == "\n" or bullet_end(pieces, at + 1) is not none {
     return false
   }
 
-  match text[next.span.start] {
-    'a'..='z' => true
-    'A'..='Z' => false
-    else => before is :to
-      | :from
-      | :versus
-      | :by
-      | :was
-      | :of
-      | :also_called
-      | :joiner
-      | :comma
-      | :filler
-      | :hedge(_)
-      | :direction(_)
+  match before {
+    _ if text[next.span.start] is 'a'..='z' => true
+    :to | :from | :versus | :by | :was | :of | :also_called | :joiner | :comma | :hedge(_) => true
+    :because | :comprising | :including | :offset => true
+    :filler if text_at(pieces, at - 1) is "a" | "an" | "the" => true
+    :filler | :direction(_) | :contributed | :subtracted => text[next.span.start] is not 'A'..='Z'
+    else => false
   }
 }
 
