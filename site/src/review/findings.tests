@@ -38,3 +38,14 @@ test "less usual wording is checked too" {
   expect statuses("{before}{right}{after}").last() == some(:agrees)
   expect statuses("{before}{wrong}{after}").last() == some(:flagged)
 }
+
+test "part of a figure isn't taken for the whole of it" {
+  text = each(
+    "Sales rose to $1.2 bil from $900 mil.",
+    "Sales rose to ₹1.2 crore from ₹90 lakh.",
+    "Sales rose 20% to €1 200 from €999.",
+    "Sales rose twenty-five percent to $5.0m from $4.0m.",
+    "Margin rose 1% point to 41.0% from 40.0%.",
+  )
+  expect not statuses(text).has(:flagged)
+}
