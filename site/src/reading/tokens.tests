@@ -1,3 +1,5 @@
+import ../arithmetic/rounded { one }
+
 fn figures_in(text: Str) -> List<Text> {
   tokens_of(text).filter(token => token.is_figure()).map(token => token.span.text_in(text))
 }
@@ -33,4 +35,50 @@ test "any text can be cut into tokens, which come in order" (text: Text) {
   tokens = tokens_of(text)
   for i in 1..tokens.size { expect tokens[i - 1].span.end <= tokens[i].span.start }
   expect tokens.all(token => token.span.text_in(text) != "")
+}
+
+type Group = Int where 1 <= it <= 999
+type Digit = Int where 1 <= it <= 9
+
+test "however a number is written, it's read at its true value or not at all" (
+  first: Group,
+  second: Group,
+  digit: Digit,
+) {
+  (group, word) =
+    (second.zero_pad(3), "one two three four five six seven eight nine".words().list()[digit - 1])
+  (written, tenths) = each(
+    ("€{first} {group}", 10 * (1000 * first + second)),
+    ("{first}\u{202f}{group}\u{202f}000 euros", 10_000 * (1000 * first + second)),
+    ("CHF {first}'{group}.{digit}", 10 * (1000 * first + second) + digit),
+    ("${first} hundred", 1000 * first),
+    ("${first} thousands", 10_000 * first),
+    ("₹{first} lakh", 1_000_000 * first),
+    ("${first} mil", 10_000_000 * first),
+    ("₹{first} crore", 100_000_000 * first),
+    ("${first} bil", 10_000_000_000 * first),
+    ("£{first} thousand million", 10_000_000_000 * first),
+    ("${first} trillions", 10_000_000_000_000 * first),
+    ("{first}½%", 10 * first + 5),
+    ("{first} 1/2 points", 10 * first + 5),
+    ("twenty-{word} percent", 200 + 10 * digit),
+    ("ninety {word} percent", 900 + 10 * digit),
+    ("one hundred and {word} percent", 1000 + 10 * digit),
+    ("one point {word} percent", 10 + digit),
+  )
+  for token in tokens_of("Sales rose to {written} in all") {
+    if token.meaning is :figure(figure) {
+      expect (written, figure.value) == (written, tenths * one / 10)
+    }
+  }
+}
+
+test "a percent sign that's followed by points means points" {
+  written = each("2% point", "2% pts", "2%pt", "2%-points", "2 percent points")
+  expect tokens_of(written) is [token] and token.meaning is :figure(Figure { unit: :points, .. })
+}
+
+test "whole figures that stand side by side are both read" {
+  expect figures_in("to $4.6m 120 days on, or $4.60 120 days on")
+    == ["$4.6m", "120", "$4.60", "120"]
 }
