@@ -1,5 +1,6 @@
 // Gives each word, phrase, figure and mark its meaning.
 import ./figure { Figure, figure_at }
+import ./fragments { is_fragment }
 import ./pieces { Piece, phrase_at, pieces_of, text_at }
 import ./span { Span }
 import ./units { currencies }
@@ -43,7 +44,8 @@ fn next_meaning(pieces: [Piece], at: Int) -> (Meaning, Int) {
   if is_stop(pieces, at) { return (:stop, at + 1) }
   if is_prior_period(pieces, at) { return (:versus, at + 1) }
   if figure_at(pieces, at) is some((figure, next)) {
-    is_skipped = is_in_range(pieces, at, next) or is_date(pieces, at, next)
+    is_skipped =
+      is_in_range(pieces, at, next) or is_date(pieces, at, next) or is_fragment(pieces, at, next)
     return (if is_skipped { :other } else { :figure(figure) }, next)
   }
 

@@ -35,10 +35,10 @@ pub const currencies = by_spelling<Text>([
 ])
 
 pub const scales = by_spelling<Scale>([
-  (:thousand, "thousand, k"),
-  (:million, "million, millions, m, mm, mn, mln"),
-  (:billion, "billion, billions, b, bn, bln"),
-  (:trillion, "trillion, t, tn, trn"),
+  (:thousand, "thousand, thousands, k"),
+  (:million, "million, millions, m, mm, mn, mln, mil, mio"),
+  (:billion, "billion, billions, b, bn, bln, bil"),
+  (:trillion, "trillion, trillions, t, tn, trn"),
 ])
 
 pub const suffixes = by_spelling<Suffix>([
@@ -47,6 +47,7 @@ pub const suffixes = by_spelling<Suffix>([
     Suffix { unit: :points },
     "percentage points, percentage point, % points, points, point, pts, pt, pp, ppt, ppts",
   ),
+  (Suffix { unit: :points }, "% point, % pts, % pt, % - points, percent points, percent point"),
   (Suffix { unit: :points, scale: :hundredth }, "basis points, basis point, bps, bp"),
   (Suffix { unit: :money, scale: :hundredth }, "cents, cent, ¢, pence, p"),
   (Suffix { unit: :money, currency: "$" }, "dollars, usd"),
