@@ -121,6 +121,17 @@ test "each hedge makes room on its own side of a figure" {
   }
 }
 
+test "a hedge isn't read backwards, or missed when it comes after its figure" {
+  text = each(
+    "Sales rose no less than 5% to $4.6m from $4.1m.",
+    "Sales rose not more than 20% to $4.6m from $4.1m.",
+    "Sales rose 5% or more to $4.6m from $4.1m.",
+    "Sales rose 5%+ to $4.6m from $4.1m.",
+    "Sales rose c.20% to $4.75m from $4.10m.",
+  )
+  expect outcomes(text) == [:agrees]
+}
+
 test "a list isn't added up if over six of its causes may count either way" {
   opening = "Profit rose $90m, driven by $1m from price"
   expect outcomes(opening + ", $2m from costs".repeat(6)) == [:flagged(:causes)]
