@@ -107,7 +107,7 @@ test "more than a percentage has no top" {
 
 test "each hedge makes room on its own side of a figure" {
   (hedges, agreeing) = each(
-    ("about,approximately,approx,around,roughly,nearly,almost,some,~", "117 120 123"),
+    ("about,approximately,approx,around,roughly,nearly,almost,some,~,circa,c.", "117 120 123"),
     ("more than,over,at least,in excess of,>", "120 123 135"),
     ("less than,under,at most,no more than,as much as,<", "105 117 120"),
     ("", "120"),
@@ -130,6 +130,23 @@ test "a hedge isn't read backwards, or missed when it comes after its figure" {
     "Sales rose c.20% to $4.75m from $4.10m.",
   )
   expect outcomes(text) == [:agrees]
+}
+
+test "every way to put a bound allows its own side, and no other" {
+  (sign, is_floor) =
+    each(("more than", true), ("greater than", true), ("less than", false), ("fewer than", false))
+  (hedged, allows_more) = each(
+    ("{sign} 20%", is_floor),
+    ("no {sign} 20%", not is_floor),
+    ("not {sign} 20%", not is_floor),
+    ("20% or {sign.cut(' ').0}", is_floor),
+    ("20%+", true),
+  )
+  for (end, is_true) in [("105", not allows_more), ("120", true), ("135", allows_more)] {
+    text = "Sales rose {hedged} to ${end}.0m from $100.0m."
+    expected: Outcome = if is_true { :agrees } else { :flagged(:percent) }
+    expect (text, outcomes(text)) == (text, [expected])
+  }
 }
 
 test "a list isn't added up if over six of its causes may count either way" {
