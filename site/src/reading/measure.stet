@@ -44,9 +44,10 @@ pub fn measures_of(clauses: [Clause], tokens: [Token], text: Str) -> List<Measur
 // A word such as "including" starts a clause, so the subject may begin as far back as `first`.
 pub fn measure_of(clause: Clause, first: Int, tokens: [Token], text: Str) -> Measure {
   figures = [clause.start, clause.end].filter_map(level => level?.figure) + clause.changes
-  spans = figures.map(figure => figure.span) + clause.words.map(word => word.span)
+  starts = figures.map(figure => figure.span.start) + clause.words.map(word => word.span.start)
   next = first
-    + (tokens[first..clause.next].find_where(token => spans.has(token.span)) else return Measure {})
+    + (tokens[first..clause.next].find_where(token => starts.has(token.span.start))
+      else return Measure {})
   if tokens[next].is_verb() and has_object(tokens[next + 1..], text) { return Measure {} }
   subject = subject_in(outside_brackets(tokens[first..next]), text)
   name = subject[..subject.find_where(token => is_qualifier(token, text)) else subject.size]

@@ -1,5 +1,5 @@
 // Gives each word, phrase, figure and mark its meaning.
-import ./figure { Figure, figure_at }
+import ./figure { Figure, Hedge, figure_at }
 import ./fragments { is_fragment }
 import ./pieces { Piece, phrase_at, pieces_of, text_at }
 import ./span { Span }
@@ -46,7 +46,16 @@ fn next_meaning(pieces: [Piece], at: Int) -> (Meaning, Int) {
   if figure_at(pieces, at) is some((figure, next)) {
     is_skipped =
       is_in_range(pieces, at, next) or is_date(pieces, at, next) or is_fragment(pieces, at, next)
-    return (if is_skipped { :other } else { :figure(figure) }, next)
+    if is_skipped { return (:other, next) }
+    (hedge, length) = hedge_after(pieces, next)
+    return (:figure(Figure { ..figure, hedge }), next + length)
+  }
+
+  // As in "c.20%". Anywhere else, that period may end a sentence.
+  if pieces[at].text == "c"
+      and text_at(pieces, at + 1) == "."
+      and figure_at(pieces, at + 2) is not none {
+    return (:hedge(:about), at + 2)
   }
 
   (meaning, length) = phrase_at(pieces, at, meanings) else (:other, 1)
@@ -55,6 +64,18 @@ fn next_meaning(pieces: [Piece], at: Int) -> (Meaning, Int) {
   is_adjective = meaning is :direction(Wording { form: :verb, merit: some(_), .. })
     and text_at(pieces, at - 1) is "on" | "in" | "amid"
   (if is_adjective { :other } else { meaning }, at + length)
+}
+
+// The hedge in "5% or more" and "5%+", and its length. In "$1m or more than 5%" and "$3m+$2m", the
+// words lead to the next figure.
+fn hedge_after(pieces: [Piece], at: Int) -> (Hedge, Int) {
+  match (text_at(pieces, at), text_at(pieces, at + 1)) {
+    ("or", _) if text_at(pieces, at + 2) == "than" => (:plain, 0)
+    ("or", "more" | "greater") => (:at_least, 2)
+    ("or", "less" | "fewer") => (:at_most, 2)
+    ("+", _) if is_attached(pieces, at) and figure_at(pieces, at + 1) is none => (:at_least, 1)
+    else => (:plain, 0)
+  }
 }
 
 fn bullet_end(pieces: [Piece], at: Int) -> Int? {

@@ -100,8 +100,11 @@ fn all_meanings() -> Map<Text, Meaning> {
     (:direction(Wording { direction: none, form: :verb }), "changed, moved, swung, went"),
     (:direction(Wording { direction: none, form: :noun }), "change, swing"),
     (:hedge(:about), "about, approximately, approx, around, roughly, nearly, almost, some, ~"),
-    (:hedge(:at_least), "more than, over, at least, in excess of, >"),
-    (:hedge(:at_most), "less than, under, at most, no more than, as much as, <"),
+    (:hedge(:about), "circa"),
+    (:hedge(:at_least), "more than, greater than, over, at least, in excess of, >"),
+    (:hedge(:at_least), "no less than, not less than, no fewer than, not fewer than"),
+    (:hedge(:at_most), "less than, fewer than, under, at most, as much as, <"),
+    (:hedge(:at_most), "no more than, not more than, no greater than, not greater than"),
     (:basis(:year), "last year, last year's, prior year, prior year's, previous year, yoy, y / y"),
     (:basis(:year), "a year ago, year ago, a year earlier, year over year, year on year"),
     (:basis(:quarter), "last quarter, last quarter's, prior quarter, previous quarter, qoq, q / q"),

@@ -149,6 +149,10 @@ test "every way to put a bound allows its own side, and no other" {
   }
 }
 
+test "words that lead to the next figure aren't a hedge on the last" {
+  expect outcomes("Sales rose $0.3m or more than 5% to $4.6m from $4.1m.") == [:flagged(:change)]
+}
+
 test "a list isn't added up if over six of its causes may count either way" {
   opening = "Profit rose $90m, driven by $1m from price"
   expect outcomes(opening + ", $2m from costs".repeat(6)) == [:flagged(:causes)]
