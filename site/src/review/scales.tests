@@ -1,7 +1,33 @@
 // One figure has a scale word and the other has none, which it may or may not share.
-import ./better_or_worse { outcomes }
+import ./better_or_worse { Tenths, millions, outcomes }
 
 test "a guess about a scale word neither flags a true sentence nor ticks a false one" {
   expect outcomes("Sales rose from $500 to $100k.") is not [:flagged(_)]
   expect outcomes("Sales rose to $4.1 million from $4.6.") != [:agrees]
+}
+
+type Whole = Int where 1 <= it <= 999
+
+test "what's true of a whole number as it stands is never flagged" (start: Whole, end: Whole) {
+  (word, size) = each(("k", 1000), (" million", 1_000_000))
+  (currency, cents) = each(("", ""), ("$", ""), ("$", ".00"))
+  change = each("", "by {currency}{(end * size - start).with_commas()}")
+  (from, to) = ("from {currency}{start}{cents}", "to {currency}{end}{word}")
+  text = "Sales rose {change} {each("{from} {to}", "{to} {from}")}."
+  expect (text, outcomes(text).any(outcome => outcome is :flagged(_))) == (text, false)
+}
+
+test "a wrong word never adds up because a scale word was left off" (low: Tenths, gap: Tenths) {
+  // Both figures are in millions, and neither is over twice the other.
+  high = low + 1 + gap % low
+  (verb, start, end) = each(("rose", high, low + 0), ("fell", low + 0, high))
+  written = each(
+    [millions(start).replace("m", ""), millions(end)],
+    [millions(start), millions(end).replace("m", "")],
+    ["${start}", "${end} million"],
+    ["${start} million", "${end}"],
+  )
+  move = each("from S to E", "to E from S", "from S last year to E")
+  text = "Sales {verb} {move.replace("S", written[0]).replace("E", written[1])}."
+  expect (text, outcomes(text).has(:agrees)) == (text, false)
 }
