@@ -67,6 +67,16 @@ test "a card says that its word wasn't checked, even when it isn't selected" {
   ]
 }
 
+test "a sentence that hangs on a shared scale word is in doubt, and its card says why" {
+  tab = open_tab("/")
+  tab.type("Commentary", "Sales rose from $500 to $100k.")
+  expect tab.texts(css("hgroup > *")) == ["No warnings", "1 in doubt"]
+  expect tab.texts(css(".headline")) == ["Scale unclear"]
+  expect tab.texts(css(".explanation")) == [
+    "Whether this is true depends on whether $500 and $100k share a scale word. Writing both in the same way would settle it.",
+  ]
+}
+
 test "opening a card selects its sentence" {
   tab = open_tab("/")
   tab.click(css("#card-4 .title"))

@@ -67,8 +67,6 @@ pub fn Figure.size(self, zeros: Zeros) -> Rounded {
   size
 }
 
-pub fn Figure.is_bound(self) -> Bool { @hedge is :at_least | :at_most }
-
 // Cents have no currency of their own, so they go with any.
 pub fn Figure.is_like(self, other: Figure) -> Bool {
   @unit == other.unit and (@currency == other.currency or @currency == "" or other.currency == "")
@@ -94,6 +92,12 @@ pub fn Figure.sharing_scale(self, next: Figure) -> Figure {
   factor = next.scale.size / @scale.size
   if @value * factor > min(10 * next.value, @unit.largest) { return self }
   Figure { ..self, scale: next.scale, value: @value * factor, place: @place * factor }
+}
+
+// Whether it could be meant with no scale word. "$500" and "$9.99" could be beside "$100k", but not
+// "$4.6", nor "$4.65" beside "$4.10 million".
+pub fn Figure.may_stand_beside(self, scaled: Figure) -> Bool {
+  @decimals == 0 or (@unit == :money and @decimals == 2 and scaled.decimals != 2)
 }
 
 // What the figure may have been rounded to.

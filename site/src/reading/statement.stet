@@ -14,12 +14,14 @@ pub type Role = start | end | change | percent | cause(Int)
 
 // In one that `is_by_size`, a start and an end that are negative have lost their signs. They're
 // losses, unless it `has_negative_costs`, as an income statement does. One that `says_from` tells
-// of a move, and doesn't just set two figures side by side.
+// of a move, and doesn't just set two figures side by side. If its start was given the end's scale
+// word, but may have been meant without it, `bare_start` is that start as it stands.
 pub data Statement {
   span: Span,
   subject: Text,
   words: List<Word>,
   start: Figure? = none,
+  bare_start: Figure? = none,
   end: Figure? = none,
   change: Figure? = none,
   percent: Figure? = none,
@@ -195,6 +197,7 @@ fn Statement.set_levels(edit self, clause: Clause, is_about_loss: Bool, own: [To
   if is_about_loss and has_uneven_signs(clause) { @start = none }
   if (@start, @end) is (some(start), some(end)) and leads_straight_to(start, end, own) {
     @start = start.sharing_scale(end)
+    if @start != some(start) and start.may_stand_beside(end) { @bare_start = start }
   }
 
   is_about_size = is_about_loss
@@ -205,6 +208,7 @@ fn Statement.set_levels(edit self, clause: Clause, is_about_loss: Bool, own: [To
   @is_by_size = losses == [@start, @end].count(level => level is not none)
   if @is_by_size {
     @start = @start.map(figure => Figure { ..figure, sign: :unsigned })
+    @bare_start = @bare_start.map(figure => Figure { ..figure, sign: :unsigned })
     @end = @end.map(figure => Figure { ..figure, sign: :unsigned })
   }
 
@@ -292,6 +296,6 @@ fn Statement.add_change(edit self, change: Figure, own: [Token], text: Str) {
     if not has_rate and @start is not none and @end is not none { @percent = change }
   } else if level.unit == :percent {
     // In "Costs rose $1m to 30% of sales from 32%", it isn't the rate that rose.
-    (@start, @end, @change) = (none, none, change)
+    (@start, @bare_start, @end, @change) = (none, none, none, change)
   }
 }

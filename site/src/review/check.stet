@@ -12,7 +12,14 @@ pub type Problem = direction | change | percent | causes | means_points | means_
 
 // A statement that's in `doubt` could be true, but only by a stretch of its rounding. One has its
 // `word_unchecked` if its figures agree, but there's no telling which way its words say they went.
-pub type Outcome = flagged(Problem) | doubt(Problem) | agrees | word_unchecked | unchecked
+// One has its `scale_unclear` if it's true or false by whether two figures share a scale word.
+pub type Outcome =
+  | flagged(Problem)
+  | doubt(Problem)
+  | scale_unclear
+  | agrees
+  | word_unchecked
+  | unchecked
 
 pub data Check { statement: Statement, facts: Facts, verdict: Verdict, outcome: Outcome }
 
@@ -25,9 +32,9 @@ pub fn checks_in(passage: Str, zeros: Zeros) -> List<Check> {
 }
 
 fn check_of(statement: Statement, zeros: Zeros) -> Check {
-  spec is_possible = any facts: Facts {
-    is_reading_of(statement, zeros, facts) and could_be_true(facts)
-  }
+  spec is_possible = has_true_reading(statement, zeros)
+    or (statement.bare_start is not none
+      and has_true_reading(Statement { ..statement, start: statement.bare_start }, zeros))
 
   claim result.statement == statement and is_reading_of(statement, zeros, result.facts)
 
@@ -35,10 +42,13 @@ fn check_of(statement: Statement, zeros: Zeros) -> Check {
   claim if is_possible and not has_wrong_wording(statement) { result.outcome is not :flagged(_) }
   claim if not is_possible or has_wrong_wording(statement) { result.outcome is :flagged(_) }
 
+  // Being true without a shared scale word only puts it in doubt.
+  claim if not has_true_reading(statement, zeros) { result.outcome is :flagged(_) | :scale_unclear }
+
   // "Rose" is never accepted for a fall, and nor is any other word that goes against its figures.
   claim every word in statement.words {
     if word.wording.direction is some(direction) and levels_deny(direction, statement) {
-      result.outcome is :flagged(_) | :doubt(:direction)
+      result.outcome is :flagged(_) | :doubt(:direction) | :scale_unclear
     }
   }
 
@@ -74,7 +84,25 @@ fn check_of(statement: Statement, zeros: Zeros) -> Check {
 
   facts = fairest(readings_of(statement, zeros))
   verdict = judge(facts)
-  Check { statement, facts, verdict, outcome: outcome_of(statement, facts, verdict) }
+  is_excused = verdict is :conflict(_) and fits_with_bare_start(statement, zeros)
+  Check { statement, facts, verdict, outcome: outcome_of(statement, facts, verdict, is_excused) }
+}
+
+spec fn has_true_reading(statement: Statement, zeros: Zeros) -> Bool {
+  any facts: Facts {
+    is_reading_of(statement, zeros, facts) and could_be_true(facts)
+  }
+}
+
+// As in "rose from $500 to $100k".
+fn fits_with_bare_start(statement: Statement, zeros: Zeros) -> Bool {
+  claim result
+    == (statement.bare_start is not none
+      and has_true_reading(Statement { ..statement, start: statement.bare_start }, zeros))
+
+  if statement.bare_start is none { return false }
+  readings = readings_of(Statement { ..statement, start: statement.bare_start }, zeros)
+  judge(fairest(readings)) is not :conflict(_)
 }
 
 // Whether the start and the end, as they're written, go some other way.
@@ -115,14 +143,20 @@ spec fn has_wrong_wording(statement: Statement) -> Bool {
         > count)
 }
 
-fn outcome_of(statement: Statement, facts: Facts, verdict: Verdict) -> Outcome {
+fn outcome_of(statement: Statement, facts: Facts, verdict: Verdict, is_excused: Bool) -> Outcome {
   claim if result is :agrees { verdict is :agrees }
   claim (result is :flagged(_))
-    == (verdict is :conflict(_) or has_stray_points(statement) or is_miscounted(statement))
+    == ((verdict is :conflict(_) and not is_excused)
+      or has_stray_points(statement)
+      or is_miscounted(statement))
 
-  if verdict is :conflict(stage) { return :flagged(diagnosis(statement, facts, stage)) }
+  if verdict is :conflict(stage) and not is_excused {
+    return :flagged(diagnosis(statement, facts, stage))
+  }
+
   if has_stray_points(statement) { return :flagged(:means_percent) }
   if is_miscounted(statement) { return :flagged(:count) }
+  if verdict is :conflict(_) or may_lack_scale(statement) { return :scale_unclear }
   if verdict is :too_rounded { return :doubt(:direction) }
   if looks_like_points(statement, facts) { return :doubt(:means_points) }
   has_move = facts.start is not none and facts.end is not none
@@ -163,6 +197,20 @@ fn is_miscounted(statement: Statement) -> Bool {
   causes.is_complete
     and not causes.items.is_empty()
     and not (fewest <= announced.count <= causes.items.size)
+}
+
+// "Rose to $4.1 million from $4.6" is a rise as it stands, but far more likely lacks a word. A
+// change that fits would show that it doesn't.
+fn may_lack_scale(statement: Statement) -> Bool {
+  (some(start), some(end)) = (statement.start, statement.end) else return false
+  (bare, scaled) = if start.scale == :unit { (start, end) } else { (end, start) }
+  shared = bare.sharing_scale(scaled).value
+  statement.direction() is not none
+    and statement.change is none
+    and statement.percent is none
+    and bare.sign == scaled.sign
+    and bare.value < scaled.value < shared
+    and (shared <= 2 * scaled.value or not bare.may_stand_beside(scaled))
 }
 
 // "Rose 1% to 5% from 4%" could be from 4.48% to 4.52%, but it far more likely means one point.

@@ -11,6 +11,7 @@ pub table headline(outcome: Outcome) -> Str {
   :flagged(:means_percent)                => "Percent, not points"
   :flagged(:count)                        => "Miscounted"
   :doubt(_)                               => "Too rounded to confirm"
+  :scale_unclear                          => "Scale unclear"
   :agrees                                 => "Adds up"
   :word_unchecked or :unchecked           => "Not checked"
 }
@@ -28,6 +29,7 @@ pub fn explanation(check: Check, text: Str) -> Text {
     :flagged(:count) => miscount(check, text)
     :doubt(:direction) => "As written, {wrong_direction(check, text)} That could be true before rounding, and another digit would settle it."
     :doubt(_) => "{quoted(check, :percent, text)} is just possible as a relative change, but it’s also the gap in percentage points."
+    :scale_unclear => "Whether this is true depends on whether {quoted(check, :start, text)} and {quoted(check, :end, text)} share a scale word. Writing both in the same way would settle it."
     :agrees => agreement(check, text)
     :word_unchecked => "The figures agree, but the word wasn’t checked. The page can’t tell which way {unclear_way(check)}."
     :unchecked => what_is_missing(check)

@@ -37,7 +37,7 @@ pub fn Finding.status(self) -> Status {
 
   match @check.outcome {
     :flagged(_) => :flagged
-    :doubt(_) => :doubt
+    :doubt(_) | :scale_unclear => :doubt
     :agrees => :agrees
     :word_unchecked | :unchecked => :unchecked
   }

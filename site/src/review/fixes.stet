@@ -167,7 +167,7 @@ fn progress(check: Check) -> (Int, Int) {
     _ if check.verdict is :conflict(_) => 0
     :flagged(:count) => 1
     :flagged(_) => 0
-    :doubt(_) => 2
+    :doubt(_) | :scale_unclear => 2
     :agrees | :word_unchecked | :unchecked => 3
   }
 

@@ -1,5 +1,6 @@
 // One figure has a scale word and the other has none, which it may or may not share.
 import ./better_or_worse { Tenths, millions, outcomes }
+import ./check { Outcome }
 
 test "a guess about a scale word neither flags a true sentence nor ticks a false one" {
   expect outcomes("Sales rose from $500 to $100k.") is not [:flagged(_)]
@@ -30,4 +31,17 @@ test "a wrong word never adds up because a scale word was left off" (low: Tenths
   move = each("from S to E", "to E from S", "from S last year to E")
   text = "Sales {verb} {move.replace("S", written[0]).replace("E", written[1])}."
   expect (text, outcomes(text).has(:agrees)) == (text, false)
+}
+
+test "what hangs on a shared scale word is in doubt, and the rest is settled" {
+  (text, outcome) = each(
+    ("Sales rose from $500 to $100k.", Outcome.scale_unclear),
+    ("Sales rose to $4.1 million from $4.6.", Outcome.scale_unclear),
+    ("Net loss rose from $500 to $100k.", Outcome.scale_unclear),
+    ("Sales fell from $900 to $800 million.", Outcome.agrees),
+    ("Sales rose to $4.6 million from $4.1.", Outcome.agrees),
+    ("Sales rose from $4.65 to $4.10 million.", Outcome.flagged(:direction)),
+    ("Sales rose 50% from $900 to $800 million.", Outcome.flagged(:direction)),
+  )
+  expect outcomes(text) == [outcome]
 }
