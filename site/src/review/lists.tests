@@ -1,4 +1,5 @@
 // Lists of causes, from the draft through to the verdict.
+import ./better_or_worse { Tenths, millions, pick }
 import ./findings { Status, findings_in }
 
 fn status_of(text: Str) -> Status { findings_in(text, :in_long_numbers)[0].status() }
@@ -20,4 +21,58 @@ test "a list that says it's only part of the story isn't flagged" {
     "Sales rose $5.0m, driven by $9.0m from price, but FX took away $4.0m.",
   )
   expect status_of(text) != :flagged
+}
+
+// T is the total, which is A plus B. X is some other amount.
+fn filled(template: Str, first: Int, second: Int, other: Int, slip: Int = 0) -> Text {
+  template
+    .replace("<T>", millions(first + second + slip))
+    .replace("<A>", millions(first))
+    .replace("<B>", millions(second))
+    .replace("<X>", millions(other))
+}
+
+test "nothing that's said around a true list gets it flagged" (
+  first: Tenths,
+  second: Tenths,
+  other: Tenths,
+  choice: u8,
+) {
+  balance = pick("debt|loans|borrowings|equipment", choice)
+  adverb = pick("in large part|especially|particularly|substantially|also", choice)
+  list = each(
+    "due to <A> from price, including <X> in Asia, and <B> from mix",
+    "due to <A> from price, of which <X> in Asia and <X> in Europe, and <B> from mix",
+    "due to <A> from price, or <X> a month, and <B> from mix",
+    "due to:\n- Price: <A>\n  - Asia: <X>\n- Mix: <B>",
+    "due to <A> from price, but mix brought in <B>",
+    "due to <A> from price with the remainder from mix",
+    "due to <A> from price, in part",
+    "due to <X> of new {balance}",
+    "{adverb} due to <A> from price",
+  )
+  text = filled("Sales rose <T>, {list}.", first, second, other)
+  expect (text, status_of(text)) == (text, Status.unchecked)
+}
+
+test "a list with a total of its own is still held to the move" (first: Tenths, second: Tenths) {
+  list = each(
+    "due to <A> from price and <B> from mix, for a total of <T>",
+    "due to:\n- Price: <A>\n- Mix: <B>\n- Total: <T>",
+    "due to:\n- Price: <A>\n- Total rewards: <B>\n- Total increase: <T>",
+  )
+  expect status_of(filled("Sales rose <T>, {list}.", first, second, 0)) == :agrees
+  expect status_of(filled("Sales rose <T>, {list}.", first, second, 0, slip: 2)) == :flagged
+}
+
+type Share = Int where 1 <= it <= 99
+
+test "shares of a whole aren't added up as amounts or as growth" (share: Share, other: Share) {
+  shares = "{share}% from goods and {100 - share}% from services"
+  move = each("rose 10% to $5.5m:", "rose 10%, driven by", "rose to $5.5m from $5.0m, due to")
+  expect status_of("Sales {move} {shares}.") != :flagged
+  expect findings_in(
+    "Sales were $5.0m, comprising {share}% from goods and {other}% from fees.",
+    :exact,
+  ).all(finding => finding.status() == :unchecked)
 }
