@@ -46,11 +46,18 @@ pub fn may_be_level(item: [Token]) -> Bool {
     and item.all(token => token.meaning is not :direction(_) | :contributed | :subtracted | :from)
 }
 
-// The figure in "the $10m loan" or "buying Acme for $20m" is that thing's size, and not its effect.
+// The figure in "the $10m loan", "buying Acme for $20m" or "$10m of new debt" is that thing's size,
+// and not its effect.
 pub fn may_be_size(item: [Token]) -> Bool {
   [at] = share_positions(item) else return false
   item.get(at - 1)?.text == "for"
     or (item.get(at + 1) is some(next) and (is_naming(next) or next.meaning is :direction(_)))
+    or (meaning_at(item, at + 1) is :of and item[at..].any(is_balance))
+}
+
+fn is_balance(token: Token) -> Bool {
+  token.text is "debt" | "loans" | "borrowings" | "notes" | "bonds" | "deposits" | "assets"
+    | "equipment" | "investments" | "capex"
 }
 
 fn effect_of(item: [Token], move: Direction?) -> Effect {

@@ -1,5 +1,6 @@
 // Finds the list of causes that follows a clause.
 import ../arithmetic/facts { Direction }
+import ../arithmetic/rounded { hundred_percent }
 import ./cause { Cause, cause_in, is_naming, may_be_level, may_be_size, share_positions }
 import ./clauses { Clause }
 import ./cues { wording_at }
@@ -51,6 +52,10 @@ pub fn causes_after(clause: Clause, move: Direction?, tokens: [Token], text: Str
     causes.is_complete = false
   }
 
+  if is_nested(tokens[first..], text) or are_shares_of_whole(causes.items) {
+    causes.is_complete = false
+  }
+
   if causes.may_be_parts and causes.items.size < 2 { return none }
   causes
 }
@@ -58,7 +63,13 @@ pub fn causes_after(clause: Clause, move: Direction?, tokens: [Token], text: Str
 fn Causes.read_items(edit self, tokens: [Token], move: Direction?, text: Str) {
   var is_offset = false
   for item in items_of(tokens) {
-    if is_new_subject(item) { break }
+    if is_new_subject(item) {
+      if may_go_on(item) { @is_complete = false }
+      break
+    }
+
+    if is_total(item) { continue }
+    if is_qualified(item) { @is_complete = false }
     if item[0].meaning is :stop | :bullet | :semicolon | :because { is_offset = false }
     if item[0].meaning is :offset { is_offset = true }
     if cause_in(item, move, is_offset, text) is some(cause) {
@@ -145,6 +156,47 @@ fn is_new_subject(item: [Token]) -> Bool {
   item[0].meaning is :contrast
     and item.any(is_naming)
     and item.all(token => token.meaning is not :contributed | :subtracted)
+}
+
+// "…, but FX took away $4m" has no verb that's known, so it may be one more cause.
+fn may_go_on(item: [Token]) -> Bool {
+  not share_positions(item).is_empty() and not item.any(token => token.is_verb())
+}
+
+// As in "Total: $5m" and "for a total of $5m", but not "total rewards of $5m".
+fn is_total(item: [Token]) -> Bool {
+  at = item.find_where(token => token.text == "total") else return false
+  item[at + 1..].any(token => token.is_figure()) and not item[at + 1..].any(is_naming)
+}
+
+// After "of which" or "or", a figure is already counted in another. "In part" and "the rest" say
+// that some aren't given, but "the rest of Europe" is a name.
+fn is_qualified(item: [Token]) -> Bool {
+  for at, token in item {
+    if token.meaning is :including | :also_called
+        or (token.meaning is :partly and token.text == "in")
+        or (token.text is "rest" | "remainder" and meaning_at(item, at + 1) is not :of) {
+      return true
+    }
+  }
+
+  false
+}
+
+// A bullet that's indented under another is already counted in it.
+fn is_nested(tokens: [Token], text: Str) -> Bool {
+  indents = tokens
+    .filter(token => token.meaning is :bullet)
+    .map(bullet => text[..bullet.span.start].cut_last('\n').1?.size)
+  indents.any(indent => indent != indents[0])
+}
+
+// As in "60% from goods and 40% from services".
+fn are_shares_of_whole(items: [Cause]) -> Bool {
+  figures = items.map(cause => cause.figure)
+  miss = figures.sum(figure => figure.value) - hundred_percent
+  figures.all(figure => figure.unit == :percent)
+    and 2 * miss.abs() <= figures.sum(figure => figure.place)
 }
 
 // As in "…, and costs fell $0.2m", or a later sentence such as "Europe contributed $1.2m".

@@ -97,13 +97,19 @@ pub fn Statement.has_unchecked_word(self) -> Bool {
   )
 }
 
-// Causes are only taken if they're all points, or all amounts of what moved.
+// Causes are only taken if they're all points, or all amounts of what moved. Points are never parts
+// of an amount.
 pub fn Statement.explain(edit self, causes: Causes) {
   figures = causes.items.map(cause => cause.figure)
   amounts = figures + [@level(), @change].filter_map(figure => figure)
-  if figures.all(figure => figure.unit is :points | :percent)
-      or amounts.all(figure => figure.is_like(amounts[0])) {
-    @causes = causes
+  are_points = figures.all(figure => figure.unit is :points | :percent)
+  if are_points or amounts.all(figure => figure.is_like(amounts[0])) {
+    is_amount = @level()?.unit is some(:money | :count)
+    @causes = Causes {
+      ..causes,
+      may_be_parts: causes.may_be_parts and not (are_points and is_amount),
+    }
+
     @span = @span.through(causes.span)
   }
 }

@@ -130,6 +130,8 @@ fn all_meanings() -> Map<Text, Meaning> {
     (:comprising, "comprising, comprised, consisting, consisted, made up of"),
     (:including, "including, includes, included, led, helped, of which"),
     (:partly, "mainly, primarily, mostly, largely, chiefly, principally, predominantly, partly"),
+    (:including, "also due, also driven, also reflects, also reflected, also reflecting"),
+    (:partly, "in large part, especially, particularly, substantially, above all"),
     (:partly, "partially, in part, notably, among other, such as, main, key, major, largest"),
     (:contributed, "added, adding, contributed, contributing, accounted, accounting for"),
     (:subtracted, "subtracted, subtracting, took off, shaved, removed, cut, reduced, saved"),

@@ -2,7 +2,10 @@
 import ./better_or_worse { Tenths, millions, pick }
 import ./findings { Status, findings_in }
 
-fn status_of(text: Str) -> Status { findings_in(text, :in_long_numbers)[0].status() }
+// A sentence with no move and no list to add up gets no card.
+fn status_of(text: Str) -> Status {
+  findings_in(text, :in_long_numbers).first()?.status() else :unchecked
+}
 
 test "a true list isn't flagged over a figure that isn't one of its causes" {
   text = each(
@@ -57,7 +60,7 @@ test "nothing that's said around a true list gets it flagged" (
 
 test "a list with a total of its own is still held to the move" (first: Tenths, second: Tenths) {
   list = each(
-    "due to <A> from price and <B> from mix, for a total of <T>",
+    "due to <A> from Spain and <B> from the rest of Europe, for a total of <T>",
     "due to:\n- Price: <A>\n- Mix: <B>\n- Total: <T>",
     "due to:\n- Price: <A>\n- Total rewards: <B>\n- Total increase: <T>",
   )
