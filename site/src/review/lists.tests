@@ -79,3 +79,12 @@ test "shares of a whole aren't added up as amounts or as growth" (share: Share, 
     :exact,
   ).all(finding => finding.status() == :unchecked)
 }
+
+test "a cause that goes against the move is taken off, however that's shown" {
+  text = each(
+    "Sales fell $5.0m, driven by:\n- Price: -$7.0m\n- Mix: $2.0m",
+    "Sales fell $5.0m, driven by $7.0m from price, offset by $(2.0)m from mix.",
+    "Sales rose $5.0m, driven by $9.0m from price, partly offset by:\n- Mix: $3.0m\n- FX: $1.0m",
+  )
+  expect status_of(text) == :agrees
+}
