@@ -88,3 +88,39 @@ test "a cause that goes against the move is taken off, however that's shown" {
   )
   expect status_of(text) == :agrees
 }
+
+// U is the cause that goes with the move, and D and E go against it. In a list with signs, S shows
+// which way the thing went and R and Q the other way.
+test "a bridge adds up just when it's true, however its offsets are shown" (
+  net: Tenths,
+  first: Tenths,
+  second: Tenths,
+  is_rise: Bool,
+) {
+  list = each(
+    ":\n- Price: <S>\n- Mix: <R>\n- FX: <Q>",
+    ":\n- Price: <U>\n- Mix: -<D>\n- FX: -<E>",
+    " <U> from price, offset by -<D> from mix and -<E> from FX",
+    " <U> from price, offset by: <D> from mix; <E> from FX",
+    " <U> from price, partly offset by:\n- Mix: <D>\n- FX: <E>",
+    ":\n- Price: <U>\nThis was partly offset by:\n- Mix: <D>\n- FX: <E>",
+    " <U> from price.\n\nThis was partly offset by <D> from mix and <E> from FX",
+    " <U> from price, a <D> hit from mix and a <E> impact from FX",
+  )
+  (along, against) = if is_rise { ("", "-") } else { ("-", "") }
+  causes = list
+    .replace("<S>", "{along}<U>")
+    .replace("<R>", "{against}<D>")
+    .replace("<Q>", "{against}<E>")
+    .replace("<U>", millions(net + first + second))
+    .replace("<D>", millions(first))
+    .replace("<E>", millions(second))
+  verb = if is_rise { "rose" } else { "fell" }
+
+  // Four figures may be out by two tenths between them, and no choice of signs comes to this.
+  too_much = net + 2 * (first + second) + 3
+  for (change, status) in [(net + 0, Status.agrees), (too_much, Status.flagged)] {
+    text = "Sales {verb} {millions(change)}, driven by{causes}."
+    expect (text, status_of(text)) == (text, status)
+  }
+}
