@@ -12,6 +12,7 @@ pub data Cause { figure: Figure, label: Text, effect: Effect }
 const two_edged_words = """
   cost costs expense expenses charge charges savings saved cut reduced less headwind headwinds
   tailwind tailwinds drag benefit gain favorable favourable unfavorable unfavourable adverse churn lost
+  hit impact
   """
 
 // It's none unless the item has just one figure that could be its share of the move.
@@ -20,7 +21,8 @@ pub fn cause_in(item: [Token], move: Direction?, is_offset: Bool, text: Str) -> 
   :figure(figure) = item[at].meaning else return none
   is_plain_offset = is_offset and not item.any(token => token.text == "less")
   Cause {
-    figure,
+    // "Offset by $(2)m" goes against the move, even if that's a fall.
+    figure: if is_plain_offset { Figure { ..figure, sign: :unsigned } } else { figure },
     label: label_of(item, at, text),
     effect: if is_plain_offset { :against_move } else { effect_of(item, move) },
   }

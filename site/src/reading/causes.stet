@@ -40,7 +40,7 @@ pub fn causes_after(clause: Clause, move: Direction?, tokens: [Token], text: Str
   }
 
   causes.read_items(tokens[first..], move, text)
-  causes.doubt_brackets(text)
+  causes.doubt_signs(move, text)
 
   // Causes in sentences of their own are only all there is if that many were announced.
   is_in_prose = meaning_at(tokens, first - 1) is :stop and tokens[first - 1].text != "\n"
@@ -61,7 +61,7 @@ pub fn causes_after(clause: Clause, move: Direction?, tokens: [Token], text: Str
 }
 
 fn Causes.read_items(edit self, tokens: [Token], move: Direction?, text: Str) {
-  var is_offset = false
+  var is_offset = false, is_under_heading = false
   for item in items_of(tokens) {
     if is_new_subject(item) {
       if may_go_on(item) { @is_complete = false }
@@ -70,8 +70,17 @@ fn Causes.read_items(edit self, tokens: [Token], move: Direction?, text: Str) {
 
     if is_total(item) { continue }
     if is_qualified(item) { @is_complete = false }
-    if item[0].meaning is :stop | :bullet | :semicolon | :because { is_offset = false }
-    if item[0].meaning is :offset { is_offset = true }
+    if item[0].meaning is :stop | :bullet | :semicolon | :because {
+      // "Offset by:" holds for the bullets or the clauses under it, up to the end of a sentence.
+      is_under_heading = is_under_heading and item[0].text != "."
+      is_offset = is_under_heading
+    }
+
+    if item[0].meaning is :offset {
+      is_offset = true
+      is_under_heading = meaning_at(item, if meaning_at(item, 1) is :by { 2 } else { 1 }) is :colon
+    }
+
     if cause_in(item, move, is_offset, text) is some(cause) {
       @items.push(cause)
       @span = @span.through(item[item.size - 1].span)
@@ -84,12 +93,23 @@ fn Causes.read_items(edit self, tokens: [Token], move: Direction?, text: Str) {
   }
 }
 
-// If only some of the figures are in brackets, those may be an accountant's negatives.
-fn Causes.doubt_brackets(edit self, text: Str) {
+// If only some of the figures are in brackets, those may be an accountant's negatives. Under a
+// fall, the negatives may then be what made it or what offset it, and the same goes for minus
+// signs.
+fn Causes.doubt_signs(edit self, move: Direction?, text: Str) {
   in_brackets = @items.map(cause => text[..cause.figure.span.start].ends_with("("))
-  if not in_brackets.has(false) { return }
-  for index, is_bracketed in in_brackets {
-    if is_bracketed and @items[index].effect == :with_move { @items[index].effect = :either }
+  var has_negative = false, has_plain = false
+  for index, cause in @items {
+    is_negative = in_brackets[index] or cause.figure.sign == :minus
+    has_negative = has_negative or is_negative
+    has_plain = has_plain or (not is_negative and cause.figure.sign == :unsigned)
+  }
+
+  is_open_fall = move is some(:fall) and has_negative and has_plain
+  for index, edit cause in @items {
+    if cause.effect == :against_move { continue }
+    if is_open_fall { cause.figure.sign = :unsigned }
+    if is_open_fall or (in_brackets[index] and in_brackets.has(false)) { cause.effect = :either }
   }
 }
 

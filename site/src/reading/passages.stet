@@ -1,5 +1,6 @@
 // Cuts a draft into passages, and finds the statements in each. A passage is a sentence, with any
 // sentences or bullets after it that give its causes, so it can be read with nothing around it.
+import ./cause { is_naming }
 import ./causes { announced_in, causes_after }
 import ./clauses { clauses_of }
 import ./measure { measures_of }
@@ -41,6 +42,8 @@ fn gives_causes(passage: [Token], sentence: [Token], text: Str) -> Bool {
       and (has_bullets or last.meaning is :colon or announced_in(passage) is not none)
   }
 
+  // A list isn't whole without its offsets, even if they have a paragraph of their own.
+  if refers_back(sentence) and only_offsets(sentence) { return true }
   if line_breaks > 1 or (line_breaks == 1 and has_bullets) { return false }
   is_in_plain_list = passage[0].span.through(sentence[0].span).text_in(text).contains(":\n")
   is_in_plain_list or has_bullets or refers_back(sentence) or is_contribution(sentence)
@@ -53,6 +56,12 @@ fn refers_back(sentence: [Token]) -> Bool {
       or meaning_at(sentence, 1) is :direction(_)
       or sentence[0].text == "growth")
     and sentence[..cue].all(token => not token.is_figure() and not token.is_verb())
+}
+
+// "The increase was offset by…" names nothing new, as "The increase in costs was offset by…" does.
+fn only_offsets(sentence: [Token]) -> Bool {
+  cue = sentence.find_where(token => token.meaning is :offset) else return false
+  not sentence[..cue].any(is_naming)
 }
 
 // As in "Pricing added $0.3m".

@@ -124,3 +124,8 @@ test "a bridge adds up just when it's true, however its offsets are shown" (
     expect (text, status_of(text)) == (text, status)
   }
 }
+
+test "a paragraph about something else doesn't offset the list before it" {
+  list = "Sales rose $5.0m, driven by $5.0m from price."
+  expect status_of("{list}\n\nThe increase in costs was offset by $2.0m from FX.") == :agrees
+}
