@@ -53,6 +53,11 @@ test "percent and points are mended by the unit or by the number" {
     == ["Sales rose 12% to $4.6m from $4.1m."]
 }
 
+test "mending the unit doesn't round the number" {
+  expect mended("Margin rose 125 bps to 40.50% from 40.00%.")[0]
+    == "Margin rose 1.25% to 40.50% from 40.00%."
+}
+
 test "a slip of scale is mended by the scale" {
   expect mended("Sales rose $0.5 million to $4.6 billion from $4.1 million.")
     .has("Sales rose $0.5 million to $4.6 million from $4.1 million.")
