@@ -42,7 +42,8 @@ fn enough_first(fixes: [Fix]) -> List<Fix> {
 }
 
 // Once the proposal is made, each of the statement's figures that the analyst didn't choose is
-// still read in the same part, with the same words and the same size.
+// still read in the same part, with the same words and the same size. If they chose a unit, even
+// that figure keeps its value.
 spec fn leaves_the_rest(proposal: Proposal, before: Statement, passage: Str, zeros: Zeros) -> Bool {
   opaque
 
@@ -65,8 +66,21 @@ spec fn has_the_rest(
 ) -> Bool {
   opaque
 
-  after.span.start <= before.span.start <= after.span.end and every role: Role {
-    is_chosen(role, suspect, before) or is_kept(role, before, passage, after, mended)
+  after.span.start <= before.span.start <= after.span.end
+    and every role: Role {
+      is_chosen(role, suspect, before) or is_kept(role, before, passage, after, mended)
+    }
+    and (suspect != :unit or has_same_number(before, after))
+}
+
+// A new unit may give the figure another part, but it's in the same place and has the same value.
+spec fn has_same_number(before: Statement, after: Statement) -> Bool {
+  chosen = if before.percent is none { before.change } else { before.percent }
+  was = chosen else return false
+  any role: Role {
+    figure_in(after, role) is some(now)
+      and now.span.start == was.span.start
+      and now.value == was.value
   }
 }
 

@@ -58,6 +58,16 @@ test "mending the unit doesn't round the number" {
     == "Margin rose 1.25% to 40.50% from 40.00%."
 }
 
+type BasisPoints = Int where 1 <= it <= 9999
+
+test "the unit is always offered for points that are a percentage, with the same value" (
+  points: BasisPoints,
+) {
+  ending = "to ${(1_000_000 + 100 * points).with_commas()}.00 from $1,000,000.00."
+  [fix] = fixes_of("Sales rose {points} bps {ending}") else panic("there's one fix")
+  expect fix.proposal.offered.strip_suffix("%")?.to_float() == some(F64(points) / 100.0)
+}
+
 test "a slip of scale is mended by the scale" {
   expect mended("Sales rose $0.5 million to $4.6 billion from $4.1 million.")
     .has("Sales rose $0.5 million to $4.6 million from $4.1 million.")
