@@ -127,6 +127,7 @@ fn tried(proposal: Proposal, check: Check, passage: Str, zeros: Zeros) -> List<C
     try rechecks.last_where(recheck => recheck.statement.span.touches(check.statement.span.start))
   is_good = is_improved(check, after, proposal.suspect)
     and keeps_the_rest(check.statement, passage, after.statement, mended, proposal.suspect)
+    and (proposal.suspect != :unit or keeps_the_number(check.statement, after.statement))
   if is_good { rechecks } else { none }
 }
 
@@ -155,6 +156,14 @@ fn keeps_the_rest(
     ((role, figure)) => may_change(suspect, role, before.percent is not none)
       or (after.figure(role) is some(kept) and is_same(figure, passage, kept, mended))
   )
+}
+
+fn keeps_the_number(before: Statement, after: Statement) -> Bool {
+  claim if result { has_same_number(before, after) }
+
+  chosen = before.percent else before.change else return false
+  after.figures()
+    .any(((_, figure)) => figure.span.start == chosen.span.start and figure.value == chosen.value)
 }
 
 table may_change(suspect: Suspect, role: Role, has_percent: Bool) -> Bool {

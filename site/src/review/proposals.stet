@@ -120,14 +120,8 @@ fn other_unit(check: Check, text: Str) -> Proposal? {
   }
 
   figure = check.statement.percent else try check.statement.change
-  Proposal(
-    :unit,
-    replacing(
-      text,
-      figure.span,
-      Style { ..style_of(figure, text), suffix, scale: :unit }.size(figure.value),
-    ),
-  )
+  style = Style { ..style_of(figure, text), suffix, scale: :unit }.exact_for([figure.value])
+  Proposal(:unit, replacing(text, figure.span, style.size(figure.value)))
 }
 
 // From almost nothing, the percentage that fits may be too large to write.
