@@ -49,3 +49,13 @@ test "part of a figure isn't taken for the whole of it" {
   )
   expect not statuses(text).has(:flagged)
 }
+
+test "a figure isn't taken for the move just because it follows the verb" {
+  text = each(
+    "Sales rose to an estimated $4.6m from $4.1m, up 12%.",
+    "Sales rose 1% per month to $4.6m from $4.1m.",
+    "Sales rose 12% in local currency to $4.6m from $4.3m.",
+    "Costs rose 2% of sales to $4.6m from $4.1m.",
+  )
+  expect not statuses(text).has(:flagged)
+}
