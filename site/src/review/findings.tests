@@ -1,3 +1,5 @@
+import ./better_or_worse { Tenths, millions }
+
 fn statuses(text: Str) -> List<Status> {
   findings_in(text, :in_long_numbers).map(finding => finding.status())
 }
@@ -58,4 +60,40 @@ test "a figure isn't taken for the move just because it follows the verb" {
     "Costs rose 2% of sales to $4.6m from $4.1m.",
   )
   expect not statuses(text).has(:flagged)
+}
+
+test "no word before a start or an end gets a true sentence flagged" (
+  letters: [u8; 6],
+  low: Tenths,
+) {
+  word = letters.map(letter => "{Char('a' + letter % 26)}").join("")
+  (start, end) = (millions(4 * low), millions(5 * low))
+  move = each(
+    "to an {word} {end} from {start}",
+    "from the {word} {start} to {end}",
+    "to {word}{end} from {start}",
+    "to {end} from {word} {start}",
+  )
+  expect not statuses("Sales rose {move}, up 25%.").has(:flagged)
+}
+
+test "a percentage that's of something else isn't held to the start and the end" (low: Tenths) {
+  basis = each(
+    "a month",
+    "per quarter",
+    "per store",
+    "on average",
+    "of sales",
+    "in local currency",
+    "on an adjusted basis",
+    "on a comparable basis",
+  )
+  move = "to {millions(5 * low)} from {millions(4 * low)}"
+  expect statuses("Costs rose 2% {basis} {move}.") == [:agrees]
+  expect statuses("Costs fell 2% {basis} {move}.") == [:flagged]
+}
+
+test "a period that's compared with doesn't let a percentage off" {
+  period = each("from a month ago", "on a quarter earlier", "on last year")
+  expect statuses("Sales rose 20% {period} to $4.6m from $4.1m.") == [:flagged]
 }
