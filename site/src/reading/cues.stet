@@ -9,6 +9,11 @@ pub type Part = start | end | change
 // `first` is where the figure's phrase begins.
 pub fn part_of(tokens: [Token], at: Int, first: Int) -> Part? {
   if is_adjusted(tokens, at) { return none }
+  part = try part_by_cue(tokens, at, first)
+  if part == :change and is_share_or_rate(tokens, at) { none } else { part }
+}
+
+fn part_by_cue(tokens: [Token], at: Int, first: Int) -> Part? {
   if restates_change(tokens, at) { return :change }
   cue = cue_before(tokens, at)
   if is_named_change(tokens, at, cue) { return :change }
@@ -153,6 +158,15 @@ fn is_adjusted(tokens: [Token], at: Int) -> Bool {
   meaning_at(tokens, at - 1) is :basis(:adjusted)
 }
 
+// As in "2% of sales" and "1% a month". "12% per share" is still how far the figures moved.
+fn is_share_or_rate(tokens: [Token], at: Int) -> Bool {
+  (next, after) = (tokens.get(at + 1)?.text else "", tokens.get(at + 2)?.text else "")
+  tokens[at].meaning is :figure(Figure { unit: :percent, .. })
+    and (next == "of"
+      or (next == "per" and after is not "share" | "diluted")
+      or (next == "a" and after is "week" | "month" | "quarter"))
+}
+
 // "Was" and "of" lead to the ending value, except in "The increase in sales was $0.5m" and
 // "compared with sales of $4.1m".
 fn part_after_link(tokens: [Token], at: Int, first: Int) -> Part? {
@@ -173,8 +187,10 @@ fn part_after_link(tokens: [Token], at: Int, first: Int) -> Part? {
 // As in "We grew revenue 12% to $4.6m", "Profit of $2m" and "Revenue $4.6m vs $4.1m".
 fn part_without_cue(tokens: [Token], at: Int, first: Int) -> Part? {
   if tokens[first..at].any(token => token.is_figure()) { return none }
-  if tokens[first..at].any(token => token.is_verb()) {
-    return if meaning_after(tokens, at) is :to | :from { :change } else { none }
+  if tokens[first..at].find_last_where(token => token.is_verb()) is some(verb) {
+    // In "rose to an estimated $4.6m from $4.1m", the figure has a cue, but it's out of reach.
+    has_far_cue = tokens[first + verb..at].any(token => token.meaning is :to | :from)
+    return if meaning_after(tokens, at) is :to | :from and not has_far_cue { :change } else { none }
   }
 
   if tokens[at].meaning is :figure(Figure { unit: :percent, .. })

@@ -113,6 +113,7 @@ fn all_meanings() -> Map<Text, Meaning> {
     (:basis(:plan), "budgeted, planned, expected, estimate, estimates, outlook"),
     (:basis(:adjusted), "constant, organic, organically, underlying, like for like, annualized"),
     (:basis(:adjusted), "a year, per year, per annum, annually, cagr, currency neutral"),
+    (:basis(:adjusted), "local currency, adjusted basis, comparable basis, on average"),
     (:to, "to, at, reaching, to reach"),
     (:from, "from"),
     (:versus, "compared with, compared to, as compared with, as compared to"),
