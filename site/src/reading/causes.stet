@@ -183,10 +183,10 @@ fn may_go_on(item: [Token]) -> Bool {
   not share_positions(item).is_empty() and not item.any(token => token.is_verb())
 }
 
-// As in "Total: $5m" and "for a total of $5m", but not "total rewards of $5m".
+// As in "Total: $5m" and "for a total of $5m", but not "total rewards" or "price added a total of".
 fn is_total(item: [Token]) -> Bool {
-  at = item.find_where(token => token.text == "total") else return false
-  item[at + 1..].any(token => token.is_figure()) and not item[at + 1..].any(is_naming)
+  item.any(token => token.text == "total")
+    and not item.any(token => is_naming(token) and token.text != "for")
 }
 
 // After "of which" or "or", a figure is already counted in another. "In part" and "the rest" say

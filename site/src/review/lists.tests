@@ -61,6 +61,7 @@ test "nothing that's said around a true list gets it flagged" (
 test "a list with a total of its own is still held to the move" (first: Tenths, second: Tenths) {
   list = each(
     "due to <A> from Spain and <B> from the rest of Europe, for a total of <T>",
+    "due to two items: price added a total of <A> and mix added <B>",
     "due to:\n- Price: <A>\n- Mix: <B>\n- Total: <T>",
     "due to:\n- Price: <A>\n- Total rewards: <B>\n- Total increase: <T>",
   )

@@ -1,4 +1,5 @@
 // Text that's pasted from a PDF or an e-mail has line breaks in the middle of its sentences.
+import ./better_or_worse { first_fix }
 import ./check { Outcome }
 import ./findings { findings_in }
 
@@ -42,4 +43,9 @@ test "lines that are notes of their own stay apart" {
   expect outcomes("Sales rose\nCosts $2m versus $3m, down 33%\nTax rose to $2m from $1m")
     == [:agrees, :agrees]
   expect outcomes("a) sales rose 50% from $200 to $300\nb) costs were steady") == [:agrees]
+}
+
+test "a fix for a figure that's split over two lines keeps its words" {
+  expect first_fix("Margin rose 9\npoints to 42.0% from 40.0%.")
+    == some("Margin rose 2\npoints to 42.0% from 40.0%.")
 }

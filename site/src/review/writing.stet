@@ -83,7 +83,7 @@ fn without_last_zeros(digits: Str) -> Text {
 
 fn Style.around(self, digits: Str) -> Text {
   singular = @suffix.replace("points", "point")
-  is_plural = digits != "1" and singular.ends_with(" point")
+  is_plural = digits != "1" and (singular.ends_with(" point") or @suffix.ends_with("points"))
   "{@prefix}{digits}{singular}{if is_plural { "s" } else { "" }}"
 }
 
