@@ -28,6 +28,11 @@ test "a wrong direction is mended by the word or by the figures" {
   ]
 }
 
+test "the button for the order shows what it will write" {
+  expect fixes_of("Debt rose from $4.6 to $4.1 million.")[1].proposal.offered
+    == "from $4.1 to $4.6 million"
+}
+
 test "two wrong words are mended together" {
   expect mended("Debt rose to $4.0m from $5.0m, an increase of 20%.")[0]
     == "Debt fell to $4.0m from $5.0m, a decrease of 20%."
