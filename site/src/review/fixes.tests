@@ -160,6 +160,18 @@ test "every warning has a fix, and any choice of fixes ends with no warning" (
   panic("there's still a warning for: {text}")
 }
 
+test "every button shows words that its fix then writes" (
+  verb: Verb,
+  start: Tenths,
+  end: Tenths,
+  percent: Tenths,
+) {
+  (first, second) = each(("", " million"), ("m", " million"), ("k", "m"))
+  (from, to) = ("${start / 10}.{start % 10}{first}", "${end / 10}.{end % 10}{second}")
+  text = "Sales {verb.name} {each("", "{percent}% ")}from {from} to {to}."
+  for fix in fixes_of(text) { expect applied(fix, text).contains(fix.proposal.offered) }
+}
+
 // S is the start, E the end, C the change and P the percentage. A and B are causes.
 const templates = [
   "sales rose C, or P, to E from S, due to two items: A from price and B from mix",
