@@ -105,8 +105,13 @@ fn swapped_levels(check: Check, text: Str) -> Proposal? {
     replacement: replacing(text, first, second.text_in(text))
       .and_also(replacing(text, second, first.text_in(text)), text),
     struck: "",
-    offered: "from {end.span.text_in(text)} to {start.span.text_in(text)}",
+    offered: "from {rewritten(start, first, second, text)} to {rewritten(end, second, first, text)}",
   }
+}
+
+// The figure's words, once the `part` of them has been replaced by the words at `source`.
+fn rewritten(figure: Figure, part: Span, source: Span, text: Str) -> Text {
+  "{text[figure.span.start..part.start]}{source.text_in(text)}{text[part.end..figure.span.end]}"
 }
 
 fn other_unit(check: Check, text: Str) -> Proposal? {
