@@ -186,6 +186,7 @@ fn may_go_on(item: [Token]) -> Bool {
 // As in "Total: $5m" and "for a total of $5m", but not "total rewards" or "price added a total of".
 fn is_total(item: [Token]) -> Bool {
   item.any(token => token.text == "total")
+    and item[0].meaning is not :offset
     and not item.any(token => is_naming(token) and token.text != "for")
 }
 

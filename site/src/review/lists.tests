@@ -106,6 +106,7 @@ test "a bridge adds up just when it's true, however its offsets are shown" (
     " <U> from price, partly offset by:\n- Mix: <D>\n- FX: <E>",
     ":\n- Price: <U>\nThis was partly offset by:\n- Mix: <D>\n- FX: <E>",
     " <U> from price.\n\nThis was partly offset by <D> from mix and <E> from FX",
+    " <U> from price, offset by <D> from mix and offset by a total of <E>",
     " <U> from price, a <D> hit from mix and a <E> impact from FX",
   )
   (along, against) = if is_rise { ("", "-") } else { ("-", "") }
