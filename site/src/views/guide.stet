@@ -59,6 +59,10 @@ view Rules() {
     "From $(3.0) million to $(5.0) million is an increase in a cost, an expense or cash used. The same goes for minus signs."
   </p>
   <p>
+    <strong>"One scale word can serve two figures, "</strong>
+    "as in “from $4.1 to $4.6 million”. If a sentence is only true one way, as “rose from $500 to $100k” is, it shows as “Scale unclear”."
+  </p>
+  <p>
     <strong>"Only tinted figures were read. "</strong>
     "It knows the usual English for a move, and checks each statement by itself. Click a sentence to see which part each figure was given."
   </p>
