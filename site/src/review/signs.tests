@@ -41,3 +41,10 @@ test "a loss with brackets on just one figure is neither flagged nor ticked" (
   move = move_between(start, end, each("rose", "fell"))
   expect outcomes("{subject} {move}.") == [:unchecked]
 }
+
+test "a loss that's attributable to its owners moves by its size" {
+  right = "Net loss attributable to common stockholders decreased $0.5 million to $(4.1) million "
+    + "from $(4.6) million."
+  expect outcomes(right) == [:agrees]
+  expect outcomes(right.replace("decreased", "increased")) == [:flagged(:direction)]
+}
