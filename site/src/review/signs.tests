@@ -48,3 +48,40 @@ test "a loss that's attributable to its owners moves by its size" {
   expect outcomes(right) == [:agrees]
   expect outcomes(right.replace("decreased", "increased")) == [:flagged(:direction)]
 }
+
+const losses = "Net loss|Operating losses|Net loss per share|In Q3, the net loss"
+const owners = """
+  attributable to common stockholders|attributable to Acme, Inc.|attributable to the parent|
+  attributable to Class A and Class B holders
+  """
+
+// With these, the subject's deciding word may not be "loss".
+const loss_qualifiers = """
+  available to common stockholders|on disposal|caused by storms|due to the fire|
+  including discontinued operations|, excluding one-offs,|from fees, interest and tax
+  """
+
+data LossMove { picks: [u8; 3], start: Tenths, end: Tenths, is_in_brackets: Bool }
+
+fn LossMove.told(self, qualifiers: Str, verb: Str) -> Text {
+  (start, end) = if @is_in_brackets { (-@start, -@end) } else { (@start + 0, @end + 0) }
+  move = pick(
+    "{move_between(start, end, verb)}|was {accounted(end)}, and {verb} to {accounted(end)} from {accounted(start)}",
+    @picks[2],
+  )
+  "{pick(losses, @picks[0])} {pick(qualifiers, @picks[1])} {move}."
+}
+
+test "a loss moves by its size, whatever else its name says" (move: LossMove) {
+  if move.start == move.end { return }
+  is_larger = move.end > move.start
+  (qualifiers, larger, smaller) = each(
+    (owners, "increased", "decreased"),
+    (owners, "worsened", "improved"),
+    (loss_qualifiers, "increased", "decreased"),
+  )
+  right = move.told(qualifiers, if is_larger { larger } else { smaller })
+  wrong = move.told(qualifiers, if is_larger { smaller } else { larger })
+  expect (right, outcomes(right)) == (right, [:agrees])
+  expect (wrong, outcomes(wrong)) == (wrong, [:flagged(:direction)])
+}
