@@ -1,12 +1,18 @@
 // Works out what kind of thing a clause is about, from one deciding word of its subject.
 import ../arithmetic/facts { Direction }
 import ./clauses { Clause, is_break, is_pause }
-import ./tokens { Token }
+import ./tokens { Token, meaning_at }
 import ./units { by_spelling }
 
 // `better` is the way that it moves when it improves, if that's known. One that `is_loss` is below
-// zero even where its figures have no sign. One that `is_cost` may be written as a negative.
-pub data Measure { better: Direction? = none, is_loss: Bool = false, is_cost: Bool = false }
+// zero even where its figures have no sign. One that `is_cost` may be written as a negative. A
+// subject `names_loss` even if that isn't its deciding word, as in "Losses caused by storms".
+pub data Measure {
+  better: Direction? = none,
+  is_loss: Bool = false,
+  is_cost: Bool = false,
+  names_loss: Bool = false,
+}
 
 const loss = Measure { better: :fall, is_loss: true }
 
@@ -28,13 +34,15 @@ pub fn measures_of(clauses: [Clause], tokens: [Token], text: Str) -> List<Measur
       continue
     }
 
-    found.push(
-      if clause.shares_subject(tokens) {
-        found[found.size - 1]
-      } else {
-        measure_of(clause, first, tokens, text)
-      }
-    )
+    if clause.shares_subject(tokens) {
+      // In "Net loss narrowed to $(2)m, up from $(3)m", only the verb goes by size.
+      shared = found[found.size - 1]
+      has_only_verbs = clause.words.all(word => word.wording.form == :verb)
+      found.push(Measure { ..shared, names_loss: shared.names_loss and has_only_verbs })
+    } else {
+      found.push(measure_of(clause, first, tokens, text))
+    }
+
     first = clause.next
   }
 
@@ -50,10 +58,39 @@ pub fn measure_of(clause: Clause, first: Int, tokens: [Token], text: Str) -> Mea
       else return Measure {})
   if tokens[next].is_verb() and has_object(tokens[next + 1..], text) { return Measure {} }
   subject = subject_in(outside_brackets(tokens[first..next]), text)
-  name = subject[..subject.find_where(token => is_qualifier(token, text)) else subject.size]
-  measure = measure_named(name, text) else Measure {}
+  measure = measure_named(name_in(subject, text), text) else Measure {}
   says_cash_used = subject.map(token => token.text).join(" ").contains("cash used")
-  Measure { ..measure, is_cost: measure.is_cost or says_cash_used }
+  Measure {
+    ..measure,
+    is_cost: measure.is_cost or says_cash_used,
+    names_loss: names_a_loss(subject) and is_one_name(subject, measure),
+  }
+}
+
+// What's left of a subject without its qualifiers, or the owners that a loss is attributable to.
+fn name_in(subject: [Token], text: Str) -> List<Token> {
+  for at, token in subject {
+    is_owner = token.text == "attributable" and meaning_at(subject, at - 1) is :loss
+    if is_owner or is_qualifier(token, text) { return subject[..at] }
+  }
+
+  subject
+}
+
+// A loss may have a comma in its qualifiers, as in "before interest, tax and fees" or "attributable
+// to Acme, Inc.". The one in "Losses mounted, and cash flow" leads to something else.
+fn is_one_name(subject: [Token], measure: Measure) -> Bool {
+  comma = subject.find_where(token => token.meaning is :comma) else return true
+  is_list = (subject[comma..].find_where(token => token.meaning is :joiner) else 0) > 1
+  measure.is_loss and (is_list or subject[..comma].any(token => token.text == "attributable"))
+}
+
+// In "Net (loss) income" and "loss/income", the word only says what brackets on a figure mean.
+pub fn names_a_loss(subject: [Token]) -> Bool {
+  at = subject.find_where(token => token.meaning is :loss | :profit) else return false
+  subject[at].meaning is :loss
+    and subject.get(at - 1)?.text is not some("(" | "/")
+    and subject.get(at + 1)?.text is not some("/")
 }
 
 fn measure_named(name: [Token], text: Str) -> Measure? {

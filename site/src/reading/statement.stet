@@ -5,7 +5,7 @@ import ./causes { Causes }
 import ./clauses { Clause, Level, Word, is_pause }
 import ./cues { wording_at }
 import ./figure { Figure }
-import ./measure { Measure }
+import ./measure { Measure, names_a_loss }
 import ./remarks { remarks_in }
 import ./span { Span }
 import ./tokens { Token }
@@ -149,7 +149,7 @@ pub fn statement_of(clause: Clause, measure: Measure, tokens: [Token], text: Str
   is_about_loss = if measure.better is not none and statement.words.any(word => word.has_merit()) {
     measure.is_loss
   } else {
-    names_a_loss(subject)
+    measure.names_loss or names_a_loss(subject)
   }
 
   statement.set_levels(clause, is_about_loss, own)
@@ -185,14 +185,6 @@ fn subject_of(clause: Clause, tokens: [Token]) -> List<Token> {
   }
 
   tokens[first..next]
-}
-
-// In "Net (loss) income" and "loss/income", the word only says what brackets on a figure mean.
-fn names_a_loss(subject: [Token]) -> Bool {
-  at = subject.find_where(token => token.meaning is :loss | :profit) else return false
-  subject[at].meaning is :loss
-    and subject.get(at - 1)?.text is not some("(" | "/")
-    and subject.get(at + 1)?.text is not some("/")
 }
 
 // A loss is negative beside a profit, but a loss or a cost that "rose" got bigger.

@@ -33,6 +33,7 @@ pub fn tokens_of(text: Str) -> List<Token> {
 
     join_hedge(edit tokens)
     join_brackets(edit tokens)
+    keep_owner_in_name(edit tokens)
     at = next
   }
 
@@ -185,4 +186,22 @@ fn join_brackets(edit tokens: List<Token>) {
   joined = Token { ..inside, span, meaning: :figure(Figure { ..figure, span, sign: :minus }) }
   tokens.truncate(tokens.size - 3)
   tokens.push(joined)
+}
+
+// "Net loss attributable to common stockholders" is a line's name. After a move, as in "fell $5m, a
+// loss attributable to price", the word gives a cause.
+fn keep_owner_in_name(edit tokens: List<Token>) {
+  if tokens.last()?.text != "attributable" { return }
+  lead = tokens[..tokens.size - 1]
+  before =
+    lead.find_last_where(token => token.meaning is not :other | :filler | :loss | :profit) else -1
+  follows_move = match meaning_at(lead, before) {
+    :figure(_) | :direction(_) => true
+    :comma => lead.get(before + 1)?.text == "a"
+    else => false
+  }
+
+  if not follows_move and lead[before + 1..].any(token => token.meaning is :loss | :profit) {
+    tokens[tokens.size - 1].meaning = :other
+  }
 }

@@ -85,3 +85,13 @@ test "a loss moves by its size, whatever else its name says" (move: LossMove) {
   expect (right, outcomes(right)) == (right, [:agrees])
   expect (wrong, outcomes(wrong)) == (wrong, [:flagged(:direction)])
 }
+
+test "a loss that's only mentioned doesn't make another figure move by its size" {
+  opening = each("Losses mounted, and", "While losses in Europe mounted,", "Credit losses aside,")
+  expect outcomes("{opening} cash flow rose to $(3)m from $(5)m.") == [:agrees]
+}
+
+test "after a move, what a loss is attributable to is still its causes" {
+  expect outcomes("Sales fell $9m, a loss attributable to $3m from price and $1m from mix.")
+    == [:flagged(:causes)]
+}
