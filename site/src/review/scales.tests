@@ -45,3 +45,7 @@ test "what hangs on a shared scale word is in doubt, and the rest is settled" {
   )
   expect outcomes(text) == [outcome]
 }
+
+test "money shares a million for certain" {
+  expect outcomes("Revenue rose from $46 to $41 million.") == [:flagged(:direction)]
+}
