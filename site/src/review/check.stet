@@ -45,6 +45,11 @@ fn check_of(statement: Statement, zeros: Zeros) -> Check {
   // Being true without a shared scale word only puts it in doubt.
   claim if not has_true_reading(statement, zeros) { result.outcome is :flagged(_) | :scale_unclear }
 
+  // Money in millions or more has no such excuse, even if the word is shared.
+  claim if starts_in_millions_of_money(statement) and not has_true_reading(statement, zeros) {
+    result.outcome is :flagged(_)
+  }
+
   // "Rose" is never accepted for a fall, and nor is any other word that goes against its figures.
   claim every word in statement.words {
     if word.wording.direction is some(direction) and levels_deny(direction, statement) {
@@ -92,6 +97,12 @@ spec fn has_true_reading(statement: Statement, zeros: Zeros) -> Bool {
   any facts: Facts {
     is_reading_of(statement, zeros, facts) and could_be_true(facts)
   }
+}
+
+spec fn starts_in_millions_of_money(statement: Statement) -> Bool {
+  statement.start is some(start)
+    and start.unit == :money
+    and start.scale is :million | :billion | :trillion
 }
 
 // As in "rose from $500 to $100k".

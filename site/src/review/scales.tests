@@ -49,3 +49,14 @@ test "what hangs on a shared scale word is in doubt, and the rest is settled" {
 test "money shares a million for certain" {
   expect outcomes("Revenue rose from $46 to $41 million.") == [:flagged(:direction)]
 }
+
+test "money that shares a million or more reads as if it had the word itself" (
+  start: Whole,
+  end: Whole,
+) {
+  if start > 10 * end { return }
+  word = each(" million", "m", " billion", " trillion")
+  opening = "{each("Sales", "Net loss")} {each("rose", "fell")} from €{start}{each("", ".00")}"
+  text = "{opening} to €{end}{word}."
+  expect (text, outcomes(text)) == (text, outcomes("{opening}{word} to €{end}{word}."))
+}
