@@ -15,7 +15,7 @@ pub type Role = start | end | change | percent | cause(Int)
 // In one that `is_by_size`, a start and an end that are negative have lost their signs. They're
 // losses, unless it `has_negative_costs`, as an income statement does. One that `says_from` tells
 // of a move, and doesn't just set two figures side by side. If its start was given the end's scale
-// word, but may have been meant without it, `bare_start` is that start as it stands.
+// word, `bare_start` is that start as it stands.
 pub data Statement {
   span: Span,
   subject: Text,
@@ -195,7 +195,7 @@ fn Statement.set_levels(edit self, clause: Clause, is_about_loss: Bool, own: [To
   if is_about_loss and has_uneven_signs(clause) { @start = none }
   if (@start, @end) is (some(start), some(end)) and leads_straight_to(start, end, own) {
     @start = start.sharing_scale(end)
-    if @start != some(start) and start.may_stand_beside(end) { @bare_start = start }
+    if @start != some(start) { @bare_start = start }
   }
 
   is_about_size = is_about_loss

@@ -33,7 +33,7 @@ pub fn checks_in(passage: Str, zeros: Zeros) -> List<Check> {
 
 fn check_of(statement: Statement, zeros: Zeros) -> Check {
   spec is_possible = has_true_reading(statement, zeros)
-    or (statement.bare_start is not none
+    or (may_be_bare(statement)
       and has_true_reading(Statement { ..statement, start: statement.bare_start }, zeros))
 
   claim result.statement == statement and is_reading_of(statement, zeros, result.facts)
@@ -108,12 +108,20 @@ spec fn starts_in_millions_of_money(statement: Statement) -> Bool {
 // As in "rose from $500 to $100k".
 fn fits_with_bare_start(statement: Statement, zeros: Zeros) -> Bool {
   claim result
-    == (statement.bare_start is not none
+    == (may_be_bare(statement)
       and has_true_reading(Statement { ..statement, start: statement.bare_start }, zeros))
 
-  if statement.bare_start is none { return false }
+  if not may_be_bare(statement) { return false }
   readings = readings_of(Statement { ..statement, start: statement.bare_start }, zeros)
   judge(fairest(readings)) is not :conflict(_)
+}
+
+// Whether a start that was given the end's scale word may have been meant without it. Nobody sets
+// $46 beside $41 million.
+fn may_be_bare(statement: Statement) -> Bool {
+  (some(bare), some(start), some(end)) =
+    (statement.bare_start, statement.start, statement.end) else return false
+  bare.may_stand_beside(end) and (start.unit != :money or start.scale == :thousand)
 }
 
 // Whether the start and the end, as they're written, go some other way.

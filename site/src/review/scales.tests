@@ -14,7 +14,11 @@ test "what's true of a whole number as it stands is never flagged" (start: Whole
   (currency, cents) = each(("", ""), ("$", ""), ("$", ".00"))
   change = each("", "by {currency}{(end * size - start).with_commas()}")
   (from, to) = ("from {currency}{start}{cents}", "to {currency}{end}{word}")
-  text = "Sales rose {change} {each("{from} {to}", "{to} {from}")}."
+  is_start_first = each(true, false)
+
+  // Such money shares the word for certain, so it doesn't stand as it's written.
+  if is_start_first and currency == "$" and word == " million" and start <= 10 * end { return }
+  text = "Sales rose {change} {if is_start_first { "{from} {to}" } else { "{to} {from}" }}."
   expect (text, outcomes(text).any(outcome => outcome is :flagged(_))) == (text, false)
 }
 
@@ -38,6 +42,9 @@ test "what hangs on a shared scale word is in doubt, and the rest is settled" {
     ("Sales rose from $500 to $100k.", Outcome.scale_unclear),
     ("Sales rose to $4.1 million from $4.6.", Outcome.scale_unclear),
     ("Net loss rose from $500 to $100k.", Outcome.scale_unclear),
+    ("Users rose from 46 to 41 million.", Outcome.scale_unclear),
+    ("Sales rose to $41 million from $46.", Outcome.scale_unclear),
+    ("Sales rose from $900 to $41 million.", Outcome.agrees),
     ("Sales fell from $900 to $800 million.", Outcome.agrees),
     ("Sales rose to $4.6 million from $4.1.", Outcome.agrees),
     ("Sales rose from $4.65 to $4.10 million.", Outcome.flagged(:direction)),

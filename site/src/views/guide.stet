@@ -60,7 +60,7 @@ view Rules() {
   </p>
   <p>
     <strong>"One scale word can serve two figures, "</strong>
-    "as in “from $4.1 to $4.6 million”. If a sentence is only true one way, as “rose from $500 to $100k” is, it shows as “Scale unclear”."
+    "as in “from $4.1 to $4.6 million”. Money shares “million” or a larger word for certain. Otherwise, if a sentence is only true one way, as “rose from $500 to $100k” is, it shows as “Scale unclear”."
   </p>
   <p>
     <strong>"Only tinted figures were read. "</strong>
