@@ -49,3 +49,14 @@ test "a fix for a figure that's split over two lines keeps its words" {
   expect first_fix("Margin rose 9\npoints to 42.0% from 40.0%.")
     == some("Margin rose 2\npoints to 42.0% from 40.0%.")
 }
+
+test "a list isn't flagged because a name in it seems to end the sentence" {
+  name = each("North America", "North\nAmerica", "St. Louis")
+  text = "Revenue rose $5.0m, driven by $3.0m from {name} and $2.0m from Asia."
+  expect outcomes(text) == [if name == "North America" { :agrees } else { :unchecked }]
+}
+
+test "a list on one line is still held to its total" {
+  expect outcomes("Revenue rose $5.0m, driven by $3.0m from North America and $1.0m from Asia.")
+    == [:flagged(:causes)]
+}
