@@ -1,5 +1,5 @@
 // Text that's pasted from a PDF or an e-mail has line breaks in the middle of its sentences.
-import ./better_or_worse { first_fix }
+import ./better_or_worse { first_fix, pick }
 import ./check { Outcome }
 import ./findings { findings_in }
 
@@ -23,10 +23,9 @@ const sentences = [
   "Sales rose $5.0m, as pricing added $3.0m and volume added $2.0m.",
 ]
 
-test "a sentence reads the same wherever its lines break" (breaks: [Bool; 20]) {
-  sentence = sentences[each(0..8)]
+fn wrapped_at(sentence: Str, breaks: [Bool]) -> Text {
   var wrapped = ""
-  for index, word in sentence.words().list() {
+  for index, word in sentence.split(' ').list() {
     if index > 0 {
       wrapped.add(if breaks[index] { "\n" } else { " " })
     }
@@ -34,6 +33,12 @@ test "a sentence reads the same wherever its lines break" (breaks: [Bool; 20]) {
     wrapped.add(word)
   }
 
+  wrapped
+}
+
+test "a sentence reads the same wherever its lines break" (breaks: [Bool; 20]) {
+  sentence = sentences[each(0..8)]
+  wrapped = wrapped_at(sentence, breaks)
   [expected] = findings_in(sentence, :exact) else panic("it's one statement")
   expect (wrapped, findings_in(wrapped, :exact).map(finding => finding.check.facts))
     == (wrapped, [expected.check.facts])
@@ -59,4 +64,45 @@ test "a list isn't flagged because a name in it seems to end the sentence" {
 test "a list on one line is still held to its total" {
   expect outcomes("Revenue rose $5.0m, driven by $3.0m from North America and $1.0m from Asia.")
     == [:flagged(:causes)]
+}
+
+const names = """
+  North America|St. Louis|Mt. Vernon|N. America|our European stores|sales in Asia|Acme Pty. Holdings|
+  the New York Stock Exchange|price (mostly Asia)
+  """
+
+// Each is true. X and Y are names.
+const named_lists = [
+  "Sales rose $5.0m, driven by $3.0m from X and $2.0m from Y.",
+  "Sales rose $5.0m, due to three items: $3.0m from X, $1.0m from Y and $1.0m from mix.",
+  "Sales rose $5.0m, driven by $7.0m from X, offset by $2.0m from Y, while costs were steady.",
+  "Sales rose $5.0m, driven by $3.0m from X and stronger demand in Y.",
+  "Sales rose $5.0m, driven by $3.0m from X, among other things.",
+  "Sales were $5.0m, comprising $1.0m from mix, $3.0m from X and $1.0m from Y.",
+  "Sales rose $5.0m, driven by:\n-\u{a0}$3.0m from X\n-\u{a0}$2.0m from Y",
+]
+
+test "a true list is never flagged, whatever it names and wherever its lines break" (
+  picks: [u8; 2],
+  breaks: [u8; 32],
+) {
+  list = named_lists[each(0..7)].replace("X", "<>").replace("Y", pick(names, picks[1]))
+  text = wrapped_at(list.replace("<>", pick(names, picks[0])), breaks.map(at => at % 4 == 1))
+  expect (text, outcomes(text).any(outcome => outcome is :flagged(_))) == (text, false)
+}
+
+test "a list that has plainly ended is added up, whatever follows" {
+  name = each("Asia", "mix", "FX", "Q3")
+  ending = each(
+    "",
+    "\n",
+    ". We are pleased.",
+    ". In Q3, we repaid $2.0m.",
+    ".\nOutlook",
+    "\n\nOutlook",
+    "\n- Outlook",
+    "\nCosts fell $1.0m",
+    "\nCosts were steady",
+  )
+  expect outcomes("Sales rose $5.0m, driven by $3.0m from {name}{ending}")[0] == :flagged(:causes)
 }
