@@ -4,6 +4,7 @@ import ../arithmetic/rounded { hundred_percent }
 import ./cause { Cause, cause_in, is_naming, may_be_level, may_be_size, share_positions }
 import ./clauses { Clause }
 import ./cues { wording_at }
+import ./endings { may_run_on }
 import ./span { Span }
 import ./tokens { Token, meaning_at }
 import ./units { number_words }
@@ -65,7 +66,7 @@ fn Causes.read_items(edit self, tokens: [Token], move: Direction?, text: Str) {
   for item in items_of(tokens) {
     if is_new_subject(item) {
       if may_go_on(item) { @is_complete = false }
-      break
+      return
     }
 
     if is_total(item) { continue }
@@ -91,6 +92,9 @@ fn Causes.read_items(edit self, tokens: [Token], move: Direction?, text: Str) {
       @is_complete = false
     }
   }
+
+  last = tokens.last_where(token => token.meaning is not :stop) else return
+  if may_run_on(last, text.size, text) { @is_complete = false }
 }
 
 // If only some of the figures are in brackets, those may be an accountant's negatives. Under a

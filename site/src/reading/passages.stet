@@ -3,11 +3,13 @@
 import ./cause { is_naming }
 import ./causes { announced_in, causes_after }
 import ./clauses { clauses_of }
+import ./endings { may_run_on, plainly_begins }
 import ./measure { measures_of }
 import ./span { Span }
 import ./statement { Statement, statement_of }
 import ./tokens { Token, meaning_at, tokens_of }
 
+// One that may be cut short keeps its period or line break, so that its reader can tell.
 pub fn passages_of(text: Str) -> List<Span> {
   var passages = List<List<Token>>()
   for sentence in sentences_of(tokens_of(text)) {
@@ -18,7 +20,20 @@ pub fn passages_of(text: Str) -> List<Span> {
     }
   }
 
-  passages.map(tokens => tokens[0].span.through(tokens[tokens.size - 1].span))
+  var spans = List<Span>()
+  for index, tokens in passages {
+    last = tokens[tokens.size - 1]
+    var span = tokens[0].span.through(last.span)
+    if passages.get(index + 1) is some(next)
+        and may_run_on(last, next[0].span.start, text)
+        and not plainly_begins(next) {
+      span.end = next[0].span.start
+    }
+
+    spans.push(span)
+  }
+
+  spans
 }
 
 fn sentences_of(tokens: [Token]) -> List<List<Token>> {

@@ -44,7 +44,7 @@ view Rules() {
   </p>
   <p>
     <strong>"Causes have to reach the total "</strong>
-    "after “driven by” or “due to”, in a sentence or in bullets. “Offset by” takes away. A list that says “mainly” or “including” isn’t added up."
+    "after “driven by” or “due to”, in a sentence or in bullets. “Offset by” takes away. A list that says “mainly” or “including” isn’t added up. Nor is one that may go on past a line break, or past a period as in “St. Louis”."
   </p>
   <p>
     <strong>"“Improved” and “worsened” go by one word: "</strong>
