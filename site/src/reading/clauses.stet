@@ -2,7 +2,7 @@
 //
 // The tokens are first cut into short phrases. A phrase then joins the clause before it if it goes
 // on about the same move, as ", up from $4.1m" does and ", down 2% on last quarter" doesn't.
-import ./cues { Part, is_called_loss, is_called_result, part_of, wording_at }
+import ./cues { Part, is_called_loss, is_called_result, is_for_others, part_of, wording_at }
 import ./figure { Figure }
 import ./measure { measure_of }
 import ./span { Span }
@@ -180,13 +180,25 @@ fn belongs(tokens: [Token], clause: Clause, phrase: Clause) -> Bool {
   opening = tokens[phrase.first].meaning
   if is_break(opening) { return false }
   if not clause.has_figure and clause.words.is_empty() { return true }
-  if phrase.is_idle() { return opening is :comma | :versus }
+  if phrase.is_idle() {
+    return opening is :comma or (opening is :versus and not compares_with_others(tokens, phrase))
+  }
+
   phrase.is_sequel
     and opening is not :joiner
     and (clause.start is none or phrase.start is none)
     and (clause.end is none or phrase.end is none)
     and has_same_basis(clause, phrase)
     and (phrase.words.is_empty() or is_same_move(tokens, clause, phrase))
+}
+
+// Whatever follows "compared with 45% for peers" may be about that comparison.
+fn compares_with_others(tokens: [Token], phrase: Clause) -> Bool {
+  for at in phrase.first..phrase.next {
+    if is_for_others(tokens, at) { return true }
+  }
+
+  false
 }
 
 // As in "Sales improved 12% to $4.6m, down from $4.8m last quarter", which has two moves.

@@ -1,6 +1,7 @@
 // Works out what part a figure or a direction word plays, from the words around it. Whatever is in
 // doubt gets no part, since a wrong guess would flag a sentence that's true.
 import ./figure { Figure }
+import ./periods { begins_with_period }
 import ./tokens { Token, meaning_at }
 import ./vocabulary { Meaning, Wording, transitive_verbs }
 
@@ -10,7 +11,11 @@ pub type Part = start | end | change
 pub fn part_of(tokens: [Token], at: Int, first: Int) -> Part? {
   if is_adjusted(tokens, at) { return none }
   part = try part_by_cue(tokens, at, first)
-  if part == :change and is_share_or_rate(tokens, at) { none } else { part }
+  match part {
+    :change if is_share_or_rate(tokens, at) => none
+    :start if is_for_others(tokens, at) => none
+    else => part
+  }
 }
 
 fn part_by_cue(tokens: [Token], at: Int, first: Int) -> Part? {
@@ -165,6 +170,30 @@ fn is_share_or_rate(tokens: [Token], at: Int) -> Bool {
     and (next == "of"
       or (next == "per" and after is not "share" | "diluted")
       or (next == "a" and after is "week" | "month" | "quarter"))
+}
+
+// As in "compared with 45% for peers". After "from", a figure is the start whatever it's for.
+pub fn is_for_others(tokens: [Token], at: Int) -> Bool {
+  if not tokens[at].is_figure() or meaning_at(tokens, cue_before(tokens, at)) is :from {
+    return false
+  }
+
+  var next = at + 1
+  while meaning_at(tokens, next) is :other | :filler | :basis(_) | :loss | :profit | :of {
+    if tokens[next].text == "for" { return not begins_with_period(tokens[next + 1..]) }
+    next += 1
+  }
+
+  false
+}
+
+// As in "$0.05 per diluted share", "5 cents a share" and "$0.05/share".
+pub fn is_per_share(figure: Figure, tokens: [Token]) -> Bool {
+  next = tokens.find_where(token => token.span.start >= figure.span.end) else return false
+  noun = tokens[next + 1..].first_where(
+    token => token.text is not "basic" | "fully" | "diluted" | "common" | "ordinary"
+  )
+  tokens[next].text is "per" | "a" | "/" and noun?.text == "share"
 }
 
 // "Was" and "of" lead to the ending value, except in "The increase in sales was $0.5m" and

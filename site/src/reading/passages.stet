@@ -101,6 +101,7 @@ pub fn statements_in(passage: Str) -> List<Statement> {
 
     // A cause can be a statement too, as in "driven by cloud, which rose $1m to $3m from $2m".
     if statement.span.start < read_to {
+      statement.drop_moves_per_share(tokens)
       if statement.start is not none and statement.end is not none { statements.push(statement) }
       continue
     }
@@ -109,6 +110,7 @@ pub fn statements_in(passage: Str) -> List<Statement> {
     is_two_faced = measures[index].is_loss and statement.words.all(word => word.has_merit())
     move = if is_two_faced { none } else { statement.direction() }
     if causes_after(clause, move, tokens, passage) is some(causes) { statement.explain(causes) }
+    statement.drop_moves_per_share(tokens)
 
     if says_enough(statement) {
       read_to = statement.span.end

@@ -3,7 +3,7 @@ import ../arithmetic/facts { Direction }
 import ./cause { Cause }
 import ./causes { Causes }
 import ./clauses { Clause, Level, Word, is_pause }
-import ./cues { wording_at }
+import ./cues { is_per_share, wording_at }
 import ./figure { Figure }
 import ./measure { Measure, names_a_loss }
 import ./remarks { remarks_in }
@@ -112,6 +112,15 @@ pub fn Statement.explain(edit self, causes: Causes) {
 
     @span = @span.through(causes.span)
   }
+}
+
+// In "Profit rose $0.05 per share to $4.6m", the change isn't that of the other figures.
+pub fn Statement.drop_moves_per_share(edit self, tokens: [Token]) {
+  has_scale_word =
+    @figures().any(((_, figure)) => figure.scale is :thousand | :million | :billion | :trillion)
+  if not has_scale_word { return }
+  if @change is some(change) and is_per_share(change, tokens) { @change = none }
+  if @percent is some(percent) and is_per_share(percent, tokens) { @percent = none }
 }
 
 // The end if there is one, or else the start.

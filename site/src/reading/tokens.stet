@@ -16,7 +16,7 @@ pub fn Token.is_verb(self) -> Bool { @meaning is :direction(wording) and wording
 // Past either end, it's as if a sentence had ended.
 pub fn meaning_at(tokens: [Token], at: Int) -> Meaning { tokens.get(at)?.meaning else :stop }
 
-const calendar_words = """
+pub const calendar_words = """
   january february march april may june july august september october november december
   jan feb mar apr jun jul aug sep sept oct nov dec week weeks month months quarter quarters year years
   """

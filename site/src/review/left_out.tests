@@ -24,7 +24,8 @@ const periods = """
   the prior-year period|the same period last year|last year|2025|fiscal 2025|FY25|FY 2024/25|Q3|3Q25|
   Q3 2025|the third quarter of 2025|the three months ended June 30, 2025|the 13 weeks to May 3|June|
   the year-ago quarter|the first half|H1|the comparable period in 2025|the year|all of 2025|
-  the previous fiscal year|the year to date|the same period a year earlier|the preceding 90 days
+  the previous fiscal year|the year to date|the same period a year earlier|the preceding 90 days|
+  the 3rd quarter|the linked quarter|the year-end
   """
 
 data Comparison { picks: [u8; 3], end: Tenths, gap: Tenths }

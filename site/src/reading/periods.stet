@@ -1,0 +1,39 @@
+// Knows the words for a period of time.
+import ./cause { is_naming }
+import ./tokens { Token, calendar_words }
+import ./units { number_words }
+
+// Whether these begin with a period, as in "the same quarter last year", and not with a name that
+// only has one in it, as in "the 2025 peer group".
+pub fn begins_with_period(tokens: [Token]) -> Bool {
+  next = tokens.find_where(token => not is_period_word(token) and not may_qualify_period(token))
+    else tokens.size
+  goes_on = tokens.get(next) is some(after)
+    and is_naming(after)
+    and after.text is not "ended" | "ending" | "then" | "before" | "ago" | "amid"
+      | "following" | "given"
+  tokens[..next].any(is_period_word) and not goes_on
+}
+
+// As in "June", "last year", "2025" and "FY25".
+pub fn is_period_word(token: Token) -> Bool {
+  is_code = not token.is_figure()
+    and token.text.bytes.any(byte => byte.is_digit())
+    and token.text.bytes.all(byte => byte.is_digit() or byte is 'q' | 'h' | 'f' | 'c' | 'y')
+  is_code
+    or token.meaning is :basis(:year | :quarter)
+    or token.text is "period" | "periods" | "half" | "day" | "days" | "season" | "ytd"
+    or calendar_words.words().any(word => word == token.text)
+}
+
+const period_qualifiers = """
+  same like comparable corresponding equivalent respective linked prior previous preceding earlier
+  past last trailing this current latest first second third fourth st nd rd th final full whole all
+  end fiscal financial calendar fy / - '
+  """
+
+fn may_qualify_period(token: Token) -> Bool {
+  token.meaning is :filler | :of | :figure(_)
+    or number_words.has(token.text)
+    or period_qualifiers.words().any(word => word == token.text)
+}
