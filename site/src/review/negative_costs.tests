@@ -97,3 +97,9 @@ test "any other negative figure rises towards zero" (
   expect outcomes("{subject} increased {move}.") == [:agrees]
   expect outcomes("{subject} decreased {move}.") == [:flagged(:direction)]
 }
+
+test "a cost with only an end in brackets may fit either way" {
+  text = "Interest expense increased $2.0 million, or 67%, to $(5.0) million."
+  expect outcomes(text) == [:word_unchecked]
+  expect outcomes(text.replace("67%", "50%")) == [:flagged(:percent)]
+}
