@@ -1,5 +1,6 @@
 // Costs that are written as negatives, from the sentence through to its verdict and its fixes.
 import ./better_or_worse { Tenths, first_fix, millions, outcomes, pick }
+import ./check { Outcome }
 import ./fixes { fixes_for }
 
 test "an expense in brackets increases when it gets larger" {
@@ -102,4 +103,26 @@ test "a cost with only an end in brackets may fit either way" {
   text = "Interest expense increased $2.0 million, or 67%, to $(5.0) million."
   expect outcomes(text) == [:word_unchecked]
   expect outcomes(text.replace("67%", "50%")) == [:flagged(:percent)]
+}
+
+// The other figure is the smaller one or the larger, and the percentage is worked out from that.
+test "a cost with one negative figure is flagged just when it fits neither way" (
+  move: Move,
+  notation: Notation,
+) {
+  (from, to) = (100 + move.start, 100 + move.end)
+  if from == to { return }
+  size = (to - from).abs()
+  percent = (200 * size + from) / (2 * from)
+  change = each(millions(size), notation.negative(size))
+  level = each("to {notation.negative(to)}", "from {notation.negative(from)}")
+  opening = "{pick(costs, move.subject)} {pick(verbs, move.verb)} {change}"
+  text = "{opening}, or {percent}%, {level}."
+  expected: Outcome = if text.contains("changed") { :agrees } else { :word_unchecked }
+  expect (text, outcomes(text)) == (text, [expected])
+
+  // That percentage would take a start of almost nothing.
+  if (size - to).abs() > 2 {
+    expect outcomes("{opening}, or 99,000%, {level}.") == [:flagged(:percent)]
+  }
 }
