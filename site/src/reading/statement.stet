@@ -144,8 +144,6 @@ pub fn statement_of(clause: Clause, measure: Measure, tokens: [Token], text: Str
       ""
     },
     words: clause.words,
-    has_negative_costs: measure.is_cost
-      and [clause.start, clause.end].all(level => level?.figure.sign == some(:minus)),
     says_from: own.any(token => token.meaning is :from),
   }
 
@@ -161,10 +159,15 @@ pub fn statement_of(clause: Clause, measure: Measure, tokens: [Token], text: Str
     measure.names_loss or names_a_loss(subject)
   }
 
-  statement.set_levels(clause, is_about_loss, own)
+  statement.set_levels(clause, is_about_loss, measure.is_cost, own)
   statement.direct_merits(statement.better_way(clause, measure))
   for change in clause.changes { statement.add_change(change, own, text) }
   statement.drop_stray_words()
+
+  // By itself, a cost in brackets may be either a charge or a credit.
+  if statement.has_negative_costs and (statement.start is none) != (statement.end is none) {
+    statement.leave_way_open()
+  }
 
   // These come last, so that they're given no direction.
   for remark in remarks {
@@ -197,7 +200,7 @@ fn subject_of(clause: Clause, tokens: [Token]) -> List<Token> {
 }
 
 // A loss is negative beside a profit, but a loss or a cost that "rose" got bigger.
-fn Statement.set_levels(edit self, clause: Clause, is_about_loss: Bool, own: [Token]) {
+fn Statement.set_levels(edit self, clause: Clause, is_about_loss: Bool, is_cost: Bool, own: [Token]) {
   @start = clause.start.map(level => signed(level, is_about_loss))
   @end = clause.end.map(level => signed(level, is_about_loss))
   if (@start, @end) is (some(start), some(end)) and not start.is_like(end) { @start = none }
@@ -207,6 +210,7 @@ fn Statement.set_levels(edit self, clause: Clause, is_about_loss: Bool, own: [To
     if @start != some(start) { @bare_start = start }
   }
 
+  @has_negative_costs = is_cost and @has_only_negatives(clause)
   is_about_size = is_about_loss
     or @has_negative_costs
     or @words.any(word => word.wording.opposite is "widened" | "narrowed")
@@ -224,6 +228,16 @@ fn Statement.set_levels(edit self, clause: Clause, is_about_loss: Bool, own: [To
     is_two_faced = word.wording.form != :verb and clause.start?.is_loss == some(true)
     if is_two_faced or not @is_by_size { word.wording.direction = none }
   }
+}
+
+// Whether its start and its end have brackets or minus signs, or the only one that it has is negative.
+fn Statement.has_only_negatives(self, clause: Clause) -> Bool {
+  if @start is not none and @end is not none {
+    return [clause.start, clause.end].all(level => level?.figure.sign == some(:minus))
+  }
+
+  lone = (if @end is none { clause.start } else { clause.end }) else return false
+  lone.figure.sign == :minus or lone.is_loss == some(true)
 }
 
 // In "Net loss was $(5)m versus $4m", the second figure may be either a loss or a profit.
@@ -249,11 +263,14 @@ fn Statement.better_way(self, clause: Clause, measure: Measure) -> Direction? {
   if @is_by_size { return :fall }
 
   // These figures are profits, or losses with their signs, whatever the subject calls them.
-  if is_result or (measure.is_loss and @level() is not none) { return :rise }
+  if is_result or (measure.is_loss and @level() is not none) { :rise } else { better }
+}
 
-  // By itself, a cost in brackets may be either a charge or a credit.
-  is_lone_negative = (@start is none or @end is none) and @level()?.sign == some(:minus)
-  if measure.is_cost and is_lone_negative { none } else { better }
+// Its figures may then have moved either way. They're flat or not whichever it is.
+fn Statement.leave_way_open(edit self) {
+  for edit word in @words {
+    if word.wording.direction != some(:flat) { word.wording.direction = none }
+  }
 }
 
 fn Statement.direct_merits(edit self, better: Direction?) {

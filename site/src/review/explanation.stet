@@ -103,6 +103,8 @@ fn agreement(check: Check, text: Str) -> Text {
 fn unclear_way(check: Check) -> Str {
   if check.statement.words.any(word => word.has_merit()) {
     "is better here"
+  } else if check.statement.has_negative_costs {
+    "it points for a cost that’s written as a negative"
   } else {
     "the text says they went"
   }

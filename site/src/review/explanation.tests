@@ -33,6 +33,8 @@ test "it says when only rounding saves a figure" {
 test "it says what it didn't check" {
   expect explained("Sales cratered 12% to $4.6m from $4.1m.")
     == "The figures agree, but the word wasn’t checked. The page can’t tell which way the text says they went."
+  expect explained("Interest expense increased $2.0m, or 67%, to $(5.0)m.")
+    == "The figures agree, but the word wasn’t checked. The page can’t tell which way it points for a cost that’s written as a negative."
   expect explained("Sales rose 12% to $4.6m.") == "Found no starting value to check this against."
   expect explained("Sales rose to $4.6m from $4.1m, mainly due to $0.1m from mix.")
     == "These figures can all be true together. The causes weren’t added up, since the list may not be the whole story."

@@ -103,6 +103,8 @@ test "a cost with only an end in brackets may fit either way" {
   text = "Interest expense increased $2.0 million, or 67%, to $(5.0) million."
   expect outcomes(text) == [:word_unchecked]
   expect outcomes(text.replace("67%", "50%")) == [:flagged(:percent)]
+  expect fixes_for(text.replace("67%", "50%"), 0, :exact).map(fix => fix.proposal.offered)
+    == ["$1.7 million", "67%", "$(6.0) million"]
 }
 
 // The other figure is the smaller one or the larger, and the percentage is worked out from that.
@@ -114,7 +116,7 @@ test "a cost with one negative figure is flagged just when it fits neither way" 
   if from == to { return }
   size = (to - from).abs()
   percent = (200 * size + from) / (2 * from)
-  change = each(millions(size), notation.negative(size))
+  change = each(millions(size), Notation.inner.negative(size))
   level = each("to {notation.negative(to)}", "from {notation.negative(from)}")
   opening = "{pick(costs, move.subject)} {pick(verbs, move.verb)} {change}"
   text = "{opening}, or {percent}%, {level}."

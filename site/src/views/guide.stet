@@ -56,7 +56,7 @@ view Rules() {
   </p>
   <p>
     <strong>"A cost in brackets moves by its size. "</strong>
-    "From $(3.0) million to $(5.0) million is an increase in a cost, an expense or cash used. The same goes for minus signs."
+    "From $(3.0) million to $(5.0) million is an increase in a cost, an expense or cash used. The same goes for minus signs. With only one such figure, the rest may fit either way, and the word isn’t checked."
   </p>
   <p>
     <strong>"One scale word can serve two figures, "</strong>
