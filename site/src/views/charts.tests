@@ -60,3 +60,10 @@ test "the total is the end less the start, even if the other figures are a littl
   expect tab.texts(css(".waterfall .value")) == ["$0.50m", "$0.04m", "−$0.04m", "$0.50m"]
   expect tab.texts(css(".explanation")) == ["These figures can all be true together."]
 }
+
+test "a start is shown with the scale word that it shares" {
+  tab = tab_with("Revenue rose 12% from $4.1 to $4.6 million.")
+  expect tab.texts(css(".headline")) == ["Adds up"]
+  expect tab.texts(css(".gauge[data-mark=start] .value"))
+    == ["$4.05 to $4.15 million", "$4.04 to $4.17 million"]
+}
