@@ -1,6 +1,7 @@
 // One figure has a scale word and the other has none, which it may or may not share.
 import ./better_or_worse { Tenths, millions, outcomes }
-import ./check { Outcome }
+import ./check { Outcome, checks_in }
+import ./working { comparisons_of }
 
 test "a guess about a scale word neither flags a true sentence nor ticks a false one" {
   expect outcomes("Sales rose from $500 to $100k.") is not [:flagged(_)]
@@ -66,4 +67,31 @@ test "money that shares a million or more reads as if it had the word itself" (
   opening = "{each("Sales", "Net loss")} {each("rose", "fell")} from €{start}{each("", ".00")}"
   text = "{opening} to €{end}{word}."
   expect (text, outcomes(text)) == (text, outcomes("{opening}{word} to €{end}{word}."))
+}
+
+// Each range in the chart, for a figure and then for what the rest allow.
+fn charted(text: Str) -> List<Text> {
+  comparisons_of(checks_in(text, :exact)[0], text).flat_map(
+    comparison => [some(comparison.stated), comparison.needs].filter_map(
+      value => value.map(given => comparison.range_text(given))
+    )
+  )
+}
+
+test "the chart is the same whether the start shares a scale word or has its own" (
+  low: Tenths,
+  gap: Tenths,
+) {
+  (before, word, after) = each(
+    ("$", " million", ""),
+    ("£", "k", ""),
+    ("", " billion", ""),
+    ("", " million", " euros"),
+    ("-$", "m", ""),
+  )
+  [start, end] = [low + 0, low + gap].map(tenths => "{before}{tenths / 10}.{tenths % 10}")
+    else panic("there are two")
+  opening = "Profit changed {each("", "12% ")}from {start}"
+  text = "{opening}{after} to {end}{word}{after}."
+  expect (text, charted(text)) == (text, charted("{opening}{word}{after} to {end}{word}{after}."))
 }
