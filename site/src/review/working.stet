@@ -20,9 +20,19 @@ pub fn comparison_of(check: Check, role: Role, text: Str) -> Comparison? {
   Comparison {
     role,
     figure,
-    style: style_of(figure, text),
+    style: style_as_read(check.statement, role, figure, text),
     stated: if is_flipped { stated.negated() } else { stated },
     needs: if is_flipped { needs?.negated() } else { needs },
+  }
+}
+
+// A start that shares the end's scale word is shown with it.
+fn style_as_read(statement: Statement, role: Role, figure: Figure, text: Str) -> Style {
+  style = style_of(figure, text)
+  if role == :start and statement.bare_start is not none and statement.end is some(end) {
+    Style { ..style, suffix: style_of(end, text).suffix }
+  } else {
+    style
   }
 }
 
