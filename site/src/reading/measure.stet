@@ -1,17 +1,20 @@
 // Works out what kind of thing a clause is about, from one deciding word of its subject.
 import ../arithmetic/facts { Direction }
 import ./clauses { Clause, is_break, is_pause }
+import ./periods { is_within_period }
 import ./tokens { Token, meaning_at }
 import ./units { by_spelling }
 
 // `better` is the way that it moves when it improves, if that's known. One that `is_loss` is below
 // zero even where its figures have no sign. One that `is_cost` may be written as a negative. A
-// subject `names_loss` even if that isn't its deciding word, as in "Losses caused by storms".
+// subject `names_loss` even if that isn't its deciding word, as in "Losses caused by storms". One
+// that `may_be_cost` names a cost, but has no deciding word to say that it is one.
 pub data Measure {
   better: Direction? = none,
   is_loss: Bool = false,
   is_cost: Bool = false,
   names_loss: Bool = false,
+  may_be_cost: Bool = false,
 }
 
 const loss = Measure { better: :fall, is_loss: true }
@@ -58,7 +61,13 @@ pub fn measure_of(clause: Clause, first: Int, tokens: [Token], text: Str) -> Mea
       else return Measure {})
   if tokens[next].is_verb() and has_object(tokens[next + 1..], text) { return Measure {} }
   subject = subject_in(outside_brackets(tokens[first..next]), text)
-  measure = measure_named(name_in(subject, text), text) else Measure {}
+  name = name_in(subject, text)
+  measure = if links_two_things(name, text) {
+    Measure { may_be_cost: subject.any(token => is_cost_word(token, text)) }
+  } else {
+    measure_named(name, text) else Measure {}
+  }
+
   says_cash_used = subject.map(token => token.text).join(" ").contains("cash used")
   Measure {
     ..measure,
@@ -75,6 +84,25 @@ fn name_in(subject: [Token], text: Str) -> List<Token> {
   }
 
   subject
+}
+
+// As in "debt to EBITDA", "return on sales" and "costs associated with the merger". A "to" at
+// either end is only left over, from "Due to" or "We expect costs to".
+fn links_two_things(name: [Token], text: Str) -> Bool {
+  for at, token in name {
+    has_link =
+      token.span.text_in(text).lower_ascii().words().any(word => word is "to" | "on" | "with")
+    is_left_over = token.text == "to" and (at == 0 or at == name.size - 1)
+    if has_link and not (is_left_over or is_joined(token, text) or is_within_period(name, at)) {
+      return true
+    }
+  }
+
+  false
+}
+
+fn is_cost_word(token: Token, text: Str) -> Bool {
+  measures.get(token.text)?.is_cost == some(true) and not is_joined(token, text)
 }
 
 // A loss may have a comma in its qualifiers, as in "before interest, tax and fees" or "attributable

@@ -15,8 +15,15 @@ pub fn begins_with_period(tokens: [Token]) -> Bool {
   tokens[..next].any(is_period_word) and not goes_on
 }
 
+// As the middle word is in "year to date", "month on month" and "January to March".
+pub fn is_within_period(tokens: [Token], at: Int) -> Bool {
+  if is_period_word(tokens[at]) { return true }
+  (some(before), some(after)) = (tokens.get(at - 1), tokens.get(at + 1)) else return false
+  is_period_word(before) and (is_period_word(after) or after.text == "date")
+}
+
 // As in "June", "last year", "2025" and "FY25".
-pub fn is_period_word(token: Token) -> Bool {
+fn is_period_word(token: Token) -> Bool {
   is_code = not token.is_figure()
     and token.text.bytes.any(byte => byte.is_digit())
     and token.text.bytes.all(byte => byte.is_digit() or byte is 'q' | 'h' | 'f' | 'c' | 'y')

@@ -159,15 +159,15 @@ pub fn statement_of(clause: Clause, measure: Measure, tokens: [Token], text: Str
     measure.names_loss or names_a_loss(subject)
   }
 
-  statement.set_levels(clause, is_about_loss, measure.is_cost, own)
+  may_be_cost = measure.may_be_cost and not is_about_loss
+  statement.set_levels(clause, is_about_loss, measure.is_cost or may_be_cost, own)
   statement.direct_merits(statement.better_way(clause, measure))
   for change in clause.changes { statement.add_change(change, own, text) }
   statement.drop_stray_words()
 
   // By itself, a cost in brackets may be either a charge or a credit.
-  if statement.has_negative_costs and (statement.start is none) != (statement.end is none) {
-    statement.leave_way_open()
-  }
+  has_one_level = (statement.start is none) != (statement.end is none)
+  if statement.has_negative_costs and (has_one_level or may_be_cost) { statement.leave_way_open() }
 
   // These come last, so that they're given no direction.
   for remark in remarks {

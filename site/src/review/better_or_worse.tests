@@ -52,6 +52,21 @@ test "if there's no telling which way is better, only the figures are checked" {
   expect first_fix(wrong) == some(right)
 }
 
+test "a subject with to, on or with has no deciding word, unless that's in a period" {
+  move = each("to 2.5x from 2.1x", "to 2.1x from 2.5x")
+  expect outcomes("Net debt {each("to", "compared with")} EBITDA improved {move}.")
+    == [:word_unchecked]
+  subject = each(
+    "Year to date revenue",
+    "In the year to date revenue",
+    "Revenue year on year",
+    "Revenue from sales to banks",
+    "With strong demand, revenue",
+    "Due to pricing revenue",
+  )
+  expect outcomes("{subject} improved to $4.1m from $4.6m.") == [:flagged(:direction)]
+}
+
 test "words that go wrong together are mended together" {
   expect first_fix("Sales rose to $4m from $5m, an improvement, up 20%.")
     == some("Sales fell to $4m from $5m, a deterioration, down 20%.")
@@ -115,11 +130,14 @@ const higher_is_better = """
   """
 const smaller_is_better = """
   Unit cost|Costs|Income tax expense|Sales and marketing expenses|Net loss|Fixed income losses|
-  Net debt|Bad debts|Revenue churn|Net loss margin|Loss margins|All-in costs
+  Net debt|Bad debts|Revenue churn|Net loss margin|Loss margins|All-in costs|Year to date costs|
+  Month on month churn|January to March expenses|Go-to-market costs|Add-on costs
   """
 const neither_is_better = """
   Headcount|SG&A|The loss ratio|Sales growth rate|Sales and marketing|Cost savings|The deficit|
-  Debt-to-EBITDA|Cost/income|Cash used|Revenue guidance|It
+  Debt-to-EBITDA|Cost/income|Cash used|Revenue guidance|It|Net debt to EBITDA|Return on sales|
+  Interest expense on debt|Costs associated with sales|Debt together with sales|
+  Year to date debt to EBITDA
   """
 
 // None of these has any say in which way is better.

@@ -128,3 +128,32 @@ test "a cost with one negative figure is flagged just when it fits neither way" 
     expect outcomes("{opening}, or 99,000%, {level}.") == [:flagged(:percent)]
   }
 }
+
+const linked_costs = """
+  Costs associated with the merger|Expenses related to the sale of Acme|Interest expense on debt|
+  Costs attributable to the merger|Spending on marketing costs
+  """
+
+test "a negative that may be a cost is only checked for its figures" (
+  move: Move,
+  notation: Notation,
+) {
+  expect outcomes("Costs associated with the merger increased to $(5.0)m from $(3.0)m.")
+    == [:word_unchecked]
+
+  size = (move.end - move.start).abs()
+  opening = "{pick(linked_costs, move.subject)} {pick(verbs.replace("|changed", ""), move.verb)}"
+  levels = "to {notation.negative(move.end)} from {notation.negative(move.start)}"
+  expect outcomes("{opening} {millions(size)} {levels}.") == [:word_unchecked]
+  expect outcomes("{opening} {millions(size + 2)} {levels}.") == [:flagged(:change)]
+}
+
+test "a subject with no deciding word is still checked unless it's a negative cost" {
+  (subject, move) = each(
+    ("Costs associated with the merger", "to $5.0m from $3.0m"),
+    ("Loss on settlement of legal costs", "to $(5.0)m from $(3.0)m"),
+    ("Return on low-cost funds", "to (3.0)% from (5.0)%"),
+  )
+  expect outcomes("{subject} increased {move}.") == [:agrees]
+  expect outcomes("{subject} decreased {move}.") == [:flagged(:direction)]
+}

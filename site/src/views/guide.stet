@@ -52,11 +52,11 @@ view Rules() {
   </p>
   <p>
     <strong>"It can’t always tell which way is better. "</strong>
-    "For any other subject the figures are checked and the word isn’t. One word can also mislead: “debt to EBITDA” is taken for EBITDA."
+    "For any other subject the figures are checked and the word isn’t. That goes too if what’s left of the subject has “to”, “on” or “with”, as “debt to EBITDA” does, outside a period such as “year to date”. One word can still mislead: “debt over EBITDA” is taken for EBITDA."
   </p>
   <p>
     <strong>"A cost in brackets moves by its size. "</strong>
-    "From $(3.0) million to $(5.0) million is an increase in a cost, an expense or cash used. The same goes for minus signs. With only one such figure, the rest may fit either way, and the word isn’t checked."
+    "From $(3.0) million to $(5.0) million is an increase in a cost, an expense or cash used. The same goes for minus signs. With only one such figure, or a subject such as “costs associated with the merger”, the figures may fit either way and the word isn’t checked. A loss always moves by its size."
   </p>
   <p>
     <strong>"One scale word can serve two figures, "</strong>
