@@ -1,4 +1,5 @@
 // Gives each word, phrase, figure and mark its meaning.
+import ./closings { simplify_closings }
 import ./figure { Figure, Hedge, figure_at }
 import ./fragments { is_fragment }
 import ./pieces { Piece, phrase_at, pieces_of, text_at }
@@ -37,6 +38,7 @@ pub fn tokens_of(text: Str) -> List<Token> {
     at = next
   }
 
+  simplify_closings(edit tokens)
   tokens
 }
 

@@ -63,8 +63,12 @@ view Rules() {
     "as in “from $4.1 to $4.6 million”. Money shares “million” or a larger word for certain. Otherwise, if a sentence is only true one way, as “rose from $500 to $100k” is, it shows as “Scale unclear”."
   </p>
   <p>
+    <strong>"A closing phrase is about the figures before it, "</strong>
+    "as in “, which was an increase of 11%”, if the sentence ends there and it names no other comparison. A second percentage isn’t checked."
+  </p>
+  <p>
     <strong>"Only tinted figures were read. "</strong>
-    "It knows the usual English for a move, and checks each statement by itself. Click a sentence to see which part each figure was given."
+    "It knows the usual English for a move, and checks each statement by itself. It leaves out a compared figure that’s “for” anything but a period, and a change per share beside amounts with a scale word. Click a sentence to see which part each figure was given."
   </p>
 }
 
