@@ -58,6 +58,7 @@ pub fn limits_of(facts: Facts, sign: StartSign) -> List<Limit> {
   }
 
   var found: List<Limit> = [Limit { x_times: 1 }]
+  if facts.is_never_negative { found.push(Limit { x_times: sign.per_x }) }
   found.append(direction_limits(facts.directions))
   found.append(amount_limits(sign.per_x, 0, facts.start))
   found.append(amount_limits(sign.per_x, 1, facts.end))

@@ -7,7 +7,8 @@ pub type Direction = rise | fall | flat
 pub type Total = change | percent | end
 
 // Every figure has its sign, so "fell 3%" has a negative percentage. When the start and the end are
-// rates themselves, the change is in percentage points.
+// rates themselves, the change is in percentage points. The start of a thing that
+// `is_never_negative` is zero or more.
 pub data Facts {
   directions: List<Direction> = [],
   start: Rounded? = none,
@@ -16,6 +17,7 @@ pub data Facts {
   percent: Rounded? = none,
   causes: List<Rounded> = [],
   total: Total = :change,
+  is_never_negative: Bool = false,
 }
 
 // The values before they were rounded. Each is a fraction over `per`, so it may have any precision.
@@ -32,6 +34,7 @@ pub spec fn is_true_of(facts: Facts, actual: Actual) -> Bool {
 
   actual.per > 0
     and (every direction in facts.directions { describes(direction, change) })
+    and (actual.start >= 0 or not facts.is_never_negative)
     and rounds_to(actual.start, actual.per, facts.start)
     and rounds_to(actual.end, actual.per, facts.end)
     and rounds_to(change, actual.per, facts.change)

@@ -13,6 +13,7 @@ pub data Measure {
   better: Direction? = none,
   is_loss: Bool = false,
   is_cost: Bool = false,
+  is_revenue: Bool = false,
   names_loss: Bool = false,
   may_be_cost: Bool = false,
 }
@@ -20,7 +21,8 @@ pub data Measure {
 const loss = Measure { better: :fall, is_loss: true }
 
 const measures = by_spelling<Measure>([
-  (Measure { better: :rise }, "revenue, revenues, sale, sales, profit, profits, income, incomes"),
+  (Measure { better: :rise, is_revenue: true }, "revenue, revenues, sale, sales"),
+  (Measure { better: :rise }, "profit, profits, income, incomes"),
   (Measure { better: :rise }, "earning, earnings, ebitda, ebitdas, eps, margin, margins"),
   (Measure { better: :fall, is_cost: true }, "cost, costs, expense, expenses"),
   (Measure { better: :fall }, "debt, debts, churn, churns"),

@@ -15,7 +15,8 @@ pub type Role = start | end | change | percent | cause(Int)
 // In one that `is_by_size`, a start and an end that are negative have lost their signs. They're
 // losses, unless it `has_negative_costs`, as an income statement does. One that `says_from` tells
 // of a move, and doesn't just set two figures side by side. If its start was given the end's scale
-// word, `bare_start` is that start as it stands.
+// word, `bare_start` is that start as it stands. One `is_about_revenue` if its deciding word is
+// revenue or sales.
 pub data Statement {
   span: Span,
   subject: Text,
@@ -29,6 +30,7 @@ pub data Statement {
   is_by_size: Bool = false,
   has_negative_costs: Bool = false,
   says_from: Bool = false,
+  is_about_revenue: Bool = false,
 }
 
 pub spec fn figure_in(statement: Statement, role: Role) -> Figure? {
@@ -145,6 +147,7 @@ pub fn statement_of(clause: Clause, measure: Measure, tokens: [Token], text: Str
     },
     words: clause.words,
     says_from: own.any(token => token.meaning is :from),
+    is_about_revenue: measure.is_revenue and not may_end_at_price(clause, own),
   }
 
   remarks = remarks_in(clause, own)
@@ -176,6 +179,13 @@ pub fn statement_of(clause: Clause, measure: Measure, tokens: [Token], text: Str
 
   statement.words.sort_by(word => word.span.start)
   statement
+}
+
+// In "Sales rose $50m at $20 per unit", the second figure isn't what sales came to.
+fn may_end_at_price(clause: Clause, own: [Token]) -> Bool {
+  end = clause.end?.figure else return false
+  cue = own.last_where(token => token.span.end <= end.span.start)
+  end.scale is :hundredth | :unit and cue?.text == "at"
 }
 
 // The words that lead up to the first verb or figure, back as far as a comma.

@@ -31,6 +31,12 @@ pub fn checks_in(passage: Str, zeros: Zeros) -> List<Check> {
   statements_in(passage).map(statement => check_of(statement, zeros))
 }
 
+// Whether its figures are only in conflict, as far as they got, because a start can't be negative.
+pub fn Check.needs_negative_start(self) -> Bool {
+  @facts.is_never_negative
+    and stages_passed(judge(Facts { ..@facts, is_never_negative: false })) > stages_passed(@verdict)
+}
+
 fn check_of(statement: Statement, zeros: Zeros) -> Check {
   spec is_possible = has_true_reading(statement, zeros)
     or (may_be_bare(statement)
@@ -44,6 +50,13 @@ fn check_of(statement: Statement, zeros: Zeros) -> Check {
 
   // Being true without a shared scale word only puts it in doubt.
   claim if not has_true_reading(statement, zeros) { result.outcome is :flagged(_) | :scale_unclear }
+
+  // A slip of scale such as "Revenue rose $500 million to $4.6 million" is flagged.
+  claim every word in statement.words {
+    if word.wording.direction == some(:rise) and rises_by_more_than_its_end(statement, zeros) {
+      result.outcome is :flagged(_)
+    }
+  }
 
   // Money in millions or more has no such excuse, even if the word is shared.
   claim if starts_in_millions_of_money(statement) and not has_true_reading(statement, zeros) {
@@ -97,6 +110,16 @@ spec fn has_true_reading(statement: Statement, zeros: Zeros) -> Bool {
   any facts: Facts {
     is_reading_of(statement, zeros, facts) and could_be_true(facts)
   }
+}
+
+spec fn rises_by_more_than_its_end(statement: Statement, zeros: Zeros) -> Bool {
+  (none, some(end), some(change)) =
+    (statement.start, statement.end, statement.change) else return false
+  statement.is_about_revenue
+    and not statement.is_by_size
+    and (end.unit, end.sign) == (:money, :unsigned)
+    and 0 < end.value
+    and end.size(zeros).range.high < change.size(zeros).range.low
 }
 
 spec fn starts_in_millions_of_money(statement: Statement) -> Bool {

@@ -19,6 +19,7 @@ pub table headline(outcome: Outcome) -> Str {
 pub fn explanation(check: Check, text: Str) -> Text {
   main = match check.outcome {
     :flagged(:direction) => wrong_direction(check, text)
+    :flagged(:change | :percent | :causes) if check.needs_negative_start() => "To end at {quoted(check, :end, text)}, it would have had to start below zero, which revenue and sales can’t."
     :flagged(:change) => misfit(check, :change, text)
     :flagged(:percent) => misfit(check, :percent, text)
     :flagged(:causes) => missed_total(check, text)

@@ -39,8 +39,16 @@ pub spec fn is_reading_as(
     and is_fact_for(statement.end, true, :as_written, zeros, facts.end)
     and is_fact_for(statement.change, is_rise, signs, zeros, facts.change)
     and is_fact_for(statement.percent, is_rise, signs, zeros, facts.percent)
+    and facts.is_never_negative == has_unstated_revenue(statement)
     and may_be_total(statement, facts.total)
     and has_causes(statement, is_rise or facts.total == :end, signs, zeros, facts.causes)
+}
+
+// Revenue that ends as an amount above zero, from a start that isn't given.
+spec fn has_unstated_revenue(statement: Statement) -> Bool {
+  end = statement.end else return false
+  is_above_zero = end.value > 0 and end.sign != :minus and not statement.is_by_size
+  statement.is_about_revenue and statement.start is none and is_above_zero and not is_rate(end)
 }
 
 spec fn is_fact_for(

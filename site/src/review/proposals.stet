@@ -1,6 +1,6 @@
 // Thinks of ways to mend a statement. It needn't be right, since fixes.stet tries each one.
-import ../arithmetic/facts { Direction }
-import ../arithmetic/rounded { max_percent }
+import ../arithmetic/facts { Direction, Facts }
+import ../arithmetic/rounded { Rounded, Scale, max_percent }
 import ../reading/clauses { Word }
 import ../reading/figure { Figure }
 import ../reading/span { Span }
@@ -153,9 +153,26 @@ fn refitted(check: Check, role: Role, figure: Figure, text: Str) -> List<Proposa
     if role == :end { offers.push(style.size_in_own_scale(value.written)) }
   }
 
+  if check.needs_negative_start() {
+    offers.extend(possible_values(check, role, figure).map(value => style.size(value)))
+  }
+
   if role is :change | :percent and figure.sign != :unsigned {
     offers.push(style.signed(figure.value))
   }
 
   offers.map(after => Proposal(:figure(role), replacing(text, figure.span, after)))
+}
+
+// Where a rise is larger than its end, no one value is implied. The likeliest slip is in a scale
+// word, and a start of zero would always do.
+fn possible_values(check: Check, role: Role, figure: Figure) -> List<i128> {
+  var values = List<i128>()
+  if figure.scale.size > Scale.unit.size {
+    values.push(if role == :end { figure.value * 1000 } else { figure.value / 1000 })
+  }
+
+  from_zero = Check { ..check, facts: Facts { ..check.facts, start: Rounded(0, 0) } }
+  if fitting_value(from_zero, role) is some(value) { values.push(value.written) }
+  values
 }

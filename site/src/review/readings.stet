@@ -62,6 +62,11 @@ fn readings_of_move(
     end: statement.end.map(figure => signed(figure, true, :as_written, zeros)),
     change: statement.change.map(figure => signed(figure, is_rise, signs, zeros)),
     percent: statement.percent.map(figure => signed(figure, is_rise, signs, zeros)),
+    is_never_negative: statement.is_about_revenue
+      and statement.start is none
+      and not statement.is_by_size
+      and statement.end is some(Figure { unit: :money | :count, sign: :unsigned | :plus, value, .. })
+      and value > 0,
   }
 
   var readings = List<Facts>()

@@ -9,6 +9,7 @@ spec fn fits(point: Point, facts: Facts, sign: StartSign) -> Bool {
   point.per > 0
     and point.x >= 0
     and (every direction in facts.directions { describes(direction, point.y) })
+    and (start >= 0 or not facts.is_never_negative)
     and rounds_to(start, point.per, facts.start)
     and rounds_to(start + point.y, point.per, facts.end)
     and rounds_to(point.y, point.per, facts.change)
