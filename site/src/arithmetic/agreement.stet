@@ -3,8 +3,8 @@
 // Let x be the size of the start divided by 100%, and y the change. Every fact is then a
 // straight-line limit on x and y, even a percentage, which says that y / x is in some range.
 import ./facts {
-  Actual, Direction, Facts, actual_total, could_be_true, describes, has_its_percent, is_in,
-  is_true_of, percent_rounds_to, rounds_to,
+  Actual, Direction, Facts, actual_total, could_be_true, goes_its_way, has_its_percent, is_flat, is_in,
+  is_slight, is_true_of, percent_rounds_to, rounds_to, rounds_to_digits,
 }
 import ./limits { Limit, Point, can_meet, meets, meets_all }
 import ./rounded { Rounded, hundred_percent, max_percent, sum_of }
@@ -17,12 +17,26 @@ pub table StartSign | per_x: i128 {
   negative          | -hundred_percent
 }
 
+// The two ways to be flat are tried apart too.
+pub type Flatness = slight | rounds_alike
+
 pub fn could_agree(facts: Facts) -> Bool {
   claim every actual: Actual {
     if is_true_of(facts, actual) { result }
   }
 
   // Figures that can't agree are caught.
+  claim if result { could_be_true(facts) }
+
+  could_agree_by(facts, :slight)
+    or (facts.directions.has(:flat) and could_agree_by(facts, :rounds_alike))
+}
+
+fn could_agree_by(facts: Facts, flatness: Flatness) -> Bool {
+  claim every actual: Actual {
+    if is_true_of(facts, actual) and flatness == flatness_of(facts, actual) { result }
+  }
+
   claim if result { could_be_true(facts) }
 
   prove every sign: StartSign {
@@ -33,7 +47,11 @@ pub fn could_agree(facts: Facts) -> Bool {
     fitting_point_is_true(point, facts, sign)
   }
 
-  can_meet(limits_of(facts, :positive)) or can_meet(limits_of(facts, :negative))
+  can_meet(limits_of(facts, :positive, flatness)) or can_meet(limits_of(facts, :negative, flatness))
+}
+
+spec fn flatness_of(facts: Facts, actual: Actual) -> Flatness {
+  if facts.directions.has(:flat) and not is_slight(actual.start, actual.end) { :rounds_alike } else { :slight }
 }
 
 spec fn sign_of(actual: Actual) -> StartSign {
@@ -48,9 +66,9 @@ spec fn point_of(actual: Actual) -> Point {
   }
 }
 
-pub fn limits_of(facts: Facts, sign: StartSign) -> List<Limit> {
+pub fn limits_of(facts: Facts, sign: StartSign, flatness: Flatness) -> List<Limit> {
   claim every actual: Actual {
-    if is_true_of(facts, actual) and sign == sign_of(actual) { meets_all(point_of(actual), result) }
+    if is_true_of(facts, actual) and sign == sign_of(actual) and flatness == flatness_of(facts, actual) { meets_all(point_of(actual), result) }
   }
 
   claim every point: Point {
@@ -60,6 +78,7 @@ pub fn limits_of(facts: Facts, sign: StartSign) -> List<Limit> {
   var found: List<Limit> = [Limit { x_times: 1 }]
   if facts.is_never_negative { found.push(Limit { x_times: sign.per_x }) }
   found.append(direction_limits(facts.directions))
+  found.append(flat_limits(facts, sign, flatness))
   found.append(amount_limits(sign.per_x, 0, facts.start))
   found.append(amount_limits(sign.per_x, 1, facts.end))
   found.append(amount_limits(0, 1, facts.change))
@@ -68,27 +87,49 @@ pub fn limits_of(facts: Facts, sign: StartSign) -> List<Limit> {
   found
 }
 
-// "Flat" is a change of exactly zero, so it takes two limits.
 fn direction_limits(directions: [Direction]) -> List<Limit> {
   claim every actual: Actual {
-    if actual.per > 0
-        and (every direction in directions { describes(direction, actual.end - actual.start) }) {
+    if actual.per > 0 and goes_its_way(actual.end - actual.start, directions) {
       meets_all(point_of(actual), result)
     }
   }
 
   claim every point: Point {
-    if meets_all(point, result) {
-      every direction in directions { describes(direction, point.y) }
-    }
+    if meets_all(point, result) { goes_its_way(point.y, directions) }
   }
 
   var found = List<Limit>()
   if directions.has(:rise) { found.push(Limit { y_times: 1, is_strict: true }) }
   if directions.has(:fall) { found.push(Limit { y_times: -1, is_strict: true }) }
-  if directions.has(:flat) { found.extend([Limit { y_times: 1 }, Limit { y_times: -1 }]) }
   found
 }
+
+const flat_percent = hundred_percent / 200
+
+fn flat_limits(facts: Facts, sign: StartSign, flatness: Flatness) -> List<Limit> {
+  claim every actual: Actual {
+    if is_true_of(facts, actual) and sign == sign_of(actual) and flatness == flatness_of(facts, actual) {
+      meets_all(point_of(actual), result)
+    }
+  }
+
+  claim every point: Point {
+    if meets_all(point, result) { fits_flat(point, facts, sign) }
+  }
+
+  if not facts.directions.has(:flat) { return [] }
+  if flatness == :slight {
+    return [Limit { x_times: flat_percent, y_times: 1 }, Limit { x_times: flat_percent, y_times: -1 }]
+  }
+
+  end = facts.end else return [unmeetable]
+  reach = min(end.written - end.range.low, end.range.high - end.written)
+  if reach < 0 { return [unmeetable] }
+  digits = Rounded(end.written, 2 * reach)
+  amount_limits(sign.per_x, 0, digits) + amount_limits(sign.per_x, 1, digits)
+}
+
+const unmeetable = Limit { plus: -1 }
 
 // Keeps `x_times * x + y_times * y` inside the figure's range.
 fn amount_limits(x_times: i128, y_times: i128, figure: Rounded?) -> List<Limit> {

@@ -33,7 +33,8 @@ pub spec fn is_true_of(facts: Facts, actual: Actual) -> Bool {
   has_percent = facts.percent is not none or (facts.total == :percent and facts.causes.size > 0)
 
   actual.per > 0
-    and (every direction in facts.directions { describes(direction, change) })
+    and goes_its_way(change, facts.directions)
+    and (is_flat(actual, facts.end) or not facts.directions.has(:flat))
     and (actual.start >= 0 or not facts.is_never_negative)
     and rounds_to(actual.start, actual.per, facts.start)
     and rounds_to(actual.end, actual.per, facts.end)
@@ -47,12 +48,25 @@ pub spec fn could_be_true(facts: Facts) -> Bool {
   any actual: Actual { is_true_of(facts, actual) }
 }
 
-pub spec fn describes(direction: Direction, change: Int) -> Bool {
-  match direction {
-    :rise => change > 0
-    :fall => change < 0
-    :flat => change == 0
-  }
+pub spec fn goes_its_way(change: Int, directions: [Direction]) -> Bool {
+  (change > 0 or not directions.has(:rise)) and (change < 0 or not directions.has(:fall))
+}
+
+// The move is at most 0.5% of the start, or the start and the end both round to the end's figure.
+pub spec fn is_flat(actual: Actual, end: Rounded?) -> Bool {
+  is_slight(actual.start, actual.end)
+    or (rounds_to_digits(actual.start, actual.per, end)
+      and rounds_to_digits(actual.end, actual.per, end))
+}
+
+pub spec fn is_slight(start: Int, end: Int) -> Bool { 200 * (end - start).abs() <= start.abs() }
+
+// A hedge opens one side of a range, but $9m doesn't round to "over $4m". So this reaches only as far
+// as the nearer side does.
+pub spec fn rounds_to_digits(value: Int, per: Int, figure: Rounded?) -> Bool {
+  given = figure else return false
+  reach = min(given.written - given.range.low, given.range.high - given.written)
+  (given.written - reach) * per <= value <= (given.written + reach) * per
 }
 
 pub spec fn rounds_to(value: Int, per: Int, figure: Rounded?) -> Bool {

@@ -1,6 +1,6 @@
 // Works out what values the other figures leave for one of them. These answers are only shown or
 // offered, and never decide what's flagged.
-import ./agreement { StartSign, could_agree, limits_of }
+import ./agreement { Flatness, StartSign, could_agree, limits_of }
 import ./facts { Facts, Total }
 import ./limits { Limit, can_meet }
 import ./rounded { Range, Rounded, hundred_percent, max_amount, max_percent, sum_of }
@@ -16,17 +16,27 @@ pub table quantity_of(total: Total) -> Quantity {
 // It's none if the facts don't pin the quantity down, or if they can't agree.
 fn room_for(facts: Facts, quantity: Quantity) -> Range? {
   if not could_agree(facts) { return none }
-  if Quantity.all.count(known => is_given(facts, known)) < 2 {
+  is_flat_at_level =
+    facts.directions.has(:flat) and (is_given(facts, :start) or is_given(facts, :end))
+  if Quantity.all.count(known => is_given(facts, known)) < 2 and not is_flat_at_level {
     return given(facts, quantity)?.range
   }
 
-  signs = StartSign.all.filter(sign => can_meet(limits_of(facts, sign)))
+  signs = StartSign.all.filter(sign => not regions_of(facts, sign).is_empty())
   first = try room_with_sign(facts, quantity, signs[0])
 
   // A rise of $1m and 10% could be from minus $10m, but nobody would mean that.
   if signs.size == 1 or (facts.start is none and is_given(facts, :percent)) { return first }
   second = try room_with_sign(facts, quantity, signs[1])
   Range { low: min(first.low, second.low), high: max(first.high, second.high) }
+}
+
+// The limits that can be met with this sign. There may be one lot for each way of being flat.
+fn regions_of(facts: Facts, sign: StartSign) -> List<List<Limit>> {
+  Flatness.all
+    .filter(flatness => flatness == :slight or facts.directions.has(:flat))
+    .map(flatness => limits_of(facts, sign, flatness))
+    .filter(limits => can_meet(limits))
 }
 
 // The quantity's range, along with the value in it that a reader would expect.
@@ -45,20 +55,26 @@ pub fn implied(facts: Facts, quantity: Quantity) -> Rounded? {
 }
 
 // What a calculator would give from the figures as they're written. Those may only agree before
-// rounding, so it's tried with fewer and fewer of them, down to the start and the end.
+// rounding, so it's tried with fewer and fewer of them, down to the start and the end. Failing
+// those, "flat" is no change.
 fn calculated(facts: Facts, quantity: Quantity) -> List<i128> {
-  attempts = [
+  var attempts: List<Facts> = [
     facts,
     Facts { ..facts, causes: [] },
     Facts { ..facts, causes: [], percent: none },
     Facts { start: facts.start, end: facts.end },
   ]
+  if facts.directions.has(:flat) {
+    attempts.push(Facts { start: facts.start, end: facts.end, change: Rounded(0, 0) })
+  }
+
   attempts.filter_map(attempt => room_for(as_exact(attempt), quantity)?.middle())
 }
 
 fn as_exact(facts: Facts) -> Facts {
   Facts {
     ..facts,
+    directions: facts.directions.filter(direction => direction != :flat),
     start: facts.start.map(exactly),
     end: facts.end.map(exactly),
     change: facts.change.map(exactly),
@@ -75,7 +91,6 @@ fn given(facts: Facts, quantity: Quantity) -> Rounded? {
   stated: Rounded? = match quantity {
     :start => facts.start
     :end => facts.end
-    :change if facts.directions.has(:flat) => Rounded(0, 0)
     :change => facts.change
     :percent => facts.percent
   }
@@ -97,7 +112,7 @@ const fence: List<Limit> = [
 // The limits mark out a polygon, and each quantity is largest and smallest at one of its corners.
 fn room_with_sign(facts: Facts, quantity: Quantity, sign: StartSign) -> Range? {
   var values = List<i128>()
-  for corner in corners_of(limits_of(facts, sign) + fence) {
+  for corner in regions_of(facts, sign).flat_map(limits => corners_of(limits + copy fence)) {
     if corner.x == farthest_x * corner.per { return none }
 
     values.push(match quantity {

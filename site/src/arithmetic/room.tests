@@ -47,3 +47,10 @@ test "a percentage is flagged just when it misses its room" (start: i8, end: i8,
   overlaps = percent.range.low <= room.high and room.low <= percent.range.high
   expect (judge(Facts { ..facts, percent }) == :agrees) == overlaps
 }
+
+test "flat is no change as written, with room for half a percent or for the end's rounding" {
+  expect implied(Facts { directions: [:flat], end: whole(10) }, :change)
+    == some(Rounded { written: 0, range: Range { low: -one, high: one } })
+  expect implied(Facts { directions: [:flat], start: Rounded(1000 * one, 0) }, :end)
+    == some(Rounded { written: 1000 * one, range: Range { low: 995 * one, high: 1005 * one } })
+}

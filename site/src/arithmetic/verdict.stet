@@ -1,6 +1,6 @@
 // The rules about what's flagged and what's accepted.
 import ./agreement { could_agree }
-import ./facts { Actual, Direction, Facts, could_be_true, is_true_of }
+import ./facts { Actual, Direction, Facts, could_be_true, is_slight, is_true_of }
 import ./rounded { Rounded }
 
 // Facts are taken on in this order, and a conflict is named for the first that doesn't fit. The
@@ -31,7 +31,7 @@ pub fn judge(facts: Facts) -> Verdict {
   claim if result is :agrees and facts.start is some(start) and facts.end is some(end) {
     (end.written >= start.written or not facts.directions.has(:rise))
       and (end.written <= start.written or not facts.directions.has(:fall))
-      and (end.written == start.written or not facts.directions.has(:flat))
+      and (is_slight(start.written, end.written) or not facts.directions.has(:flat))
   }
 
   // Where rounding can't excuse the word, it's the word that's flagged.
@@ -67,7 +67,8 @@ pub spec fn goes_against(direction: Direction, move: Rounded?) -> Bool {
   match direction {
     :rise => range.high <= 0
     :fall => range.low >= 0
-    :flat => range.low > 0 or range.high < 0
+    // Any move is flat from a start that's large enough.
+    :flat => false
   }
 }
 
@@ -82,12 +83,12 @@ fn is_possible(direction: Direction, facts: Facts) -> Bool {
     if is_true_of(facts, actual) and facts.directions.has(direction) { result }
   }
 
-  if facts.directions.any(other => other != direction) { return false }
+  if facts.directions.has(:rise) and facts.directions.has(:fall) { return false }
   (some(start), some(end)) = (facts.start, facts.end) else return true
   match direction {
     :rise => end.range.high > start.range.low
     :fall => end.range.low < start.range.high
-    :flat => end.range.high >= start.range.low and end.range.low <= start.range.high
+    :flat => could_agree(Facts { directions: facts.directions, start, end })
   }
 }
 
@@ -97,6 +98,6 @@ pub fn is_as_written(direction: Direction, facts: Facts) -> Bool {
   match direction {
     :rise => end.written >= start.written
     :fall => end.written <= start.written
-    :flat => end.written == start.written
+    :flat => 200 * (end.written - start.written).abs() <= start.written.abs()
   }
 }

@@ -85,3 +85,28 @@ test "a start that's written as zero may have been small enough for any large pe
   expect judge(Facts { ..facts, percent: whole(9000) }) == :agrees
   expect judge(Facts { ..facts, percent: whole(100) }) == :conflict(:percent)
 }
+
+type Level = Int where -700 <= it <= 700
+
+// The start is in tenths and the end is whole. The model tries every pair of values in twentieths,
+// which takes in the ends of both ranges, and so the pair that comes nearest to being flat.
+test "flat matches a search of the unrounded values" (end: Level, gap: i8) {
+  start = 10 * end + gap / 2
+  var could_be_flat = false
+  for from in 2 * start - 1..=2 * start + 1 {
+    for to in 20 * end - 10..=20 * end + 10 {
+      rounds_alike = (from - 20 * end).abs() <= 10
+      if rounds_alike or F64((to - from).abs()) <= F64(from.abs()) / 200.0 { could_be_flat = true }
+    }
+  }
+
+  expected: Verdict = if not could_be_flat {
+    :conflict(:direction)
+  } else if F64((10 * end - start).abs()) > F64(start.abs()) / 200.0 {
+    :too_rounded
+  } else {
+    :agrees
+  }
+
+  expect judge(Facts { directions: [:flat], start: tenths(start), end: whole(end) }) == expected
+}

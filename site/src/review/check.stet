@@ -1,5 +1,5 @@
 // Checks a statement, and names what's wrong with it.
-import ../arithmetic/facts { Direction, Facts, could_be_true }
+import ../arithmetic/facts { Direction, Facts, could_be_true, is_slight }
 import ../arithmetic/room { implied }
 import ../arithmetic/verdict { Stage, Verdict, goes_against, judge }
 import ../reading/figure { Figure, Zeros }
@@ -153,7 +153,7 @@ spec fn levels_deny(direction: Direction, statement: Statement) -> Bool {
   match direction {
     :rise => as_written(end) < as_written(start)
     :fall => as_written(end) > as_written(start)
-    :flat => as_written(end) != as_written(start)
+    :flat => not is_slight(as_written(start), as_written(end))
   }
 }
 

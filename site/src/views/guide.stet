@@ -63,6 +63,10 @@ view Rules() {
     "as in “from $4.1 to $4.6 million”. Money shares “million” or a larger word for certain. Otherwise, if a sentence is only true one way, as “rose from $500 to $100k” is, it shows as “Scale unclear”."
   </p>
   <p>
+    <strong>"“Flat” and “unchanged” allow a small move: "</strong>
+    "up to 0.5% of the start, or any where the start and the end both round to the end’s figure. Figures that are written over 0.5% apart are “Too rounded to confirm” at best."
+  </p>
+  <p>
     <strong>"Revenue and sales don’t start below zero, "</strong>
     "so “Revenue rose $500 million to $4.6 million” is flagged. That’s where no start is given and the end is above zero. Anything else may start below zero."
   </p>

@@ -8,7 +8,8 @@ spec fn fits(point: Point, facts: Facts, sign: StartSign) -> Bool {
 
   point.per > 0
     and point.x >= 0
-    and (every direction in facts.directions { describes(direction, point.y) })
+    and goes_its_way(point.y, facts.directions)
+    and fits_flat(point, facts, sign)
     and (start >= 0 or not facts.is_never_negative)
     and rounds_to(start, point.per, facts.start)
     and rounds_to(start + point.y, point.per, facts.end)
@@ -16,6 +17,12 @@ spec fn fits(point: Point, facts: Facts, sign: StartSign) -> Bool {
     and (facts.percent is none or point.x > 0)
     and percent_rounds_to(point.y, point.x, facts.percent)
     and fits_causes(point, facts, sign)
+}
+
+spec fn fits_flat(point: Point, facts: Facts, sign: StartSign) -> Bool {
+  start = sign.per_x * point.x
+  move = Actual { start, end: start + point.y, percent: 0, causes: [], per: point.per }
+  is_flat(move, facts.end) or not facts.directions.has(:flat)
 }
 
 spec fn fits_causes(point: Point, facts: Facts, sign: StartSign) -> Bool {
@@ -111,7 +118,7 @@ proof fn fitting_point_is_true(point: Point, facts: Facts, sign: StartSign) {
   (actual, wider) = (actual_of(point, facts, sign), max(point.x, 1))
   prove actual.per > 0
   prove actual.end - actual.start == point.y * wider
-  prove every direction in facts.directions { describes(direction, point.y * wider) }
+  prove goes_its_way(point.y * wider, facts.directions)
   widening_keeps_rounding(sign.per_x * point.x, point.per, facts.start, wider)
   widening_keeps_rounding(sign.per_x * point.x + point.y, point.per, facts.end, wider)
   widening_keeps_rounding(point.y, point.per, facts.change, wider)
