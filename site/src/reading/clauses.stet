@@ -13,6 +13,8 @@ pub data Word { span: Span, wording: Wording }
 
 pub fn Word.has_merit(self) -> Bool { @wording.merit is not none }
 
+pub fn Word.is_flat(self) -> Bool { @wording.direction == some(:flat) }
+
 fn Word.is_plain_verb(self) -> Bool {
   @wording.form == :verb and @wording.direction is some(:rise | :fall) and not @wording.is_of_pace
 }
@@ -121,7 +123,7 @@ fn Clause.absorb(edit self, phrase: Clause) {
   // "Margin improved, falling to 38%" still says that it got better, and "rose, up 5%" that it
   // rose.
   if not @has_figure and not phrase.words.is_empty() {
-    @words.retain(word => word.has_merit() or word.is_plain_verb())
+    @words.retain(word => word.has_merit() or word.is_plain_verb() or word.is_flat())
   }
 
   @next = phrase.next
@@ -228,6 +230,11 @@ fn is_same_move(tokens: [Token], clause: Clause, phrase: Clause) -> Bool {
   }
 
   if clause.words.is_empty() and clause.start is none { return true }
+  if phrase.words[0].is_flat() and clause.words.any(word => word.wording.opposite != "") {
+    return says_only_the_move(tokens[phrase.first..], clause.basis)
+  }
+
+  if qualifies_flat(tokens, clause, phrase) { return true }
 
   // In ", down 3% in Europe", the extra words may well name another move.
   is_qualified = tokens[phrase.first..phrase.next].any(token => token.meaning is :other)
@@ -254,4 +261,32 @@ fn contradicts_verb(tokens: [Token], clause: Clause, phrase: Clause) -> Bool {
       token => token.meaning is :comma | :direction(_) | :figure(_) | :to | :from | :by | :of
         or token.text is "a" | "an"
     )
+}
+
+// "Flat at $4.6m, up 12%" is one move, so long as neither half names a comparison.
+fn qualifies_flat(tokens: [Token], clause: Clause, phrase: Clause) -> Bool {
+  [flat] = clause.words[..] else return false
+  at = tokens[..phrase.first].find_last_where(token => token.span == flat.span) else return false
+  flat.is_flat()
+    and clause.basis is none
+    and tokens[clause.first..at].all(token => token.meaning is not :versus)
+    and says_only_the_move(tokens[at..], none)
+}
+
+// Whether these have only figures and the words that join them, up to the next break, and no basis
+// but this one. ", flat sequentially" and ", flat excluding FX" may be about some other move.
+fn says_only_the_move(tokens: [Token], basis: Basis?) -> Bool {
+  for at, token in tokens {
+    if token.meaning is :stop | :semicolon | :because | :contrast { break }
+    is_plain = match token.meaning {
+      :basis(named) => basis == some(named)
+      :versus | :from => meaning_at(tokens, at + 1) is :figure(_)
+      :comma | :colon | :direction(_) | :figure(_) | :to | :by | :of | :also_called | :filler => true
+      else => token.text is "(" | ")"
+    }
+
+    if not is_plain { return false }
+  }
+
+  true
 }

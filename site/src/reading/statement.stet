@@ -81,9 +81,10 @@ fn Statement.roles(self) -> List<Role> {
 
 pub fn Statement.listed(self) -> List<Cause> { @causes?.items else [] }
 
-// The way that its words say it moved.
+// The way that its words say it moved. "Flat, up 0.2%" is a rise.
 pub fn Statement.direction(self) -> Direction? {
-  @words.filter_map(word => word.wording.direction).first()
+  said = @words.filter_map(word => word.wording.direction)
+  said.first_where(direction => direction != :flat) else try said.first()
 }
 
 // Whether it says which way things went, in a word that can't be held to its figures. A move with
@@ -279,7 +280,7 @@ fn Statement.better_way(self, clause: Clause, measure: Measure) -> Direction? {
 // Its figures may then have moved either way. They're flat or not whichever it is.
 fn Statement.leave_way_open(edit self) {
   for edit word in @words {
-    if word.wording.direction != some(:flat) { word.wording.direction = none }
+    if not word.is_flat() { word.wording.direction = none }
   }
 }
 
@@ -289,18 +290,13 @@ fn Statement.direct_merits(edit self, better: Direction?) {
   }
 }
 
-// "Flat at $4.6m, up 1%" is only loose talk. And words that disagree are left alone unless there's
-// a start and an end to say which is right.
+// A rise and a fall are left alone unless there's a start and an end to say which is right.
 fn Statement.drop_stray_words(edit self) {
-  if @words.any(word => word.wording.direction is some(:rise | :fall)) {
-    @words.retain(word => word.wording.direction is not some(:flat))
-  }
-
   if @start is not none and @end is not none { return }
   directions = @words.filter_map(word => word.wording.direction)
   if directions.has(:rise) and directions.has(:fall) { @direct_merits(none) }
   direction = @direction()
-  @words.retain(word => word.wording.direction == direction or word.has_merit())
+  @words.retain(word => word.wording.direction == direction or word.is_flat() or word.has_merit())
 }
 
 fn signed(level: Level, is_about_loss: Bool) -> Figure {

@@ -74,8 +74,11 @@ fn reversed_words(check: Check, direction: Direction, text: Str) -> Proposal? {
 
 fn opposite_of(word: Word, check: Check) -> Text {
   if word.wording.direction is not some(:flat) { return word.wording.opposite }
-  is_fall =
-    (check.facts.start, check.facts.end) is (some(start), some(end)) and end.written < start.written
+  is_fall = match (check.facts.start, check.facts.end) {
+    (some(start), some(end)) => end.written < start.written
+    else => check.statement.direction() == some(:fall)
+  }
+
   if is_fall { "down" } else { "up" }
 }
 

@@ -109,7 +109,7 @@ fn with_commas(digits: Str) -> Text {
 
 // Changes the scale word if it's far from the value's, so that "$0.0046 billion" is "$4.6 million".
 fn Style.suited_to(self, size: i128) -> Style {
-  if @scale.size / 100 <= size < @scale.size * 1000 or @scale.size <= Scale.unit.size {
+  if size == 0 or @scale.size / 100 <= size < @scale.size * 1000 or @scale.size <= Scale.unit.size {
     return self
   }
 

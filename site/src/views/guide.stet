@@ -64,7 +64,7 @@ view Rules() {
   </p>
   <p>
     <strong>"“Flat” and “unchanged” allow a small move: "</strong>
-    "up to 0.5% of the start, or any where the start and the end both round to the end’s figure. Figures that are written over 0.5% apart are “Too rounded to confirm” at best."
+    "up to 0.5% of the start, or any where the start and the end both round to the end’s figure. Figures that are written over 0.5% apart are “Too rounded to confirm” at best. Beside “up” or “down”, both words have to be true."
   </p>
   <p>
     <strong>"Revenue and sales don’t start below zero, "</strong>
