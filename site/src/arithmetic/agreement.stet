@@ -3,8 +3,8 @@
 // Let x be the size of the start divided by 100%, and y the change. Every fact is then a
 // straight-line limit on x and y, even a percentage, which says that y / x is in some range.
 import ./facts {
-  Actual, Direction, Facts, actual_total, could_be_true, goes_its_way, has_its_percent, is_flat, is_in,
-  is_slight, is_true_of, percent_rounds_to, rounds_to, rounds_to_digits,
+  Actual, Direction, Facts, actual_total, could_be_true, goes_its_way, has_its_percent, is_flat,
+  is_in, is_slight, is_true_of, percent_rounds_to, rounds_to, rounds_to_digits,
 }
 import ./limits { Limit, Point, can_meet, meets, meets_all }
 import ./rounded { Rounded, hundred_percent, max_percent, sum_of }
@@ -51,7 +51,11 @@ fn could_agree_by(facts: Facts, flatness: Flatness) -> Bool {
 }
 
 spec fn flatness_of(facts: Facts, actual: Actual) -> Flatness {
-  if facts.directions.has(:flat) and not is_slight(actual.start, actual.end) { :rounds_alike } else { :slight }
+  if facts.directions.has(:flat) and not is_slight(actual.start, actual.end) {
+    :rounds_alike
+  } else {
+    :slight
+  }
 }
 
 spec fn sign_of(actual: Actual) -> StartSign {
@@ -68,7 +72,11 @@ spec fn point_of(actual: Actual) -> Point {
 
 pub fn limits_of(facts: Facts, sign: StartSign, flatness: Flatness) -> List<Limit> {
   claim every actual: Actual {
-    if is_true_of(facts, actual) and sign == sign_of(actual) and flatness == flatness_of(facts, actual) { meets_all(point_of(actual), result) }
+    if is_true_of(facts, actual)
+        and sign == sign_of(actual)
+        and flatness == flatness_of(facts, actual) {
+      meets_all(point_of(actual), result)
+    }
   }
 
   claim every point: Point {
@@ -108,7 +116,9 @@ const flat_percent = hundred_percent / 200
 
 fn flat_limits(facts: Facts, sign: StartSign, flatness: Flatness) -> List<Limit> {
   claim every actual: Actual {
-    if is_true_of(facts, actual) and sign == sign_of(actual) and flatness == flatness_of(facts, actual) {
+    if is_true_of(facts, actual)
+        and sign == sign_of(actual)
+        and flatness == flatness_of(facts, actual) {
       meets_all(point_of(actual), result)
     }
   }
@@ -119,7 +129,10 @@ fn flat_limits(facts: Facts, sign: StartSign, flatness: Flatness) -> List<Limit>
 
   if not facts.directions.has(:flat) { return [] }
   if flatness == :slight {
-    return [Limit { x_times: flat_percent, y_times: 1 }, Limit { x_times: flat_percent, y_times: -1 }]
+    return [
+      Limit { x_times: flat_percent, y_times: 1 },
+      Limit { x_times: flat_percent, y_times: -1 },
+    ]
   }
 
   end = facts.end else return [unmeetable]

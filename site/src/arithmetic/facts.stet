@@ -61,8 +61,8 @@ pub spec fn is_flat(actual: Actual, end: Rounded?) -> Bool {
 
 pub spec fn is_slight(start: Int, end: Int) -> Bool { 200 * (end - start).abs() <= start.abs() }
 
-// A hedge opens one side of a range, but $9m doesn't round to "over $4m". So this reaches only as far
-// as the nearer side does.
+// A hedge opens one side of a range, but $9m doesn't round to "over $4m". So this reaches only as
+// far as the nearer side does.
 pub spec fn rounds_to_digits(value: Int, per: Int, figure: Rounded?) -> Bool {
   given = figure else return false
   reach = min(given.written - given.range.low, given.range.high - given.written)

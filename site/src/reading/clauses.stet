@@ -281,7 +281,8 @@ fn says_only_the_move(tokens: [Token], basis: Basis?) -> Bool {
     is_plain = match token.meaning {
       :basis(named) => basis == some(named)
       :versus | :from => meaning_at(tokens, at + 1) is :figure(_)
-      :comma | :colon | :direction(_) | :figure(_) | :to | :by | :of | :also_called | :filler => true
+      :comma | :colon | :direction(_) | :figure(_) | :to | :by | :of | :also_called | :filler =>
+        true
       else => token.text is "(" | ")"
     }
 

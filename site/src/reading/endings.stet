@@ -18,7 +18,9 @@ pub fn may_run_on(last: Token, next: Int, text: Str) -> Bool {
 
 // A bullet does, and so does a subject that leads straight to its verb, as in "Costs fell".
 pub fn plainly_begins(sentence: [Token]) -> Bool {
-  opening = sentence[..sentence.find_where(token => is_pause(token) or token.is_figure()) else sentence.size]
+  opening = sentence[
+    ..sentence.find_where(token => is_pause(token) or token.is_figure()) else sentence.size
+  ]
   sentence[0].meaning is :bullet
     or opening.any(token => token.is_verb() or token.meaning is :was | :contributed)
 }

@@ -10,8 +10,8 @@ pub fn begins_with_period(tokens: [Token]) -> Bool {
     else tokens.size
   goes_on = tokens.get(next) is some(after)
     and is_naming(after)
-    and after.text is not "ended" | "ending" | "then" | "before" | "ago" | "amid"
-      | "following" | "given"
+    and after.text is not "ended" | "ending" | "then" | "before" | "ago" | "amid" | "following"
+      | "given"
   tokens[..next].any(is_period_word) and not goes_on
 }
 

@@ -211,7 +211,13 @@ fn subject_of(clause: Clause, tokens: [Token]) -> List<Token> {
 }
 
 // A loss is negative beside a profit, but a loss or a cost that "rose" got bigger.
-fn Statement.set_levels(edit self, clause: Clause, is_about_loss: Bool, is_cost: Bool, own: [Token]) {
+fn Statement.set_levels(
+  edit self,
+  clause: Clause,
+  is_about_loss: Bool,
+  is_cost: Bool,
+  own: [Token],
+) {
   @start = clause.start.map(level => signed(level, is_about_loss))
   @end = clause.end.map(level => signed(level, is_about_loss))
   if (@start, @end) is (some(start), some(end)) and not start.is_like(end) { @start = none }
@@ -241,7 +247,8 @@ fn Statement.set_levels(edit self, clause: Clause, is_about_loss: Bool, is_cost:
   }
 }
 
-// Whether its start and its end have brackets or minus signs, or the only one that it has is negative.
+// Whether its start and its end have brackets or minus signs, or the only one that it has is
+// negative.
 fn Statement.has_only_negatives(self, clause: Clause) -> Bool {
   if @start is not none and @end is not none {
     return [clause.start, clause.end].all(level => level?.figure.sign == some(:minus))

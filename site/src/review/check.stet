@@ -2,6 +2,7 @@
 import ../arithmetic/facts { Direction, Facts, could_be_true, is_slight }
 import ../arithmetic/room { implied }
 import ../arithmetic/verdict { Stage, Verdict, goes_against, judge }
+import ../reading/clauses { Word }
 import ../reading/figure { Figure, Zeros }
 import ../reading/passages { statements_in }
 import ../reading/statement { Statement }
@@ -53,7 +54,7 @@ fn check_of(statement: Statement, zeros: Zeros) -> Check {
 
   // A slip of scale such as "Revenue rose $500 million to $4.6 million" is flagged.
   claim every word in statement.words {
-    if word.wording.direction == some(:rise) and rises_by_more_than_its_end(statement, zeros) {
+    if word.wording.direction == some(:rise) and dwarfs_its_revenue(statement) {
       result.outcome is :flagged(_)
     }
   }
@@ -102,6 +103,20 @@ fn check_of(statement: Statement, zeros: Zeros) -> Check {
 
   facts = fairest(readings_of(statement, zeros))
   verdict = judge(facts)
+
+  prove every word in statement.words {
+    if word.wording.direction is some(direction)
+        and not statement.has_negative_costs
+        and (sign_denies(direction, statement.change)
+          or sign_denies(direction, statement.percent)) {
+      not has_true_reading(statement, zeros)
+        and not has_true_reading(Statement { ..statement, start: statement.bare_start }, zeros)
+    }
+  } by {
+    wrong_sign_is_never_true(statement, zeros, word)
+    wrong_sign_is_never_true(Statement { ..statement, start: statement.bare_start }, zeros, word)
+  }
+
   is_excused = verdict is :conflict(_) and fits_with_bare_start(statement, zeros)
   Check { statement, facts, verdict, outcome: outcome_of(statement, facts, verdict, is_excused) }
 }
@@ -112,14 +127,15 @@ spec fn has_true_reading(statement: Statement, zeros: Zeros) -> Bool {
   }
 }
 
-spec fn rises_by_more_than_its_end(statement: Statement, zeros: Zeros) -> Bool {
+// No rounding closes a gap of three times, since a figure is never out by more than half of itself.
+spec fn dwarfs_its_revenue(statement: Statement) -> Bool {
   (none, some(end), some(change)) =
     (statement.start, statement.end, statement.change) else return false
   statement.is_about_revenue
     and not statement.is_by_size
     and (end.unit, end.sign) == (:money, :unsigned)
-    and 0 < end.value
-    and end.size(zeros).range.high < change.size(zeros).range.low
+    and (end.hedge, change.hedge) == (:plain, :plain)
+    and 0 < 3 * end.value < change.value
 }
 
 spec fn starts_in_millions_of_money(statement: Statement) -> Bool {
@@ -164,6 +180,17 @@ spec fn as_written(figure: Figure) -> Int {
 spec fn sign_denies(direction: Direction, move: Figure?) -> Bool {
   figure = move else return false
   figure.value > 0 and (direction, figure.sign) is (:rise, :minus) | (:fall, :plus)
+}
+
+proof fn wrong_sign_is_never_true(statement: Statement, zeros: Zeros, word: Word) {
+  claim if statement.words.has(word)
+      and word.wording.direction is some(direction)
+      and not statement.has_negative_costs
+      and (sign_denies(direction, statement.change) or sign_denies(direction, statement.percent)) {
+    every facts: Facts {
+      if is_reading_of(statement, zeros, facts) { not could_be_true(facts) }
+    }
+  }
 }
 
 spec fn has_only_unsigned_moves(statement: Statement) -> Bool {

@@ -20,7 +20,8 @@ pub spec fn is_reading_with(
   signs: Signs,
   facts: Facts,
 ) -> Bool {
-  said = statement.words.filter_map(word => word.wording.direction)
+  said = statement.words
+    .filter_map(word => word.wording.direction)
     .first_where(direction => direction != :flat)
 
   (said != some(:fall) and is_reading_as(statement, true, signs, zeros, facts))

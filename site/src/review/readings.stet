@@ -65,7 +65,8 @@ fn readings_of_move(
     is_never_negative: statement.is_about_revenue
       and statement.start is none
       and not statement.is_by_size
-      and statement.end is some(Figure { unit: :money | :count, sign: :unsigned | :plus, value, .. })
+      and statement.end
+        is some(Figure { unit: :money | :count, sign: :unsigned | :plus, value, .. })
       and value > 0,
   }
 

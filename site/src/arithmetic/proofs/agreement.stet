@@ -92,6 +92,28 @@ proof fn widening_keeps_rounding(value: Int, per: Int, figure: Rounded?, wider: 
   }
 }
 
+proof fn widening_keeps_flatness(point: Point, facts: Facts, sign: StartSign) {
+  require facts.directions.has(:flat) and fits_flat(point, facts, sign)
+  claim is_flat(actual_of(point, facts, sign), facts.end)
+
+  (start, wider) = (sign.per_x * point.x, max(point.x, 1))
+  widening_keeps_slightness(start, start + point.y, wider)
+  widening_keeps_digits(start, point.per, facts.end, wider)
+  widening_keeps_digits(start + point.y, point.per, facts.end, wider)
+}
+
+proof fn widening_keeps_slightness(start: Int, end: Int, wider: Int) {
+  require wider > 0
+  claim if is_slight(start, end) { is_slight(start * wider, end * wider) }
+}
+
+proof fn widening_keeps_digits(value: Int, per: Int, figure: Rounded?, wider: Int) {
+  require wider > 0
+  claim if rounds_to_digits(value, per, figure) {
+    rounds_to_digits(value * wider, per * wider, figure)
+  }
+}
+
 proof fn total_is_within_sum(point: Point, facts: Facts, sign: StartSign) {
   require point.per > 0 and facts.causes.size > 0 and fits_causes(point, facts, sign)
 
@@ -123,6 +145,7 @@ proof fn fitting_point_is_true(point: Point, facts: Facts, sign: StartSign) {
   widening_keeps_rounding(sign.per_x * point.x + point.y, point.per, facts.end, wider)
   widening_keeps_rounding(point.y, point.per, facts.change, wider)
   widening_keeps_rounding(point.y, point.x, facts.percent, point.per)
+  if facts.directions.has(:flat) { widening_keeps_flatness(point, facts, sign) }
   if point.x > 0 { percent_is_right(point, facts, sign) }
   if facts.causes.size > 0 {
     total_is_within_sum(point, facts, sign)
