@@ -98,20 +98,11 @@ proof fn widening_keeps_flatness(point: Point, facts: Facts, sign: StartSign) {
 
   (start, wider) = (sign.per_x * point.x, max(point.x, 1))
   widening_keeps_slightness(start, start + point.y, wider)
-  widening_keeps_digits(start, point.per, facts.end, wider)
-  widening_keeps_digits(start + point.y, point.per, facts.end, wider)
 }
 
 proof fn widening_keeps_slightness(start: Int, end: Int, wider: Int) {
   require wider > 0
   claim if is_slight(start, end) { is_slight(start * wider, end * wider) }
-}
-
-proof fn widening_keeps_digits(value: Int, per: Int, figure: Rounded?, wider: Int) {
-  require wider > 0
-  claim if rounds_to_digits(value, per, figure) {
-    rounds_to_digits(value * wider, per * wider, figure)
-  }
 }
 
 proof fn total_is_within_sum(point: Point, facts: Facts, sign: StartSign) {
