@@ -108,8 +108,14 @@ fn is_cost_word(token: Token, text: Str) -> Bool {
 }
 
 // A loss may have a comma in its qualifiers, as in "before interest, tax and fees" or "attributable
-// to Acme, Inc.". The one in "Losses mounted, and cash flow" leads to something else.
+// to Acme, Inc.". "Losses mounted, and cash flow" and "Losses caused cash flow" lead to something
+// else.
 fn is_one_name(subject: [Token], measure: Measure) -> Bool {
+  for at, token in subject {
+    is_verb = is_break(token.meaning) and token.text.ends_with("ed")
+    if is_verb and meaning_at(subject, at + 1) is not :by { return false }
+  }
+
   comma = subject.find_where(token => token.meaning is :comma) else return true
   is_list = (subject[comma..].find_where(token => token.meaning is :joiner) else 0) > 1
   measure.is_loss and (is_list or subject[..comma].any(token => token.text == "attributable"))

@@ -89,6 +89,8 @@ test "a loss moves by its size, whatever else its name says" (move: LossMove) {
 test "a loss that's only mentioned doesn't make another figure move by its size" {
   opening = each("Losses mounted, and", "While losses in Europe mounted,", "Credit losses aside,")
   expect outcomes("{opening} cash flow rose to $(3)m from $(5)m.") == [:agrees]
+  expect outcomes("Losses {each("caused", "led")} cash flow to fall to $(5)m from $(3)m.")
+    == [:agrees]
 }
 
 test "after a move, what a loss is attributable to is still its causes" {
