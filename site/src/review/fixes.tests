@@ -139,6 +139,10 @@ fn sentences(verb: Verb, numbers: [Tenths; 6]) -> List<Text> {
     "Sales {verb.name} to ${a}m from ${b}m, an increase of {c}%.",
     "Sales {verb.name} {a}% to ${b}m.",
     "Sales {verb.name} -{a}% to ${b}m from ${c}m.",
+    "Sales {verb.name} ${a}m to ${b}m.",
+    "Sales were flat at ${a}m versus ${b}m, up {c}%.",
+    "Margin was flat at {a}%, due to {b} bps from price, offset by {c} bps from mix.",
+    "Costs {verb.name} ${a}m, or {b}%, to $({c})m.",
   ]
 }
 

@@ -96,3 +96,8 @@ test "a change that's too large to be flat is offered as zero, in its own scale"
       .map(fix => fix.proposal.offered)
     == ["up", "$0.0m"]
 }
+
+test "flat is mended together with a word that's wrong too" {
+  expect first_fix("Sales were flat at $0.1m versus $0.3m, up 200.1%.")
+    == some("Sales were down at $0.1m versus $0.3m, down 200.1%.")
+}

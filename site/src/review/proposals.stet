@@ -56,11 +56,16 @@ pub fn proposals_for(check: Check, text: Str) -> List<Proposal> {
       .flat_map(((role, figure)) => refitted(check, role, figure, text))
 }
 
-// Words that agree are changed together, as in "rose to $4m, an increase of 5%".
+// Words that agree are changed together, as in "rose to $4m, an increase of 5%". So are "flat"
+// and a word that goes against the move.
 fn reversed_words(check: Check, direction: Direction, text: Str) -> Proposal? {
   claim if result is some(proposal) { proposal.suspect == :word }
 
-  words = check.statement.words.filter(word => word.wording.direction == direction)
+  against: Direction = if seems_to_fall(check) { :rise } else { :fall }
+  words = check.statement.words.filter(
+    word => word.wording.direction == direction
+      or (direction == :flat and word.wording.direction == against)
+  )
   parts = words.map(word => reworded(word, opposite_of(word, check), text))
   var replacement = try parts.first()
   for part in parts[1..] { replacement = replacement.and_also(part, text) }
@@ -73,13 +78,15 @@ fn reversed_words(check: Check, direction: Direction, text: Str) -> Proposal? {
 }
 
 fn opposite_of(word: Word, check: Check) -> Text {
-  if word.wording.direction is not some(:flat) { return word.wording.opposite }
-  is_fall = match (check.facts.start, check.facts.end) {
+  if not word.is_flat() { return word.wording.opposite }
+  if seems_to_fall(check) { "down" } else { "up" }
+}
+
+fn seems_to_fall(check: Check) -> Bool {
+  match (check.facts.start, check.facts.end) {
     (some(start), some(end)) => end.written < start.written
     else => check.statement.direction() == some(:fall)
   }
-
-  if is_fall { "down" } else { "up" }
 }
 
 // Keeps a capital letter, and turns "an increase" into "a decrease".
