@@ -131,3 +131,28 @@ test "random clicking, typing and reloading never breaks the page" {
   set_time_limit(120s)
   open_tab("/").run_random_steps(60)
 }
+
+test "the page shows what it left out, what it couldn't check and what it tied together" {
+  tab = open_tab("/")
+  tab.type(
+    "Commentary",
+    """
+      Interest expense increased $2.0 million, or 67%, to $(5.0) million.
+      Margin rose to 42%, compared with 45% for peers.
+      Revenue fell to $4.0m from $4.5m, which was a decrease of 11%.
+      Revenue was flat at $4.6m versus $4.4m, up 5%.
+      """,
+  )
+  expect tab.texts(css(".headline")) == ["Not checked", "Not checked", "Adds up", "Wrong direction"]
+  expect tab.texts(css(".explanation"))[0].contains("the word wasn’t checked")
+  expect tab.texts(css(".marks [data-mark=start]")) == ["$4.5m", "$4.4m"]
+  expect tab.texts(css(".marks [data-mark=change]")) == ["$2.0 million", "67%", "11%", "5%"]
+}
+
+test "a slip of scale in revenue is mended by a button" {
+  tab = open_tab("/")
+  tab.type("Commentary", "Revenue rose $500 million to $4.6 million.")
+  tab.click(css(".choice ins", text: "$4.6 billion"))
+  expect tab.value("Commentary") == "Revenue rose $500 million to $4.6 billion."
+  expect tab.is_visible("No warnings")
+}

@@ -32,8 +32,9 @@ test "the largest and smallest figures are checked, explained and mended" (
     "{a.of(amounts)}, or {b.of(percents)}, to {c.of(amounts)}, due to {d.of(amounts)} from price and {e.of(amounts)} from costs",
     "{a.of(percents)} to {b.of(amounts)} from {c.of(amounts)}, due to {e.of(points)} from price and {f.of(points)} from mix",
     "{a.of(points)} to {b.of(percents)} from {c.of(percents)}",
+    "{a.of(amounts)} to {b.of(amounts)}",
   )
-  text = "Sales {pick("rose|fell|changed", verb)} {move}."
+  text = "Sales {pick("rose|fell|changed|were flat, up", verb)} {move}."
   checks = checks_in(text, zeros)
   expect checks.size == 1 or text.contains(too_coarse)
   for position, check in checks {

@@ -9,10 +9,13 @@ const links = """
   |, driven by|, due to three items:| and|, offset by|. Mix added|, comprising|:|;| to a loss of| about
   | more than| less than| (|)|. Café sales rose| while|, which rose| on| we cut debt to|,|. This was| -
   |, an improvement,|, a deterioration of|, but weakened| in|; net loss recovered to|. Costs rose to
+  |. Sales were flat at|, flat|, which was a marked increase of|. Net loss attributable to| for| St.
+  |. Costs associated with it fell to|. Revenue rose| at
   """
 const figures = """
   $4.6m|$4.1 million|$0m|€3bn|12%|40.0%|0%|120%|2 points|150 bps|-$2m|(5)%|+3%|1,200|5 cents|$4.1|($2m)
   |$1,000 trillion|100,000%|$0.00001|$0.3m from price|9% higher|2026|last year|two points|costs
+  |$0.05 per share|45% for peers|$(5.0)m|Louis|attributable
   """
 
 fn pick(choices: Str, choice: u8) -> Text {

@@ -40,3 +40,10 @@ test "on a phone it opens at its top" with test_tabs {
   wait(1s)
   expect tab.bounding_box(css("dialog h2")).y > 0.0
 }
+
+test "it gives the rules for flat, for subjects with to, and for revenue's start" with test_tabs {
+  tab = open_tab("/")
+  tab.click("How it reads")
+  rule = each("up to 0.5% of the start", "has “to”, “on” or “with”", "don’t start below zero")
+  expect tab.screen().contains(rule)
+}
