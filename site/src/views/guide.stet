@@ -56,7 +56,7 @@ view Rules() {
   </p>
   <p>
     <strong>"A cost in brackets moves by its size. "</strong>
-    "From $(3.0) million to $(5.0) million is an increase in a cost, an expense or cash used. The same goes for minus signs. With only one such figure, or a subject such as “costs associated with the merger”, the figures may fit either way and the word isn’t checked. A loss always moves by its size."
+    "From $(3.0) million to $(5.0) million is an increase in a cost, an expense or cash used. The same goes for minus signs. With only one such figure, or a subject such as “costs associated with the merger”, the figures may fit either way and the word isn’t checked. A loss moves by its size, even with one figure."
   </p>
   <p>
     <strong>"One scale word can serve two figures, "</strong>
