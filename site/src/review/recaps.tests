@@ -1,4 +1,5 @@
 // A sentence such as "The increase was due to…", from the draft through to the verdict.
+import ./better_or_worse { Tenths, millions, pick }
 import ./check { Outcome }
 import ./findings { findings_in }
 import ./fixes { fixes_for }
@@ -73,4 +74,97 @@ test "a loss and a cost in brackets move by their size" {
   causes = each("$1.5m from price and $0.5m from volume", "$1.5m from rates and $0.5m from fees")
   expect outcomes("{move} The {right} was due to {causes}.") == [:agrees]
   expect outcomes("{move} The {wrong} was due to {causes}.") == [:flagged(:direction)]
+}
+
+// `grows_well` says whether a larger figure is better.
+table Thing | subject: Str       | opening: Str | closing: Str | grows_well: Bool {
+  revenue   | "Total revenue"    | "$"          | "m"          | true
+  profit    | "In Q3, profit"    | "$"          | "m"          | true
+  debt      | "Net debt"         | "$"          | "m"          | false
+  loss      | "Net loss"         | "$"          | "m"          | false
+  negative  | "Net loss"         | "$("         | ")m"         | false
+  bracketed | "Interest expense" | "$("         | ")m"         | false
+  signed    | "Cost of sales"    | "-$"         | "m"          | false
+}
+
+fn Thing.level(self, tenths: Int) -> Text { "{@opening}{tenths / 10}.{tenths % 10}{@closing}" }
+
+// The move is `first` plus `second` in size.
+data Move {
+  thing: Thing,
+  low: Tenths,
+  first: Tenths,
+  second: Tenths,
+  is_rise: Bool,
+  picks: [u8; 4],
+}
+
+fn Move.told(self) -> Text {
+  (low, high) = (@thing.level(@low), @thing.level(@low + @first + @second))
+  (start, end) = if @is_rise { (low, high) } else { (high, low) }
+  verb = if @is_rise { "rose" } else { "fell" }
+  figures = pick(
+    """
+      was {end}, compared with {start}|{verb} to {end} from {start}|changed from {start} to {end}|
+      {verb} {millions(@first + @second)} to {end} from {start} a year ago|
+      for the three months ended June 30, 2026 was {end} versus {start} in 2025
+      """,
+    @picks[0],
+  )
+  "{@thing.subject} {figures}."
+}
+
+fn Move.noun(self, is_true: Bool) -> Text {
+  says_rise = @is_rise == is_true
+  judgment = if says_rise == @thing.grows_well { "improvement" } else { "deterioration" }
+  nouns = if says_rise { "increase|rise|jump|growth" } else { "decrease|decline|drop|reduction" }
+  pick("{nouns}|{judgment}", @picks[1])
+}
+
+// These come to the move, plus the `slip`.
+fn Move.causes(self, slip: Int = 0) -> Text {
+  (price, mix) = (millions(@first + slip), millions(@second))
+  pick(
+    """
+      was due to {price} from price and {mix} from mix.|reflects {price} of price and {mix} of mix.|
+      was driven by:\n- Price: {price}\n- Mix: {mix}
+      """,
+    @picks[2],
+  )
+}
+
+test "a move adds up just when the word in the sentence that explains it is true" (move: Move) {
+  causes = each(move.causes(), "was primarily due to lower volumes.")
+  opening = pick("The|This|That", move.picks[3])
+  gap = each(" ", "\n")
+  right = "{move.told()}{gap}{opening} {move.noun(true)} {causes}"
+  wrong = "{move.told()}{gap}{opening} {move.noun(false)} {causes}"
+  expect (right, outcomes(right)) == (right, [:agrees])
+  expect (wrong, outcomes(wrong)) == (wrong, [:flagged(:direction)])
+
+  // The fix leaves the first sentence and the causes as they were.
+  fixed = mended(wrong) else panic("{wrong} has a fix")
+  expect fixed.starts_with(move.told()) and fixed.ends_with(causes) and outcomes(fixed) == [:agrees]
+}
+
+test "the word has the verdict that it would have in the statement's own sentence" (
+  start: Tenths,
+  end: Tenths,
+  picks: [u8; 3],
+) {
+  subject = pick("Sales|Costs|Net loss|Headcount|Net income|Costs associated with it", picks[0])
+  move = each(
+    "was <E>, compared with <S>",
+    "rose to <E> from <S>",
+    "improved to <E> from <S>",
+    "was flat at <E> versus <S>",
+    "was <E>, compared with a loss of <S>",
+    "fell to a loss of <E> from a profit of <S>",
+  )
+  sign = pick("|-", picks[1])
+  noun = pick("increase|decrease|improvement|deterioration", picks[2])
+  (from, to) = (millions(start), millions(each(end + 0, start + 0, start + 1)))
+  statement = "{subject} {move.replace("<S>", sign + from).replace("<E>", sign + to)}"
+  text = "{statement}. The {noun} was due to price."
+  expect (text, outcomes(text)) == (text, outcomes("{statement}, a {noun} of under $500m."))
 }
