@@ -97,3 +97,9 @@ test "after a move, what a loss is attributable to is still its causes" {
   expect outcomes("Sales fell $9m, a loss attributable to $3m from price and $1m from mix.")
     == [:flagged(:causes)]
 }
+
+test "a loss for a period that ends on a date moves by its size" {
+  right = "Net loss for the three months ended June 30, 2026 decreased to $(3.0)m from $(5.0)m."
+  expect outcomes(right) == [:agrees]
+  expect outcomes(right.replace("decreased", "increased")) == [:flagged(:direction)]
+}
