@@ -103,3 +103,19 @@ test "a loss for a period that ends on a date moves by its size" {
   expect outcomes(right) == [:agrees]
   expect outcomes(right.replace("decreased", "increased")) == [:flagged(:direction)]
 }
+
+const periods = """
+  for the year ended December 31, 2026|for the quarter ended Sept. 30, 2026,|as of June 30, 2026|
+  for the 13 weeks ended 4 April, 2026|for Q3, 2026|from January 1, 2026 to March 31, 2026
+  """
+
+test "naming a period doesn't change how a negative figure moves" (
+  from: Tenths,
+  to: Tenths,
+  picks: [u8; 2],
+) {
+  subject = pick("{losses}|Accumulated deficit|Net cash outflow|Net income|Tax expense", picks[0])
+  move = move_between(-from, -to, each("increased", "decreased", "improved"))
+  text = "{subject} {pick(periods, picks[1])} {move}."
+  expect (text, outcomes(text)) == (text, outcomes("{subject} {move}."))
+}
