@@ -116,7 +116,11 @@ fn is_one_name(subject: [Token], measure: Measure) -> Bool {
     if is_verb and meaning_at(subject, at + 1) is not :by { return false }
   }
 
-  comma = subject.find_where(token => token.meaning is :comma) else return true
+  // The comma in "June 30, 2026" parts nothing.
+  comma = List
+      .filled_by(subject.size, at => Int(at))
+      .first_where(at => subject[at].meaning is :comma and not is_within_period(subject, at))
+    else return true
   is_list = (subject[comma..].find_where(token => token.meaning is :joiner) else 0) > 1
   measure.is_loss and (is_list or subject[..comma].any(token => token.text == "attributable"))
 }
