@@ -2,9 +2,11 @@
 // sentences or bullets after it that give its causes, so it can be read with nothing around it.
 import ./cause { is_naming }
 import ./causes { announced_in, causes_after }
-import ./clauses { clauses_of }
+import ./clauses { Clause, Word, clauses_of }
 import ./endings { may_run_on, plainly_begins }
 import ./measure { measures_of }
+import ./recaps { recap_in }
+import ./rivals { has_rival }
 import ./span { Span }
 import ./statement { Statement, statement_of }
 import ./tokens { Token, meaning_at, tokens_of }
@@ -96,6 +98,11 @@ pub fn statements_in(passage: Str) -> List<Statement> {
   measures = measures_of(clauses, tokens, passage)
   for index, clause in clauses {
     var statement = statement_of(clause, measures[index], tokens, passage) else continue
+    if recap_word_for(statement, clause, tokens) is some(word) {
+      statement = statement_of(clause, measures[index], tokens, passage, recap_word: word)
+        else panic("it has the same figures")
+    }
+
     if statement.subject == "" { statement.subject = subject }
     subject = statement.subject
 
@@ -119,6 +126,16 @@ pub fn statements_in(passage: Str) -> List<Statement> {
   }
 
   statements
+}
+
+// The word that opens the next sentence, if that's a recap which can only be about this statement.
+fn recap_word_for(statement: Statement, clause: Clause, tokens: [Token]) -> Word? {
+  stop = clause.next + (try tokens[clause.next..].find_where(token => token.meaning is :stop))
+  recap = try recap_in(try sentences_of(tokens[stop..]).first())
+  sentence = sentences_of(tokens[..stop]).last() else panic("the clause is in one")
+  var move = statement
+  move.drop_moves_per_share(tokens)
+  if says_enough(move) and not has_rival(move, sentence) { recap.word } else { none }
 }
 
 // "Cash was $4m" is only a figure, with no move to check, even if a reason follows.

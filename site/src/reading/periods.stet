@@ -23,7 +23,7 @@ pub fn is_within_period(tokens: [Token], at: Int) -> Bool {
 }
 
 // As in "June", "last year", "2025" and "FY25".
-fn is_period_word(token: Token) -> Bool {
+pub fn is_period_word(token: Token) -> Bool {
   is_code = not token.is_figure()
     and token.text.bytes.any(byte => byte.is_digit())
     and token.text.bytes.all(byte => byte.is_digit() or byte is 'q' | 'h' | 'f' | 'c' | 'y')

@@ -16,7 +16,7 @@ pub type Role = start | end | change | percent | cause(Int)
 // losses, unless it `has_negative_costs`, as an income statement does. One that `says_from` tells
 // of a move, and doesn't just set two figures side by side. If its start was given the end's scale
 // word, `bare_start` is that start as it stands. One `is_about_revenue` if its deciding word is
-// revenue or sales.
+// revenue or sales. One that `has_unread_verb` has a word only from the sentence that explains it.
 pub data Statement {
   span: Span,
   subject: Text,
@@ -31,6 +31,7 @@ pub data Statement {
   has_negative_costs: Bool = false,
   says_from: Bool = false,
   is_about_revenue: Bool = false,
+  has_unread_verb: Bool = false,
 }
 
 pub spec fn figure_in(statement: Statement, role: Role) -> Figure? {
@@ -95,9 +96,10 @@ pub fn Statement.has_unchecked_word(self) -> Bool {
     return (@says_from or not moves.is_empty()) and moves.all(move => move.sign == :unsigned)
   }
 
-  @words.any(
-    word => word.wording.direction is none and (word.has_merit() or word.wording.opposite != "")
-  )
+  @has_unread_verb
+    or @words.any(
+      word => word.wording.direction is none and (word.has_merit() or word.wording.opposite != "")
+    )
 }
 
 // Causes are only taken if they're all points, or all amounts of what moved. Points are never parts
@@ -134,7 +136,14 @@ pub fn Statement.level(self) -> Figure? {
 // Whether the thing that moved is a percentage itself, as a margin is.
 pub fn Statement.is_about_rate(self) -> Bool { @level()?.unit == some(:percent) }
 
-pub fn statement_of(clause: Clause, measure: Measure, tokens: [Token], text: Str) -> Statement? {
+// A `recap_word`, from the sentence after the clause, is read as one of its own.
+pub fn statement_of(
+  clause: Clause,
+  measure: Measure,
+  tokens: [Token],
+  text: Str,
+  recap_word: Word? = none,
+) -> Statement? {
   if not clause.has_figure { return none }
   own = tokens[clause.first..clause.next]
   subject = subject_of(clause, tokens)
@@ -156,6 +165,11 @@ pub fn statement_of(clause: Clause, measure: Measure, tokens: [Token], text: Str
     if remark.is_about_move { statement.words.push(remark.word) }
   }
 
+  if recap_word is some(word) {
+    statement.words.push(word)
+    statement.span = statement.span.through(word.span)
+  }
+
   // Where the deciding word says which way is better, it has to give the figures their sign too.
   is_about_loss = if measure.better is not none and statement.words.any(word => word.has_merit()) {
     measure.is_loss
@@ -167,7 +181,16 @@ pub fn statement_of(clause: Clause, measure: Measure, tokens: [Token], text: Str
   statement.set_levels(clause, is_about_loss, measure.is_cost or may_be_cost, own)
   statement.direct_merits(statement.better_way(clause, measure))
   for change in clause.changes { statement.add_change(change, own, text) }
+
+  // A recap's word is known to be about this move, so it's never a stray.
+  recapped = if recap_word is none { none } else { statement.words.pop() }
   statement.drop_stray_words()
+  if recapped is some(word) {
+    statement.has_unread_verb = statement.words.is_empty()
+      and statement.has_unchecked_word()
+      and not ends_after_was(clause, own)
+    statement.words.push(word)
+  }
 
   // By itself, a cost in brackets may be either a charge or a credit.
   has_one_level = (statement.start is none) != (statement.end is none)
@@ -187,6 +210,12 @@ fn may_end_at_price(clause: Clause, own: [Token]) -> Bool {
   end = clause.end?.figure else return false
   cue = own.last_where(token => token.span.end <= end.span.start)
   end.scale is :hundredth | :unit and cue?.text == "at"
+}
+
+// "Sales reached $4.6m from $4.1m" has no other verb that could say which way they went.
+fn ends_after_was(clause: Clause, own: [Token]) -> Bool {
+  end = clause.end?.figure else return false
+  own.last_where(token => token.span.end <= end.span.start)?.meaning is some(:was)
 }
 
 // The words that lead up to the first verb or figure, back as far as a comma.

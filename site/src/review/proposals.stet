@@ -47,7 +47,15 @@ pub fn proposals_for(check: Check, text: Str) -> List<Proposal> {
   claim every proposal in result { is_on_target(proposal, check.statement) }
 
   statement = check.statement
-  Direction.all.filter_map(direction => reversed_words(check, direction, text))
+
+  // If its words go both ways, those that go against the move are the likelier slip.
+  directions: [Direction; 3] = if seems_to_fall(check) {
+    [:rise, :fall, :flat]
+  } else {
+    [:fall, :rise, :flat]
+  }
+
+  directions.filter_map(direction => reversed_words(check, direction, text))
     + [swapped_levels(check, text), other_unit(check, text), in_words(check, text)].filter_map(
       proposal => proposal
     )

@@ -168,3 +168,71 @@ test "the word has the verdict that it would have in the statement's own sentenc
   text = "{statement}. The {noun} was due to price."
   expect (text, outcomes(text)) == (text, outcomes("{statement}, a {noun} of under $500m."))
 }
+
+test "the word isn't checked if the sentence before has something else that it may be about" {
+  before = each(
+    "Profit fell to $10.0m from $15.0m due to costs",
+    "Profit fell to $10.0m from $15.0m on wage inflation",
+    "Profit fell to $10.0m from $15.0m as wages ballooned",
+    "Profit fell to $10.0m from $15.0m after a tax charge",
+    "Profit fell to $10.0m from $15.0m, hurt by wages",
+    "Profit fell to $10.0m from $15.0m despite sales",
+    "Profit fell to $10.0m from $15.0m — wages ballooned",
+    "Following the pay award, profit fell to $10.0m from $15.0m",
+    "Wages cut profit to $10.0m from $15.0m",
+    "Wages pushed profit down to $10.0m from $15.0m",
+    "Profit fell to $10.0m from $15.0m, while costs rose",
+    "Profit fell to $10.0m from $15.0m in Q3 and wages ballooned",
+    "Costs were high and profit fell to $10.0m from $15.0m",
+    "Costs rose to $3.0m from $2.0m, and profit fell to $10.0m from $15.0m",
+    "Profit fell to $10.0m from $15.0m, against costs of $3.0m",
+    "Profit fell to $10.0m from $15.0m, or 8% of sales",
+    "Profit fell $0.05 per share to $10.0m from $15.0m",
+    "Headcount fell to 120 from 150, beside 30 contractors",
+    "Revenue was $4.6m against a budget of $5.0m",
+    "Revenue was $4.6m, down $0.4m versus plan",
+    "Against the forecast, revenue was down $0.4m",
+    "Revenue was $4.6m, compared with guidance of $5.0m",
+    "Revenue growth slowed to 8% from 12%",
+    "Revenue growth was 8%, compared with 12%",
+    "Revenue slowed to 8% from 12%",
+  )
+  text = "{before}. The increase was due to price."
+  expect (text, outcomes(text)) == (text, outcomes("{before}."))
+}
+
+test "it is checked if the sentence only seems to have" {
+  before = each(
+    "However, profit after tax fell to $10.0m from $15.0m",
+    "Return on sales fell to 10.0% from 15.0%",
+    "Pension plan costs fell to $10.0m from $15.0m",
+    "Revenue, including fees, fell to $10.0m from $15.0m, as expected",
+    "As of June 30, cash was $10.0m, compared with $15.0m as of December 31, 2025",
+    "Revenue fell by 33% from the prior year to $10.0m on a reported basis",
+    "Revenue was down 33% on last year",
+    "Revenue fell to $10.0m from a record $15.0m in Europe and Asia",
+    "Revenue fell to $10.0m from $15.0m across 12 stores",
+    "Revenue fell to about $10.0m from over $15.0m",
+    "Revenue was $10.0m (2025: $15.0m)",
+    "We cut costs to $10.0m from $15.0m",
+    "Margin eased to 38.0% from 40.0%",
+    "Notes:\n- Revenue fell to $10.0m from $15.0m",
+  )
+  text = "{before}. The increase was due to price."
+  expect (text, outcomes(text)) == (text, [:flagged(:direction)])
+}
+
+test "a right word doesn't make a move add up if its own verb wasn't read" {
+  expect outcomes("Sales cratered to $4.6m from $4.1m. The increase was due to price.")
+    == [:word_unchecked]
+  expect outcomes("Sales reached $4.6m from $4.1m. The increase was due to price.") == [:agrees]
+}
+
+test "a sentence with a figure before its causes, or with only an offset, has no word to check" {
+  text = each(
+    "Revenue fell to $4.1m from $4.6m. The increase of $0.5m was due to price.",
+    "Profit fell $5.0m, driven by a $6.0m increase in costs. This increase was partly offset by $1.0m from price.",
+    "Profit fell to $10.0m from $15.0m. The increase was partly offset by price.",
+  )
+  expect outcomes(text)[0] == :agrees
+}
