@@ -1,4 +1,5 @@
 // A sentence that explains a move, and names the thing that moved or what it's compared with.
+import ./better_or_worse { Tenths, millions, pick }
 import ./check { Outcome }
 import ./findings { findings_in }
 
@@ -43,4 +44,112 @@ test "a sentence that only gives an offset joins its list, whatever it names" {
   expect readings(
     "Revenue rose $5.0m, driven by $6.0m from price. The increase in price was partly offset by $1.0m from currency."
   ) == [(:unchecked, 2)]
+}
+
+// Each subject has names that mean it, and names that mean something else.
+const subjects = [
+  (
+    "Revenue",
+    "revenue|our revenues",
+    "costs|sales|total revenue|Asia|Italy|revenue in Asia|key accounts",
+  ),
+  ("In Q3, total net sales", "sales|net sales|the total net sales", "cost of sales|online sales"),
+  ("Cost of revenue", "cost of revenue|costs", "revenue|labor costs|cost of sales"),
+  ("Revenue from services", "revenue from services|services revenue", "services|revenue (Asia)"),
+  ("Sales and marketing expenses", "sales and marketing expense", "sales|sales and marketing"),
+  (
+    "Selling, general and administrative costs",
+    "selling, general and administrative costs",
+    "selling",
+  ),
+  ("Net loss attributable to holders", "net loss attributable to holders|losses", "net income"),
+  ("Inventory", "inventory|inventories", "inventory costs|inventory attributable to Acme"),
+]
+
+data Story { picks: [u8; 5], low: Tenths, first: Tenths, second: Tenths, is_rise: Bool }
+
+fn Story.move(self, subject: Str) -> Text {
+  (low, high) = (millions(@low), millions(@low + @first + @second))
+  if @is_rise {
+    "{subject} rose to {high} from {low}"
+  } else {
+    "{subject} fell to {low} from {high}"
+  }
+}
+
+fn Story.noun(self, is_true: Bool) -> Text {
+  if @is_rise == is_true { "increase" } else { "decline" }
+}
+
+// These come to the move, plus the `slip`.
+fn Story.causes(self, slip: Int) -> Text {
+  (rent, wages) = (millions(@first + slip), millions(@second))
+  pick(
+    """
+      was due to {rent} from rent and {wages} from wages.|reflects {rent} of rent and {wages} of wages.|
+      was driven by:\n- Rent: {rent}\n- Wages: {wages}
+      """,
+    @picks[0],
+  )
+}
+
+test "a sentence that names another thing makes no difference to the statement" (story: Story) {
+  (subject, _, others) = subjects[each(0..8)]
+  (name, noun) = (pick(others, story.picks[1]), story.noun(each(true, false)))
+  opening = pick(
+    """
+      The {noun} in {name}|This {noun} in {name} from last year|Growth in {name}|The change in {name}|
+      The {noun} in the quarter in {name}|This surge in {name}|An {noun} in {name}
+      """,
+    story.picks[2],
+  )
+  own = pick(
+    """
+      |, due to {millions(story.first)} from price and {millions(story.second)} from mix|
+      , due to {millions(story.first + story.second + 9)} from price|
+      . This was due to {millions(story.first + story.second)} from price
+      """,
+    story.picks[3],
+  )
+  before = "{story.move(subject)}{own}."
+  text = "{before} {opening} {story.causes(slip: 9)}"
+  expect (text, readings(text)) == (text, readings(before))
+}
+
+test "one that names the subject is held to it, with its word and its causes" (story: Story) {
+  (subject, names, _) = subjects[each(0..8)]
+  for (is_true, slip, outcome) in [
+    (true, 0, Outcome.agrees),
+    (true, 9, Outcome.flagged(:causes)),
+    (false, 0, Outcome.flagged(:direction)),
+  ] {
+    opening = "The {story.noun(is_true)} in {pick(names, story.picks[1])}"
+    text = "{story.move(subject)}. {opening} {story.causes(slip)}"
+    expect (text, readings(text)) == (text, [(outcome, 2)])
+  }
+}
+
+const comparisons = """
+  from last quarter|in Q3|in 2026|for the year|over the prior year|compared with 2025|against budget|
+  from plan|year over year|since June|this quarter|year to date|versus peers|in revenue from a year ago|
+  in the three months ended June 30, 2026|for the third quarter of 2026 compared to the same period
+  """
+
+test "where the word may be about something else, its causes count unless it goes the other way" (
+  story: Story,
+) {
+  move = story.move("Revenue")
+  (before, qualifier) = each(
+    (move, pick(comparisons, story.picks[1])),
+    ("{move}, against costs of $3.0m", pick("|in revenue", story.picks[1])),
+    ("After the merger, {move}", ""),
+  )
+  for (is_true, slip, reading) in [
+    (true, 0, (Outcome.agrees, 2)),
+    (true, 9, (Outcome.flagged(:causes), 2)),
+    (false, 9, (Outcome.agrees, 0)),
+  ] {
+    text = "{before}. The {story.noun(is_true)} {qualifier} {story.causes(slip)}"
+    expect (text, readings(text)) == (text, [reading])
+  }
 }
