@@ -9,6 +9,8 @@ const degree_words = """
   welcome encouraging disappointing moderate modest small slight minor marginal very
   """
 
+pub fn is_degree_word(token: Token) -> Bool { degree_words.words().any(word => word == token.text) }
+
 // The words that add nothing become fillers, if the sentence ends with their phrase.
 pub fn simplify_closings(edit tokens: List<Token>) {
   for comma in 0..tokens.size {
@@ -29,7 +31,7 @@ fn opening_end(tokens: [Token], first: Int) -> Int? {
   }
 
   length = try tokens[article + 1..].find_where(
-    token => token.meaning is not :filler and degree_words.words().all(word => word != token.text)
+    token => token.meaning is not :filler and not is_degree_word(token)
   )
   article + 1 + length
 }

@@ -2,6 +2,7 @@
 import ../arithmetic/facts { Direction }
 import ./clauses { Clause, is_break, is_pause }
 import ./periods { is_within_period }
+import ./pieces { pieces_of }
 import ./tokens { Token, meaning_at }
 import ./units { by_spelling }
 
@@ -10,6 +11,7 @@ import ./units { by_spelling }
 // subject `names_loss` even if that isn't its deciding word, as in "Losses caused by storms". One
 // that `may_be_cost` names a cost, but has no deciding word to say that it is one.
 pub data Measure {
+  subject: List<Token> = [],
   better: Direction? = none,
   is_loss: Bool = false,
   is_cost: Bool = false,
@@ -73,6 +75,7 @@ pub fn measure_of(clause: Clause, first: Int, tokens: [Token], text: Str) -> Mea
   says_cash_used = subject.map(token => token.text).join(" ").contains("cash used")
   Measure {
     ..measure,
+    subject,
     is_cost: measure.is_cost or says_cash_used,
     names_loss: names_a_loss(subject) and is_one_name(subject, measure),
   }
@@ -133,14 +136,50 @@ pub fn names_a_loss(subject: [Token]) -> Bool {
     and subject.get(at + 1)?.text is not some("/")
 }
 
-fn measure_named(name: [Token], text: Str) -> Measure? {
-  last = try name.find_last_where(is_noun)
+// Whether the name has the subject's deciding word, and no word that the subject lacks. The subject
+// as it's `written` may have more, in brackets.
+pub fn is_same_thing(name: [Token], measure: Measure, written: Str, text: Str) -> Bool {
+  deciding = deciding_word(outside_brackets(name), text) else return false
+  known = singular_words(written)
+    + measure.subject.flat_map(token => singular_words(token.span.text_in(text)))
+  deciding_word(measure.subject, text) == some(deciding)
+    and name
+      .flat_map(token => singular_words(token.span.text_in(text)))
+      .all(word => word is "the" | "our" or known.has(word))
+}
 
-  // The last word says nothing of "revenue less costs", and "debt-to-EBITDA" is all one word.
-  if name[..last].any(token => is_break(token.meaning)) or is_joined(name[last], text) {
-    return none
+fn deciding_word(subject: [Token], text: Str) -> Text? {
+  name = name_in(subject, text)
+  if links_two_things(name, text) { return none }
+  singular_words(name[try deciding_position(name, text)].span.text_in(text)).join(" ")
+}
+
+fn singular_words(phrase: Str) -> List<Text> {
+  pieces_of(phrase).filter(piece => piece.kind != :mark).map(piece => singular(piece.text))
+}
+
+fn singular(word: Str) -> Text {
+  for (plural, ending) in [("ies", "y"), ("sses", "ss"), ("xes", "x"), ("ss", "ss"), ("s", "")] {
+    if word.strip_suffix(plural) is some(stem) { return "{stem}{ending}" }
   }
 
+  word
+}
+
+pub fn is_measure_word(token: Token) -> Bool { measures.has(token.text) }
+
+// The last word says nothing of "revenue less costs", and "debt-to-EBITDA" is all one word.
+fn deciding_position(name: [Token], text: Str) -> Int? {
+  last = try name.find_last_where(is_noun)
+  if name[..last].any(token => is_break(token.meaning)) or is_joined(name[last], text) {
+    none
+  } else {
+    last
+  }
+}
+
+fn measure_named(name: [Token], text: Str) -> Measure? {
+  last = try deciding_position(name, text)
   word = name[last].span.text_in(text).lower_ascii()
   before = name.get(last - 1)?.text else ""
   measure = measures.get("{before} {word}") else try measures.get(word)
@@ -162,7 +201,7 @@ fn is_joined(token: Token, text: Str) -> Bool {
 }
 
 // Whether a name could end with this, as it can't with the "net" in "expense, net".
-fn is_noun(token: Token) -> Bool {
+pub fn is_noun(token: Token) -> Bool {
   token.meaning is :other | :loss | :profit | :direction(_) | :basis(:plan)
     and token.text[0] is 'a'..='z'
     and not token.text.ends_with("ly")

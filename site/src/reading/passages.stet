@@ -1,14 +1,14 @@
 // Cuts a draft into passages, and finds the statements in each. A passage is a sentence, with any
 // sentences or bullets after it that give its causes, so it can be read with nothing around it.
+import ../arithmetic/facts { Direction }
 import ./cause { is_naming }
-import ./causes { announced_in, causes_after }
-import ./clauses { Clause, Word, clauses_of }
+import ./causes { Causes, announced_in, causes_after }
+import ./clauses { Clause, clauses_of }
 import ./endings { may_run_on, plainly_begins }
 import ./measure { measures_of }
-import ./recaps { recap_in }
-import ./rivals { has_rival }
 import ./span { Span }
 import ./statement { Statement, statement_of }
+import ./ties { keep_names_whole, sequels_in, tie }
 import ./tokens { Token, meaning_at, tokens_of }
 
 // One that may be cut short keeps its period or line break, so that its reader can tell.
@@ -88,38 +88,41 @@ fn is_contribution(sentence: [Token]) -> Bool {
 }
 
 pub fn statements_in(passage: Str) -> List<Statement> {
-  tokens = tokens_of(passage)
+  var tokens = tokens_of(passage)
 
   // Its figures are paired by their order, and not by the words beside them.
   if tokens.any(token => token.text == "respectively") { return [] }
 
+  sequels = sequels_in(sentences_of(tokens))
+  keep_names_whole(edit tokens, sequels)
   var statements = List<Statement>(), subject = "Statement", read_to = 0
   clauses = clauses_of(tokens, passage)
   measures = measures_of(clauses, tokens, passage)
   for index, clause in clauses {
     var statement = statement_of(clause, measures[index], tokens, passage) else continue
-    if recap_word_for(statement, clause, tokens) is some(word) {
-      statement = statement_of(clause, measures[index], tokens, passage, recap_word: word)
-        else panic("it has the same figures")
-    }
-
     if statement.subject == "" { statement.subject = subject }
     subject = statement.subject
 
     // A cause can be a statement too, as in "driven by cloud, which rose $1m to $3m from $2m".
-    if statement.span.start < read_to {
+    is_a_cause = statement.span.start < read_to
+    if is_a_cause and (statement.start is none or statement.end is none) { continue }
+    left_out = tie(edit statement, sequels, clause, measures[index], tokens, passage)
+    if is_a_cause {
       statement.drop_moves_per_share(tokens)
-      if statement.start is not none and statement.end is not none { statements.push(statement) }
+      statements.push(statement)
       continue
     }
 
     // A loss worsens by growing, but its causes may be worded by what they took from profit.
     is_two_faced = measures[index].is_loss and statement.words.all(word => word.has_merit())
     move = if is_two_faced { none } else { statement.direction() }
-    if causes_after(clause, move, tokens, passage) is some(causes) { statement.explain(causes) }
+    if causes_before(left_out, clause, move, tokens, passage) is some(causes) {
+      statement.explain(causes)
+    }
+
     statement.drop_moves_per_share(tokens)
 
-    if says_enough(statement) {
+    if statement.says_enough() {
       read_to = statement.span.end
       statements.push(statement)
     }
@@ -128,19 +131,23 @@ pub fn statements_in(passage: Str) -> List<Statement> {
   statements
 }
 
-// The word that opens the next sentence, if that's a recap which can only be about this statement.
-fn recap_word_for(statement: Statement, clause: Clause, tokens: [Token]) -> Word? {
-  stop = clause.next + (try tokens[clause.next..].find_where(token => token.meaning is :stop))
-  recap = try recap_in(try sentences_of(tokens[stop..]).first())
-  sentence = sentences_of(tokens[..stop]).last() else panic("the clause is in one")
-  var move = statement
-  move.drop_moves_per_share(tokens)
-  if says_enough(move) and not has_rival(move, sentence) { recap.word } else { none }
-}
-
-// "Cash was $4m" is only a figure, with no move to check, even if a reason follows.
-fn says_enough(statement: Statement) -> Bool {
-  own_figures = statement.figures().size - statement.listed().size
-  needs_one = not statement.words.is_empty() or (statement.causes?.may_be_parts else false)
-  own_figures >= if needs_one { 1 } else { 2 }
+// The sentence that's `left_out` ends the list. If there's more after that, such as an offset, it
+// may belong to either.
+fn causes_before(
+  left_out: Span?,
+  clause: Clause,
+  move: Direction?,
+  tokens: [Token],
+  text: Str,
+) -> Causes? {
+  sentence = left_out else return causes_after(clause, move, tokens, text)
+  kept = tokens[..tokens.partition_point(token => token.span.start < sentence.start)]
+  var causes = try causes_after(clause, move, kept, text)
+  has_bullets = kept[clause.next..].any(token => token.meaning is :bullet)
+  may_resume = sentences_of(
+    tokens[tokens.partition_point(token => token.span.start < sentence.end)..]
+  ).any(later => has_bullets or later[0].meaning is not :bullet)
+  is_cut_short = kept.all(token => token.span.start < causes.span.end or token.meaning is :stop)
+  if may_resume and is_cut_short { causes.is_complete = false }
+  causes
 }

@@ -1,27 +1,137 @@
 // Reads a recap: a sentence that names a move again to give its causes, as "The increase was due
 // to…" does.
 import ./clauses { Word }
-import ./tokens { Token }
+import ./closings { is_degree_word }
+import ./measure { is_measure_word, is_noun }
+import ./periods { begins_with_period, is_period_word, is_within_period }
+import ./tokens { Token, meaning_at }
 import ./vocabulary { Wording }
 
-pub data Recap { word: Word }
+// "The change" has no word to check. The `name` is empty unless it names a thing, as "The increase
+// in costs" does. One that `is_vague` may be about another move of that thing, as "The increase
+// from last quarter" may.
+pub data Recap { word: Word?, name: List<Token>, is_vague: Bool }
 
-// One with a figure before its causes isn't a recap, and nor is one that only gives an offset.
 pub fn recap_in(sentence: [Token]) -> Recap? {
-  cue = try sentence.find_where(token => token.meaning is :because | :offset)
-  if sentence[cue].meaning is :offset
-      or sentence[..cue].any(token => token.is_figure() or token.is_verb()) {
-    return none
+  opening = try opening_of(sentence)
+  has_article =
+    opening.first()?.text is some("the" | "this" | "that" | "these" | "our" | "a" | "an")
+  words = opening[if has_article { 1 } else { 0 }..]
+  at = move_in(words) else return wordless_recap(opening)
+  :direction(wording) = words[at].meaning else panic("it's a direction word")
+  phrases = phrases_of(without_degree(words[..at])) + phrases_of(words[at + 1..])
+  name = name_among(phrases)
+  is_definite = if has_article {
+    opening[0].text is "the" | "this" | "that"
+  } else {
+    words[at].text != "growth"
   }
 
-  link = sentence[..cue].find_where(token => token.meaning is :was | :partly) else cue
-  [article, noun] = sentence[..link] else return none
-  :direction(wording) = noun.meaning else return none
-  if article.text is not "the" | "this" | "that"
-      or wording.form != :noun
-      or wording.opposite == "" {
-    return none
+  Recap {
+    word: if wording.opposite == "" { none } else { Word { span: words[at].span, wording } },
+    name,
+    is_vague: (name.is_empty() and not is_definite)
+      or phrases.any(is_comparison)
+      or words.any(is_period_word),
+  }
+}
+
+// All that comes before "was due to" or the like. A sentence has none if a figure comes before its
+// causes, or if it only gives an offset.
+fn opening_of(sentence: [Token]) -> List<Token>? {
+  head = sentence[..sentence.find_where(token => token.is_figure()) else sentence.size]
+
+  // In "costs attributable to rent were due to", the first cue is part of the name.
+  link = head.find_where(is_link)
+  first = link else 0
+  cue = first + try head[first..].find_where(token => token.meaning is :because or is_offset(token))
+  if is_offset(head[cue]) or head[..cue].any(token => token.is_verb()) { return none }
+  head[..link else cue]
+}
+
+pub fn is_link(token: Token) -> Bool {
+  token.meaning is :was
+    or token.text is "has" | "have" | "had" | "can" | "reflects" | "reflected" | "resulted"
+}
+
+// "The increase, net of fees, was due to…" still gives causes.
+fn is_offset(token: Token) -> Bool {
+  token.meaning is :offset and token.text is not "despite" | "net" | "less" | "minus"
+}
+
+// The position of "increase", or of the first word in "higher costs".
+fn move_in(words: [Token]) -> Int? {
+  if words.find_where(token => token.meaning is :direction(Wording { form: :noun, .. }))
+      is some(at) {
+    return at
   }
 
-  Recap { word: Word { span: noun.span, wording } }
+  is_adjective = meaning_at(words, 0) is :direction(_)
+    and words[0].text is not "above" | "below"
+    and words[1..].any(is_noun)
+  if is_adjective { 0 } else { none }
+}
+
+// As in "This surge in Asia" and "These costs".
+fn wordless_recap(opening: [Token]) -> Recap? {
+  name = if opening.find_where(token => token.text == "in") is some(at) {
+    name_among(phrases_of(opening[at..]))
+  } else {
+    opening.filter(is_measure_word)
+  }
+
+  if name.is_empty() { none } else { Recap { word: none, name, is_vague: false } }
+}
+
+// "The sharp net increase" names nothing, but "The net sales increase" does.
+fn without_degree(words: [Token]) -> List<Token> {
+  words.filter(
+    token => not is_degree_word(token)
+      and token.text is not "overall" | "unexpected" | "continued" | "rapid" | "sudden" | "steady"
+  )
+}
+
+// Each phrase but the first begins with a word such as "in" or "versus".
+fn phrases_of(words: [Token]) -> List<List<Token>> {
+  var phrases = List<List<Token>>()
+  for at, token in words {
+    is_parting = (is_lead_in(token)
+        and token.meaning is not :of
+        and not (token.text == "to" and is_within_period(words, at)))
+      or (token.text == "this" and begins_with_period(words[at..]))
+    if is_parting or phrases.is_empty() { phrases.push([]) }
+    phrases[phrases.size - 1].push(token)
+  }
+
+  phrases
+}
+
+fn is_lead_in(token: Token) -> Bool {
+  token.meaning is :to | :from | :versus | :of
+    or token.text is "in" | "for" | "on" | "over" | "since" | "during" | "within" | "across"
+}
+
+// As in "in Q3", "from last year", "versus peers" and "from plan".
+fn is_comparison(phrase: [Token]) -> Bool {
+  rest = phrase[if is_lead_in(phrase[0]) { 1 } else { 0 }..]
+  phrase[0].meaning is :versus
+    or phrase[0].text is "over" | "since" | "during"
+    or begins_with_period(rest)
+    or rest.last_where(is_noun)?.meaning is some(:basis(:plan))
+    or rest.any(token => token.text is "annual" | "quarterly" | "monthly" | "relative")
+}
+
+// The words that name a thing, without the "in" that leads to them or the "mainly" that follows.
+fn name_among(phrases: [List<Token>]) -> List<Token> {
+  name = phrases
+    .filter(phrase => not is_comparison(phrase) and phrase.any(is_name_word))
+    .flat_map(phrase => phrase.filter(token => token.meaning is not :basis(:year | :quarter)))
+  last = name.find_last_where(token => token.meaning is not :partly | :comma) else return []
+  name[if last > 0 and is_lead_in(name[0]) { 1 } else { 0 }..last + 1]
+}
+
+fn is_name_word(token: Token) -> Bool {
+  (is_noun(token) and token.text is not "itself" | "here")
+    or is_lead_in(token)
+    or token.meaning is :basis(:adjusted)
 }

@@ -102,6 +102,13 @@ pub fn Statement.has_unchecked_word(self) -> Bool {
     )
 }
 
+// "Cash was $4m" is only a figure, with no move to check, even if a reason follows.
+pub fn Statement.says_enough(self) -> Bool {
+  own_figures = @figures().size - @listed().size
+  needs_one = not @words.is_empty() or (@causes?.may_be_parts else false)
+  own_figures >= if needs_one { 1 } else { 2 }
+}
+
 // Causes are only taken if they're all points, or all amounts of what moved. Points are never parts
 // of an amount.
 pub fn Statement.explain(edit self, causes: Causes) {

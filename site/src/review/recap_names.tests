@@ -153,3 +153,64 @@ test "where the word may be about something else, its causes count unless it goe
     expect (text, readings(text)) == (text, [reading])
   }
 }
+
+test "other ways to name a thing are left out too" {
+  opening = each(
+    "Cost growth was",
+    "Organic growth was",
+    "This cost increase was",
+    "The higher costs were",
+    "The expansion costs were",
+    "These increases in costs were",
+    "This year's costs were",
+    "The increase in costs, net of rebates, was",
+    "The increase, mainly in Asia, was",
+  )
+  text = "Revenue rose to $4.6m from $4.1m. {opening} due to $0.9m from rent and $0.4m from wages."
+  expect (text, readings(text)) == (text, [(:agrees, 0)])
+}
+
+test "a bare Growth isn't checked, but the growth of the subject is" {
+  causes = "was driven by $0.3m from price and $0.2m from volume."
+  expect readings("Revenue rose to $4.6m from $4.1m. Growth {causes}") == [(:agrees, 2)]
+  fall = "Revenue was $4.1m, compared with $4.6m."
+  expect readings("{fall} {each("Growth", "Strong growth", "Q3 growth")} {causes}")
+    == [(:unchecked, 0)]
+  expect readings("{fall} {each("The growth", "Growth in revenue", "Revenue growth")} {causes}")
+    == [(:flagged(:direction), 2)]
+}
+
+test "what follows a sentence that's left out is left out with it" {
+  costs = "The increase in costs was due to $0.9m from rent."
+  expect readings("Revenue rose to $4.6m from $4.1m. {costs} This was offset by $0.2m from fuel.")
+    == [(:agrees, 0)]
+}
+
+test "a list that may go on after a sentence that's left out isn't added up" {
+  text = each(
+    "Revenue rose $5.0m, driven by $6.0m from price. The increase in price was due to $6.0m from Asia. This was offset by $1.0m from FX.",
+    "Revenue rose $5.0m, driven by:\n- Price: $3.0m. The increase in price was due to Asia.\n- Mix: $2.0m",
+  )
+  expect readings(text) == [(:unchecked, 1)]
+}
+
+test "a statement inside a sentence that's left out is still checked" {
+  expect readings(
+    "Revenue rose to $4.6m from $4.1m. The increase in costs was due to rent, which rose to $2m from $3m."
+  ) == [(:agrees, 0), (:flagged(:direction), 0)]
+}
+
+test "a subject with no deciding word isn't matched by any name" {
+  expect readings(
+    "Net debt to EBITDA rose to 2.5x from 2.1x. The decrease in {each("EBITDA", "net debt")} was due to rent."
+  ) == [(:agrees, 0)]
+}
+
+test "an item in the statement's own list may name a thing and give its reason" {
+  list = each(
+    ":\n- Growth in Asia due to new stores: $3.0m\n- Price: $2.0m",
+    ":\nGrowth in Asia due to new stores: $3.0m\nPrice: $2.0m",
+    " two items. The increase in Asia due to new stores added $3.0m. Price added $2.0m.",
+  )
+  expect readings("Revenue rose $5.0m, driven by{list}") == [(:agrees, 2)]
+}

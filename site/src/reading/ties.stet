@@ -1,0 +1,110 @@
+// Ties a statement to the recaps after it, as far as they're about it.
+import ../arithmetic/facts { Direction }
+import ./clauses { Clause, Word }
+import ./figure { Figure }
+import ./measure { Measure, is_same_thing }
+import ./recaps { Recap, is_link, recap_in }
+import ./rivals { has_rival }
+import ./span { Span }
+import ./statement { Statement, statement_of }
+import ./tokens { Token }
+
+// A recap, with where its sentence is and the sentence `before` that.
+pub data Sequel { recap: Recap, span: Span, before: List<Token> }
+
+pub fn sequels_in(sentences: [List<Token>]) -> List<Sequel> {
+  var sequels = List<Sequel>(), is_in_list = false
+  for index in 1..sentences.size {
+    (before, sentence) = (sentences[index - 1], sentences[index])
+    is_in_list = is_in_list or before[before.size - 1].meaning is :colon
+    if is_item(sentence, is_in_list) { continue }
+    recap = recap_in(sentence) else continue
+    span = sentence[0].span.through(sentence[sentence.size - 1].span)
+    sequels.push(Sequel { recap, span, before })
+  }
+
+  sequels
+}
+
+// "Growth in Asia, driven by new stores, added $3m" is one of the statement's own causes.
+fn is_item(sentence: [Token], is_in_list: Bool) -> Bool {
+  gives_share = is_in_list or sentence.any(token => token.meaning is :contributed | :subtracted)
+  sentence[0].meaning is :bullet or (gives_share and not sentence.any(is_link))
+}
+
+// In "The increase in net loss attributable to Acme was due to…", the causes only begin at "due".
+pub fn keep_names_whole(edit tokens: List<Token>, sequels: [Sequel]) {
+  for sequel in sequels {
+    for word in sequel.recap.name.filter(word => word.meaning is :because) {
+      tokens[tokens.partition_point(token => token.span.start < word.span.start)].meaning = :other
+    }
+  }
+}
+
+// Gives the statement the next sentence's word, if that can only be about it. The result is the
+// first sentence that's about something else, where the statement's causes have to stop.
+pub fn tie(
+  edit statement: Statement,
+  sequels: [Sequel],
+  clause: Clause,
+  measure: Measure,
+  tokens: [Token],
+  text: Str,
+) -> Span? {
+  last = tokens[clause.next - 1].span
+  for Sequel { recap, span, before } in sequels {
+    if span.start < last.end { continue }
+    if not recap.name.is_empty()
+        and not is_same_thing(recap.name, measure, statement.subject, text) {
+      return span
+    }
+
+    word = recap.word else continue
+    recapped = statement_of(clause, measure, tokens, text, recap_word: word)
+      else panic("it has the same figures")
+    is_next = before[0].span.start <= last.start
+    if is_next and not recap.is_vague and is_only_move(statement, before) {
+      statement = Statement { ..recapped, subject: statement.subject }
+    } else if goes_against(word, clause) or last_word_goes_against(recapped, statement) {
+      return span
+    }
+  }
+
+  none
+}
+
+fn is_only_move(statement: Statement, sentence: [Token]) -> Bool {
+  var move = statement
+  move.drop_moves_per_share(sentence)
+  move.says_enough() and not has_rival(move, sentence)
+}
+
+// "Improved" and "The deterioration" disagree even if there's no telling which way is better.
+fn goes_against(word: Word, clause: Clause) -> Bool {
+  clause.words.any(
+    own => (own.wording.direction, word.wording.direction) is (some(:rise), some(:fall))
+        | (some(:fall), some(:rise))
+      or (own.has_merit() and word.has_merit() and own.wording.merit != word.wording.merit)
+  )
+}
+
+// Whether the recap's word goes against what the statement says without it, as that's written.
+fn last_word_goes_against(recapped: Statement, statement: Statement) -> Bool {
+  said = recapped.words[recapped.words.size - 1].wording.direction else return false
+  [statement.direction(), way_of_figures(recapped)].any(way => way is some(other) and other != said)
+}
+
+fn way_of_figures(statement: Statement) -> Direction? {
+  if (statement.start, statement.end) is (some(start), some(end)) {
+    move = with_sign(end) - with_sign(start)
+    return if move > 0 { :rise } else if move < 0 { :fall } else { none }
+  }
+
+  if statement.has_negative_costs { return none }
+  signs = [statement.change, statement.percent].filter_map(figure => figure?.sign)
+  if signs.has(:minus) { :fall } else if signs.has(:plus) { :rise } else { none }
+}
+
+fn with_sign(figure: Figure) -> i128 {
+  if figure.sign == :minus { -figure.value } else { figure.value }
+}
