@@ -6,6 +6,7 @@ import ./causes { Causes, announced_in, causes_after }
 import ./clauses { Clause, clauses_of }
 import ./endings { may_run_on, plainly_begins }
 import ./measure { measures_of }
+import ./recaps { recap_in }
 import ./span { Span }
 import ./statement { Statement, statement_of }
 import ./ties { keep_names_whole, sequels_in, tie }
@@ -63,7 +64,19 @@ fn gives_causes(passage: [Token], sentence: [Token], text: Str) -> Bool {
   if refers_back(sentence) and only_offsets(sentence) { return true }
   if line_breaks > 1 or (line_breaks == 1 and has_bullets) { return false }
   is_in_plain_list = passage[0].span.through(sentence[0].span).text_in(text).contains(":\n")
-  is_in_plain_list or has_bullets or refers_back(sentence) or is_contribution(sentence)
+  is_in_plain_list
+    or has_bullets
+    or refers_back(sentence)
+    or is_contribution(sentence)
+    or lends_its_word(passage, sentence, text)
+}
+
+// "The sharp increase came from…" only joins a statement that its word is held to.
+fn lends_its_word(passage: [Token], sentence: [Token], text: Str) -> Bool {
+  word = recap_in(sentence)?.word else return false
+  joined = passage[0].span.through(sentence[sentence.size - 1].span)
+  statements_in(joined.text_in(text))
+    .any(statement => statement.words.any(own => own.span.moved(joined.start) == word.span))
 }
 
 // As in "The increase was driven by…" and "This was partly offset by…".

@@ -14,8 +14,7 @@ pub data Recap { word: Word?, name: List<Token>, is_vague: Bool }
 
 pub fn recap_in(sentence: [Token]) -> Recap? {
   opening = try opening_of(sentence)
-  has_article =
-    opening.first()?.text is some("the" | "this" | "that" | "these" | "our" | "a" | "an")
+  has_article = opening.first() is some(first) and is_article(first)
   words = opening[if has_article { 1 } else { 0 }..]
   at = move_in(words) else return wordless_recap(opening)
   :direction(wording) = words[at].meaning else panic("it's a direction word")
@@ -44,9 +43,42 @@ fn opening_of(sentence: [Token]) -> List<Token>? {
   // In "costs attributable to rent were due to", the first cue is part of the name.
   link = head.find_where(is_link)
   first = link else 0
-  cue = first + try head[first..].find_where(token => token.meaning is :because or is_offset(token))
-  if is_offset(head[cue]) or head[..cue].any(token => token.is_verb()) { return none }
-  head[..link else cue]
+  cue = first + try head[first..].find_where(
+    token => is_cue(token) or is_offset(token) or (token.meaning is :from and link is not none)
+  )
+
+  // The first word of "The improved margin" is no verb.
+  after_adjective = min(if is_article(head[0]) { 2 } else { 1 }, cue)
+  if is_offset(head[cue]) or head[after_adjective..cue].any(token => token.is_verb()) {
+    return none
+  }
+
+  without_aside(head[..link else cue])
+}
+
+// As in "The increase, despite FX,". One that's ", net of fees," or ", excluding FX," is another
+// thing's increase, so those stay.
+fn without_aside(opening: [Token]) -> List<Token> {
+  for at in 1..opening.size {
+    is_aside = opening[at].meaning is :aside | :contrast or opening[at].text == "despite"
+    if is_aside and opening[at].text != "excluding" and opening[at - 1].meaning is :comma {
+      return opening[..at - 1]
+    }
+  }
+
+  opening
+}
+
+fn is_article(token: Token) -> Bool {
+  token.text is "the" | "this" | "that" | "these" | "our" | "a" | "an"
+}
+
+// The page only reads a list after some of these, but they all give causes.
+fn is_cue(token: Token) -> Bool {
+  token.meaning is :because | :including | :comprising
+    or token.text is "result" | "results" | "resulted" | "related" | "relates" | "came" | "comes"
+      | "stemmed" | "stems" | "arose" | "reflect" | "attributed" | "fueled" | "fuelled"
+      | "supported" | "aided" | "boosted"
 }
 
 pub fn is_link(token: Token) -> Bool {

@@ -165,6 +165,7 @@ test "other ways to name a thing are left out too" {
     "This year's costs were",
     "The increase in costs, net of rebates, was",
     "The increase, mainly in Asia, was",
+    "The increase, net of fees, was",
   )
   text = "Revenue rose to $4.6m from $4.1m. {opening} due to $0.9m from rent and $0.4m from wages."
   expect (text, readings(text)) == (text, [(:agrees, 0)])

@@ -236,3 +236,51 @@ test "a sentence with a figure before its causes, or with only an offset, has no
   )
   expect outcomes(text)[0] == :agrees
 }
+
+const openings = """
+  The <N>|The sharp <N>|This net <N>|The overall <N>|<N>|The revenue <N>|The <N> in revenue|
+  The <N>, however,|The <N>, despite FX,|The <N> in revenue, as noted above,|
+  The <N> itself
+  """
+const cues = """
+  was led by|was also due to|was primarily the result of|resulted mainly from|was mostly from|
+  related to|came from|stemmed from|has been driven by|can be attributed to|primarily reflects|
+  was almost entirely attributable to|was broad and was helped by|due to|consisted of
+  """
+
+test "a wrong word is flagged however the sentence opens and gives its causes" (
+  picks: [u8; 3],
+  is_rise: Bool,
+) {
+  move = if is_rise { "$4.6m, compared with $4.1m" } else { "$4.1m, compared with $4.6m" }
+  causes = pick("volume|$0.3m from price and $0.2m from mix|a $0.5m swing in mix", picks[2])
+  for (noun, is_true) in [("increase", is_rise), ("decline", not is_rise)] {
+    text = "Total revenue was {move}. {pick(openings, picks[0]).replace("<N>", noun)} {pick(cues, picks[1])} {causes}."
+    expected: Outcome = if is_true { :agrees } else { :flagged(:direction) }
+
+    // Where no list is read, the swing is a statement of its own, with nothing to check.
+    found = outcomes(text)
+    expect (text, found[0]) == (text, expected)
+    expect found.size == 1 or (text.contains("swing") and found == [expected, :unchecked])
+  }
+}
+
+test "the word may describe the subject" {
+  (wrong, right) =
+    each(("The higher", "The lower"), ("Higher", "Lower"), ("The improved", "The worsened"))
+  text = "Gross margin fell to 38.0% from 40.0%. {wrong} margin was due to mix."
+  expect outcomes(text) == [:flagged(:direction)]
+  expect mended(text) == some(text.replace(wrong, right))
+}
+
+test "a sentence that gives no causes, or isn't the next one, has no word to check" {
+  later = each(
+    "The increase was welcome.",
+    "We expect an increase due to price.",
+    "Costs were steady. The increase was due to price.",
+    "The year-over-year increase was due to $0.9m from price.",
+    "The cost increase was due to $0.9m from price.",
+  )
+  expect outcomes("Revenue fell to $4.1m from $4.6m. {later}") == [:agrees]
+  expect outcomes("Revenue was $4.1m. The increase was due to price.") == []
+}
