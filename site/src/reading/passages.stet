@@ -136,7 +136,9 @@ pub fn statements_in(passage: Str) -> List<Statement> {
     statement.drop_moves_per_share(tokens)
 
     if statement.says_enough() {
-      read_to = statement.span.end
+      // Causes that are left out don't become statements of their own.
+      unread = if left_out is none { none } else { causes_after(clause, move, tokens, passage) }
+      read_to = max(statement.span.end, unread?.span.end else 0)
       statements.push(statement)
     }
   }

@@ -42,7 +42,7 @@ fn opening_of(sentence: [Token]) -> List<Token>? {
 
   // In "costs attributable to rent were due to", the first cue is part of the name.
   link = head.find_where(is_link)
-  first = link else 0
+  first = second_link(head) else link else 0
   cue = first + try head[first..].find_where(
     token => is_cue(token) or is_offset(token) or (token.meaning is :from and link is not none)
   )
@@ -54,6 +54,14 @@ fn opening_of(sentence: [Token]) -> List<Token>? {
   }
 
   without_aside(head[..link else cue])
+}
+
+// "The increase was offset by savings and was due to…" gives more than an offset.
+fn second_link(head: [Token]) -> Int? {
+  offset = try head.find_where(is_offset)
+  if head[..offset].any(is_cue) { return none }
+  joiner = offset + try head[offset..].find_last_where(token => token.meaning is :joiner)
+  if meaning_at(head, joiner + 1) is :was { joiner + 1 } else { none }
 }
 
 // As in "The increase, despite FX,". One that's ", net of fees," or ", excluding FX," is another
@@ -129,7 +137,8 @@ fn phrases_of(words: [Token]) -> List<List<Token>> {
   for at, token in words {
     is_parting = (is_lead_in(token)
         and token.meaning is not :of
-        and not (token.text == "to" and is_within_period(words, at)))
+        and not (token.text == "to"
+          and (is_within_period(words, at) or words.get(at - 1)?.text == "relative")))
       or (token.text == "this" and begins_with_period(words[at..]))
     if is_parting or phrases.is_empty() { phrases.push([]) }
     phrases[phrases.size - 1].push(token)
@@ -141,16 +150,17 @@ fn phrases_of(words: [Token]) -> List<List<Token>> {
 fn is_lead_in(token: Token) -> Bool {
   token.meaning is :to | :from | :versus | :of
     or token.text is "in" | "for" | "on" | "over" | "since" | "during" | "within" | "across"
+      | "relative"
 }
 
-// As in "in Q3", "from last year", "versus peers" and "from plan".
+// As in "in Q3", "from last year", "versus peers" and "from plan", but not "in annual fees".
 fn is_comparison(phrase: [Token]) -> Bool {
   rest = phrase[if is_lead_in(phrase[0]) { 1 } else { 0 }..]
   phrase[0].meaning is :versus
-    or phrase[0].text is "over" | "since" | "during"
+    or phrase[0].text is "over" | "since" | "during" | "relative"
     or begins_with_period(rest)
-    or rest.last_where(is_noun)?.meaning is some(:basis(:plan))
-    or rest.any(token => token.text is "annual" | "quarterly" | "monthly" | "relative")
+    or (phrase[0].text != "in" and rest.last_where(is_noun)?.meaning is some(:basis(:plan)))
+    or rest.last()?.text is some("annual" | "quarterly" | "monthly")
 }
 
 // The words that name a thing, without the "in" that leads to them or the "mainly" that follows.

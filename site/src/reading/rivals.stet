@@ -55,11 +55,17 @@ fn starts_reason(sentence: [Token], at: Int, follows_move: Bool) -> Bool {
     :aside if token.text == "as" =>
       meaning_at(rest, 0) is not :of | :to | :basis(:plan) and rest.get(1)?.text != "percentage"
     :aside => token.text != "excluding"
-    :by | :from => not leads_to_figure(rest) and not begins_with_period(rest)
-    _ if token.text == "on" => not begins_with_period(rest)
-      and not rest[..min(4, rest.size)].any(word => word.text == "basis")
+    :by | :from => not leads_to_figure(rest) and not begins_with_basis(rest)
+    _ if token.text == "on" => not begins_with_basis(rest)
     else => token.text is "amid" | "following" | "given" | "through" | "result" | "related"
   }
+}
+
+// As in "on last year", "from 2025 levels" and "on a reported basis".
+fn begins_with_basis(tokens: [Token]) -> Bool {
+  begins_with_period(tokens)
+    or tokens[..min(3, tokens.size)].any(token => token.text == "basis")
+    or (tokens.get(1)?.text is some("level" | "levels") and is_period_word(tokens[0]))
 }
 
 // As in "from a record $4.6m" and "from last year's loss of $2m".
@@ -83,12 +89,14 @@ fn starts_second_clause(sentence: [Token], at: Int, follows_move: Bool) -> Bool 
   }
 }
 
-// "Pension plan costs fell" and "as expected" compare with nothing.
+// "Pension plan costs fell", "Guidance rose" and "as expected" compare with nothing.
 fn compares_with_plan(sentence: [Token], at: Int, follows_move: Bool) -> Bool {
   is_plan = sentence[at].meaning is :basis(:plan)
     or sentence[at].text is "actual" | "actuals" | "budgets" | "plans" | "forecasts" | "forecasted"
       | "guided" | "projected" | "projection" | "projections" | "targets"
+  is_in_subject = sentence.get(at + 1) is some(next) and (is_naming(next) or next.is_verb())
   is_compared = follows_move
+    or not is_in_subject
     or sentence[..at].any(token => token.meaning is :versus or token.text == "relative")
   is_plan and is_compared and sentence.get(at - 1)?.text != "as"
 }

@@ -10,7 +10,8 @@ const links = """
   | more than| less than| (|)|. Café sales rose| while|, which rose| on| we cut debt to|,|. This was| -
   |, an improvement,|, a deterioration of|, but weakened| in|; net loss recovered to|. Costs rose to
   |. Sales were flat at|, flat|, which was a marked increase of|. Net loss attributable to| for| St.
-  |. Costs associated with it fell to|. Revenue rose| at
+  |. Costs associated with it fell to|. Revenue rose| at|. The increase was due to|. This decline in
+  |. Growth in Asia reflects|. The higher sales came from|. The improvement from|, however,
   """
 const figures = """
   $4.6m|$4.1 million|$0m|€3bn|12%|40.0%|0%|120%|2 points|150 bps|-$2m|(5)%|+3%|1,200|5 cents|$4.1|($2m)

@@ -131,7 +131,8 @@ test "one that names the subject is held to it, with its word and its causes" (s
 
 const comparisons = """
   from last quarter|in Q3|in 2026|for the year|over the prior year|compared with 2025|against budget|
-  from plan|year over year|since June|this quarter|year to date|versus peers|in revenue from a year ago|
+  from plan|relative to peers|
+  year over year|since June|this quarter|year to date|versus peers|in revenue from a year ago|
   in the three months ended June 30, 2026|for the third quarter of 2026 compared to the same period
   """
 
@@ -166,6 +167,9 @@ test "other ways to name a thing are left out too" {
     "The increase in costs, net of rebates, was",
     "The increase, mainly in Asia, was",
     "The increase, net of fees, was",
+    "The increase in annual fees was",
+    "The increase in the pension plan was",
+    "The increase in costs was offset by savings and was",
   )
   text = "Revenue rose to $4.6m from $4.1m. {opening} due to $0.9m from rent and $0.4m from wages."
   expect (text, readings(text)) == (text, [(:agrees, 0)])
@@ -193,6 +197,12 @@ test "a list that may go on after a sentence that's left out isn't added up" {
     "Revenue rose $5.0m, driven by:\n- Price: $3.0m. The increase in price was due to Asia.\n- Mix: $2.0m",
   )
   expect readings(text) == [(:unchecked, 1)]
+}
+
+test "a cause that's left out gets no card of its own" {
+  expect readings(
+    "Revenue rose to $4.6m from $4.1m. The increase in costs was due to a $0.9m increase in rent."
+  ) == [(:agrees, 0)]
 }
 
 test "a statement inside a sentence that's left out is still checked" {

@@ -191,6 +191,7 @@ test "the word isn't checked if the sentence before has something else that it m
     "Headcount fell to 120 from 150, beside 30 contractors",
     "Revenue was $4.6m against a budget of $5.0m",
     "Revenue was $4.6m, down $0.4m versus plan",
+    "Revenue missed budget, at $4.6m versus $5.0m",
     "Against the forecast, revenue was down $0.4m",
     "Revenue was $4.6m, compared with guidance of $5.0m",
     "Revenue growth slowed to 8% from 12%",
@@ -210,6 +211,8 @@ test "it is checked if the sentence only seems to have" {
     "As of June 30, cash was $10.0m, compared with $15.0m as of December 31, 2025",
     "Revenue fell by 33% from the prior year to $10.0m on a reported basis",
     "Revenue was down 33% on last year",
+    "Revenue fell 33% from 2025 levels",
+    "Revenue guidance fell to $10.0m from $15.0m",
     "Revenue fell to $10.0m from a record $15.0m in Europe and Asia",
     "Revenue fell to $10.0m from $15.0m across 12 stores",
     "Revenue fell to about $10.0m from over $15.0m",
