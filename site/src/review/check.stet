@@ -71,6 +71,15 @@ fn check_of(statement: Statement, zeros: Zeros) -> Check {
     }
   }
 
+  // A word for a rise beside one for a fall is flagged, even with no start or end to go by.
+  claim every word in statement.words {
+    every other in statement.words {
+      if word.wording.direction == some(:rise) and other.wording.direction == some(:fall) {
+        result.outcome is :flagged(_)
+      }
+    }
+  }
+
   // "Rose -5%" and "fell +$1m" are flagged, with or without a start and an end.
   claim every word in statement.words {
     if word.wording.direction is some(direction)
