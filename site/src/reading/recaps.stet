@@ -13,31 +13,44 @@ import ./vocabulary { Wording }
 pub data Recap { word: Word?, name: List<Token>, is_vague: Bool }
 
 pub fn recap_in(sentence: [Token]) -> Recap? {
-  opening = try opening_of(sentence)
+  (opening, verb) = try parts_of(sentence)
   has_article = opening.first() is some(first) and is_article(first)
   words = opening[if has_article { 1 } else { 0 }..]
   at = move_in(words) else return wordless_recap(opening)
+  if words[..at].any(token => token.meaning is :comma) { return none }
   :direction(wording) = words[at].meaning else panic("it's a direction word")
   phrases = phrases_of(without_degree(words[..at])) + phrases_of(words[at + 1..])
   name = name_among(phrases)
+
+  // Notes leave out the article, as in "Increase due to price".
   is_definite = if has_article {
-    opening[0].text is "the" | "this" | "that"
+    opening[0].text is "the" | "this" | "that" | "these"
   } else {
-    words[at].text != "growth"
+    name.is_empty() and words[at].text != "growth"
   }
 
   Recap {
     word: if wording.opposite == "" { none } else { Word { span: words[at].span, wording } },
     name,
-    is_vague: (name.is_empty() and not is_definite)
+    is_vague: (not is_definite and (has_article or name.is_empty()))
+      or may_not_have_happened(verb, is_definite)
       or phrases.any(is_comparison)
       or words.any(is_period_word),
   }
 }
 
-// All that comes before "was due to" or the like. A sentence has none if a figure comes before its
-// causes, or if it only gives an offset.
-fn opening_of(sentence: [Token]) -> List<Token>? {
+// As in "The increase is expected to come from…" and "Revenue growth was held back due to…".
+fn may_not_have_happened(verb: [Token], is_definite: Bool) -> Bool {
+  verb.any(
+    token => token.meaning is :basis(:plan) | :loss
+      or token.text is "anticipated" | "projected" | "will"
+      or (not is_definite and is_noun(token) and token.text is not "be" | "been" | "can")
+  )
+}
+
+// The opening, and the words such as "was mainly" that lead from it to the cue. A sentence has none
+// if a figure comes before its causes, or if it only gives an offset.
+fn parts_of(sentence: [Token]) -> (List<Token>, List<Token>)? {
   head = sentence[..sentence.find_where(token => token.is_figure()) else sentence.size]
 
   // In "costs attributable to rent were due to", the first cue is part of the name.
@@ -53,7 +66,7 @@ fn opening_of(sentence: [Token]) -> List<Token>? {
     return none
   }
 
-  without_aside(head[..link else cue])
+  (without_aside(head[..link else cue]), head[(link else cue)..cue])
 }
 
 // "The increase was offset by savings and was due to…" gives more than an offset.
@@ -172,8 +185,11 @@ fn name_among(phrases: [List<Token>]) -> List<Token> {
   name[if last > 0 and is_lead_in(name[0]) { 1 } else { 0 }..last + 1]
 }
 
+// "Growth internationally" names a thing, as "Growth abroad" does.
 fn is_name_word(token: Token) -> Bool {
-  (is_noun(token) and token.text is not "itself" | "here")
+  is_adverb = token.meaning is :other and token.text.ends_with("ly")
+  ((is_noun(token) or is_adverb)
+      and token.text is not "itself" | "here" | "clearly" | "simply" | "likely" | "relatively")
     or is_lead_in(token)
     or token.meaning is :basis(:adjusted)
 }

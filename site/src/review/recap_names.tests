@@ -159,6 +159,7 @@ test "other ways to name a thing are left out too" {
   opening = each(
     "Cost growth was",
     "Organic growth was",
+    "Growth internationally was",
     "This cost increase was",
     "The higher costs were",
     "The expansion costs were",

@@ -276,10 +276,16 @@ test "the word may describe the subject" {
   expect mended(text) == some(text.replace(wrong, right))
 }
 
-test "a sentence that gives no causes, or isn't the next one, has no word to check" {
+test "a sentence that doesn't explain this move, or isn't the next one, has no word to check" {
   later = each(
     "The increase was welcome.",
     "We expect an increase due to price.",
+    "Higher revenue is expected due to new contracts.",
+    "Growth in revenue is expected to come from Asia.",
+    "An increase in revenue was driven by price.",
+    "Revenue growth was held back due to strikes.",
+    "Revenue growth was negative due to strikes.",
+    "Internationally, the increase was due to price.",
     "Costs were steady. The increase was due to price.",
     "The year-over-year increase was due to $0.9m from price.",
     "The cost increase was due to $0.9m from price.",
