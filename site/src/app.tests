@@ -156,3 +156,27 @@ test "a slip of scale in revenue is mended by a button" {
   expect tab.value("Commentary") == "Revenue rose $500 million to $4.6 billion."
   expect tab.is_visible("No warnings")
 }
+
+test "a stale word in the next sentence is tinted, and mended without changing a figure" {
+  text = "Revenue was $4.1 million, compared with $4.6 million. The increase was due to $0.3 million from price and $0.2 million from volume."
+  tab = open_tab("/")
+  tab.type("Commentary", text)
+  expect tab.texts(css(".headline")) == ["Wrong direction"]
+  expect tab.texts(css(".marks [data-mark=word]")) == ["increase"]
+  expect tab.texts(css(".explanation"))
+    == ["$4.6 million to $4.1 million is a fall, but the text says “increase”."]
+  tab.click(css(".choice ins", text: "decrease"))
+  expect tab.value("Commentary") == text.replace("increase", "decrease")
+  expect tab.texts(css(".headline")) == ["Adds up"]
+}
+
+test "a sentence about some other thing has no tint" {
+  tab = open_tab("/")
+  tab.type(
+    "Commentary",
+    "Revenue rose to $4.6m from $4.1m. The increase in costs was due to $0.9m from rent and $0.4m from wages.",
+  )
+  expect tab.texts(css(".headline")) == ["Adds up"]
+  expect tab.texts(css(".marks [data-mark=word]")) == ["rose"]
+  expect tab.count(css(".marks [data-mark=cause]")) == 0
+}

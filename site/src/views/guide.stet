@@ -47,8 +47,16 @@ view Rules() {
     "after “driven by” or “due to”, in a sentence or in bullets. “Offset by” takes away. A list that says “mainly” or “including” isn’t added up. Nor is one that may go on past a line break, or past a period as in “St. Louis”."
   </p>
   <p>
+    <strong>"“The increase was due to…” belongs to the statement before it, "</strong>
+    "in the same paragraph, so its word is checked too. If it names a thing, as “in costs” does, the name needs the subject’s deciding word, and no word that the subject lacks but “the” and “our”. Otherwise it’s left out, with its causes. A sentence that only gives an offset joins its list, whatever it names."
+  </p>
+  <p>
+    <strong>"That word isn’t checked if it may be about something else: "</strong>
+    "after a sentence with a reason, a second move, another amount or percentage, a growth rate or a comparison with a plan, or if it’s a bare “Growth” or names a period or a comparison. If it then goes against the statement, its causes are left out. With a figure first, as in “The increase of $0.5m”, the sentence stands by itself."
+  </p>
+  <p>
     <strong>"“Improved” and “worsened” go by one word: "</strong>
-    "the subject’s last, leaving out brackets and everything from “as”, “of”, “for”, “in”, “from”, “per”, “before”, “after” or “excluding”. Higher is better for revenue, sales, profit, income, earnings, EBITDA, EPS and margin. Smaller is better for cost, expense, loss, loss margin, debt and churn. From a loss to a profit is always better."
+    "the deciding word, which is the subject’s last, leaving out brackets and everything from “as”, “of”, “for”, “in”, “from”, “per”, “before”, “after” or “excluding”. Higher is better for revenue, sales, profit, income, earnings, EBITDA, EPS and margin. Smaller is better for cost, expense, loss, loss margin, debt and churn. From a loss to a profit is always better."
   </p>
   <p>
     <strong>"It can’t always tell which way is better. "</strong>

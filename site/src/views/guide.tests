@@ -47,3 +47,10 @@ test "it gives the rules for flat, for subjects with to, and for revenue's start
   rule = each("up to 0.5% of the start", "has “to”, “on” or “with”", "don’t start below zero")
   expect tab.screen().contains(rule)
 }
+
+test "it gives the rules for a sentence that explains the one before" with test_tabs {
+  tab = open_tab("/")
+  tab.click("How it reads")
+  rule = each("belongs to the statement before it", "left out, with its causes", "a bare “Growth”")
+  expect tab.screen().contains(rule)
+}
