@@ -185,7 +185,7 @@ pub fn statement_of(
   }
 
   may_be_cost = measure.may_be_cost and not is_about_loss
-  statement.set_levels(clause, is_about_loss, measure.is_cost or may_be_cost, own)
+  statement.set_levels(clause, is_about_loss, measure.is_cost or may_be_cost, own, text)
   statement.direct_merits(statement.better_way(clause, measure))
   for change in clause.changes { statement.add_change(change, own, text) }
 
@@ -253,6 +253,7 @@ fn Statement.set_levels(
   is_about_loss: Bool,
   is_cost: Bool,
   own: [Token],
+  text: Str,
 ) {
   @start = clause.start.map(level => signed(level, is_about_loss))
   @end = clause.end.map(level => signed(level, is_about_loss))
@@ -277,8 +278,13 @@ fn Statement.set_levels(
   }
 
   // "A loss of $2m, up from a loss of $3m" is as fair as "down from", so neither is held to it.
+  // But where the subject is the loss, an "increase" can only be a larger one.
   for edit word in @words {
-    is_two_faced = word.wording.form != :verb and clause.start?.is_loss == some(true)
+    is_of_the_loss = is_about_loss
+      and losses == 2
+      and word.span.text_in(text).lower_ascii() is "increase" | "decrease"
+    is_two_faced =
+      word.wording.form != :verb and clause.start?.is_loss == some(true) and not is_of_the_loss
     if is_two_faced or not @is_by_size { word.wording.direction = none }
   }
 }

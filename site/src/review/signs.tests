@@ -1,5 +1,5 @@
 // A figure's own brackets or minus sign, beside words that also speak of a sign.
-import ./better_or_worse { Tenths, millions, outcomes, pick }
+import ./better_or_worse { Tenths, first_fix, millions, outcomes, pick }
 
 test "net (loss) income goes by its signs" {
   expect outcomes("Net (loss) income rose to $(5.0)m from $4.0m.") == [:flagged(:direction)]
@@ -118,4 +118,39 @@ test "naming a period doesn't change how a negative figure moves" (
   move = move_between(-from, -to, each("increased", "decreased", "improved"))
   text = "{subject} {pick(periods, picks[1])} {move}."
   expect (text, outcomes(text)) == (text, outcomes("{subject} {move}."))
+}
+
+test "an increase in a loss goes by size, even if the loss is named again" {
+  both = "Net loss was $5.0m, compared with a net loss of $3.0m"
+  wrong = each("{both}. The decrease was due to price.", "{both}, a decrease of $2.0m.")
+  right = wrong.replace("a decrease", "an increase").replace("decrease", "increase")
+  expect outcomes(wrong) == [:flagged(:direction)]
+  expect first_fix(wrong) == some(right)
+  expect outcomes(right) == [:agrees]
+}
+
+test "naming a loss again makes no difference to an increase or a decrease" (
+  from: Tenths,
+  to: Tenths,
+  subject: u8,
+) {
+  sign = each(1, -1)
+  opening = "{pick(losses, subject)} was {accounted(sign * to)}, compared with"
+  closing = "{accounted(sign * from)}. The {each("increase", "decrease")} was due to price."
+  text = "{opening} a loss of {closing}"
+  expect (text, outcomes(text)) == (text, outcomes("{opening} {closing}"))
+}
+
+test "it's still open if a figure isn't a loss, or with another word" {
+  text = each(
+    "Net loss was $5.0m, compared with a profit of $3.0m, a decrease of $8.0m.",
+    "Net loss was $5.0m, down $2.0m from a net loss of $3.0m.",
+    "Net loss was $5.0m, compared with a net loss of $3.0m, a decline of $2.0m.",
+  )
+  expect outcomes(text) == [:word_unchecked]
+}
+
+test "income that's a loss still goes by its sign" {
+  text = "Net income was a loss of $5.0m, compared with a loss of $3.0m, a decrease of $2.0m."
+  expect outcomes(text) == [:agrees]
 }
