@@ -3,8 +3,9 @@
 // Let x be the size of the start divided by 100%, and y the change. Every fact is then a
 // straight-line limit on x and y, even a percentage, which says that y / x is in some range.
 import ./facts {
-  Actual, Direction, Facts, actual_total, could_be_true, goes_its_way, has_its_percent, is_flat,
-  is_in, is_slight, is_true_of, percent_rounds_to, rounds_to, rounds_to_digits,
+  Actual, Direction, Facts, Repeat, is_true_again, actual_total, could_be_true, goes_its_way,
+  has_its_percent, is_flat, is_in, is_slight, is_true_of, percent_rounds_to, rounds_to,
+  rounds_to_digits,
 }
 import ./limits { Limit, Point, can_meet, meets, meets_all }
 import ./rounded { Rounded, hundred_percent, max_percent, sum_of }
@@ -91,6 +92,7 @@ pub fn limits_of(facts: Facts, sign: StartSign, flatness: Flatness) -> List<Limi
   found.append(amount_limits(sign.per_x, 1, facts.end))
   found.append(amount_limits(0, 1, facts.change))
   found.append(stated_percent_limits(facts.percent))
+  found.append(repeat_limits(facts.repeats))
   found.append(cause_limits(facts, sign))
   found
 }
@@ -208,6 +210,26 @@ fn stated_percent_limits(figure: Rounded?) -> List<Limit> {
   if range.low != -max_percent { found.push(percent_at_least(range.low)) }
   if range.high != max_percent { found.push(percent_at_most(range.high)) }
   found
+}
+
+fn repeat_limits(repeats: [Repeat]) -> List<Limit> {
+  claim every actual: Actual {
+    if actual.per > 0 and (every repeat in repeats { is_true_again(repeat, actual) }) {
+      meets_all(point_of(actual), result)
+    }
+  }
+
+  claim every point: Point {
+    if meets_all(point, result) {
+      every repeat in repeats { fits_again(point, repeat) }
+    }
+  }
+
+  repeats.flat_map(repeat => if repeat.is_percent {
+    stated_percent_limits(repeat.value)
+  } else {
+    amount_limits(0, 1, repeat.value)
+  })
 }
 
 // Nothing is a percentage of zero.

@@ -6,6 +6,9 @@ pub type Direction = rise | fall | flat
 // What a list of causes has to add up to.
 pub type Total = change | percent | end
 
+// The change or the percentage, given again.
+pub data Repeat { is_percent: Bool, value: Rounded }
+
 // Every figure has its sign, so "fell 3%" has a negative percentage. When the start and the end are
 // rates themselves, the change is in percentage points. The start of a thing that
 // `is_never_negative` is zero or more.
@@ -15,6 +18,7 @@ pub data Facts {
   end: Rounded? = none,
   change: Rounded? = none,
   percent: Rounded? = none,
+  repeats: List<Repeat> = [],
   causes: List<Rounded> = [],
   total: Total = :change,
   is_never_negative: Bool = false,
@@ -41,7 +45,16 @@ pub spec fn is_true_of(facts: Facts, actual: Actual) -> Bool {
     and rounds_to(change, actual.per, facts.change)
     and percent_rounds_to(actual.percent, actual.per, facts.percent)
     and (has_its_percent(actual) or not has_percent)
+    and (every repeat in facts.repeats { is_true_again(repeat, actual) })
     and (facts.causes.size == 0 or causes_add_up(facts, actual))
+}
+
+pub spec fn is_true_again(repeat: Repeat, actual: Actual) -> Bool {
+  if repeat.is_percent {
+    has_its_percent(actual) and percent_rounds_to(actual.percent, actual.per, repeat.value)
+  } else {
+    rounds_to(actual.end - actual.start, actual.per, repeat.value)
+  }
 }
 
 pub spec fn could_be_true(facts: Facts) -> Bool {

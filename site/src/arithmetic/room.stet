@@ -1,7 +1,7 @@
 // Works out what values the other figures leave for one of them. These answers are only shown or
 // offered, and never decide what's flagged.
 import ./agreement { Flatness, StartSign, could_agree, limits_of }
-import ./facts { Facts, Total }
+import ./facts { Facts, Repeat, Total }
 import ./limits { Limit, can_meet }
 import ./rounded { Range, Rounded, hundred_percent, max_amount, max_percent, sum_of }
 
@@ -19,7 +19,11 @@ fn room_for(facts: Facts, quantity: Quantity) -> Range? {
   is_flat_at_level =
     facts.directions.has(:flat) and (is_given(facts, :start) or is_given(facts, :end))
   if Quantity.all.count(known => is_given(facts, known)) < 2 and not is_flat_at_level {
-    return given(facts, quantity)?.range
+    ranges = given(facts, quantity).map(figure => figure.range)
+    return Range {
+      low: try ranges.map(range => range.low).max(),
+      high: try ranges.map(range => range.high).min(),
+    }
   }
 
   signs = StartSign.all.filter(sign => not regions_of(facts, sign).is_empty())
@@ -61,7 +65,8 @@ fn calculated(facts: Facts, quantity: Quantity) -> List<i128> {
   var attempts: List<Facts> = [
     facts,
     Facts { ..facts, causes: [] },
-    Facts { ..facts, causes: [], percent: none },
+    Facts { ..facts, causes: [], repeats: [] },
+    Facts { ..facts, causes: [], repeats: [], percent: none },
     Facts { start: facts.start, end: facts.end },
   ]
   if facts.directions.has(:flat) {
@@ -79,15 +84,16 @@ fn as_exact(facts: Facts) -> Facts {
     end: facts.end.map(exactly),
     change: facts.change.map(exactly),
     percent: facts.percent.map(exactly),
+    repeats: facts.repeats.map(repeat => Repeat { ..repeat, value: exactly(repeat.value) }),
     causes: facts.causes.map(exactly),
   }
 }
 
 fn exactly(figure: Rounded) -> Rounded { Rounded(figure.written, 0) }
 
-fn is_given(facts: Facts, quantity: Quantity) -> Bool { given(facts, quantity) is not none }
+fn is_given(facts: Facts, quantity: Quantity) -> Bool { not given(facts, quantity).is_empty() }
 
-fn given(facts: Facts, quantity: Quantity) -> Rounded? {
+fn given(facts: Facts, quantity: Quantity) -> List<Rounded> {
   stated: Rounded? = match quantity {
     :start => facts.start
     :end => facts.end
@@ -95,8 +101,12 @@ fn given(facts: Facts, quantity: Quantity) -> Rounded? {
     :percent => facts.percent
   }
 
+  figures = [stated].filter_map(figure => figure)
+    + facts.repeats
+      .filter(repeat => quantity == if repeat.is_percent { :percent } else { :change })
+      .map(repeat => repeat.value)
   is_total = not facts.causes.is_empty() and quantity_of(facts.total) == quantity
-  if stated is none and is_total { sum_of(facts.causes) } else { stated }
+  if figures.is_empty() and is_total { [sum_of(facts.causes)] } else { figures }
 }
 
 // No figure is this large, so a region that reaches it has no end.

@@ -5,7 +5,7 @@ import ./rounded { Rounded }
 
 // Facts are taken on in this order, and a conflict is named for the first that doesn't fit. The
 // ones before it agree, so there's always some value for it that would.
-pub type Stage = direction | change | percent | causes
+pub type Stage = direction | change | percent | repeat | causes
 
 // A statement is `too_rounded` if its figures go against its word as they're written, but might not
 // have before rounding, as in "rose to $4.6 million from $5 million".
@@ -20,9 +20,14 @@ pub fn judge(facts: Facts) -> Verdict {
   // Figures that can't agree always are.
   claim if not could_be_true(facts) { result is :conflict(_) }
 
-  // A conflict is blamed on the percentage or the causes only if the facts before them agree.
+  // A conflict is blamed on the percentage, a repeat or the causes only if the facts before them
+  // agree.
   claim if result == :conflict(:percent) {
-    could_be_true(Facts { ..facts, percent: none, causes: [] })
+    could_be_true(Facts { ..facts, percent: none, repeats: [], causes: [] })
+  }
+
+  claim if result == :conflict(:repeat) {
+    could_be_true(Facts { ..facts, repeats: [], causes: [] })
   }
 
   claim if result == :conflict(:causes) { could_be_true(Facts { ..facts, causes: [] }) }
@@ -73,9 +78,21 @@ pub spec fn goes_against(direction: Direction, move: Rounded?) -> Bool {
 }
 
 fn first_misfit(facts: Facts) -> Stage {
-  if not could_agree(Facts { ..facts, percent: none, causes: [] }) { return :change }
-  if not could_agree(Facts { ..facts, causes: [] }) { return :percent }
+  if not could_agree(Facts { ..facts, percent: none, repeats: [], causes: [] }) { return :change }
+  if not could_agree(Facts { ..facts, repeats: [], causes: [] }) { return :percent }
+  if not could_agree(Facts { ..facts, causes: [] }) { return :repeat }
   :causes
+}
+
+// How many of the repeats fit the figures before them, up to the first that doesn't.
+pub fn repeats_passed(facts: Facts) -> Int {
+  var so_far = Facts { ..facts, repeats: [], causes: [] }
+  for index, repeat in facts.repeats {
+    so_far.repeats.push(repeat)
+    if not could_agree(so_far) { return index }
+  }
+
+  facts.repeats.size
 }
 
 fn is_possible(direction: Direction, facts: Facts) -> Bool {

@@ -1,3 +1,4 @@
+import ./facts { Repeat }
 import ./rounded { Rounded, one }
 
 // A figure with one decimal, so tenths(46) is 4.6.
@@ -18,6 +19,18 @@ test "figures that fit in pairs are flagged if they can't all be true" {
   expect judge(Facts { ..revenue(), change: tenths(4) }) == :agrees
   expect judge(Facts { ..revenue(), percent: whole(14) }) == :agrees
   expect judge(Facts { ..revenue(), change: tenths(4), percent: whole(14) }) == :conflict(:percent)
+}
+
+test "a repeat has to fit all the other figures at once" {
+  (change, percent) =
+    (Repeat { is_percent: false, value: tenths(4) }, Repeat { is_percent: true, value: whole(14) })
+  expect judge(Facts { ..revenue(), change: tenths(5), repeats: [change] }) == :agrees
+  expect judge(Facts { ..revenue(), percent: whole(13), repeats: [percent] }) == :agrees
+  expect judge(Facts { change: tenths(6), repeats: [change] }) == :conflict(:repeat)
+  expect judge(Facts { percent: whole(12), repeats: [percent] }) == :conflict(:repeat)
+
+  both = Facts { ..revenue(), change: tenths(5), percent: whole(13), repeats: [percent, change] }
+  expect judge(both) == :conflict(:repeat) and repeats_passed(both) == 1
 }
 
 test "rose is neither accepted nor flagged for a fall that may only be rounding" {

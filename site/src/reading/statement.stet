@@ -10,13 +10,14 @@ import ./remarks { remarks_in }
 import ./span { Span }
 import ./tokens { Token }
 
-pub type Role = start | end | change | percent | cause(Int)
+pub type Role = start | end | change | percent | repeat(Int) | cause(Int)
 
 // In one that `is_by_size`, a start and an end that are negative have lost their signs. They're
 // losses, unless it `has_negative_costs`, as an income statement does. One that `says_from` tells
 // of a move, and doesn't just set two figures side by side. If its start was given the end's scale
 // word, `bare_start` is that start as it stands. One `is_about_revenue` if its deciding word is
 // revenue or sales. One that `has_unread_verb` has a word only from the sentence that explains it.
+// Its `repeats` give its change or its percentage again, in a later sentence.
 pub data Statement {
   span: Span,
   subject: Text,
@@ -26,6 +27,7 @@ pub data Statement {
   end: Figure? = none,
   change: Figure? = none,
   percent: Figure? = none,
+  repeats: List<Figure> = [],
   causes: Causes? = none,
   is_by_size: Bool = false,
   has_negative_costs: Bool = false,
@@ -40,6 +42,7 @@ pub spec fn figure_in(statement: Statement, role: Role) -> Figure? {
     :end => statement.end
     :change => statement.change
     :percent => statement.percent
+    :repeat(index) => statement.repeats.get(index)
     :cause(index) => (try statement.causes).items.get(index)?.figure
   }
 }
@@ -52,6 +55,7 @@ pub fn Statement.figure(self, role: Role) -> Figure? {
     :end => @end
     :change => @change
     :percent => @percent
+    :repeat(index) => @repeats.get(index)
     :cause(index) => @listed().get(index)?.figure
   }
 }
@@ -71,13 +75,18 @@ fn Statement.roles(self) -> List<Role> {
   }
 
   own: List<Role> = [:start, :end, :change, :percent]
+  repeats = List.filled_by(@repeats.size, index => Role.repeat(index))
   causes = List.filled_by(@listed().size, index => Role.cause(index))
+
+  prove every role: Role {
+    if role is :repeat(index) and 0 <= index < repeats.size { repeats[index] == role }
+  }
 
   prove every role: Role {
     if role is :cause(index) and 0 <= index < causes.size { causes[index] == role }
   }
 
-  own + causes
+  own + repeats + causes
 }
 
 pub fn Statement.listed(self) -> List<Cause> { @causes?.items else [] }

@@ -9,7 +9,15 @@ import ../reading/statement { Statement }
 import ./meaning { is_reading_of }
 import ./readings { fairest, readings_of, stages_passed, total_to_explain }
 
-pub type Problem = direction | change | percent | causes | means_points | means_percent | count
+pub type Problem =
+  | direction
+  | change
+  | percent
+  | repeat
+  | causes
+  | means_points
+  | means_percent
+  | count
 
 // A statement that's in `doubt` could be true, but only by a stretch of its rounding. One has its
 // `word_unchecked` if its figures agree, but there's no telling which way its words say they went.
@@ -259,6 +267,7 @@ fn diagnosis(statement: Statement, facts: Facts, stage: Stage) -> Problem {
     :direction => :direction
     :change => :change
     :percent => :percent
+    :repeat => :repeat
     :causes => :causes
   }
 }
@@ -308,6 +317,7 @@ fn has_cross_check(facts: Facts) -> Bool {
   figures =
     [facts.start, facts.end, facts.change, facts.percent].count(figure => figure is not none)
   figures >= 3
+    or not facts.repeats.is_empty()
     or (facts.start is not none and facts.end is not none and not facts.directions.is_empty())
     or (not facts.causes.is_empty() and total_to_explain(facts) is not none)
 }

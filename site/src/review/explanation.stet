@@ -1,27 +1,29 @@
 // Puts a verdict into words.
+import ../arithmetic/verdict { repeats_passed }
 import ../reading/statement { Role }
 import ./check { Check, Outcome }
 import ./working { bridge_of, comparison_of }
 
 pub table headline(outcome: Outcome) -> Str {
-  :flagged(:direction)                    => "Wrong direction"
-  :flagged(:change) or :flagged(:percent) => "Can’t all be true"
-  :flagged(:causes)                       => "Causes miss the total"
-  :flagged(:means_points)                 => "Points, not percent"
-  :flagged(:means_percent)                => "Percent, not points"
-  :flagged(:count)                        => "Miscounted"
-  :doubt(_)                               => "Too rounded to confirm"
-  :scale_unclear                          => "Scale unclear"
-  :agrees                                 => "Adds up"
-  :word_unchecked or :unchecked           => "Not checked"
+  :flagged(:direction)                   => "Wrong direction"
+  :flagged(:change | :percent | :repeat) => "Can’t all be true"
+  :flagged(:causes)                      => "Causes miss the total"
+  :flagged(:means_points)                => "Points, not percent"
+  :flagged(:means_percent)               => "Percent, not points"
+  :flagged(:count)                       => "Miscounted"
+  :doubt(_)                              => "Too rounded to confirm"
+  :scale_unclear                         => "Scale unclear"
+  :agrees                                => "Adds up"
+  :word_unchecked or :unchecked          => "Not checked"
 }
 
 pub fn explanation(check: Check, text: Str) -> Text {
   main = match check.outcome {
     :flagged(:direction) => wrong_direction(check, text)
-    :flagged(:change | :percent | :causes) if check.needs_negative_start() => "To end at {quoted(check, :end, text)}, it would have had to start below zero, which revenue and sales can’t."
+    :flagged(:change | :percent | :repeat | :causes) if check.needs_negative_start() => "To end at {quoted(check, :end, text)}, it would have had to start below zero, which revenue and sales can’t."
     :flagged(:change) => misfit(check, :change, text)
     :flagged(:percent) => misfit(check, :percent, text)
+    :flagged(:repeat) => misfit(check, :repeat(repeats_passed(check.facts)), text)
     :flagged(:causes) => missed_total(check, text)
     :flagged(:means_points) => mixed_up(check, :percent, text)
     :flagged(:means_percent) if check.statement.change is none =>

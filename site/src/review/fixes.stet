@@ -1,4 +1,5 @@
 // Offers a proposal only after making it on a copy of the passage, and checking that afresh.
+import ../arithmetic/verdict { repeats_passed }
 import ../reading/figure { Figure, Zeros }
 import ../reading/statement { Role, Statement, figure_in }
 import ./check { Check, checks_in }
@@ -89,7 +90,7 @@ spec fn is_chosen(role: Role, suspect: Suspect, statement: Statement) -> Bool {
     :start | :end => suspect == :order
     :percent => suspect is :unit | :vast_percent
     :change => suspect == :unit and statement.percent is none
-    :cause(_) => false
+    :repeat(_) | :cause(_) => false
   }
 }
 
@@ -185,7 +186,7 @@ fn unsettled(checks: [Check]) -> Int { checks.count(check => not is_settled(chec
 fn is_settled(check: Check) -> Bool { check.outcome is :agrees | :word_unchecked | :unchecked }
 
 // How far the statement gets through the checks, in the order that they're made.
-fn progress(check: Check) -> (Int, Int) {
+fn progress(check: Check) -> (Int, Int, Int) {
   beyond_arithmetic = match check.outcome {
     _ if check.verdict is :conflict(_) => 0
     :flagged(:count) => 1
@@ -194,5 +195,6 @@ fn progress(check: Check) -> (Int, Int) {
     :agrees | :word_unchecked | :unchecked => 3
   }
 
-  (stages_passed(check.verdict), beyond_arithmetic)
+  repeats = if check.verdict is :conflict(:repeat) { repeats_passed(check.facts) } else { 0 }
+  (stages_passed(check.verdict), repeats, beyond_arithmetic)
 }

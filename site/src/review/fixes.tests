@@ -190,6 +190,7 @@ fn letter_of(role: Role) -> Str {
     :end => "E"
     :change => "C"
     :percent => "P"
+    :repeat(_) => "R"
     :cause(index) => if index == 0 { "A" } else { "B" }
   }
 }

@@ -8,10 +8,10 @@ pub type Mark = plain | word | start | end | change | cause
 pub data Run { start: Int, text: Text, finding: Int?, status: Status?, mark: Mark }
 
 pub table mark_for(role: Role) -> Mark {
-  :start              => :start
-  :end                => :end
-  :change or :percent => :change
-  :cause(_)           => :cause
+  :start                            => :start
+  :end                              => :end
+  :change or :percent or :repeat(_) => :change
+  :cause(_)                         => :cause
 }
 
 data Stroke { span: Span, finding: Int? = none, mark: Mark = :plain }

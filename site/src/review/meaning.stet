@@ -1,6 +1,6 @@
 // The fair ways to take a statement. readings.stet is proved against this. So that one slip can't
 // change both, the only code that they share is `Figure.size`, which has its own claims.
-import ../arithmetic/facts { Facts, Total }
+import ../arithmetic/facts { Facts, Repeat, Total }
 import ../arithmetic/rounded { Rounded }
 import ../reading/cause { Cause }
 import ../reading/figure { Figure, Zeros }
@@ -28,7 +28,7 @@ pub spec fn is_reading_with(
     or (said != some(:rise) and is_reading_as(statement, false, signs, zeros, facts))
 }
 
-// The change, the percentage and the causes all take their sign from the same move.
+// The change, the percentage, their repeats and the causes all take their sign from the same move.
 pub spec fn is_reading_as(
   statement: Statement,
   is_rise: Bool,
@@ -41,9 +41,23 @@ pub spec fn is_reading_as(
     and is_fact_for(statement.end, true, :as_written, zeros, facts.end)
     and is_fact_for(statement.change, is_rise, signs, zeros, facts.change)
     and is_fact_for(statement.percent, is_rise, signs, zeros, facts.percent)
+    and are_repeats_of(statement.repeats, is_rise, signs, zeros, facts.repeats)
     and facts.is_never_negative == has_unstated_revenue(statement)
     and may_be_total(statement, facts.total)
     and has_causes(statement, is_rise or facts.total == :end, signs, zeros, facts.causes)
+}
+
+pub spec fn are_repeats_of(
+  figures: [Figure],
+  is_rise: Bool,
+  signs: Signs,
+  zeros: Zeros,
+  repeats: [Repeat],
+) -> Bool {
+  repeats.size == figures.size and every i in 0..figures.size {
+    repeats[i].is_percent == (figures[i].unit == :percent)
+      and stands_for(figures[i], is_rise, signs, zeros, repeats[i].value)
+  }
 }
 
 // Revenue that ends as an amount above zero, from a start that isn't given.

@@ -175,7 +175,7 @@ fn refitted(check: Check, role: Role, figure: Figure, text: Str) -> List<Proposa
     offers.extend(possible_values(check, role, figure).map(value => style.size(value)))
   }
 
-  if role is :change | :percent and figure.sign != :unsigned {
+  if role is :change | :percent | :repeat(_) and figure.sign != :unsigned {
     offers.push(style.signed(figure.value))
   }
 

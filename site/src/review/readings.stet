@@ -1,14 +1,14 @@
 // Turns a statement into facts. Some wording can be taken in more than one way, and the statement
 // then gets the benefit of the doubt.
-import ../arithmetic/facts { Actual, Facts, Total, is_true_of }
+import ../arithmetic/facts { Actual, Facts, Repeat, Total, is_true_of }
 import ../arithmetic/room { implied, quantity_of }
 import ../arithmetic/rounded { Rounded, sum_of }
 import ../arithmetic/verdict { Stage, Verdict, judge }
 import ../reading/figure { Figure, Zeros }
 import ../reading/statement { Statement }
 import ./meaning {
-  Signs, are_shares_of, has_causes, is_reading_as, is_reading_of, is_reading_with, is_share_of,
-  may_be_total, stands_for,
+  Signs, are_repeats_of, are_shares_of, has_causes, is_reading_as, is_reading_of, is_reading_with,
+  is_share_of, may_be_total, stands_for,
 }
 import ../reading/cause
 
@@ -62,6 +62,7 @@ fn readings_of_move(
     end: statement.end.map(figure => signed(figure, true, :as_written, zeros)),
     change: statement.change.map(figure => signed(figure, is_rise, signs, zeros)),
     percent: statement.percent.map(figure => signed(figure, is_rise, signs, zeros)),
+    repeats: repeats_of(statement.repeats, is_rise, signs, zeros),
     is_never_negative: statement.is_about_revenue
       and statement.start is none
       and not statement.is_by_size
@@ -80,6 +81,17 @@ fn readings_of_move(
   }
 
   readings
+}
+
+fn repeats_of(figures: [Figure], is_rise: Bool, signs: Signs, zeros: Zeros) -> List<Repeat> {
+  claim every repeats: List<Repeat> {
+    (repeats == result) == are_repeats_of(figures, is_rise, signs, zeros, repeats)
+  }
+
+  figures.map(figure => Repeat {
+    is_percent: figure.unit == :percent,
+    value: signed(figure, is_rise, signs, zeros),
+  })
 }
 
 fn with_each(facts: Facts, lists: [List<Rounded>], total: Total) -> List<Facts> {

@@ -37,7 +37,9 @@ fn style_as_read(statement: Statement, role: Role, figure: Figure, text: Str) ->
 }
 
 pub fn comparisons_of(check: Check, text: Str) -> List<Comparison> {
-  [Role.start, :end, :change, :percent].filter_map(role => comparison_of(check, role, text))
+  check.statement.figures()
+    .filter(((role, _)) => role is not :cause(_))
+    .filter_map(((role, _)) => comparison_of(check, role, text))
 }
 
 // A hedge such as "more than" leaves a range with no top.
@@ -60,6 +62,7 @@ fn fact_for(facts: Facts, role: Role) -> Rounded? {
     :end => facts.end
     :change => facts.change
     :percent => facts.percent
+    :repeat(index) => facts.repeats.get(index)?.value
     :cause(index) => facts.causes.get(index)
   }
 }
@@ -70,6 +73,8 @@ pub fn name_of(role: Role, statement: Statement) -> Text {
     :end => "Ending value"
     :change => "Change"
     :percent => "Percentage"
+    :repeat(index) if statement.repeats[index].unit == :percent => "Percentage, repeated"
+    :repeat(_) => "Change, repeated"
     :cause(index) => capitalized(statement.listed()[index].label)
   }
 }

@@ -16,7 +16,16 @@ spec fn fits(point: Point, facts: Facts, sign: StartSign) -> Bool {
     and rounds_to(point.y, point.per, facts.change)
     and (facts.percent is none or point.x > 0)
     and percent_rounds_to(point.y, point.x, facts.percent)
+    and (every repeat in facts.repeats { fits_again(point, repeat) })
     and fits_causes(point, facts, sign)
+}
+
+spec fn fits_again(point: Point, repeat: Repeat) -> Bool {
+  if repeat.is_percent {
+    point.x > 0 and percent_rounds_to(point.y, point.x, repeat.value)
+  } else {
+    rounds_to(point.y, point.per, repeat.value)
+  }
 }
 
 spec fn fits_flat(point: Point, facts: Facts, sign: StartSign) -> Bool {
@@ -138,6 +147,11 @@ proof fn fitting_point_is_true(point: Point, facts: Facts, sign: StartSign) {
   widening_keeps_rounding(point.y, point.x, facts.percent, point.per)
   if facts.directions.has(:flat) { widening_keeps_flatness(point, facts, sign) }
   if point.x > 0 { percent_is_right(point, facts, sign) }
+  prove every repeat in facts.repeats { is_true_again(repeat, actual) } by {
+    widening_keeps_rounding(point.y, point.per, repeat.value, wider)
+    widening_keeps_rounding(point.y, point.x, repeat.value, point.per)
+  }
+
   if facts.causes.size > 0 {
     total_is_within_sum(point, facts, sign)
     shares_add_up(actual_total(facts.total, actual), actual.per, facts.causes)
