@@ -1,5 +1,6 @@
 // Cuts a draft into passages, and finds the statements in each. A passage is a sentence, with any
-// sentences or bullets after it that give its causes, so it can be read with nothing around it.
+// sentences or bullets after it that go on about its move, so it can be read with nothing around
+// it.
 import ../arithmetic/facts { Direction }
 import ./cause { is_naming }
 import ./causes { Causes, announced_in, causes_after }
@@ -75,8 +76,10 @@ fn gives_causes(passage: [Token], sentence: [Token], text: Str) -> Bool {
 fn lends_its_word(passage: [Token], sentence: [Token], text: Str) -> Bool {
   word = recap_in(sentence)?.word else return false
   joined = passage[0].span.through(sentence[sentence.size - 1].span)
-  statements_in(joined.text_in(text))
-    .any(statement => statement.words.any(own => own.span.moved(joined.start) == word.span))
+  statements_in(joined.text_in(text)).any(
+    statement => joined.start + statement.span.start < sentence[0].span.start
+      and statement.words.any(own => own.span.moved(joined.start) == word.span)
+  )
 }
 
 // As in "The increase was driven by…" and "This was partly offset by…".
@@ -129,7 +132,8 @@ pub fn statements_in(passage: Str) -> List<Statement> {
     // A loss worsens by growing, but its causes may be worded by what they took from profit.
     is_two_faced = measures[index].is_loss and statement.words.all(word => word.has_merit())
     move = if is_two_faced { none } else { statement.direction() }
-    if causes_before(left_out, clause, move, tokens, passage) is some(causes) {
+    told = with_recaps(clause, statement, tokens)
+    if causes_before(left_out, told, move, tokens, passage) is some(causes) {
       statement.explain(causes)
     }
 
@@ -137,13 +141,20 @@ pub fn statements_in(passage: Str) -> List<Statement> {
 
     if statement.says_enough() {
       // Causes that are left out don't become statements of their own.
-      unread = if left_out is none { none } else { causes_after(clause, move, tokens, passage) }
+      unread = if left_out is none { none } else { causes_after(told, move, tokens, passage) }
       read_to = max(statement.span.end, unread?.span.end else 0)
       statements.push(statement)
     }
   }
 
   statements
+}
+
+// If a statement has figures in later sentences, its causes come after those.
+fn with_recaps(clause: Clause, statement: Statement, tokens: [Token]) -> Clause {
+  end = tokens[clause.next - 1].span.end
+  if statement.figures().all(((_, figure)) => figure.span.start < end) { return clause }
+  Clause { ..clause, next: tokens.partition_point(token => token.span.start < statement.span.end) }
 }
 
 // The sentence that's `left_out` ends the list. If there's more after that, such as an offset, it

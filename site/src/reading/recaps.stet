@@ -2,6 +2,8 @@
 // to…" does.
 import ./clauses { Word }
 import ./closings { is_degree_word }
+import ./figure { Figure }
+import ./figure_recaps { figure_recap_in }
 import ./measure { is_measure_word, is_noun }
 import ./periods { begins_with_period, is_period_word, is_within_period }
 import ./tokens { Token, meaning_at }
@@ -9,11 +11,16 @@ import ./vocabulary { Wording }
 
 // "The change" has no word to check. The `name` is empty unless it names a thing, as "The increase
 // in costs" does. One that `is_vague` may be about another move of that thing, as "The increase
-// from last quarter" may.
-pub data Recap { word: Word?, name: List<Token>, is_vague: Bool }
+// from last quarter" may. Its `figures` give the size of the move.
+pub data Recap { word: Word?, name: List<Token>, is_vague: Bool, figures: List<Figure> = [] }
 
 pub fn recap_in(sentence: [Token]) -> Recap? {
+  if figure_recap_in(sentence) is some(recap) { return recap }
   (opening, verb) = try parts_of(sentence)
+  recap_from(opening, verb)
+}
+
+pub fn recap_from(opening: [Token], verb: [Token]) -> Recap? {
   has_article = opening.first() is some(first) and is_article(first)
   words = opening[if has_article { 1 } else { 0 }..]
   at = move_in(words) else return wordless_recap(opening)
@@ -90,12 +97,12 @@ fn without_aside(opening: [Token]) -> List<Token> {
   opening
 }
 
-fn is_article(token: Token) -> Bool {
+pub fn is_article(token: Token) -> Bool {
   token.text is "the" | "this" | "that" | "these" | "our" | "a" | "an"
 }
 
 // The page only reads a list after some of these, but they all give causes.
-fn is_cue(token: Token) -> Bool {
+pub fn is_cue(token: Token) -> Bool {
   token.meaning is :because | :including | :comprising
     or token.text is "result" | "results" | "resulted" | "related" | "relates" | "came" | "comes"
       | "stemmed" | "stems" | "arose" | "reflect" | "attributed" | "fueled" | "fuelled"
@@ -108,7 +115,7 @@ pub fn is_link(token: Token) -> Bool {
 }
 
 // "The increase, net of fees, was due to…" still gives causes.
-fn is_offset(token: Token) -> Bool {
+pub fn is_offset(token: Token) -> Bool {
   token.meaning is :offset and token.text is not "despite" | "net" | "less" | "minus"
 }
 
@@ -160,7 +167,7 @@ fn phrases_of(words: [Token]) -> List<List<Token>> {
   phrases
 }
 
-fn is_lead_in(token: Token) -> Bool {
+pub fn is_lead_in(token: Token) -> Bool {
   token.meaning is :to | :from | :versus | :of
     or token.text is "in" | "for" | "on" | "over" | "since" | "during" | "within" | "across"
       | "relative"

@@ -6,6 +6,7 @@ import ./clauses { Clause, Level, Word, is_pause }
 import ./cues { is_per_share, wording_at }
 import ./figure { Figure }
 import ./measure { Measure, names_a_loss }
+import ./recaps { Recap }
 import ./remarks { remarks_in }
 import ./span { Span }
 import ./tokens { Token }
@@ -142,6 +143,8 @@ pub fn Statement.drop_moves_per_share(edit self, tokens: [Token]) {
   if not has_scale_word { return }
   if @change is some(change) and is_per_share(change, tokens) { @change = none }
   if @percent is some(percent) and is_per_share(percent, tokens) { @percent = none }
+  kept = [@change, @percent].filter_map(figure => figure)
+  @repeats.retain(repeat => kept.any(figure => figure.is_like(repeat)))
 }
 
 // The end if there is one, or else the start.
@@ -152,13 +155,13 @@ pub fn Statement.level(self) -> Figure? {
 // Whether the thing that moved is a percentage itself, as a margin is.
 pub fn Statement.is_about_rate(self) -> Bool { @level()?.unit == some(:percent) }
 
-// A `recap_word`, from the sentence after the clause, is read as one of its own.
+// The words and figures of the `recaps`, in the sentences after the clause, are read as its own.
 pub fn statement_of(
   clause: Clause,
   measure: Measure,
   tokens: [Token],
   text: Str,
-  recap_word: Word? = none,
+  recaps: [Recap] = [],
 ) -> Statement? {
   if not clause.has_figure { return none }
   own = tokens[clause.first..clause.next]
@@ -181,7 +184,8 @@ pub fn statement_of(
     if remark.is_about_move { statement.words.push(remark.word) }
   }
 
-  if recap_word is some(word) {
+  recap_words = recaps.filter_map(recap => recap.word)
+  for word in recap_words {
     statement.words.push(word)
     statement.span = statement.span.through(word.span)
   }
@@ -199,14 +203,18 @@ pub fn statement_of(
   for change in clause.changes { statement.add_change(change, own, text) }
 
   // A recap's word is known to be about this move, so it's never a stray.
-  recapped = if recap_word is none { none } else { statement.words.pop() }
+  own_words = statement.words.size - recap_words.size
+  recapped: List<Word> = statement.words[own_words..]
+  statement.words.truncate(own_words)
   statement.drop_stray_words()
-  if recapped is some(word) {
+  if not recapped.is_empty() {
     statement.has_unread_verb = statement.words.is_empty()
       and statement.has_unchecked_word()
       and not ends_after_was(clause, own)
-    statement.words.push(word)
+    statement.words.extend(recapped)
   }
+
+  for figure in recaps.flat_map(recap => recap.figures) { statement.add_again(figure, own, text) }
 
   // By itself, a cost in brackets may be either a charge or a credit.
   has_one_level = (statement.start is none) != (statement.end is none)
@@ -362,6 +370,16 @@ fn signed(level: Level, is_about_loss: Bool) -> Figure {
     Figure { ..level.figure, sign: :minus }
   } else {
     level.figure
+  }
+}
+
+// A figure from a later sentence is a repeat if the statement already has one of its kind.
+fn Statement.add_again(edit self, figure: Figure, own: [Token], text: Str) {
+  @span.end = max(@span.end, figure.span.end)
+  if [@change, @percent].any(earlier => earlier?.is_like(figure) else false) {
+    @repeats.push(figure)
+  } else {
+    @add_change(figure, own, text)
   }
 }
 

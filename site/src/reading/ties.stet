@@ -2,6 +2,7 @@
 import ../arithmetic/facts { Direction }
 import ./clauses { Clause, Word }
 import ./figure { Figure }
+import ./figure_recaps { restates }
 import ./measure { Measure, is_same_thing }
 import ./recaps { Recap, is_link, recap_in }
 import ./rivals { has_rival }
@@ -17,7 +18,7 @@ pub fn sequels_in(sentences: [List<Token>]) -> List<Sequel> {
   for index in 1..sentences.size {
     (before, sentence) = (sentences[index - 1], sentences[index])
     is_in_list = is_in_list or before[before.size - 1].meaning is :colon
-    if is_item(sentence, is_in_list) { continue }
+    if is_item(sentence, is_in_list) and not restates(sentence) { continue }
     recap = recap_in(sentence) else continue
     span = sentence[0].span.through(sentence[sentence.size - 1].span)
     sequels.push(Sequel { recap, span, before })
@@ -41,8 +42,9 @@ pub fn keep_names_whole(edit tokens: List<Token>, sequels: [Sequel]) {
   }
 }
 
-// Gives the statement the next sentence's word, if that can only be about it. The result is the
-// first sentence that's about something else, where the statement's causes have to stop.
+// Gives the statement the next sentence's word and figures, if they can only be about it, and so on
+// in turn. The result is the first sentence that's about something else, where the statement's
+// causes have to stop.
 pub fn tie(
   edit statement: Statement,
   sequels: [Sequel],
@@ -51,21 +53,31 @@ pub fn tie(
   tokens: [Token],
   text: Str,
 ) -> Span? {
-  last = tokens[clause.next - 1].span
+  var last = tokens[clause.next - 1].span, joined = List<Recap>()
   for Sequel { recap, span, before } in sequels {
     if span.start < last.end { continue }
+
+    // A sentence with a figure is checked alone if it doesn't join, and isn't left out.
+    has_figure = not recap.figures.is_empty()
     if not recap.name.is_empty()
         and not is_same_thing(recap.name, measure, statement.subject, text) {
+      if has_figure { continue }
       return span
     }
 
     word = recap.word else continue
-    recapped = statement_of(clause, measure, tokens, text, recap_word: word)
+    recapped = statement_of(clause, measure, tokens, text, recaps: copy joined + [recap])
       else panic("it has the same figures")
     is_next = before[0].span.start <= last.start
-    if is_next and not recap.is_vague and is_only_move(statement, before) {
+    if is_next
+        and not recap.is_vague
+        and is_only_move(statement, before, has_figure)
+        and (not has_figure or has_every_figure(recapped, statement, recap, tokens)) {
       statement = Statement { ..recapped, subject: statement.subject }
-    } else if goes_against(word, clause) or last_word_goes_against(recapped, statement) {
+      joined.push(recap)
+      if has_figure { last = span }
+    } else if not has_figure
+        and (goes_against(word, clause) or last_word_goes_against(recapped, statement)) {
       return span
     }
   }
@@ -73,10 +85,23 @@ pub fn tie(
   none
 }
 
-fn is_only_move(statement: Statement, sentence: [Token]) -> Bool {
+// "Revenue was $4.6m" is no move, unless the next sentence `gives_figure` for one.
+fn is_only_move(statement: Statement, sentence: [Token], gives_figure: Bool) -> Bool {
   var move = statement
   move.drop_moves_per_share(sentence)
-  move.says_enough() and not has_rival(move, sentence)
+  (move.says_enough() or (gives_figure and move.end is not none)) and not has_rival(move, sentence)
+}
+
+// A figure in another unit or currency finds no part, or takes one from another figure.
+fn has_every_figure(
+  recapped: Statement,
+  statement: Statement,
+  recap: Recap,
+  tokens: [Token],
+) -> Bool {
+  var move = recapped
+  move.drop_moves_per_share(tokens)
+  move.figures().size == statement.figures().size + recap.figures.size
 }
 
 // "Improved" and "The deterioration" disagree even if there's no telling which way is better.

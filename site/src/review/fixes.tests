@@ -143,6 +143,8 @@ fn sentences(verb: Verb, numbers: [Tenths; 6]) -> List<Text> {
     "Sales were flat at ${a}m versus ${b}m, up {c}%.",
     "Margin was flat at {a}%, due to {b} bps from price, offset by {c} bps from mix.",
     "Costs {verb.name} ${a}m, or {b}%, to $({c})m.",
+    "Sales {verb.name} ${a}m. The ${b}m increase was due to price.",
+    "Sales {verb.name} {a}% to ${b}m from ${c}m. This represents a rise of {d}%, or ${e}m.",
   ]
 }
 

@@ -12,6 +12,7 @@ const links = """
   |. Sales were flat at|, flat|, which was a marked increase of|. Net loss attributable to| for| St.
   |. Costs associated with it fell to|. Revenue rose| at|. The increase was due to|. This decline in
   |. Growth in Asia reflects|. The higher sales came from|. The improvement from|, however,
+  |. This represents an increase of|. The decrease of|. The| increase was due to|, or
   """
 const figures = """
   $4.6m|$4.1 million|$0m|€3bn|12%|40.0%|0%|120%|2 points|150 bps|-$2m|(5)%|+3%|1,200|5 cents|$4.1|($2m)

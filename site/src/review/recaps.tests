@@ -231,9 +231,8 @@ test "a right word doesn't make a move add up if its own verb wasn't read" {
   expect outcomes("Sales reached $4.6m from $4.1m. The increase was due to price.") == [:agrees]
 }
 
-test "a sentence with a figure before its causes, or with only an offset, has no word to check" {
+test "a sentence with only an offset has no word to check" {
   text = each(
-    "Revenue fell to $4.1m from $4.6m. The increase of $0.5m was due to price.",
     "Profit fell $5.0m, driven by a $6.0m increase in costs. This increase was partly offset by $1.0m from price.",
     "Profit fell to $10.0m from $15.0m. The increase was partly offset by price.",
   )
