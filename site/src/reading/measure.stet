@@ -154,11 +154,11 @@ fn deciding_word(subject: [Token], text: Str) -> Text? {
   singular_words(name[try deciding_position(name, text)].span.text_in(text)).join(" ")
 }
 
-fn singular_words(phrase: Str) -> List<Text> {
+pub fn singular_words(phrase: Str) -> List<Text> {
   pieces_of(phrase).filter(piece => piece.kind != :mark).map(piece => singular(piece.text))
 }
 
-fn singular(word: Str) -> Text {
+pub fn singular(word: Str) -> Text {
   for (plural, ending) in [("ies", "y"), ("sses", "ss"), ("xes", "x"), ("ss", "ss"), ("s", "")] {
     if word.strip_suffix(plural) is some(stem) { return "{stem}{ending}" }
   }

@@ -1,7 +1,7 @@
 // Knows the words for a period of time.
 import ./cause { is_naming }
 import ./tokens { Token, calendar_words }
-import ./units { number_words }
+import ./units { number_words, word_set }
 
 // Whether these begin with a period, as in "the same quarter last year", and not with a name that
 // only has one in it, as in "the 2025 peer group".
@@ -30,17 +30,17 @@ pub fn is_period_word(token: Token) -> Bool {
   is_code
     or token.meaning is :basis(:year | :quarter)
     or token.text is "period" | "periods" | "half" | "day" | "days" | "season" | "ytd"
-    or calendar_words.words().any(word => word == token.text)
+    or calendar_words.has(token.text)
 }
 
-const period_qualifiers = """
+const period_qualifiers = word_set("""
   same like comparable corresponding equivalent respective linked prior previous preceding earlier
   past last trailing this current latest first second third fourth st nd rd th final full whole all
   end fiscal financial calendar fy / - '
-  """
+  """)
 
-fn may_qualify_period(token: Token) -> Bool {
+pub fn may_qualify_period(token: Token) -> Bool {
   token.meaning is :filler | :of | :figure(_)
     or number_words.has(token.text)
-    or period_qualifiers.words().any(word => word == token.text)
+    or period_qualifiers.has(token.text)
 }

@@ -6,6 +6,8 @@ pub fn Span.text_in(self, text: Str) -> Text { text[@start..@end] }
 // A caret at either edge counts as inside.
 pub fn Span.touches(self, caret: Int) -> Bool { @start <= caret <= @end }
 
+pub fn Span.has(self, inner: Span) -> Bool { @start <= inner.start and inner.end <= @end }
+
 pub fn Span.through(self, last: Span) -> Span { Span { start: @start, end: last.end } }
 
 pub fn Span.moved(self, distance: Int) -> Span {

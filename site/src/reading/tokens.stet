@@ -4,7 +4,7 @@ import ./figure { Figure, Hedge, figure_at }
 import ./fragments { is_fragment }
 import ./pieces { Piece, phrase_at, pieces_of, text_at }
 import ./span { Span }
-import ./units { currencies }
+import ./units { currencies, word_set }
 import ./vocabulary { Meaning, Wording, meanings }
 
 // The text is that of the token's first piece.
@@ -17,10 +17,10 @@ pub fn Token.is_verb(self) -> Bool { @meaning is :direction(wording) and wording
 // Past either end, it's as if a sentence had ended.
 pub fn meaning_at(tokens: [Token], at: Int) -> Meaning { tokens.get(at)?.meaning else :stop }
 
-pub const calendar_words = """
+pub const calendar_words = word_set("""
   january february march april may june july august september october november december
   jan feb mar apr jun jul aug sep sept oct nov dec week weeks month months quarter quarters year years
-  """
+  """)
 
 pub fn tokens_of(text: Str) -> List<Token> {
   pieces = unwrapped(pieces_of(text), text)
@@ -157,8 +157,8 @@ fn is_date(pieces: [Piece], first: Int, next: Int) -> Bool {
   if next > first + 1 { return false }
   number = pieces[first].text.to_int() else return false
   1900 <= number <= 2100
-    or calendar_words.words()
-      .any(word => word == text_at(pieces, first - 1) or word == text_at(pieces, next))
+    or calendar_words.has(text_at(pieces, first - 1))
+    or calendar_words.has(text_at(pieces, next))
 }
 
 // "Rose over 10%" hedges a figure, but "up 10% over $4 million" compares one.

@@ -20,6 +20,8 @@ pub fn by_spelling<T: Copy>(rows: [(T, Str)]) -> Map<Text, T> {
   meanings
 }
 
+pub fn word_set(words: Str) -> Set<Text> { Set.of(words.words().map(word => Text(word))) }
+
 pub const currencies = by_spelling<Text>([
   ("$", "$, us $, usd, usd $"),
   ("€", "€, eur"),
