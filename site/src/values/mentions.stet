@@ -1,0 +1,206 @@
+// Finds where a measure is the subject, and what it's said to come to. Each word around a value has
+// to be one that's known to leave it as it is, since a wrong tie would put a true sentence in
+// doubt.
+import ../reading/clauses { Clause, is_break, is_pause }
+import ../reading/figure { Figure }
+import ../reading/measure { Measure, is_measure_word, measures_of }
+import ../reading/span { Span }
+import ../reading/statement { Statement, statement_of }
+import ../reading/tokens { Token, meaning_at }
+import ./names { Name, is_forecast, is_qualifier, name_of }
+import ./sentence { Sentence }
+import ./tails { Tail, tail_of }
+
+// A forecast is `left_out` of the draft's values, but its own sentence may use it. One that's
+// `qualified`, as by "per share", isn't the measure at all.
+pub type Standing = value | left_out | qualified
+
+// Its `span` runs from its subject to the last words that may be about it. A negative figure has a
+// minus, unless it's a cost or a loss, which goes by its size. One that `is_share` ends as a
+// percentage of something, as in "was 20% of sales".
+pub data Mention {
+  name: Name,
+  span: Span,
+  period: Text,
+  start: Figure?,
+  end: Figure?,
+  standing: Standing,
+  is_share: Bool,
+}
+
+// A clause's subject, and where the first of its direction words and figures is.
+data Subject {
+  clause: Clause,
+  measure: Measure,
+  name: Name,
+  words: List<Token>,
+  start: Int,
+  move: Int,
+  has_verb: Bool,
+}
+
+pub fn mentions_in(sentence: Sentence, text: Str) -> List<Mention> {
+  if sentence.tokens.any(token => token.text == "respectively") { return [] }
+  measures = measures_of(sentence.clauses, sentence.tokens, text)
+  var subjects = List<Subject>()
+  for index, clause in sentence.clauses {
+    if subject_of(clause, measures[index], sentence, text) is some(subject) {
+      subjects.push(subject)
+    }
+  }
+
+  var mentions = List<Mention>()
+  for index, subject in subjects {
+    limit = if index + 1 < subjects.size { subjects[index + 1].start } else { sentence.span.end }
+    tail = tail_of(sentence, subject.clause, subject.move, limit)
+    if not (subject.has_verb or tail.has_verb or is_note(subject, sentence)) { continue }
+    mentions.push(mention_of(subject, tail, sentence, text))
+  }
+
+  mentions
+}
+
+// "Revenue of $4m" needs no verb if it comes first, but "Acme booked revenue of $4m" has one.
+fn is_note(subject: Subject, sentence: Sentence) -> Bool {
+  sentence.words_in(sentence.body, subject.start).all(is_pause)
+    and not subject.words[1..].any(
+      word => is_past(word) or word.text is "had" | "has" | "have" | "saw" | "paid" | "made"
+    )
+}
+
+fn mention_of(subject: Subject, tail: Tail, sentence: Sentence, text: Str) -> Mention {
+  statement = statement_of(subject.clause, subject.measure, sentence.tokens, text)
+    else panic("it has a figure")
+  span = Span { start: subject.start, end: tail.end }
+  has_qualified_name = subject.words[1..].any(is_qualifier) or subject.words[0].text == "per"
+  Mention {
+    name: subject.name,
+    span,
+    period: sentence.period_in(span),
+    start: if sentence.has_other_start or may_lack_scale(statement) {
+      none
+    } else {
+      statement.start.map(figure => as_value(figure, statement, subject.measure))
+    },
+    end: statement.end.map(figure => as_value(figure, statement, subject.measure)),
+    standing: if tail.is_qualified or has_qualified_name {
+      :qualified
+    } else if sentence.leaves_out(subject.move)
+        or subject.words.any(is_forecast)
+        or tail.is_forecast {
+      :left_out
+    } else {
+      :value
+    },
+    is_share: tail.is_share,
+  }
+}
+
+// The start in "from $500 to $100k" may or may not be in thousands.
+fn may_lack_scale(statement: Statement) -> Bool {
+  statement.bare_start is not none
+    and statement.start is some(start)
+    and (start.unit != :money or start.scale == :thousand)
+}
+
+fn as_value(figure: Figure, statement: Statement, measure: Measure) -> Figure {
+  goes_by_size = measure.is_cost or measure.may_be_cost or measure.is_loss or measure.names_loss
+  is_negative = not goes_by_size and (statement.is_by_size or figure.sign == :minus)
+  Figure { ..figure, sign: if is_negative { :minus } else { :unsigned } }
+}
+
+fn subject_of(clause: Clause, measure: Measure, sentence: Sentence, text: Str) -> Subject? {
+  figures = [clause.start, clause.end].filter_map(level => level?.figure) + clause.changes
+  if figures.is_empty() { return none }
+  move =
+    try (figures.map(figure => figure.span.start) + clause.words.map(word => word.span.start)).min()
+  var start = max(sentence.tokens[clause.first].span.start, sentence.body)
+  var lead = sentence.words_in(start, move)
+
+  // As in "…, due to price, and gross profit was".
+  if start > sentence.body
+      and is_break(meaning_at(lead, 0))
+      and lead.find_last_where(token => token.meaning is :joiner) is some(joiner)
+      and meaning_at(lead, joiner - 1) is :comma {
+    start = lead[joiner].span.start
+    lead = lead[joiner..]
+  }
+
+  is_joined = lead.first()?.meaning is some(:comma | :joiner | :contrast | :semicolon)
+  if start > sentence.body and not is_joined { return none }
+
+  // As in "Demand was weak and revenue fell".
+  while lead.find_where(is_link) is some(link)
+      and lead[link..].find_where(is_pause) is some(pause) {
+    if lead[link + pause].meaning is :aside { return none }
+    start = lead[link + pause].span.start
+    lead = lead[link + pause..]
+  }
+
+  lead = lead[
+    try lead.find_where(token => token.meaning is not :comma | :joiner | :contrast | :semicolon)..
+  ]
+  size = try name_size(lead)
+  if size == 0 or is_cause(sentence.words_in(sentence.body, lead[0].span.start), lead[..size]) {
+    return none
+  }
+
+  has_verb = not clause.words.is_empty() or lead[size..].any(token => token.meaning is :was | :to)
+  Subject {
+    clause,
+    measure,
+    name: try name_of(lead[..size], text),
+    words: lead[..size],
+    start,
+    move,
+    has_verb,
+  }
+}
+
+fn is_link(token: Token) -> Bool {
+  token.meaning is :was or token.text is "represented" | "represents"
+}
+
+// Leaves off "was a loss of" and "came in at". It's none for "is expected to be".
+fn name_size(lead: [Token]) -> Int? {
+  var size = lead.size
+  if lead.find_where(is_link) is some(link) {
+    odd = lead[link + 1..].filter(
+      token => not is_idle(token) and token.meaning is not :loss | :profit
+    )
+    is_described = odd is [word] and not is_forecast(word) and lead[size - 1].text == "at"
+    if not odd.is_empty() and not is_described { return none }
+    size = link
+  } else if lead is [.., _, verb, last] and last.meaning is :to | :from and is_past(verb) {
+    size -= 2
+  }
+
+  while size > 0
+      and (is_idle(lead[size - 1]) and lead[size - 1].text != "net"
+        or (lead[size - 1].text == "in" and lead.get(size - 2)?.text == "came")) {
+    size -= 1
+  }
+
+  size
+}
+
+// A verb that the page doesn't know, as in "cratered to".
+fn is_past(token: Token) -> Bool { token.text.ends_with("ed") and not is_forecast(token) }
+
+fn is_idle(token: Token) -> Bool {
+  token.meaning is :filler | :to | :of | :comma | :colon
+    or token.text is "which" | "has" | "have" | "had" | "also" | "again" | "now" | "then" | "still"
+      | "came" | "stood" | "stands" | "remained" | "ended" | "finished" | "held" | "actually"
+      | "ultimately" | "broadly" | "virtually" | "therefore"
+}
+
+// After "due to", only a plain new statement such as ", and gross profit was" is no cause.
+fn is_cause(before: [Token], name: [Token]) -> Bool {
+  last =
+    before.last_where(token => is_break(token.meaning) or token.meaning is :colon) else return false
+  is_new = before is [.., comma, joiner]
+    and comma.meaning is :comma
+    and joiner.meaning is :joiner
+    and is_measure_word(name[name.size - 1])
+  last.meaning is not :contrast | :semicolon and not is_new
+}
