@@ -225,7 +225,7 @@ fn has_object(after_verb: [Token], text: Str) -> Bool {
 }
 
 // If a bracket is still open at the end, the clause is inside it, and so is its subject.
-fn outside_brackets(tokens: [Token]) -> List<Token> {
+pub fn outside_brackets(tokens: [Token]) -> List<Token> {
   var kept = List<Token>(), openings = List<Int>()
   for token in tokens {
     match token.text {

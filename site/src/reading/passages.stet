@@ -40,7 +40,7 @@ pub fn passages_of(text: Str) -> List<Span> {
   spans
 }
 
-fn sentences_of(tokens: [Token]) -> List<List<Token>> {
+pub fn sentences_of(tokens: [Token]) -> List<List<Token>> {
   var sentences = List<List<Token>>()
   for at, token in tokens {
     if token.meaning is :stop { continue }

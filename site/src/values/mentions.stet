@@ -26,6 +26,21 @@ pub data Mention {
   end: Figure?,
   standing: Standing,
   is_share: Bool,
+  has_measure_word: Bool,
+}
+
+// "Revenue rose 5%" has no value, and in "As a share of sales, tax was 5%" it isn't that of tax.
+pub fn Mention.is_value(self, sentence: Sentence) -> Bool {
+  @standing == :value
+    and (@end is not none or @start is not none)
+    and not @is_share
+    and sentence.opening.base is none
+}
+
+// Whether a heading or a label with these words names its measure. "Europe grew 5%" gives none.
+pub fn Mention.is_about(self, words: Str) -> Bool {
+  is_measure = @end is not none or @has_measure_word
+  is_measure and (@name.words == words or @name.words.starts_with("{words} as a "))
 }
 
 // A clause's subject, and where the first of its direction words and figures is.
@@ -93,6 +108,7 @@ fn mention_of(subject: Subject, tail: Tail, sentence: Sentence, text: Str) -> Me
       :value
     },
     is_share: tail.is_share,
+    has_measure_word: subject.words.any(is_measure_word),
   }
 }
 
