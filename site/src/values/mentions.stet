@@ -7,7 +7,9 @@ import ../reading/measure { Measure, is_measure_word, measures_of }
 import ../reading/span { Span }
 import ../reading/statement { Statement, statement_of }
 import ../reading/tokens { Token, meaning_at }
-import ./names { Name, is_forecast, is_qualifier, name_of }
+import ./names {
+  Name, is_forecast, is_past, is_qualifier, name_of, share_phrase_in, share_phrase_size,
+}
 import ./sentence { Sentence }
 import ./tails { Tail, tail_of }
 
@@ -17,7 +19,8 @@ pub type Standing = value | left_out | qualified
 
 // Its `span` runs from its subject to the last words that may be about it. A negative figure has a
 // minus, unless it's a cost or a loss, which goes by its size. One that `is_share` ends as a
-// percentage of something, as in "was 20% of sales".
+// percentage of something, as in "was 20% of sales". A name such as "tax as a percentage of sales"
+// is also a `ratio` of two names.
 pub data Mention {
   name: Name,
   span: Span,
@@ -27,6 +30,7 @@ pub data Mention {
   standing: Standing,
   is_share: Bool,
   has_measure_word: Bool,
+  ratio: (Name, Name?)?,
 }
 
 // "Revenue rose 5%" has no value, and in "As a share of sales, tax was 5%" it isn't that of tax.
@@ -37,10 +41,15 @@ pub fn Mention.is_value(self, sentence: Sentence) -> Bool {
     and sentence.opening.base is none
 }
 
+// Its start or its end, if this is that figure.
+pub fn Mention.level_at(self, figure: Figure) -> Figure? {
+  [@start, @end].filter_map(level => level).first_where(level => level.span == figure.span)
+}
+
 // Whether a heading or a label with these words names its measure. "Europe grew 5%" gives none.
 pub fn Mention.is_about(self, words: Str) -> Bool {
   is_measure = @end is not none or @has_measure_word
-  is_measure and (@name.words == words or @name.words.starts_with("{words} as a "))
+  is_measure and (@name.words == words or @ratio?.0.words == words)
 }
 
 // A clause's subject, and where the first of its direction words and figures is.
@@ -109,7 +118,14 @@ fn mention_of(subject: Subject, tail: Tail, sentence: Sentence, text: Str) -> Me
     },
     is_share: tail.is_share,
     has_measure_word: subject.words.any(is_measure_word),
+    ratio: ratio_named(subject.words, text),
   }
+}
+
+fn ratio_named(words: [Token], text: Str) -> (Name, Name?)? {
+  at = try share_phrase_in(words)
+  last = try words[..at].find_last_where(word => word.meaning is not :comma)
+  (try name_of(words[..=last], text), some(try name_of(words[at + share_phrase_size..], text)))
 }
 
 // The start in "from $500 to $100k" may or may not be in thousands.
@@ -199,9 +215,6 @@ fn name_size(lead: [Token]) -> Int? {
 
   size
 }
-
-// A verb that the page doesn't know, as in "cratered to".
-fn is_past(token: Token) -> Bool { token.text.ends_with("ed") and not is_forecast(token) }
 
 fn is_idle(token: Token) -> Bool {
   token.meaning is :filler | :to | :of | :comma | :colon

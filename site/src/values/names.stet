@@ -16,7 +16,7 @@ pub fn name_of(tokens: [Token], text: Str) -> Name? {
   }
 
   words = words_of(tokens, text)
-  if words == "" { return none }
+  if words is "" | "equal" | "equivalent" { return none }
   first = try tokens.first_where(token => token.text is not "the" | "our" | "*" | "#")
   Name { words, label: first.span.through(tokens[tokens.size - 1].span).text_in(text) }
 }
@@ -64,6 +64,9 @@ pub fn is_forecast(token: Token) -> Bool {
       | "expect" | "expects" | "anticipate" | "anticipates" | "aim" | "aims" | "hope" | "likely"
       | "targeting" | "forecasting" | "next" | "looking" | "going"
 }
+
+// A verb that the page doesn't know, as in "cratered to".
+pub fn is_past(token: Token) -> Bool { token.text.ends_with("ed") and not is_forecast(token) }
 
 // As in "against budget", "ahead of plan" and "beat guidance".
 pub fn is_comparing(token: Token) -> Bool {

@@ -1,8 +1,10 @@
-// Gathers a draft's values, each with all that has to match for another to be tied to it.
+// Gathers a draft's values, each with all that has to match for another to be tied to it, and
+// finds the amounts for its shares.
 import ../reading/figure { Figure }
 import ../reading/span { Span }
 import ../reading/units { Unit }
 import ./layout { Line, lines_of }
+import ./ratios { Operand, Ratio, ratios_in }
 import ./sections { sections_of }
 
 // Starts are only tied to starts.
@@ -15,7 +17,15 @@ pub data Amount { label: Text, figure: Figure, sentence: Span }
 
 pub data Value { key: Key, amount: Amount }
 
-pub data Outline { values: List<Value> }
+// Where a share gets one of its amounts. One that's `missing` has the name that was looked for.
+pub type Source = own(Amount) | tied(Key) | missing(Text)
+
+pub data Share { title: Text, percent: Amount, part: Source, base: Source, is_start: Bool }
+
+pub data Outline { values: List<Value>, shares: List<Share> }
+
+// A ratio may use later values, so it waits until they've all been found.
+data Waiting { ratio: Ratio, sentence: Span, section: Int, has_moved_on: Bool }
 
 // The `period` is that of its first value. It `has_moved_on` once a value has had another.
 data Section { period: Text? = none, has_moved_on: Bool = false, comparisons: Set<Text> = Set() }
@@ -23,17 +33,85 @@ data Section { period: Text? = none, has_moved_on: Bool = false, comparisons: Se
 pub fn outline_of(text: Str) -> Outline {
   lines = lines_of(text)
   numbers = sections_of(lines)
-  var sections = Map<Int, Section>(), values = List<Value>()
+  var sections = Map<Int, Section>(), values = List<Value>(), waiting = List<Waiting>()
   for index, line in lines {
     edit section = sections.get_or_insert(numbers[index], Section {})
     for comparison in line.sentence.comparisons { section.comparisons.add(comparison) }
     values.append(section.values_in(line, numbers[index]))
+    earlier = if line.starts_paragraph { none } else { lines.get(index - 1)?.mentions.last() }
+    for ratio in ratios_in(line.sentence, line.mentions, earlier, text) {
+      waiting.push(Waiting {
+        ratio,
+        sentence: line.sentence.span,
+        section: numbers[index],
+        has_moved_on: section.has_moved_on,
+      })
+    }
   }
 
   values.retain(
     value => not value.key.place.is_start or sections[value.key.place.section].comparisons.size <= 1
   )
-  Outline { values }
+  var keys = Map<(Text, Place), Set<Key>>()
+  for value in values {
+    keys.get_or_insert((value.key.name, value.key.place), Set()).add(value.key)
+  }
+
+  shares = waiting.map(
+    it => it.share(
+      Section { period: sections[it.section].period, has_moved_on: it.has_moved_on },
+      keys,
+    )
+  )
+  Outline { values, shares }
+}
+
+// Its two amounts have to be in one unit and currency.
+fn Waiting.share(self, section: Section, keys: Map<(Text, Place), Set<Key>>) -> Share {
+  (parts, bases) = (@sources(@ratio.part, section, keys), @sources(@ratio.base, section, keys))
+  part = parts.first_where(source => bases.any(base => is_like(source, base)))
+    else parts.first()
+    else :missing(@ratio.part.label)
+  Share {
+    title: @ratio.title,
+    percent: Amount { label: @ratio.title, figure: @ratio.percent, sentence: @sentence },
+    base: bases.first_where(base => parts.is_empty() or is_like(part, base))
+      else :missing(@ratio.base.label),
+    part,
+    is_start: @ratio.is_start,
+  }
+}
+
+fn Waiting.sources(
+  self,
+  operand: Operand,
+  section: Section,
+  keys: Map<(Text, Place), Set<Key>>,
+) -> List<Source> {
+  if operand.own is some(figure) {
+    return [:own(Amount { label: operand.label, figure, sentence: @sentence })]
+  }
+
+  period = section.period_for(operand.period) else return []
+  place = Place { section: @section, period, is_start: @ratio.is_start }
+  var sources = List<Source>()
+  for name in operand.names {
+    for key in keys.get((name, place)) else continue {
+      if key.unit is :money | :count { sources.push(:tied(key)) }
+    }
+  }
+
+  sources
+}
+
+fn is_like(first: Source, second: Source) -> Bool { first.units() == second.units() }
+
+fn Source.units(self) -> (Unit, Text)? {
+  match self {
+    :own(amount) => (amount.figure.unit, amount.figure.currency)
+    :tied(key) => (key.unit, key.currency)
+    :missing(_) => none
+  }
 }
 
 fn Section.values_in(edit self, line: Line, section: Int) -> List<Value> {

@@ -1,7 +1,9 @@
 // Reads what's said after a subject, to see whether its figures are the measure's own.
 import ../reading/clauses { Clause, is_break }
 import ../reading/tokens { Token, meaning_at }
-import ./names { is_comparing, is_forecast, is_plan, is_qualifier, share_phrase_in }
+import ./margins { is_margin_word }
+import ./names { is_comparing, is_forecast, is_plan, is_qualifier }
+import ./operands { leads_to_base }
 import ./sentence { Sentence }
 
 // It runs up to `end`. It `has_verb` if one follows its figure, as in "of $4.6m was a record".
@@ -65,10 +67,20 @@ fn Tail.end_attachment(edit self, word: Token, rest: [Token]) {
 
     if word.meaning is :was and is_part(rest) { @is_qualified = true }
   } else if not (word.meaning is :versus | :joiner | :aside | :colon
-      or word.text is "on" | "amid" | "following" | "given") {
+      or word.text is "on" | "amid" | "following" | "given"
+      or leads_to_margin(word, rest)) {
     // "Versus $4.5m expected" still has an end, but "was $12m in our forecast" doesn't.
     if not is_plan(word) { @is_qualified = true }
   }
+}
+
+// As in "for a margin of" and "at an operating margin of".
+fn leads_to_margin(word: Token, rest: [Token]) -> Bool {
+  next = rest.first_where(
+    token => not (token.text is "a" | "an" or token.is_figure() or is_margin_word(token.text))
+  )
+  word.text == "margin"
+    or (next?.text == "margin" and (word.text is "for" | "giving" or is_margin_word(word.text)))
 }
 
 // As in "was deferred" and "was from Acme", but not "was helped by" or "was in line with".
@@ -104,5 +116,5 @@ fn is_plain(word: Token, rest: [Token]) -> Bool {
 fn is_share_at(words: [Token], at: Int) -> Bool {
   words[at].meaning is :figure(figure)
     and figure.unit == :percent
-    and (meaning_at(words, at + 1) is :of or share_phrase_in(words[at + 1..]) == some(0))
+    and leads_to_base(words[at + 1..])
 }
