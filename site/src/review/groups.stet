@@ -1,44 +1,72 @@
-// Groups the values that are tied, and finds those that can't be equal.
+// Groups the values that are tied, and sees whether they could be equal.
+import ../arithmetic/facts { is_in }
 import ../arithmetic/rounded { Range, Rounded }
-import ../arithmetic/sameness { common_range, could_be_equal }
+import ../arithmetic/sameness { common_range, could_be_equal, is_in_all }
 import ../reading/figure { Figure, Zeros }
 import ../values/outline { Amount, Key, Value }
 import ./meaning { stands_for }
 
-// Tied values, in the order of the draft.
-pub data Group { key: Key, amounts: List<Amount> }
+// Amounts that are taken for one thing, in the order of the draft. Its `options` are what that
+// thing could be: the one range that they have in common, or each of their own if it `is_clash`.
+pub type Group {
+  pub readonly amounts: List<Amount>,
+  pub readonly zeros: Zeros,
+  pub readonly is_clash: Bool,
+  pub readonly options: List<Range>,
+}
+  claim not @amounts.is_empty() and not @options.is_empty()
 
-pub fn groups_of(values: [Value]) -> Map<Key, List<Amount>> {
+  // Tied values clash just when they can't be equal before rounding.
+  claim @is_clash == not could_be_equal(ranges_of(@amounts, @zeros))
+
+  claim every value: Int {
+    every per: Int {
+      if per > 0 {
+        (any option in @options { is_in(value, per, option) })
+          == may_stand_for(value, per, ranges_of(@amounts, @zeros))
+      }
+    }
+  }
+
+// Figures that agree all stand for one value. If they clash, any of them may be the right one.
+pub spec fn may_stand_for(value: Int, per: Int, ranges: [Range]) -> Bool {
+  if could_be_equal(ranges) {
+    is_in_all(value, per, ranges)
+  } else {
+    any range in ranges { is_in(value, per, range) }
+  }
+}
+
+pub fn Group.new(amounts: [Amount], zeros: Zeros) -> Group {
+  require not amounts.is_empty()
+  claim result.amounts == amounts and result.zeros == zeros
+
+  ranges = ranges_of(amounts, zeros)
+  if common_range(ranges) is some(common) {
+    Group { amounts, zeros, is_clash: false, options: [common] }
+  } else {
+    Group { amounts, zeros, is_clash: true, options: ranges }
+  }
+}
+
+pub fn groups_of(values: [Value], zeros: Zeros) -> Map<Key, Group> {
   // A group has every value with its name, unit, currency, section and period, and no other.
-  claim every key, amounts in result {
-    amounts == amounts_with(key, values) and not amounts.is_empty()
+  claim every key, group in result {
+    group.amounts == amounts_with(key, values) and group.zeros == zeros
   }
 
   claim every value in values { result.has(value.key) }
 
-  var groups = Map<Key, List<Amount>>()
-  for value in values { groups.get_or_insert(value.key, []).push(value.amount) }
+  var groups = Map<Key, Group>()
+  for key, tied in values.group_by(value => value.key) {
+    groups[key] = Group(tied.map(value => value.amount), zeros)
+  }
+
   groups
 }
 
 pub spec fn amounts_with(key: Key, values: [Value]) -> [Amount] {
   values.filter(value => value.key == key).map(value => value.amount)
-}
-
-// The groups that get a "Two values" card.
-pub fn clashes_in(groups: Map<Key, List<Amount>>, zeros: Zeros) -> List<Group> {
-  var clashes = List<Group>()
-  for key, amounts in groups {
-    if is_clash(amounts, zeros) { clashes.push(Group { key, amounts }) }
-  }
-
-  clashes
-}
-
-pub fn is_clash(amounts: [Amount], zeros: Zeros) -> Bool {
-  claim result == not could_be_equal(ranges_of(amounts, zeros))
-
-  amounts.size > 1 and common_range(ranges_of(amounts, zeros)) is none
 }
 
 pub fn ranges_of(amounts: [Amount], zeros: Zeros) -> List<Range> {

@@ -3,7 +3,9 @@ import ./better_or_worse { pick }
 
 // Each clash as its figures.
 fn clashes(text: Str) -> List<Text> {
-  clashes_in(groups_of(outline_of(text).values), :in_long_numbers)
+  groups_of(outline_of(text).values, :in_long_numbers)
+    .values()
+    .filter(group => group.is_clash)
     .map(group => group.amounts.map(amount => amount.figure.span.text_in(text)).join(" and "))
 }
 
