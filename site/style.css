@@ -20,9 +20,11 @@
 
 [data-mark="word"] { --ink: light-dark(#6b655b, #b5aea1) }
 [data-mark="start"] { --ink: light-dark(#08747f, #5fcbd6) }
-[data-mark="end"] { --ink: light-dark(#2455d0, #8fb0ff) }
+[data-mark="end"],
+[data-mark="value"] { --ink: light-dark(#2455d0, #8fb0ff) }
 [data-mark="change"] { --ink: light-dark(#8a36b8, #d6a1f5) }
 [data-mark="cause"] { --ink: light-dark(#9a5b00, #f0b560) }
+[data-mark="share"] { --ink: light-dark(#b0286f, #f79ac6) }
 
 h3 {
   margin: 0 0 0.125rem;

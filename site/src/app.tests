@@ -143,7 +143,8 @@ test "the page shows what it left out, what it couldn't check and what it tied t
       Revenue was flat at $4.6m versus $4.4m, up 5%.
       """,
   )
-  expect tab.texts(css(".headline")) == ["Not checked", "Not checked", "Adds up", "Wrong direction"]
+  expect tab.texts(css(".headline"))
+    == ["Not checked", "Not checked", "Adds up", "Two values", "Wrong direction"]
   expect tab.texts(css(".explanation"))[0].contains("the word wasn’t checked")
   expect tab.texts(css(".marks [data-mark=start]")) == ["$4.5m", "$4.4m"]
   expect tab.texts(css(".marks [data-mark=change]")) == ["$2.0 million", "67%", "11%", "5%"]

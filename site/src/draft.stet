@@ -5,8 +5,10 @@ import extra/undo { History }
 import ./examples
 import ./reading/figure { Zeros }
 import ./reading/span { Span }
-import ./review/findings { Finding, finding_at, findings_in }
+import ./review/cards { Card, card_at, cards_in }
+import ./review/findings { Finding, findings_in }
 import ./review/replacement { Replacement }
+import ./review/tie_out { tie_out_of }
 
 pub const field_id = "commentary"
 
@@ -25,6 +27,10 @@ pub live zeros = @saved.value.zeros
 // Where the analyst is in the text. Until they go somewhere, the first warning is selected.
 var caret: Int? = none
 
+// A card that they've opened stays open until they type or move the caret, since several cards can
+// have one figure.
+var opened: Int? = none
+
 // The words that would change, while the pointer or the focus is on a fix.
 pub var previewed: Span? = none
 
@@ -32,30 +38,62 @@ var history = History<Version>.new(max_steps: 200)
 var last_typed_at: Moment? = none
 
 pub live findings = findings_in(@text, @zeros)
+pub live tie_out = tie_out_of(@text, @zeros)
+pub live cards = cards_in(@findings, @tie_out)
 pub live can_undo = @history.can_undo()
 pub live can_redo = @history.can_redo()
 
 pub live selected: Int? = match @caret {
-  some(caret) => finding_at(@findings, caret)
-  none => @findings.find_where(finding => finding.status() == :flagged)
+  _ if @opened is some(index) and index < @cards.size => index
+  some(caret) => card_at(@cards, caret)
+  none => @cards.find_where(card => card.status() == :flagged)
 }
 
-pub fn set_zeros(zeros: Zeros) { @saved.change(it => it.zeros = zeros) }
+// Where the selected card's figures begin, if it's a tie, and the one that the analyst has gone to.
+pub live tied_figures: Set<Int> = match @selected.map(index => @cards[index]) {
+  some(:tie(tie)) => Set.of(tie.amounts().map(amount => amount.figure.span.start))
+  else => Set()
+}
 
-pub fn move_caret(caret: Int) { @caret = caret }
+pub live visited: Int? = if @opened is none { none } else { @caret }
 
-// Selects a finding, and brings its sentence into view.
-pub fn go_to(finding: Finding) {
-  @caret = finding.span().start
-  Window.scroll_into_view("run-{finding.span().start}")
+pub fn set_zeros(zeros: Zeros) {
+  @saved.change(it => it.zeros = zeros)
+  @opened = none
+}
+
+pub fn move_caret(caret: Int) {
+  if @caret != caret { @opened = none }
+  @caret = caret
+}
+
+// Selects a card, and brings its sentence into view.
+pub fn open(index: Int) {
+  go_to(@cards[index].start())
+  @opened = index
+}
+
+// Puts the caret at one of the selected card's figures, and keeps that card open.
+pub fn go_to_figure(span: Span) {
+  @opened = @selected
+  @caret = span.start
+  Window.focus(field_id)
+  restore_caret()
+  Window.scroll_into_view("run-{span.start}")
+}
+
+fn go_to(caret: Int) {
+  @caret = caret
+  Window.scroll_into_view("run-{caret}")
 }
 
 // After the last warning comes the first again.
 pub fn go_to_next_warning() {
-  warnings = @findings.filter(finding => finding.status() == :flagged)
-  here = @selected.map(index => @findings[index].span().start) else @caret else -1
-  go_to(
-    warnings.first_where(finding => finding.span().start > here) else warnings.first() else return
+  here = @selected.map(index => @cards[index].start()) else @caret else -1
+  open(
+    @cards.find_where(card => card.status() == :flagged and card.start() > here)
+      else @cards.find_where(card => card.status() == :flagged)
+      else return
   )
 }
 
@@ -74,7 +112,7 @@ pub fn apply_fix(finding: Finding, replacement: Replacement) {
     Replacement { ..replacement, at: finding.offset + replacement.at }.applied_to(@text) else return
   @history.record(Version { text: @text, caret: finding.span().start })
   show(Version { text: mended, caret: none })
-  go_to(finding)
+  go_to(finding.span().start)
 }
 
 pub fn start_over(text: Str) {
@@ -102,6 +140,7 @@ fn current() -> Version { Version { text: @text, caret: @caret } }
 fn show(version: Version) {
   @saved.change(it => it.text = copy version.text)
   @caret = version.caret
+  @opened = none
   @previewed = none
   @last_typed_at = none
 }
@@ -109,6 +148,7 @@ fn show(version: Version) {
 // After another tab has changed the draft, an Undo here would erase its work.
 fn forget_history() {
   @history.clear()
+  @opened = none
   @last_typed_at = none
   @previewed = none
 }

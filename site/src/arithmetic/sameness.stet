@@ -19,7 +19,8 @@ pub fn common_range(ranges: [Range]) -> Range? {
   claim (result is not none) == could_be_equal(ranges)
   claim every value: Int {
     every per: Int {
-      is_in_all(value, per, ranges) == (per > 0 and result is some(common) and is_in(value, per, common))
+      is_in_all(value, per, ranges)
+        == (per > 0 and result is some(common) and is_in(value, per, common))
     }
   }
 

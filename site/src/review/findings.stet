@@ -43,11 +43,7 @@ pub fn Finding.status(self) -> Status {
   }
 }
 
-// The innermost finding at the caret. One that's just been ended with a period still counts.
-pub fn finding_at(findings: [Finding], caret: Int) -> Int? {
-  if findings.find_last_where(finding => finding.span().touches(caret)) is some(index) {
-    return index
-  }
-
-  findings.find_last_where(finding => finding.span().touches(caret - 1))
+// Where each of its figures begins in the draft.
+pub fn Finding.figure_starts(self) -> List<Int> {
+  @check.statement.figures().map(((_, figure)) => figure.span.start + @offset)
 }

@@ -1,11 +1,13 @@
 // Cuts a draft into runs of text, each of which is marked in one way throughout.
 import ../reading/span { Span }
 import ../reading/statement { Role }
-import ./findings { Finding, Status }
+import ./cards { Card }
+import ./findings { Status }
 
-pub type Mark = plain | word | start | end | change | cause
+pub type Mark = plain | word | start | end | change | cause | value | share
 
-pub data Run { start: Int, text: Text, finding: Int?, status: Status?, mark: Mark }
+// Its `card` is that of the statement that it's in.
+pub data Run { start: Int, text: Text, card: Int?, status: Status?, mark: Mark }
 
 pub table mark_for(role: Role) -> Mark {
   :start                            => :start
@@ -14,25 +16,23 @@ pub table mark_for(role: Role) -> Mark {
   :cause(_)                         => :cause
 }
 
-data Stroke { span: Span, finding: Int? = none, mark: Mark = :plain }
+data Stroke { span: Span, card: Int? = none, status: Status? = none, mark: Mark = :plain }
 
-pub fn runs_of(text: Str, findings: [Finding]) -> List<Run> {
-  strokes = strokes_of(text, findings)
-
-  // A statement can lie inside another's causes, so later strokes paint over earlier ones.
-  var topmost = List<Int>.filled(text.size, 0)
-  for index, stroke in strokes { topmost[stroke.span.start..stroke.span.end].fill(index) }
-
+pub fn runs_of(text: Str, cards: [Card]) -> List<Run> {
+  (strokes, figures) = (strokes_of(text, cards), tied_figures(text, cards))
+  (under, over) = (topmost(strokes, text), topmost(figures, text))
   var runs = List<Run>(), start = 0
   for end in 1..=text.size {
-    if end < text.size and topmost[end] == topmost[start] { continue }
-    Stroke { finding, mark, .. } = strokes[topmost[start]]
+    if end < text.size and under[end] == under[start] and over[end] == over[start] { continue }
+
+    // A tied figure keeps the part that its statement gives it, and shows the worse verdict.
+    (stroke, figure) = (strokes[under[start]], figures[over[start]])
     runs.push(Run {
       start,
       text: text[start..end],
-      finding,
-      status: finding.map(index => findings[index].status()),
-      mark,
+      card: stroke.card,
+      status: worse(stroke.status, figure.status),
+      mark: if stroke.mark == :plain { figure.mark } else { stroke.mark },
     })
 
     start = end
@@ -41,22 +41,55 @@ pub fn runs_of(text: Str, findings: [Finding]) -> List<Run> {
   runs
 }
 
-fn strokes_of(text: Str, findings: [Finding]) -> List<Stroke> {
+// A statement can lie inside another's causes, so later strokes paint over earlier ones.
+fn topmost(strokes: [Stroke], text: Str) -> List<Int> {
+  var indexes = List<Int>.filled(text.size, 0)
+  for index, stroke in strokes { indexes[stroke.span.start..stroke.span.end].fill(index) }
+  indexes
+}
+
+fn worse(first: Status?, second: Status?) -> Status? {
+  (some(one), some(other)) = (first, second) else return if first is none { second } else { first }
+  if Int(other) < Int(one) { other } else { one }
+}
+
+fn strokes_of(text: Str, cards: [Card]) -> List<Stroke> {
   var strokes: List<Stroke> = [Stroke { span: Span { start: 0, end: text.size } }]
-  for index, finding in findings {
-    strokes.push(Stroke { span: finding.span(), finding: index })
+  for index, card in cards {
+    :statement(finding) = card else continue
+    whole = Stroke { span: finding.span(), card: index, status: finding.status() }
+    strokes.push(whole)
     for word in finding.check.statement.words {
-      strokes.push(Stroke { span: word.span.moved(finding.offset), finding: index, mark: :word })
+      strokes.push(Stroke { ..whole, span: word.span.moved(finding.offset), mark: :word })
     }
 
     for (role, figure) in finding.check.statement.figures() {
       strokes.push(Stroke {
+        ..whole,
         span: figure.span.moved(finding.offset),
-        finding: index,
         mark: mark_for(role),
       })
     }
   }
 
   strokes
+}
+
+// A share that's off is underlined, but its amounts aren't.
+fn tied_figures(text: Str, cards: [Card]) -> List<Stroke> {
+  var strokes = Map<Int, Stroke>()
+  for card in cards {
+    :tie(tie) = card else continue
+    for index, amount in tie.amounts() {
+      is_share = tie is :share(_) and index == 0
+      span = amount.figure.span
+      edit stroke = strokes.get_or_insert(span.start, Stroke { span, mark: :value })
+      if is_share { stroke.mark = :share }
+      if is_share or tie is :two_values(_, _) {
+        stroke.status = worse(stroke.status, card.status())
+      }
+    }
+  }
+
+  [Stroke { span: Span { start: 0, end: text.size } }] + strokes.values()
 }

@@ -1,7 +1,10 @@
 import ../reading/figure { Zeros }
+import ./cards { cards_in }
 import ./explanation { explanation }
-import ./findings { findings_in }
+import ./findings { Finding, findings_in }
 import ./fixes { fixes_for }
+import ./tie_out { tie_out_of }
+import ./tie_working { rows_of, tie_explanation }
 import ./working { bridge_of, comparisons_of }
 
 const links = """
@@ -13,6 +16,8 @@ const links = """
   |. Costs associated with it fell to|. Revenue rose| at|. The increase was due to|. This decline in
   |. Growth in Asia reflects|. The higher sales came from|. The improvement from|, however,
   |. This represents an increase of|. The decrease of|. The| increase was due to|, or
+  | of sales|. Sales were|. Gross margin was|. Gross profit was|, a margin of|; in Asia,|\n\n|\n-
+  |. Tax as a percentage of sales was|. Q3:| on sales of| margin
   """
 const figures = """
   $4.6m|$4.1 million|$0m|€3bn|12%|40.0%|0%|120%|2 points|150 bps|-$2m|(5)%|+3%|1,200|5 cents|$4.1|($2m)
@@ -32,7 +37,14 @@ test "any jumble of commentary can be marked, explained and searched for fixes" 
   text = "Sales rose "
     + steps.map(((link, figure)) => "{pick(links, link)} {pick(figures, figure)}").join(" ")
   findings = findings_in(text, zeros)
-  expect runs_of(text, findings).map(run => run.text).join("") == text
+  cards = cards_in(findings, tie_out_of(text, zeros))
+  expect runs_of(text, cards).map(run => run.text).join("") == text
+  for card in cards {
+    :tie(tie) = card else continue
+    expect tie_explanation(tie, text, zeros) != ""
+    expect rows_of(tie, text, zeros).map(row => row.amount) == tie.amounts()
+  }
+
   for Finding { passage, position, check, .. } in findings {
     expect explanation(check, passage) != ""
     expect comparisons_of(check, passage).all(row => row.stated.range.has(row.stated.written))

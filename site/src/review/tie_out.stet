@@ -7,13 +7,15 @@ import ./shares { ShareCheck, check_share }
 pub data TieOut { groups: Map<Key, Group>, shares: List<ShareCheck> }
 
 pub fn tie_out_of(text: Str, zeros: Zeros) -> TieOut {
-  // Every value is in the group for its key, and every share is checked, with the analyst's setting.
+  // Every value is in the group for its key, and every share is checked, with the analyst's
+  // setting.
   claim every key, group in result.groups {
     group.amounts == amounts_with(key, outline_of(text).values) and group.zeros == zeros
   }
 
   claim every value in outline_of(text).values { result.groups.has(value.key) }
-  claim result.shares == outline_of(text).shares.map(share => check_share(share, result.groups, zeros))
+  claim result.shares
+    == outline_of(text).shares.map(share => check_share(share, result.groups, zeros))
 
   outline = outline_of(text)
   groups = groups_of(outline.values, zeros)

@@ -20,6 +20,17 @@ h3, .gauge, .waterfall { grid-column: 1 / -1 }
 
 .name { color: var(--ink); font-weight: 600 }
 
+.jump {
+  display: inline-flex;
+  align-items: center;
+  gap: 0.25rem;
+  color: inherit;
+  font: inherit;
+  text-align: start;
+  text-decoration: underline dotted;
+  text-underline-offset: 0.2em;
+}
+
 .value { font-variant-numeric: tabular-nums; text-align: end }
 
 .rest { --ink: var(--muted-foreground); color: var(--ink) }

@@ -1,7 +1,11 @@
 // Draws the working behind a verdict.
+import icons { Icon }
 import ../arithmetic/rounded { Rounded }
+import ../draft
+import ../review/cards { Tie }
 import ../review/findings { Finding }
-import ../review/marks { mark_for }
+import ../review/marks { Mark, mark_for }
+import ../review/tie_working { Row, excerpt, rows_of }
 import ../review/working { Bridge, Comparison, bridge_of, comparisons_of, name_of }
 import ./axis { Axis, Bar }
 
@@ -15,18 +19,60 @@ pub view Charts(finding: Finding) {
     <h3>"What each figure could stand for"</h3>
     for comparison in @comparisons key comparison.role {
       <Gauge
-        name={name_of(comparison.role, finding.check.statement)}
+        mark={mark_for(comparison.role)}
         comparison={comparison}
         axis={axis_for(comparison, @comparisons)}
-      />
+      >
+        {name_of(comparison.role, finding.check.statement)}
+      </Gauge>
     }
   </section>
 }
 
-// A figure fits the rest if its two bars overlap.
-view Gauge(name: Str, comparison: Comparison, axis: Axis?) {
-  <div class="gauge" data-mark={mark_for(comparison.role).name}>
-    <span class="name">{name}</span>
+pub view TieCharts(tie: Tie) {
+  live rows = rows_of(tie, draft.text, draft.zeros)
+  live axes =
+    Map.of(@rows.group_by(row => row.side).values(), side => (side[0].side, axis_across(side)))
+
+  <section>
+    <h3>"What each figure could stand for"</h3>
+    for index, row in @rows key index {
+      span = row.amount.figure.span
+      sentence = excerpt(row.amount.sentence.text_in(draft.text))
+      <Gauge
+        mark={if row.side == :share { :share } else { :value }}
+        comparison={row.comparison}
+        axis={@axes[row.side]}
+      >
+        <button
+          class="plain jump"
+          aria-label="Go to {span.text_in(draft.text)} in {sentence}"
+          data-tip="Go to {sentence}"
+          on.click={draft.go_to_figure(span)}
+        >
+          <Icon name={icons.locate}/>
+          {if row.side == :value { span.text_in(draft.text) } else { row.name() }}
+        </button>
+      </Gauge>
+    }
+  </section>
+}
+
+fn axis_across(rows: [Row]) -> Axis? {
+  if rows is [row] and row.comparison.needs is none { return none }
+  Axis(
+    rows.flat_map(
+      row => [some(row.comparison.stated), row.comparison.needs]
+        .filter_map(value => value)
+        .flat_map(value => landmarks(row.comparison, value))
+    )
+  )
+}
+
+// A figure fits the rest if its two bars overlap. The children are its name.
+view Gauge(mark: Mark, comparison: Comparison, axis: Axis?, children: view()) {
+  <div class="gauge" data-mark={mark.name}>
+    <span class="name">children()</span>
     <span class="track">
       if axis is some(own) {
         <Block class="solid" bar={own.over(comparison.stated.range)}/>

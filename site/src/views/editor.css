@@ -68,7 +68,8 @@ textarea:focus-visible { outline: 1px solid color-mix(in srgb, var(--primary) 45
 
 .selected { --strength: 22% }
 
-.previewed { --strength: 38%; outline: 2px solid var(--ink); outline-offset: 1px }
+.previewed,
+.visited { --strength: 38%; outline: 2px solid var(--ink); outline-offset: 1px }
 
 .selected::before {
   position: absolute;
@@ -85,3 +86,5 @@ textarea:focus-visible { outline: 1px solid color-mix(in srgb, var(--primary) 45
 .selected[data-mark="end"]::before { content: "end" }
 .selected[data-mark="change"]::before { content: "change" }
 .selected[data-mark="cause"]::before { content: "cause" }
+.selected[data-mark="value"]::before { content: "value" }
+.selected[data-mark="share"]::before { content: "share" }

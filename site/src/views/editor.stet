@@ -41,16 +41,18 @@ fn redirect_undo(event: TextEvent) {
 }
 
 view Marks() {
-  live runs = runs_of(draft.text, draft.findings)
+  live runs = runs_of(draft.text, draft.cards)
 
   <div class="marks" aria-hidden="true">
     for index, run in @runs key index {
-      is_selected = run.finding is not none and run.finding == draft.selected
+      is_tied = draft.tied_figures.has(run.start)
+      is_selected = is_tied or (run.card is not none and run.card == draft.selected)
       <span
         id={if is_selected { some("run-{run.start}") } else { none }}
         data-mark={run.mark.name}
         data-status={run.status?.name}
         class.selected={is_selected}
+        class.visited={is_tied and draft.visited == run.start}
         class.previewed={
           draft.previewed is some(span)
             and span.start < run.start + run.text.size

@@ -1,19 +1,20 @@
 import icons { Icon }
 import ../draft
-import ../review/explanation { explanation, headline }
+import ../review/cards { Card }
+import ../review/explanation { explanation }
 import ../review/findings { Finding, Status }
-import ../review/writing { capitalized }
+import ../review/tie_working { tie_explanation }
 import ./choices { Choices }
-import ./charts { Charts }
+import ./charts { Charts, TieCharts }
 
 pub view Review() {
   <aside aria-label="Review">
     <Tally/>
     <div class="cards">
-      for index, finding in draft.findings key index {
-        <Card index={index} finding={finding} is_selected={draft.selected == index}/>
+      for index, card in draft.cards key index {
+        <Entry index={index} card={card} is_selected={draft.selected == index}/>
       }
-      if draft.findings.is_empty() {
+      if draft.cards.is_empty() {
         <p class="empty">
           "Each sentence that says how a figure moved is checked here as you write."
         </p>
@@ -22,7 +23,7 @@ pub view Review() {
   </aside>
 }
 
-fn count(status: Status) -> Int { draft.findings.count(finding => finding.status() == status) }
+fn count(status: Status) -> Int { draft.cards.count(card => card.status() == status) }
 
 view Tally() {
   live others = [
@@ -34,7 +35,7 @@ view Tally() {
   <header>
     <hgroup role="status">
       <h2>
-        if draft.findings.is_empty() {
+        if draft.cards.is_empty() {
           "Nothing to check yet"
         } else if count(:flagged) == 0 {
           "No warnings"
@@ -57,7 +58,9 @@ view Tally() {
   </header>
 }
 
-view Card(index: Int, finding: Finding, is_selected: Bool) {
+view Entry(index: Int, card: Card, is_selected: Bool) {
+  live has_warning = card.status() is :flagged | :doubt
+
   task keep_in_view {
     run while is_selected
     Window.scroll_into_view("card-{index}")
@@ -66,19 +69,29 @@ view Card(index: Int, finding: Finding, is_selected: Bool) {
   <article
     id="card-{index}"
     tabindex="-1"
-    data-status={finding.status().name}
+    data-status={card.status().name}
     class.selected={is_selected}
   >
-    <button class="plain title" aria-expanded={is_selected} on.click={draft.go_to(finding)}>
-      <StatusIcon status={finding.status()}/>
-      <span class="subject">{capitalized(finding.check.statement.subject)}</span>
-      <span class="headline">{headline(finding.check.outcome)}</span>
+    <button class="plain title" aria-expanded={is_selected} on.click={draft.open(index)}>
+      <StatusIcon status={card.status()}/>
+      <span class="subject">{card.title()}</span>
+      <span class="headline">{card.headline()}</span>
     </button>
-    if is_selected or is_partly_checked(finding) or finding.status() is :flagged | :doubt {
-      <p class="explanation">{explanation(finding.check, finding.passage)}</p>
+    match card {
+      :statement(finding) => {
+        if is_selected or @has_warning or is_partly_checked(finding) {
+          <p class="explanation">{explanation(finding.check, finding.passage)}</p>
+        }
+        if @has_warning { <Choices finding={finding}/> }
+        if is_selected { <Charts finding={finding}/> }
+      }
+      :tie(tie) => {
+        if is_selected or @has_warning {
+          <p class="explanation">{tie_explanation(tie, draft.text, draft.zeros)}</p>
+        }
+        if is_selected { <TieCharts tie={tie}/> }
+      }
     }
-    if finding.status() is :flagged | :doubt { <Choices finding={finding}/> }
-    if is_selected { <Charts finding={finding}/> }
   </article>
 }
 

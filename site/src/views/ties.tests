@@ -1,0 +1,104 @@
+// Shares and two values, as the page shows them.
+import test_tabs { BrowserTab, css, open_tab }
+
+with test_tabs
+
+fn tab_with(text: Str) -> BrowserTab {
+  tab = open_tab("/")
+  tab.type("Commentary", text)
+  tab
+}
+
+const note = """
+  Revenue was $164.2m, compared with $151.9m a year ago. This represents an increase of 8.1%. The increase of $12.3m was due to price.
+
+  Gross profit rose to $67.6m from $60.8m. Gross margin was 41.2%, compared with 40.0%.
+
+  SG&A was $45.2m, or 27.5% of revenue.
+
+  Operating income was $22.4m, a margin of 13.6%.
+
+  In summary, revenue of $164.2m was a record.
+  """
+
+const stale_share =
+  "Revenue rose to $4.6m from $4.1m.\n\nGross profit was $2.0m, or 53% of revenue."
+
+test "a true note has no warning, and each of its shares adds up" {
+  tab = tab_with(note)
+  expect tab.texts(css("hgroup > *")) == ["No warnings", "6 add up · 1 not checked"]
+  expect tab.texts(css("article[data-status=agrees] .subject")) == [
+    "Revenue",
+    "Gross profit",
+    "Gross margin",
+    "Gross margin, at the start",
+    "SG&A as a share of revenue",
+    "Operating income margin",
+  ]
+  expect tab.texts(css(".marks [data-mark=share]")) == ["27.5%", "13.6%"]
+  expect tab.texts(css(".marks [data-mark=value]")) == ["$45.2m", "$22.4m", "$164.2m"]
+}
+
+test "a share shows its working, and marks its figures wherever they stand" {
+  tab = tab_with(stale_share)
+  expect tab.texts(css(".headline")) == ["Adds up", "Share is off"]
+  expect tab.texts(css("article.selected .explanation"))
+    == ["$2.0m over $4.6m is 43%. Rounding allows 41.9% to 45.1%, but not 53%."]
+  expect tab.texts(css(".gauge .name")) == ["Percentage", "Gross profit", "Revenue"]
+  expect tab.texts(css(".gauge .value:not(.muted)"))
+    == ["52.5% to 53.5%", "$1.95m to $2.05m", "$4.55m to $4.65m"]
+  expect tab.texts(css(".gauge .value.muted"))
+    == ["41.9% to 45.1%", "$2.39m to $2.49m", "$3.64m to $3.9m"]
+  expect tab.texts(css(".marks .selected")) == ["$4.6m", "$2.0m", "53%"]
+  expect tab.texts(css(".marks [data-status=flagged]")) == ["53%"]
+}
+
+test "two values are in doubt, and each statement keeps its verdict" {
+  tab = tab_with(note.replace("of $164.2m", "of $146.2m"))
+  expect tab.texts(css("hgroup > *")) == ["No warnings", "1 in doubt · 6 add up · 1 not checked"]
+  expect tab.texts(css("article.selected .title > span")) == ["Revenue", "Two values"]
+  expect tab.texts(css("article.selected .explanation"))[0]
+    .starts_with("$164.2m and $146.2m can’t be equal")
+  expect tab.texts(css(".gauge .value")) == ["$164.15m to $164.25m", "$146.15m to $146.25m"]
+  expect tab.texts(css(".marks [data-status=doubt]")) == ["$164.2m", "$146.2m"]
+}
+
+test "a share that isn't checked says what's missing" {
+  tab = tab_with("Revenue was $10.0m.\n\nEurope\n\nGross profit was $4.0m, or 50% of revenue.")
+  expect tab.texts(css("hgroup > *")) == ["No warnings", "1 not checked"]
+  expect tab.texts(css(".explanation"))
+    == ["Found no value for revenue that’s tied to this by its section, period and currency."]
+}
+
+test "a jump brings a figure into view, and its card stays open until the analyst types" {
+  set_time_limit(120s)
+  tab = tab_with(stale_share.replace("\n\n", "\n\nAll is well.\n".repeat(30)))
+  tab.click("Next warning")
+  tab.click("Go to $4.6m in “Revenue rose to $4.6m…”")
+  expect tab.texts(css(".marks .visited")) == ["$4.6m"]
+  expect 0.0 < tab.bounding_box(css(".marks .visited")).y < 400.0
+  expect tab.texts(css("article.selected .headline")) == ["Share is off"]
+  tab.click("Go to 53% in “Gross profit was $2.0m,…”")
+  expect 0.0 < tab.bounding_box(css(".marks .visited")).y < 800.0
+  tab.press("1")
+  expect tab.value("Commentary").ends_with("or 153% of revenue.")
+  expect tab.count(css(".visited")) == 0
+}
+
+test "Next goes round shares and statements alike" {
+  tab = tab_with("{stale_share} Tax rose to 3 from 5. Gross margin was 9%, up from 19%.")
+  var seen = List<Text>()
+  for _ in 0..4 {
+    tab.click("Next warning")
+    seen.extend(tab.texts(css("article.selected .subject")))
+  }
+
+  expect seen == ["Gross margin", "Gross profit as a share of revenue", "Tax", "Gross margin"]
+}
+
+test "a tie's card goes with its text" {
+  tab = tab_with(note.replace("of $164.2m", "of $146.2m"))
+  tab.click(css("article[data-status=doubt] .title"))
+  tab.type("Commentary", "€")
+  expect tab.is_visible("Nothing to check yet")
+}
