@@ -6,7 +6,7 @@ import ./examples
 import ./reading/figure { Zeros }
 import ./reading/span { Span }
 import ./review/cards { Card, card_at, cards_in }
-import ./review/findings { Finding, findings_in }
+import ./review/findings { findings_in }
 import ./review/replacement { Replacement }
 import ./review/tie_out { tie_out_of }
 
@@ -106,13 +106,15 @@ pub fn type_text(typed: Str, caret: Int) {
   @last_typed_at = now
 }
 
-pub fn apply_fix(finding: Finding, replacement: Replacement) {
-  if not @findings.has(finding) { return }
-  mended =
-    Replacement { ..replacement, at: finding.offset + replacement.at }.applied_to(@text) else return
-  @history.record(Version { text: @text, caret: finding.span().start })
+// The replacement counts from the start of the draft. The caret goes to the statement that was
+// mended, or to the figure if it's one of a tie's.
+pub fn apply_fix(card: Card, replacement: Replacement) {
+  if not @cards.has(card) { return }
+  mended = replacement.applied_to(@text) else return
+  place = if card is :statement(_) { card.start() } else { replacement.at }
+  @history.record(Version { text: @text, caret: place })
   show(Version { text: mended, caret: none })
-  go_to(finding.span().start)
+  go_to(place)
 }
 
 pub fn start_over(text: Str) {

@@ -4,7 +4,8 @@ import ../values/outline { Key, outline_of }
 import ./groups { Group, amounts_with, groups_of }
 import ./shares { ShareCheck, check_share }
 
-pub data TieOut { groups: Map<Key, Group>, shares: List<ShareCheck> }
+// `keys` has the key of the value that begins at each byte.
+pub data TieOut { groups: Map<Key, Group>, keys: Map<Int, Key>, shares: List<ShareCheck> }
 
 pub fn tie_out_of(text: Str, zeros: Zeros) -> TieOut {
   // Every value is in the group for its key, and every share is checked, with the analyst's
@@ -19,5 +20,6 @@ pub fn tie_out_of(text: Str, zeros: Zeros) -> TieOut {
 
   outline = outline_of(text)
   groups = groups_of(outline.values, zeros)
-  TieOut { shares: outline.shares.map(share => check_share(share, groups, zeros)), groups }
+  keys = Map.of(outline.values, value => (value.amount.figure.span.start, value.key))
+  TieOut { keys, shares: outline.shares.map(share => check_share(share, groups, zeros)), groups }
 }

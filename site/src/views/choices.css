@@ -24,6 +24,10 @@
 
 .suspect small { color: var(--muted-foreground); font-weight: 400 }
 
+.place, .breaks { flex-basis: 100%; color: var(--muted-foreground); text-align: start }
+
+.breaks { color: var(--red) }
+
 .swap {
   display: flex;
   align-items: center;

@@ -4,7 +4,7 @@ import ../review/cards { Card }
 import ../review/explanation { explanation }
 import ../review/findings { Finding, Status }
 import ../review/tie_working { tie_explanation }
-import ./choices { Choices }
+import ./choices { Choices, TieChoices }
 import ./charts { Charts, TieCharts }
 
 pub view Review() {
@@ -89,6 +89,7 @@ view Entry(index: Int, card: Card, is_selected: Bool) {
         if is_selected or @has_warning {
           <p class="explanation">{tie_explanation(tie, draft.text, draft.zeros)}</p>
         }
+        if @has_warning { <TieChoices tie={tie} is_open={is_selected}/> }
         if is_selected { <TieCharts tie={tie}/> }
       }
     }

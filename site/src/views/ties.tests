@@ -102,3 +102,60 @@ test "a tie's card goes with its text" {
   tab.type("Commentary", "€")
   expect tab.is_visible("Nothing to check yet")
 }
+
+test "each slip in the note gives one warning, which offers the original figure" {
+  set_time_limit(120s)
+  (right, wrong) = each(
+    ("8.1%", "9.1%"),
+    ("$12.3m", "$13.3m"),
+    ("41.2%", "44.2%"),
+    ("40.0%", "38.0%"),
+    ("27.5%", "29.5%"),
+    ("13.6%", "15.6%"),
+  )
+  tab = tab_with(note.replace(right, wrong))
+  expect tab.texts(css("hgroup > *")) == ["1 warning", "5 add up · 1 not checked"]
+  tab.click(css(".choice ins", text: right))
+  expect tab.value("Commentary") == note
+}
+
+test "a stale summary is offered the other value, and the other says what it would break" {
+  tab = tab_with(note.replace("of $164.2m", "of $146.2m"))
+  expect tab.texts(css(".choice .place"))
+    == ["In “In summary, revenue of…”", "In “Revenue was $164.2m, compared…”"]
+  expect tab.texts(css(".choice ins")) == ["$164.2m", "$146.2m"]
+  expect tab.texts(css(".choice .breaks"))
+    == ["Would break “Revenue was $164.2m, compared…” and 3 more"]
+  tab.click(css(".choice ins", text: "$164.2m"))
+  expect tab.value("Commentary") == note
+}
+
+test "a choice changes one figure in another paragraph, and Undo puts it back" {
+  tab = tab_with(stale_share)
+  expect tab.texts(css(".choice .suspect")) == ["Percentage", "Gross profit", "Revenue"]
+  expect tab.texts(css(".choice ins")) == ["43%", "$2.4m", "$3.8m"]
+  expect tab.count(css(".breaks")) == 1
+  expect tab.texts(css(".choice:last-of-type .breaks")) == ["Would break “Revenue rose to $4.6m…”"]
+  tab.hover(css(".choice ins", text: "$3.8m"))
+  expect tab.texts(css(".previewed")) == ["$4.6m"] and tab.value("Commentary") == stale_share
+  tab.click(css(".choice ins", text: "$3.8m"))
+  expect tab.value("Commentary") == stale_share.replace("$4.6m", "$3.8m")
+  expect tab.texts(css(".headline")) == ["Wrong direction", "Adds up"]
+  tab.click("Undo")
+  expect tab.value("Commentary") == stale_share
+}
+
+test "a statement's own fix says if it would break a share" {
+  tab = tab_with("Revenue rose 20% to $4.6m from $4.1m.\n\nTax was $2.00m, or 43.5% of revenue.")
+  expect tab.texts(css(".choice ins")) == ["12%", "$3.8m", "$4.9m"]
+  expect tab.texts(css(".breaks")) == ["Would break “Tax as a share of revenue”"]
+  expect tab.count(css(".choice:last-of-type .breaks")) == 1
+}
+
+test "a card with many values offers the likeliest, and all of them once it's open" {
+  tab = tab_with("Revenue was $5.0m. ".repeat(4) + "Revenue was $6.0m. That is all.")
+  expect tab.texts(css(".choice ins")) == ["$5.0m", "$6.0m", "$6.0m"]
+  expect tab.is_visible("Open the card for all 5 of its figures.")
+  tab.click(css(".title"))
+  expect tab.count(css(".choice")) == 5 and tab.count(css(".suspect small")) == 4
+}
