@@ -40,6 +40,16 @@ var last_typed_at: Moment? = none
 pub live findings = findings_in(@text, @zeros)
 pub live tie_out = tie_out_of(@text, @zeros)
 pub live cards = cards_in(@findings, @tie_out)
+
+// Each offer is tried against the rest of the draft at each key. So that many of them can't slow
+// typing, the ties after these only make theirs once they're open.
+const most_offering = 10
+
+pub live offering: List<Int> = List
+  .filled_by(@cards.size, index => Int(index))
+  .filter(index => @cards[index] is :tie(_) and @cards[index].status() is :flagged | :doubt)
+  .first_items(most_offering)
+
 pub live can_undo = @history.can_undo()
 pub live can_redo = @history.can_redo()
 
@@ -51,7 +61,7 @@ pub live selected: Int? = match @caret {
 
 // Where the selected card's figures begin, if it's a tie, and the one that the analyst has gone to.
 pub live tied_figures: Set<Int> = match @selected.map(index => @cards[index]) {
-  some(:tie(tie)) => Set.of(tie.amounts().map(amount => amount.figure.span.start))
+  some(:tie(tie)) => Set.of(tie.amounts(@tie_out).map(amount => amount.figure.span.start))
   else => Set()
 }
 

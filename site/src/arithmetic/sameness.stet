@@ -28,3 +28,13 @@ pub fn common_range(ranges: [Range]) -> Range? {
   high = ranges.map(range => range.high).min() else panic("there's a range")
   if low <= high { Range { low, high } } else { none }
 }
+
+pub fn range_around(ranges: [Range]) -> Range {
+  require not ranges.is_empty()
+  claim every range in ranges { result.low <= range.low and range.high <= result.high }
+
+  Range {
+    low: ranges.map(range => range.low).min() else panic("there's a range"),
+    high: ranges.map(range => range.high).max() else panic("there's a range"),
+  }
+}

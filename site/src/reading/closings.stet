@@ -1,15 +1,16 @@
 // Makes ", which was a marked increase of 11%" read as ", an increase of 11%" does.
 import ./tokens { Token, meaning_at }
+import ./units { word_set }
 import ./vocabulary { Wording }
 
 // These say how large or how welcome a move was. "A price increase" is another thing's move.
-const degree_words = """
+const degree_words = word_set("""
   marked big large huge major substantial significant considerable sizeable sizable material
   meaningful notable noticeable clear dramatic sharp steep strong solid healthy robust impressive
   welcome encouraging disappointing moderate modest small slight minor marginal very
-  """
+  """)
 
-pub fn is_degree_word(token: Token) -> Bool { degree_words.words().any(word => word == token.text) }
+pub fn is_degree_word(token: Token) -> Bool { degree_words.has(token.text) }
 
 // The words that add nothing become fillers, if the sentence ends with their phrase.
 pub fn simplify_closings(edit tokens: List<Token>) {

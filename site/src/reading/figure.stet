@@ -5,7 +5,7 @@ import ../arithmetic/rounded {
 }
 import ./pieces { Piece, phrase_at, text_at }
 import ./span { Span }
-import ./units { Suffix, Unit, currencies, number_words, scales, suffixes }
+import ./units { Suffix, Unit, currencies, number_words, scales, suffixes, word_set }
 
 pub type Sign = unsigned | plus | minus
 
@@ -154,8 +154,17 @@ pub proof fn sharing_is_as_if_written(figure: Figure, next: Figure, digits: Int)
   }
 }
 
+// Most pieces are other words, and it's much quicker to rule those out first.
+const opening_words = word_set("{currencies.keys().join(" ")} {number_words.join(" ")} ( - +")
+
 // The figure that starts at this piece, and the position of the piece after it.
 pub fn figure_at(pieces: [Piece], first: Int) -> (Figure, Int)? {
+  if pieces.get(first) is some(piece)
+      and piece.kind != :number
+      and not opening_words.has(piece.text) {
+    return none
+  }
+
   Opening { sign, currency, has_bracket, number_at } = opening_at(pieces, first)
   number = try pieces.get(number_at)
   (digits, decimals) = try digits_of(number)

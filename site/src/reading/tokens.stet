@@ -42,6 +42,9 @@ pub fn tokens_of(text: Str) -> List<Token> {
   tokens
 }
 
+// It's much quicker to rule out the words that begin no phrase.
+const first_words = Set.of(meanings.keys().map(phrase => Text(phrase.cut(' ').0)))
+
 fn next_meaning(pieces: [Piece], at: Int) -> (Meaning, Int) {
   if bullet_end(pieces, at) is some(next) { return (:bullet, next) }
   if is_stop(pieces, at) { return (:stop, at + 1) }
@@ -61,6 +64,7 @@ fn next_meaning(pieces: [Piece], at: Int) -> (Meaning, Int) {
     return (:hedge(:about), at + 2)
   }
 
+  if not first_words.has(pieces[at].text) { return (:other, at + 1) }
   (meaning, length) = phrase_at(pieces, at, meanings) else (:other, 1)
 
   // As in "fell 5% on weakened demand to $4m".

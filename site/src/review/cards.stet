@@ -9,7 +9,7 @@ import ./tie_out { TieOut }
 import ./writing { capitalized }
 
 // Something that's checked across the draft.
-pub type Tie = two_values(Key, Group) | share(ShareCheck)
+pub type Tie = two_values(Key, Frozen<Group>) | share(ShareCheck)
 
 pub type Card = statement(Finding) | tie(Tie)
 
@@ -85,11 +85,11 @@ pub fn Card.headline(self) -> Str {
 }
 
 // Its figures, wherever they stand.
-pub fn Tie.amounts(self) -> List<Amount> {
+pub fn Tie.amounts(self, tie_out: TieOut) -> List<Amount> {
   match self {
     :two_values(_, group) => group.amounts
-    :share(check) =>
-      [check.share.percent] + (check.part?.amounts else []) + (check.base?.amounts else [])
+    :share(ShareCheck { share, .. }) => [share.percent]
+      + [share.part, share.base].flat_map(source => tie_out.group(source)?.amounts else [])
   }
 }
 

@@ -55,7 +55,8 @@ fn broken_statements(passage: Str, mended: Str, zeros: Zeros) -> List<Text> {
   (checks, rechecks) = (checks_in(passage, zeros), checks_in(mended, zeros))
   var broken = List<Text>()
   for index, check in checks {
-    if check.outcome == :agrees and rechecks.get(index)?.outcome is some(:flagged(_) | :doubt(_) | :scale_unclear) {
+    if check.outcome == :agrees
+        and rechecks.get(index)?.outcome is some(:flagged(_) | :doubt(_) | :scale_unclear) {
       broken.push(excerpt(check.statement.span.text_in(passage)))
     }
   }
@@ -64,17 +65,19 @@ fn broken_statements(passage: Str, mended: Str, zeros: Zeros) -> List<Text> {
 }
 
 // The changes in a passage that's `offset` into the draft, and the groups as they'd then be.
-pub data Revision { changes: List<Change>, groups: Map<Key, Group>, zeros: Zeros }
+pub data Revision { changes: List<Change>, groups: Map<Key, Frozen<Group>> }
 
-pub fn Effect.revision(self, offset: Int, tie_out: TieOut, zeros: Zeros) -> Revision {
+pub fn Effect.revision(self, offset: Int, tie_out: TieOut) -> Revision {
   changes = @changes.map(change => Change { ..change, at: change.at + offset })
-  var groups = Map<Key, Group>()
+  var groups = Map<Key, Frozen<Group>>()
   for change in changes {
     key = tie_out.keys.get(change.at) else continue
-    groups[key] = Group(tie_out.groups[key].amounts.map(amount => revised(amount, changes)), zeros)
+    groups[key] = Frozen.of(
+      Group(tie_out.groups[key].amounts.map(amount => revised(amount, changes)), tie_out.zeros)
+    )
   }
 
-  Revision { changes, groups, zeros }
+  Revision { changes, groups }
 }
 
 fn revised(amount: Amount, changes: [Change]) -> Amount {
@@ -82,30 +85,30 @@ fn revised(amount: Amount, changes: [Change]) -> Amount {
   Amount { ..amount, figure: change.figure }
 }
 
-pub fn Revision.fit(self, check: ShareCheck) -> Fit {
-  is_touched = @touches(:own(check.share.percent)) or @touches(check.share.part) or @touches(check.share.base)
-  if not is_touched { return check.fit }
+pub fn Revision.fit(self, check: ShareCheck, tie_out: TieOut) -> Fit {
   fit_of(
     revised(check.share.percent, @changes).figure,
-    @group_for(check.share.part, check.part),
-    @group_for(check.share.base, check.base),
-    @zeros,
+    @group_for(check.share.part, tie_out),
+    @group_for(check.share.base, tie_out),
+    tie_out.zeros,
   )
 }
 
-fn Revision.touches(self, source: Source) -> Bool {
+// If values that agreed would come to clash, a share still fits those that didn't change.
+fn Revision.may_upset(self, source: Source, tie_out: TieOut) -> Bool {
   match source {
     :own(amount) => @changes.any(change => change.at == amount.figure.span.start)
-    :tied(key) => @groups.has(key)
+    :tied(key) =>
+      @groups.get(key) is some(group) and (not group.is_clash or tie_out.groups[key].is_clash)
     :missing(_) => false
   }
 }
 
-fn Revision.group_for(self, source: Source, was: Group?) -> Group? {
+fn Revision.group_for(self, source: Source, tie_out: TieOut) -> Frozen<Group>? {
   match source {
-    :own(amount) => Group([revised(amount, @changes)], @zeros)
+    :own(amount) => Frozen.of(Group([revised(amount, @changes)], tie_out.zeros))
     :tied(key) if @groups.get(key) is some(group) => group
-    else => was
+    else => tie_out.group(source)
   }
 }
 
@@ -114,12 +117,21 @@ pub fn Revision.broken(self, tie_out: TieOut) -> List<Text> {
   var broken = List<Text>()
   for key, group in @groups {
     if group.is_clash and not tie_out.groups[key].is_clash {
-      broken.push("its match with the other {if group.amounts.size > 2 { "values" } else { "value" }}")
+      broken.push(
+        "its match with the other {if group.amounts.size > 2 { "values" } else { "value" }}"
+      )
     }
   }
 
   for check in tie_out.shares {
-    if check.fit == :agrees and @fit(check) == :off { broken.push("“{check.share.title}”") }
+    share = check.share
+    if check.fit == :agrees
+        and (@changes.any(change => change.at == share.percent.figure.span.start)
+          or @may_upset(share.part, tie_out)
+          or @may_upset(share.base, tie_out))
+        and @fit(check, tie_out) == :off {
+      broken.push("“{share.title}”")
+    }
   }
 
   broken

@@ -49,7 +49,8 @@ pub fn Group.new(amounts: [Amount], zeros: Zeros) -> Group {
   }
 }
 
-pub fn groups_of(values: [Value], zeros: Zeros) -> Map<Key, Group> {
+// Every share of a measure looks up its group, so they're frozen to save copying them.
+pub fn groups_of(values: [Value], zeros: Zeros) -> Map<Key, Frozen<Group>> {
   // A group has every value with its name, unit, currency, section and period, and no other.
   claim every key, group in result {
     group.amounts == amounts_with(key, values) and group.zeros == zeros
@@ -57,9 +58,9 @@ pub fn groups_of(values: [Value], zeros: Zeros) -> Map<Key, Group> {
 
   claim every value in values { result.has(value.key) }
 
-  var groups = Map<Key, Group>()
+  var groups = Map<Key, Frozen<Group>>()
   for key, tied in values.group_by(value => value.key) {
-    groups[key] = Group(tied.map(value => value.amount), zeros)
+    groups[key] = Frozen.of(Group(tied.map(value => value.amount), zeros))
   }
 
   groups

@@ -1,8 +1,11 @@
 // Cuts a draft into runs of text, each of which is marked in one way throughout.
 import ../reading/span { Span }
 import ../reading/statement { Role }
+import ../values/outline { Source }
 import ./cards { Card }
 import ./findings { Status }
+import ./shares { ShareCheck }
+import ./tie_out { TieOut }
 
 pub type Mark = plain | word | start | end | change | cause | value | share
 
@@ -18,8 +21,8 @@ pub table mark_for(role: Role) -> Mark {
 
 data Stroke { span: Span, card: Int? = none, status: Status? = none, mark: Mark = :plain }
 
-pub fn runs_of(text: Str, cards: [Card]) -> List<Run> {
-  (strokes, figures) = (strokes_of(text, cards), tied_figures(text, cards))
+pub fn runs_of(text: Str, cards: [Card], tie_out: TieOut) -> List<Run> {
+  (strokes, figures) = (strokes_of(text, cards), tied_figures(text, cards, tie_out))
   (under, over) = (topmost(strokes, text), topmost(figures, text))
   var runs = List<Run>(), start = 0
   for end in 1..=text.size {
@@ -76,20 +79,34 @@ fn strokes_of(text: Str, cards: [Card]) -> List<Stroke> {
 }
 
 // A share that's off is underlined, but its amounts aren't.
-fn tied_figures(text: Str, cards: [Card]) -> List<Stroke> {
-  var strokes = Map<Int, Stroke>()
+fn tied_figures(text: Str, cards: [Card], tie_out: TieOut) -> List<Stroke> {
+  var sources = Set<Source>(), verdicts = List<Stroke>()
   for card in cards {
-    :tie(tie) = card else continue
-    for index, amount in tie.amounts() {
-      is_share = tie is :share(_) and index == 0
-      span = amount.figure.span
-      edit stroke = strokes.get_or_insert(span.start, Stroke { span, mark: :value })
-      if is_share { stroke.mark = :share }
-      if is_share or tie is :two_values(_, _) {
-        stroke.status = worse(stroke.status, card.status())
+    match card {
+      :statement(_) => continue
+      :tie(:two_values(_, group)) => for amount in group.amounts {
+        verdicts.push(Stroke { span: amount.figure.span, status: card.status(), mark: :value })
+      }
+      :tie(:share(ShareCheck { share, .. })) => {
+        verdicts.push(Stroke {
+          span: share.percent.figure.span,
+          status: card.status(),
+          mark: :share,
+        })
+
+        sources.add(share.part)
+        sources.add(share.base)
       }
     }
   }
 
-  [Stroke { span: Span { start: 0, end: text.size } }] + strokes.values()
+  var strokes: List<Stroke> = [Stroke { span: Span { start: 0, end: text.size } }]
+  for source in sources {
+    for amount in (tie_out.group(source) else continue).amounts {
+      strokes.push(Stroke { span: amount.figure.span, mark: :value })
+    }
+  }
+
+  // A margin may be one of two values too, so the worst verdict is painted last.
+  strokes + verdicts.sorted_by(stroke => -Int(stroke.status else Status.unchecked))
 }

@@ -37,12 +37,13 @@ test "any jumble of commentary can be marked, explained and searched for fixes" 
   text = "Sales rose "
     + steps.map(((link, figure)) => "{pick(links, link)} {pick(figures, figure)}").join(" ")
   findings = findings_in(text, zeros)
-  cards = cards_in(findings, tie_out_of(text, zeros))
-  expect runs_of(text, cards).map(run => run.text).join("") == text
+  tie_out = tie_out_of(text, zeros)
+  cards = cards_in(findings, tie_out)
+  expect runs_of(text, cards, tie_out).map(run => run.text).join("") == text
   for card in cards {
     :tie(tie) = card else continue
-    expect tie_explanation(tie, text, zeros) != ""
-    expect rows_of(tie, text, zeros).map(row => row.amount) == tie.amounts()
+    expect tie_explanation(tie, tie_out, text) != ""
+    expect rows_of(tie, tie_out, text).map(row => row.amount) == tie.amounts(tie_out)
   }
 
   for Finding { passage, position, check, .. } in findings {

@@ -10,6 +10,7 @@ import ./findings { Finding }
 import ./groups { Group, value_of }
 import ./replacement { Replacement, replacing }
 import ./shares { ShareCheck }
+import ./tie_out { TieOut }
 import ./tie_working { Side, nearest_first, sum_for }
 import ./writing { Style, style_of }
 
@@ -18,25 +19,25 @@ import ./writing { Style, style_of }
 pub data Candidate { side: Side, amount: Amount, value: i128, has_peers: Bool }
 
 // The likeliest come first, and there are no more than `most` on each side.
-pub fn candidates_for(tie: Tie, most: Int, zeros: Zeros) -> List<Candidate> {
+pub fn candidates_for(tie: Tie, tie_out: TieOut, most: Int) -> List<Candidate> {
   match tie {
     :two_values(_, group) => clash_candidates(group, most)
-    :share(check) => share_candidates(check, most, zeros)
+    :share(check) => share_candidates(check, tie_out, most)
   }
 }
 
-fn share_candidates(check: ShareCheck, most: Int, zeros: Zeros) -> List<Candidate> {
+fn share_candidates(check: ShareCheck, tie_out: TieOut, most: Int) -> List<Candidate> {
   if check.fit != :off { return [] }
-  sum = sum_for(check, zeros) else panic("it was checked")
+  sum = sum_for(check, tie_out) else panic("it was checked")
   percent = check.share.percent
   var candidates: List<Candidate> = [
     Candidate { side: :share, amount: percent, value: sum.percent().written, has_peers: false },
   ]
-  for (side, group, needed) in [
-    (Side.part, check.part, some(sum.part_needed())),
-    (Side.base, check.base, sum.base_needed()),
+  for (side, source, needed) in [
+    (Side.part, check.share.part, some(sum.part_needed())),
+    (Side.base, check.share.base, sum.base_needed()),
   ] {
-    (some(tied), some(value)) = (group, needed?.written) else continue
+    (some(tied), some(value)) = (tie_out.group(source), needed?.written) else continue
     for amount in nearest_first(tied.amounts, percent).first_items(most) {
       // A share goes by size, so each figure keeps its sign.
       signed = if amount.figure.sign == :minus { -value } else { value }
@@ -167,9 +168,9 @@ fn keeps_other_figures(replacement: Replacement, passage: Str) -> Bool {
 }
 
 // Whether a revision would leave the tie with no warning. It's none if it doesn't help at all.
-pub fn is_enough(revision: Revision, tie: Tie) -> Bool? {
+pub fn is_enough(revision: Revision, tie: Tie, tie_out: TieOut) -> Bool? {
   match tie {
-    :share(check) => if revision.fit(check) == :agrees { some(true) } else { none }
+    :share(check) => if revision.fit(check, tie_out) == :agrees { some(true) } else { none }
     :two_values(key, was) => {
       now = try revision.groups.get(key)
       if not now.is_clash { return true }

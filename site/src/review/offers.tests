@@ -12,17 +12,17 @@ fn cards_of(text: Str) -> List<Card> { cards_in(findings_in(text, zeros), tie_ou
 // The choices on a tie's card, put together as the page does.
 pub fn choices_for(tie: Tie, text: Str) -> List<Choice> {
   (findings, tie_out) = (findings_in(text, zeros), tie_out_of(text, zeros))
-  candidates_for(tie, text.size, zeros).filter_map(candidate => {
+  candidates_for(tie, tie_out, text.size).filter_map(candidate => {
     passage = candidate.passage_in(findings)
     Offer { replacement, effect } = try offer_for(candidate.wish(passage, text), zeros)
-    revision = effect.revision(passage.start, tie_out, zeros)
+    revision = effect.revision(passage.start, tie_out)
     at = passage.start + replacement.at
     some(Choice {
       at,
       before: replacement.before,
       after: replacement.after,
       mended: Replacement { ..replacement, at }.applied_to(text) else panic("it applies"),
-      is_enough: try is_enough(revision, tie),
+      is_enough: try is_enough(revision, tie, tie_out),
       broken: effect.broken.size + revision.broken(tie_out).size,
     })
   })
@@ -110,7 +110,8 @@ test "a choice changes only its figure, mends its card, and says just what it wo
     choices = choices_for(tie, text)
     expect choices.is_empty() == (card.status() == :agrees)
     for choice in choices {
-      expect tie.amounts().any(amount => amount.figure.span.start == choice.at)
+      expect tie.amounts(tie_out_of(text, zeros))
+        .any(amount => amount.figure.span.start == choice.at)
       (words, new_words) = (text.words().list(), choice.mended.words().list())
       expect words.size == new_words.size
       expect List.filled_by(words.size, at => words[at] != new_words[at]).count(it => it) == 1

@@ -1,41 +1,43 @@
 // Checks a share or a margin against its two amounts.
 import ../arithmetic/ratio { Unrounded, could_be_ratio, gives_percent }
+import ../arithmetic/sameness { range_around }
 import ../reading/figure { Figure, Zeros }
 import ../values/outline { Key, Share, Source }
 import ./groups { Group, may_stand_for, ranges_of }
 
 pub type Fit = agrees | off | lacks_amount | base_may_be_zero
 
-pub data ShareCheck { share: Share, part: Group?, base: Group?, fit: Fit }
+pub data ShareCheck { share: Share, fit: Fit }
 
-pub fn check_share(share: Share, groups: Map<Key, Group>, zeros: Zeros) -> ShareCheck {
-  // It's held to its own amount, or to the values of just one name, section and period.
+pub fn check_share(share: Share, groups: Map<Key, Frozen<Group>>, zeros: Zeros) -> ShareCheck {
   claim result.share == share
-  claim is_from(share.part, groups, zeros, result.part)
-    and is_from(share.base, groups, zeros, result.base)
-  claim result.fit == fit_of(share.percent.figure, result.part, result.base, zeros)
+  claim result.fit == fit_of(
+    share.percent.figure,
+    group_for(share.part, groups, zeros),
+    group_for(share.base, groups, zeros),
+    zeros,
+  )
 
   (part, base) = (group_for(share.part, groups, zeros), group_for(share.base, groups, zeros))
-  ShareCheck { share, fit: fit_of(share.percent.figure, part, base, zeros), part, base }
+  ShareCheck { share, fit: fit_of(share.percent.figure, part, base, zeros) }
 }
 
-spec fn is_from(source: Source, groups: Map<Key, Group>, zeros: Zeros, group: Group?) -> Bool {
-  match source {
-    :own(amount) => group is some(own) and own.amounts == [amount] and own.zeros == zeros
-    :tied(key) => group == groups.get(key)
-    :missing(_) => group is none
+pub fn group_for(source: Source, groups: Map<Key, Frozen<Group>>, zeros: Zeros) -> Frozen<Group>? {
+  // A share is held to its own amount, or to the values of just one name, section and period.
+  claim match source {
+    :own(amount) => result is some(own) and own.amounts == [amount] and own.zeros == zeros
+    :tied(key) => result == groups.get(key)
+    :missing(_) => result is none
   }
-}
 
-fn group_for(source: Source, groups: Map<Key, Group>, zeros: Zeros) -> Group? {
   match source {
-    :own(amount) => Group([amount], zeros)
+    :own(amount) => Frozen.of(Group([amount], zeros))
     :tied(key) => groups.get(key)
     :missing(_) => none
   }
 }
 
-pub fn fit_of(percent: Figure, part: Group?, base: Group?, zeros: Zeros) -> Fit {
+pub fn fit_of(percent: Figure, part: Frozen<Group>?, base: Frozen<Group>?, zeros: Zeros) -> Fit {
   // It's checked unless an amount is missing or the base could be zero.
   claim (result == :lacks_amount) == (part is none or base is none)
   claim if part is not none and base is some(bottom) {
@@ -45,14 +47,19 @@ pub fn fit_of(percent: Figure, part: Group?, base: Group?, zeros: Zeros) -> Fit 
   // It's then flagged just when no unrounded amounts could give it.
   claim if part is some(top) and base is some(bottom) and result != :base_may_be_zero {
     (result == :agrees)
-      == any amounts: Unrounded { could_give(amounts, percent, top, bottom, zeros) }
+      == any amounts: Unrounded { could_give(amounts, percent, top.value, bottom.value, zeros) }
   }
 
   (some(top), some(bottom)) = (part, base) else return :lacks_amount
   if bottom.options.any(option => option.has(0)) { return :base_may_be_zero }
   stated = percent.size(zeros).range
-  is_possible =
-    top.options.any(above => bottom.options.any(below => could_be_ratio(above, below, stated)))
+
+  // Many values may clash, so each part is first tried against a range that takes in every base.
+  reach = range_around(bottom.options)
+  is_possible = top.options.any(
+    above => (reach.has(0) or could_be_ratio(above, reach, stated))
+      and bottom.options.any(below => could_be_ratio(above, below, stated))
+  )
   if is_possible { :agrees } else { :off }
 }
 

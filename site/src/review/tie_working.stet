@@ -6,6 +6,7 @@ import ../values/outline { Amount, Source }
 import ./cards { Tie }
 import ./groups { Group, value_of }
 import ./shares { ShareCheck }
+import ./tie_out { TieOut }
 import ./working { Comparison }
 import ./writing { Style, capitalized, style_of }
 
@@ -15,16 +16,17 @@ pub type Side = value | share | part | base
 // One of a tie's figures. A share's rows go by size, and have what the other two sides need.
 pub data Row { side: Side, amount: Amount, comparison: Comparison }
 
-pub fn rows_of(tie: Tie, text: Str, zeros: Zeros) -> List<Row> {
+pub fn rows_of(tie: Tie, tie_out: TieOut, text: Str) -> List<Row> {
+  zeros = tie_out.zeros
   match tie {
     :two_values(_, group) => group.amounts.map(amount => row_of(:value, amount, none, text, zeros))
     :share(check) => {
-      needs = sum_for(check, zeros)
+      needs = sum_for(check, tie_out)
       [row_of(:share, check.share.percent, needs?.percent(), text, zeros)]
-        + (check.part?.amounts else []).map(
+        + (tie_out.group(check.share.part)?.amounts else []).map(
           amount => row_of(:part, amount, needs?.part_needed(), text, zeros)
         )
-        + (check.base?.amounts else []).map(
+        + (tie_out.group(check.share.base)?.amounts else []).map(
           amount => row_of(:base, amount, needs?.base_needed(), text, zeros)
         )
     }
@@ -59,11 +61,14 @@ pub data Term { amount: Amount, size: Rounded }
 pub data Sum { part: Term, base: Term, stated: Rounded }
 
 // Of values that clash, it takes two that fit, or else those that are nearest in the draft.
-pub fn sum_for(check: ShareCheck, zeros: Zeros) -> Sum? {
+pub fn sum_for(check: ShareCheck, tie_out: TieOut) -> Sum? {
   if check.fit is not :agrees | :off { return none }
   percent = check.share.percent
-  stated = percent.figure.size(zeros)
-  (parts, bases) = (terms_of(try check.part, percent), terms_of(try check.base, percent))
+  stated = percent.figure.size(tie_out.zeros)
+  (parts, bases) = (
+    terms_of(try tie_out.group(check.share.part), percent),
+    terms_of(try tie_out.group(check.share.base), percent),
+  )
   if check.fit == :off { return Sum { part: parts[0], base: bases[0], stated } }
   for part in parts {
     base = bases.first_where(term => could_be_ratio(part.size.range, term.size.range, stated.range))
@@ -130,10 +135,10 @@ fn quotient(top: Rounded, bottom: Rounded) -> Rounded {
   }
 }
 
-pub fn tie_explanation(tie: Tie, text: Str, zeros: Zeros) -> Text {
+pub fn tie_explanation(tie: Tie, tie_out: TieOut, text: Str) -> Text {
   match tie {
     :two_values(_, group) => clash_explanation(group, text)
-    :share(check) => share_explanation(check, text, zeros)
+    :share(check) => share_explanation(check, tie_out, text)
   }
 }
 
@@ -147,16 +152,17 @@ fn clash_explanation(group: Group, text: Str) -> Text {
   "{quoted(first, text)} and {quoted(second, text)} can’t be equal, however they were rounded. If they’re different things, give each its own name or period."
 }
 
-fn share_explanation(check: ShareCheck, text: Str, zeros: Zeros) -> Text {
+fn share_explanation(check: ShareCheck, tie_out: TieOut, text: Str) -> Text {
   if check.fit == :base_may_be_zero {
     return "Its base could be zero, so there’s no share to work out."
   }
 
-  sum = sum_for(check, zeros) else return what_is_missing(check)
+  sum = sum_for(check, tie_out) else return what_is_missing(check)
   percent = check.share.percent
-  share = row_of(:share, percent, none, text, zeros).comparison
+  share = row_of(:share, percent, none, text, tie_out.zeros).comparison
   working = "{quoted(sum.part.amount, text)} over {quoted(sum.base.amount, text)} is {share.style.unsigned().size(sum.percent().written)}. Rounding allows {share.range_text(sum.percent())}"
-  has_clash = [check.part, check.base].any(group => group?.is_clash else false)
+  has_clash =
+    [check.share.part, check.share.base].any(source => tie_out.group(source)?.is_clash else false)
   match (check.fit, has_clash) {
     (:off, true) =>
       "{working}, but not {quoted(percent, text)}. None of the other values fits either."

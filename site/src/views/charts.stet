@@ -30,7 +30,7 @@ pub view Charts(finding: Finding) {
 }
 
 pub view TieCharts(tie: Tie) {
-  live rows = rows_of(tie, draft.text, draft.zeros)
+  live rows = rows_of(tie, draft.tie_out, draft.text)
   live axes =
     Map.of(@rows.group_by(row => row.side).values(), side => (side[0].side, axis_across(side)))
 

@@ -43,15 +43,13 @@ view FixChoice(finding: Finding, fix: Fix) {
     offset={finding.offset}
     replacement={@replacement}
     effect={@effect}
-    face={
-      Face {
-        name: suspect_name(fix.proposal.suspect, finding.check.statement),
-        mark: mark_of(fix.proposal.suspect),
-        struck: fix.proposal.struck,
-        offered: fix.proposal.offered,
-        is_enough: fix.is_enough,
-      }
-    }
+    face={Face {
+      name: suspect_name(fix.proposal.suspect, finding.check.statement),
+      mark: mark_of(fix.proposal.suspect),
+      struck: fix.proposal.struck,
+      offered: fix.proposal.offered,
+      is_enough: fix.is_enough,
+    }}
   />
 }
 
@@ -59,8 +57,9 @@ view FixChoice(finding: Finding, fix: Fix) {
 const most_when_closed = 3
 
 pub view TieChoices(tie: Tie, is_open: Bool) {
-  live count = tie.amounts().size
-  live candidates = candidates_for(tie, if is_open { @count } else { most_when_closed }, draft.zeros)
+  live count = tie.amounts(draft.tie_out).size
+  live candidates =
+    candidates_for(tie, draft.tie_out, if is_open { @count } else { most_when_closed })
 
   <div class="choices">
     <h3>"Which one is wrong?"</h3>
@@ -77,7 +76,8 @@ view TieChoice(tie: Tie, candidate: Candidate) {
   live offer = offer_for(@wish, draft.zeros)
 
   if @offer is some(offer)
-      and is_enough(offer.effect.revision(@passage.start, draft.tie_out, draft.zeros), tie) is some(enough) {
+      and is_enough(offer.effect.revision(@passage.start, draft.tie_out), tie, draft.tie_out)
+        is some(enough) {
     sentence = excerpt(candidate.amount.sentence.text_in(draft.text))
     <Choice
       key={offer.replacement}
@@ -85,27 +85,37 @@ view TieChoice(tie: Tie, candidate: Candidate) {
       offset={@passage.start}
       replacement={offer.replacement}
       effect={offer.effect}
-      face={
-        Face {
-          name: if candidate.side == :share { "Percentage" } else { capitalized(candidate.amount.label) },
-          place: if candidate.has_peers { some(sentence) } else { none },
-          mark: if candidate.side == :share { :share } else { :value },
-          struck: offer.replacement.before,
-          offered: offer.replacement.after,
-          is_enough: enough,
-        }
-      }
+      face={Face {
+        name: if candidate.side == :share {
+          "Percentage"
+        } else {
+          capitalized(candidate.amount.label)
+        },
+        place: if candidate.has_peers { some(sentence) } else { none },
+        mark: if candidate.side == :share { :share } else { :value },
+        struck: offer.replacement.before,
+        offered: offer.replacement.after,
+        is_enough: enough,
+      }}
     />
   }
 }
 
 // What a button shows. A figure has a `place` if others have its name.
-data Face { name: Text, place: Text? = none, mark: Mark, struck: Text, offered: Text, is_enough: Bool }
+data Face {
+  name: Text,
+  place: Text? = none,
+  mark: Mark,
+  struck: Text,
+  offered: Text,
+  is_enough: Bool,
+}
 
 // The replacement and its effect are for a passage that's `offset` into the draft.
 view Choice(card: Card, offset: Int, replacement: Replacement, effect: Effect, face: Face) {
   live placed = Replacement { ..replacement, at: offset + replacement.at }
-  live warning = warning_of(effect.broken + effect.revision(offset, draft.tie_out, draft.zeros).broken(draft.tie_out))
+  live warning =
+    warning_of(effect.broken + effect.revision(offset, draft.tie_out).broken(draft.tie_out))
 
   <button
     class="plain choice"

@@ -41,7 +41,7 @@ fn redirect_undo(event: TextEvent) {
 }
 
 view Marks() {
-  live runs = runs_of(draft.text, draft.cards)
+  live runs = runs_of(draft.text, draft.cards, draft.tie_out)
 
   <div class="marks" aria-hidden="true">
     for index, run in @runs key index {

@@ -87,9 +87,13 @@ view Entry(index: Int, card: Card, is_selected: Bool) {
       }
       :tie(tie) => {
         if is_selected or @has_warning {
-          <p class="explanation">{tie_explanation(tie, draft.text, draft.zeros)}</p>
+          <p class="explanation">{tie_explanation(tie, draft.tie_out, draft.text)}</p>
         }
-        if @has_warning { <TieChoices tie={tie} is_open={is_selected}/> }
+        if @has_warning and (is_selected or draft.offering.has(index)) {
+          <TieChoices tie={tie} is_open={is_selected}/>
+        } else if @has_warning {
+          <p class="muted explanation">"Open the card to choose which figure is wrong."</p>
+        }
         if is_selected { <TieCharts tie={tie}/> }
       }
     }

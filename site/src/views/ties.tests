@@ -159,3 +159,14 @@ test "a card with many values offers the likeliest, and all of them once it's op
   tab.click(css(".title"))
   expect tab.count(css(".choice")) == 5 and tab.count(css(".suspect small")) == 4
 }
+
+test "a long draft is tied out to its end, and a late warning has its choices once it's open" {
+  set_time_limit(120s)
+  tab = tab_with("{stale_share}\n\n".repeat(12))
+  expect tab.texts(css("hgroup > *")) == ["12 warnings", "12 add up"]
+  expect tab.count(css("#card-21 .choice")) == 0
+  expect tab.is_visible("Open the card to choose which figure is wrong.")
+  tab.click(css("#card-21 .title"))
+  tab.click(css("#card-21 .choice ins", text: "43%"))
+  expect tab.texts(css("hgroup > *")) == ["11 warnings", "13 add up"]
+}
