@@ -2,31 +2,34 @@
 import ./facts { is_in }
 import ./rounded { Range }
 
-// Whether the fraction value / per is in all of these.
-pub spec fn is_in_all(value: Int, per: Int, ranges: [Range]) -> Bool {
-  per > 0 and every range in ranges { is_in(value, per, range) }
+// A value before it was rounded, which may have any precision.
+pub spec data Fraction { value: Int, per: Int }
+
+pub spec fn is_within(exact: Fraction, range: Range) -> Bool {
+  exact.per > 0 and is_in(exact.value, exact.per, range)
+}
+
+pub spec fn is_within_all(exact: Fraction, ranges: [Range]) -> Bool {
+  every range in ranges { is_within(exact, range) }
 }
 
 pub spec fn could_be_equal(ranges: [Range]) -> Bool {
-  any value: Int {
-    any per: Int { is_in_all(value, per, ranges) }
-  }
+  any exact: Fraction { is_within_all(exact, ranges) }
 }
 
 // The values that are in all of them. It's none if they can't be equal.
 pub fn common_range(ranges: [Range]) -> Range? {
   require not ranges.is_empty()
   claim (result is not none) == could_be_equal(ranges)
-  claim every value: Int {
-    every per: Int {
-      is_in_all(value, per, ranges)
-        == (per > 0 and result is some(common) and is_in(value, per, common))
-    }
+  claim every exact: Fraction {
+    is_within_all(exact, ranges) == (result is some(common) and is_within(exact, common))
   }
 
   low = ranges.map(range => range.low).max() else panic("there's a range")
   high = ranges.map(range => range.high).min() else panic("there's a range")
-  if low <= high { Range { low, high } } else { none }
+  if low > high { return none }
+  prove is_within_all(Fraction { value: low, per: 1 }, ranges)
+  Range { low, high }
 }
 
 pub fn range_around(ranges: [Range]) -> Range {

@@ -1,7 +1,6 @@
 // Groups the values that are tied, and sees whether they could be equal.
-import ../arithmetic/facts { is_in }
 import ../arithmetic/rounded { Range, Rounded }
-import ../arithmetic/sameness { common_range, could_be_equal, is_in_all }
+import ../arithmetic/sameness { Fraction, common_range, could_be_equal, is_within, is_within_all }
 import ../reading/figure { Figure, Zeros }
 import ../values/outline { Amount, Key, Value }
 import ./meaning { stands_for }
@@ -19,21 +18,17 @@ pub type Group {
   // Tied values clash just when they can't be equal before rounding.
   claim @is_clash == not could_be_equal(ranges_of(@amounts, @zeros))
 
-  claim every value: Int {
-    every per: Int {
-      if per > 0 {
-        (any option in @options { is_in(value, per, option) })
-          == may_stand_for(value, per, ranges_of(@amounts, @zeros))
-      }
-    }
+  claim every exact: Fraction {
+    (any option in @options { is_within(exact, option) })
+      == may_stand_for(exact, ranges_of(@amounts, @zeros))
   }
 
 // Figures that agree all stand for one value. If they clash, any of them may be the right one.
-pub spec fn may_stand_for(value: Int, per: Int, ranges: [Range]) -> Bool {
+pub spec fn may_stand_for(exact: Fraction, ranges: [Range]) -> Bool {
   if could_be_equal(ranges) {
-    is_in_all(value, per, ranges)
+    is_within_all(exact, ranges)
   } else {
-    any range in ranges { is_in(value, per, range) }
+    any range in ranges { is_within(exact, range) }
   }
 }
 

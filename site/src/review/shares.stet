@@ -1,6 +1,6 @@
 // Checks a share or a margin against its two amounts.
-import ../arithmetic/ratio { Unrounded, could_be_ratio, gives_percent }
-import ../arithmetic/sameness { range_around }
+import ../arithmetic/ratio { Unrounded, could_any_be_ratio, gives_percent }
+import ../arithmetic/sameness { Fraction, is_within_all }
 import ../reading/figure { Figure, Zeros }
 import ../values/outline { Key, Share, Source }
 import ./groups { Group, may_stand_for, ranges_of }
@@ -41,7 +41,8 @@ pub fn fit_of(percent: Figure, part: Frozen<Group>?, base: Frozen<Group>?, zeros
   // It's checked unless an amount is missing or the base could be zero.
   claim (result == :lacks_amount) == (part is none or base is none)
   claim if part is not none and base is some(bottom) {
-    (result == :base_may_be_zero) == may_stand_for(0, 1, ranges_of(bottom.amounts, bottom.zeros))
+    (result == :base_may_be_zero)
+      == may_stand_for(Fraction { value: 0, per: 1 }, ranges_of(bottom.amounts, bottom.zeros))
   }
 
   // It's then flagged just when no unrounded amounts could give it.
@@ -50,17 +51,31 @@ pub fn fit_of(percent: Figure, part: Frozen<Group>?, base: Frozen<Group>?, zeros
       == any amounts: Unrounded { could_give(amounts, percent, top.value, bottom.value, zeros) }
   }
 
+  // A share that was honestly worked out from the amounts behind the draft's figures is never
+  // flagged.
+  claim every amounts: Unrounded {
+    if part is some(top)
+        and base is some(bottom)
+        and is_within_all(
+          Fraction { value: amounts.part, per: amounts.per },
+          ranges_of(top.amounts, top.zeros),
+        )
+        and is_within_all(
+          Fraction { value: amounts.base, per: amounts.per },
+          ranges_of(bottom.amounts, bottom.zeros),
+        )
+        and gives_percent(amounts, percent.size(zeros).range) {
+      result != :off
+    }
+  }
+
   (some(top), some(bottom)) = (part, base) else return :lacks_amount
   if bottom.options.any(option => option.has(0)) { return :base_may_be_zero }
-  stated = percent.size(zeros).range
-
-  // Many values may clash, so each part is first tried against a range that takes in every base.
-  reach = range_around(bottom.options)
-  is_possible = top.options.any(
-    above => (reach.has(0) or could_be_ratio(above, reach, stated))
-      and bottom.options.any(below => could_be_ratio(above, below, stated))
-  )
-  if is_possible { :agrees } else { :off }
+  if could_any_be_ratio(top.options, bottom.options, percent.size(zeros).range) {
+    :agrees
+  } else {
+    :off
+  }
 }
 
 spec fn could_give(
@@ -71,6 +86,12 @@ spec fn could_give(
   zeros: Zeros,
 ) -> Bool {
   gives_percent(amounts, percent.size(zeros).range)
-    and may_stand_for(amounts.part, amounts.per, ranges_of(part.amounts, part.zeros))
-    and may_stand_for(amounts.base, amounts.per, ranges_of(base.amounts, base.zeros))
+    and may_stand_for(
+      Fraction { value: amounts.part, per: amounts.per },
+      ranges_of(part.amounts, part.zeros),
+    )
+    and may_stand_for(
+      Fraction { value: amounts.base, per: amounts.per },
+      ranges_of(base.amounts, base.zeros),
+    )
 }
