@@ -45,7 +45,8 @@ pub fn lines_of(text: Str) -> List<Line> {
     line.starts_paragraph = starts_paragraph
     if is_bullet { line.indent = gap.cut_last('\n').1?.size else gap.size }
     ends_line = tokens.get(position_of(tokens, own[own.size - 1].span.end))?.text == "\n"
-    if (index == 0 or line_breaks > 0) and ends_line and list != :open and is_title(own, line) {
+    is_set_off = ends_line or (not is_bullet and is_capitalized(own, text))
+    if (index == 0 or line_breaks > 0) and is_set_off and list != :open and is_title(own, line) {
       is_numbered =
         own[0].text[0].is_digit() and meaning_at(sentences.get(index + 1) else [], 0) is not :bullet
       line.title = words_of(own, text)
@@ -82,6 +83,12 @@ fn is_title(sentence: [Token], line: Line) -> Bool {
   words = outside_brackets(sentence)
   gives_count = words.any(token => token.is_figure()) and not line.mentions.is_empty()
   not leads_in and not gives_count and not has_amount(words)
+}
+
+// "North America." is a heading even with a period, but the "St." in "St. Louis" isn't.
+fn is_capitalized(sentence: [Token], text: Str) -> Bool {
+  sentence.all(token => text[token.span.start] is 'A'..='Z')
+    and sentence[sentence.size - 1].text.size > 3
 }
 
 fn has_amount(tokens: [Token]) -> Bool {

@@ -22,7 +22,7 @@ const asides = Set.of(
     for the group, for the company, at the same time, on balance, on the whole, on the other hand,
     by contrast, by comparison, to summarize, to summarise, to sum up, to recap, to conclude, all in all,
     all told, overall, altogether, also, again, still, first, second, third, therefore, thus, hence,
-    moreover, furthermore, nevertheless, nonetheless, summary, conclusion, note, bottom line, highlights
+    moreover, furthermore, nevertheless, nonetheless, summary, conclusion, note, bottom line, key takeaway, key point, highlights
     """.split(',')
     .list()
     .map(phrase => Text(phrase.trim()))
@@ -32,9 +32,16 @@ const asides = Set.of(
 pub fn opening_of(words: [Token], text: Str) -> Opening {
   var opening = Opening { size: if meaning_at(words, 0) is :bullet { 1 } else { 0 } }
   loop {
+    if words[opening.size..] is [first, second, ..]
+        and is_conjunction(first)
+        and is_place_word(second) {
+      opening.size += 1
+    }
+
     rest = words[opening.size..]
-    size = label_size(rest) else phrase_size(rest, text) else break
-    opening.add(rest[..size], text)
+    label = label_size(rest)
+    size = label else phrase_size(rest, text) else break
+    opening.add(rest[..size], label is not none, text)
     opening.size += size + 1
   }
 
@@ -47,16 +54,18 @@ pub fn opening_of(words: [Token], text: Str) -> Opening {
   opening
 }
 
-fn Opening.add(edit self, phrase: [Token], text: Str) {
+fn Opening.add(edit self, phrase: [Token], is_label: Bool, text: Str) {
   if phrase.is_empty() or is_aside(phrase, text) { return }
   if share_phrase_in(phrase) is some(at) {
     @base = name_of(phrase[at + share_phrase_size..], text)
     @is_left_out = @is_left_out or @base is none or phrase.any(is_qualifier)
-  } else if phrase.any(is_qualifier) or phrase[0].text is "including" | "before" | "net" {
+  } else if is_label
+      or (is_place_word(phrase[0]) and not gives_context(phrase) and not is_on_basis(phrase)) {
+    @name = words_of(phrase, text)
+    @is_left_out = @is_left_out or phrase.any(is_forecast)
+  } else if phrase.any(token => is_qualifier(token) or token.text == "tax")
+      or phrase[0].text is "including" | "before" | "net" {
     @is_left_out = true
-    if is_place_word(phrase[0]) and not phrase.any(token => token.meaning is :basis(_)) {
-      @name = words_of(phrase, text)
-    }
   } else if not gives_context(phrase) {
     if phrase.any(is_forecast) { @is_left_out = true } else { @name = words_of(phrase, text) }
   }
@@ -96,6 +105,14 @@ fn is_aside(phrase: [Token], text: Str) -> Bool {
   asides.has(phrase.map(token => token.text).join(" ")) or asides.has(words_of(phrase, text))
 }
 
+// As in "At constant currency,".
+fn is_on_basis(phrase: [Token]) -> Bool { phrase.any(token => token.meaning is :basis(:adjusted)) }
+
+// As in "But in Europe,".
+fn is_conjunction(token: Token) -> Bool {
+  token.meaning is :contrast | :joiner | :partly or token.text is "also" | "similarly"
+}
+
 fn is_place_word(token: Token) -> Bool {
   token.text is "in" | "for" | "at" | "within" | "across" | "outside" | "among"
 }
@@ -104,7 +121,8 @@ fn is_place_word(token: Token) -> Bool {
 fn gives_context(phrase: [Token]) -> Bool {
   (first, second) = (phrase[0], phrase.get(1)?.text else "")
   match first.meaning {
-    :because | :offset | :contrast | :versus | :joiner | :partly => true
+    :because | :offset | :contrast | :versus | :joiner => true
+    :partly => phrase.size == 1 or meaning_at(phrase, 1) is :because
     :aside => second is not "for" | "to"
     _ if first.text.ends_with("ly") and phrase.size == 1 => not is_noun(first)
       and first.text is not "internationally" | "domestically" | "regionally" | "locally"

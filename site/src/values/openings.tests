@@ -19,6 +19,9 @@ test "a place or a label is a name" {
     "However, in the U.S.,",
     "Turning to retail,",
     "Italy:",
+    "Key accounts:",
+    "Europe/Asia:",
+    "But in Europe,",
   )
   expect opening("{words} revenue was $2m").name is not none
 }
@@ -52,7 +55,12 @@ test "a subject isn't an opening" {
 }
 
 test "a qualifier or a forecast leaves its sentence out" {
-  words =
-    each("Excluding Acme,", "On an adjusted basis,", "At constant currency,", "Looking ahead,")
+  words = each(
+    "Excluding Acme,",
+    "On an adjusted basis,",
+    "At constant currency,",
+    "Looking ahead,",
+    "After tax,",
+  )
   expect opening("{words} revenue was $2m") is Opening { is_left_out: true, name: none, .. }
 }

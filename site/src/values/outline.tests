@@ -15,6 +15,8 @@ test "values are tied if their names, units, sections and periods match" {
     "## Gross profit\nGross profit was $4m. Revenue was $9m.",
     "2. Gross margin\n\nGross margin rose 2 points. Revenue was $9m.",
     "Revenue: revenue was $9m.",
+    "Revenue. Revenue was $9m.",
+    "Demand held up. Revenue was $9m.",
     "In Europe, revenue was $2m.\n\nRevenue was $9m.",
     "- Europe: revenue was $2m. Costs were $1m.\n- Revenue was $9m.",
     "Revenue is expected to be $12m next year. Revenue was $9m.",
@@ -36,6 +38,7 @@ test "they aren't if any of those differs" {
     "Revenue for the six months was $19.0m. Revenue was $19.0m.",
     "Europe\n\nRevenue was $2m.",
     "Europe:\nRevenue was $2m.",
+    "North America. Revenue was $2m.",
     "2. Europe\nRevenue was $2m.",
     "Europe (20% of sales)\n\nRevenue was $2m.",
     "Europe\n\nGross profit\n\nGross profit was $1m. Revenue was $2m.",

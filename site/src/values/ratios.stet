@@ -186,6 +186,22 @@ fn Site.margin_phrase(self, earlier: Mention?, text: Str) -> Ratio? {
   is_compared = @sentence.is_compared(words[max(first - 1, 0)].span)
   if is_compared and not @follows_ratio and not @says_from() { return none }
   is_start = is_compared and @follows_ratio
+
+  // As in "Peers have a gross margin of 50%".
+  is_ours =
+    @mention is not none or words[..first].all(is_pause) or words[..first].any(is_own_subject)
+  if not is_ours {
+    return Site { ..self, is_apart: true }.margin_of(kind, is_start, earlier)
+  }
+
+  @margin_of(kind, is_start, earlier)
+}
+
+fn is_own_subject(word: Token) -> Bool {
+  word.text is "we" | "our" | "company" | "group" | "this" | "that"
+}
+
+fn Site.margin_of(self, kind: Str, is_start: Bool, earlier: Mention?) -> Ratio? {
   names = profits_for(kind)
   profit = @amounts.last_where(
     named => named.figure.span.start < @percent.span.start
@@ -199,7 +215,10 @@ fn Site.margin_phrase(self, earlier: Mention?, text: Str) -> Ratio? {
     is_whole = is_of_whole(named.name.words)
   } else if kind == "" {
     before = try earlier
-    if words[0].text is not "this" | "that" or not is_of_whole(before.name.words) { return none }
+    if @sentence.words[0].text is not "this" | "that" or not is_of_whole(before.name.words) {
+      return none
+    }
+
     if not is_profit(before.name.words) or before.standing != :value { return none }
     site = Site { ..self, period: if @period == "" { copy before.period } else { copy @period } }
     return site.margin(

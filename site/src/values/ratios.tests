@@ -108,6 +108,7 @@ test "no tied value is used for what may be another thing" {
     "Revenue was $9m, or 18% of total revenue.",
     "Cloud profit was $9m, a margin of 18%.",
     "Tax was $1m against a budget of $9m, or 18% of revenue.",
+    "Acme had a profit of $9m, a margin of 18%.",
     "In Asia, tax was $9m, or 18% of revenue.",
   )
   expect (said, shares("{values} {said}").map(share => share.ends_with("m / ?"))) == (said, [true])
