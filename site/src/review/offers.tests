@@ -2,6 +2,7 @@ import ./better_or_worse { Tenths, millions, pick }
 import ./cards { Card, cards_in }
 import ./findings { findings_in }
 import ./tie_out { tie_out_of }
+import ./tie_working { rows_of, tie_explanation }
 
 const zeros = Zeros.in_long_numbers
 
@@ -124,5 +125,46 @@ test "a choice changes only its figure, mends its card, and says just what it wo
         .all(other => (other.title(), other.headline()) != (card.title(), card.headline()))
       expect (choice.mended, is_mended) == (choice.mended, choice.is_enough)
     }
+  }
+}
+
+const jumble = """
+  Revenue|Revenue|revenue|gross profit|Gross margin|margin|tax|was|was|was|of|of|a|or|to|from|in|on|and|,|,|.|.|:|;
+  |(|)|-|\n|\n\n|\n- |\n2. |rose|up|versus|as a percentage of|Europe|Q3|last year|the quarter|budget|will|due to|
+  excluding|while|This represents|an increase|$4.6m|$4.6m|$2m|$(5)m|$0|€3bn|4.1|12%|40.0%|0%|over|total|. Revenue was $9m|
+  , or 20% of revenue|, a margin of 9%|. Gross profit was $3m|. Gross margin was 50%
+  """
+
+test "any jumble of values and shares can be tied out and mended" (picks: List<u8>) {
+  all = jumble.split('|').list()
+  text = picks.map(choice => Text(all[choice % all.size])).join(" ")
+  for card in cards_of(text) {
+    :tie(tie) = card else continue
+    for choice in choices_for(tie, text) {
+      expect choice.mended
+        == "{text[..choice.at]}{choice.after}{text[choice.at + choice.before.size..]}"
+      expect choice.before.bytes.any(byte => byte.is_digit())
+    }
+  }
+}
+
+test "the largest and smallest figures are offered values" (picks: [u8; 6]) {
+  hedges = "|about|more than|less than"
+  amounts = "$0.00001|-$3|$0 trillion|$1,000 trillion|-$1,000 trillion|$999,999,999,999,999.999"
+  (first, second) = (
+    "{pick(hedges, picks[0])} {pick(amounts, picks[1])}",
+    "{pick(hedges, picks[2])} {pick(amounts, picks[3])}",
+  )
+  percent = "{pick(hedges, picks[4])} {pick("0%|0.00001%|100,000%|-100,000%", picks[5])}"
+  text = "Revenue was {first}. {each("Tax", "Revenue")} was {second}, or {percent} of revenue."
+  tie_out = tie_out_of(text, zeros)
+  for card in cards_of(text) {
+    :tie(tie) = card else continue
+    expect tie_explanation(tie, tie_out, text) != ""
+    for row in rows_of(tie, tie_out, text) {
+      expect row.comparison.range_text(row.comparison.needs else row.comparison.stated) != ""
+    }
+
+    expect choices_for(tie, text).all(choice => choice.mended != text)
   }
 }
