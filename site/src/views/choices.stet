@@ -138,7 +138,7 @@ view Choice(card: Card, offset: Int, replacement: Replacement, effect: Effect, f
       }
       <ins>{face.offered}</ins>
     </span>
-    if face.place is some(place) { <small class="place">"In {place}"</small> }
+    if face.place is some(place) { <small class="place">{place}</small> }
     if @warning is some(warning) { <small class="breaks">{warning}</small> }
   </button>
 }

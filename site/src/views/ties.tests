@@ -122,7 +122,7 @@ test "each slip in the note gives one warning, which offers the original figure"
 test "a stale summary is offered the other value, and the other says what it would break" {
   tab = tab_with(note.replace("of $164.2m", "of $146.2m"))
   expect tab.texts(css(".choice .place"))
-    == ["In “In summary, revenue of…”", "In “Revenue was $164.2m, compared…”"]
+    == ["“In summary, revenue of…”", "“Revenue was $164.2m, compared…”"]
   expect tab.texts(css(".choice ins")) == ["$164.2m", "$146.2m"]
   expect tab.texts(css(".choice .breaks"))
     == ["Would break “Revenue was $164.2m, compared…” and 3 more"]
