@@ -64,7 +64,7 @@ view Page() {
     <header>
       <h1>"Commentary That " <span>"Adds Up"</span></h1>
       <p class="muted tagline">
-        "Type or paste below, and it checks the arithmetic in each sentence."
+        "Type or paste below, and it checks the arithmetic in and between sentences."
       </p>
       <Toolbar/>
     </header>

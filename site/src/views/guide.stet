@@ -52,8 +52,13 @@ view Rules() {
   </p>
   <p>
     <strong>"That word isn’t checked if it may be about something else: "</strong>
-    "after a sentence with a reason, a second move, another amount or percentage, a growth rate or a comparison with a plan, or if it’s a bare “Growth” or names a period or a comparison. If it then goes against the statement, its causes are left out. With a figure first, as in “The increase of $0.5m”, the sentence stands by itself."
+    "after a sentence with a reason, a second move, another amount or percentage, a growth rate or a comparison with a plan, or if it’s a bare “Growth” or names a period or a comparison. If it then goes against the statement, its causes are left out."
   </p>
+  <p>
+    <strong>"The next sentence’s figure joins the statement too, "</strong>
+    "as in “This represents an increase of 22%”, “The increase of $0.9m was…” and “The $0.9m increase…”. Several may follow in turn, and a repeated change or percentage has to fit. A sentence that the rules above exclude, or that qualifies its figure, as with “at constant currency”, is checked alone."
+  </p>
+  <Ties/>
   <p>
     <strong>"“Improved” and “worsened” go by one word: "</strong>
     "the deciding word, which is the subject’s last, leaving out brackets and everything from “as”, “of”, “for”, “in”, “from”, “per”, “before”, “after” or “excluding”. Higher is better for revenue, sales, profit, income, earnings, EBITDA, EPS and margin. Smaller is better for cost, expense, loss, loss margin, debt and churn. From a loss to a profit is always better."
@@ -64,7 +69,7 @@ view Rules() {
   </p>
   <p>
     <strong>"A cost in brackets moves by its size. "</strong>
-    "From $(3.0) million to $(5.0) million is an increase in a cost, an expense or cash used. The same goes for minus signs. With only one such figure, or a subject such as “costs associated with the merger”, the figures may fit either way and the word isn’t checked. A loss moves by its size, even with one figure."
+    "From $(3.0) million to $(5.0) million is an increase in a cost, an expense or cash used. The same goes for minus signs. With only one such figure, or a subject such as “costs associated with the merger”, the figures may fit either way and the word isn’t checked. A loss moves by its size, even with one figure. Where the subject and both figures are losses, so do “increase” and “decrease”, even if “a net loss of” is repeated."
   </p>
   <p>
     <strong>"One scale word can serve two figures, "</strong>
@@ -84,7 +89,22 @@ view Rules() {
   </p>
   <p>
     <strong>"Only tinted figures were read. "</strong>
-    "It knows the usual English for a move, and checks each statement by itself. It leaves out a compared figure that’s “for” anything but a period, and a change per share beside amounts with a scale word. Click a sentence to see which part each figure was given."
+    "It knows the usual English for a move, and gives each statement its own verdict. A lone value is only tinted if a card uses it. It leaves out a compared figure that’s “for” anything but a period, and a change per share beside amounts with a scale word. Click a sentence to see which part each figure was given."
+  </p>
+}
+
+view Ties() {
+  <p>
+    <strong>"Values are tied across the draft. "</strong>
+    "A measure gets a value where it’s the subject, as in “Revenue was $4.6m”. Two are tied if they have the same unit, currency, section, period and name, apart from case, plurals, “the”, “our” and “total”. If they can’t be equal they show as “Two values”, which is neither flagged nor accepted. Forecasts, targets, causes and values with words such as “per share” or “excluding” are left out. Starts are tied to starts, unless the section names more than one comparison."
+  </p>
+  <p>
+    <strong>"Sections and periods go by your wording. "</strong>
+    "A heading starts a section, unless it only names a measure given under it. “In Europe,” or “Europe:” sets the rest of its paragraph or bullet apart, but “In summary,” doesn’t. “Q3” and “the third quarter” are different periods. A value with none shares that of the section’s first value, until a value has another, and after that it’s left out."
+  </p>
+  <p>
+    <strong>"Shares and margins are one amount over another, "</strong>
+    "by size, as in “$45.2m, or 27.5% of revenue”, “SG&A as a percentage of revenue”, “a margin of 15.6%” after a profit, and “gross margin”. A margin’s base is revenue, or failing that net revenue, net sales or sales. The sentence’s own amounts come first, and then tied values. If those clash, the share may fit any of them. It isn’t checked if an amount is missing or the base could be zero."
   </p>
 }
 

@@ -54,3 +54,15 @@ test "it gives the rules for a sentence that explains the one before" with test_
   rule = each("belongs to the statement before it", "left out, with its causes", "a bare “Growth”")
   expect tab.screen().contains(rule)
 }
+
+test "it gives the rules for tying figures out" with test_tabs {
+  tab = open_tab("/")
+  tab.click("How it reads")
+  rules = [
+    "is checked alone",
+    "“Two values”",
+    "A heading starts a section",
+    "A margin’s base is revenue",
+  ]
+  expect rules.all(rule => tab.screen().contains(rule))
+}

@@ -15,9 +15,7 @@ pub view Review() {
         <Entry index={index} card={card} is_selected={draft.selected == index}/>
       }
       if draft.cards.is_empty() {
-        <p class="empty">
-          "Each sentence that says how a figure moved is checked here as you write."
-        </p>
+        <p class="empty">"Each move, share and margin is checked here as you write."</p>
       }
     </div>
   </aside>
