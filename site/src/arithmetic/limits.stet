@@ -74,6 +74,7 @@ fn without_y(limits: [Limit]) -> List<Limit> {
     }
 
     for paired, ceiling in limits {
+      // What's been found leaves room between this floor and each ceiling so far.
       invariant every at: Point {
         if meets_all(at, found) { leaves_room(floor, limits[..paired], at) }
       }

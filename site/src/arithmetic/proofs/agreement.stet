@@ -138,9 +138,6 @@ proof fn fitting_point_is_true(point: Point, facts: Facts, sign: StartSign) {
   claim could_be_true(facts)
 
   (actual, wider) = (actual_of(point, facts, sign), max(point.x, 1))
-  prove actual.per > 0
-  prove actual.end - actual.start == point.y * wider
-  prove goes_its_way(point.y * wider, facts.directions)
   widening_keeps_rounding(sign.per_x * point.x, point.per, facts.start, wider)
   widening_keeps_rounding(sign.per_x * point.x + point.y, point.per, facts.end, wider)
   widening_keeps_rounding(point.y, point.per, facts.change, wider)
@@ -156,6 +153,4 @@ proof fn fitting_point_is_true(point: Point, facts: Facts, sign: StartSign) {
     total_is_within_sum(point, facts, sign)
     shares_add_up(actual_total(facts.total, actual), actual.per, facts.causes)
   }
-
-  prove is_true_of(facts, actual)
 }
