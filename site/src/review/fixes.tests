@@ -123,6 +123,19 @@ test "with two mistakes, a fix says that it isn't enough" {
     == [("$0.5m", false), ("$3.7m", false), ("$5.0m", false)]
 }
 
+test "a repeated percentage that's too vast to write is offered a bound, each time" {
+  text = "Sales rose 0.0% to $50.1m from $0.0m. This represents a rise of 0.0%, or $50.1m."
+  once = text.replace("rose 0.0%", "rose over 100,000.0%")
+  expect mended(text) == [once]
+  expect mended(once) == [once.replace("of 0.0%", "of over 100,000.0%")]
+  expect checks_in(mended(once)[0], :in_long_numbers).map(check => check.outcome) == [:agrees]
+}
+
+test "a repeated percentage of nothing is offered the first" {
+  text = "Sales rose 99.9% to $0.0m from $0.0m. This represents a rise of 5.0%."
+  expect mended(text) == [text.replace("5.0%", "99.9%")]
+}
+
 type Tenths = Int where 0 <= it <= 3000
 type Verb = rose | fell | improved
 

@@ -169,6 +169,18 @@ fn refitted(check: Check, role: Role, figure: Figure, text: Str) -> List<Proposa
 
     // The start may share the end's scale word, which then has to stay.
     if role == :end { offers.push(style.size_in_own_scale(value.written)) }
+
+    // A vast percentage that's repeated can't be put in words, or its repeat would take its place.
+    is_repeated = check.facts.repeats.any(repeat => repeat.is_percent)
+    is_vast = figure.unit == :percent and value.written.abs() >= max_percent
+    if is_repeated and is_vast and figure.hedge == :plain {
+      offers.push("over {style.size(max_percent)}")
+    }
+  }
+
+  // From nothing to nothing no percentage is implied, but a repeat can still match the first.
+  if role is :repeat(_) and check.statement.percent is some(first) and first.unit == figure.unit {
+    offers.push(style.size(first.value))
   }
 
   if check.needs_negative_start() {
