@@ -1,5 +1,6 @@
 // The margins of a part of the business, or of someone else, beside the whole's figures.
 import ../reading/figure { Zeros }
+import ./better_or_worse { Tenths, millions, pick }
 import ./cards { Card, cards_in }
 import ./findings { findings_in }
 import ./offers { choices_for }
@@ -83,4 +84,75 @@ test "so is a share that isn't a margin" {
     ("Cloud gross profit was $21.0m, or 25% of total revenue.", "21%"),
   )
   expect (said, verdicts(said)) == (said, ["Share is off: {offer}"])
+}
+
+// In these, <S> is who has the margin, and <R> is a name for their revenue.
+const with_subject = """
+  <S> reported a gross margin of <P>|<S> had a <P> operating margin|<S> enjoys a gross margin of <P>
+  |<S> grew 8%, with a gross margin of <P>|<S> reported gross profit of $21.0m, or <P> of revenue
+  |<S> reported operating income of $2.0m, a margin of <P>
+  |<S>, as in the past, delivered a gross margin of <P>
+  |<S> reported operating income of $2.0m and operating margin of <P>, up from 0.1%
+  |<S> reported operating income of $2.0m. This represents an operating margin of <P>
+  """
+const with_revenue = """
+  <R> rose 20%, with a gross margin of <P>|<R> rose and gross margin was <P>
+  |<R> rose; in total, operating margin was <P>|<R> rose, and we had a gross margin of <P>
+  |<R> rose, and gross profit was <P> of revenue|<R> rose 5%, with gross profit of $21.0m, a margin of <P>
+  |<R> rose, and gross profit as a percentage of revenue was <P>
+  """
+
+data Wording { frame: u8, name: u8, opening: u8, percent: Tenths, has_subject: Bool }
+
+fn Wording.sentence(self, subjects: Str, revenues: Str) -> Text {
+  frame = pick(if @has_subject { with_subject } else { with_revenue }, @frame)
+    .replace("<S>", pick(subjects, @name))
+    .replace("<R>", pick(revenues, @name))
+    .replace("<P>", "{@percent / 10}.{@percent % 10}%")
+  "{pick("|In summary,|However,|Despite the strike,|-", @opening)} {frame}.".trim()
+}
+
+const part_subjects = """
+  Retail|our Retail segment|the company's Retail unit|our competitors|the peer group|Italy|that company
+  |managed services|Oil and Gas|this segment|we think Acme
+  """
+const part_revenues = """
+  cloud revenue|our cloud net sales|sales in Europe|total revenue from services|Rest of World revenue
+  |Italy revenue|software and services revenues|segment revenue|the group's sales to Acme
+  """
+
+fn whole_with(revenue: Int, gross: Int, operating: Int) -> Text {
+  "Revenue was {millions(revenue)}. Gross profit was {millions(gross)}. Operating income was {millions(operating)}."
+}
+
+test "whatever the whole's figures are, they give a part's margin no verdict" (
+  wording: Wording,
+  figures: [Tenths; 3],
+) {
+  said = wording.sentence(part_subjects, part_revenues)
+  given = whole_with(figures[0], figures[1], figures[2])
+  expect (said, verdicts(said, before: given)) == (said, [])
+  expect (said, verdicts("{given} Operating margin was 0%.", before: said))
+    == (said, verdicts("{given} Operating margin was 0%.", before: ""))
+}
+
+test "nor do they if they stand in its sentence" (wording: Wording, figures: [Tenths; 2]) {
+  (revenue, profit) = (millions(figures[0]), millions(figures[1]))
+  given = each(
+    "Revenue was {revenue}",
+    "We reported revenue of {revenue} and gross profit of {profit}",
+    "Gross profit was {profit} on revenue of {revenue}",
+  )
+  said = Wording { ..wording, opening: 0, has_subject: true }.sentence(part_subjects, "")
+  text = "{given}, {each("and", "while")} {said}"
+  expect (text, verdicts(text, before: "")) == (text, [])
+}
+
+test "the same words about the whole are checked" (wording: Wording) {
+  said = wording.sentence(
+    "we|the company|our group",
+    "revenue|our total net sales|consolidated revenue|the company's revenue|revenue for the group",
+  )
+  fits = tie_out_of("{whole}\n\n{said}", zeros).shares.map(check => check.fit)
+  expect (said, fits.first() is some(:agrees | :off)) == (said, true)
 }
