@@ -156,3 +156,50 @@ test "the same words about the whole are checked" (wording: Wording) {
   fits = tie_out_of("{whole}\n\n{said}", zeros).shares.map(check => check.fit)
   expect (said, fits.first() is some(:agrees | :off)) == (said, true)
 }
+
+test "a part may be named before its revenue or after it" {
+  revenue = each(
+    "AI-related revenue",
+    "Our Advanced Materials revenue",
+    "Direct-to-consumer sales",
+    "Microsoft 365 revenue",
+    "Revenue (Cloud)",
+    "Revenue from Advanced Materials",
+    "Sales outside the US",
+  )
+  said = "{revenue} was $30.0m, and {each("gross profit was $21.0m", "gross margin was 70%")}."
+  expect (said, verdicts(said)) == (said, [])
+}
+
+test "these don't open with a part's revenue" {
+  opening = each(
+    "Q3 2026 revenue rose",
+    "Consolidated full-year net sales rose",
+    "Revenue for the three months ended September 30, 2026 rose",
+    "Revenue for the group rose",
+    "Revenue growth was 8%",
+    "Sales and marketing in Europe was $12.0m",
+    "Cost of cloud revenue was $9.0m",
+    "The company generated revenue of $100.0m",
+    "SG&A rose on higher cloud sales",
+    "Cloud revenue was $30.0m. Demand was weak",
+  )
+  said = "{opening}, and gross margin was 45%."
+  expect (said, verdicts(said)) == (said, ["Share is off: 40%"])
+}
+
+test "a part's revenue only unties the profits and margins that have the whole's names" {
+  (said, found) = each(
+    ("margin was 70%. Margin was 40%", ""),
+    ("gross profit was $21.0m. This represents a margin of 70%", ""),
+    ("gross profit was 21% of total revenue", ""),
+    ("gross profit was $21.0m, or 25% of total revenue", "Share is off: 21%"),
+    ("SG&A was $12.0m, or 15% of revenue", "Share is off: 12%"),
+    ("SG&A was $12.0m. SG&A was $15.0m", "Two values"),
+    ("cloud gross profit was $21.0m. Cloud gross profit was $25.0m", "Two values"),
+    // Its period still ends the sharing of the section's.
+    ("gross profit for the six months was $41.0m. Gross margin was 45%", ""),
+  )
+  opening = each("Cloud revenue was $30.0m", "Tax was $5.0m, while cloud revenue was $30.0m")
+  expect (said, verdicts("{opening} and {said}.").join("; ")) == (said, found)
+}

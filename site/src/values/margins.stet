@@ -27,6 +27,21 @@ pub fn is_profit(name: Str) -> Bool {
   profit_words.has(last) or (short_profits.has(last) and (last != "flow" or head.contains("cash")))
 }
 
+// These are lines on the way to a profit.
+const items: List<Text> = [
+  "interest income", "other income", "finance income", "investment income", "impairment loss",
+  "credit loss", "exchange loss",
+]
+
+// This goes for "gross profit in Europe" too, but not for "interest income".
+pub fn is_profit_or_margin(name: Str) -> Bool {
+  words = name.words().list()
+  end = words.find_where(word => word is "in" | "for" | "of" | "at" | "on" | "attributable")
+    else words.size
+  head = words[..end].join(" ")
+  (is_profit(head) or head.ends_with("margin")) and not items.any(item => head.ends_with(item))
+}
+
 pub fn is_of_whole(name: Str) -> Bool { name.words().all(word => is_margin_word(word)) }
 
 // The profits that a "gross" or an "ebitda" margin may be of, with the likeliest first.

@@ -10,6 +10,7 @@ import ../reading/tokens { Token, meaning_at }
 import ./names {
   Name, is_forecast, is_past, is_qualifier, name_of, share_phrase_in, share_phrase_size,
 }
+import ./owners { is_whole_profit, opens_with_part }
 import ./sentence { Sentence }
 import ./tails { Tail, tail_of }
 
@@ -20,7 +21,8 @@ pub type Standing = value | left_out | qualified
 // Its `span` runs from its subject to the last words that may be about it. A negative figure has a
 // minus, unless it's a cost or a loss, which goes by its size. One that `is_share` ends as a
 // percentage of something, as in "was 20% of sales". A name such as "tax as a percentage of sales"
-// is also a `ratio` of two names.
+// is also a `ratio` of two names. A profit or a margin that `is_of_part` has the whole's name, but
+// isn't the whole's, as in "Cloud revenue was $9m and gross profit was $6m".
 pub data Mention {
   name: Name,
   span: Span,
@@ -29,6 +31,7 @@ pub data Mention {
   end: Figure?,
   standing: Standing,
   is_share: Bool,
+  is_of_part: Bool,
   has_measure_word: Bool,
   ratio: (Name, Name?)?,
 }
@@ -73,12 +76,13 @@ pub fn mentions_in(sentence: Sentence, text: Str) -> List<Mention> {
     }
   }
 
-  var mentions = List<Mention>()
+  var mentions = List<Mention>(), follows_part = sentence.is_about_part
   for index, subject in subjects {
     limit = if index + 1 < subjects.size { subjects[index + 1].start } else { sentence.span.end }
     tail = tail_of(sentence, subject.clause, subject.move, limit)
     if not (subject.has_verb or tail.has_verb or is_note(subject, sentence)) { continue }
-    mentions.push(mention_of(subject, tail, sentence, text))
+    mentions.push(mention_of(subject, tail, follows_part, sentence, text))
+    follows_part = follows_part or opens_with_part(subject.words)
   }
 
   mentions
@@ -92,11 +96,18 @@ fn is_note(subject: Subject, sentence: Sentence) -> Bool {
     )
 }
 
-fn mention_of(subject: Subject, tail: Tail, sentence: Sentence, text: Str) -> Mention {
+fn mention_of(
+  subject: Subject,
+  tail: Tail,
+  follows_part: Bool,
+  sentence: Sentence,
+  text: Str,
+) -> Mention {
   statement = statement_of(subject.clause, subject.measure, sentence.tokens, text)
     else panic("it has a figure")
   span = Span { start: subject.start, end: tail.end }
   has_qualified_name = subject.words[1..].any(is_qualifier) or subject.words[0].text == "per"
+  ratio = ratio_named(subject.words, text)
   Mention {
     name: subject.name,
     span,
@@ -117,8 +128,9 @@ fn mention_of(subject: Subject, tail: Tail, sentence: Sentence, text: Str) -> Me
       :value
     },
     is_share: tail.is_share,
+    is_of_part: follows_part and is_whole_profit(ratio?.0.words else subject.name.words),
     has_measure_word: subject.words.any(is_measure_word),
-    ratio: ratio_named(subject.words, text),
+    ratio,
   }
 }
 

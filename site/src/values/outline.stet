@@ -20,7 +20,15 @@ pub data Value { key: Key, amount: Amount }
 // Where a share gets one of its amounts. One that's `missing` has the name that was looked for.
 pub type Source = own(Amount) | tied(Key) | missing(Text)
 
-pub data Share { title: Text, percent: Amount, part: Source, base: Source, is_start: Bool }
+// One that `is_of_part` is the margin of a part of the business, or of someone else.
+pub data Share {
+  title: Text,
+  percent: Amount,
+  part: Source,
+  base: Source,
+  is_start: Bool,
+  is_of_part: Bool,
+}
 
 pub data Outline { values: List<Value>, shares: List<Share> }
 
@@ -31,6 +39,11 @@ data Waiting { ratio: Ratio, sentence: Span, section: Int, has_moved_on: Bool }
 data Section { period: Text? = none, has_moved_on: Bool = false, comparisons: Set<Text> = Set() }
 
 pub fn outline_of(text: Str) -> Outline {
+  // A part's margin is never held to tied values.
+  claim every share in result.shares {
+    if share.is_of_part { share.part is not :tied(_) and share.base is not :tied(_) }
+  }
+
   lines = lines_of(text)
   numbers = sections_of(lines)
   var sections = Map<Int, Section>(), values = List<Value>(), waiting = List<Waiting>()
@@ -79,6 +92,7 @@ fn Waiting.share(self, section: Section, keys: Map<(Text, Place), Set<Key>>) -> 
       else :missing(@ratio.base.label),
     part,
     is_start: @ratio.is_start,
+    is_of_part: @ratio.is_of_part,
   }
 }
 
@@ -92,6 +106,7 @@ fn Waiting.sources(
     return [:own(Amount { label: operand.label, figure, sentence: @sentence })]
   }
 
+  if @ratio.is_of_part { return [] }
   period = section.period_for(operand.period) else return []
   place = Place { section: @section, period, is_start: @ratio.is_start }
   var sources = List<Source>()
@@ -119,6 +134,7 @@ fn Section.values_in(edit self, line: Line, section: Int) -> List<Value> {
   for mention in line.mentions {
     if line.is_cause or not mention.is_value(line.sentence) { continue }
     @note_period(mention.period)
+    if mention.is_of_part { continue }
     period = @period_for(mention.period) else continue
     for (is_start, level) in [(false, mention.end), (true, mention.start)] {
       figure = level else continue

@@ -5,21 +5,32 @@ import ../reading/measure { singular }
 import ../reading/span { Span }
 import ../reading/tokens { Token, meaning_at }
 import ./margins {
-  is_margin_word, is_of_whole, is_profit, kind_of_margin, profits_for, revenue_names,
+  is_margin_word, is_of_whole, is_profit, is_profit_or_margin, kind_of_margin, profits_for,
+  revenue_names,
 }
 import ./mentions { Mention }
 import ./names { Name, is_forecast, is_past, is_qualifier, words_of }
 import ./operands { Base, Named, base_in, is_amount, leads_to_base, named_amounts, stands_clear }
+import ./owners { is_whole_profit }
 import ./sentence { Sentence, position_of }
 
 // It's the sentence's `own` amount if there is one. Otherwise it's the first of its `names` that
 // has tied values, for the `period` if that's worded.
 pub data Operand { label: Text, own: Figure? = none, names: List<Text> = [], period: Text = "" }
 
-// One that `is_start` goes with starting values.
-pub data Ratio { title: Text, percent: Figure, part: Operand, base: Operand, is_start: Bool }
+// One that `is_start` goes with starting values. One that `is_of_part` is a margin that isn't the
+// whole business's, so it only has its own amounts.
+pub data Ratio {
+  title: Text,
+  percent: Figure,
+  part: Operand,
+  base: Operand,
+  is_start: Bool,
+  is_of_part: Bool,
+}
 
 // A percentage in its sentence. A forecast or a qualified one `is_apart` from the draft's values.
+// One that `is_of_part` is known to be the margin of a part, or of someone else.
 data Site {
   sentence: read Sentence,
   amounts: [Named],
@@ -29,6 +40,7 @@ data Site {
   period: Text,
   is_apart: Bool,
   follows_ratio: Bool,
+  is_of_part: Bool = false,
 }
 
 // `earlier` is the last mention in the sentence before, which "This" may stand for.
@@ -95,6 +107,21 @@ fn site_of(
   }
 }
 
+// Whether the profit or the margin with this name is a part's, or someone else's.
+fn Site.is_parts(self, name: Str) -> Bool {
+  follows_parts_profit =
+    @mention is some(mention) and mention.is_of_part and not mention.name.words.ends_with("margin")
+  @sentence.is_about_part or follows_parts_profit or not is_whole_profit(name)
+}
+
+// A profit's share "of revenue" is its margin, but its share "of total revenue" isn't.
+fn Site.as_share(self, subject: Name, base: Base) -> Site {
+  is_margin = is_profit_or_margin(subject.words)
+    and revenue_names.has(base.name.words)
+    and not base.name.label.lower_ascii().words().any(word => word == "total")
+  Site { ..self, is_of_part: is_margin and @is_parts(subject.words) }
+}
+
 // As in "Gross margin was 41%", "Tax as a percentage of sales was 5%" and "Tax was 5% of sales".
 fn Site.of_subject(self, text: Str) -> Ratio? {
   mention = try @mention
@@ -102,32 +129,37 @@ fn Site.of_subject(self, text: Str) -> Ratio? {
   is_start = mention.start?.span == some(@percent.span)
   (subject, named_base) = mention.ratio else (copy mention.name, none)
   kind = kind_of_margin(subject.words)
-  part = if kind is some(known) {
-    @operand("{known} profit", profits_for(known), is_start)
-  } else {
-    @operand(subject.label, [subject.words], is_start)
-  }
 
   // In "was 5% of sales, up from 4%", the end gives the start its base.
   words = @sentence.words[..]
   levels = [some(@percent), mention.end, mention.start].filter_map(level => level)
   afters = levels.map(level => position_of(words, level.span.end))
   base = if afters.first_where(at => leads_to_base(words[at..])) is some(at) {
-    try base_in(words[at..], text)
-  } else if (named_base else @sentence.opening.base) is some(name) {
-    Base { name }
+    some(try base_in(words[at..], text))
   } else {
-    if kind is none { return none }
-    return Ratio {
-      title: mention.name.label,
-      percent: @percent,
-      part,
-      base: @revenue(is_start, true),
-      is_start,
-    }
+    (named_base else @sentence.opening.base).map(name => Base { name })
   }
 
-  @share(subject, part, base, is_start)
+  site = if base is some(named) {
+    @as_share(subject, named)
+  } else {
+    Site { ..self, is_of_part: @is_parts(subject.words) }
+  }
+
+  var part = if kind is some(known) {
+    site.operand("{known} profit", profits_for(known), is_start)
+  } else {
+    site.operand(subject.label, [subject.words], is_start)
+  }
+
+  if base is some(named) {
+    // Whatever it's a share of, a part's profit isn't the value that has its name.
+    if mention.is_of_part { part.names = [] }
+    return site.share(subject, part, named, is_start)
+  }
+
+  if kind is none { return none }
+  site.margin(mention.name.label, part, is_start, true)
 }
 
 // As in "$45m, or 27% of revenue" and "$45m (27% of revenue)".
@@ -150,12 +182,8 @@ fn Site.after_amount(self, text: Str) -> Ratio? {
       else Name { words: "", label: "Amount" }
   }
 
-  @share(
-    name,
-    Operand { label: name.label, own: figure },
-    try base_in(words[@at + 1..], text),
-    is_start,
-  )
+  base = try base_in(words[@at + 1..], text)
+  @as_share(name, base).share(name, Operand { label: name.label, own: figure }, base, is_start)
 }
 
 fn is_restating(word: Token) -> Bool {
@@ -174,6 +202,7 @@ fn Site.share(self, subject: Name, part: Operand, base: Base, is_start: Bool) ->
     part,
     base: @operand(base.name.label, names, is_start, period: base.period),
     is_start,
+    is_of_part: @is_of_part,
   }
 }
 
@@ -190,11 +219,13 @@ fn Site.margin_phrase(self, earlier: Mention?, text: Str) -> Ratio? {
   // As in "Peers have a gross margin of 50%".
   is_ours =
     @mention is not none or words[..first].all(is_pause) or words[..first].any(is_own_subject)
-  if not is_ours {
-    return Site { ..self, is_apart: true }.margin_of(kind, is_start, earlier)
+  site = Site {
+    ..self,
+    is_apart: @is_apart or not is_ours,
+    is_of_part: @is_parts("{kind} margin".trim()),
   }
 
-  @margin_of(kind, is_start, earlier)
+  site.margin_of(kind, is_start, earlier)
 }
 
 fn is_own_subject(word: Token) -> Bool {
@@ -209,9 +240,10 @@ fn Site.margin_of(self, kind: Str, is_start: Bool, earlier: Mention?) -> Ratio? 
       and (kind == "" or names.any(name => named.name.words.ends_with(name)))
   )
 
-  var part = @operand("{kind} profit", names, is_start), is_whole = true
+  var site = self, part = @operand("{kind} profit", names, is_start), is_whole = true
   if profit is some(named) {
-    part = @operand(named.name.label, [named.name.words], is_start)
+    site.is_of_part = @is_of_part or not is_whole_profit(named.name.words)
+    part = site.operand(named.name.label, [named.name.words], is_start)
     is_whole = is_of_whole(named.name.words)
   } else if kind == "" {
     before = try earlier
@@ -220,22 +252,25 @@ fn Site.margin_of(self, kind: Str, is_start: Bool, earlier: Mention?) -> Ratio? 
     }
 
     if not is_profit(before.name.words) or before.standing != :value { return none }
-    site = Site { ..self, period: if @period == "" { copy before.period } else { copy @period } }
-    return site.margin(
-      "",
-      site.operand(before.name.label, [before.name.words], is_start),
-      is_start,
-      true,
-    )
+    if @period == "" { site.period = copy before.period }
+    site.is_of_part = @is_of_part or before.is_of_part
+    part = site.operand(before.name.label, [before.name.words], is_start)
   }
 
   if is_start and @compared_amount() is some(figure) { part.own = figure }
-  @margin(kind, part, is_start, is_whole)
+  title = if kind == "" { "{part.label} margin" } else { "{kind} margin" }
+  site.margin(title, part, is_start, is_whole)
 }
 
-fn Site.margin(self, kind: Str, part: Operand, is_start: Bool, is_whole: Bool) -> Ratio {
-  title = if kind == "" { "{part.label} margin" } else { "{kind} margin" }
-  Ratio { title, percent: @percent, part, base: @revenue(is_start, is_whole), is_start }
+fn Site.margin(self, title: Str, part: Operand, is_start: Bool, is_whole: Bool) -> Ratio {
+  Ratio {
+    title,
+    percent: @percent,
+    part,
+    base: @revenue(is_start, is_whole),
+    is_start,
+    is_of_part: @is_of_part,
+  }
 }
 
 // The kind of margin that's named around this percentage, and where its words begin.

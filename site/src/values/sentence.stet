@@ -5,11 +5,13 @@ import ../reading/span { Span }
 import ../reading/tokens { Token, meaning_at }
 import ./names { is_comparing, is_forecast, is_plan }
 import ./openings { Opening, opening_of }
+import ./owners { opens_with_part }
 import ./timing { Period, compared_spans, periods_in, without_periods }
 
 // Its `words` are its tokens without its periods, and what follows its opening begins at `body`. It
 // has its values' own `periods`, and the names of its `comparisons`. One that `has_other_start`
-// compares with a plan or with peers, so its starts aren't earlier values.
+// compares with a plan or with peers, so its starts aren't earlier values. One `is_about_part` if
+// it, or the sentence that it was cut from, opens with a part's revenue.
 pub data Sentence {
   span: Span,
   tokens: List<Token>,
@@ -21,6 +23,7 @@ pub data Sentence {
   periods: List<Period>,
   comparisons: List<Text>,
   has_other_start: Bool,
+  is_about_part: Bool,
 }
 
 // What follows a second opening, as in "…, while in Asia, sales fell", is a sentence of its own.
@@ -35,17 +38,22 @@ pub fn sentences_in(tokens: [Token], text: Str) -> List<Sentence> {
     if not is_parting or opening_of(words[at + 1..], text).size == 0 { continue }
     cut = position_of(tokens, word.span.start)
     if cut > first {
-      sentences.push(sentence_of(tokens[first..cut], periods, text))
+      sentences.push(sentence_of(tokens[first..cut], periods, sentences.last(), text))
     }
 
     (first, has_figure) = (cut + 1, false)
   }
 
-  sentences.push(sentence_of(tokens[first..], periods, text))
+  sentences.push(sentence_of(tokens[first..], periods, sentences.last(), text))
   sentences
 }
 
-fn sentence_of(tokens: [Token], all_periods: [Period], text: Str) -> Sentence {
+fn sentence_of(
+  tokens: [Token],
+  all_periods: [Period],
+  cut_from: read Sentence?,
+  text: Str,
+) -> Sentence {
   span = tokens[0].span.through(tokens[tokens.size - 1].span)
   periods = all_periods.filter(period => span.has(period.span))
   words = without_periods(tokens, periods)
@@ -58,6 +66,7 @@ fn sentence_of(tokens: [Token], all_periods: [Period], text: Str) -> Sentence {
     span,
     tokens,
     body: if opening.size == 0 { span.start } else { words[opening.size - 1].span.end },
+    is_about_part: (cut_from?.is_about_part else false) or opens_with_part(words[opening.size..]),
     words,
     opening,
     periods: periods.filter(period => not comparisons.has(period)),
