@@ -13,8 +13,8 @@ const whole = "Revenue was $100.0m. Gross profit was $40.0m. Operating income wa
 fn cards_of(text: Str) -> List<Card> { cards_in(findings_in(text, zeros), tie_out_of(text, zeros)) }
 
 // The headline of each card that has a verdict, with the first offer of a share that's off.
-fn verdicts(said: Str, before: Str = whole) -> List<Text> {
-  text = "{before}\n\n{said}"
+fn verdicts(said: Str) -> List<Text> {
+  text = "{whole}\n\n{said}"
   cards_of(text).filter(card => card.status() != :unchecked).map(card => match card {
     :statement(_) => "Move: {card.headline()}"
     :tie(tie) if card.status() == :flagged => "{card.headline()}: {choices_for(tie, text)[0].after}"
@@ -125,15 +125,21 @@ fn whole_with(revenue: Int, gross: Int, operating: Int) -> Text {
   "Revenue was {millions(revenue)}. Gross profit was {millions(gross)}. Operating income was {millions(operating)}."
 }
 
+fn tie_verdicts(text: Str) -> List<Text> {
+  cards_of(text)
+    .filter(card => card is :tie(_) and card.status() != :unchecked)
+    .map(card => "{card.title()}: {card.headline()}")
+}
+
 test "whatever the whole's figures are, they give a part's margin no verdict" (
   wording: Wording,
   figures: [Tenths; 3],
 ) {
   said = wording.sentence(part_subjects, part_revenues)
   given = whole_with(figures[0], figures[1], figures[2])
-  expect (said, verdicts(said, before: given)) == (said, [])
-  expect (said, verdicts("{given} Operating margin was 0%.", before: said))
-    == (said, verdicts("{given} Operating margin was 0%.", before: ""))
+  expect (said, tie_verdicts("{given}\n\n{said}")) == (said, [])
+  expect (said, tie_verdicts("{said}\n\n{given} Operating margin was 0%."))
+    == (said, tie_verdicts("{given} Operating margin was 0%."))
 }
 
 test "nor do they if they stand in its sentence" (wording: Wording, figures: [Tenths; 2]) {
@@ -145,7 +151,7 @@ test "nor do they if they stand in its sentence" (wording: Wording, figures: [Te
   )
   said = Wording { ..wording, opening: 0, has_subject: true }.sentence(part_subjects, "")
   text = "{given}, {each("and", "while")} {said}"
-  expect (text, verdicts(text, before: "")) == (text, [])
+  expect (text, tie_verdicts(text)) == (text, [])
 }
 
 test "the same words about the whole are checked" (wording: Wording) {

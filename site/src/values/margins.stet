@@ -30,7 +30,7 @@ pub fn is_profit(name: Str) -> Bool {
 // These are lines on the way to a profit.
 const items: List<Text> = [
   "interest income", "other income", "finance income", "investment income", "impairment loss",
-  "credit loss", "exchange loss",
+  "credit loss", "exchange loss", "loss on",
 ]
 
 // This goes for "gross profit in Europe" too, but not for "interest income".
@@ -39,7 +39,7 @@ pub fn is_profit_or_margin(name: Str) -> Bool {
   end = words.find_where(word => word is "in" | "for" | "of" | "at" | "on" | "attributable")
     else words.size
   head = words[..end].join(" ")
-  (is_profit(head) or head.ends_with("margin")) and not items.any(item => head.ends_with(item))
+  (is_profit(head) or head.ends_with("margin")) and not items.any(item => name.contains(item))
 }
 
 pub fn is_of_whole(name: Str) -> Bool { name.words().all(word => is_margin_word(word)) }

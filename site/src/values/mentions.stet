@@ -12,6 +12,7 @@ import ./names {
 }
 import ./owners { is_whole_profit, opens_with_part }
 import ./sentence { Sentence }
+import ./subjects { owner_at }
 import ./tails { Tail, tail_of }
 
 // A forecast is `left_out` of the draft's values, but its own sentence may use it. One that's
@@ -128,7 +129,9 @@ fn mention_of(
       :value
     },
     is_share: tail.is_share,
-    is_of_part: follows_part and is_whole_profit(ratio?.0.words else subject.name.words),
+    is_of_part: is_whole_profit(ratio?.0.words else subject.name.words)
+      and (follows_part
+        or (subject.name.words.ends_with("margin") and owner_at(sentence, subject.move) == :other)),
     has_measure_word: subject.words.any(is_measure_word),
     ratio,
   }

@@ -51,7 +51,7 @@ pub fn outline_of(text: Str) -> Outline {
     edit section = sections.get_or_insert(numbers[index], Section {})
     for comparison in line.sentence.comparisons { section.comparisons.add(comparison) }
     values.append(section.values_in(line, numbers[index]))
-    earlier = if line.starts_paragraph { none } else { lines.get(index - 1)?.mentions.last() }
+    earlier: read Line? = if line.starts_paragraph { none } else { lines.get(index - 1) }
     for ratio in ratios_in(line.sentence, line.mentions, earlier, text) {
       waiting.push(Waiting {
         ratio,

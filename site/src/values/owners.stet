@@ -12,8 +12,12 @@ import ./names { is_past }
 const company_words = word_set("company company' group group' consolidated")
 
 const idle_words = word_set("""
-  the our a an total net overall record reported whole also again now still higher lower * # ( )
+  the our a an total net overall record reported whole higher lower * # ( ) /
+  also again now then still actually ultimately broadly virtually therefore
+  or representing equal equivalent giving yielding generating producing delivering
   """)
+
+const irregular_verbs = word_set("has have had saw made came gave held stood stands remains")
 
 const prepositions = word_set("of in for from to at on by into within across outside through")
 
@@ -21,7 +25,7 @@ fn names_nothing(word: Str) -> Bool {
   idle_words.has(word) or company_words.has(word) or prepositions.has(word)
 }
 
-fn may_name_part(token: Token) -> Bool {
+pub fn may_name_part(token: Token) -> Bool {
   not names_nothing(singular(token.text)) and not is_period_word(token)
 }
 
@@ -34,7 +38,7 @@ pub fn is_whole_profit(name: Str) -> Bool {
     and not words[end..].any(word => word is "in" | "for" | "at" | "from")
 }
 
-fn is_kind(word: Str) -> Bool {
+pub fn is_kind(word: Str) -> Bool {
   (is_margin_word(word) and word != "segment")
     or word is "margin" | "interest" | "comprehensive" | "activity"
 }
@@ -55,7 +59,7 @@ pub fn opens_with_part(words: [Token]) -> Bool {
 }
 
 // "Sales and marketing" is one token.
-fn is_revenue(token: Token) -> Bool {
+pub fn is_revenue(token: Token) -> Bool {
   token.text is "revenue" | "revenues" | "sale" | "sales"
     and token.span.end - token.span.start == token.text.size
 }
@@ -77,7 +81,7 @@ fn leads_straight_on(lead: [Token]) -> Bool {
 }
 
 // Where the name that goes on at this word ends.
-fn name_end(words: [Token], first: Int) -> Int {
+pub fn name_end(words: [Token], first: Int) -> Int {
   for at in first..words.size {
     word = words[at]
     if is_pause(word) or word.meaning is :figure(_) | :versus or is_verb_at(words, at) { return at }
@@ -91,9 +95,9 @@ fn name_end(words: [Token], first: Int) -> Int {
 
 // The first word of "Advanced Materials" or "managed services" is no verb where a name has to
 // begin.
-fn is_verb_at(words: [Token], at: Int) -> Bool {
+pub fn is_verb_at(words: [Token], at: Int) -> Bool {
   word = words[at]
-  if word.meaning is :was or word.text is "has" | "have" | "had" | "saw" | "made" { return true }
+  if word.meaning is :was or irregular_verbs.has(word.text) { return true }
   not is_led_into(words, at)
     and (word.is_verb() or (is_past(word) and (word.text == "reported" or not is_kind(word.text))))
 }

@@ -1,9 +1,10 @@
 // Finds the percentages that are one amount over another, as shares and margins are.
 import ../reading/clauses { is_pause }
 import ../reading/figure { Figure }
-import ../reading/measure { singular }
+import ../reading/measure { is_noun, singular }
 import ../reading/span { Span }
 import ../reading/tokens { Token, meaning_at }
+import ./layout { Line }
 import ./margins {
   is_margin_word, is_of_whole, is_profit, is_profit_or_margin, kind_of_margin, profits_for,
   revenue_names,
@@ -13,6 +14,7 @@ import ./names { Name, is_forecast, is_past, is_qualifier, words_of }
 import ./operands { Base, Named, base_in, is_amount, leads_to_base, named_amounts, stands_clear }
 import ./owners { is_whole_profit }
 import ./sentence { Sentence, position_of }
+import ./subjects { owner_at }
 
 // It's the sentence's `own` amount if there is one. Otherwise it's the first of its `names` that
 // has tied values, for the `period` if that's worded.
@@ -33,6 +35,7 @@ pub data Ratio {
 // One that `is_of_part` is known to be the margin of a part, or of someone else.
 data Site {
   sentence: read Sentence,
+  earlier: read Line?,
   amounts: [Named],
   at: Int,
   percent: Figure,
@@ -43,11 +46,11 @@ data Site {
   is_of_part: Bool = false,
 }
 
-// `earlier` is the last mention in the sentence before, which "This" may stand for.
+// `earlier` is the sentence before, which "This" may stand for.
 pub fn ratios_in(
   sentence: Sentence,
   mentions: [Mention],
-  earlier: Mention?,
+  earlier: read Line?,
   text: Str,
 ) -> List<Ratio> {
   words = sentence.words[..]
@@ -61,13 +64,13 @@ pub fn ratios_in(
   for at, word in words {
     :figure(percent) = word.meaning else continue
     if percent.unit != :percent { continue }
-    site = site_of(sentence, mentions, amounts, at, percent, not ratios.is_empty())
+    site = site_of(sentence, earlier, mentions, amounts, at, percent, not ratios.is_empty())
     ratio = if site.mention?.level_at(percent) is not none {
       site.of_subject(text)
     } else if leads_to_base(words[at + 1..]) {
       site.after_amount(text)
     } else {
-      site.margin_phrase(earlier, text)
+      site.margin_phrase(text)
     }
 
     if ratio is some(found) { ratios.push(found) }
@@ -78,6 +81,7 @@ pub fn ratios_in(
 
 fn site_of(
   sentence: Sentence,
+  earlier: read Line?,
   mentions: [Mention],
   amounts: [Named],
   at: Int,
@@ -95,6 +99,7 @@ fn site_of(
   unread = sentence.words_in(mention?.span.end else sentence.body, percent.span.start)
   Site {
     sentence,
+    earlier,
     amounts,
     at,
     percent,
@@ -107,19 +112,31 @@ fn site_of(
   }
 }
 
-// Whether the profit or the margin with this name is a part's, or someone else's.
-fn Site.is_parts(self, name: Str) -> Bool {
+// Whether the profit or the margin with this name and figure is a part's, or someone else's.
+fn Site.is_parts(self, name: Str, figure: Figure) -> Bool {
   follows_parts_profit =
     @mention is some(mention) and mention.is_of_part and not mention.name.words.ends_with("margin")
-  @sentence.is_about_part or follows_parts_profit or not is_whole_profit(name)
+  @sentence.is_about_part
+    or follows_parts_profit
+    or not is_whole_profit(name)
+    or not @has_whole_subject(figure)
+}
+
+fn Site.has_whole_subject(self, figure: Figure) -> Bool {
+  owner = owner_at(@sentence, figure.span.start)
+  if owner != :earlier { return owner == :whole }
+  line = @earlier else return false
+  not line.sentence.is_about_part
+    and not (line.mentions.last()?.is_of_part else false)
+    and owner_at(line.sentence, line.sentence.span.end) == :whole
 }
 
 // A profit's share "of revenue" is its margin, but its share "of total revenue" isn't.
-fn Site.as_share(self, subject: Name, base: Base) -> Site {
-  is_margin = is_profit_or_margin(subject.words)
+fn Site.as_share(self, name: Str, figure: Figure, base: Base) -> Site {
+  is_margin = is_profit_or_margin(name)
     and revenue_names.has(base.name.words)
     and not base.name.label.lower_ascii().words().any(word => word == "total")
-  Site { ..self, is_of_part: is_margin and @is_parts(subject.words) }
+  Site { ..self, is_of_part: is_margin and @is_parts(name, figure) }
 }
 
 // As in "Gross margin was 41%", "Tax as a percentage of sales was 5%" and "Tax was 5% of sales".
@@ -140,10 +157,12 @@ fn Site.of_subject(self, text: Str) -> Ratio? {
     (named_base else @sentence.opening.base).map(name => Base { name })
   }
 
+  first = [mention.start, mention.end].filter_map(level => level).min_by(level => level.span.start)
+    else @percent
   site = if base is some(named) {
-    @as_share(subject, named)
+    @as_share(subject.words, first, named)
   } else {
-    Site { ..self, is_of_part: @is_parts(subject.words) }
+    Site { ..self, is_of_part: @is_parts(subject.words, first) }
   }
 
   var part = if kind is some(known) {
@@ -183,8 +202,23 @@ fn Site.after_amount(self, text: Str) -> Ratio? {
   }
 
   base = try base_in(words[@at + 1..], text)
-  @as_share(name, base).share(name, Operand { label: name.label, own: figure }, base, is_start)
+  is_named = @amounts.any(named => named.figure.span == figure.span)
+  site =
+    @as_share(if is_named { name.words } else { nouns_before(words[..at], text) }, figure, base)
+  site.share(name, Operand { label: name.label, own: figure }, base, is_start)
 }
+
+// The "gross profit" in "lifting gross profit to".
+fn nouns_before(words: [Token], text: Str) -> Text {
+  last = words.find_last_where(is_plain_noun) else return ""
+  first = words[..last]
+      .find_last_where(word => not is_plain_noun(word) and word.text != "net")
+      .map(at => at + 1)
+    else 0
+  words_of(words[first..=last], text)
+}
+
+fn is_plain_noun(word: Token) -> Bool { is_noun(word) and word.meaning is not :direction(_) }
 
 fn is_restating(word: Token) -> Bool {
   word.meaning is :comma | :also_called | :was | :colon
@@ -207,7 +241,7 @@ fn Site.share(self, subject: Name, part: Operand, base: Base, is_start: Bool) ->
 }
 
 // As in ", a margin of 15.6%" and "with a 41% gross margin".
-fn Site.margin_phrase(self, earlier: Mention?, text: Str) -> Ratio? {
+fn Site.margin_phrase(self, text: Str) -> Ratio? {
   words = @sentence.words[..]
   (kind, first) = try margin_around(words, @at, text)
 
@@ -222,17 +256,17 @@ fn Site.margin_phrase(self, earlier: Mention?, text: Str) -> Ratio? {
   site = Site {
     ..self,
     is_apart: @is_apart or not is_ours,
-    is_of_part: @is_parts("{kind} margin".trim()),
+    is_of_part: @is_parts("{kind} margin", @percent),
   }
 
-  site.margin_of(kind, is_start, earlier)
+  site.margin_of(kind, is_start)
 }
 
 fn is_own_subject(word: Token) -> Bool {
   word.text is "we" | "our" | "company" | "group" | "this" | "that"
 }
 
-fn Site.margin_of(self, kind: Str, is_start: Bool, earlier: Mention?) -> Ratio? {
+fn Site.margin_of(self, kind: Str, is_start: Bool) -> Ratio? {
   names = profits_for(kind)
   profit = @amounts.last_where(
     named => named.figure.span.start < @percent.span.start
@@ -246,14 +280,13 @@ fn Site.margin_of(self, kind: Str, is_start: Bool, earlier: Mention?) -> Ratio? 
     part = site.operand(named.name.label, [named.name.words], is_start)
     is_whole = is_of_whole(named.name.words)
   } else if kind == "" {
-    before = try earlier
+    before = try (try @earlier).mentions.last()
     if @sentence.words[0].text is not "this" | "that" or not is_of_whole(before.name.words) {
       return none
     }
 
     if not is_profit(before.name.words) or before.standing != :value { return none }
     if @period == "" { site.period = copy before.period }
-    site.is_of_part = @is_of_part or before.is_of_part
     part = site.operand(before.name.label, [before.name.words], is_start)
   }
 
