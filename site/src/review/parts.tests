@@ -209,3 +209,26 @@ test "a part's revenue only unties the profits and margins that have the whole's
   opening = each("Cloud revenue was $30.0m", "Tax was $5.0m, while cloud revenue was $30.0m")
   expect (said, verdicts("{opening} and {said}.").join("; ")) == (said, found)
 }
+
+test "of the amounts in its sentence, a part's margin only uses those that aren't the whole's" {
+  (said, found) = each(
+    ("Revenue was $100.0m, and Services gross profit was $7.5m, or 25% of revenue.", ""),
+    ("Retail had a gross margin of 25%, while gross profit was $40.0m on revenue of $100.0m.", ""),
+    ("Cloud profit was $3.0m on group revenue of $100.0m, a margin of 50%.", ""),
+    (
+      "Cloud sales were 30% of revenue of $100.0m, with gross profit of $21.0m, a margin of 70%.",
+      "",
+    ),
+    ("Retail reported operating income of $2.0m, or 8% of revenue of $25.0m.", "Adds up"),
+    (
+      "Retail reported revenue of $25.0m and operating income of $2.0m, or 9% of revenue.",
+      "Share is off: 8%",
+    ),
+    (
+      "Cloud sales rose and gross profit was $21.0m on revenue of $30.0m, a margin of 70%.",
+      "Adds up",
+    ),
+    ("We reported cloud gross profit of $21.0m on revenue of $30.0m, a margin of 70%.", "Adds up"),
+  )
+  expect (said, verdicts(said).join("; ")) == (said, found)
+}

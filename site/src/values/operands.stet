@@ -4,15 +4,27 @@ import ../reading/figure { Figure }
 import ../reading/measure { is_noun }
 import ../reading/span { Span }
 import ../reading/tokens { Token, meaning_at }
+import ./margins { is_profit_or_margin, revenue_names }
 import ./mentions { Mention }
 import ./names {
   Name, is_forecast, is_past, is_qualifier, name_of, share_phrase_in, share_phrase_size,
 }
+import ./owners { is_whole_profit, names_company }
 import ./sentence { Sentence }
+import ./subjects { owner_at }
 import ./timing { periods_in, without_periods }
 
-// An amount with a name. One that `is_base` follows "on", as in "on sales of $9m".
-pub data Named { name: Name, figure: Figure, period: Text, is_start: Bool, is_base: Bool = false }
+// An amount with a name. One that `is_base` follows "on", as in "on sales of $9m", and one that
+// `follows_of` is as in "30% of sales of $9m". One `is_of_part` if its mention is.
+pub data Named {
+  name: Name,
+  figure: Figure,
+  period: Text,
+  is_start: Bool,
+  is_base: Bool = false,
+  follows_of: Bool = false,
+  is_of_part: Bool = false,
+}
 
 pub fn is_amount(figure: Figure) -> Bool { figure.unit is :money | :count }
 
@@ -31,6 +43,7 @@ pub fn named_amounts(sentence: Sentence, mentions: [Mention], text: Str) -> List
         figure: level,
         period: copy mention.period,
         is_start,
+        is_of_part: mention.is_of_part,
       })
     } else if named_before(sentence, at, figure, text) is some(named) {
       found.push(named)
@@ -38,6 +51,27 @@ pub fn named_amounts(sentence: Sentence, mentions: [Mention], text: Str) -> List
   }
 
   found
+}
+
+// Leaves out the whole's profits and revenue, which are no use to a part's margin.
+pub fn without_the_whole(amounts: [Named], sentence: Sentence) -> List<Named> {
+  var kept = List<Named>(), is_whole = false
+  for index, named in amounts {
+    name = named.name.words
+    follows_profit = index > 0 and is_profit_or_margin(amounts[index - 1].name.words)
+
+    // A profit's base belongs to whoever the profit does.
+    if not (follows_profit and (named.is_base or named.follows_of)) {
+      has_whole_name = revenue_names.has(name)
+        or (is_whole_profit(name) and not named.is_of_part and not sentence.is_about_part)
+      is_whole = named.follows_of
+        or (has_whole_name and owner_at(sentence, named.figure.span.start) == :whole)
+    }
+
+    if not is_whole and not names_company(name) { kept.push(named) }
+  }
+
+  kept
 }
 
 // As in "on revenue of $9m" and "We made a profit of $2m", but not "a fall in revenue of $1m".
@@ -62,6 +96,7 @@ fn named_before(sentence: Sentence, at: Int, figure: Figure, text: Str) -> Named
     period: sentence.period_in(span),
     is_start: sentence.is_compared(words[at - 1].span),
     is_base: cue == "on",
+    follows_of: cue == "of",
   }
 }
 

@@ -25,6 +25,9 @@ fn names_nothing(word: Str) -> Bool {
   idle_words.has(word) or company_words.has(word) or prepositions.has(word)
 }
 
+// As in "group revenue", but not "the Retail group's revenue".
+pub fn names_company(name: Str) -> Bool { company_words.has(name.cut(' ').0) }
+
 pub fn may_name_part(token: Token) -> Bool {
   not names_nothing(singular(token.text)) and not is_period_word(token)
 }

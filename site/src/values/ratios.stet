@@ -11,7 +11,9 @@ import ./margins {
 }
 import ./mentions { Mention }
 import ./names { Name, is_forecast, is_past, is_qualifier, words_of }
-import ./operands { Base, Named, base_in, is_amount, leads_to_base, named_amounts, stands_clear }
+import ./operands {
+  Base, Named, base_in, is_amount, leads_to_base, named_amounts, stands_clear, without_the_whole,
+}
 import ./owners { is_whole_profit }
 import ./sentence { Sentence, position_of }
 import ./subjects { owner_at }
@@ -268,7 +270,7 @@ fn is_own_subject(word: Token) -> Bool {
 
 fn Site.margin_of(self, kind: Str, is_start: Bool) -> Ratio? {
   names = profits_for(kind)
-  profit = @amounts.last_where(
+  profit = @usable_amounts().last_where(
     named => named.figure.span.start < @percent.span.start
       and is_profit(named.name.words)
       and (kind == "" or names.any(name => named.name.words.ends_with(name)))
@@ -376,8 +378,12 @@ fn Site.operand(self, label: Str, names: [Text], is_start: Bool, period: Text? =
   Operand { label, names: if is_apart { [] } else { names }, period: worded }
 }
 
+fn Site.usable_amounts(self) -> List<Named> {
+  if @is_of_part { without_the_whole(@amounts, @sentence) } else { @amounts }
+}
+
 // The last that's before the percentage, or else the first that's after it.
 fn Site.nearest(self, is_wanted: fn(Named) -> Bool) -> Named? {
-  wanted = @amounts.filter(named => is_wanted(named))
+  wanted = @usable_amounts().filter(named => is_wanted(named))
   wanted.last_where(named => named.figure.span.start < @percent.span.start) else try wanted.first()
 }

@@ -32,7 +32,7 @@ pub fn owner_at(sentence: Sentence, byte: Int) -> Owner {
 }
 
 // "After tax" and "as a share of sales" don't begin a phrase, or name a part. An opening "That" is
-// "This".
+// "This", and a new clause begins after "we think".
 fn simplified(words: [Token]) -> List<Token> {
   var kept = List<Token>(), is_qualifying = false
   for at, word in words {
@@ -50,6 +50,8 @@ fn simplified(words: [Token]) -> List<Token> {
 
     if at == 0 and word.text == "that" {
       kept.push(Token { ..word, meaning: :other, text: "this" })
+    } else if word.text is "think" | "believe" | "understand" | "estimate" {
+      kept.push(Token { ..word, meaning: :semicolon })
     } else if not is_qualifying {
       kept.push(word)
     }
@@ -91,7 +93,7 @@ fn Phrase.owner(self) -> Owner? {
   if is_subject or @is_own or not verbs.is_empty() { some(:other) } else { none }
 }
 
-// Whether a later verb has its own, as in "We think peers have" and "The unit that we bought has
+// Whether a later verb has its own, as in "We hear peers have" and "The unit that we bought has
 // a".
 fn Phrase.has_subject_before(self, verb: Int) -> Bool {
   before = @words[verb - 1]
@@ -109,6 +111,9 @@ fn Phrase.unnamed_owner(self, name: [Token]) -> Owner? {
   if @first == 0 {
     return if @is_own { :whole } else { :other }
   }
+
+  // What looks like a verb may begin a name, as in ", and managed services, our newest unit, had".
+  if not @is_own and @starts_clause() and is_other_name(@words[@next - 1]) { return :other }
 
   // As in "led by Retail, which had".
   is_relative = @word_at(@first - 1) is "which" | "that"

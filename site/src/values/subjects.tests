@@ -30,6 +30,9 @@ test "these margins are the whole's" {
 test "these are a part's, or someone else's" {
   said = each(
     "We believe our peers earn a gross margin of 55%.",
+    "We think Acme, as in the past, delivered a gross margin of 55%.",
+    "We hear peers have a gross margin of 55%.",
+    "We grew, and managed services, our newest unit, had a gross margin of 55%.",
     "We acquired Acme, which has a gross margin of 55%.",
     "The business that we bought has a gross margin of 55%.",
     "That company has a gross margin of 55%.",
