@@ -173,6 +173,10 @@ fn share_explanation(check: ShareCheck, tie_out: TieOut, text: Str) -> Text {
 }
 
 fn what_is_missing(check: ShareCheck) -> Text {
+  if check.share.is_of_part {
+    return "This may be the margin of part of the business, or of someone else. It’s only checked against a profit and a revenue in its own sentence, as in “profit of $3m on sales of $6m”."
+  }
+
   names = [check.share.part, check.share.base].filter_map(source => if source is :missing(name) {
     some(name)
   } else {

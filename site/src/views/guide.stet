@@ -106,6 +106,10 @@ view Ties() {
     <strong>"Shares and margins are one amount over another, "</strong>
     "by size, as in “$45.2m, or 27.5% of revenue”, “SG&A as a percentage of revenue”, “a margin of 15.6%” after a profit, and “gross margin”. A margin’s base is revenue, or failing that net revenue, net sales or sales. The sentence’s own amounts come first, and then tied values. If those clash, the share may fit any of them. It isn’t checked if an amount is missing or the base could be zero."
   </p>
+  <p>
+    <strong>"A part’s margin isn’t held to the whole’s figures. "</strong>
+    "A margin is a part’s, or someone else’s, if its sentence opens with a part’s revenue or sales, as in “Cloud revenue” or “Sales in Europe”, or if its own subject isn’t the whole. The whole is “we”, “the company”, “the group”, or revenue, sales, a profit or a margin with no part’s name. A part’s margin never uses tied values, so it’s only checked against amounts in its own sentence. That goes for a profit’s share “of revenue” too, but not “of total revenue”. Profits and margins that follow a part’s revenue in its sentence aren’t tied to the whole’s. The next sentence starts afresh."
+  </p>
 }
 
 view ZerosChoice() {

@@ -63,6 +63,7 @@ test "it gives the rules for tying figures out" with test_tabs {
     "“Two values”",
     "A heading starts a section",
     "A margin’s base is revenue",
+    "A part’s margin never uses tied values",
   ]
   expect rules.all(rule => tab.screen().contains(rule))
 }

@@ -70,6 +70,18 @@ test "a share that isn't checked says what's missing" {
     == ["Found no value for revenue that’s tied to this by its section, period and currency."]
 }
 
+test "a division's margin has no warning and no offer, and its card says why" {
+  tab = tab_with(
+    "Revenue was $100.0m. Gross profit was $40.0m.\n\nCloud revenue rose 20% to $30.0m from $25.0m, with a gross margin of 70%."
+  )
+  expect tab.texts(css("hgroup > *")) == ["No warnings", "1 adds up · 1 not checked"]
+  tab.click(css("article[data-status=unchecked] .title"))
+  expect tab.texts(css(".explanation"))[0]
+    .starts_with("This may be the margin of part of the business")
+  expect tab.count(css(".choice")) == 0
+  expect tab.texts(css(".marks .selected")) == ["70%"]
+}
+
 test "a jump brings a figure into view, and its card stays open until the analyst types" {
   set_time_limit(120s)
   tab = tab_with(stale_share.replace("\n\n", "\n\nAll is well.\n".repeat(30)))
