@@ -15,10 +15,11 @@ pub type Role = start | end | change | percent | repeat(Int) | cause(Int)
 
 // In one that `is_by_size`, a start and an end that are negative have lost their signs. They're
 // losses, unless it `has_negative_costs`, as an income statement does. One that `says_from` tells
-// of a move, and doesn't just set two figures side by side. If its start was given the end's scale
-// word, `bare_start` is that start as it stands. One `is_about_revenue` if its deciding word is
-// revenue or sales. One that `has_unread_verb` has a word only from the sentence that explains it.
-// Its `repeats` give its change or its percentage again, in a later sentence.
+// of a move, and doesn't just set two figures side by side, and one that `says_to` has a verb for
+// that move. If its start was given the end's scale word, `bare_start` is that start as it stands.
+// One `is_about_revenue` if its deciding word is revenue or sales. One that `has_unread_verb` has a
+// word only from the sentence that explains it. Its `repeats` give its change or its percentage
+// again, in a later sentence.
 pub data Statement {
   span: Span,
   subject: Text,
@@ -33,6 +34,7 @@ pub data Statement {
   is_by_size: Bool = false,
   has_negative_costs: Bool = false,
   says_from: Bool = false,
+  says_to: Bool = false,
   is_about_revenue: Bool = false,
   has_unread_verb: Bool = false,
 }
@@ -176,6 +178,7 @@ pub fn statement_of(
     },
     words: clause.words,
     says_from: own.any(token => token.meaning is :from),
+    says_to: own.any(token => token.meaning is :to and token.text == "to"),
     is_about_revenue: measure.is_revenue and not may_end_at_price(clause, own),
   }
 

@@ -23,7 +23,15 @@ pub fn cards_in(findings: [Finding], tie_out: TieOut) -> List<Card> {
     if check.fit is :agrees | :off { result.has(:tie(:share(check))) }
   }
 
-  claim every finding in findings { result.has(:statement(finding)) }
+  // A statement has a card unless its shares say all that there is to say.
+  claim every finding in findings {
+    result.has(:statement(finding)) == not is_left_to_shares(finding, tie_out.shares)
+  }
+
+  // One that's flagged or in doubt always has it.
+  claim every finding in findings {
+    if finding.status() is :flagged | :doubt { result.has(:statement(finding)) }
+  }
 
   // A margin that can't be checked needs no card beside that of its own move.
   moved = Set.of(findings.flat_map(finding => finding.figure_starts()))
@@ -37,6 +45,27 @@ pub fn cards_in(findings: [Finding], tie_out: TieOut) -> List<Card> {
   }
 
   cards.sorted_by(card => card.start())
+}
+
+// It has only a start and an end, both checked as shares, and no direction word. "To 40% from 35%"
+// has one, even if that wasn't read.
+spec fn is_left_to_shares(finding: Finding, shares: [ShareCheck]) -> Bool {
+  statement = finding.check.statement
+  (some(start), some(end)) = (statement.start, statement.end) else return false
+  finding.status() == :unchecked
+    and (statement.change, statement.percent) is (none, none)
+    and statement.repeats.is_empty()
+    and statement.listed().is_empty()
+    and statement.words.is_empty()
+    and not (statement.says_to and statement.says_from)
+    and is_checked_at(start.span.start + finding.offset, shares)
+    and is_checked_at(end.span.start + finding.offset, shares)
+}
+
+spec fn is_checked_at(byte: Int, shares: [ShareCheck]) -> Bool {
+  any check in shares {
+    check.fit is :agrees | :off and check.share.percent.figure.span.start == byte
+  }
 }
 
 pub fn Card.start(self) -> Int {
