@@ -38,13 +38,39 @@ pub fn cards_in(findings: [Finding], tie_out: TieOut) -> List<Card> {
   shares = tie_out.shares.filter(
     check => check.fit is :agrees | :off or not moved.has(check.share.percent.figure.span.start)
   )
-  var cards =
-    findings.map(finding => Card.statement(finding)) + shares.map(check => Card.tie(:share(check)))
+  statements = with_cards(findings, tie_out.shares)
+  var cards = statements.map(finding => Card.statement(finding))
+    + shares.map(check => Card.tie(:share(check)))
   for key, group in tie_out.groups {
     if group.is_clash { cards.push(:tie(:two_values(key, group))) }
   }
 
   cards.sorted_by(card => card.start())
+}
+
+fn with_cards(findings: [Finding], shares: [ShareCheck]) -> List<Finding> {
+  claim every finding in findings {
+    result.has(finding) == not is_left_to_shares(finding, shares)
+  }
+
+  checked = checked_figures(shares)
+  findings.filter(
+    finding => not (finding.compared_figures() is some((start, end))
+      and checked.has(start)
+      and checked.has(end))
+  )
+}
+
+// Where each share that was checked begins.
+fn checked_figures(shares: [ShareCheck]) -> Set<Int> {
+  claim every byte: Int { result.has(byte) == is_checked_at(byte, shares) }
+
+  var starts = Set<Int>()
+  for check in shares {
+    if check.fit is :agrees | :off { starts.add(check.share.percent.figure.span.start) }
+  }
+
+  starts
 }
 
 // It has only a start and an end, both checked as shares, and no direction word. "To 40% from 35%"

@@ -2,6 +2,7 @@
 import ../reading/figure { Zeros }
 import ../reading/passages { passages_of }
 import ../reading/span { Span }
+import ../reading/statement { Role }
 import ./check { Check, checks_in }
 
 // The check's spans count from the start of its passage, which is `offset` into the draft.
@@ -46,4 +47,14 @@ pub fn Finding.status(self) -> Status {
 // Where each of its figures begins in the draft.
 pub fn Finding.figure_starts(self) -> List<Int> {
   @check.statement.figures().map(((_, figure)) => figure.span.start + @offset)
+}
+
+// Where its start and its end begin, if it only sets them side by side.
+pub fn Finding.compared_figures(self) -> (Int, Int)? {
+  statement = @check.statement
+  roles: List<Role> = [:change, :percent, :repeat(0), :cause(0)]
+  has_more = roles.any(role => statement.figure(role) is not none)
+  has_verb = not statement.words.is_empty() or (statement.says_to and statement.says_from)
+  if has_more or has_verb or @status() != :unchecked { return none }
+  ((try statement.start).span.start + @offset, (try statement.end).span.start + @offset)
 }

@@ -89,7 +89,7 @@ view Rules() {
   </p>
   <p>
     <strong>"Only tinted figures were read. "</strong>
-    "It knows the usual English for a move, and gives each statement its own verdict. A lone value is only tinted if a card uses it. It leaves out a compared figure that’s “for” anything but a period, and a change per share beside amounts with a scale word. Click a sentence to see which part each figure was given."
+    "It knows the usual English for a move, and gives each statement its own verdict, unless it only sets two checked shares side by side. A lone value is only tinted if a card uses it. It leaves out a compared figure that’s “for” anything but a period, and a change per share beside amounts with a scale word. Click a sentence to see which part each figure was given."
   </p>
 }
 

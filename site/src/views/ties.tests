@@ -26,7 +26,7 @@ const stale_share =
 
 test "a true note has no warning, and each of its shares adds up" {
   tab = tab_with(note)
-  expect tab.texts(css("hgroup > *")) == ["No warnings", "6 add up · 1 not checked"]
+  expect tab.texts(css("hgroup > *")) == ["No warnings", "6 add up"]
   expect tab.texts(css("article[data-status=agrees] .subject")) == [
     "Revenue",
     "Gross profit",
@@ -35,8 +35,18 @@ test "a true note has no warning, and each of its shares adds up" {
     "SG&A as a share of revenue",
     "Operating income margin",
   ]
-  expect tab.texts(css(".marks [data-mark=share]")) == ["27.5%", "13.6%"]
+  expect tab.texts(css(".marks [data-mark=share]")) == ["41.2%", "40.0%", "27.5%", "13.6%"]
   expect tab.texts(css(".marks [data-mark=value]")) == ["$45.2m", "$22.4m", "$164.2m"]
+}
+
+test "a compared margin has just its two shares' cards, and both figures are tinted" {
+  tab = tab_with(
+    "Revenue rose to $100.0m from $80.0m. Gross profit rose to $40.0m from $28.0m. Gross margin was 40%, compared with 35%."
+  )
+  expect tab.texts(css("hgroup > *")) == ["No warnings", "4 add up"]
+  expect tab.texts(css(".subject"))
+    == ["Revenue", "Gross profit", "Gross margin", "Gross margin, at the start"]
+  expect tab.texts(css(".marks [data-mark=share]")) == ["40%", "35%"]
 }
 
 test "a share shows its working, and marks its figures wherever they stand" {
@@ -55,7 +65,7 @@ test "a share shows its working, and marks its figures wherever they stand" {
 
 test "two values are in doubt, and each statement keeps its verdict" {
   tab = tab_with(note.replace("of $164.2m", "of $146.2m"))
-  expect tab.texts(css("hgroup > *")) == ["No warnings", "1 in doubt · 6 add up · 1 not checked"]
+  expect tab.texts(css("hgroup > *")) == ["No warnings", "1 in doubt · 6 add up"]
   expect tab.texts(css("article.selected .title > span")) == ["Revenue", "Two values"]
   expect tab.texts(css("article.selected .explanation"))[0]
     .starts_with("$164.2m and $146.2m can’t be equal")
@@ -126,7 +136,7 @@ test "each slip in the note gives one warning, which offers the original figure"
     ("13.6%", "15.6%"),
   )
   tab = tab_with(note.replace(right, wrong))
-  expect tab.texts(css("hgroup > *")) == ["1 warning", "5 add up · 1 not checked"]
+  expect tab.texts(css("hgroup > *")) == ["1 warning", "5 add up"]
   tab.click(css(".choice ins", text: right))
   expect tab.value("Commentary") == note
 }
