@@ -39,3 +39,11 @@ test "it stays if it has another figure or a direction word, even one that isn't
   expect (said, headlines("{amounts} {said}"))
     == (said, ["Adds up", "Adds up", headline, "Adds up", "Adds up"])
 }
+
+test "a margin's title keeps the analyst's spelling" {
+  cards = cards_of(
+    "Revenue was $100.0m. Non-GAAP gross profit was $44.0m, representing a non-GAAP gross margin of 44%."
+  )
+  expect cards.map(card => "{card.title()}: {card.headline()}")
+    == ["Non-GAAP gross margin: Adds up"]
+}
