@@ -1,5 +1,7 @@
+import ./better_or_worse { pick }
 import ./findings { findings_in }
 import ./tie_out { tie_out_of }
+import ./tie_working { tie_explanation }
 
 fn cards_of(text: Str) -> List<Card> {
   cards_in(findings_in(text, :in_long_numbers), tie_out_of(text, :in_long_numbers))
@@ -46,4 +48,23 @@ test "a margin's title keeps the analyst's spelling" {
   )
   expect cards.map(card => "{card.title()}: {card.headline()}")
     == ["Non-GAAP gross margin: Adds up"]
+}
+
+test "however a margin is named, its card uses those words" (picks: [u8; 3]) {
+  basis = pick("|non-GAAP|IFRS|pre-tax|adjusted|post-tax", picks[0])
+  (name, profit) =
+    pick("gross:gross profit|EBITDA:EBITDA|net earnings:net earnings|FCF:FCF", picks[1]).cut(':')
+  margin = "{basis} {name} margin".trim()
+  text = pick("<M> was 44%.|Sales were $9m, with a <M> of 44%.|We had a 44% <M>.", picks[2])
+    .replace("<M>", margin)
+  [card] = cards_of(text) else panic("it has one card")
+  :tie(tie) = card else panic("that's its share's")
+  expect card.title() == capitalized(margin)
+  missing = "{basis} {profit else ""}".trim()
+  expect (
+    text,
+    tie_explanation(tie, tie_out_of(text, :in_long_numbers), text)
+      .replace(" or revenue", "")
+      .cut_text(" that’s").0,
+  ) == (text, "Found no value for {missing}")
 }
