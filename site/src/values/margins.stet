@@ -1,4 +1,5 @@
 // Knows which profit a margin is of. Names here are in the singular, as a `Name` has them.
+import ../reading/measure { singular }
 import ../reading/units { word_set }
 
 pub const revenue_names: List<Text> = ["revenue", "net revenue", "net sale", "sale"]
@@ -10,11 +11,13 @@ const short_profits = word_set("ebitda ebit ebita ebitdar ebt pbt nopat contribu
 
 // These say which profit it is. With another word, as in "cloud gross margin" or "net interest
 // margin", the base may not be the section's revenue.
-const kinds = word_set("""
+const kinds = singular_set("""
   gross operating net adjusted adj underlying core normalized normalised reported statutory gaap non
   ifrs pre pretax after before post tax taxe trading segment group consolidated company free cash from
   operation continuing
   """)
+
+fn singular_set(words: Str) -> Set<Text> { Set.of(words.words().map(word => singular(word))) }
 
 pub fn is_margin_word(word: Str) -> Bool {
   kinds.has(word) or short_profits.has(word) or profit_words.has(word)

@@ -69,6 +69,13 @@ test "a named margin is of its own profit" {
     == ["10% = {profit} / revenue"]
 }
 
+test "IFRS is a kind of profit, though it looks like a plural" {
+  expect shares("Revenue was $50m. IFRS gross profit was $5m. IFRS gross margin was 10%.")
+    == ["10% = ifr gross profit / revenue"]
+  expect shares("Revenue was $50m. IFRS profit was $5m, or 10% of revenue.")
+    == ["10% = $5m / revenue"]
+}
+
 test "a margin's base is revenue, or failing that net revenue, net sales or sales" {
   names = ["revenue", "net revenue", "net sale", "sale"]
   first = each(0..4)
