@@ -1,5 +1,5 @@
 // Knows which profit a margin is of. Names here are in the singular, as a `Name` has them.
-import ../reading/measure { singular }
+import ../reading/measure { singular, singular_words }
 import ../reading/units { word_set }
 
 pub const revenue_names: List<Text> = ["revenue", "net revenue", "net sale", "sale"]
@@ -60,6 +60,18 @@ pub fn profits_for(kind: Str) -> List<Text> {
   }
 
   names
+}
+
+// The profit of a margin as that's written, for the middle of a sentence: "Non-GAAP gross margin"
+// has "non-GAAP gross profit".
+pub fn profit_label(margin: Str) -> Text {
+  written = margin[..margin.lower_ascii().cut_text("margin").0.size]
+  kind = (written.strip_suffix("-") else written).words().list().map(in_mid_sentence).join(" ")
+  if is_profit(singular_words(kind).join(" ")) { kind } else { "{kind} profit" }
+}
+
+fn in_mid_sentence(word: Str) -> Text {
+  if word.bytes.get(1) is some('a'..='z') { "{word[..1].lower_ascii()}{word[1..]}" } else { word }
 }
 
 // The "gross" of "gross margin". A bare "margin" has no kind.

@@ -6,11 +6,11 @@ import ../reading/span { Span }
 import ../reading/tokens { Token, meaning_at }
 import ./layout { Line }
 import ./margins {
-  is_margin_word, is_of_whole, is_profit, is_profit_or_margin, kind_of_margin, profits_for,
-  revenue_names,
+  is_margin_word, is_of_whole, is_profit, is_profit_or_margin, kind_of_margin, profit_label,
+  profits_for, revenue_names,
 }
 import ./mentions { Mention }
-import ./names { Name, is_forecast, is_past, is_qualifier, words_of }
+import ./names { Name, is_forecast, is_past, is_qualifier, name_of, words_of }
 import ./operands {
   Base, Named, base_in, is_amount, leads_to_base, named_amounts, stands_clear, without_the_whole,
 }
@@ -168,7 +168,7 @@ fn Site.of_subject(self, text: Str) -> Ratio? {
   }
 
   var part = if kind is some(known) {
-    site.operand("{known} profit", profits_for(known), is_start)
+    site.operand(profit_label(subject.label), profits_for(known), is_start)
   } else {
     site.operand(subject.label, [subject.words], is_start)
   }
@@ -245,7 +245,7 @@ fn Site.share(self, subject: Name, part: Operand, base: Base, is_start: Bool) ->
 // As in ", a margin of 15.6%" and "with a 41% gross margin".
 fn Site.margin_phrase(self, text: Str) -> Ratio? {
   words = @sentence.words[..]
-  (kind, first) = try margin_around(words, @at, text)
+  (margin, first) = try margin_around(words, @at, text)
 
   // After "to $22m from $20m" it's the end's margin, but after "versus $20m" it may be either's.
   is_compared = @sentence.is_compared(words[max(first - 1, 0)].span)
@@ -258,17 +258,18 @@ fn Site.margin_phrase(self, text: Str) -> Ratio? {
   site = Site {
     ..self,
     is_apart: @is_apart or not is_ours,
-    is_of_part: @is_parts("{kind} margin", @percent),
+    is_of_part: @is_parts(margin.words, @percent),
   }
 
-  site.margin_of(kind, is_start)
+  site.margin_of(margin, is_start)
 }
 
 fn is_own_subject(word: Token) -> Bool {
   word.text is "we" | "our" | "company" | "group" | "this" | "that"
 }
 
-fn Site.margin_of(self, kind: Str, is_start: Bool) -> Ratio? {
+fn Site.margin_of(self, margin: Name, is_start: Bool) -> Ratio? {
+  kind = kind_of_margin(margin.words) else ""
   names = profits_for(kind)
   profit = @usable_amounts().last_where(
     named => named.figure.span.start < @percent.span.start
@@ -276,7 +277,7 @@ fn Site.margin_of(self, kind: Str, is_start: Bool) -> Ratio? {
       and (kind == "" or names.any(name => named.name.words.ends_with(name)))
   )
 
-  var site = self, part = @operand("{kind} profit", names, is_start), is_whole = true
+  var site = self, part = @operand(profit_label(margin.label), names, is_start), is_whole = true
   if profit is some(named) {
     site.is_of_part = @is_of_part or not is_whole_profit(named.name.words)
     part = site.operand(named.name.label, [named.name.words], is_start)
@@ -293,7 +294,7 @@ fn Site.margin_of(self, kind: Str, is_start: Bool) -> Ratio? {
   }
 
   if is_start and @compared_amount() is some(figure) { part.own = figure }
-  title = if kind == "" { "{part.label} margin" } else { "{kind} margin" }
+  title = if kind == "" { "{part.label} margin" } else { copy margin.label }
   site.margin(title, part, is_start, is_whole)
 }
 
@@ -308,8 +309,8 @@ fn Site.margin(self, title: Str, part: Operand, is_start: Bool, is_whole: Bool) 
   }
 }
 
-// The kind of margin that's named around this percentage, and where its words begin.
-fn margin_around(words: [Token], at: Int, text: Str) -> (Text, Int)? {
+// The margin that's named around this percentage, and where its words begin.
+fn margin_around(words: [Token], at: Int, text: Str) -> (Name, Int)? {
   var first = at, next = at + 1
   if meaning_at(words, at - 1) is :of and words.get(at - 2)?.text == "margin" {
     first = at - 2
@@ -325,10 +326,8 @@ fn margin_around(words: [Token], at: Int, text: Str) -> (Text, Int)? {
     or is_past(before)
     or before.text is "a" | "an" | "(" | "or" | "representing"
   if not is_introduced or not stands_clear(words[next..]) { return none }
-  kind = words[first..next].filter(
-    word => word.meaning is not :of | :figure(_) and word.text != "margin"
-  )
-  (words_of(kind, text), first)
+  named = words[first..next].filter(word => word.meaning is not :of | :figure(_))
+  (try name_of(named, text), first)
 }
 
 // Whether the comparison that the percentage is in began with "from".
