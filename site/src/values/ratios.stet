@@ -34,11 +34,13 @@ pub data Ratio {
 }
 
 // A percentage in its sentence. A forecast or a qualified one `is_apart` from the draft's values.
-// One that `is_of_part` is known to be the margin of a part, or of someone else.
+// One that `is_of_part` is known to be the margin of a part, or of someone else, and only uses
+// the `parts_amounts`.
 data Site {
   sentence: read Sentence,
   earlier: read Line?,
   amounts: [Named],
+  parts_amounts: [Named],
   at: Int,
   percent: Figure,
   mention: Mention?,
@@ -62,11 +64,21 @@ pub fn ratios_in(
   }
 
   amounts = named_amounts(sentence, mentions, text)
+  parts_amounts = without_the_whole(amounts, sentence)
   var ratios = List<Ratio>()
   for at, word in words {
     :figure(percent) = word.meaning else continue
     if percent.unit != :percent { continue }
-    site = site_of(sentence, earlier, mentions, amounts, at, percent, not ratios.is_empty())
+    site = site_of(
+      sentence,
+      earlier,
+      mentions,
+      amounts,
+      parts_amounts,
+      at,
+      percent,
+      not ratios.is_empty(),
+    )
     ratio = if site.mention?.level_at(percent) is not none {
       site.of_subject(text)
     } else if leads_to_base(words[at + 1..]) {
@@ -86,6 +98,7 @@ fn site_of(
   earlier: read Line?,
   mentions: [Mention],
   amounts: [Named],
+  parts_amounts: [Named],
   at: Int,
   percent: Figure,
   follows_ratio: Bool,
@@ -103,6 +116,7 @@ fn site_of(
     sentence,
     earlier,
     amounts,
+    parts_amounts,
     at,
     percent,
     period: if is_within { mention?.period else "" } else { sentence.period_in(reach) },
@@ -377,8 +391,8 @@ fn Site.operand(self, label: Str, names: [Text], is_start: Bool, period: Text? =
   Operand { label, names: if is_apart { [] } else { names }, period: worded }
 }
 
-fn Site.usable_amounts(self) -> List<Named> {
-  if @is_of_part { without_the_whole(@amounts, @sentence) } else { @amounts }
+fn Site.usable_amounts(self) -> [Named] {
+  if @is_of_part { @parts_amounts } else { @amounts }
 }
 
 // The last that's before the percentage, or else the first that's after it.
