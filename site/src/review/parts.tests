@@ -172,6 +172,7 @@ test "a part may be named before its revenue or after it" {
     "Revenue (Cloud)",
     "Revenue from Advanced Materials",
     "Sales outside the US",
+    "Revenue generated in Asia",
   )
   said = "{revenue} was $30.0m, and {each("gross profit was $21.0m", "gross margin was 70%")}."
   expect (said, verdicts(said)) == (said, [])

@@ -55,9 +55,10 @@ pub fn opens_with_part(words: [Token]) -> Bool {
   last = lead.last_where(word => may_name_part(word) or prepositions.has(word.text))
   if last is some(word) and not is_pause(word) { return may_name_part(word) }
 
-  after = words[at + 1..name_end(words, at + 1)]
+  next = at + if words.get(at + 1)?.text is some("generated" | "derived") { 2 } else { 1 }
+  after = words[next..name_end(words, next)]
   after is [link, ..]
-    and (prepositions.has(link.text) or link.text is "(" | "abroad" | "overseas" | "generated")
+    and (prepositions.has(link.text) or link.text is "(" | "abroad" | "overseas")
     and after.any(may_name_part)
 }
 

@@ -25,7 +25,7 @@ pub fn owner_at(sentence: Sentence, byte: Int) -> Owner {
   loop {
     first = words[..next].find_last_where(is_pause).map(pause => pause + 1) else 0
     phrase = Phrase { words, first, next, is_own: first <= at < next }
-    if phrase.owner() is some(owner) and (owner != :whole or not phrase.is_aside()) { return owner }
+    if phrase.owner() is some(owner) and not phrase.is_aside(owner) { return owner }
     if first == 0 { return :other }
     next = first - 1
   }
@@ -84,7 +84,7 @@ fn Phrase.owner(self) -> Owner? {
   }
 
   // A name with no verb may be a cause, as in "due to price and volume", or a cost that's listed.
-  is_subject = if @words[@first..@next].any(word => word.is_figure()) {
+  is_subject = if @has_figure() {
     opens_with_part(name) or is_profit_or_margin(words)
   } else {
     @starts_clause()
@@ -121,10 +121,15 @@ fn Phrase.unnamed_owner(self, name: [Token]) -> Owner? {
   if is_relative and before is some(word) and is_other_name(word) { some(:other) } else { none }
 }
 
-// In "Retail grew as we cut prices, with a margin of", the subject is still Retail.
-fn Phrase.is_aside(self) -> Bool {
-  not @is_own and @word_at(@first - 1) is "as" | "when" | "after" | "because" | "where"
+// In "Retail grew as we cut prices, with a margin of", the subject is still Retail. But a part
+// that's given a figure there may have the margin too.
+fn Phrase.is_aside(self, owner: Owner) -> Bool {
+  not @is_own
+    and @word_at(@first - 1) is "as" | "when" | "after" | "because"
+    and (owner == :whole or not @has_figure())
 }
+
+fn Phrase.has_figure(self) -> Bool { @words[@first..@next].any(word => word.is_figure()) }
 
 fn Phrase.word_at(self, at: Int) -> Text { @words.get(at)?.text else "" }
 

@@ -15,6 +15,7 @@ test "these margins are the whole's" {
     "Services grew 8%, and gross margin came in at 45%.",
     "Revenue rose to $9m, driven by price and volume, with a gross margin of 45%.",
     "Revenue rose to $9m as we cut prices, and this gave a gross margin of 45%.",
+    "Revenue rose 5% as demand improved, with a gross margin of 45%.",
     "Gross profit was $4m, which equates to a gross margin of 45%.",
     "Gross profit was $4m, translating into a gross margin of 45%.",
     "Gross profit was $4m, driven by price. That is a margin of 45%.",
@@ -39,6 +40,7 @@ test "these are a part's, or someone else's" {
     "Our Retail segment, which includes stores, reported an operating margin of 8%.",
     "Growth Markets grew 8%, with a gross margin of 25%.",
     "Retail grew 8% as we cut prices, with a gross margin of 25%.",
+    "Revenue rose as Retail grew 8%, with a gross margin of 25%.",
     "Revenue was $9m, with Retail at a gross margin of 25%.",
     "Revenue was $9m, including cloud revenue of $3m, with a gross margin of 70%.",
     "Operating income was $9m, including Retail operating income of $2m, or 8% of revenue.",
