@@ -108,7 +108,7 @@ view Ties() {
   </p>
   <p>
     <strong>"A part’s margin isn’t held to the whole’s figures. "</strong>
-    "A margin is a part’s, or someone else’s, if its sentence opens with a part’s revenue or sales, as in “Cloud revenue” or “Sales in Europe”, or if its own subject isn’t the whole. The whole is “we”, “the company”, “the group”, or revenue, sales, a profit or a margin with no part’s name. A part’s margin never uses tied values, so it’s only checked against amounts in its own sentence. That goes for a profit’s share “of revenue” too, but not “of total revenue”. Profits and margins that follow a part’s revenue in its sentence aren’t tied to the whole’s. The next sentence starts afresh."
+    "A margin is a part’s, or someone else’s, if its sentence opens with a part’s revenue or sales, as in “Cloud revenue” or “Sales in Europe”, or if its own subject isn’t the whole. The whole is “we”, “the company”, “the group”, or revenue, sales, a profit or a margin with no part’s name. A part’s margin never uses tied values, so it’s only checked against amounts in its own sentence. That goes for a profit’s share “of revenue” too, but not “of total revenue”. Profits and margins that follow a part’s revenue in its sentence aren’t tied to the whole’s. The next sentence starts afresh, unless its subject is “This”."
   </p>
 }
 
