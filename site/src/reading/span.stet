@@ -1,5 +1,8 @@
+import json { Json }
+
 // A stretch of text, in bytes.
 pub data Span { start: Int, end: Int }
+pub Span is Json
 
 pub fn Span.text_in(self, text: Str) -> Text { text[@start..@end] }
 

@@ -9,7 +9,8 @@ import ./check { Check, checks_in }
 // `position` is its place among that passage's statements.
 pub data Finding { passage: Text, offset: Int, position: Int, check: Check }
 
-pub type Status = flagged | doubt | agrees | unchecked
+// The worst comes first. No check gives `aside`, which is the analyst's own choice.
+pub type Status = flagged | doubt | agrees | unchecked | aside
 
 pub fn findings_in(text: Str, zeros: Zeros) -> List<Finding> {
   // Each passage is where its finding says, so a fix lands on the words that it was made for.

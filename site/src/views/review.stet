@@ -110,5 +110,6 @@ view StatusIcon(status: Status) {
     :doubt => <Icon name={icons.equal_approximately}/>
     :agrees => <Icon name={icons.check}/>
     :unchecked => <Icon name={icons.circle_dashed}/>
+    :aside => <Icon name={icons.bell_off}/>
   }
 }
