@@ -11,6 +11,8 @@ pub fn Span.touches(self, caret: Int) -> Bool { @start <= caret <= @end }
 
 pub fn Span.has(self, inner: Span) -> Bool { @start <= inner.start and inner.end <= @end }
 
+pub fn Span.overlaps(self, other: Span) -> Bool { @start < other.end and other.start < @end }
+
 pub fn Span.through(self, last: Span) -> Span { Span { start: @start, end: last.end } }
 
 pub fn Span.moved(self, distance: Int) -> Span {

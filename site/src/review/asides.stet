@@ -3,13 +3,22 @@ import json { Json }
 import ../reading/figure { Figure }
 import ../reading/span { Span }
 import ./cards { Card }
+import ./edits { edits_between, followed }
 import ./findings { Status }
 import ./marks { Mark, mark_for }
 
 // What a card warns of, and where. Its `figures` each give a part and a value, whatever their
-// style, and its `spots` are where they stand in the draft. Its `words` know it wherever it's been
-// moved.
-pub data Warning { headline: Text, figures: List<Text>, spots: List<Span>, words: Text }
+// style. Its `spots` are where those stand, and its `place` is where its statement or its first
+// sentence does. If it's moved, it's known by its `title` and its `words`.
+pub data Warning {
+  headline: Text,
+  figures: List<Text>,
+  title: Text,
+  words: Text,
+  place: Span,
+  spots: List<Span>,
+}
+
 pub Warning is Json
 
 // It's none if the card is neither flagged nor in doubt.
@@ -19,8 +28,10 @@ fn warning_on(card: Card, text: Str) -> Warning? {
   Warning {
     headline: card.headline(),
     figures: figures.map(((mark, figure)) => described(mark, figure)),
+    title: card.title(),
+    words: words_of(card, text),
+    place: place_of(card),
     spots: figures.map(((_, figure)) => figure.span),
-    words: "{card.title()}\n{sentences_of(card, text)}",
   }
 }
 
@@ -49,7 +60,7 @@ fn described(mark: Mark, figure: Figure) -> Text {
 }
 
 // A measure may have any number of values, so it goes by its first and its last.
-fn sentences_of(card: Card, text: Str) -> Text {
+fn words_of(card: Card, text: Str) -> Text {
   match card {
     :statement(finding) => finding.passage.trim()
     :tie(:two_values(_, group)) => [group.amounts[0], group.amounts[group.amounts.size - 1]]
@@ -59,15 +70,29 @@ fn sentences_of(card: Card, text: Str) -> Text {
   }
 }
 
+fn place_of(card: Card) -> Span {
+  match card {
+    :statement(finding) => finding.span()
+    :tie(:two_values(_, group)) => group.amounts[0].sentence
+    :tie(:share(check)) => check.share.percent.sentence
+  }
+}
+
 // Another headline, or a figure that the analyst hasn't seen there, may be a new mistake.
 fn Warning.covers(self, shown: Warning) -> Bool {
   @headline == shown.headline
     and shown.figures.all(figure => @figures.has(figure))
-    and (@words == shown.words or @is_at(shown))
+    and (@is_copy_of(shown) or @is_at(shown))
 }
 
-fn Warning.is_at(self, shown: Warning) -> Bool {
-  @spots.any(spot => shown.spots.any(other => spot.start <= other.end and other.start <= spot.end))
+fn Warning.is_copy_of(self, other: Warning) -> Bool {
+  @title == other.title and @words == other.words
+}
+
+// Its figures hold it while its subject is retyped, and its title while its figures are.
+fn Warning.is_at(self, other: Warning) -> Bool {
+  (@place.overlaps(other.place) and @title == other.title)
+    or @spots.any(spot => other.spots.any(it => it.overlaps(spot)))
 }
 
 pub fn statuses_of(cards: [Card], asides: [Warning], text: Str) -> List<Status> {
@@ -87,4 +112,35 @@ pub fn with_aside(asides: [Warning], card: Card, text: Str) -> List<Warning> {
 pub fn without_aside(asides: [Warning], card: Card, text: Str) -> List<Warning> {
   shown = warning_on(card, text) else return asides
   asides.filter(aside => not aside.covers(shown))
+}
+
+// The `cards` are those of the text `before` it was edited.
+pub fn carried_over(asides: [Warning], cards: [Card], before: Str, after: Str) -> List<Warning> {
+  if asides.is_empty() { return [] }
+  edits = edits_between(before, after)
+  refreshed(asides, cards, before).map(aside => Warning {
+    ..aside,
+    place: followed(aside.place, edits),
+    spots: aside.spots.map(spot => followed(spot, edits)),
+  })
+}
+
+// Each card that's aside gets an entry with its present words and place. An entry with no card is
+// kept, since a sentence may read as anything while it's half typed, or be on the clipboard.
+fn refreshed(asides: [Warning], cards: [Card], text: Str) -> List<Warning> {
+  var present = List<Warning>()
+  for card in cards {
+    shown = warning_on(card, text) else continue
+    aside = asides.first_where(it => it.covers(shown)) else continue
+    present.push(Warning { ..shown, figures: aside.figures })
+  }
+
+  present + asides.filter(aside => not present.any(entry => entry.replaces(aside)))
+}
+
+// It's for the same card, which is either still in its place or was cut from there and pasted.
+fn Warning.replaces(self, earlier: Warning) -> Bool {
+  @headline == earlier.headline
+    and @figures == earlier.figures
+    and (@is_at(earlier) or (@is_copy_of(earlier) and earlier.place.start == earlier.place.end))
 }

@@ -25,6 +25,45 @@ fn Draft.bring_back(edit self, index: Int) {
   @asides = without_aside(@asides, @cards()[index], @text)
 }
 
+fn Draft.rewrite(edit self, text: Str) {
+  @asides = carried_over(@asides, @cards(), @text, text)
+  @text = text
+}
+
+// Backspaces over the first `old_words`, and types the others there a key at a time.
+fn Draft.retype(edit self, old_words: Str, new_words: Str) {
+  at = @text.find_bytes(old_words) else panic("they're in the draft")
+  (head, tail) = (Text(@text[..at]), Text(@text[at + old_words.size..]))
+  for size in reverse 0..old_words.size { @rewrite("{head}{old_words[..size]}{tail}") }
+  for size in 1..=new_words.size { @rewrite("{head}{new_words[..size]}{tail}") }
+}
+
+// Makes the change either a key at a time or all at once.
+fn Draft.change(edit self, old_words: Str, new_words: Str, is_typed: Bool) {
+  if is_typed {
+    @retype(old_words, new_words)
+  } else {
+    @rewrite(@text.replace(old_words, new_words))
+  }
+}
+
+fn Draft.warnings(self) -> List<Text> {
+  var warnings = List<Text>()
+  statuses = @statuses()
+  for index, card in @cards() {
+    if statuses[index] is :flagged | :doubt { warnings.push(card.headline()) }
+    if statuses[index] == :aside { warnings.push("Aside") }
+  }
+
+  warnings
+}
+
+fn all_aside(text: Str) -> Draft {
+  var draft = Draft { text }
+  for index in 0..draft.cards().size { draft.set_aside(index) }
+  draft
+}
+
 test "each card that's flagged or in doubt goes aside alone, and comes back" {
   var draft = Draft {
     text: "{cloud}\n\n{expenses} Cash rose to $4.6m from $5m. Tax rose to 5 from 3.",
@@ -53,10 +92,139 @@ test "another statement with the same figures and warning stays as it was" {
   expect draft.statuses() == [:flagged, :aside]
 }
 
+test "so does another share in its sentence" {
+  var draft = Draft {
+    text: "Sales were $9.0m. Gross profit was $4.0m. Net income was $1.0m. Gross margin was 70% and net margin was 70%.",
+  }
+
+  draft.set_aside(1)
+  expect draft.statuses() == [:flagged, :aside]
+}
+
 test "word-for-word copies go aside together, and come back together" {
   var draft = Draft { text: "{expenses}\n\n{expenses}" }
   draft.set_aside(0)
   expect draft.statuses() == [:aside, :aside]
   draft.bring_back(1)
   expect draft.statuses() == [:flagged, :flagged]
+}
+
+test "a statement stays aside as it's touched up" {
+  (old_words, new_words) = each(
+    ("Operating expenses", "Total opex"),
+    ("Operating", "Cash rose to $9.0m from $8.0m. Operating"),
+    ("reflecting", "due to"),
+    ("$12.0m", "$12.0 million"),
+    ("$0.5m", "about $500k"),
+    ("up from", "compared with"),
+    ("charges.", "charges, as planned. Tax rose 2%."),
+  )
+  var draft = all_aside(expenses)
+  draft.change(old_words, new_words, each(true, false))
+  expect (draft.text, draft.warnings(), draft.asides.size) == (draft.text, ["Aside"], 1)
+}
+
+test "a share and two values stay aside as their sentences and others change" {
+  (old_words, new_words) = each(
+    ("We had cloud", "Last, we booked cloud"),
+    ("70%", "about 70.0%"),
+    ("with a gross margin of 70%", "at a 70% gross margin"),
+    ("$40.0m", "$41.0m"),
+    ("Revenue was $100.0m", "Total revenue reached $100 million"),
+    ("Revenue was", "Revenue of $100.0m is a record. Revenue was"),
+    ("Revenue was", "Outlook\n\nRevenue was $7.0m.\n\nResults\n\nRevenue was"),
+    ("slipped into", "moved into"),
+  )
+  var draft = all_aside(cloud)
+  draft.change(old_words, new_words, each(true, false))
+  expect (draft.text, draft.warnings()) == (draft.text, ["Aside", "Aside"])
+}
+
+test "a new mistake isn't hidden by an old one, which is aside again once that's mended" {
+  (text, right, wrong, warnings) = each(
+    (expenses, "up from", "down from", "Wrong direction"),
+    (expenses, "up from", "up 50% from", "Can’t all be true"),
+    (expenses, "$12.0m", "$21.0m", "Causes miss the total"),
+    (expenses, "$0.5m", "$0.5bn", "Causes miss the total"),
+    ("Cash rose to $4.6m from $5m.", "$5m", "$5.0m", "Wrong direction"),
+    ("Profit was $2.0m on sales of $9.0m, a margin of 50%.", "$2.0m", "$3.0m", "Share is off"),
+    (cloud, "70%", "170%", "Aside, Share is off"),
+    (cloud, "Q4.", "Q4. Revenue was $110.0m.", "Two values, Aside"),
+  )
+  is_typed = each(true, false)
+  var draft = all_aside(text)
+  draft.change(right, wrong, is_typed)
+  expect (draft.text, draft.warnings().join(", ")) == (draft.text, warnings)
+  draft.change(wrong, right, is_typed)
+  expect draft.warnings().all(warning => warning == "Aside")
+}
+
+test "a like sentence that's put beside it, or where it was, isn't aside" {
+  like = expenses.replace("restructuring charges", "launch events")
+  gap = each(" ", "\n\n")
+  var draft = all_aside(expenses)
+  draft.rewrite("{like}{gap}{expenses}")
+  expect draft.warnings() == ["Causes miss the total", "Aside"]
+  draft.rewrite("{like}{gap}{expenses}{gap}{like}")
+  expect draft.warnings() == ["Causes miss the total", "Aside", "Causes miss the total"]
+  draft.rewrite("{like}{gap}{like}")
+  expect draft.warnings() == ["Causes miss the total", "Causes miss the total"]
+  draft.rewrite("")
+  draft.rewrite(like)
+  expect draft.warnings() == ["Causes miss the total"]
+}
+
+test "it stays aside when it's cut and pasted, and can be touched up there" {
+  var draft = all_aside("{expenses}\n\nTax rose 2%.")
+  draft.retype("charges", "costs")
+  moved = expenses.replace("charges", "costs")
+  draft.rewrite("Tax rose 2%.")
+  draft.rewrite("Tax rose 2%.\n\n{moved}")
+  draft.retype("reflecting", "due to")
+  expect (draft.warnings(), draft.asides.size) == (["Aside"], 1)
+}
+
+test "copies each stay aside as they're touched up, and then come back apart" {
+  var draft = all_aside("{expenses}\n\n{expenses}")
+  draft.retype("reflecting", "due to")
+  expect draft.warnings() == ["Aside", "Aside"]
+  draft.bring_back(1)
+  expect draft.warnings() == ["Aside", "Causes miss the total"]
+}
+
+// Each paragraph has the same figures and warning. The model knows them by their place in a list.
+data Paragraph { name: Text, opening: Text = "", closing: Text = "", is_aside: Bool = false }
+type Step = add | remove | reword | extend | move | toggle
+
+fn text_of(paragraphs: [Paragraph]) -> Text {
+  paragraphs
+    .map(it => "{it.opening}{it.name} sales rose 30% to 220 from 200{it.closing}.")
+    .join("\n\n")
+}
+
+test "through any edits, just the sentences that were set aside are" (steps: List<(Step, u8, u8)>) {
+  var paragraphs: List<Paragraph> = [Paragraph { name: "Café", is_aside: true }]
+  var draft = all_aside(text_of(paragraphs))
+  for number, (step, here, there) in steps.first_items(20) {
+    (at, to) = (here % paragraphs.size, there % paragraphs.size)
+    match step {
+      :add => paragraphs.insert(to + here % 2, Paragraph { name: "Bra{"n".repeat(number)}d" })
+      :remove => if paragraphs.size > 1 { _ = paragraphs.remove(at) }
+      :reword => paragraphs[at].opening = if there % 2 == 0 { "Our " } else { "In all, " }
+      :extend => paragraphs[at].closing += ", we think"
+      :move => {
+        cut = paragraphs.remove(at)
+        draft.rewrite(text_of(paragraphs))
+        paragraphs.insert(to, cut)
+      }
+      :toggle => {
+        if paragraphs[at].is_aside { draft.bring_back(at) } else { draft.set_aside(at) }
+        paragraphs[at].is_aside = not paragraphs[at].is_aside
+      }
+    }
+
+    draft.rewrite(text_of(paragraphs))
+    expect draft.statuses()
+      == paragraphs.map(it => if it.is_aside { Status.aside } else { Status.flagged })
+  }
 }

@@ -9,16 +9,34 @@ pub data Edit { before: Span, after: Span }
 // resembles. What's between those is compared by its words.
 pub fn edits_between(before: Str, after: Str) -> List<Edit> {
   (earlier, later) = (sentences_in(before), sentences_in(after))
-  changes =
-    diff.items(earlier.map(span => span.text_in(before)), later.map(span => span.text_in(after)))
+  kept =
+    kept_between(earlier.map(span => span.text_in(before)), later.map(span => span.text_in(after)))
   var edits = List<Edit>(), from = 0, to = 0
-  for change in changes {
-    :same(was, now) = change else continue
+  for (was, now) in kept {
     edits.append(edits_in(before[from..earlier[was].start], after[to..later[now].start], from, to))
     (from, to) = (earlier[was].end, later[now].end)
   }
 
   edits + edits_in(before[from..], after[to..], from, to)
+}
+
+// The two indexes of each sentence that's unchanged. Those at either end are paired off first, or
+// an edit to one of two copies could pass for the removal of the other.
+fn kept_between(earlier: [Text], later: [Text]) -> List<(Int, Int)> {
+  var head = 0, was = earlier.size, now = later.size
+  while head < min(was, now) and earlier[head] == later[head] { head += 1 }
+  while head < min(was, now) and earlier[was - 1] == later[now - 1] {
+    (was, now) = (was - 1, now - 1)
+  }
+
+  var kept = List<(Int, Int)>()
+  for index in 0..head { kept.push((index, index)) }
+  for change in diff.items(earlier[head..was], later[head..now]) {
+    if change is :same(one, other) { kept.push((head + one, head + other)) }
+  }
+
+  for index in 0..earlier.size - was { kept.push((was + index, now + index)) }
+  kept
 }
 
 // These are only cut roughly, since all that matters is whether each has changed.

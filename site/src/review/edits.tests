@@ -15,6 +15,7 @@ test "a span follows its words through an edit" {
     ("Tax was [70%].", "Tax was 70% in Asia. Tax was [70%]."),
     ("Tax was 70% in Asia.\nTax was [70%].", "Tax was [70%]."),
     ("Tax was [70%].\nRent rose.", "Fuel fell.\nOur tax was [70%].\nRent rose."),
+    ("Tax was [70%]. Tax was 70%.", "Tax is [70%]. Tax was 70%."),
     ("Tax was [70%].", "Tax was ([70%])."),
     ("Tax was [70%].", "Tax was [j70%]."),
     ("Tax was [70%].", "Tax was [7]."),
