@@ -16,7 +16,8 @@
 [data-status="flagged"] { --tone: var(--red) }
 [data-status="doubt"] { --tone: var(--amber) }
 [data-status="agrees"] { --tone: var(--green) }
-[data-status="unchecked"] { --tone: var(--muted-foreground) }
+[data-status="unchecked"],
+[data-status="aside"] { --tone: var(--muted-foreground) }
 
 [data-mark="word"] { --ink: light-dark(#6b655b, #b5aea1) }
 [data-mark="start"] { --ink: light-dark(#08747f, #5fcbd6) }

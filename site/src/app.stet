@@ -10,8 +10,8 @@ import ./views/review { Review }
 import ./views/toolbar { Toolbar }
 
 // The draft is only written by typing, by a fix, by New, and by Undo or Redo. Checking and looking
-// never change it.
-claim never uses Storage.set except [draft.show, draft.set_zeros]
+// never change it, and what's set aside is saved without touching it.
+claim never uses Storage.set except [draft.show, draft.set_zeros, draft.save_asides]
 
 claim never uses draft.show except [
   draft.type_text,
@@ -26,6 +26,9 @@ claim never uses draft.start_over except [Toolbar]
 
 // A fix is only made by its own button.
 claim never uses draft.apply_fix except [choices.Choice]
+
+// A card is only set aside or brought back by its own button too.
+claim never uses draft.save_asides except [review.AsideButton]
 
 const side_by_side = [
   Pane { label: "Draft", least: 360 },

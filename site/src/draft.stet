@@ -5,6 +5,7 @@ import extra/undo { History }
 import ./examples
 import ./reading/figure { Zeros }
 import ./reading/span { Span }
+import ./review/asides { Warning, carried_over, statuses_of, with_aside, without_aside }
 import ./review/cards { Card, card_at, cards_in }
 import ./review/findings { findings_in }
 import ./review/replacement { Replacement }
@@ -15,14 +16,20 @@ pub const field_id = "commentary"
 // Typing is one step to undo, until it pauses for this long.
 const typing_pause = 1s
 
-data Version { text: Text, caret: Int? }
+data Version { text: Text, asides: List<Warning>, caret: Int? }
 
-data Saved { text: Text = examples.quarter_end, zeros: Zeros = :in_long_numbers }
+data Saved {
+  text: Text = examples.quarter_end,
+  zeros: Zeros = :in_long_numbers,
+  asides: List<Warning> = [],
+}
+
 Saved is Json
 
 live saved = storage.slot("draft", Saved {}, area: :unsent, on.outside_change: forget_history())
 pub live text = @saved.value.text
 pub live zeros = @saved.value.zeros
+live asides = @saved.value.asides
 
 // Where the analyst is in the text. Until they go somewhere, the first warning is selected.
 var caret: Int? = none
@@ -41,22 +48,27 @@ pub live findings = findings_in(@text, @zeros)
 pub live tie_out = tie_out_of(@text, @zeros)
 pub live cards = cards_in(@findings, @tie_out)
 
+// Each card's verdict, unless it has been set aside.
+pub live statuses = statuses_of(@cards, @asides, @text)
+
 // Each offer is tried against the rest of the draft at each key. So that many of them can't slow
 // typing, the ties after these only make theirs once they're open.
 const most_offering = 10
 
 pub live offering: List<Int> = List
   .filled_by(@cards.size, index => Int(index))
-  .filter(index => @cards[index] is :tie(_) and @cards[index].status() is :flagged | :doubt)
+  .filter(index => @cards[index] is :tie(_) and @statuses[index] is :flagged | :doubt)
   .first_items(most_offering)
 
 pub live can_undo = @history.can_undo()
 pub live can_redo = @history.can_redo()
 
+// A card that's aside stays closed as its sentence is typed in.
 pub live selected: Int? = match @caret {
   _ if @opened is some(index) and index < @cards.size => index
-  some(caret) => card_at(@cards, caret)
-  none => @cards.find_where(card => card.status() == :flagged)
+  some(caret) if card_at(@cards, caret) is some(index) and @statuses[index] != :aside => index
+  some(_) => none
+  none => @statuses.find(:flagged)
 }
 
 // Where the selected card's figures begin, if it's a tie, and the one that the analyst has gone to.
@@ -75,6 +87,11 @@ pub fn set_zeros(zeros: Zeros) {
 pub fn move_caret(caret: Int) {
   if @caret != caret { @opened = none }
   @caret = caret
+}
+
+pub fn click_at(caret: Int) {
+  move_caret(caret)
+  if @selected is none { @opened = card_at(@cards, caret) }
 }
 
 // Selects a card, and brings its sentence into view.
@@ -100,11 +117,25 @@ fn go_to(caret: Int) {
 // After the last warning comes the first again.
 pub fn go_to_next_warning() {
   here = @selected.map(index => @cards[index].start()) else @caret else -1
+  warnings =
+    List.filled_by(@cards.size, index => Int(index)).filter(index => @statuses[index] == :flagged)
   open(
-    @cards.find_where(card => card.status() == :flagged and card.start() > here)
-      else @cards.find_where(card => card.status() == :flagged)
-      else return
+    warnings.first_where(index => @cards[index].start() > here) else warnings.first() else return
   )
+}
+
+pub fn set_aside(index: Int) {
+  save_asides(with_aside(@asides, @cards[index], @text))
+  if @opened == index { @opened = none }
+}
+
+pub fn bring_back(index: Int) { save_asides(without_aside(@asides, @cards[index], @text)) }
+
+fn save_asides(warnings: [Warning]) {
+  @history.record(current())
+  @saved.change(it => it.asides = warnings)
+  @previewed = none
+  @last_typed_at = none
 }
 
 pub fn preview(span: Span?) { @previewed = span }
@@ -112,7 +143,7 @@ pub fn preview(span: Span?) { @previewed = span }
 pub fn type_text(typed: Str, caret: Int) {
   now = Clock.now()
   if @last_typed_at is not some(last) or now - last >= typing_pause { @history.record(current()) }
-  show(Version { text: typed, caret })
+  show(edited(typed, caret))
   @last_typed_at = now
 }
 
@@ -122,14 +153,14 @@ pub fn apply_fix(card: Card, replacement: Replacement) {
   if not @cards.has(card) { return }
   mended = replacement.applied_to(@text) else return
   place = if card is :statement(_) { card.start() } else { replacement.at }
-  @history.record(Version { text: @text, caret: place })
-  show(Version { text: mended, caret: none })
+  @history.record(Version { ..current(), caret: place })
+  show(edited(mended, none))
   go_to(place)
 }
 
 pub fn start_over(text: Str) {
   @history.record(current())
-  show(Version { text, caret: none })
+  show(Version { text, asides: [], caret: none })
 }
 
 pub fn undo() {
@@ -147,10 +178,18 @@ pub fn restore_caret() {
   Window.place_caret(field_id, @text.first_bytes(@caret else 0))
 }
 
-fn current() -> Version { Version { text: @text, caret: @caret } }
+fn current() -> Version { Version { text: @text, asides: @asides, caret: @caret } }
+
+fn edited(after: Str, caret: Int?) -> Version {
+  Version { text: after, asides: carried_over(@asides, @cards, @text, after), caret }
+}
 
 fn show(version: Version) {
-  @saved.change(it => it.text = copy version.text)
+  @saved.change(it => {
+    it.text = copy version.text
+    it.asides = copy version.asides
+  })
+
   @caret = version.caret
   @opened = none
   @previewed = none

@@ -128,19 +128,18 @@ pub fn carried_over(asides: [Warning], cards: [Card], before: Str, after: Str) -
 // Each card that's aside gets an entry with its present words and place. An entry with no card is
 // kept, since a sentence may read as anything while it's half typed, or be on the clipboard.
 fn refreshed(asides: [Warning], cards: [Card], text: Str) -> List<Warning> {
-  var present = List<Warning>()
+  var present = List<Warning>(), replaced = Set<Int>()
   for card in cards {
     shown = warning_on(card, text) else continue
-    aside = asides.first_where(it => it.covers(shown)) else continue
-    present.push(Warning { ..shown, figures: aside.figures })
+    own = asides.find_where(aside => aside.covers(shown) and aside.is_at(shown))
+    index = own else asides.find_where(aside => aside.covers(shown)) else continue
+    present.push(Warning { ..shown, figures: asides[index].figures })
+    replaced.add(index)
   }
 
-  present + asides.filter(aside => not present.any(entry => entry.replaces(aside)))
-}
+  for index, aside in asides {
+    if not replaced.has(index) { present.push(aside) }
+  }
 
-// It's for the same card, which is either still in its place or was cut from there and pasted.
-fn Warning.replaces(self, earlier: Warning) -> Bool {
-  @headline == earlier.headline
-    and @figures == earlier.figures
-    and (@is_at(earlier) or (@is_copy_of(earlier) and earlier.place.start == earlier.place.end))
+  present
 }

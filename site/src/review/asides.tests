@@ -184,6 +184,14 @@ test "it stays aside when it's cut and pasted, and can be touched up there" {
   expect (draft.warnings(), draft.asides.size) == (["Aside"], 1)
 }
 
+test "retyping the whole draft leaves no entry behind" {
+  var draft = all_aside(expenses)
+  draft.rewrite("N")
+  draft.rewrite("Note. {expenses}")
+  draft.retype("reflecting", "due to")
+  expect (draft.warnings(), draft.asides.size) == (["Aside"], 1)
+}
+
 test "copies each stay aside as they're touched up, and then come back apart" {
   var draft = all_aside("{expenses}\n\n{expenses}")
   draft.retype("reflecting", "due to")

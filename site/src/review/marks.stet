@@ -21,8 +21,10 @@ pub table mark_for(role: Role) -> Mark {
 
 data Stroke { span: Span, card: Int? = none, status: Status? = none, mark: Mark = :plain }
 
-pub fn runs_of(text: Str, cards: [Card], tie_out: TieOut) -> List<Run> {
-  (strokes, figures) = (strokes_of(text, cards), tied_figures(text, cards, tie_out))
+// Each card is marked as `statuses` has it.
+pub fn runs_of(text: Str, cards: [Card], statuses: [Status], tie_out: TieOut) -> List<Run> {
+  (strokes, figures) =
+    (strokes_of(text, cards, statuses), tied_figures(text, cards, statuses, tie_out))
   (under, over) = (topmost(strokes, text), topmost(figures, text))
   var runs = List<Run>(), start = 0
   for end in 1..=text.size {
@@ -56,11 +58,11 @@ fn worse(first: Status?, second: Status?) -> Status? {
   if Int(other) < Int(one) { other } else { one }
 }
 
-fn strokes_of(text: Str, cards: [Card]) -> List<Stroke> {
+fn strokes_of(text: Str, cards: [Card], statuses: [Status]) -> List<Stroke> {
   var strokes: List<Stroke> = [Stroke { span: Span { start: 0, end: text.size } }]
   for index, card in cards {
     :statement(finding) = card else continue
-    whole = Stroke { span: finding.span(), card: index, status: finding.status() }
+    whole = Stroke { span: finding.span(), card: index, status: statuses[index] }
     strokes.push(whole)
     for word in finding.check.statement.words {
       strokes.push(Stroke { ..whole, span: word.span.moved(finding.offset), mark: :word })
@@ -79,18 +81,18 @@ fn strokes_of(text: Str, cards: [Card]) -> List<Stroke> {
 }
 
 // A share that's off is underlined, but its amounts aren't.
-fn tied_figures(text: Str, cards: [Card], tie_out: TieOut) -> List<Stroke> {
+fn tied_figures(text: Str, cards: [Card], statuses: [Status], tie_out: TieOut) -> List<Stroke> {
   var sources = Set<Source>(), verdicts = List<Stroke>()
-  for card in cards {
+  for index, card in cards {
     match card {
       :statement(_) => continue
       :tie(:two_values(_, group)) => for amount in group.amounts {
-        verdicts.push(Stroke { span: amount.figure.span, status: card.status(), mark: :value })
+        verdicts.push(Stroke { span: amount.figure.span, status: statuses[index], mark: :value })
       }
       :tie(:share(ShareCheck { share, .. })) => {
         verdicts.push(Stroke {
           span: share.percent.figure.span,
-          status: card.status(),
+          status: statuses[index],
           mark: :share,
         })
 

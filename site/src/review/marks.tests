@@ -39,7 +39,10 @@ test "any jumble of commentary can be marked, explained and searched for fixes" 
   findings = findings_in(text, zeros)
   tie_out = tie_out_of(text, zeros)
   cards = cards_in(findings, tie_out)
-  expect runs_of(text, cards, tie_out).map(run => run.text).join("") == text
+  expect runs_of(text, cards, cards.map(card => card.status()), tie_out)
+      .map(run => run.text)
+      .join("")
+    == text
   for card in cards {
     :tie(tie) = card else continue
     expect tie_explanation(tie, tie_out, text) != ""

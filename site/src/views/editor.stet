@@ -25,7 +25,7 @@ pub view Editor() {
 // A click's event doesn't say where the caret is, and the browser counts in UTF-16.
 fn follow_click() {
   field = document.get_element_by_id(draft.field_id)?.as<HTMLTextAreaElement>() else return
-  draft.move_caret(String.slice(draft.text, 0, field.selection_start).size)
+  draft.click_at(String.slice(draft.text, 0, field.selection_start).size)
 }
 
 // The browser's own Undo, in its menus, knows nothing of the fixes.
@@ -41,7 +41,7 @@ fn redirect_undo(event: TextEvent) {
 }
 
 view Marks() {
-  live runs = runs_of(draft.text, draft.cards, draft.tie_out)
+  live runs = runs_of(draft.text, draft.cards, draft.statuses, draft.tie_out)
 
   <div class="marks" aria-hidden="true">
     for index, run in @runs key index {

@@ -69,3 +69,9 @@ article.selected {
 .headline { font-size: 0.8125rem; font-weight: 600 }
 
 .explanation { margin: -0.375rem 0 0 }
+
+.aside { justify-self: end; margin: -0.375rem -0.375rem -0.25rem 0; color: var(--muted-foreground) }
+
+article[data-status="aside"]:not(.selected) { background: none }
+
+article[data-status="aside"]:not(.selected) .subject { color: var(--tone); font-weight: 400 }

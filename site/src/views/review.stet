@@ -12,7 +12,12 @@ pub view Review() {
     <Tally/>
     <div class="cards">
       for index, card in draft.cards key index {
-        <Entry index={index} card={card} is_selected={draft.selected == index}/>
+        <Entry
+          index={index}
+          card={card}
+          status={draft.statuses[index]}
+          is_selected={draft.selected == index}
+        />
       }
       if draft.cards.is_empty() {
         <p class="empty">"Each move, share and margin is checked here as you write."</p>
@@ -21,13 +26,14 @@ pub view Review() {
   </aside>
 }
 
-fn count(status: Status) -> Int { draft.cards.count(card => card.status() == status) }
+fn count(status: Status) -> Int { draft.statuses.count(it => it == status) }
 
 view Tally() {
   live others = [
     (count(:doubt), "in doubt"),
     (count(:agrees), if count(:agrees) == 1 { "adds up" } else { "add up" }),
     (count(:unchecked), "not checked"),
+    (count(:aside), "set aside"),
   ]
 
   <header>
@@ -56,26 +62,25 @@ view Tally() {
   </header>
 }
 
-view Entry(index: Int, card: Card, is_selected: Bool) {
-  live has_warning = card.status() is :flagged | :doubt
+view Entry(index: Int, card: Card, status: Status, is_selected: Bool) {
+  live is_quiet = status == :aside and not is_selected
+  live has_warning = card.status() is :flagged | :doubt and not @is_quiet
 
   task keep_in_view {
     run while is_selected
     Window.scroll_into_view("card-{index}")
   }
 
-  <article
-    id="card-{index}"
-    tabindex="-1"
-    data-status={card.status().name}
-    class.selected={is_selected}
-  >
+  <article id="card-{index}" tabindex="-1" data-status={status.name} class.selected={is_selected}>
     <button class="plain title" aria-expanded={is_selected} on.click={draft.open(index)}>
-      <StatusIcon status={card.status()}/>
+      <StatusIcon status={status}/>
       <span class="subject">{card.title()}</span>
-      <span class="headline">{card.headline()}</span>
+      <span class="headline">
+        if @is_quiet { "Set aside" } else { {card.headline()} }
+      </span>
     </button>
     match card {
+      _ if @is_quiet => {}
       :statement(finding) => {
         if is_selected or @has_warning or is_partly_checked(finding) {
           <p class="explanation">{explanation(finding.check, finding.passage)}</p>
@@ -95,7 +100,20 @@ view Entry(index: Int, card: Card, is_selected: Bool) {
         if is_selected { <TieCharts tie={tie}/> }
       }
     }
+    if @has_warning { <AsideButton index={index} is_aside={status == :aside}/> }
   </article>
+}
+
+pub view AsideButton(index: Int, is_aside: Bool) {
+  if is_aside {
+    <button class="small ghost aside" on.click={draft.bring_back(index)}>
+      <Icon name={icons.bell}/>"Bring back"
+    </button>
+  } else {
+    <button class="small ghost aside" on.click={draft.set_aside(index)}>
+      <Icon name={icons.bell_off}/>"Set aside"
+    </button>
+  }
 }
 
 // Its word or its causes are tinted as if they'd been checked, so the card always says otherwise.

@@ -73,7 +73,7 @@ action start_over(text: Text) {
 action copy_text() {
   skip if running
 
-  warnings = draft.cards.count(card => card.status() == :flagged)
+  warnings = draft.statuses.count(status => status == :flagged)
   if not await Clipboard.write(draft.text) {
     toasts.show("This browser wouldn’t copy it.", kind: :error)
   } else if warnings > 0 {
