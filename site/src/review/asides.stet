@@ -96,26 +96,86 @@ fn Warning.is_at(self, other: Warning) -> Bool {
 }
 
 pub fn statuses_of(cards: [Card], asides: [Warning], text: Str) -> List<Status> {
+  // The tally counts every card just once.
+  claim result.size == cards.size
+  claim result.count(it => it == :flagged)
+      + result.count(it => it == :doubt)
+      + result.count(it => it == :agrees)
+      + result.count(it => it == :unchecked)
+      + result.count(it => it == :aside)
+    == cards.size
+
   cards.map(card => status_of(card, asides, text))
 }
 
 fn status_of(card: Card, asides: [Warning], text: Str) -> Status {
+  // A card keeps its verdict, unless that's a warning or a doubt and is set aside.
+  claim result == card.status() or (result == :aside and card.status() is :flagged | :doubt)
+
+  // No kind of warning, and no figure, is hidden unless it was set aside.
+  claim if result == :aside {
+    any aside in asides {
+      aside.headline == card.headline()
+        and every (mark, figure) in figures_of(card) { aside.figures.has(described(mark, figure)) }
+    }
+  }
+
   if asides.is_empty() { return card.status() }
   shown = warning_on(card, text) else return card.status()
   if asides.any(aside => aside.covers(shown)) { :aside } else { card.status() }
 }
 
 pub fn with_aside(asides: [Warning], card: Card, text: Str) -> List<Warning> {
+  claim if card.status() is :flagged | :doubt { status_of(card, result, text) == :aside }
+
+  // No other sentence's card changes, unless that's a copy.
+  claim every other: Card {
+    if status_of(other, asides, text) returns before
+        and status_of(other, result, text) returns after
+        and after != before {
+      warning_on(card, text) is some(chosen)
+        and warning_on(other, text) is some(shown)
+        and is_same_sentence(chosen, shown)
+    }
+  }
+
   asides + [warning_on(card, text) else return asides]
 }
 
 pub fn without_aside(asides: [Warning], card: Card, text: Str) -> List<Warning> {
+  claim status_of(card, result, text) == card.status()
+
+  // Any other card that changes was kept aside by the same entry.
+  claim every other: Card {
+    if status_of(other, asides, text) returns before
+        and status_of(other, result, text) returns after
+        and after != before {
+      warning_on(card, text) is some(chosen)
+        and warning_on(other, text) is some(shown)
+        and any aside in asides {
+          is_same_sentence(aside, chosen) and is_same_sentence(aside, shown)
+        }
+    }
+  }
+
   shown = warning_on(card, text) else return asides
   asides.filter(aside => not aside.covers(shown))
 }
 
+// They have the same words, or stand in the same part of the draft.
+spec fn is_same_sentence(one: Warning, other: Warning) -> Bool {
+  one.words == other.words
+    or (one.place.start < other.place.end and other.place.start < one.place.end)
+    or any spot in one.spots {
+      any it in other.spots { spot.start < it.end and it.start < spot.end }
+    }
+}
+
 // The `cards` are those of the text `before` it was edited.
 pub fn carried_over(asides: [Warning], cards: [Card], before: Str, after: Str) -> List<Warning> {
+  // No edit adds to the warnings or the figures that were set aside.
+  claim every entry in result { is_among(entry, asides) }
+
   if asides.is_empty() { return [] }
   edits = edits_between(before, after)
   refreshed(asides, cards, before).map(aside => Warning {
@@ -125,9 +185,17 @@ pub fn carried_over(asides: [Warning], cards: [Card], before: Str, after: Str) -
   })
 }
 
+spec fn is_among(entry: Warning, asides: [Warning]) -> Bool {
+  any aside in asides {
+    aside.headline == entry.headline and aside.figures == entry.figures
+  }
+}
+
 // Each card that's aside gets an entry with its present words and place. An entry with no card is
 // kept, since a sentence may read as anything while it's half typed, or be on the clipboard.
 fn refreshed(asides: [Warning], cards: [Card], text: Str) -> List<Warning> {
+  claim every entry in result { is_among(entry, asides) }
+
   var present = List<Warning>(), replaced = Set<Int>()
   for card in cards {
     shown = warning_on(card, text) else continue
