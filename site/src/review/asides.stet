@@ -81,7 +81,7 @@ fn place_of(card: Card) -> Span {
 // Another headline, or a figure that the analyst hasn't seen there, may be a new mistake.
 fn Warning.covers(self, shown: Warning) -> Bool {
   @headline == shown.headline
-    and shown.figures.all(figure => @figures.has(figure))
+    and (@figures == shown.figures or shown.figures.all(figure => @figures.has(figure)))
     and (@is_copy_of(shown) or @is_at(shown))
 }
 

@@ -197,3 +197,15 @@ test "two tabs share what's set aside" {
   expect tally(second) == ["No warnings", "1 adds up · 2 set aside"]
   expect second.is_disabled("Undo") and first.value("Commentary") == "Note. {commentary}"
 }
+
+test "in a long draft, every copy stays aside as it's typed in" {
+  set_time_limit(120s)
+  tab = open_tab("/")
+  tab.type("Commentary", "")
+  tab.paste("Commentary", "{commentary}\n\n".repeat(60) + headcount)
+  set_aside(tab, 2)
+  tab.focus("Commentary")
+  for key in ["space", "n", "o", "w"] { tab.press(key) }
+  expect tab.value("Commentary").ends_with("{headcount} now")
+  expect tally(tab) == ["60 warnings", "60 add up · 61 set aside"]
+}
