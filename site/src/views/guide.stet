@@ -43,6 +43,10 @@ view Rules() {
     "$4.6 million is anything from $4.55 to $4.65 million. A statement is flagged when no values in its ranges could make all of it true."
   </p>
   <p>
+    <strong>"If you know that a sentence is true, choose “Set aside” on its card. "</strong>
+    "It’s then counted apart, and stays aside as you reword it or write around it. It comes back if it gets another kind of warning or a figure with a new value, since that may be a new mistake. Word-for-word copies go aside together. Open the card for “Bring back”."
+  </p>
+  <p>
     <strong>"Causes have to reach the total "</strong>
     "after “driven by” or “due to”, in a sentence or in bullets. “Offset by” takes away. A list that says “mainly” or “including” isn’t added up. Nor is one that may go on past a line break, or past a period as in “St. Louis”."
   </p>

@@ -67,3 +67,10 @@ test "it gives the rules for tying figures out" with test_tabs {
   ]
   expect rules.all(rule => tab.screen().contains(rule))
 }
+
+test "it says how to set a warning aside, and when that comes back" with test_tabs {
+  tab = open_tab("/")
+  tab.click("How it reads")
+  rules = ["choose “Set aside” on its card", "a figure with a new value", "“Bring back”"]
+  expect rules.all(rule => tab.screen().contains(rule))
+}
