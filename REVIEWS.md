@@ -86,3 +86,104 @@ README.md allows each of these, and I saw each. They could still hurt.
     1,200 basis points.
   - "Revenue rose $0.5m, due to a price increase of $2." It offers $500,000 for the price.
   - "Storage rose to 1.2 TB from 900 GB." It offers "fell".
+
+## 2027-01-08, second review, of e828ee7
+
+The code is as it was above, so those findings are still open, and I don't repeat them. I drove the built
+page in Chromium, and looked where the first review didn't: ways to write a loss, currencies and units,
+abbreviations, offsets, total lines, bullets pasted from Word, and the text that each offer leaves. That was
+about 350 sentences.
+
+These showed nothing wrong:
+
+- 12,000 garbled drafts, with every card opened and 4,500 offers chosen, gave no panic, and the marks' text
+  always matched the draft.
+- The draft and what's aside outlasted a killed browser. With storage full, the page says that it can't save.
+- A phone's screen, emulated, is laid out well. A double tap, a double click or a repeated Enter chose no
+  figure unasked. I didn't try a real phone, or another browser.
+- A pasted table of 300 rows, or 80 flagged bullets, took about 1 s, and a key then took 0.1 s.
+
+### Bugs, worst first
+
+**1. "A $2.0m net loss" is read as a profit, so "rose" is accepted for a fall, and is even offered.**
+
+> Net income rose to a $2.0m net loss from a $1.0m profit.
+>
+> Net income fell to a $2.0m net loss from a $1.0m profit.
+
+- Right: the first is "Wrong direction", and the second adds up, as they are with "a $2.0m loss". SPEC.md
+  says that "rose" is never accepted for a fall.
+- Seen: the first shows **"Adds up"**, with both figures tinted, so nothing hints at a misreading. The second
+  is "Wrong direction". Its first offer turns it into the first sentence, and the tally into "No warnings".
+- "Earnings improved to a $2.0m operating loss from a $1.0m operating profit" adds up too, and so does "EPS
+  rose to a $0.20 per share loss from $0.10". The true "Net income rose $3.0m to $1.0m from a $2.0m pre-tax
+  loss" is flagged.
+
+**2. After an offset in brackets, the next cause is subtracted too.**
+
+> Revenue rose $1.0m, driven by $4.0m from pricing (offset by $1.0m of rebates) and $2.0m from volume.
+
+- Right: "Causes miss the total", since 4.0 − 1.0 + 2.0 is 5.0. Volume is outside the brackets.
+- Seen: **"Adds up"**, with every figure tinted. With the true "rose $5.0m" it's flagged, and offers $1.0m for
+  the change, or $8.0m for pricing. The false one also adds up with "(net of $1.0m of rebates)".
+
+**3. A sentence that ends in "U.S." is read as one with the next, and a true word is offered its opposite.**
+
+> Revenue rose 12% in the U.S. Costs fell to $3.0m from $3.3m.
+
+- Right: no warning, and "Costs" adds up, as with "in the US." These are two true statements about two things.
+- Seen: one card, "Revenue: Wrong direction". Its only offer gives "Revenue **fell** 12% in the U.S.", which
+  then shows "Adds up".
+- "Revenue was $4.6m in the U.S. Costs rose 50% from $2.0m." is flagged, and offers 130%. So it is with "at
+  Acme Ltd." README.md's limits only name periods that end a sentence too soon.
+
+**4. A total line that names its measure is added in as a cause.**
+
+> Revenue rose $1.0m to $4.6m, driven by:\
+> \- $0.3m from Europe\
+> \- $0.2m from Asia\
+> \- Total revenue growth: $0.5m
+
+- Right: "Causes miss the total", since they come to $0.5m. README.md says that a "Total" line is passed over.
+- Seen: **"Adds up"**. With the true "rose $0.5m" it's flagged, and offers $1.0m for the change, or −$0.2m for
+  Europe. The true list is flagged with "Subtotal:" and "Net increase:" too, but not with "Total increase:".
+
+**5. "A$" is taken for US dollars.**
+
+> Revenue was A$100.0m. Marketing was US$6.5m, or 10% of revenue.
+
+- Right: "Not checked", as with "AU$". README.md only ties amounts in one currency, and at 0.65 this is true.
+- Seen: "Share is off", with offers of 6.5%, US$10.0m and A$65.0m. "Revenue was A$100.0m. Revenue was
+  US$65.0m." gets "Two values", and "Revenue rose to US$70.0m from A$100.0m" gets "Wrong direction".
+
+**6. Tonnes written as "t" are read as trillions, even beside the word "tonnes".**
+
+> Output rose 50 tonnes to 950t from 900t.
+
+- Right: no warning, since it's true.
+- Seen: "Can't all be true", with an offer of **50,000,000,000,000** for 50. "Output rose to 950 tonnes from
+  900t" is "Wrong direction". And "Output rose 100t, or 11%, to 1,000t from 1,200t", a fall, adds up.
+
+### For the owner to decide
+
+README.md allows each of these, mostly as a misread or untinted figure, and I saw each. They could still hurt.
+
+- **Should an offset in other words count as a rise?** "Revenue rose $7.0m, driven by $6.0m from pricing,
+  tempered by $1.0m of returns" adds up, and the true $5.0m is flagged and offered $7.0m. "Partially mitigated
+  by" and "after" go the same way.
+- **Should a statement say "Adds up" when an amount in it wasn't read?** "Revenue rose $0.5m, or 14%, to $4.1m"
+  adds up before each of these, though it's then a fall: "from a restated $4.6m", "from Q2's $4.6m", "from
+  4.6m", "(prior year: $4.6m)" and "(2025 restated: $4.6m)". This is wider than the first review's bug 1.
+- **Should "$(4.0m)" be read?** "$(4.0)m" and "($4.0m)" are. "Net income fell $1.0m, or 25%, to $3.0m from
+  $(4.0m)", a rise, adds up.
+- **Should a list be read if its items begin with "a)", or with Word's "o" and a tab?** Under "Revenue rose
+  $5.0m to $25.0m from $20.0m, driven by:", causes of $3.0m and $1.0m add up. With dashes they're flagged.
+- **Should a wrong "Total" line pass?** "Total: $0.9m" under causes of $0.3m and $0.2m, for a rise of $0.5m,
+  adds up.
+- **Are these misreadings acceptable?** Each is true but flagged, and a figure that it offers would make it false:
+  - "Revenue rose 12% year over year to $4.6m, up from $4.4m in Q2 2026." It offers 4.5%. Without "2026" there's
+    no warning. "Up from $3.0m five years ago" is flagged too.
+  - "Revenue rose $5.0m to $25.0m from $20.0m, driven by $3.0m from pricing. The remaining $2.0m came from
+    volume." It offers $5.0m for pricing.
+  - "Revenue rose $5.0m, driven by $3.0m from pricing and $2.0m from volume, beating budget by $1.0m." It offers
+    $6.0m for the rise. With a wrong $1.0m from volume, it adds up.
