@@ -1,5 +1,5 @@
 // Dates that stand between a move's figures.
-import ./better_or_worse { outcomes }
+import ./better_or_worse { Tenths, millions, outcomes, pick }
 import ./check { checks_in }
 
 // The words of the start and the end, in a text that has just one statement.
@@ -27,4 +27,47 @@ test "a fall with a date between its figures isn't a rise" {
   expect outcomes(text) == [:flagged(:direction)]
   expect levels(text) == [start, end]
   expect outcomes(text.replace("rose", "fell")) == [:agrees]
+}
+
+type Day = Int where 1 <= it <= 28
+
+data Date { day: Day, picks: [u8; 4] }
+
+const months = """
+  January|February|March|April|May|June|July|August|September|October|November|December|
+  Jan.|Feb.|Mar.|Apr.|Jun.|Jul.|Aug.|Sep.|Sept.|Oct.|Nov.|Dec.|Jan|Jun|Sept|Dec
+  """
+
+const settings = """
+  _at <>|_as of <>|_as at <>|_on <>|_for the year ended <>|_for the three months ended <>|
+  _in the quarter ended on <>|_in the year to <>|_(<>)|_(as of <>)|, as of <>,|, at <>|, on <>|_at <>,
+  """
+
+fn Date.written(self) -> Text {
+  month = pick(months, @picks[0])
+  day = pick("{month} {@day}|{@day} {month}|{month} {@day}th|the {@day}th of {month}", @picks[1])
+  year = ["", " 2026", ", 2026"][@picks[2] % 3]
+  pick(settings, @picks[3]).replace("_", " ").replace("<>", day + year)
+}
+
+test "a move is read the same with any dates as with none" (
+  first: Date,
+  second: Date,
+  start: Tenths,
+  end: Tenths,
+) {
+  (from, to, by) = (millions(start), millions(end), millions((end - start).abs()))
+  template = each(
+    "Cash rose to {to}<1> from {from}<2>.",
+    "Cash fell {by} from {from}<1> to {to}<2>.",
+    "Cash rose {by}<1> to {to}<2> from {from}.",
+    "Cash was {to}<1>, up from {from}<2>.",
+    "Cash was {to}<1>, compared with {from}<2>, an increase of {by}.",
+    "Net loss improved to {to}<1> from {from}<2>, due to {by} from price.",
+  )
+  plain = template.replace("<1>", "").replace("<2>", "")
+  text =
+    template.replace("<1>", first.written()).replace("<2>", second.written()).replace(",,", ",")
+  expect (text, levels(text)) == (text, [from, to])
+  expect (text, outcomes(text)) == (text, outcomes(plain))
 }
