@@ -5,6 +5,7 @@
 import ./cues { Part, is_called_loss, is_called_result, is_for_others, part_of, wording_at }
 import ./figure { Figure }
 import ./measure { measure_of }
+import ./periods { is_part_of_date, is_period_word, may_qualify_period }
 import ./span { Span }
 import ./tokens { Token, meaning_at }
 import ./vocabulary { Basis, Meaning, Wording }
@@ -137,6 +138,7 @@ fn Clause.absorb(edit self, phrase: Clause) {
 
 fn starts_phrase(tokens: [Token], at: Int, phrase: Clause) -> Bool {
   match tokens[at].meaning {
+    _ if is_part_of_date(tokens, at) => false
     :comma | :colon | :joiner | :aside => true
     :versus => meaning_at(tokens, at - 1) is not :direction(_)
     :direction(wording) => phrase.has_figure
@@ -159,11 +161,14 @@ pub fn is_pause(token: Token) -> Bool {
 
 fn is_sequel(tokens: [Token], first: Int) -> Bool {
   if first == 0 or (tokens[first].meaning is :colon and tokens[first].text == ":") { return false }
+  var has_date = false
   for at in first..tokens.size {
     match tokens[at].meaning {
       :comma | :colon | :joiner | :contrast | :filler | :basis(_) | :was => continue
       :to | :from | :versus | :by | :also_called | :figure(_) => return true
       :direction(_) => return wording_at(tokens, at) is not none
+      _ if is_part_of_date(tokens, at) => has_date = true
+      _ if has_date and (is_period_word(tokens[at]) or may_qualify_period(tokens[at])) => continue
       else => return false
     }
   }

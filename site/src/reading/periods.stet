@@ -1,6 +1,6 @@
 // Knows the words for a period of time.
 import ./cause { is_naming }
-import ./tokens { Token, calendar_words }
+import ./tokens { Token, calendar_words, meaning_at, months }
 import ./units { number_words, word_set }
 
 // Whether these begin with a period, as in "the same quarter last year", and not with a name that
@@ -20,6 +20,31 @@ pub fn is_within_period(tokens: [Token], at: Int) -> Bool {
   if is_period_word(tokens[at]) { return true }
   (some(before), some(after)) = (tokens.get(at - 1), tokens.get(at + 1)) else return false
   is_period_word(before) and (is_period_word(after) or after.text == "date")
+}
+
+// Whether this only leads to a date or stands inside one, as in "as of June 30, 2026" and "on 30
+// June". Anywhere else, "as", "on" and a comma may begin another thought.
+pub fn is_part_of_date(tokens: [Token], at: Int) -> Bool {
+  rest = tokens[at + 1..]
+  match tokens[at].text {
+    "as" => meaning_at(rest, 0) is :of or rest.first()?.text == "at"
+    "on" => has_month(rest[..min(5, rest.size)]) and begins_with_period(rest)
+    "," => rest.first() is some(next) and is_year(next) and has_its_year(tokens, at)
+    else => false
+  }
+}
+
+// With no day, the year may begin a name, as in "…in June, 2027 guidance rose".
+fn has_its_year(tokens: [Token], comma: Int) -> Bool {
+  date = tokens[max(comma - 4, 0)..comma]
+  has_day = date.any(token => not token.is_figure() and token.text.to_int() is some(1..=31))
+  has_month(date) and (has_day or meaning_at(tokens, comma + 2) is :from | :to | :comma | :versus)
+}
+
+fn has_month(tokens: [Token]) -> Bool { tokens.any(token => months.has(token.text)) }
+
+fn is_year(token: Token) -> Bool {
+  not token.is_figure() and token.text.size == 4 and token.text.to_int() is not none
 }
 
 // As in "June", "last year", "2025" and "FY25".

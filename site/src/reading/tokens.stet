@@ -17,10 +17,15 @@ pub fn Token.is_verb(self) -> Bool { @meaning is :direction(wording) and wording
 // Past either end, it's as if a sentence had ended.
 pub fn meaning_at(tokens: [Token], at: Int) -> Meaning { tokens.get(at)?.meaning else :stop }
 
-pub const calendar_words = word_set("""
+const month_names = """
   january february march april may june july august september october november december
-  jan feb mar apr jun jul aug sep sept oct nov dec week weeks month months quarter quarters year years
-  """)
+  jan feb mar apr jun jul aug sep sept oct nov dec
+  """
+
+pub const months = word_set(month_names)
+
+pub const calendar_words =
+  word_set("{month_names} week weeks month months quarter quarters year years")
 
 pub fn tokens_of(text: Str) -> List<Token> {
   pieces = unwrapped(pieces_of(text), text)

@@ -71,3 +71,10 @@ test "a move is read the same with any dates as with none" (
   expect (text, levels(text)) == (text, [from, to])
   expect (text, outcomes(text)) == (text, outcomes(plain))
 }
+
+test "a year that begins a name, or a month in a reason, is no date" {
+  expect levels("Cash rose to $10.0m in June, 2026 from $12.0m.") == ["$12.0m", "$10.0m"]
+  expect outcomes("Cash rose to $10.0m in June, 2027 notes having been repaid from $12.0m.")
+    == [:unchecked]
+  expect outcomes("Cash rose to $10.0m from $9.0m on June sales up 3%.") == [:agrees, :unchecked]
+}
