@@ -1,5 +1,5 @@
 // Amounts that follow a move, and that the page gave no part.
-import ./better_or_worse { outcomes }
+import ./better_or_worse { Tenths, millions, outcomes, pick }
 import ./check { checks_in }
 import ./explanation { explanation, headline }
 
@@ -41,4 +41,36 @@ test "it still adds up beside a figure that can't be its start" {
 test "a warning stays a warning" {
   expect outcomes("Revenue rose $0.5m, or 40%, to $4.1m from a restated $3.6m.")
     == [:flagged(:percent)]
+}
+
+const links = """
+  _from|, from|_versus|, compared with|, down from|, against|, which compares with|_(|, but below|;|
+  _—|_in Europe and Asia from|_in Europe, Asia, and Africa, from|_after tax from|_as reported from|
+  _on a reported basis from|_as of June 30, 2026 from|_through June 30 from|_excluding FX from|
+  , net of rebates, from|_when compared with|, and was short of|, or $0.41 per share, from
+  """
+
+const unknown_words = """
+  a restated|Q2's|an unusually strong|what had been|2025 restated:|the previously reported|
+  last year's result of|a base of|that quarter's|December 31, 2025's
+  """
+
+test "however its start is worded, a fall is flagged or has that amount named" (
+  picks: [u8; 3],
+  end: Tenths,
+  gap: Tenths,
+) {
+  // Its other figures agree on a rise from half of the end.
+  (to, by) = (millions(2 * end), millions(end))
+  digits = millions(2 * end + gap).replace("$", "").replace("m", "")
+  start = pick("$Nm|Nm|N million|USD N million|€Nm|$N-999.9m|₹N crore|$N0,0|N dollars", picks[0])
+    .replace("N", digits)
+  ending = "{pick(links, picks[1]).replace("_", " ")} {pick(unknown_words, picks[2])} {start}"
+  text = each(
+    "Revenue rose {by}, or 100%, to {to}{ending}.",
+    "Revenue was {to}, up {by}, or 100%{ending} for the group.",
+    "Revenue rose {by} to {to}{ending}, driven by {by} from price.",
+  )
+  is_flagged = outcomes(text)[0] is :flagged(_)
+  expect (text, is_flagged or is_unchecked_for(text, start)) == (text, true)
 }
