@@ -120,7 +120,9 @@ fn Causes.doubt_signs(edit self, move: Direction?, text: Str) {
 // Words such as "driven by", so long as nothing else has been said since the clause. With no such
 // words, as in "…, as pricing added $0.3m", the list starts where the clause ends.
 fn cue_after(clause: Clause, tokens: [Token]) -> Int? {
+  // The colon in "(prior year: $4.6m)" begins no list.
   if meaning_at(tokens, clause.next) is :colon
+      and tokens.get(clause.next + 2)?.text != ")"
       and meaning_at(tokens, clause.next + 1) is not :because | :partly {
     return clause.next
   }

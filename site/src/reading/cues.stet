@@ -191,7 +191,7 @@ pub fn is_for_others(tokens: [Token], at: Int) -> Bool {
 pub fn is_per_share(figure: Figure, tokens: [Token]) -> Bool {
   next = tokens.find_where(token => token.span.start >= figure.span.end) else return false
   noun = tokens[next + 1..].first_where(
-    token => token.text is not "basic" | "fully" | "diluted" | "common" | "ordinary"
+    token => token.text is not "basic" | "and" | "fully" | "diluted" | "common" | "ordinary"
   )
   tokens[next].text is "per" | "a" | "/" and noun?.text == "share"
 }

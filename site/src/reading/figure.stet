@@ -67,6 +67,8 @@ pub fn Figure.size(self, zeros: Zeros) -> Rounded {
   size
 }
 
+pub fn Figure.has_scale_word(self) -> Bool { @scale is :thousand | :million | :billion | :trillion }
+
 // Cents have no currency of their own, so they go with any.
 pub fn Figure.is_like(self, other: Figure) -> Bool {
   @unit == other.unit and (@currency == other.currency or @currency == "" or other.currency == "")

@@ -23,7 +23,7 @@ fn is_fraction(pieces: [Piece], at: Int) -> Bool {
     or (text_at(pieces, at) is "1" | "2" | "3" and text_at(pieces, at + 1) == "/")
 }
 
-fn is_multiplier(word: Str) -> Bool {
+pub fn is_multiplier(word: Str) -> Bool {
   word is "hundred" | "thousand" | "million" | "billion" | "lakh" | "lakhs" | "crore" | "crores"
 }
 

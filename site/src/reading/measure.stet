@@ -210,7 +210,7 @@ pub fn is_noun(token: Token) -> Bool {
 }
 
 // Whether this begins a phrase about the move, such as "in Q3" or "despite higher costs".
-fn is_preposition(token: Token, text: Str) -> Bool {
+pub fn is_preposition(token: Token, text: Str) -> Bool {
   if is_joined(token, text) { return false }
   is_qualifier(token, text)
     or token.meaning is :to | :by | :versus | :because | :including | :offset

@@ -8,6 +8,7 @@ import ./clauses { Clause, clauses_of }
 import ./endings { may_run_on, plainly_begins }
 import ./measure { measures_of }
 import ./recaps { recap_in }
+import ./skipped { note_skipped }
 import ./span { Span }
 import ./statement { Statement, statement_of }
 import ./ties { keep_names_whole, sequels_in, tie }
@@ -147,6 +148,7 @@ pub fn statements_in(passage: Str) -> List<Statement> {
     }
   }
 
+  note_skipped(edit statements, tokens, passage)
   statements
 }
 

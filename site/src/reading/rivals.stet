@@ -42,7 +42,7 @@ fn has_reason_as_subject(sentence: [Token], at: Int) -> Bool {
 }
 
 // Inside a subject such as "profit after tax" or "return on sales", most of these give no reason.
-fn starts_reason(sentence: [Token], at: Int, follows_move: Bool) -> Bool {
+pub fn starts_reason(sentence: [Token], at: Int, follows_move: Bool) -> Bool {
   (token, rest) = (sentence[at], sentence[at + 1..])
   if token.meaning is :because or token.text is "drove" | "pushed" | "took" | "brought" {
     return true

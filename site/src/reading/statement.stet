@@ -19,7 +19,8 @@ pub type Role = start | end | change | percent | repeat(Int) | cause(Int)
 // that move. If its start was given the end's scale word, `bare_start` is that start as it stands.
 // One `is_about_revenue` if its deciding word is revenue or sales. One that `has_unread_verb` has a
 // word only from the sentence that explains it. Its `repeats` give its change or its percentage
-// again, in a later sentence.
+// again, in a later sentence. If it lacks a start or an end, `skipped` is an amount after it that
+// was given no part.
 pub data Statement {
   span: Span,
   subject: Text,
@@ -37,6 +38,7 @@ pub data Statement {
   says_to: Bool = false,
   is_about_revenue: Bool = false,
   has_unread_verb: Bool = false,
+  skipped: Span? = none,
 }
 
 pub spec fn figure_in(statement: Statement, role: Role) -> Figure? {
@@ -140,9 +142,7 @@ pub fn Statement.explain(edit self, causes: Causes) {
 
 // In "Profit rose $0.05 per share to $4.6m", the change isn't that of the other figures.
 pub fn Statement.drop_moves_per_share(edit self, tokens: [Token]) {
-  has_scale_word =
-    @figures().any(((_, figure)) => figure.scale is :thousand | :million | :billion | :trillion)
-  if not has_scale_word { return }
+  if not @figures().any(((_, figure)) => figure.has_scale_word()) { return }
   if @change is some(change) and is_per_share(change, tokens) { @change = none }
   if @percent is some(percent) and is_per_share(percent, tokens) { @percent = none }
   kept = [@change, @percent].filter_map(figure => figure)

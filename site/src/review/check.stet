@@ -118,6 +118,9 @@ fn check_of(statement: Statement, zeros: Zeros) -> Check {
     }) and (not statement.words.is_empty() or not has_only_unsigned_moves(statement))
   }
 
+  // Nor does it add up beside a skipped amount, which may be the start or the end that it lacks.
+  claim if statement.skipped is not none { result.outcome is not :agrees }
+
   facts = fairest(readings_of(statement, zeros))
   verdict = judge(facts)
 
@@ -250,7 +253,7 @@ fn outcome_of(statement: Statement, facts: Facts, verdict: Verdict, is_excused: 
     return :word_unchecked
   }
 
-  if has_cross_check(facts) { :agrees } else { :unchecked }
+  if has_cross_check(facts) and statement.skipped is none { :agrees } else { :unchecked }
 }
 
 // Percent and points are taken to be confused if the same number fits as the other one.

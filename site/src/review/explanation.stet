@@ -34,8 +34,8 @@ pub fn explanation(check: Check, text: Str) -> Text {
     :doubt(_) => "{quoted(check, :percent, text)} is just possible as a relative change, but it’s also the gap in percentage points."
     :scale_unclear => "Whether this is true depends on whether {quoted(check, :start, text)} and {quoted(check, :end, text)} share a scale word. Writing both in the same way would settle it."
     :agrees => agreement(check, text)
-    :word_unchecked => "The figures agree, but the word wasn’t checked. The page can’t tell which way {unclear_way(check)}."
-    :unchecked => what_is_missing(check)
+    :word_unchecked => "The figures agree, but the word wasn’t checked. The page can’t tell which way {unclear_way(check)}.{note_on_skipped(check, text)}"
+    :unchecked => "{what_is_missing(check)}{note_on_skipped(check, text)}"
   }
 
   "{main}{note_on_causes(check)}"
@@ -129,6 +129,11 @@ fn what_is_missing(check: Check) -> Text {
   }
 
   "Found {missing} to check this against.{hint}"
+}
+
+fn note_on_skipped(check: Check, text: Str) -> Text {
+  amount = check.statement.skipped else return ""
+  " The page couldn’t tell what part “{amount.text_in(text)}” plays."
 }
 
 fn note_on_causes(check: Check) -> Str {

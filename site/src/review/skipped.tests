@@ -68,9 +68,49 @@ test "however its start is worded, a fall is flagged or has that amount named" (
   ending = "{pick(links, picks[1]).replace("_", " ")} {pick(unknown_words, picks[2])} {start}"
   text = each(
     "Revenue rose {by}, or 100%, to {to}{ending}.",
-    "Revenue was {to}, up {by}, or 100%{ending} for the group.",
+    "Revenue was {to}, up {by}, or 100%{ending} for the year.",
     "Revenue rose {by} to {to}{ending}, driven by {by} from price.",
   )
   is_flagged = outcomes(text)[0] is :flagged(_)
   expect (text, is_flagged or is_unchecked_for(text, start)) == (text, true)
+}
+
+test "the amount is named wherever in the move it stands, and however it's written" {
+  (text, amount) = each(
+    ("Revenue rose to $4.1m from a restated $4.6m.", "$4.6m"),
+    ("Revenue rose from a restated $4.6m to $4.1m, an increase of $0.5m, or 14%.", "$4.6m"),
+    ("Revenue rose $0.5m, or 11%, from $4.6m to an estimated $4.1m.", "$4.1m"),
+    ("Revenue was $4.1m. The increase of $0.5m, or 14%, was from a restated $4.6m.", "$4.6m"),
+    ("EPS rose $0.05, or 14%, to $0.41 from a restated $0.46 per share.", "$0.46"),
+    ("Backlog improved $0.5m, or 14%, to $4.1m from a restated $4.6m.", "$4.6m"),
+    ("{move} from a restated $4.6m for the group.", "$4.6m"),
+    ("{move} (prior year: $4.6m), driven by $0.3m from price and strong demand.", "$4.6m"),
+    ("{move}, up on Q2's $4.6m.", "$4.6m"),
+    ("{move} from €4.6m.", "€4.6m"),
+    ("{move} from ₩4,600.", "₩4,600"),
+    ("{move} from twenty million.", "twenty million"),
+  )
+  expect is_unchecked_for(text, amount)
+}
+
+test "an amount doesn't count if it's tinted or left out, or follows a reason or a new subject" {
+  ending = each(
+    ", down from $4.8m last quarter",
+    ", or 10% of group sales of $41.0m",
+    ": price $0.3m, mix $0.2m, total $0.5m",
+    " ($0.41 per basic and diluted share)",
+    ", compared with a budget of $4.6m",
+    " (net of $1.0m of rebates)",
+    " (see Form 10-K)",
+    " on a $2.0m contract",
+    " in Q3 with $2.0m from Europe",
+    " despite a $1.0m charge",
+    " after a $1.0m refund",
+    " in 2026 and we signed a $2.0m contract and a $1.0m lease",
+    ", while costs stayed at $3.0m",
+    ", and costs of $3.0m were as planned",
+    ", and in Europe costs were $3.0m, versus a restated $2.9m",
+    ". This was before a $1.0m refund",
+  )
+  expect outcomes("{move}{ending}.")[0] == :agrees
 }

@@ -116,9 +116,11 @@ pub view AsideButton(index: Int, is_aside: Bool) {
   }
 }
 
-// Its word or its causes are tinted as if they'd been checked, so the card always says otherwise.
+// Its word, its figures or its causes are tinted as if they'd been checked, so the card always says
+// otherwise.
 fn is_partly_checked(finding: Finding) -> Bool {
   finding.check.outcome == :word_unchecked
+    or finding.check.statement.skipped is not none
     or finding.check.statement.listed().size > finding.check.facts.causes.size
 }
 
