@@ -1,5 +1,5 @@
 // A loss with words that say what kind it is.
-import ./better_or_worse { first_fix, outcomes }
+import ./better_or_worse { Tenths, first_fix, millions, outcomes, pick }
 
 test "a move from a profit to a loss of some kind isn't a rise" {
   text = each(
@@ -23,4 +23,43 @@ test "a true move adds up, and a reserve for losses is no loss" {
     "Provisions rose to a $2.0m loan loss reserve from $1.0m.",
   )
   expect outcomes(text) == [:agrees]
+}
+
+const kinds = """
+  net|operating|pre-tax|pretax|after-tax|before-tax|per share|per-share|per diluted share|a share|gross|
+  net operating|adjusted EBITDA|non-GAAP|underlying|statutory|total comprehensive|trading|quarterly|
+  third-quarter|mark-to-market|one-off|Nordic shipping
+  """
+
+data Result { size: Tenths, is_loss: Bool, kind: u8 }
+
+fn Result.tenths(self) -> Int {
+  if @is_loss { -@size } else { @size }
+}
+
+fn Result.written(self, form: Str) -> Text {
+  form
+    .replace("<N>", millions(@size))
+    .replace("<K>", pick(kinds, @kind))
+    .replace("<R>", if @is_loss { "loss" } else { "profit" })
+}
+
+test "whatever kind a loss or a profit is, just the true word adds up" (
+  start: Result,
+  end: Result,
+) {
+  // Rounding could excuse the wrong word for a smaller move.
+  if (end.tenths() - start.tenths()).abs() < 2 { return }
+  form = each(
+    "a <N> <K> <R>",
+    "an operating <R> of <N>",
+    "a pre-tax <R> of <N>",
+    "a <R> per share of <N>",
+    "a <R> before tax of <N>",
+  )
+  (rise, fall) = each(("rose", "fell"), ("improved", "worsened"))
+  (right, wrong) = if end.tenths() > start.tenths() { (rise, fall) } else { (fall, rise) }
+  move = "to {end.written(form)} from {start.written(form)}."
+  expect (move, outcomes("Earnings {right} {move}")) == (move, [:agrees])
+  expect (move, outcomes("Earnings {wrong} {move}")) == (move, [:flagged(:direction)])
 }
