@@ -4,6 +4,7 @@
 // on about the same move, as ", up from $4.1m" does and ", down 2% on last quarter" doesn't.
 import ./cues { Part, is_called_loss, is_called_result, is_for_others, part_of, wording_at }
 import ./figure { Figure }
+import ./kinds { is_after_tax }
 import ./measure { measure_of }
 import ./periods { is_part_of_date, is_period_word, may_qualify_period }
 import ./span { Span }
@@ -138,7 +139,7 @@ fn Clause.absorb(edit self, phrase: Clause) {
 
 fn starts_phrase(tokens: [Token], at: Int, phrase: Clause) -> Bool {
   match tokens[at].meaning {
-    _ if is_part_of_date(tokens, at) => false
+    _ if is_part_of_date(tokens, at) or is_after_tax(tokens, at) => false
     :comma | :colon | :joiner | :aside => true
     :versus => meaning_at(tokens, at - 1) is not :direction(_)
     :direction(wording) => phrase.has_figure

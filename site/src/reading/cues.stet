@@ -1,6 +1,7 @@
 // Works out what part a figure or a direction word plays, from the words around it. Whatever is in
 // doubt gets no part, since a wrong guess would flag a sentence that's true.
 import ./figure { Figure }
+import ./kinds { result_phrase_before, sign_word_after, sign_word_before }
 import ./periods { begins_with_period }
 import ./tokens { Token, meaning_at }
 import ./vocabulary { Meaning, Wording, transitive_verbs }
@@ -70,7 +71,8 @@ fn transitive_at(tokens: [Token], at: Int) -> Wording? {
   if has_object and leads_to_figure { wording } else { none }
 }
 
-// Whether the figure is called a loss, as in "a net loss of $2m", or a profit, or neither.
+// Whether the figure is called a loss, as in "a net loss of $2m" and "a $2m net loss", or a profit,
+// or neither.
 pub fn is_called_loss(tokens: [Token], at: Int) -> Bool? {
   sign_word(tokens, at).map(token => token.meaning is :loss)
 }
@@ -81,12 +83,15 @@ pub fn is_called_result(tokens: [Token], at: Int) -> Bool {
 }
 
 fn sign_word(tokens: [Token], at: Int) -> Token? {
-  around = tokens[cue_before(tokens, at) + 1..min(at + 2, tokens.size)]
-  around.first_where(token => token.meaning is :loss | :profit)
+  lead = tokens[cue_before(tokens, at) + 1..at]
+  lead.first_where(token => token.meaning is :loss | :profit)
+    else sign_word_before(tokens, at)
+    else try sign_word_after(tokens, at)
 }
 
 // Looks back past words that change nothing, as in "to a record" and "from last year's loss of".
 fn cue_before(tokens: [Token], at: Int) -> Int {
+  if result_phrase_before(tokens, at) is some(article) { return article - 1 }
   var cue = at - 1
   if meaning_at(tokens, cue) is :of and meaning_at(tokens, cue - 1) is not :other { cue -= 1 }
   while meaning_at(tokens, cue) is :filler | :basis(_) | :loss | :profit { cue -= 1 }

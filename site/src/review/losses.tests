@@ -28,7 +28,7 @@ test "a true move adds up, and a reserve for losses is no loss" {
 const kinds = """
   net|operating|pre-tax|pretax|after-tax|before-tax|per share|per-share|per diluted share|a share|gross|
   net operating|adjusted EBITDA|non-GAAP|underlying|statutory|total comprehensive|trading|quarterly|
-  third-quarter|mark-to-market|one-off|Nordic shipping
+  third-quarter|mark-to-market|one-off|(pre-tax)|Nordic shipping
   """
 
 data Result { size: Tenths, is_loss: Bool, kind: u8 }
@@ -62,4 +62,25 @@ test "whatever kind a loss or a profit is, just the true word adds up" (
   move = "to {end.written(form)} from {start.written(form)}."
   expect (move, outcomes("Earnings {right} {move}")) == (move, [:agrees])
   expect (move, outcomes("Earnings {wrong} {move}")) == (move, [:flagged(:direction)])
+}
+
+test "a loss that's named some way before its figure is a loss too" {
+  loss = each("a loss per share", "a loss from continuing operations", "a loss after tax")
+  expect outcomes("EPS was {loss} of $0.20, up from $0.10.") == [:flagged(:direction)]
+  expect outcomes("Earnings per share were $0.10, against net loss per share of $0.20, down 50%.")
+    == [:flagged(:direction)]
+}
+
+test "a loss that only stands near a figure isn't that figure" {
+  ending = each(
+    " before credit losses",
+    " amid heavy losses",
+    " yet losses persisted",
+    " reducing net losses",
+    " (operating loss unknown)",
+    " of net operating losses",
+    " net operating loss carryforward",
+    "\nnet loss was steady",
+  )
+  expect outcomes("The balance fell to $4.1m from $4.6m{ending}.") == [:agrees]
 }
