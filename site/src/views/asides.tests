@@ -209,3 +209,33 @@ test "in a long draft, every copy stays aside as it's typed in" {
   expect tab.value("Commentary").ends_with("{headcount} now")
   expect tally(tab) == ["60 warnings", "60 add up · 61 set aside"]
 }
+
+fn press_keys(tab: BrowserTab, words: Str) {
+  for key in words.chars {
+    tab.press(match key {
+      ' ' => "space"
+      '\n' => "enter"
+      else => "{key}"
+    })
+  }
+}
+
+test "a new sentence that's typed in front of one that's aside has its own warning" {
+  set_time_limit(120s)
+  opening = "Revenue was $100.0m. Gross profit was $40.0m.\n\n"
+  cloud = "We had cloud revenue of $30.0m, with a gross margin of 70%."
+  typed = "Gross margin was 70%." + each(" ", "\n\n")
+  tab = open_tab("/")
+  tab.type("Commentary", opening + cloud)
+  set_aside(tab, 0)
+  tab.press_in("Commentary", "ctrl+end")
+  for _ in 0..cloud.size { tab.press("left") }
+  press_keys(tab, typed)
+  for _ in 0..2 {
+    expect tab.value("Commentary") == opening + typed + cloud
+    expect tally(tab) == ["1 warning", "1 set aside"] and underlined(tab) == "70%"
+    expect tab.texts(css(".headline")) == ["Share is off", "Set aside"]
+    wait(1s)
+    tab.reload()
+  }
+}
