@@ -236,3 +236,45 @@ test "through any edits, just the sentences that were set aside are" (steps: Lis
       == paragraphs.map(it => if it.is_aside { Status.aside } else { Status.flagged })
   }
 }
+
+// The words go in that many bytes at a time.
+fn Draft.insert(edit self, at: Int, words: Str, step: Int) {
+  (head, tail) = (Text(@text[..at]), Text(@text[at..]))
+  for count in 1..=words.size.ceil_div(step) {
+    @rewrite("{head}{words.first_bytes(count * step)}{tail}")
+  }
+}
+
+// In each pair, the second sentence has the first one's warning and figures.
+const look_alikes = [
+  ("We had cloud revenue of $30.0m, with a gross margin of 70%.", "Gross margin was 70%."),
+  ("Gross margin was 70%.", "Gross margin was 70%, a record."),
+  ("Headcount rose 30% to 220 from 200.", "Headcount rose 30% to 220 from 200 in Asia."),
+  ("Headcount rose 30% to 220 from 200.", "In all, headcount rose 30% to 220 from 200."),
+  ("Cash rose to $4.1m from $4.6m.", "Debt was $4.1m, up from $4.6m."),
+  ("Rent rose $2.0m, due to $0.5m from moves.", "Rent rose $2.0m, due to $0.5m from leases."),
+]
+
+const amounts = "Revenue was $100.0m. Gross profit was $40.0m.\n\n"
+
+test "a new sentence has its own warning, however it's put beside one that's aside" (
+  picks: [u8; 4],
+  is_before: Bool,
+) {
+  (aside, added) = look_alikes[picks[0] % look_alikes.size]
+  head = amounts + ["", "- "][picks[1] % 2]
+  gap = [" ", "\n", "\n\n", "\n- "][picks[2] % 4]
+  step = [1, 7, added.size, 999][picks[3] % 4]
+  var draft = all_aside(head + aside)
+  if is_before {
+    draft.insert(head.size, added + gap, step)
+  } else {
+    draft.insert(draft.text.size, gap + added, step)
+  }
+
+  for _ in 0..2 {
+    hidden = draft.warnings().map(warning => warning == "Aside")
+    expect (draft.text, hidden) == (draft.text, [not is_before, is_before])
+    draft.insert(draft.text.size, "\n", 1)
+  }
+}
