@@ -181,7 +181,7 @@ pub fn restore_caret() {
 fn current() -> Version { Version { text: @text, asides: @asides, caret: @caret } }
 
 fn edited(after: Str, caret: Int?) -> Version {
-  Version { text: after, asides: carried_over(@asides, @cards, @text, after), caret }
+  Version { text: after, asides: carried_over(@asides, @cards, @text, after, caret), caret }
 }
 
 fn show(version: Version) {

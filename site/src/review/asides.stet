@@ -3,13 +3,13 @@ import json { Json }
 import ../reading/figure { Figure }
 import ../reading/span { Span }
 import ./cards { Card }
-import ./edits { edits_between, followed }
+import ./edits { edits_up_to, followed }
 import ./findings { Status }
 import ./marks { Mark, mark_for }
 
 // What a card warns of, and where. Its `figures` each give a part and a value, whatever their
 // style. Its `spots` are where those stand, and its `place` is where its statement or its first
-// sentence does. If it's moved, it's known by its `title` and its `words`.
+// sentence does. If it's moved, it's known by its `title`, its `words` and its `offset` into those.
 pub data Warning {
   headline: Text,
   figures: List<Text>,
@@ -17,9 +17,17 @@ pub data Warning {
   words: Text,
   place: Span,
   spots: List<Span>,
+  offset: Int? = none,
+  hold: Hold = :chosen,
 }
 
 pub Warning is Json
+
+// An entry is `chosen` until the first edit. Its sentence, and each copy that the draft has by
+// then, is `followed` from there on. A later copy is held `by_words` alone, since it may be the
+// start of a new sentence.
+pub type Hold = chosen | followed | by_words
+pub Hold is Json
 
 // It's none if the card is neither flagged nor in doubt.
 fn warning_on(card: Card, text: Str) -> Warning? {
@@ -32,6 +40,8 @@ fn warning_on(card: Card, text: Str) -> Warning? {
     words: words_of(card, text),
     place: place_of(card),
     spots: figures.map(((_, figure)) => figure.span),
+    offset: offset_of(card),
+    hold: :chosen,
   }
 }
 
@@ -78,21 +88,41 @@ fn place_of(card: Card) -> Span {
   }
 }
 
+fn offset_of(card: Card) -> Int {
+  match card {
+    :statement(finding) => finding.check.statement.span.start
+    :tie(_) => card.start() - place_of(card).start
+  }
+}
+
 // Another headline, or a figure that the analyst hasn't seen there, may be a new mistake.
-fn Warning.covers(self, shown: Warning) -> Bool {
+fn Warning.covers(self, shown: Warning, text: Str) -> Bool {
   @headline == shown.headline
     and (@figures == shown.figures or shown.figures.all(figure => @figures.has(figure)))
-    and (@is_copy_of(shown) or @is_at(shown))
+    and (@is_copy_of(shown) or @is_at(shown, text))
 }
 
 fn Warning.is_copy_of(self, other: Warning) -> Bool {
-  @title == other.title and @words == other.words
+  @title == other.title and @words == other.words and (@offset is none or @offset == other.offset)
 }
 
-// Its figures hold it while its subject is retyped, and its title while its figures are.
-fn Warning.is_at(self, other: Warning) -> Bool {
-  (@place.overlaps(other.place) and @title == other.title)
-    or @spots.any(spot => other.spots.any(it => it.overlaps(spot)))
+// Its figures hold it while its subject is retyped, and its title only once they've all gone.
+fn Warning.is_at(self, other: Warning, text: Str) -> Bool {
+  @hold != :by_words
+    and (@spots.any(spot => other.has_figure_at(spot))
+      or (@place.overlaps(other.place) and @title == other.title and @has_lost_figures(text)))
+}
+
+fn Warning.has_figure_at(self, spot: Span) -> Bool { @spots.any(it => it.overlaps(spot)) }
+
+fn Warning.has_lost_figures(self, text: Str) -> Bool {
+  not @spots.any(spot => has_digit(spot, text))
+}
+
+// A spot comes from storage, so it may not fit the text.
+fn has_digit(spot: Span, text: Str) -> Bool {
+  0 <= spot.start <= spot.end <= text.size
+    and text.bytes[spot.start..spot.end].any(byte => byte.is_digit())
 }
 
 pub fn statuses_of(cards: [Card], asides: [Warning], text: Str) -> List<Status> {
@@ -122,7 +152,7 @@ fn status_of(card: Card, asides: [Warning], text: Str) -> Status {
 
   if asides.is_empty() { return card.status() }
   shown = warning_on(card, text) else return card.status()
-  if asides.any(aside => aside.covers(shown)) { :aside } else { card.status() }
+  if asides.any(aside => aside.covers(shown, text)) { :aside } else { card.status() }
 }
 
 pub fn with_aside(asides: [Warning], card: Card, text: Str) -> List<Warning> {
@@ -159,7 +189,7 @@ pub fn without_aside(asides: [Warning], card: Card, text: Str) -> List<Warning> 
   }
 
   shown = warning_on(card, text) else return asides
-  asides.filter(aside => not aside.covers(shown))
+  asides.filter(aside => not aside.covers(shown, text))
 }
 
 // They have the same words, or stand in the same part of the draft.
@@ -172,12 +202,18 @@ spec fn is_same_sentence(one: Warning, other: Warning) -> Bool {
 }
 
 // The `cards` are those of the text `before` it was edited.
-pub fn carried_over(asides: [Warning], cards: [Card], before: Str, after: Str) -> List<Warning> {
+pub fn carried_over(
+  asides: [Warning],
+  cards: [Card],
+  before: Str,
+  after: Str,
+  caret: Int?,
+) -> List<Warning> {
   // No edit adds to the warnings or the figures that were set aside.
   claim every entry in result { is_among(entry, asides) }
 
   if asides.is_empty() { return [] }
-  edits = edits_between(before, after)
+  edits = edits_up_to(caret else after.size, before, after)
   refreshed(asides, cards, before).map(aside => Warning {
     ..aside,
     place: followed(aside.place, edits),
@@ -199,15 +235,38 @@ fn refreshed(asides: [Warning], cards: [Card], text: Str) -> List<Warning> {
   var present = List<Warning>(), replaced = Set<Int>()
   for card in cards {
     shown = warning_on(card, text) else continue
-    own = asides.find_where(aside => aside.covers(shown) and aside.is_at(shown))
-    index = own else asides.find_where(aside => aside.covers(shown)) else continue
-    present.push(Warning { ..shown, figures: asides[index].figures })
-    replaced.add(index)
+    own = asides.find_where(aside => aside.covers(shown, text) and aside.is_at(shown, text))
+    index = own else asides.find_where(aside => aside.covers(shown, text)) else continue
+    aside = asides[index]
+    is_followed = own is not none
+      or aside.hold == :chosen
+      or (aside.hold == :followed and aside.has_lost_figures(text))
+    present.push(Warning {
+      ..shown,
+      figures: aside.figures,
+      spots: if own is not none and aside.is_split_by(shown, text) {
+        aside.spots
+      } else {
+        shown.spots
+      },
+      hold: if is_followed { :followed } else { :by_words },
+    })
+
+    if is_followed { replaced.add(index) }
   }
 
   for index, aside in asides {
-    if not replaced.has(index) { present.push(aside) }
+    if not replaced.has(index) and aside.hold != :by_words {
+      present.push(Warning { ..aside, hold: :followed })
+    }
   }
 
-  present
+  // A sentence that's moved then finds its own entry before that of a copy.
+  present.sorted_by(entry => entry.hold == :by_words)
+}
+
+// A card that has only some of its figures may have the rest from a sentence that's half typed.
+fn Warning.is_split_by(self, shown: Warning, text: Str) -> Bool {
+  @spots != shown.spots
+    and @spots.any(spot => has_digit(spot, text) and not shown.has_figure_at(spot))
 }

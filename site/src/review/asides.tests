@@ -25,8 +25,8 @@ fn Draft.bring_back(edit self, index: Int) {
   @asides = without_aside(@asides, @cards()[index], @text)
 }
 
-fn Draft.rewrite(edit self, text: Str) {
-  @asides = carried_over(@asides, @cards(), @text, text)
+fn Draft.rewrite(edit self, text: Str, caret: Int? = none) {
+  @asides = carried_over(@asides, @cards(), @text, text, caret)
   @text = text
 }
 
@@ -34,8 +34,13 @@ fn Draft.rewrite(edit self, text: Str) {
 fn Draft.retype(edit self, old_words: Str, new_words: Str) {
   at = @text.find_bytes(old_words) else panic("they're in the draft")
   (head, tail) = (Text(@text[..at]), Text(@text[at + old_words.size..]))
-  for size in reverse 0..old_words.size { @rewrite("{head}{old_words[..size]}{tail}") }
-  for size in 1..=new_words.size { @rewrite("{head}{new_words[..size]}{tail}") }
+  for size in reverse 0..old_words.size {
+    @rewrite("{head}{old_words[..size]}{tail}", caret: at + size)
+  }
+
+  for size in 1..=new_words.size {
+    @rewrite("{head}{new_words[..size]}{tail}", caret: at + size)
+  }
 }
 
 // Makes the change either a key at a time or all at once.
@@ -241,7 +246,8 @@ test "through any edits, just the sentences that were set aside are" (steps: Lis
 fn Draft.insert(edit self, at: Int, words: Str, step: Int) {
   (head, tail) = (Text(@text[..at]), Text(@text[at..]))
   for count in 1..=words.size.ceil_div(step) {
-    @rewrite("{head}{words.first_bytes(count * step)}{tail}")
+    typed = words.first_bytes(count * step)
+    @rewrite("{head}{typed}{tail}", caret: at + typed.size)
   }
 }
 
@@ -277,4 +283,33 @@ test "a new sentence has its own warning, however it's put beside one that's asi
     expect (draft.text, hidden) == (draft.text, [not is_before, is_before])
     draft.insert(draft.text.size, "\n", 1)
   }
+}
+
+test "so has one that's typed beside a sentence that has since lost its warning" {
+  (aside, added) = look_alikes[0]
+  var draft = all_aside(amounts + aside)
+  draft.retype(", with a gross margin of 70%", each("", ", with a gross margin of 40%"))
+  draft.insert(amounts.size, "{added} ", 1)
+  expect draft.warnings() == ["Share is off"]
+}
+
+test "so has a second mistake in the same sentence" {
+  var draft = all_aside("{amounts}Gross margin was 70%.")
+  draft.insert(draft.text.size - 1, ", and gross margin was 70%", 1)
+  draft.insert(0, "\n", 1)
+  expect draft.warnings() == ["Aside", "Share is off"]
+}
+
+test "a later copy is aside until it's reworded, unless it has taken the first one's place" {
+  var draft = all_aside(expenses)
+  draft.insert(expenses.size, "\n\n{expenses}", each(1, 999))
+  var moved = copy draft
+  draft.retype("reflecting", "due to")
+  expect draft.warnings() == ["Aside", "Aside"]
+  draft.retype("reflecting", "driven by")
+  expect draft.warnings() == ["Aside", "Causes miss the total"]
+  moved.insert(moved.text.size, "\n", 1)
+  moved.rewrite("{expenses}\n", caret: 0)
+  moved.retype("reflecting", "driven by")
+  expect (moved.warnings(), moved.asides.size) == (["Aside"], 1)
 }

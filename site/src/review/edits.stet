@@ -5,9 +5,17 @@ import ../reading/span { Span }
 // The words that were at `before` gave way to those at `after`. Either may be empty.
 pub data Edit { before: Span, after: Span }
 
+// The text alone can't say whether a like sentence went before another or inside it. But typing and
+// pasting leave the caret at the end of what's new.
+pub fn edits_up_to(caret: Int, before: Str, after: Str) -> List<Edit> {
+  head = after.first_bytes(caret)
+  earlier = before.strip_suffix(after[head.size..]) else return edits_between(before, after)
+  edits_between(earlier, head)
+}
+
 // Whole sentences are matched first, so that a new one isn't taken for an old one that it
 // resembles. What's between those is compared by its words.
-pub fn edits_between(before: Str, after: Str) -> List<Edit> {
+fn edits_between(before: Str, after: Str) -> List<Edit> {
   (earlier, later) = (sentences_in(before), sentences_in(after))
   kept =
     kept_between(earlier.map(span => span.text_in(before)), later.map(span => span.text_in(after)))
