@@ -313,3 +313,17 @@ test "a later copy is aside until it's reworded, unless it has taken the first o
   moved.retype("reflecting", "driven by")
   expect (moved.warnings(), moved.asides.size) == (["Aside"], 1)
 }
+
+const flat = "Revenue was flat at $10.0m, compared with $10.2m."
+
+test "a card comes back with a word for another direction, but not with one for the same" {
+  (text, old_words, new_words, warning) = each(
+    (flat, "was flat at", "rose to", "Wrong direction"),
+    (flat, "flat", "unchanged", "Aside"),
+    ("Tax expense worsened to $4.0m from $6.0m.", "worsened", "rose", "Wrong direction"),
+    ("Headcount rose 30% to 220 from 200.", "rose", "grew", "Aside"),
+  )
+  var draft = all_aside(text)
+  draft.change(old_words, new_words, each(true, false))
+  expect draft.warnings() == [warning]
+}
