@@ -1,3 +1,4 @@
+import ./better_or_worse { pick }
 import ./cards { cards_in }
 import ./findings { findings_in }
 import ./tie_out { tie_out_of }
@@ -326,4 +327,34 @@ test "a card comes back with a word for another direction, but not with one for 
   var draft = all_aside(text)
   draft.change(old_words, new_words, each(true, false))
   expect draft.warnings() == [warning]
+}
+
+// Each row's words say one thing: up, down, flat, better, worse, or nothing.
+const sayings = [
+  "rose|grew|Increased|was up|widened",
+  "fell|declined|was down|narrowed",
+  "was flat|was unchanged",
+  "improved|recovered|strengthened",
+  "worsened|deteriorated|weakened",
+  "changed|moved",
+]
+
+test "a card stays aside just when its warning is the same, and its word says nothing new" (
+  picks: [u8; 2],
+  first: u8,
+  second: u8,
+) {
+  (was, now) = (first % sayings.size, second % sayings.size)
+  template = each(
+    "Sales <> 50% to $5m from $5m.",
+    "Costs <> 50% to $4.0m from $6.0m.",
+    "Backlog <> 30% to 220 from 200.",
+    "Net loss <> $9.0m to a profit of $1.0m from a loss of $2.0m.",
+  )
+  (old_word, new_word) = (pick(sayings[was], picks[0]), pick(sayings[now], picks[1]))
+  var draft = all_aside(template.replace("<>", old_word))
+  warning = draft.cards()[0].headline()
+  draft.change(old_word, new_word, each(true, false))
+  stays = draft.cards()[0].headline() == warning and (now == was or now == sayings.size - 1)
+  expect (old_word, draft.text, draft.warnings() == ["Aside"]) == (old_word, draft.text, stays)
 }
