@@ -5,7 +5,7 @@ import extra/undo { History }
 import ./examples
 import ./reading/figure { Zeros }
 import ./reading/span { Span }
-import ./review/asides { Warning, carried_over, statuses_of, with_aside, without_aside }
+import ./review/asides { Warning, carried_over, statuses_of, up_to_date, with_aside, without_aside }
 import ./review/cards { Card, card_at, cards_in }
 import ./review/findings { findings_in }
 import ./review/replacement { Replacement }
@@ -29,7 +29,7 @@ Saved is Json
 live saved = storage.slot("draft", Saved {}, area: :unsent, on.outside_change: forget_history())
 pub live text = @saved.value.text
 pub live zeros = @saved.value.zeros
-live asides = @saved.value.asides
+live asides = @saved.value.asides.map(aside => up_to_date(aside, @zeros))
 
 // Where the analyst is in the text. Until they go somewhere, the first warning is selected.
 var caret: Int? = none

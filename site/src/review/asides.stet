@@ -1,18 +1,22 @@
 // The warnings that the analyst has set aside, and how each card stands once they're allowed for.
 import json { Json }
-import ../reading/figure { Figure }
+import ../reading/figure { Figure, Zeros }
 import ../reading/span { Span }
-import ./cards { Card }
+import ./cards { Card, cards_in }
 import ./edits { edits_up_to, followed }
-import ./findings { Status }
+import ./findings { Status, findings_in }
 import ./marks { Mark, mark_for }
+import ./senses { Sense, senses_of }
+import ./tie_out { tie_out_of }
 
 // What a card warns of, and where. Its `figures` each give a part and a value, whatever their
-// style. Its `spots` are where those stand, and its `place` is where its statement or its first
-// sentence does. If it's moved, it's known by its `title`, its `words` and its `offset` into those.
+// style, and its `senses` are what its words say. Its `spots` are where its figures stand, and its
+// `place` is where its statement or its first sentence does. If it's moved, it's known by its
+// `title`, its `words` and its `offset` into those.
 pub data Warning {
   headline: Text,
   figures: List<Text>,
+  senses: List<Sense>? = none,
   title: Text,
   words: Text,
   place: Span,
@@ -36,6 +40,7 @@ fn warning_on(card: Card, text: Str) -> Warning? {
   Warning {
     headline: card.headline(),
     figures: figures.map(((mark, figure)) => described(mark, figure)),
+    senses: senses_of(card),
     title: card.title(),
     words: words_of(card, text),
     place: place_of(card),
@@ -95,12 +100,16 @@ fn offset_of(card: Card) -> Int {
   }
 }
 
-// Another headline, or a figure that the analyst hasn't seen there, may be a new mistake.
+// Another headline, or a figure or a direction that the analyst hasn't seen there, may be a new
+// mistake.
 fn Warning.covers(self, shown: Warning, text: Str) -> Bool {
   @headline == shown.headline
     and (@figures == shown.figures or shown.figures.all(figure => @figures.has(figure)))
+    and (shown.senses else []).all(sense => @says(sense))
     and (@is_copy_of(shown) or @is_at(shown, text))
 }
+
+fn Warning.says(self, sense: Sense) -> Bool { @senses is some(senses) and senses.has(sense) }
 
 fn Warning.is_copy_of(self, other: Warning) -> Bool {
   @title == other.title and @words == other.words and (@offset is none or @offset == other.offset)
@@ -142,10 +151,11 @@ fn status_of(card: Card, asides: [Warning], text: Str) -> Status {
   // A card keeps its verdict, unless that's a warning or a doubt and is set aside.
   claim result == card.status() or (result == :aside and card.status() is :flagged | :doubt)
 
-  // No kind of warning, and no figure, is hidden unless it was set aside.
+  // No kind of warning, no figure and no direction is hidden unless it was set aside.
   claim if result == :aside {
     any aside in asides {
       aside.headline == card.headline()
+        and (every sense in senses_of(card) { aside.senses is some(senses) and senses.has(sense) })
         and every (mark, figure) in figures_of(card) { aside.figures.has(described(mark, figure)) }
     }
   }
@@ -209,7 +219,7 @@ pub fn carried_over(
   after: Str,
   caret: Int?,
 ) -> List<Warning> {
-  // No edit adds to the warnings or the figures that were set aside.
+  // No edit adds to the warnings, the figures or the directions that were set aside.
   claim every entry in result { is_among(entry, asides) }
 
   if asides.is_empty() { return [] }
@@ -223,7 +233,9 @@ pub fn carried_over(
 
 spec fn is_among(entry: Warning, asides: [Warning]) -> Bool {
   any aside in asides {
-    aside.headline == entry.headline and aside.figures == entry.figures
+    aside.headline == entry.headline
+      and aside.figures == entry.figures
+      and aside.senses == entry.senses
   }
 }
 
@@ -244,6 +256,7 @@ fn refreshed(asides: [Warning], cards: [Card], text: Str) -> List<Warning> {
     present.push(Warning {
       ..shown,
       figures: aside.figures,
+      senses: aside.senses,
       spots: if own is not none and aside.is_split_by(shown, text) {
         aside.spots
       } else {
@@ -269,4 +282,29 @@ fn refreshed(asides: [Warning], cards: [Card], text: Str) -> List<Warning> {
 fn Warning.is_split_by(self, shown: Warning, text: Str) -> Bool {
   @spots != shown.spots
     and @spots.any(spot => has_digit(spot, text) and not shown.has_figure_at(spot))
+}
+
+// An entry with no senses was saved by an earlier page, which may also have missed or misread one
+// of its figures. Its words are those that the analyst saw, so they're read again.
+pub fn up_to_date(aside: Warning, zeros: Zeros) -> Warning {
+  claim result.headline == aside.headline
+  claim if aside.senses is not none { result == aside }
+
+  if aside.senses is not none { return aside }
+  cards = cards_in(findings_in(aside.words, zeros), tie_out_of(aside.words, zeros))
+  card = cards.max_by(it => likeness(it, aside)) else return Warning { ..aside, senses: [] }
+  figures = figures_of(card).map(((mark, figure)) => described(mark, figure))
+  Warning {
+    ..aside,
+    senses: senses_of(card),
+    figures: aside.figures + figures.filter(figure => not aside.figures.has(figure)),
+  }
+}
+
+fn likeness(card: Card, aside: Warning) -> (Int, Bool, Bool) {
+  (
+    figures_of(card).count(((mark, figure)) => aside.figures.has(described(mark, figure))),
+    card.headline() == aside.headline,
+    card.title() == aside.title,
+  )
 }

@@ -239,3 +239,22 @@ test "a new sentence that's typed in front of one that's aside has its own warni
     tab.reload()
   }
 }
+
+// The page saved this before it kept direction words, and before it read a start after a date.
+const earlier_draft = `{"text":"Revenue was flat at $10.0m, compared with $10.2m.\n\nCash rose $2.0m, or 40%, to $10.0m as of June 30 from $8.0m.","zeros":"in_long_numbers","asides":[`
+  + `{"headline":"Wrong direction","figures":["start money $10200000000000","end money $10000000000000"],"title":"Revenue","words":"Revenue was flat at $10.0m, compared with $10.2m","place":{"start":0,"end":48},"spots":[{"start":42,"end":48},{"start":20,"end":26}]},`
+  + `{"headline":"Can’t all be true","figures":["end money $10000000000000","change money $2000000000000","change percent 40000000"],"title":"Cash","words":"Cash rose $2.0m, or 40%, to $10.0m as of June 30 from $8.0m","place":{"start":51,"end":85},"spots":[{"start":79,"end":85},{"start":61,"end":66},{"start":71,"end":74}]}]}`
+
+test "an earlier draft's cards are still aside, until one gains a direction" {
+  tab = open_tab("/")
+  tab.store(:unsent, "draft", earlier_draft)
+  tab.reload()
+  text = tab.value("Commentary")
+  expect text.starts_with("Revenue was flat") and tally(tab) == ["No warnings", "2 set aside"]
+  tab.type("Commentary", text.replace("flat", "unchanged"))
+  expect tally(tab) == ["No warnings", "2 set aside"]
+  tab.type("Commentary", text.replace("was flat at", "rose to"))
+  wait(1s)
+  tab.reload()
+  expect tab.texts(css(".headline")) == ["Wrong direction", "Set aside"]
+}
