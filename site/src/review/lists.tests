@@ -1,6 +1,7 @@
 // Lists of causes, from the draft through to the verdict.
 import ./better_or_worse { Tenths, millions, pick }
 import ./findings { Status, findings_in }
+import ./fixes { fixes_for }
 
 // A sentence with no move and no list to add up gets no card.
 fn status_of(text: Str) -> Status {
@@ -130,4 +131,17 @@ test "a bridge adds up just when it's true, however its offsets are shown" (
 test "a paragraph about something else doesn't offset the list before it" {
   list = "Sales rose $5.0m, driven by $5.0m from price."
   expect status_of("{list}\n\nThe increase in costs was offset by $2.0m from FX.") == :agrees
+}
+
+test "an offset in brackets ends with them, and what a cause is net of is left out" {
+  offset = "driven by $4.0m from pricing (offset by $1.0m of rebates) and $2.0m from volume."
+  net = offset.replace("offset by", "net of")
+  expect status_of("Revenue rose $5.0m, {offset}") == :agrees
+  expect status_of("Revenue rose $1.0m, {offset}") == :flagged
+  expect fixes_for("Revenue rose $1.0m, {offset}", 0, :exact)
+    .any(fix => fix.proposal.suspect == :figure(:change) and fix.proposal.offered == "$5.0m")
+  expect status_of("Revenue rose $6.0m, {net}") == :agrees
+  expect status_of("Revenue rose $1.0m, {net}") == :flagged
+  unbracketed = "driven by $6.0m from pricing, offset by $1.0m of rebates and $2.0m of returns."
+  expect status_of("Revenue rose $3.0m, {unbracketed}") == :agrees
 }
