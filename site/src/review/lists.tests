@@ -145,3 +145,42 @@ test "an offset in brackets ends with them, and what a cause is net of is left o
   unbracketed = "driven by $6.0m from pricing, offset by $1.0m of rebates and $2.0m of returns."
   expect status_of("Revenue rose $3.0m, {unbracketed}") == :agrees
 }
+
+// Each has an amount N, and the number of times that X is then to be taken off.
+const bracketed = [
+  ("<N> from price", 0),
+  ("<N> from price (Europe)", 0),
+  ("<N> from price (offset by <X> of rebates)", 1),
+  ("<N> from price [partly offset by <X> of rebates]", 1),
+  ("<N> from price (offset by <X> of rebates (Asia) and <X> of returns)", 2),
+  ("<N> from price (offset by: <X> of rebates; <X> of returns)", 2),
+  ("<N> (offset by <X> of rebates) from price", 1),
+  ("<N> from price (net of <X> of rebates)", 0),
+  ("<N> from price (net of <X> of rebates and <X> of returns)", 0),
+  ("<N> from price (net of <X> of rebates, offset by <X> of returns)", 1),
+  ("price (net of rebates) of <N>", 0),
+]
+
+test "a list adds up just when it's true, whatever its causes have in brackets" (
+  causes: [(u8, Tenths, Tenths); 3],
+  is_rise: Bool,
+) {
+  // The first cause outweighs the others, even where they're offsets.
+  (link, sign) = each((",", 1), (", offset by", -1))
+  var items = List<Text>(), total = 0
+  for index, (choice, size, other) in causes {
+    (form, times) = bracketed[choice % bracketed.size]
+    net = size + if index == 0 { 2000 } else { 0 }
+    items.push(form.replace("<N>", millions(net + times * other)).replace("<X>", millions(other)))
+    total += if index == 0 { net } else { sign * net }
+  }
+
+  verb = if is_rise { "rose" } else { "fell" }
+
+  // Ten figures may be out by five tenths between them.
+  for (slip, status) in [(0, Status.agrees), (6, Status.flagged)] {
+    text =
+      "Sales {verb} {millions(total + slip)}, driven by {items[0]}{link} {items[1]} and {items[2]}."
+    expect (text, status_of(text)) == (text, status)
+  }
+}
