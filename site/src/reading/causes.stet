@@ -5,6 +5,7 @@ import ./cause { Cause, cause_in, is_naming, may_be_level, may_be_size, share_po
 import ./clauses { Clause }
 import ./cues { wording_at }
 import ./endings { may_run_on }
+import ./items { Item, items_of }
 import ./span { Span }
 import ./tokens { Token, meaning_at }
 import ./units { number_words }
@@ -49,7 +50,9 @@ pub fn causes_after(clause: Clause, move: Direction?, tokens: [Token], text: Str
     causes.is_complete = false
   }
 
-  if causes.items.size == 1 and items_of(tokens[first..]).any(may_be_size) {
+  if causes.items.size == 1
+      and items_of(tokens[first..])
+        .any(item => item.side != :taken_off and may_be_size(item.tokens)) {
     causes.is_complete = false
   }
 
@@ -62,8 +65,7 @@ pub fn causes_after(clause: Clause, move: Direction?, tokens: [Token], text: Str
 }
 
 fn Causes.read_items(edit self, tokens: [Token], move: Direction?, text: Str) {
-  var is_offset = false, is_under_heading = false
-  for item in items_of(tokens) {
+  for Item { tokens: item, side } in items_of(tokens) {
     if is_new_subject(item) {
       if may_go_on(item) { @is_complete = false }
       return
@@ -71,24 +73,18 @@ fn Causes.read_items(edit self, tokens: [Token], move: Direction?, text: Str) {
 
     if is_total(item) { continue }
     if is_qualified(item) { @is_complete = false }
-    if item[0].meaning is :stop | :bullet | :semicolon | :because {
-      // "Offset by:" holds for the bullets or the clauses under it, up to the end of a sentence.
-      is_under_heading = is_under_heading and item[0].text != "."
-      is_offset = is_under_heading
-    }
 
-    if item[0].meaning is :offset {
-      is_offset = true
-      is_under_heading = meaning_at(item, if meaning_at(item, 1) is :by { 2 } else { 1 }) is :colon
-    }
-
-    if cause_in(item, move, is_offset, text) is some(cause) {
+    // An item may go on after the brackets that hold the next one.
+    end = max(@span.end, item[item.size - 1].span.end)
+    if side == :taken_off {
+      @span.end = end
+    } else if cause_in(item, move, side == :offset, text) is some(cause) {
       @items.push(cause)
-      @span = @span.through(item[item.size - 1].span)
+      @span.end = end
       if may_be_level(item) and not @may_be_parts { @is_complete = false }
       if may_be_own_statement(item) and @announced is none { @is_complete = false }
     } else if item.any(token => is_naming(token) or token.is_figure()) {
-      @span = @span.through(item[item.size - 1].span)
+      @span.end = end
       @is_complete = false
     }
   }
@@ -158,23 +154,6 @@ pub fn announced_in(tokens: [Token]) -> Announced? {
     span: number.span,
     count: number_words.find(number.text) else try number.text.to_int(),
   }
-}
-
-// Each item begins with the comma or the word that parts it from the one before.
-fn items_of(tokens: [Token]) -> List<List<Token>> {
-  var items = List<List<Token>>()
-  for at, token in tokens {
-    is_parting = match token.meaning {
-      :comma => tokens.get(at + 1)?.text != "which"
-      :semicolon | :joiner | :offset | :contrast | :stop | :bullet => true
-      else => false
-    }
-
-    if is_parting or items.is_empty() { items.push([]) }
-    items[items.size - 1].push(token)
-  }
-
-  items
 }
 
 // As in "…, while costs fell 3%".
