@@ -2,6 +2,7 @@
 // sentences or bullets after it that go on about its move, so it can be read with nothing around
 // it.
 import ../arithmetic/facts { Direction }
+import ./abbreviations { opens_statement }
 import ./cause { is_naming }
 import ./causes { Causes, announced_in, causes_after }
 import ./clauses { Clause, clauses_of }
@@ -31,7 +32,8 @@ pub fn passages_of(text: Str) -> List<Span> {
     var span = tokens[0].span.through(last.span)
     if passages.get(index + 1) is some(next)
         and may_run_on(last, next[0].span.start, text)
-        and not plainly_begins(next) {
+        and not plainly_begins(next)
+        and not (text[last.span.end] == '.' and opens_statement(next, text)) {
       span.end = next[0].span.start
     }
 

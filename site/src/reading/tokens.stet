@@ -1,4 +1,5 @@
 // Gives each word, phrase, figure and mark its meaning.
+import ./abbreviations { end_at_abbreviations }
 import ./closings { simplify_closings }
 import ./figure { Figure, Hedge, figure_at }
 import ./fragments { is_fragment }
@@ -43,6 +44,7 @@ pub fn tokens_of(text: Str) -> List<Token> {
     at = next
   }
 
+  end_at_abbreviations(edit tokens, text)
   simplify_closings(edit tokens)
   tokens
 }

@@ -46,8 +46,10 @@ test "two statements read the same whether the first ends in an abbreviation or 
   picks: [u8; 3],
 ) {
   template = "{pick(endings, picks[0])} {pick(statements, picks[1])}"
-  text = template.replace("<>", pick(names, picks[2]))
-  expect (text, cards(text)) == (text, cards(template.replace("<>", "Europe.")))
+  name = pick(names, picks[2])
+  text = template.replace("<>", name)
+  expect (text, cards(text))
+    == (text, cards(template.replace("<>", name.replace(".", "") + " Europe.")))
 }
 
 test "one statement reads the same whether or not a name in it has an abbreviation" (choice: u8) {

@@ -1,0 +1,82 @@
+// Tells when the period of an abbreviation, which is no token of its own, also ends a sentence.
+import ./clauses { is_pause }
+import ./cues { wording_at }
+import ./measure { is_preposition }
+import ./span { Span }
+import ./tokens { Token, meaning_at }
+
+// It does if its clause already has a figure, and a capital then opens a new statement. It works
+// backward, so that only the last period in "Acme Co. Ltd. Costs fell" does.
+pub fn end_at_abbreviations(edit tokens: List<Token>, text: Str) {
+  for next in reverse 1..tokens.size {
+    period = tokens[next - 1].span.end
+    if may_end_before(tokens, next, text)
+        and clause_has_figure(tokens[..next], text)
+        and opens_statement(tokens[next..], text) {
+      span = Span { start: period, end: period + 1 }
+      tokens.insert(next, Token { meaning: :stop, span, text: "." })
+    }
+  }
+}
+
+// "Vs.", "e.g." and "i.e." always lead on to something.
+fn may_end_before(tokens: [Token], next: Int, text: Str) -> Bool {
+  (period, start) = (tokens[next - 1].span.end, tokens[next].span.start)
+  start > period + 1
+    and text[period] == '.'
+    and text[start] is 'A'..='Z'
+    and tokens[next - 1].text is not "vs" | "approx" | "g" | "e"
+}
+
+// The clause goes on through ", mainly in", ", driven by" and ", Inc.", which bring no new subject.
+fn clause_has_figure(tokens: [Token], text: Str) -> Bool {
+  for at, token in reverse tokens {
+    next = tokens.get(at + 1) else token
+    match token.meaning {
+      :figure(_) => return true
+      :comma
+        if is_preposition(next, text) or next.meaning is :partly or next.text is "inc" | "ltd" =>
+          continue
+      :because | :including | :offset if token.text != "because" or next.meaning is :of => continue
+      else => if is_pause(token) { return false }
+    }
+  }
+
+  false
+}
+
+// Its subject has to lead to a verb, with nothing in between but an opening such as "In Q3," or a
+// value, as in "Costs of $3.0m were".
+pub fn opens_statement(tokens: [Token], text: Str) -> Bool {
+  first = tokens[0]
+  if first.span.text_in(text) is "The" | "This" | "That" | "These" | "It" | "We" | "Our" {
+    return true
+  }
+
+  var has_opening = is_preposition(first, text)
+    or first.meaning is :contrast | :aside | :basis(_)
+    or first.text == "overall"
+  for at in 1..tokens.size {
+    match tokens[at].meaning {
+      _ if is_main_verb(tokens, at, text) => return true
+      :comma if has_opening => has_opening = false
+      :figure(_) => if tokens[at - 1].meaning is not :of { break }
+      else => if is_pause(tokens[at]) { break }
+    }
+  }
+
+  false
+}
+
+// Those in "Value Added Services", "stores hit by storms" and "led by Retail growing 5%" aren't.
+fn is_main_verb(tokens: [Token], at: Int, text: Str) -> Bool {
+  token = tokens[at]
+  if text[token.span.start] is 'A'..='Z' or token.text.ends_with("ing") { return false }
+  if token.meaning is :contributed or token.text == "hit" {
+    return meaning_at(tokens, at + 1) is :figure(_)
+  }
+
+  token.meaning is :was
+    or wording_at(tokens, at)?.form == some(:verb)
+    or token.text is "has" | "have" | "had" | "came" | "stood" | "remained" | "doubled" | "halved"
+}
