@@ -44,11 +44,11 @@ view Rules() {
   </p>
   <p>
     <strong>"If you know that a sentence is true, choose “Set aside” on its card. "</strong>
-    "It’s then counted apart, and stays aside as you reword it or write around it. It comes back if it gets another kind of warning or a figure with a new value, since that may be a new mistake. Word-for-word copies go aside together. Open the card for “Bring back”."
+    "It’s then counted apart, and stays aside as you reword it or write around it. It comes back if it gets another kind of warning, a figure with a new value or a word for a new direction, since that may be a new mistake. A new sentence has its own warning, but word-for-word copies go aside together. Open the card for “Bring back”."
   </p>
   <p>
     <strong>"Causes have to reach the total "</strong>
-    "after “driven by” or “due to”, in a sentence or in bullets. “Offset by” takes away. A list that says “mainly” or “including” isn’t added up. Nor is one that may go on past a line break, or past a period as in “St. Louis”."
+    "after “driven by” or “due to”, in a sentence or in bullets. “Offset by” takes away, and in brackets it ends with them. An amount after “net of” in brackets is left out. A list that says “mainly” or “including” isn’t added up. Nor is one that may go on past a line break, or past a period as in “St. Louis”."
   </p>
   <p>
     <strong>"“The increase was due to…” belongs to the statement before it, "</strong>
@@ -90,6 +90,10 @@ view Rules() {
   <p>
     <strong>"A closing phrase is about the figures before it, "</strong>
     "as in “, which was an increase of 11%”, if the sentence ends there and it names no other comparison. A second percentage isn’t checked."
+  </p>
+  <p>
+    <strong>"A move doesn’t add up beside an amount that was skipped, "</strong>
+    "as in “from a restated $4.6m”, if it lacks a start or an end. Its card names that amount. One after a reason or a new subject doesn’t count."
   </p>
   <p>
     <strong>"Only tinted figures were read. "</strong>

@@ -74,3 +74,10 @@ test "it says how to set a warning aside, and when that comes back" with test_ta
   rules = ["choose “Set aside” on its card", "a figure with a new value", "“Bring back”"]
   expect rules.all(rule => tab.screen().contains(rule))
 }
+
+test "it gives the rules for a skipped amount, brackets and a new direction" with test_tabs {
+  tab = open_tab("/")
+  tab.click("How it reads")
+  rules = ["an amount that was skipped", "“net of” in brackets", "a word for a new direction"]
+  expect rules.all(rule => tab.screen().contains(rule))
+}
