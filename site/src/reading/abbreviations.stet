@@ -1,5 +1,5 @@
 // Tells when the period of an abbreviation, which is no token of its own, also ends a sentence.
-import ./clauses { is_pause }
+import ./clauses { is_inside_phrase, is_pause }
 import ./cues { wording_at }
 import ./measure { is_preposition }
 import ./span { Span }
@@ -38,7 +38,7 @@ fn clause_has_figure(tokens: [Token], text: Str) -> Bool {
         if is_preposition(next, text) or next.meaning is :partly or next.text is "inc" | "ltd" =>
           continue
       :because | :including | :offset if token.text != "because" or next.meaning is :of => continue
-      else => if is_pause(token) { return false }
+      else => if parts_clause(tokens, at) { return false }
     }
   }
 
@@ -59,13 +59,20 @@ pub fn opens_statement(tokens: [Token], text: Str) -> Bool {
   for at in 1..tokens.size {
     match tokens[at].meaning {
       _ if is_main_verb(tokens, at, text) => return true
-      :comma if has_opening => has_opening = false
+      :comma if has_opening and parts_clause(tokens, at) => has_opening = false
       :figure(_) => if tokens[at - 1].meaning is not :of { break }
-      else => if is_pause(tokens[at]) { break }
+      :comma
+        if tokens[at - 1].text == "net" or text[tokens[at].span.start..].starts_with(", net,") =>
+          continue
+      else => if parts_clause(tokens, at) { break }
     }
   }
 
   false
+}
+
+fn parts_clause(tokens: [Token], at: Int) -> Bool {
+  is_pause(tokens[at]) and not is_inside_phrase(tokens, at)
 }
 
 // Those in "Value Added Services", "stores hit by storms" and "led by Retail growing 5%" aren't.

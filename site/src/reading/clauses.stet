@@ -139,7 +139,7 @@ fn Clause.absorb(edit self, phrase: Clause) {
 
 fn starts_phrase(tokens: [Token], at: Int, phrase: Clause) -> Bool {
   match tokens[at].meaning {
-    _ if is_part_of_date(tokens, at) or is_after_tax(tokens, at) => false
+    _ if is_inside_phrase(tokens, at) => false
     :comma | :colon | :joiner | :aside => true
     :versus => meaning_at(tokens, at - 1) is not :direction(_)
     :direction(wording) => phrase.has_figure
@@ -149,6 +149,11 @@ fn starts_phrase(tokens: [Token], at: Int, phrase: Clause) -> Bool {
     :other => phrase.end is not none and tokens[at].text is "on" | "amid" | "following" | "given"
     else => is_break(tokens[at].meaning)
   }
+}
+
+// Whether this only looks like a pause, as in "as of June 30, 2026" and "profit after tax".
+pub fn is_inside_phrase(tokens: [Token], at: Int) -> Bool {
+  is_part_of_date(tokens, at) or is_after_tax(tokens, at)
 }
 
 pub fn is_break(meaning: Meaning) -> Bool {

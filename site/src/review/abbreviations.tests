@@ -31,7 +31,8 @@ const names =
 const endings = """
   Revenue rose 12% in <>|Revenue was $4.6m at <>|Revenue rose to $4.1m from $4.6m in <>|
   Revenue rose $0.5m, or 14%, to $4.1m, mainly in <>|Revenue rose 12%, driven by demand in <>|
-  Revenue rose $0.9m, driven by $0.3m from Asia and $0.2m from <>
+  Revenue rose $0.9m, driven by $0.3m from Asia and $0.2m from <>|
+  Revenue rose 12% as of June 30, 2026 in <>
   """
 
 const statements = """
@@ -39,7 +40,9 @@ const statements = """
   Costs of $3.0m were down from $3.3m.|We cut costs to $3.0m from $3.3m.|Cost of sales fell 9%.|
   In Q3, costs fell to $3.0m from $3.3m.|However, costs rose to $3.0m from $3.3m.|
   The decrease was due to price.|This represents an increase of 22%.|U.S. costs fell 9%.|
-  Acme cut costs to $3.0m from $3.3m.|Costs came in at $3.0m, down from $3.3m.
+  Acme cut costs to $3.0m from $3.3m.|Costs came in at $3.0m, down from $3.3m.|
+  Cash as of June 30 fell to $3.0m from $3.3m.|Profit after tax fell to $3.0m from $3.3m.|
+  Interest expense, net, fell to $3.0m from $3.3m.
   """
 
 test "two statements read the same whether the first ends in an abbreviation or a word" (
