@@ -116,9 +116,8 @@ fn Causes.doubt_signs(edit self, move: Direction?, text: Str) {
 // Words such as "driven by", so long as nothing else has been said since the clause. With no such
 // words, as in "…, as pricing added $0.3m", the list starts where the clause ends.
 fn cue_after(clause: Clause, tokens: [Token]) -> Int? {
-  // The colon in "(prior year: $4.6m)" begins no list.
   if meaning_at(tokens, clause.next) is :colon
-      and tokens.get(clause.next + 2)?.text != ")"
+      and not closes_on_one_figure(tokens[clause.next + 1..])
       and meaning_at(tokens, clause.next + 1) is not :because | :partly {
     return clause.next
   }
@@ -130,6 +129,13 @@ fn cue_after(clause: Clause, tokens: [Token]) -> Int? {
   }
 
   none
+}
+
+// The colon in "(prior year: $4.6m restated)" begins no list.
+fn closes_on_one_figure(tokens: [Token]) -> Bool {
+  at = tokens.find_where(token => token.meaning is :stop or token.text is "(" | ")")
+    else return false
+  tokens[at].text == ")" and tokens[..at].count(token => token.is_figure()) == 1
 }
 
 // Passes over "by", or over a whole introduction such as "by three items:".

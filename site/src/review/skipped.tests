@@ -85,6 +85,7 @@ test "the amount is named wherever in the move it stands, and however it's writt
     ("Backlog improved $0.5m, or 14%, to $4.1m from a restated $4.6m.", "$4.6m"),
     ("{move} from a restated $4.6m for the group.", "$4.6m"),
     ("{move} (prior year: $4.6m), driven by $0.3m from price and strong demand.", "$4.6m"),
+    ("{move} (prior year: $4.6m restated), driven by $0.3m from price and demand.", "$4.6m"),
     ("{move}, up on Q2's $4.6m.", "$4.6m"),
     ("{move} from €4.6m.", "€4.6m"),
     ("{move} from ₩4,600.", "₩4,600"),
