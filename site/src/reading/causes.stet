@@ -117,7 +117,7 @@ fn Causes.doubt_signs(edit self, move: Direction?, text: Str) {
 // words, as in "…, as pricing added $0.3m", the list starts where the clause ends.
 fn cue_after(clause: Clause, tokens: [Token]) -> Int? {
   if meaning_at(tokens, clause.next) is :colon
-      and not closes_on_one_figure(tokens[clause.next + 1..])
+      and not sets_off_one_figure(tokens, clause.next)
       and meaning_at(tokens, clause.next + 1) is not :because | :partly {
     return clause.next
   }
@@ -131,11 +131,14 @@ fn cue_after(clause: Clause, tokens: [Token]) -> Int? {
   none
 }
 
-// The colon in "(prior year: $4.6m restated)" begins no list.
-fn closes_on_one_figure(tokens: [Token]) -> Bool {
-  at = tokens.find_where(token => token.meaning is :stop or token.text is "(" | ")")
+// No list begins in "(prior year: $4.6m)", or at the dash in "— a restated $4.6m, driven by".
+fn sets_off_one_figure(tokens: [Token], colon: Int) -> Bool {
+  rest = tokens[colon + 1..]
+  at = rest.find_where(token => token.meaning is :stop | :because or token.text is "(" | ")")
     else return false
-  tokens[at].text == ")" and tokens[..at].count(token => token.is_figure()) == 1
+  may_be_item = tokens[colon].text == ":" and rest[..at].any(is_naming)
+  is_closed = rest[at].text == ")" or (rest[at].meaning is :because and not may_be_item)
+  is_closed and rest[..at].count(token => token.is_figure()) == 1
 }
 
 // Passes over "by", or over a whole introduction such as "by three items:".

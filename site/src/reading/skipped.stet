@@ -49,6 +49,7 @@ fn amounts_after(statement: Statement, tokens: [Token], text: Str) -> List<Span>
     .map(((_, figure)) => figure.span.start)
   starts = figures + statement.words.map(word => word.span.start)
   (some(first), some(last)) = (starts.min(), starts.max()) else return []
+  first_cause = statement.figure(:cause(0))?.span.start
   var amounts = List<Span>(), is_looking = true
   for at in tokens.partition_point(token => token.span.start <= first)..tokens.size {
     span = tokens[at].span
@@ -57,7 +58,7 @@ fn amounts_after(statement: Statement, tokens: [Token], text: Str) -> List<Span>
     } else if not is_looking {
       if span.start > last { break }
     } else if tokens[at].meaning is :stop
-        or statement.causes?.cue == some(span)
+        or first_cause == some(span.start)
         or gives_reason(tokens, at)
         or starts_subject(tokens, at, text) {
       is_looking = false

@@ -86,6 +86,10 @@ test "the amount is named wherever in the move it stands, and however it's writt
     ("{move} from a restated $4.6m for the group.", "$4.6m"),
     ("{move} (prior year: $4.6m), driven by $0.3m from price and strong demand.", "$4.6m"),
     ("{move} (prior year: $4.6m restated), driven by $0.3m from price and demand.", "$4.6m"),
+    ("{move} — versus $4,6m, driven by $0.3m from price and $0.2m from mix.", "$4,6m"),
+    ("{move} from a restated 4,600,000 dollars.", "4,600,000 dollars"),
+    ("Revenue rose $0.1m to $0.2m — a restated $0.3m, driven by $0.1m from price.", "$0.3m"),
+    ("Revenue rose $0.1m to $0.2m from 2025 restated: $0.3m, driven by $0.1m from price.", "$0.3m"),
     ("{move}, up on Q2's $4.6m.", "$4.6m"),
     ("{move} from €4.6m.", "€4.6m"),
     ("{move} from ₩4,600.", "₩4,600"),
