@@ -4,7 +4,7 @@ import ./cards { cards_in }
 import ./findings { findings_in }
 import ./tie_out { tie_out_of }
 
-fn cards(text: Str) -> List<Text> {
+pub fn cards(text: Str) -> List<Text> {
   cards_in(findings_in(text, :in_long_numbers), tie_out_of(text, :in_long_numbers))
     .map(card => "{card.title()}: {card.headline()}")
 }
