@@ -1,5 +1,6 @@
 // Initials such as "U.K.", and "plc.".
 import ./abbreviations { cards }
+import ./better_or_worse { pick }
 import ./fixes { fixes_for }
 
 test "a region's results have their own cards" {
@@ -72,4 +73,80 @@ test "so can one with no figure, or one that ends in a lone letter" {
 test "a statement that ends its line in initials is no heading" {
   expect cards("Revenue was $10.0m.\n\nDemand was weak in the U.K.\n\nRevenue was $3.0m.")
     == ["Revenue: Two values"]
+}
+
+type Letter = u8 where 'A' <= it <= 'Z'
+data Initials { first: Letter, second: Letter, more: Letter?, is_small: Bool }
+
+fn Initials.written(self) -> Text {
+  letters = [some(@first), some(@second), @more].filter_map(letter => letter)
+  written = letters.map(letter => "{Char(letter)}.").join("")
+  if @is_small and written is not "E.G." | "I.E." { written.lower_ascii() } else { written }
+}
+
+// In each of these, a small letter or a mark follows, or else the initials open their sentence.
+const settled = """
+  Revenue was $10.0m. Gross profit was $4.0m. <> gross margin was 55%. <> gross margin was 60%.|
+  Revenue was $10.0m. <> revenue was $3.0m. <> gross profit was $1.0m, or 50% of <> revenue.|
+  Revenue was $10.0m. In the <>, revenue was $3.0m. Revenue was $3.5m.|
+  Revenue was $10.0m. Revenue (<>) rose $0.5m. The increase in <> revenue was due to $0.2m from price.|
+  Revenue rose $0.5m, or 14%, to $4.1m in the <> from $4.6m.|
+  Revenue rose $0.5m, or 14%, to $4.1m in the <>\nfrom $4.6m.|
+  Revenue rose to $4.1m (mainly in the <>) from $4.6m.|
+  Revenue in the <> improved to $4.1m from $4.6m.|
+  Non-<> costs increased to $(5.0)m from $(3.0)m.|
+  Net loss attributable to Acme <> narrowed to $5.0m from $3.0m.|
+  Revenue rose $1.5m, driven by $0.3m from Acme <> and $0.6m from Asia.|
+  Revenue rose $1.5m, driven by $0.3m from Asia, $0.2m from the <>, Canada included, and $0.4m from price.|
+  Revenue rose $1.5m, driven by $0.3m from <>-based firms and $0.6m from <>/Ireland.|
+  Revenue rose $0.9m, driven by $0.3m from Asia and <>|
+  Revenue rose $0.1m, driven by:\n- $0.6m from Asia\nOffset by:\n- $0.3m from the <>\n- FX of $0.2m|
+  Stores rose to 40 <> sites from 45.|
+  Costs at <> $4.1m were up from <> $4.6m.|
+  Sales rose 12% in the <> year on year to $4.6m from $4.5m last quarter.
+  """
+
+// The titles are left out, since they have the name in them.
+fn verdicts(text: Str) -> List<Text> { cards(text).map(card => Text(card.cut_last(':').1 else "")) }
+
+fn expect_as_us(template: Str, name: Str) {
+  text = template.replace("<>", name)
+  expect (text, verdicts(text)) == (text, verdicts(template.replace("<>", "U.S.")))
+}
+
+test "where wording settles it, any initials get the verdicts that U.S. does" (
+  initials: Initials,
+  choice: u8,
+) {
+  expect_as_us(pick(settled, choice), initials.written())
+}
+
+test "so do plc., and initials whose letters could be a word, a scale or a currency" {
+  name = each("U.K.", "S.A.", "N.V.", "M.B.", "D.C.", "p.a.", "U.S.A.", "Å.B.", "plc.")
+  for template in settled.split('|') { expect_as_us(template.trim(), name) }
+}
+
+test "initials that open their sentence go on into a capital" (initials: Initials) {
+  opening = each(" ", "\n- ", "\n1. ", " “", " Demand was weak in the U.K. ")
+  expect_as_us("EBITDA was $4.0m.{opening}<> EBITDA was $1.0m.", initials.written().upper_ascii())
+}
+
+test "before a capital, other initials end a sentence as a word's period does" (
+  initials: Initials,
+  picks: [u8; 2],
+) {
+  // These last letters go by the rule for "U.S.".
+  name = initials.written()
+  if "egisu".has(name.lower_ascii()[name.size - 2]) { return }
+  first = pick("Demand was weak in|Revenue rose 12% in|Revenue was $4.6m in the\nwhole", picks[0])
+  second = pick(
+    """
+      Costs ballooned 10% to $3.3m from $3.0m.|“Costs” improved to $3.3m from $3.0m.|
+      Énergie costs improved to $3.3m from $3.0m.|
+      Net loss attributable to owners narrowed to $5.0m from $3.0m.
+      """,
+    picks[1],
+  )
+  text = "{first} {name} {second}"
+  expect (text, cards(text)) == (text, cards("{first} Europe. {second}"))
 }
