@@ -1,22 +1,61 @@
 // Tells when the period of an abbreviation, which is no token of its own, also ends a sentence.
+import unicode
 import ./clauses { is_inside_phrase, is_pause }
 import ./cues { wording_at }
 import ./measure { is_preposition }
+import ./pieces { Piece, is_initial }
 import ./span { Span }
-import ./tokens { Token, meaning_at }
+import ./tokens { Token, bullet_end, meaning_at }
 
-// It does if its clause already has a figure, and a capital then opens a new statement. It works
-// backward, so that only the last period in "Acme Co. Ltd. Costs fell" does.
+// Wording can't tell "in the U.K. Costs ballooned" from "in the U.K. Retail segment". So before a
+// capital, the period of initials or "plc." ends any sentence that they don't open. Initials that
+// end in one of five letters are left to the next rule, as "U.S." is. The last token is the piece
+// `at` this position.
+pub fn end_at_initials(edit tokens: List<Token>, pieces: [Piece], at: Int, text: Str) {
+  last = pieces[at]
+  if not is_initial_or_plc(last.text) { return }
+  if last.text[last.text.size - 2] is 'e' | 'g' | 'i' | 's' | 'u' { return }
+  boundary = tokens.last_where(token => token.meaning is :stop | :bullet)
+  word_before = pieces[..at].last_where(piece => piece.kind != :mark and not is_initial(piece.text))
+  if (word_before?.span.end else 0) > (boundary?.span.end else 0)
+      and text.bytes.get(last.span.end) == some('.')
+      and leads_to_capital(pieces, at, boundary?.meaning is some(:bullet), text) {
+    tokens.push(stop_at(last.span.end))
+  }
+}
+
+pub fn is_initial_or_plc(word: Str) -> Bool { is_initial(word) or word == "plc" }
+
+// It looks past quotes, brackets and line breaks. A sentence plainly goes on in "U.K., Canada" and
+// "U.K.-Based", and so does a list from one bullet to the next.
+fn leads_to_capital(pieces: [Piece], at: Int, is_in_bullet: Bool, text: Str) -> Bool {
+  for next in at + 1..pieces.size {
+    piece = pieces[next]
+    if piece.text is "," | ";" | ":" | "/" | "&" { break }
+    if is_in_bullet and bullet_end(pieces, next) is not none { break }
+    if piece.kind == :mark { continue }
+    return not (next == at + 1 and piece.is_attached)
+      and unicode.is_upper(piece.span.text_in(text).chars.list()[0])
+  }
+
+  false
+}
+
+// Any abbreviation ends one if its clause already has a figure, and a capital then opens a new
+// statement. It works backward, so that only the last period in "Acme Co. Ltd. Costs fell" does.
 pub fn end_at_abbreviations(edit tokens: List<Token>, text: Str) {
   for next in reverse 1..tokens.size {
     period = tokens[next - 1].span.end
     if may_end_before(tokens, next, text)
         and clause_has_figure(tokens[..next], text)
         and opens_statement(tokens[next..], text) {
-      span = Span { start: period, end: period + 1 }
-      tokens.insert(next, Token { meaning: :stop, span, text: "." })
+      tokens.insert(next, stop_at(period))
     }
   }
+}
+
+fn stop_at(period: Int) -> Token {
+  Token { meaning: :stop, span: Span { start: period, end: period + 1 }, text: "." }
 }
 
 // "Vs.", "e.g." and "i.e." always lead on to something.

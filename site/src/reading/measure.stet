@@ -2,7 +2,7 @@
 import ../arithmetic/facts { Direction }
 import ./clauses { Clause, is_break, is_pause }
 import ./periods { is_within_period }
-import ./pieces { pieces_of }
+import ./pieces { is_initial, pieces_of }
 import ./tokens { Token, meaning_at }
 import ./units { by_spelling }
 
@@ -140,11 +140,10 @@ pub fn names_a_loss(subject: [Token]) -> Bool {
 // as it's `written` may have more, in brackets.
 pub fn is_same_thing(name: [Token], measure: Measure, written: Str, text: Str) -> Bool {
   deciding = deciding_word(outside_brackets(name), text) else return false
-  known = singular_words(written)
-    + measure.subject.flat_map(token => singular_words(token.span.text_in(text)))
+  known = singular_words(written) + measure.subject.flat_map(token => words_in(token, text))
   deciding_word(measure.subject, text) == some(deciding)
     and name
-      .flat_map(token => singular_words(token.span.text_in(text)))
+      .flat_map(token => words_in(token, text))
       .all(word => word is "the" | "our" or known.has(word))
 }
 
@@ -152,6 +151,11 @@ fn deciding_word(subject: [Token], text: Str) -> Text? {
   name = name_in(subject, text)
   if links_two_things(name, text) { return none }
   singular_words(name[try deciding_position(name, text)].span.text_in(text)).join(" ")
+}
+
+// They're in the singular. A letter of initials would be taken for a word if it were read by itself.
+pub fn words_in(token: Token, text: Str) -> List<Text> {
+  if is_initial(token.text) { [token.text] } else { singular_words(token.span.text_in(text)) }
 }
 
 pub fn singular_words(phrase: Str) -> List<Text> {

@@ -4,17 +4,18 @@ import ./span { Span }
 pub type Kind = word | number | mark
 
 // The text is in lower case, with plain dashes and apostrophes. A piece `is_attached` if there's no
-// space before it.
+// space before it. Initials keep their last period in their text, though not in their span, so that
+// the "A" of "S.A." is no article and the "p" of "p.a." isn't pence.
 pub data Piece { kind: Kind, text: Text, span: Span, is_attached: Bool }
 
 const abbreviations = Set.of(
-  "vs approx inc corp co ltd no e g i u s k jan feb mar apr jun jul aug sep sept oct nov dec".words()
+  "vs approx inc corp co ltd plc no e g i u s k jan feb mar apr jun jul aug sep sept oct nov dec".words()
     .map(word => Text(word))
 )
 
 pub fn pieces_of(text: Str) -> List<Piece> {
   chars = text.chars.list()
-  var pieces = List<Piece>(), at = 0, is_attached = false
+  var pieces = List<Piece>(), at = 0, is_attached = false, initials_start = 0, initials_end = 0
   for index, char in chars {
     span = Span { start: at, end: at + "{char}".size }
     at = span.end
@@ -34,10 +35,20 @@ pub fn pieces_of(text: Str) -> List<Piece> {
       }
     }
 
+    if index >= initials_end {
+      (initials_start, initials_end) = (index, end_of_initials(chars, index))
+    } else if index > initials_start + 2 {
+      // Some rules count words, so longer initials make two pieces, as "U.S." does.
+      edit second = pieces[pieces.size - 1]
+      second.text.add("{plain(char)}.")
+      second.span.end = span.end
+      continue
+    }
+
     follows_word = is_attached and pieces[pieces.size - 1].kind != :mark
     pieces.push(Piece {
       kind: kind_of(char, next, follows_word),
-      text: plain(char),
+      text: if index < initials_end { "{plain(char)}." } else { plain(char) },
       span,
       is_attached,
     })
@@ -46,6 +57,22 @@ pub fn pieces_of(text: Str) -> List<Piece> {
   }
 
   pieces
+}
+
+// Whether this is the text of a piece or a token that's part of initials.
+pub fn is_initial(text: Str) -> Bool { text.size > 1 and text.ends_with(".") }
+
+// Initials are two or more letters, each with its period. A passage or a name may stop just short of
+// the last. The "m." of "$4.6m." begins none, and "e.g." and "i.e." have their own rule.
+fn end_of_initials(chars: [Char], first: Int) -> Int {
+  var next = first
+  while next < chars.size and is_letter(chars[next]) and (chars.get(next + 1) else '.') == '.' {
+    next += 2
+  }
+
+  if next < first + 4 or (chars.get(first - 1)?.is_digit() else false) { return first }
+  letters = (chars[first].lower_ascii(), chars[first + 2].lower_ascii())
+  if next == first + 4 and letters is ('e', 'g') | ('i', 'e') { first } else { next }
 }
 
 // The text of the piece at this position, or "" past either end.
@@ -79,6 +106,7 @@ fn continues(kind: Kind, char: Char, next: Char) -> Bool {
 // The hyphens in "50-basis-point" and the period in "vs." add nothing.
 fn is_silent(char: Char, last: Piece, next: Char) -> Bool {
   (char == '-' and last.kind != :mark and is_letter(next))
+    or (char == '.' and is_initial(last.text))
     or (char == '.' and abbreviations.has(last.text) and (last.text != "k" or not last.is_attached))
 }
 

@@ -1,5 +1,5 @@
 // Gives each word, phrase, figure and mark its meaning.
-import ./abbreviations { end_at_abbreviations }
+import ./abbreviations { end_at_abbreviations, end_at_initials }
 import ./closings { simplify_closings }
 import ./figure { Figure, Hedge, figure_at }
 import ./fragments { is_fragment }
@@ -41,6 +41,7 @@ pub fn tokens_of(text: Str) -> List<Token> {
     join_hedge(edit tokens)
     join_brackets(edit tokens)
     keep_owner_in_name(edit tokens)
+    end_at_initials(edit tokens, pieces, at, text)
     at = next
   }
 
@@ -92,7 +93,7 @@ fn hedge_after(pieces: [Piece], at: Int) -> (Hedge, Int) {
   }
 }
 
-fn bullet_end(pieces: [Piece], at: Int) -> Int? {
+pub fn bullet_end(pieces: [Piece], at: Int) -> Int? {
   if text_at(pieces, at - 1) is not "" | "\n" { return none }
   is_numbered = pieces[at].kind == :number and text_at(pieces, at + 1) is "." | ")"
   next = at + if is_numbered { 2 } else { 1 }

@@ -71,7 +71,8 @@ test "so can one with no figure, or one that ends in a lone letter" {
 }
 
 test "a statement that ends its line in initials is no heading" {
-  expect cards("Revenue was $10.0m.\n\nDemand was weak in the U.K.\n\nRevenue was $3.0m.")
+  gap = each("\n\n", "\n- ")
+  expect cards("Revenue was $10.0m.\n\nDemand was weak in the U.K.{gap}Revenue was $3.0m.")
     == ["Revenue: Two values"]
 }
 
@@ -101,6 +102,7 @@ const settled = """
   Revenue rose $1.5m, driven by $0.3m from <>-based firms and $0.6m from <>/Ireland.|
   Revenue rose $0.9m, driven by $0.3m from Asia and <>|
   Revenue rose $0.1m, driven by:\n- $0.6m from Asia\nOffset by:\n- $0.3m from the <>\n- FX of $0.2m|
+  We cut <> costs to $3.3m from $3.0m.|
   Stores rose to 40 <> sites from 45.|
   Costs at <> $4.1m were up from <> $4.6m.|
   Sales rose 12% in the <> year on year to $4.6m from $4.5m last quarter.

@@ -1,6 +1,6 @@
 // The name of a measure, and the words that keep a value from being tied to others.
 import ../reading/clauses { is_break }
-import ../reading/measure { singular_words }
+import ../reading/measure { words_in }
 import ../reading/tokens { Token, meaning_at }
 
 // Two names are the same if their `words` are. The `label` is as it was written.
@@ -24,7 +24,7 @@ pub fn name_of(tokens: [Token], text: Str) -> Name? {
 pub fn words_of(tokens: [Token], text: Str) -> Text {
   tokens
     .filter(token => token.text is not "the" | "our" | "total" and token.meaning is not :bullet)
-    .flat_map(token => singular_words(token.span.text_in(text)))
+    .flat_map(token => words_in(token, text))
     .join(" ")
 }
 

@@ -92,6 +92,10 @@ view Rules() {
     "as in “, which was an increase of 11%”, if the sentence ends there and it names no other comparison. A second percentage isn’t checked."
   </p>
   <p>
+    <strong>"Initials don’t end a sentence before a small letter, "</strong>
+    "as in “U.K. revenue” and “Acme plc. and”. Before a capital, “U.K.” and “plc.” end any sentence that they don’t open, so write “the UK Retail segment” to keep it whole."
+  </p>
+  <p>
     <strong>"A move doesn’t add up beside an amount that was skipped, "</strong>
     "as in “from a restated $4.6m”, if it lacks a start or an end. Its card names that amount. One after a reason or a new subject doesn’t count."
   </p>
