@@ -1,6 +1,6 @@
 import ./better_or_worse { Tenths, millions, pick }
 import ./cards { Card, cards_in }
-import ./findings { findings_in }
+import ./findings { Finding, findings_in }
 import ./tie_out { tie_out_of }
 import ./tie_working { rows_of, tie_explanation }
 
@@ -12,7 +12,10 @@ fn cards_of(text: Str) -> List<Card> { cards_in(findings_in(text, zeros), tie_ou
 
 // The choices on a tie's card, put together as the page does.
 pub fn choices_for(tie: Tie, text: Str) -> List<Choice> {
-  (findings, tie_out) = (findings_in(text, zeros), tie_out_of(text, zeros))
+  choices_given(tie, findings_in(text, zeros), tie_out_of(text, zeros), text)
+}
+
+fn choices_given(tie: Tie, findings: [Finding], tie_out: TieOut, text: Str) -> List<Choice> {
   candidates_for(tie, tie_out, text.size).filter_map(candidate => {
     passage = candidate.passage_in(findings)
     Offer { replacement, effect } = try offer_for(candidate.wish(passage, text), zeros)
@@ -138,9 +141,10 @@ const jumble = """
 test "any jumble of values and shares can be tied out and mended" (picks: List<u8>) {
   all = jumble.split('|').list()
   text = picks.map(choice => Text(all[choice % all.size])).join(" ")
-  for card in cards_of(text) {
+  (findings, tie_out) = (findings_in(text, zeros), tie_out_of(text, zeros))
+  for card in cards_in(findings, tie_out) {
     :tie(tie) = card else continue
-    for choice in choices_for(tie, text) {
+    for choice in choices_given(tie, findings, tie_out, text) {
       expect choice.mended
         == "{text[..choice.at]}{choice.after}{text[choice.at + choice.before.size..]}"
       expect choice.before.bytes.any(byte => byte.is_digit())
