@@ -29,7 +29,7 @@ Saved is Json
 live saved = storage.slot("draft", Saved {}, area: :unsent, on.outside_change: forget_history())
 pub live text = @saved.value.text
 pub live zeros = @saved.value.zeros
-live asides = @saved.value.asides.map(aside => up_to_date(aside, @zeros))
+live asides = up_to_date(@saved.value.asides, @cards, @text, @zeros)
 
 // Where the analyst is in the text. Until they go somewhere, the first warning is selected.
 var caret: Int? = none

@@ -1,6 +1,7 @@
 // The warnings that the analyst has set aside, and how each card stands once they're allowed for.
 import json { Json }
 import ../reading/figure { Figure, Zeros }
+import ../reading/pieces { is_initial, pieces_of }
 import ../reading/span { Span }
 import ./cards { Card, cards_in }
 import ./edits { edits_up_to, followed }
@@ -12,7 +13,8 @@ import ./tie_out { tie_out_of }
 // What a card warns of, and where. Its `figures` each give a part and a value, whatever their
 // style, and its `senses` are what its words say. Its `spots` are where its figures stand, and its
 // `place` is where its statement or its first sentence does. If it's moved, it's known by its
-// `title`, its `words` and its `offset` into those.
+// `title`, its `words` and its `offset` into those. Unless it `knows_initials`, it was saved by a
+// page that cut sentences at "U.K.".
 pub data Warning {
   headline: Text,
   figures: List<Text>,
@@ -23,6 +25,7 @@ pub data Warning {
   spots: List<Span>,
   offset: Int? = none,
   hold: Hold = :chosen,
+  knows_initials: Bool = false,
 }
 
 pub Warning is Json
@@ -47,6 +50,7 @@ fn warning_on(card: Card, text: Str) -> Warning? {
     spots: figures.map(((_, figure)) => figure.span),
     offset: offset_of(card),
     hold: :chosen,
+    knows_initials: true,
   }
 }
 
@@ -284,9 +288,83 @@ fn Warning.is_split_by(self, shown: Warning, text: Str) -> Bool {
     and @spots.any(spot => has_digit(spot, text) and not shown.has_figure_at(spot))
 }
 
+// Brings the entries that were saved with this text up to date with how the page reads it.
+pub fn up_to_date(asides: [Warning], cards: [Card], text: Str, zeros: Zeros) -> List<Warning> {
+  entries = asides.map(aside => with_senses(aside, zeros))
+  if entries.all(entry => entry.knows_initials) { return entries }
+  read_past_initials(entries, cards, text, zeros)
+    .map(entry => Warning { ..entry, knows_initials: true })
+}
+
+// A card may have gained figures and words from the other side of "U.K.". So the draft is read as
+// it used to be, and a card stays aside if the one that it's most like was, with the same warning.
+fn read_past_initials(asides: [Warning], cards: [Card], text: Str, zeros: Zeros) -> List<Warning> {
+  earlier = without_initials(text)
+  if earlier == text { return asides }
+  earlier_cards = cards_in(findings_in(earlier, zeros), tie_out_of(earlier, zeros))
+  warnings = earlier_cards.filter_map(card => warning_on(card, earlier))
+  entries = refreshed(
+    asides.map(it => Warning {
+      ..it,
+      title: without_initials(it.title),
+      words: without_initials(it.words),
+    }),
+    earlier_cards,
+    earlier,
+  )
+  var present = List<Warning>(), replaced = Set<Int>()
+  for card in cards {
+    shown = warning_on(card, text) else continue
+    was = warnings
+        .filter(it => it.headline == shown.headline and it.figures_shared_with(shown) > 0)
+        .max_by(it => it.figures_shared_with(shown))
+      else continue
+    index =
+      entries.find_where(it => it.place == was.place and it.covers(was, earlier)) else continue
+    entry = entries[index]
+    replaced.add(index)
+    present.push(Warning {
+      ..shown,
+      figures: entry.figures + shown.figures,
+      senses: (entry.senses else []) + (shown.senses else []),
+      hold: entry.hold,
+    })
+  }
+
+  for index, entry in entries {
+    if not replaced.has(index) { present.push(entry) }
+  }
+
+  present
+}
+
+fn Warning.figures_shared_with(self, other: Warning) -> Int {
+  @spots.count(spot => other.has_figure_at(spot))
+}
+
+// "U-K." and "plx." are still read as "U.K." and "plc." used to be, and leave each figure in its
+// place.
+fn without_initials(text: Str) -> Text {
+  // A warning's words may be two lines, each without its last period.
+  if text.has('\n') {
+    return text.split('\n').list().map(without_initials).join("\n")
+  }
+
+  var bytes = Text(text).into_bytes()
+  for piece in pieces_of(text) {
+    if piece.text == "plc" { bytes[piece.span.end - 1] = 'x' }
+    if not is_initial(piece.text) { continue }
+    for edit byte in bytes[max(piece.span.start - 1, 0)..piece.span.end] {
+      if byte == '.' { byte = '-' }
+    }
+  }
+
+  bytes.utf8() else panic("only ASCII was changed")
+}
+
 // An entry with no senses was saved by an earlier page, which may also have missed or misread one
 // of its figures. Its words are those that the analyst saw, so they're read again.
-pub fn up_to_date(aside: Warning, zeros: Zeros) -> Warning {
+fn with_senses(aside: Warning, zeros: Zeros) -> Warning {
   claim result.headline == aside.headline
   claim if aside.senses is not none { result == aside }
 

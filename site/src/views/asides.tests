@@ -258,3 +258,20 @@ test "an earlier draft's cards are still aside, until one gains a direction" {
   tab.reload()
   expect tab.texts(css(".headline")) == ["Wrong direction", "Set aside"]
 }
+
+// The page saved this while it cut a sentence at "plc.", and so hadn't read the second cause.
+const cut_entry = `{"headline":"Causes miss the total","figures":["change money $1500000000000","cause money $300000000000"],"senses":["up"],"title":"Revenue","words":"Revenue rose $1.5m, driven by $0.3m from Acme plc","place":{"start":0,"end":49},"spots":[{"start":13,"end":18},{"start":30,"end":35}],"offset":0,"hold":"chosen"}`
+
+test "a card that was cut short at initials is still aside, until it gains a figure" {
+  text = "Revenue rose $1.5m, driven by $0.3m from Acme plc. and $0.6m from Asia."
+  tab = open_tab("/")
+  tab.store(:unsent, "draft", `{"text":"` + text + `","asides":[` + cut_entry + `]}`)
+  tab.reload()
+  expect tab.value("Commentary") == text and tally(tab) == ["No warnings", "1 set aside"]
+  for (cause, headline) in [("$600k", "Set aside"), ("$0.7m", "Causes miss the total")] {
+    tab.type("Commentary", text.replace("$0.6m", cause))
+    wait(1s)
+    tab.reload()
+    expect tab.texts(css(".headline")) == [headline]
+  }
+}
