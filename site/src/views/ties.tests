@@ -192,3 +192,11 @@ test "a long draft is tied out to its end, and a late warning has its choices on
   tab.click(css("#card-21 .choice ins", text: "43%"))
   expect tab.texts(css("hgroup > *")) == ["11 warnings", "13 add up"]
 }
+
+test "two values that differ by a loss are told apart, in words and in the chart" {
+  tab = tab_with("Net income was $5.0m. Net income was a loss of $5.0m.")
+  tab.click(css(".title"))
+  expect tab.texts(css(".explanation"))[0].starts_with("$5.0m and −$5.0m can’t be equal")
+  expect tab.texts(css(".gauge .name")) == ["$5.0m", "−$5.0m"]
+  expect tab.texts(css(".gauge .value")) == ["$4.95m to $5.05m", "−$5.05m to −$4.95m"]
+}
