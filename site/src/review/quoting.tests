@@ -1,4 +1,5 @@
 // The figures that a card quotes, where it compares two of them.
+import ./better_or_worse { Tenths, millions, pick }
 import ./cards { cards_in }
 import ./explanation { explanation }
 import ./findings { findings_in }
@@ -61,4 +62,52 @@ test "a card says how it takes a hedge on a negative figure" {
     "more than −$5.0m and −$4.0m can’t be equal, however they were rounded. {note}",
   )
   expect not warning(text.replace("a loss of ", "")).contains(note)
+}
+
+data Level { size: Tenths, is_negative: Bool, form: u8 }
+
+const negatives = """
+  a loss of <>|a <> net loss|an operating loss of <>|negative <>|a deficit of <>|an outflow of <>|
+  -<>|−<>|–<>|‑<>|(<>)|a loss of -<>
+  """
+
+fn Level.written(self) -> Text {
+  forms = if @is_negative { negatives } else { "<>|+<>|a profit of <>|a <> profit" }
+  pick(forms, @form).replace("<>", millions(@size))
+}
+
+// What an analyst would take a quoted figure for, in tenths. It has to have just one sign.
+fn tenths_in(quoted: Str) -> Int {
+  (sign, amount) = quoted.cut('$')
+  digits = (amount else "").replace(".", "").replace("m", "").replace(")", "")
+  size = digits.to_int() else panic("{quoted} is no amount")
+  match sign {
+    "" | "+" => size
+    "-" | "−" | "–" | "‑" | "(" => -size
+    else => panic("{quoted} has no one sign")
+  }
+}
+
+fn move(from: Int, to: Int) -> Str {
+  if to > from { "rise," } else if to < from { "fall," } else { "change," }
+}
+
+test "a start and an end go the way that their card says" (start: Level, end: Level) {
+  (subject, has_size) =
+    each(("Net income", false), ("Cash flow", false), ("Net loss", true), ("Tax expense", true))
+  verb = each("rose", "fell", "improved")
+  text = "{subject} {verb} to {end.written()} from {start.written()}."
+  [from, "to", to, "is", _, said, ..] =
+    warning(text).replace("As written, ", "").words().list()[..] else return
+  (first, second) = (tenths_in(from), tenths_in(to))
+  expect (text, first.abs(), second.abs()) == (text, start.size, end.size)
+  is_by_size = has_size and not text.contains("profit") and move(start.size, end.size) == said
+  if not is_by_size { expect (text, move(first, second)) == (text, said) }
+}
+
+test "two values that can't be equal are quoted as what they are" (one: Level, other: Level) {
+  text = "Net income was {one.written()}. Net income was {other.written()}."
+  [first, "and", second, ..] = warning(text).words().list()[..] else return
+  expect (text, [tenths_in(first), tenths_in(second)])
+    == (text, [one, other].map(it => if it.is_negative { -it.size } else { Int(it.size) }))
 }
