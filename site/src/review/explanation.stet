@@ -3,6 +3,7 @@ import ../arithmetic/verdict { repeats_passed }
 import ../reading/statement { Role }
 import ./check { Check, Outcome }
 import ./working { bridge_of, comparison_of }
+import ./writing { with_its_sign }
 
 pub table headline(outcome: Outcome) -> Str {
   :flagged(:direction)                   => "Wrong direction"
@@ -58,7 +59,8 @@ fn wrong_direction(check: Check, text: Str) -> Text {
   }
 
   words = check.statement.words.map(word => "“{word.span.text_in(text)}”").join(" and ")
-  "{quoted(check, :start, text)} to {quoted(check, :end, text)} is {move}, but the text says {words}."
+  levels = [check.statement.start, check.statement.end].filter_map(level => level)
+  "{levels.map(level => with_its_sign(level, text)).join(" to ")} is {move}, but the text says {words}."
 }
 
 fn misfit(check: Check, role: Role, text: Str) -> Text {

@@ -1,14 +1,14 @@
 // The working behind a share or two values, in rows and in words.
 import ../arithmetic/ratio { could_be_ratio, sizes_in }
 import ../arithmetic/rounded { Range, Rounded, hundred_percent }
-import ../reading/figure { Zeros }
+import ../reading/figure { Hedge, Zeros }
 import ../values/outline { Amount, Source }
 import ./cards { Tie }
 import ./groups { Group, value_of }
 import ./shares { ShareCheck }
 import ./tie_out { TieOut }
 import ./working { Comparison }
-import ./writing { Style, capitalized, style_of }
+import ./writing { Style, capitalized, style_of, with_its_sign }
 
 // Rows on one `side` are of one thing, and are drawn on one axis.
 pub type Side = value | share | part | base
@@ -148,8 +148,15 @@ fn clash_explanation(group: Group, text: Str) -> Text {
     group.options.find_max_by(range => range.low),
     group.options.find_min_by(range => range.high),
   ) else panic("a group has options")
-  (first, second) = (group.amounts[min(low, high)], group.amounts[max(low, high)])
-  "{quoted(first, text)} and {quoted(second, text)} can’t be equal, however they were rounded. If they’re different things, give each its own name or period."
+  figures = [min(low, high), max(low, high)].map(index => group.amounts[index].figure)
+  both = figures.map(figure => "{words_for(figure.hedge)}{with_its_sign(figure, text)}")
+  note = if figures.any(figure => figure.sign == :minus and figure.hedge is :at_least | :at_most) {
+    " “More than” and “less than” go by a negative figure’s size."
+  } else {
+    ""
+  }
+
+  "{both.join(" and ")} can’t be equal, however they were rounded.{note} If they’re different things, give each its own name or period."
 }
 
 fn share_explanation(check: ShareCheck, tie_out: TieOut, text: Str) -> Text {
@@ -186,15 +193,16 @@ fn what_is_missing(check: ShareCheck) -> Text {
   "Found no {if check.share.is_start { "starting " } else { "" }}value for {names.join(" or ")} that’s tied to this by its section, period and currency."
 }
 
+// A share goes by size, so its figures get no minus.
 fn quoted(amount: Amount, text: Str) -> Text {
-  hedge = match amount.figure.hedge {
-    :plain => ""
-    :about => "about "
-    :at_least => "more than "
-    :at_most => "less than "
-  }
+  "{words_for(amount.figure.hedge)}{amount.figure.span.text_in(text)}"
+}
 
-  "{hedge}{amount.figure.span.text_in(text)}"
+table words_for(hedge: Hedge) -> Str {
+  :plain => ""
+  :about => "about "
+  :at_least => "more than "
+  :at_most => "less than "
 }
 
 pub fn Row.name(self) -> Text {

@@ -63,6 +63,16 @@ pub fn Style.range(self, range: Range) -> Text {
   "{low}{if style.suffix.size <= 2 { style.suffix } else { "" }} to {high}{style.suffix}"
 }
 
+// The figure as it's written, with a minus if only its words made it negative, as in "a loss of
+// $2.0m". One that goes by its size has already lost its sign.
+pub fn with_its_sign(figure: Figure, text: Str) -> Text {
+  written = figure.span.text_in(text)
+  has_minus = pieces_of(style_of(figure, text).prefix).any(piece => piece.text is "-" | "(")
+  if figure.sign != :minus or figure.value == 0 or has_minus { return written }
+  is_spelled = text[figure.digits.start].lower_ascii() is 'a'..='z'
+  "{if is_spelled { "minus " } else { "−" }}{written.replace("+", "")}"
+}
+
 pub fn capitalized(text: Str) -> Text {
   initial = text.first_bytes(1)
   "{initial.upper_ascii()}{text[initial.size..]}"

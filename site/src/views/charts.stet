@@ -7,6 +7,7 @@ import ../review/findings { Finding }
 import ../review/marks { Mark, mark_for }
 import ../review/tie_working { Row, excerpt, rows_of }
 import ../review/working { Bridge, Comparison, bridge_of, comparisons_of, name_of }
+import ../review/writing { with_its_sign }
 import ./axis { Axis, Bar }
 
 pub view Charts(finding: Finding) {
@@ -51,7 +52,7 @@ pub view TieCharts(tie: Tie) {
           on.click={draft.go_to_figure(span)}
         >
           <Icon name={icons.locate}/>
-          {if row.side == :value { span.text_in(draft.text) } else { row.name() }}
+          {if row.side == :value { with_its_sign(row.amount.figure, draft.text) } else { row.name() }}
         </button>
       </Gauge>
     }
