@@ -153,7 +153,8 @@ fn deciding_word(subject: [Token], text: Str) -> Text? {
   singular_words(name[try deciding_position(name, text)].span.text_in(text)).join(" ")
 }
 
-// They're in the singular. A letter of initials would be taken for a word if it were read by itself.
+// They're in the singular. A letter of initials would be taken for a word if it were read by
+// itself.
 pub fn words_in(token: Token, text: Str) -> List<Text> {
   if is_initial(token.text) { [token.text] } else { singular_words(token.span.text_in(text)) }
 }

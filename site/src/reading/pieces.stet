@@ -62,8 +62,8 @@ pub fn pieces_of(text: Str) -> List<Piece> {
 // Whether this is the text of a piece or a token that's part of initials.
 pub fn is_initial(text: Str) -> Bool { text.size > 1 and text.ends_with(".") }
 
-// Initials are two or more letters, each with its period. A passage or a name may stop just short of
-// the last. The "m." of "$4.6m." begins none, and "e.g." and "i.e." have their own rule.
+// Initials are two or more letters, each with its period. A passage or a name may stop just short
+// of the last. The "m." of "$4.6m." begins none, and "e.g." and "i.e." have their own rule.
 fn end_of_initials(chars: [Char], first: Int) -> Int {
   var next = first
   while next < chars.size and is_letter(chars[next]) and (chars.get(next + 1) else '.') == '.' {

@@ -290,15 +290,27 @@ fn Warning.is_split_by(self, shown: Warning, text: Str) -> Bool {
 
 // Brings the entries that were saved with this text up to date with how the page reads it.
 pub fn up_to_date(asides: [Warning], cards: [Card], text: Str, zeros: Zeros) -> List<Warning> {
+  // No kind of warning is added, and what this page saved is left as it is.
+  claim every entry in result { has_headline(entry, asides) }
+  claim if every aside in asides { aside.senses is not none and aside.knows_initials } {
+    result == asides
+  }
+
   entries = asides.map(aside => with_senses(aside, zeros))
   if entries.all(entry => entry.knows_initials) { return entries }
   read_past_initials(entries, cards, text, zeros)
     .map(entry => Warning { ..entry, knows_initials: true })
 }
 
+spec fn has_headline(entry: Warning, asides: [Warning]) -> Bool {
+  any aside in asides { aside.headline == entry.headline }
+}
+
 // A card may have gained figures and words from the other side of "U.K.". So the draft is read as
 // it used to be, and a card stays aside if the one that it's most like was, with the same warning.
 fn read_past_initials(asides: [Warning], cards: [Card], text: Str, zeros: Zeros) -> List<Warning> {
+  claim every entry in result { has_headline(entry, asides) }
+
   earlier = without_initials(text)
   if earlier == text { return asides }
   earlier_cards = cards_in(findings_in(earlier, zeros), tie_out_of(earlier, zeros))

@@ -199,10 +199,10 @@ fn quoted(amount: Amount, text: Str) -> Text {
 }
 
 table words_for(hedge: Hedge) -> Str {
-  :plain => ""
-  :about => "about "
+  :plain    => ""
+  :about    => "about "
   :at_least => "more than "
-  :at_most => "less than "
+  :at_most  => "less than "
 }
 
 pub fn Row.name(self) -> Text {

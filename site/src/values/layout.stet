@@ -59,8 +59,8 @@ pub fn lines_of(text: Str) -> List<Line> {
   lines
 }
 
-// Whether a line break follows, with no closing period. That in "Results in the U.K." is only part of
-// a name, but that in "Demand was weak in the U.K." closes a statement.
+// Whether a line break follows, with no closing period. That in "Results in the U.K." is only part
+// of a name, but that in "Demand was weak in the U.K." closes a statement.
 fn ends_line(sentence: [Token], tokens: [Token], text: Str) -> Bool {
   last = sentence[sentence.size - 1]
   match tokens[position_of(tokens, last.span.end)..] {

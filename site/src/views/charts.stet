@@ -52,7 +52,13 @@ pub view TieCharts(tie: Tie) {
           on.click={draft.go_to_figure(span)}
         >
           <Icon name={icons.locate}/>
-          {if row.side == :value { with_its_sign(row.amount.figure, draft.text) } else { row.name() }}
+          {
+            if row.side == :value {
+              with_its_sign(row.amount.figure, draft.text)
+            } else {
+              row.name()
+            }
+          }
         </button>
       </Gauge>
     }
