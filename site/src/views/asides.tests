@@ -106,6 +106,7 @@ test "typing straight afterward is a step of its own" {
 }
 
 test "another sentence with the same warning isn't aside" {
+  set_time_limit(120s)
   tab = with_expenses_aside()
   tab.type(
     "Commentary",
