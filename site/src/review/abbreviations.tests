@@ -1,7 +1,7 @@
 // The period of an abbreviation, which may or may not end its sentence.
-import ./better_or_worse { pick }
 import ./cards { cards_in }
 import ./findings { findings_in }
+import ./helpers { pick }
 import ./tie_out { tie_out_of }
 
 pub fn cards(text: Str) -> List<Text> {

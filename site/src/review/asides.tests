@@ -1,6 +1,6 @@
-import ./better_or_worse { pick }
 import ./cards { cards_in }
 import ./findings { findings_in }
+import ./helpers { pick }
 import ./tie_out { tie_out_of }
 
 const expenses =

@@ -1,15 +1,7 @@
 // Words such as "improved", from the sentence through to its verdict and its fixes.
-import ./check { Outcome, checks_in }
+import ./check { Outcome }
 import ./findings { findings_in }
-import ./fixes { fixes_for }
-
-pub fn outcomes(text: Str) -> List<Outcome> {
-  checks_in(text, :in_long_numbers).map(check => check.outcome)
-}
-
-pub fn first_fix(text: Str) -> Text? {
-  (try fixes_for(text, 0, :in_long_numbers).first()).proposal.replacement.applied_to(text)
-}
+import ./helpers { Tenths, first_fix, millions, passage_outcomes, pick }
 
 test "a word for better or worse that goes against its figures is flagged, and can be reversed" {
   (before, wrong, right, after) = each(
@@ -24,9 +16,9 @@ test "a word for better or worse that goes against its figures is flagged, and c
     ("Costs ", "improved", "worsened", " 10% to $2.2m from $2.0m."),
     ("Revenue ", "weakened", "strengthened", " 12% to $4.6m from $4.1m."),
   )
-  expect outcomes("{before}{wrong}{after}") == [:flagged(:direction)]
+  expect passage_outcomes("{before}{wrong}{after}") == [:flagged(:direction)]
   expect first_fix("{before}{wrong}{after}") == some("{before}{right}{after}")
-  expect outcomes("{before}{right}{after}") == [:agrees]
+  expect passage_outcomes("{before}{right}{after}") == [:agrees]
 }
 
 test "a word for better or worse that goes with its figures adds up" {
@@ -36,25 +28,25 @@ test "a word for better or worse that goes with its figures adds up" {
     "Cost of sales improved 10% to $1.8m from $2.0m.",
     "Profit before exceptional costs improved 10% to $2.2m from $2.0m.",
   )
-  expect outcomes(text) == [:agrees]
+  expect passage_outcomes(text) == [:agrees]
 }
 
 test "a word for better or worse has the same allowance for rounding as any other" {
-  expect outcomes("Revenue improved to $4.6m from $5m.") == [:doubt(:direction)]
-  expect outcomes("Revenue improved to $4.6m from $4.6m.") == [:agrees]
+  expect passage_outcomes("Revenue improved to $4.6m from $5m.") == [:doubt(:direction)]
+  expect passage_outcomes("Revenue improved to $4.6m from $4.6m.") == [:agrees]
 }
 
 test "if there's no telling which way is better, only the figures are checked" {
   right = "SG&A as a percentage of sales improved 80 basis points to 27.5% from 28.3%."
   wrong = right.replace("80", "180")
-  expect outcomes(right) == [:word_unchecked]
-  expect outcomes(wrong) == [:flagged(:change)]
+  expect passage_outcomes(right) == [:word_unchecked]
+  expect passage_outcomes(wrong) == [:flagged(:change)]
   expect first_fix(wrong) == some(right)
 }
 
 test "a subject with to, on or with has no deciding word, unless that's in a period" {
   move = each("to 2.5x from 2.1x", "to 2.1x from 2.5x")
-  expect outcomes("Net debt {each("to", "compared with")} EBITDA improved {move}.")
+  expect passage_outcomes("Net debt {each("to", "compared with")} EBITDA improved {move}.")
     == [:word_unchecked]
   subject = each(
     "Year to date revenue",
@@ -64,7 +56,7 @@ test "a subject with to, on or with has no deciding word, unless that's in a per
     "With strong demand, revenue",
     "Due to pricing revenue",
   )
-  expect outcomes("{subject} improved to $4.1m from $4.6m.") == [:flagged(:direction)]
+  expect passage_outcomes("{subject} improved to $4.1m from $4.6m.") == [:flagged(:direction)]
 }
 
 test "words that go wrong together are mended together" {
@@ -73,8 +65,8 @@ test "words that go wrong together are mended together" {
 }
 
 test "growth isn't taken for the thing that grew" {
-  expect outcomes("Revenue growth improved 2 points to 8% from 10%.") == [:word_unchecked]
-  expect outcomes("Revenue growth of tea was $0.1m versus $0.2m, an improvement of $0.1m.")
+  expect passage_outcomes("Revenue growth improved 2 points to 8% from 10%.") == [:word_unchecked]
+  expect passage_outcomes("Revenue growth of tea was $0.1m versus $0.2m, an improvement of $0.1m.")
     == [:unchecked, :unchecked]
 }
 
@@ -94,8 +86,8 @@ test "less usual wording is held to its figures too" {
     ("Net churn ", "improved", "worsened", " to negative 2% from positive 1%."),
     ("Net loss ", "worsened", "improved", " to $3.5m from $3.0m, as FX subtracted $0.5m."),
   )
-  expect outcomes("{before}{right}{after}").last() == some(:agrees)
-  expect outcomes("{before}{wrong}{after}").last() == some(:flagged(:direction))
+  expect passage_outcomes("{before}{right}{after}").last() == some(:agrees)
+  expect passage_outcomes("{before}{wrong}{after}").last() == some(:flagged(:direction))
 }
 
 test "a word that may not be about these figures isn't checked" {
@@ -106,7 +98,7 @@ test "a word that may not be about these figures isn't checked" {
     "Sales were $5m, and a 10% improvement in costs to $1.8m from $2.0m helped.",
     "Lower costs improved margin to 42% from 40%.",
   )
-  expect outcomes(text) == [:word_unchecked]
+  expect passage_outcomes(text) == [:word_unchecked]
 }
 
 test "a word that passes no judgment on the move leaves it to add up" {
@@ -121,7 +113,7 @@ test "a word that passes no judgment on the move leaves it to add up" {
     "Home improvement sales rose 25% to $5m from $4m.",
     "Sales fell 20% to $4m from $5m despite improved pricing.",
   )
-  expect outcomes(text) == [:agrees]
+  expect passage_outcomes(text) == [:agrees]
 }
 
 const higher_is_better = """
@@ -157,16 +149,7 @@ table Verb     | noun: Str         | is_better: Bool {
   weakened     | "a deterioration" | false
 }
 
-pub type Tenths = Int where 1 <= it <= 999
-
 data Sentence { picks: [u8; 4], verb: Verb, low: Tenths, gap: Tenths, is_rise: Bool }
-
-pub fn pick(choices: Str, choice: u8) -> Text {
-  all = choices.split('|').list()
-  all[choice % all.size].trim()
-}
-
-pub fn millions(tenths: Int) -> Text { "${tenths / 10}.{tenths % 10}m" }
 
 // The change is out by `slip`.
 fn Sentence.about(self, subjects: Str, slip: Int = 0) -> Text {
@@ -193,13 +176,13 @@ test "a statement adds up just when its word for better or worse is true" (sente
     :flagged(:direction)
   }
 
-  expect (text, outcomes(text)) == (text, [expected])
+  expect (text, passage_outcomes(text)) == (text, [expected])
 }
 
 test "any other subject never adds up, and is only flagged for its figures" (sentence: Sentence) {
   text = sentence.about(neither_is_better)
   expect (text, findings_in(text, :exact).map(finding => finding.status())) == (text, [:unchecked])
-  expect outcomes(sentence.about(neither_is_better, slip: 2)) == [:flagged(:change)]
+  expect passage_outcomes(sentence.about(neither_is_better, slip: 2)) == [:flagged(:change)]
 }
 
 test "from a loss to a profit is better, whatever the subject and the sizes" (
@@ -210,6 +193,6 @@ test "from a loss to a profit is better, whatever the subject and the sizes" (
   subject = each("Net income", "Net loss", "The result")
   (worse, better) = ("a loss of {millions(loss)}", "a profit of {millions(profit)}")
   (start, end) = if verb.is_better { (worse, better) } else { (better, worse) }
-  expect outcomes("{subject} {verb.name} to {end} from {start}.") == [:agrees]
-  expect outcomes("{subject} {verb.name} to {start} from {end}.") == [:flagged(:direction)]
+  expect passage_outcomes("{subject} {verb.name} to {end} from {start}.") == [:agrees]
+  expect passage_outcomes("{subject} {verb.name} to {start} from {end}.") == [:flagged(:direction)]
 }

@@ -1,5 +1,5 @@
-import ./better_or_worse { pick }
 import ./findings { findings_in }
+import ./helpers { pick }
 import ./tie_out { tie_out_of }
 import ./tie_working { tie_explanation }
 

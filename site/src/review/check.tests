@@ -1,6 +1,4 @@
-fn outcomes(text: Str, zeros: Zeros = :in_long_numbers) -> List<Outcome> {
-  checks_in(text, zeros).map(check => check.outcome)
-}
+import ./helpers { passage_outcomes }
 
 test "what could be true before rounding agrees" {
   text = each(
@@ -26,7 +24,7 @@ test "what could be true before rounding agrees" {
     "Profit rose $5.0m, reflecting a $7.0m increase in sales and a $2.0m increase in costs.",
     "Cash was unchanged at $4.6m, compared with $4.6m.",
   )
-  expect outcomes(text) == [:agrees]
+  expect passage_outcomes(text) == [:agrees]
 }
 
 test "what can't be true is flagged for the right reason" {
@@ -59,12 +57,12 @@ test "what can't be true is flagged for the right reason" {
       Problem.count,
     ),
   )
-  expect outcomes(text) == [:flagged(problem)]
+  expect passage_outcomes(text) == [:flagged(problem)]
 }
 
 test "what only a stretch of rounding saves is neither flagged nor accepted" {
-  expect outcomes("Revenue rose to $4.6m from $5m.") == [:doubt(:direction)]
-  expect outcomes("The rate rose 1% to 5% from 4%.") == [:doubt(:means_points)]
+  expect passage_outcomes("Revenue rose to $4.6m from $5m.") == [:doubt(:direction)]
+  expect passage_outcomes("The rate rose 1% to 5% from 4%.") == [:doubt(:means_points)]
 }
 
 test "a statement that nothing could contradict isn't said to add up" {
@@ -75,24 +73,25 @@ test "a statement that nothing could contradict isn't said to add up" {
     "Sales rose to $5m, driven by $1m from price and $2m from mix.",
     "Sales rose $5m, driven by €1m from price and €2m from mix.",
   )
-  expect outcomes(text) == [:unchecked]
+  expect passage_outcomes(text) == [:unchecked]
 }
 
 test "the setting for trailing zeros decides a round figure's range" {
-  expect outcomes("Staff rose by 50 to 1,200 from 1,123.") == [:agrees]
-  expect outcomes("Staff rose by 50 to 1,200 from 1,123.", zeros: :exact) == [:flagged(:change)]
-  expect outcomes("Sales rose 30% to $120m from $100m.") == [:flagged(:percent)]
-  expect outcomes("Sales rose 30% to $120m from $100m.", zeros: :all_rounded) == [:agrees]
+  expect passage_outcomes("Staff rose by 50 to 1,200 from 1,123.") == [:agrees]
+  expect passage_outcomes("Staff rose by 50 to 1,200 from 1,123.", zeros: :exact)
+    == [:flagged(:change)]
+  expect passage_outcomes("Sales rose 30% to $120m from $100m.") == [:flagged(:percent)]
+  expect passage_outcomes("Sales rose 30% to $120m from $100m.", zeros: :all_rounded) == [:agrees]
 }
 
 test "a scale word is shared across a hedge, or any kind of space" {
   link = each(" to ", " to about ", "  to ", " to\u{a0}", " to \n")
-  expect outcomes("Sales rose 12% from $4.1{link}$4.6 million.") == [:agrees]
-  expect outcomes("Sales rose from $4.6{link}$4.1 million.") == [:flagged(:direction)]
+  expect passage_outcomes("Sales rose 12% from $4.1{link}$4.6 million.") == [:agrees]
+  expect passage_outcomes("Sales rose from $4.6{link}$4.1 million.") == [:flagged(:direction)]
 }
 
 test "a scale word isn't shared across other words" {
-  expect outcomes("Sales rose from $900 in our first week to $100 million.") == [:agrees]
+  expect passage_outcomes("Sales rose from $900 in our first week to $100 million.") == [:agrees]
 }
 
 test "more than a percentage has no top" {
@@ -101,8 +100,8 @@ test "more than a percentage has no top" {
     "Income fell more than 100% to a loss of $5m from a profit of $2k.",
     "Sales rose more than 99,999% to $999 trillion from $0.01.",
   )
-  expect outcomes(text) == [:agrees]
-  expect outcomes(text.replace("more than ", "")) == [:flagged(:percent)]
+  expect passage_outcomes(text) == [:agrees]
+  expect passage_outcomes(text.replace("more than ", "")) == [:flagged(:percent)]
 }
 
 test "each hedge makes room on its own side of a figure" {
@@ -116,7 +115,7 @@ test "each hedge makes room on its own side of a figure" {
     for end in ["105", "117", "120", "123", "135"] {
       text = "Sales rose {hedge} 20% to ${end}.0m from $100.0m."
       expected: Outcome = if agreeing.contains(end) { :agrees } else { :flagged(:percent) }
-      expect (text, outcomes(text)) == (text, [expected])
+      expect (text, passage_outcomes(text)) == (text, [expected])
     }
   }
 }
@@ -129,7 +128,7 @@ test "a hedge isn't read backwards, or missed when it comes after its figure" {
     "Sales rose 5%+ to $4.6m from $4.1m.",
     "Sales rose c.20% to $4.75m from $4.10m.",
   )
-  expect outcomes(text) == [:agrees]
+  expect passage_outcomes(text) == [:agrees]
 }
 
 test "every way to put a bound allows its own side, and no other" {
@@ -145,18 +144,19 @@ test "every way to put a bound allows its own side, and no other" {
   for (end, is_true) in [("105", not allows_more), ("120", true), ("135", allows_more)] {
     text = "Sales rose {hedged} to ${end}.0m from $100.0m."
     expected: Outcome = if is_true { :agrees } else { :flagged(:percent) }
-    expect (text, outcomes(text)) == (text, [expected])
+    expect (text, passage_outcomes(text)) == (text, [expected])
   }
 }
 
 test "words that lead to the next figure aren't a hedge on the last" {
-  expect outcomes("Sales rose $0.3m or more than 5% to $4.6m from $4.1m.") == [:flagged(:change)]
+  expect passage_outcomes("Sales rose $0.3m or more than 5% to $4.6m from $4.1m.")
+    == [:flagged(:change)]
 }
 
 test "a list isn't added up if over six of its causes may count either way" {
   opening = "Profit rose $90m, driven by $1m from price"
-  expect outcomes(opening + ", $2m from costs".repeat(6)) == [:flagged(:causes)]
-  expect outcomes(opening + ", $2m from costs".repeat(7)) == [:unchecked]
+  expect passage_outcomes(opening + ", $2m from costs".repeat(6)) == [:flagged(:causes)]
+  expect passage_outcomes(opening + ", $2m from costs".repeat(7)) == [:unchecked]
 }
 
 type Dollars = Int where 1 <= it <= 9_000_000_000
@@ -220,7 +220,7 @@ test "one figure that's out by more than rounding is always flagged" (
   text =
     "Sales {if is_rise { "rose" } else { "fell" }} {written[0]} to {written[1]} from {written[2]}, "
       + "driven by {written[3]} from price, partly offset by {written[4]} from FX."
-  expect outcomes(text) is [:flagged(:direction | :change | :causes)]
+  expect passage_outcomes(text) is [:flagged(:direction | :change | :causes)]
 }
 
 test "rose is never accepted for a fall, whatever the scales" (
@@ -230,14 +230,14 @@ test "rose is never accepted for a fall, whatever the scales" (
 ) {
   exact = Style { scale: :thousands, decimals: 3 }
   plain = Style { scale: :dollars, decimals: style.decimals }
-  expect outcomes(
+  expect passage_outcomes(
     "Sales rose to {money(end, plain)} from {money(end + drop, exact)}.",
     zeros: :exact,
   ) == [:flagged(:direction)]
 
   (to, from) = (money(end, style), money(end + drop, style))
   if to != from {
-    expect outcomes("Sales rose to {to} from {from}.")
+    expect passage_outcomes("Sales rose to {to} from {from}.")
       is [:flagged(:direction) | :doubt(:direction)]
   }
 }

@@ -1,15 +1,15 @@
 // A phrase that closes a sentence by saying its move again.
-import ./better_or_worse { Tenths, first_fix, millions, outcomes, pick }
 import ./check { checks_in }
+import ./helpers { Tenths, first_fix, millions, passage_outcomes, pick }
 
 test "a closing phrase is held to the figures before it" {
   wrong = "Revenue fell to $4.0m from $4.5m, which was an increase of 11%."
   right = wrong.replace("an increase", "a decrease")
-  expect outcomes(wrong) == [:flagged(:direction)]
+  expect passage_outcomes(wrong) == [:flagged(:direction)]
   expect first_fix(wrong) == some(right)
-  expect outcomes(right) == [:agrees]
+  expect passage_outcomes(right) == [:agrees]
   expect checks_in(right, :exact)[0].statement.percent?.span.text_in(right) == some("11%")
-  expect outcomes("Revenue fell to $4.0m from $5.0m, a marked improvement of $1.0m.")
+  expect passage_outcomes("Revenue fell to $4.0m from $5.0m, a marked improvement of $1.0m.")
     == [:flagged(:direction)]
 }
 
@@ -24,14 +24,15 @@ test "one that goes on, or may be about something else, isn't" {
     "a marked improvement of $1.0m on the forecast",
     "a price increase of 11%",
   )
-  [first, second] =
-    outcomes("Revenue fell to $4.0m from $4.5m, {closing}.")[..2] else panic("there are two")
+  [first, second] = passage_outcomes("Revenue fell to $4.0m from $4.5m, {closing}.")[..2]
+    else panic("there are two")
   expect (first, second) == (:agrees, :unchecked)
 }
 
 test "a second percentage stays unchecked" {
   closing = each("down 12%", "which was a decrease of 12%", "a marked increase of 20%")
-  expect outcomes("Revenue rose 12% to $4.6m from $4.1m, {closing}.") == [:agrees, :unchecked]
+  expect passage_outcomes("Revenue rose 12% to $4.6m from $4.1m, {closing}.")
+    == [:agrees, :unchecked]
 }
 
 const openings = "which was a|which is a big|which represents a|a marked|a very welcome|a major"

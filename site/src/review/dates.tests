@@ -1,6 +1,6 @@
 // Dates that stand between a move's figures.
-import ./better_or_worse { Tenths, millions, outcomes, pick }
 import ./check { checks_in }
+import ./helpers { Tenths, millions, passage_outcomes, pick }
 
 // The words of the start and the end, in a text that has just one statement.
 fn levels(text: Str) -> List<Text> {
@@ -24,9 +24,9 @@ test "a fall with a date between its figures isn't a rise" {
     ("Cash rose to $10.0m as of June 30 from $12.0m.", "$12.0m", "$10.0m"),
     ("Cash rose to $10.0m as of 30 June from $12.0m.", "$12.0m", "$10.0m"),
   )
-  expect outcomes(text) == [:flagged(:direction)]
+  expect passage_outcomes(text) == [:flagged(:direction)]
   expect levels(text) == [start, end]
-  expect outcomes(text.replace("rose", "fell")) == [:agrees]
+  expect passage_outcomes(text.replace("rose", "fell")) == [:agrees]
 }
 
 type Day = Int where 1 <= it <= 28
@@ -69,12 +69,13 @@ test "a move is read the same with any dates as with none" (
   text =
     template.replace("<1>", first.written()).replace("<2>", second.written()).replace(",,", ",")
   expect (text, levels(text)) == (text, [from, to])
-  expect (text, outcomes(text)) == (text, outcomes(plain))
+  expect (text, passage_outcomes(text)) == (text, passage_outcomes(plain))
 }
 
 test "a year that begins a name, or a month in a reason, is no date" {
   expect levels("Cash rose to $10.0m in June, 2026 from $12.0m.") == ["$12.0m", "$10.0m"]
-  expect outcomes("Cash rose to $10.0m in June, 2027 notes having been repaid from $12.0m.")
+  expect passage_outcomes("Cash rose to $10.0m in June, 2027 notes having been repaid from $12.0m.")
     == [:unchecked]
-  expect outcomes("Cash rose to $10.0m from $9.0m on June sales up 3%.") == [:agrees, :unchecked]
+  expect passage_outcomes("Cash rose to $10.0m from $9.0m on June sales up 3%.")
+    == [:agrees, :unchecked]
 }

@@ -1,5 +1,5 @@
 // A direction word that's wrong must never get a tick, however the sentence is put.
-import ./better_or_worse { Tenths, first_fix, millions, outcomes, pick }
+import ./helpers { Tenths, first_fix, millions, passage_outcomes, pick }
 
 test "a move doesn't add up if its verb wasn't read" {
   text = each(
@@ -8,7 +8,7 @@ test "a move doesn't add up if its verb wasn't read" {
     "Sales cratered 12% to $4.6m from $4.1m.",
     "Net loss fell $4.0m to $3.0m from a profit of $1.0m.",
   )
-  expect outcomes(text).last() == some(:word_unchecked)
+  expect passage_outcomes(text).last() == some(:word_unchecked)
 }
 
 // The last two aren't words that the page knows.
@@ -33,8 +33,8 @@ test "a wrong verb never adds up, whether or not it's known, and a right one isn
   move: Move,
 ) {
   (right, wrong) = if move.is_rise { (rises, falls) } else { (falls, rises) }
-  expect not outcomes(move.told_with(wrong)).has(:agrees)
-  expect outcomes(move.told_with(right)).all(outcome => outcome is not :flagged(_))
+  expect not passage_outcomes(move.told_with(wrong)).has(:agrees)
+  expect passage_outcomes(move.told_with(right)).all(outcome => outcome is not :flagged(_))
 }
 
 test "a move that needs no word for its direction still adds up" {
@@ -43,18 +43,19 @@ test "a move that needs no word for its direction still adds up" {
     "Sales +12% to $4.6m from $4.1m.",
     "Sales were $4.6m versus $4.1m, due to $0.3m from price and $0.2m from mix.",
   )
-  expect outcomes(text) == [:agrees]
+  expect passage_outcomes(text) == [:agrees]
 }
 
 test "a verb with an object is held to that object's figures" {
-  expect outcomes("Higher prices lifted revenue 11% to $4.1m from $4.6m.") == [:flagged(:direction)]
-  expect outcomes("We cut costs 12% to $4.6m from $4.1m.") == [:flagged(:direction)]
-  expect outcomes("Growth of 12% lifted margin to 42% from 40%.").last() == some(:agrees)
+  expect passage_outcomes("Higher prices lifted revenue 11% to $4.1m from $4.6m.")
+    == [:flagged(:direction)]
+  expect passage_outcomes("We cut costs 12% to $4.6m from $4.1m.") == [:flagged(:direction)]
+  expect passage_outcomes("Growth of 12% lifted margin to 42% from 40%.").last() == some(:agrees)
 }
 
 test "a wrong verb isn't excused by a right word after it" {
   text = each("Sales rose to $4.1m, down from $4.6m.", "Sales rose, falling to $4.1m from $4.6m.")
-  expect outcomes(text) == [:flagged(:direction)]
+  expect passage_outcomes(text) == [:flagged(:direction)]
 }
 
 // V is a verb and W is a second word, which has a form for a rise and a form for a fall.
@@ -86,9 +87,9 @@ test "with two words for one move, either is flagged if it's wrong, and is mende
   }) else panic("there are two")
 
   if text == right {
-    expect outcomes(text) == [:agrees]
+    expect passage_outcomes(text) == [:agrees]
   } else {
-    expect (text, outcomes(text)) == (text, [:flagged(:direction)])
+    expect (text, passage_outcomes(text)) == (text, [:flagged(:direction)])
     expect first_fix(text) == some(right)
   }
 }
@@ -103,9 +104,10 @@ test "a second word that may be about something else isn't held against the verb
     "Net loss narrowed to $(2)m, up from $(3)m.",
     "Sales slowed, rising 3% to $5.15m from $5.00m.",
   )
-  expect outcomes(text).all(outcome => outcome is not :flagged(_))
+  expect passage_outcomes(text).all(outcome => outcome is not :flagged(_))
 }
 
 test "a second change that goes the same way is still checked" {
-  expect outcomes("Sales rose 12% to $4.6m, up 20% from $4.1m.").last() == some(:flagged(:percent))
+  expect passage_outcomes("Sales rose 12% to $4.6m, up 20% from $4.1m.").last()
+    == some(:flagged(:percent))
 }

@@ -1,9 +1,9 @@
 // The proofs only cover calls that return, so this looks for an overflow among the largest and
 // smallest figures that are read.
-import ./better_or_worse { pick }
 import ./check { checks_in }
 import ./explanation { explanation }
 import ./fixes { fixes_for }
+import ./helpers { pick }
 import ./working { comparisons_of }
 import ../reading/figure { Zeros }
 

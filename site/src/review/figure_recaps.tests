@@ -1,12 +1,8 @@
 // A sentence such as "This represents an increase of 22%", from the draft through to its fixes.
-import ./better_or_worse { Tenths, millions, pick }
 import ./check { Outcome }
 import ./findings { findings_in }
 import ./fixes { fixes_for }
-
-fn outcomes(draft: Str) -> List<Outcome> {
-  findings_in(draft, :in_long_numbers).map(finding => finding.check.outcome)
-}
+import ./helpers { Tenths, draft_outcomes, millions, pick }
 
 fn offers(draft: Str) -> List<Text> {
   fixes_for(findings_in(draft, :in_long_numbers)[0].passage, 0, :in_long_numbers)
@@ -33,21 +29,22 @@ test "the next sentence's figure is held to the statement, and the two have one 
       "increase",
     ),
   )
-  expect outcomes("{revenue} {next}") == [problem]
+  expect draft_outcomes("{revenue} {next}") == [problem]
   expect offers("{revenue} {next}")[0] == right
-  expect outcomes("{revenue} {next.replace(wrong, right)}") == [:agrees]
+  expect draft_outcomes("{revenue} {next.replace(wrong, right)}") == [:agrees]
 }
 
 test "a repeated change or percentage has to fit too" {
   text = "Revenue rose $0.5m. The $0.9m increase was due to price."
-  expect outcomes(text) == [:flagged(:repeat)]
+  expect draft_outcomes(text) == [:flagged(:repeat)]
   expect offers(text) == ["$0.9m", "$0.5m"]
-  expect outcomes(text.replace("$0.9m", "$520k")) == [:agrees]
+  expect draft_outcomes(text.replace("$0.9m", "$520k")) == [:agrees]
 
   // Each of these fits the start and the end, but they can't be equal.
   both = "Revenue rose 11% to $4.6m from $4.1m. This represents an increase of 14%."
-  expect outcomes(both) == [:flagged(:repeat)]
-  expect outcomes("Margin rose 2 points. The 200 basis point increase was due to mix.") == [:agrees]
+  expect draft_outcomes(both) == [:flagged(:repeat)]
+  expect draft_outcomes("Margin rose 2 points. The 200 basis point increase was due to mix.")
+    == [:agrees]
 }
 
 test "two stale repeats are mended in turn" {
@@ -60,20 +57,20 @@ test "several follow in turn, and the last brings its causes" {
   chain = "{revenue} This represents an increase of 12%."
   opening = each("The increase of $0.5m", "The $0.5m increase in revenue", "The increase")
   text = "{chain} {opening} was due to $0.3m from price and $0.2m from mix."
-  expect outcomes(text) == [:agrees]
-  expect outcomes(text.replace("$0.3m", "$0.8m")) == [:flagged(:causes)]
-  expect outcomes("{chain} {opening.replace("increase", "decline")} was due to price.")
+  expect draft_outcomes(text) == [:agrees]
+  expect draft_outcomes(text.replace("$0.3m", "$0.8m")) == [:flagged(:causes)]
+  expect draft_outcomes("{chain} {opening.replace("increase", "decline")} was due to price.")
     == [:flagged(:direction)]
 }
 
 test "a repeat is left out with the change per share that it repeats" {
-  expect outcomes(
+  expect draft_outcomes(
     "Profit rose $0.05 per share to $0.55. The $0.05 increase was due to $3m from price."
   ) == [:unchecked]
 }
 
 test "a lone value is enough of a statement to join" {
-  expect outcomes("Revenue was $4.6m. This represents an increase of $0.5m, or 22%.")
+  expect draft_outcomes("Revenue was $4.6m. This represents an increase of $0.5m, or 22%.")
     == [:flagged(:percent)]
 }
 
@@ -100,11 +97,11 @@ test "a sentence that's excluded, or that qualifies its figure, is checked alone
     "Growth of 22% was driven by price.",
   )
   text = "{revenue} {next}"
-  expect (text, outcomes(text)) == (text, outcomes(revenue) + outcomes(next))
+  expect (text, draft_outcomes(text)) == (text, draft_outcomes(revenue) + draft_outcomes(next))
 }
 
 test "a cause's own increase isn't the statement's" {
-  expect outcomes("{revenue} This reflects an increase of 22% in volume.") == [:unchecked]
+  expect draft_outcomes("{revenue} This reflects an increase of 22% in volume.") == [:unchecked]
 }
 
 test "it is alone after a sentence that has something else that it may be about" {
@@ -122,7 +119,7 @@ test "it is alone after a sentence that has something else that it may be about"
   )
   next = "This represents an increase of $0.9m."
   text = "{before}\n{next}"
-  expect (text, outcomes(text)) == (text, outcomes(before) + outcomes(next))
+  expect (text, draft_outcomes(text)) == (text, draft_outcomes(before) + draft_outcomes(next))
 }
 
 const forms = """
@@ -146,5 +143,5 @@ test "it has the verdict that it would have in the statement's own sentence" (
   causes = "{millions(size + if slips[1] { 9 } else { 1 })} from price, offset by $0.1m from FX."
   text = "{statement}. {pick(forms, picks[4]).replace("<N>", noun).replace("<F>", figure)} {causes}"
   plain = "{statement}, a {noun} of {figure}, due to {causes}"
-  expect (text, outcomes(text)) == (text, outcomes(plain))
+  expect (text, draft_outcomes(text)) == (text, draft_outcomes(plain))
 }

@@ -1,4 +1,4 @@
-import ./better_or_worse { Tenths, millions }
+import ./helpers { Tenths, millions }
 
 fn statuses(text: Str) -> List<Status> {
   findings_in(text, :in_long_numbers).map(finding => finding.status())

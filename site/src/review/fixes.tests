@@ -136,10 +136,10 @@ test "a repeated percentage of nothing is offered the first" {
   expect mended(text) == [text.replace("5.0%", "99.9%")]
 }
 
-type Tenths = Int where 0 <= it <= 3000
+type TenthsFromZero = Int where 0 <= it <= 3000
 type Verb = rose | fell | improved
 
-fn sentences(verb: Verb, numbers: [Tenths; 6]) -> List<Text> {
+fn sentences(verb: Verb, numbers: [TenthsFromZero; 6]) -> List<Text> {
   [a, b, c, d, e, f] =
     numbers.map(tenths => "{tenths / 10}.{tenths % 10}") else panic("there are six")
   [
@@ -163,7 +163,7 @@ fn sentences(verb: Verb, numbers: [Tenths; 6]) -> List<Text> {
 
 test "every warning has a fix, and any choice of fixes ends with no warning" (
   verb: Verb,
-  numbers: [Tenths; 6],
+  numbers: [TenthsFromZero; 6],
   pattern: u8,
   choices: [u8; 6],
 ) {
@@ -181,9 +181,9 @@ test "every warning has a fix, and any choice of fixes ends with no warning" (
 
 test "every button shows words that its fix then writes" (
   verb: Verb,
-  start: Tenths,
-  end: Tenths,
-  percent: Tenths,
+  start: TenthsFromZero,
+  end: TenthsFromZero,
+  percent: TenthsFromZero,
 ) {
   (first, second) = each(("", " million"), ("m", " million"), ("k", "m"))
   (from, to) = ("${start / 10}.{start % 10}{first}", "${end / 10}.{end % 10}{second}")
@@ -210,7 +210,7 @@ fn letter_of(role: Role) -> Str {
   }
 }
 
-fn filled(template: Str, numbers: [Tenths; 6]) -> Text {
+fn filled(template: Str, numbers: [TenthsFromZero; 6]) -> Text {
   var text = Text(template)
   for index, letter in ["S", "E", "C", "P", "A", "B"] {
     digits = "{numbers[index] / 10}.{numbers[index] % 10}"
@@ -228,14 +228,14 @@ fn numbers_in(text: Str) -> List<Text> {
 }
 
 test "a fix changes no number in the passage but the one that was chosen" (
-  drawn: [Tenths; 6],
+  drawn: [TenthsFromZero; 6],
   has_right_move: Bool,
 ) {
   set_time_limit(120s)
   template = templates[each(0..4)]
 
   // Only a move that's right lets the check get as far as the causes.
-  numbers: [Tenths; 6] = if has_right_move {
+  numbers: [TenthsFromZero; 6] = if has_right_move {
     [200, 300, 100, 500, drawn[4] / 20 + 100, drawn[5] / 20]
   } else {
     drawn

@@ -1,8 +1,8 @@
 // "Flat" and "unchanged", which allow a move that rounds to nothing.
-import ./better_or_worse { first_fix, outcomes, pick }
 import ./check { Outcome, checks_in }
 import ./explanation { explanation }
 import ./fixes { fixes_for }
+import ./helpers { first_fix, passage_outcomes, pick }
 
 test "flat allows half a percent, or a move that the end's figure is too coarse to show" {
   bridge = "Gross margin was flat at 10%, due to 30 bps from price, offset by 10 bps from mix."
@@ -20,13 +20,14 @@ test "flat allows half a percent, or a move that the end's figure is too coarse 
     (bridge.replace("30 bps", "300 bps"), Outcome.flagged(:causes)),
     ("Revenue was broadly flat at $4.6m versus $4.1m.", Outcome.unchecked),
   )
-  expect outcomes(text) == [outcome]
+  expect passage_outcomes(text) == [outcome]
 }
 
 test "a hedge on the end doesn't make any move flat" {
-  expect outcomes("Sales were flat at over $4m, due to $0.2m from price.") == [:agrees]
-  expect outcomes("Sales were flat at over $4m versus $9m.") == [:doubt(:direction)]
-  expect outcomes("Sales were flat at under $9m, due to $5m from price.") == [:flagged(:causes)]
+  expect passage_outcomes("Sales were flat at over $4m, due to $0.2m from price.") == [:agrees]
+  expect passage_outcomes("Sales were flat at over $4m versus $9m.") == [:doubt(:direction)]
+  expect passage_outcomes("Sales were flat at under $9m, due to $5m from price.")
+    == [:flagged(:causes)]
 }
 
 test "causes that aren't flat are held to a total of nothing" {
@@ -45,7 +46,7 @@ test "beside up or down, both words have to be true" {
     ("Revenue was flat at $4.6m, up 1%.", Outcome.unchecked),
     ("Revenue rose to $4.6m from $4.1m last year, flat year on year.", Outcome.flagged(:direction)),
   )
-  expect outcomes(text) == [outcome]
+  expect passage_outcomes(text) == [outcome]
   expect first_fix("Revenue was flat at $4.6m, down 12%.")
     == some("Revenue was down at $4.6m, down 12%.")
 }
@@ -72,7 +73,7 @@ test "a move that's called flat adds up just when it's slight and its other word
     .replace("E", "${end}.0")
     .replace("C", "${gap}.0")
   expected: Outcome = if says_up == is_rise and gap <= 50 { :agrees } else { :flagged(:direction) }
-  expect (move, outcomes("Sales {move}.")) == (move, [expected])
+  expect (move, passage_outcomes("Sales {move}.")) == (move, [expected])
 }
 
 test "flat against something else isn't held to the move" {
@@ -88,7 +89,8 @@ test "flat against something else isn't held to the move" {
     "Sales were flat at $4.6m, up 12% from $4.1m last year.",
     "Sales were flat at $4.6m, up 12% from $4.1m, excluding FX.",
   )
-  expect outcomes(text).has(:agrees) and outcomes(text).all(outcome => outcome is not :flagged(_))
+  expect passage_outcomes(text).has(:agrees)
+    and passage_outcomes(text).all(outcome => outcome is not :flagged(_))
 }
 
 test "a change that's too large to be flat is offered as zero, in its own scale" {

@@ -1,5 +1,5 @@
 import ../values/outline { outline_of }
-import ./better_or_worse { pick }
+import ./helpers { pick }
 
 // Each clash as its figures.
 fn clashes(text: Str) -> List<Text> {

@@ -1,7 +1,7 @@
 // Initials such as "U.K.", and "plc.".
 import ./abbreviations { cards }
-import ./better_or_worse { pick }
 import ./fixes { fixes_for }
+import ./helpers { pick }
 
 test "a region's results have their own cards" {
   expect cards(

@@ -1,16 +1,16 @@
 // Figures that stand beside a move, but measure something else.
-import ./better_or_worse { Tenths, millions, outcomes, pick }
 import ./check { checks_in }
+import ./helpers { Tenths, millions, passage_outcomes, pick }
 
 test "a figure for peers isn't a start, but one for a period is" {
-  expect outcomes("Margin rose to 42%, compared with 45% for peers.") == [:unchecked]
-  expect outcomes("Revenue rose to $4.1m, compared with $4.6m for the prior-year period.")
+  expect passage_outcomes("Margin rose to 42%, compared with 45% for peers.") == [:unchecked]
+  expect passage_outcomes("Revenue rose to $4.1m, compared with $4.6m for the prior-year period.")
     == [:flagged(:direction)]
 }
 
 test "a change per share isn't held to totals, but is to figures per share" {
-  expect outcomes("Profit rose $0.05 per share to $4.6m from $4.1m.") == [:agrees]
-  expect outcomes("EPS rose $0.15 per share to $0.55 from $0.50.") == [:flagged(:change)]
+  expect passage_outcomes("Profit rose $0.05 per share to $4.6m from $4.1m.") == [:agrees]
+  expect passage_outcomes("EPS rose $0.15 per share to $0.55 from $0.50.") == [:flagged(:change)]
 }
 
 const links = ", compared with| compared to| versus|, against| vs."
@@ -41,13 +41,13 @@ test "a compared figure is the start just when it's for a period" (comparison: C
   ending = each(".", ", due to price.", " amid strong demand.")
   (right, wrong) =
     (comparison.with_figure_for(others) + ending, comparison.with_figure_for(periods) + ending)
-  expect (right, outcomes(right)) == (right, [:unchecked])
-  expect (wrong, outcomes(wrong)) == (wrong, [:flagged(:direction)])
+  expect (right, passage_outcomes(right)) == (right, [:unchecked])
+  expect (wrong, passage_outcomes(wrong)) == (wrong, [:flagged(:direction)])
 }
 
 test "a change that follows a figure for peers may be against that figure" {
   text = "Sales rose $0.5m to $4.6m, compared with $4.0m for peers, up 15%."
-  expect outcomes(text).all(outcome => outcome is not :flagged(_))
+  expect passage_outcomes(text).all(outcome => outcome is not :flagged(_))
 }
 
 type Cents = Int where 1 <= it <= 99
@@ -69,5 +69,6 @@ test "a change per share is left out just when it's beside a scale word" (
   [check] = checks_in(text, :exact) else panic("it's one statement")
   expect (text, check.facts.change, check.facts.percent) == (text, none, none)
   expect check.outcome is not :flagged(_)
-  expect outcomes("EPS rose {change} to $9.00 from $4.00.") is [:flagged(:change | :percent)]
+  expect passage_outcomes("EPS rose {change} to $9.00 from $4.00.")
+    is [:flagged(:change | :percent)]
 }

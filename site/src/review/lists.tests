@@ -1,7 +1,7 @@
 // Lists of causes, from the draft through to the verdict.
-import ./better_or_worse { Tenths, millions, pick }
 import ./findings { Status, findings_in }
 import ./fixes { fixes_for }
+import ./helpers { Tenths, millions, pick }
 
 // A sentence with no move and no list to add up gets no card.
 fn status_of(text: Str) -> Status {

@@ -1,5 +1,5 @@
 // A loss with words that say what kind it is.
-import ./better_or_worse { Tenths, first_fix, millions, outcomes, pick }
+import ./helpers { Tenths, first_fix, millions, passage_outcomes, pick }
 
 test "a move from a profit to a loss of some kind isn't a rise" {
   text = each(
@@ -7,13 +7,13 @@ test "a move from a profit to a loss of some kind isn't a rise" {
     "Earnings improved to a $2.0m operating loss from a $1.0m operating profit.",
     "EPS rose to a $0.20 per share loss from $0.10.",
   )
-  expect outcomes(text) == [:flagged(:direction)]
+  expect passage_outcomes(text) == [:flagged(:direction)]
 }
 
 test "it's offered the word for a fall, and then adds up" {
   mended = "Net income fell to a $2.0m net loss from a $1.0m profit."
   expect first_fix(mended.replace("fell", "rose")) == some(mended)
-  expect outcomes(mended) == [:agrees]
+  expect passage_outcomes(mended) == [:agrees]
 }
 
 test "a true move adds up, and a reserve for losses is no loss" {
@@ -22,7 +22,7 @@ test "a true move adds up, and a reserve for losses is no loss" {
     "Net loss widened to a $2.0m net loss from a $1.0m net loss.",
     "Provisions rose to a $2.0m loan loss reserve from $1.0m.",
   )
-  expect outcomes(text) == [:agrees]
+  expect passage_outcomes(text) == [:agrees]
 }
 
 const kinds = """
@@ -60,15 +60,16 @@ test "whatever kind a loss or a profit is, just the true word adds up" (
   (rise, fall) = each(("rose", "fell"), ("improved", "worsened"))
   (right, wrong) = if end.tenths() > start.tenths() { (rise, fall) } else { (fall, rise) }
   move = "to {end.written(form)} from {start.written(form)}."
-  expect (move, outcomes("Earnings {right} {move}")) == (move, [:agrees])
-  expect (move, outcomes("Earnings {wrong} {move}")) == (move, [:flagged(:direction)])
+  expect (move, passage_outcomes("Earnings {right} {move}")) == (move, [:agrees])
+  expect (move, passage_outcomes("Earnings {wrong} {move}")) == (move, [:flagged(:direction)])
 }
 
 test "a loss that's named some way before its figure is a loss too" {
   loss = each("a loss per share", "a loss from continuing operations", "a loss after tax")
-  expect outcomes("EPS was {loss} of $0.20, up from $0.10.") == [:flagged(:direction)]
-  expect outcomes("Earnings per share were $0.10, against net loss per share of $0.20, down 50%.")
-    == [:flagged(:direction)]
+  expect passage_outcomes("EPS was {loss} of $0.20, up from $0.10.") == [:flagged(:direction)]
+  expect passage_outcomes(
+    "Earnings per share were $0.10, against net loss per share of $0.20, down 50%."
+  ) == [:flagged(:direction)]
 }
 
 test "a loss that only stands near a figure isn't that figure" {
@@ -82,5 +83,5 @@ test "a loss that only stands near a figure isn't that figure" {
     " net operating loss carryforward",
     "\nnet loss was steady",
   )
-  expect outcomes("The balance fell to $4.1m from $4.6m{ending}.") == [:agrees]
+  expect passage_outcomes("The balance fell to $4.1m from $4.6m{ending}.") == [:agrees]
 }

@@ -3,6 +3,7 @@ import ./cards { cards_in }
 import ./explanation { explanation }
 import ./findings { Finding, findings_in }
 import ./fixes { fixes_for }
+import ./helpers { pick_untrimmed }
 import ./tie_out { tie_out_of }
 import ./tie_working { rows_of, tie_explanation }
 import ./working { bridge_of, comparisons_of }
@@ -25,17 +26,14 @@ const figures = """
   |$0.05 per share|45% for peers|$(5.0)m|Louis|attributable
   """
 
-fn pick(choices: Str, choice: u8) -> Text {
-  all = choices.split('|').list()
-  all[choice % all.size]
-}
-
 test "any jumble of commentary can be marked, explained and searched for fixes" (
   steps: List<(u8, u8)>,
   zeros: Zeros,
 ) {
   text = "Sales rose "
-    + steps.map(((link, figure)) => "{pick(links, link)} {pick(figures, figure)}").join(" ")
+    + steps
+      .map(((link, figure)) => "{pick_untrimmed(links, link)} {pick_untrimmed(figures, figure)}")
+      .join(" ")
   findings = findings_in(text, zeros)
   tie_out = tie_out_of(text, zeros)
   cards = cards_in(findings, tie_out)

@@ -1,13 +1,13 @@
 // Costs that are written as negatives, from the sentence through to its verdict and its fixes.
-import ./better_or_worse { Tenths, first_fix, millions, outcomes, pick }
 import ./check { Outcome }
 import ./fixes { fixes_for }
+import ./helpers { Tenths, first_fix, millions, passage_outcomes, pick }
 
 test "an expense in brackets increases when it gets larger" {
   right = "Interest expense increased $2.0 million, or 67%, to $(5.0) million from $(3.0) million."
   wrong = right.replace("increased", "decreased")
-  expect outcomes(right) == [:agrees]
-  expect outcomes(wrong) == [:flagged(:direction)]
+  expect passage_outcomes(right) == [:agrees]
+  expect passage_outcomes(wrong) == [:flagged(:direction)]
   expect first_fix(wrong) == some(right)
 }
 
@@ -16,7 +16,7 @@ test "cash used moves by its size, and net income or expense by its sign" {
     "Net cash used in investing activities increased to $(5.0) million from $(3.0) million.",
     "Other income (expense), net decreased $2.0 million to $(5.0) million from $(3.0) million.",
   )
-  expect outcomes(text) == [:agrees]
+  expect passage_outcomes(text) == [:agrees]
 }
 
 test "a change or a cause may be in brackets as the cost is, or because it lessens the cost" {
@@ -27,13 +27,14 @@ test "a change or a cause may be in brackets as the cost is, or because it lesse
     "Costs rose to $(5.5)m from $(3.0)m, due to $(2.0)m from rent and $(0.5)m from fuel.",
     "Costs rose to $(4.5)m from $(3.0)m, due to $2.0m from rent and $(0.5)m from fuel.",
   )
-  expect outcomes(text) == [:agrees]
-  expect outcomes(text.replace("2.0", "3.0")) is [:flagged(:change | :causes)]
+  expect passage_outcomes(text) == [:agrees]
+  expect passage_outcomes(text.replace("2.0", "3.0")) is [:flagged(:change | :causes)]
 }
 
 test "there's no telling whether a cost improved from one figure in brackets" {
   (percent, end) = each(("40%", "$(3.0)m"), ("67%", "$(5.0)m"))
-  expect outcomes("Tax expense improved $2.0m, or {percent}, to {end}.") == [:word_unchecked]
+  expect passage_outcomes("Tax expense improved $2.0m, or {percent}, to {end}.")
+    == [:word_unchecked]
 }
 
 const costs = """
@@ -66,7 +67,7 @@ test "a cost has the same verdict whether or not it's written as a negative" (
   notation: Notation,
 ) {
   text = move.written(tenths => notation.negative(tenths))
-  expect outcomes(text) == outcomes(move.written(millions))
+  expect passage_outcomes(text) == passage_outcomes(move.written(millions))
 }
 
 test "a start or an end that's offered keeps the analyst's brackets or sign" (
@@ -75,7 +76,7 @@ test "a start or an end that's offered keeps the analyst's brackets or sign" (
 ) {
   text = move.written(tenths => notation.negative(tenths))
   fixes = fixes_for(text, 0, :exact)
-  expect fixes.is_empty() == (outcomes(text) is not [:flagged(_)])
+  expect fixes.is_empty() == (passage_outcomes(text) is not [:flagged(_)])
   for fix in fixes.filter(fix => fix.proposal.suspect is :figure(:start | :end)) {
     offered = fix.proposal.offered
     expect offered.starts_with(notation.opening) and offered.has(')') == notation.closing.has(')')
@@ -95,14 +96,14 @@ test "any other negative figure rises towards zero" (
     "Net debt",
   )
   move = "to {notation.negative(near)} from {notation.negative(near + gap)}"
-  expect outcomes("{subject} increased {move}.") == [:agrees]
-  expect outcomes("{subject} decreased {move}.") == [:flagged(:direction)]
+  expect passage_outcomes("{subject} increased {move}.") == [:agrees]
+  expect passage_outcomes("{subject} decreased {move}.") == [:flagged(:direction)]
 }
 
 test "a cost with only an end in brackets may fit either way" {
   text = "Interest expense increased $2.0 million, or 67%, to $(5.0) million."
-  expect outcomes(text) == [:word_unchecked]
-  expect outcomes(text.replace("67%", "50%")) == [:flagged(:percent)]
+  expect passage_outcomes(text) == [:word_unchecked]
+  expect passage_outcomes(text.replace("67%", "50%")) == [:flagged(:percent)]
   expect fixes_for(text.replace("67%", "50%"), 0, :exact).map(fix => fix.proposal.offered)
     == ["$1.7 million", "67%", "$(6.0) million"]
 }
@@ -121,11 +122,11 @@ test "a cost with one negative figure is flagged just when it fits neither way" 
   opening = "{pick(costs, move.subject)} {pick(verbs, move.verb)} {change}"
   text = "{opening}, or {percent}%, {level}."
   expected: Outcome = if text.contains("changed") { :agrees } else { :word_unchecked }
-  expect (text, outcomes(text)) == (text, [expected])
+  expect (text, passage_outcomes(text)) == (text, [expected])
 
   // That percentage would take a start of almost nothing.
   if (size - to).abs() > 2 {
-    expect outcomes("{opening}, or 99,000%, {level}.") == [:flagged(:percent)]
+    expect passage_outcomes("{opening}, or 99,000%, {level}.") == [:flagged(:percent)]
   }
 }
 
@@ -138,14 +139,14 @@ test "a negative that may be a cost is only checked for its figures" (
   move: Move,
   notation: Notation,
 ) {
-  expect outcomes("Costs associated with the merger increased to $(5.0)m from $(3.0)m.")
+  expect passage_outcomes("Costs associated with the merger increased to $(5.0)m from $(3.0)m.")
     == [:word_unchecked]
 
   size = (move.end - move.start).abs()
   opening = "{pick(linked_costs, move.subject)} {pick(verbs.replace("|changed", ""), move.verb)}"
   levels = "to {notation.negative(move.end)} from {notation.negative(move.start)}"
-  expect outcomes("{opening} {millions(size)} {levels}.") == [:word_unchecked]
-  expect outcomes("{opening} {millions(size + 2)} {levels}.") == [:flagged(:change)]
+  expect passage_outcomes("{opening} {millions(size)} {levels}.") == [:word_unchecked]
+  expect passage_outcomes("{opening} {millions(size + 2)} {levels}.") == [:flagged(:change)]
 }
 
 test "a subject with no deciding word is still checked unless it's a negative cost" {
@@ -154,6 +155,6 @@ test "a subject with no deciding word is still checked unless it's a negative co
     ("Loss on settlement of legal costs", "to $(5.0)m from $(3.0)m"),
     ("Return on low-cost funds", "to (3.0)% from (5.0)%"),
   )
-  expect outcomes("{subject} increased {move}.") == [:agrees]
-  expect outcomes("{subject} decreased {move}.") == [:flagged(:direction)]
+  expect passage_outcomes("{subject} increased {move}.") == [:agrees]
+  expect passage_outcomes("{subject} decreased {move}.") == [:flagged(:direction)]
 }

@@ -1,6 +1,6 @@
-import ./better_or_worse { Tenths, millions, pick }
 import ./cards { Card, cards_in }
 import ./findings { Finding, findings_in }
+import ./helpers { Tenths, millions, pick, pick_untrimmed }
 import ./tie_out { tie_out_of }
 import ./tie_working { rows_of, tie_explanation }
 
@@ -139,8 +139,7 @@ const jumble = """
   """
 
 test "any jumble of values and shares can be tied out and mended" (picks: List<u8>) {
-  all = jumble.split('|').list()
-  text = picks.map(choice => Text(all[choice % all.size])).join(" ")
+  text = picks.map(choice => pick_untrimmed(jumble, choice)).join(" ")
   (findings, tie_out) = (findings_in(text, zeros), tie_out_of(text, zeros))
   for card in cards_in(findings, tie_out) {
     :tie(tie) = card else continue

@@ -1,8 +1,8 @@
 // The margins of a part of the business, or of someone else, beside the whole's figures.
 import ../reading/figure { Zeros }
-import ./better_or_worse { Tenths, millions, pick }
 import ./cards { Card, cards_in }
 import ./findings { findings_in }
+import ./helpers { Tenths, millions, pick }
 import ./offers { choices_for }
 import ./tie_out { tie_out_of }
 

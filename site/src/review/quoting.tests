@@ -1,8 +1,8 @@
 // The figures that a card quotes, where it compares two of them.
-import ./better_or_worse { Tenths, millions, pick }
 import ./cards { cards_in }
 import ./explanation { explanation }
 import ./findings { findings_in }
+import ./helpers { Tenths, millions, pick }
 import ./tie_out { tie_out_of }
 import ./tie_working { tie_explanation }
 

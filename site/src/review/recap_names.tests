@@ -1,7 +1,7 @@
 // A sentence that explains a move, and names the thing that moved or what it's compared with.
-import ./better_or_worse { Tenths, millions, pick }
 import ./check { Outcome }
 import ./findings { findings_in }
+import ./helpers { Tenths, millions, pick }
 
 // Each statement's outcome, and how many causes it was given.
 fn readings(draft: Str) -> List<(Outcome, Int)> {

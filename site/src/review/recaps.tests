@@ -1,12 +1,8 @@
 // A sentence such as "The increase was due to…", from the draft through to the verdict.
-import ./better_or_worse { Tenths, millions, pick }
 import ./check { Outcome }
 import ./findings { findings_in }
 import ./fixes { fixes_for }
-
-fn outcomes(draft: Str) -> List<Outcome> {
-  findings_in(draft, :in_long_numbers).map(finding => finding.check.outcome)
-}
+import ./helpers { Tenths, draft_outcomes, millions, pick }
 
 // The draft as it is once the first fix is chosen. Its first passage has to begin it.
 fn mended(draft: Str) -> Text? {
@@ -26,13 +22,13 @@ test "an increase isn't accepted for a fall because it's in the next sentence" {
   )
   text = "{move} The increase was {causes}"
   right = "{move} The decrease was {causes}"
-  expect outcomes(text) == [:flagged(:direction)]
+  expect draft_outcomes(text) == [:flagged(:direction)]
   expect mended(text) == some(right)
-  expect outcomes(right) == [:agrees]
+  expect draft_outcomes(right) == [:agrees]
 }
 
 test "the word isn't held to a statement in another paragraph" {
-  expect outcomes(
+  expect draft_outcomes(
     "Net sales decreased 11% to $4.1m from $4.6m.\n\nThe increase was primarily due to lower volumes."
   ) == [:agrees]
 }
@@ -44,7 +40,7 @@ test "with no start and no end, the word is held to the verb" {
     ("fell", "improvement", "deterioration"),
   )
   text = "Revenue {verb} $0.5m. This {wrong} was due to lower volumes."
-  expect outcomes(text) == [:flagged(:direction)]
+  expect draft_outcomes(text) == [:flagged(:direction)]
   expect mended(text) == some(text.replace(wrong, right))
 }
 
@@ -63,7 +59,7 @@ test "the rules for rounding and for better and worse apply to it" {
       Outcome.word_unchecked,
     ),
   )
-  expect outcomes(text) == [outcome]
+  expect draft_outcomes(text) == [outcome]
 }
 
 test "a loss and a cost in brackets move by their size" {
@@ -72,8 +68,8 @@ test "a loss and a cost in brackets move by their size" {
     ("Interest expense was $(5.0)m, compared with $(3.0)m.", "increase", "decrease"),
   )
   causes = each("$1.5m from price and $0.5m from volume", "$1.5m from rates and $0.5m from fees")
-  expect outcomes("{move} The {right} was due to {causes}.") == [:agrees]
-  expect outcomes("{move} The {wrong} was due to {causes}.") == [:flagged(:direction)]
+  expect draft_outcomes("{move} The {right} was due to {causes}.") == [:agrees]
+  expect draft_outcomes("{move} The {wrong} was due to {causes}.") == [:flagged(:direction)]
 }
 
 // `grows_well` says whether a larger figure is better.
@@ -139,12 +135,14 @@ test "a move adds up just when the word in the sentence that explains it is true
   gap = each(" ", "\n")
   right = "{move.told()}{gap}{opening} {move.noun(true)} {causes}"
   wrong = "{move.told()}{gap}{opening} {move.noun(false)} {causes}"
-  expect (right, outcomes(right)) == (right, [:agrees])
-  expect (wrong, outcomes(wrong)) == (wrong, [:flagged(:direction)])
+  expect (right, draft_outcomes(right)) == (right, [:agrees])
+  expect (wrong, draft_outcomes(wrong)) == (wrong, [:flagged(:direction)])
 
   // The fix leaves the first sentence and the causes as they were.
   fixed = mended(wrong) else panic("{wrong} has a fix")
-  expect fixed.starts_with(move.told()) and fixed.ends_with(causes) and outcomes(fixed) == [:agrees]
+  expect fixed.starts_with(move.told())
+    and fixed.ends_with(causes)
+    and draft_outcomes(fixed) == [:agrees]
 }
 
 test "the word has the verdict that it would have in the statement's own sentence" (
@@ -166,7 +164,8 @@ test "the word has the verdict that it would have in the statement's own sentenc
   (from, to) = (millions(start), millions(each(end + 0, start + 0, start + 1)))
   statement = "{subject} {move.replace("<S>", sign + from).replace("<E>", sign + to)}"
   text = "{statement}. The {noun} was due to price."
-  expect (text, outcomes(text)) == (text, outcomes("{statement}, a {noun} of under $500m."))
+  expect (text, draft_outcomes(text))
+    == (text, draft_outcomes("{statement}, a {noun} of under $500m."))
 }
 
 test "the word isn't checked if the sentence before has something else that it may be about" {
@@ -199,7 +198,7 @@ test "the word isn't checked if the sentence before has something else that it m
     "Revenue slowed to 8% from 12%",
   )
   text = "{before}. The increase was due to price."
-  expect (text, outcomes(text)) == (text, outcomes("{before}."))
+  expect (text, draft_outcomes(text)) == (text, draft_outcomes("{before}."))
 }
 
 test "it is checked if the sentence only seems to have" {
@@ -222,13 +221,14 @@ test "it is checked if the sentence only seems to have" {
     "Notes:\n- Revenue fell to $10.0m from $15.0m",
   )
   text = "{before}. The increase was due to price."
-  expect (text, outcomes(text)) == (text, [:flagged(:direction)])
+  expect (text, draft_outcomes(text)) == (text, [:flagged(:direction)])
 }
 
 test "a right word doesn't make a move add up if its own verb wasn't read" {
-  expect outcomes("Sales cratered to $4.6m from $4.1m. The increase was due to price.")
+  expect draft_outcomes("Sales cratered to $4.6m from $4.1m. The increase was due to price.")
     == [:word_unchecked]
-  expect outcomes("Sales reached $4.6m from $4.1m. The increase was due to price.") == [:agrees]
+  expect draft_outcomes("Sales reached $4.6m from $4.1m. The increase was due to price.")
+    == [:agrees]
 }
 
 test "a sentence with only an offset has no word to check" {
@@ -236,7 +236,7 @@ test "a sentence with only an offset has no word to check" {
     "Profit fell $5.0m, driven by a $6.0m increase in costs. This increase was partly offset by $1.0m from price.",
     "Profit fell to $10.0m from $15.0m. The increase was partly offset by price.",
   )
-  expect outcomes(text)[0] == :agrees
+  expect draft_outcomes(text)[0] == :agrees
 }
 
 const openings = """
@@ -261,7 +261,7 @@ test "a wrong word is flagged however the sentence opens and gives its causes" (
     expected: Outcome = if is_true { :agrees } else { :flagged(:direction) }
 
     // Where no list is read, the swing is a statement of its own, with nothing to check.
-    found = outcomes(text)
+    found = draft_outcomes(text)
     expect (text, found[0]) == (text, expected)
     expect found.size == 1 or (text.contains("swing") and found == [expected, :unchecked])
   }
@@ -271,7 +271,7 @@ test "the word may describe the subject" {
   (wrong, right) =
     each(("The higher", "The lower"), ("Higher", "Lower"), ("The improved", "The worsened"))
   text = "Gross margin fell to 38.0% from 40.0%. {wrong} margin was due to mix."
-  expect outcomes(text) == [:flagged(:direction)]
+  expect draft_outcomes(text) == [:flagged(:direction)]
   expect mended(text) == some(text.replace(wrong, right))
 }
 
@@ -289,6 +289,6 @@ test "a sentence that doesn't explain this move, or isn't the next one, has no w
     "The year-over-year increase was due to $0.9m from price.",
     "The cost increase was due to $0.9m from price.",
   )
-  expect outcomes("Revenue fell to $4.1m from $4.6m. {later}") == [:agrees]
-  expect outcomes("Revenue was $4.1m. The increase was due to price.") == []
+  expect draft_outcomes("Revenue fell to $4.1m from $4.6m. {later}") == [:agrees]
+  expect draft_outcomes("Revenue was $4.1m. The increase was due to price.") == []
 }

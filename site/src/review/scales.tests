@@ -1,11 +1,11 @@
 // One figure has a scale word and the other has none, which it may or may not share.
-import ./better_or_worse { Tenths, millions, outcomes }
 import ./check { Outcome, checks_in }
+import ./helpers { Tenths, millions, passage_outcomes }
 import ./working { comparisons_of }
 
 test "a guess about a scale word neither flags a true sentence nor ticks a false one" {
-  expect outcomes("Sales rose from $500 to $100k.") is not [:flagged(_)]
-  expect outcomes("Sales rose to $4.1 million from $4.6.") != [:agrees]
+  expect passage_outcomes("Sales rose from $500 to $100k.") is not [:flagged(_)]
+  expect passage_outcomes("Sales rose to $4.1 million from $4.6.") != [:agrees]
 }
 
 type Whole = Int where 1 <= it <= 999
@@ -20,7 +20,7 @@ test "what's true of a whole number as it stands is never flagged" (start: Whole
   // Such money shares the word for certain, so it doesn't stand as it's written.
   if is_start_first and currency == "$" and word == " million" and start <= 10 * end { return }
   text = "Sales rose {change} {if is_start_first { "{from} {to}" } else { "{to} {from}" }}."
-  expect (text, outcomes(text).any(outcome => outcome is :flagged(_))) == (text, false)
+  expect (text, passage_outcomes(text).any(outcome => outcome is :flagged(_))) == (text, false)
 }
 
 test "a wrong word never adds up because a scale word was left off" (low: Tenths, gap: Tenths) {
@@ -35,7 +35,7 @@ test "a wrong word never adds up because a scale word was left off" (low: Tenths
   )
   move = each("from S to E", "to E from S", "from S last year to E")
   text = "Sales {verb} {move.replace("S", written[0]).replace("E", written[1])}."
-  expect (text, outcomes(text).has(:agrees)) == (text, false)
+  expect (text, passage_outcomes(text).has(:agrees)) == (text, false)
 }
 
 test "what hangs on a shared scale word is in doubt, and the rest is settled" {
@@ -51,11 +51,11 @@ test "what hangs on a shared scale word is in doubt, and the rest is settled" {
     ("Sales rose from $4.65 to $4.10 million.", Outcome.flagged(:direction)),
     ("Sales rose 50% from $900 to $800 million.", Outcome.flagged(:direction)),
   )
-  expect outcomes(text) == [outcome]
+  expect passage_outcomes(text) == [outcome]
 }
 
 test "money shares a million for certain" {
-  expect outcomes("Revenue rose from $46 to $41 million.") == [:flagged(:direction)]
+  expect passage_outcomes("Revenue rose from $46 to $41 million.") == [:flagged(:direction)]
 }
 
 test "money that shares a million or more reads as if it had the word itself" (
@@ -66,7 +66,8 @@ test "money that shares a million or more reads as if it had the word itself" (
   word = each(" million", "m", " billion", " trillion")
   opening = "{each("Sales", "Net loss")} {each("rose", "fell")} from €{start}{each("", ".00")}"
   text = "{opening} to €{end}{word}."
-  expect (text, outcomes(text)) == (text, outcomes("{opening}{word} to €{end}{word}."))
+  expect (text, passage_outcomes(text))
+    == (text, passage_outcomes("{opening}{word} to €{end}{word}."))
 }
 
 // Each range in the chart, for a figure and then for what the rest allow.

@@ -1,4 +1,4 @@
-import ./better_or_worse { Tenths, millions, pick }
+import ./helpers { Tenths, millions, pick }
 import ./tie_out { tie_out_of }
 
 fn fits(text: Str) -> List<Fit> {

@@ -1,9 +1,9 @@
 // A figure's own brackets or minus sign, beside words that also speak of a sign.
-import ./better_or_worse { Tenths, first_fix, millions, outcomes, pick }
+import ./helpers { Tenths, first_fix, millions, passage_outcomes, pick }
 
 test "net (loss) income goes by its signs" {
-  expect outcomes("Net (loss) income rose to $(5.0)m from $4.0m.") == [:flagged(:direction)]
-  expect outcomes("Net (loss) income fell $9.0m to $(5.0)m from $4.0m.") == [:agrees]
+  expect passage_outcomes("Net (loss) income rose to $(5.0)m from $4.0m.") == [:flagged(:direction)]
+  expect passage_outcomes("Net (loss) income fell $9.0m to $(5.0)m from $4.0m.") == [:agrees]
 }
 
 const results = """
@@ -27,8 +27,9 @@ test "a line that may be a profit or a loss moves by its signs" (
   (start, end) = (from * each(1, -1), to * each(1, -1))
   if start == end { return }
   (right, wrong) = if end > start { ("rose", "fell") } else { ("fell", "rose") }
-  expect outcomes("{pick(results, subject)} {move_between(start, end, right)}.") == [:agrees]
-  expect outcomes("{pick(results, subject)} {move_between(start, end, wrong)}.")
+  expect passage_outcomes("{pick(results, subject)} {move_between(start, end, right)}.")
+    == [:agrees]
+  expect passage_outcomes("{pick(results, subject)} {move_between(start, end, wrong)}.")
     == [:flagged(:direction)]
 }
 
@@ -39,14 +40,14 @@ test "a loss with brackets on just one figure is neither flagged nor ticked" (
   subject = each("Net loss", "Loss per share", "The deficit", "Stop-loss income")
   (start, end) = each((from + 0, -to), (-from, to + 0))
   move = move_between(start, end, each("rose", "fell"))
-  expect outcomes("{subject} {move}.") == [:unchecked]
+  expect passage_outcomes("{subject} {move}.") == [:unchecked]
 }
 
 test "a loss that's attributable to its owners moves by its size" {
   right = "Net loss attributable to common stockholders decreased $0.5 million to $(4.1) million "
     + "from $(4.6) million."
-  expect outcomes(right) == [:agrees]
-  expect outcomes(right.replace("decreased", "increased")) == [:flagged(:direction)]
+  expect passage_outcomes(right) == [:agrees]
+  expect passage_outcomes(right.replace("decreased", "increased")) == [:flagged(:direction)]
 }
 
 const losses = "Net loss|Operating losses|Net loss per share|In Q3, the net loss"
@@ -82,26 +83,26 @@ test "a loss moves by its size, whatever else its name says" (move: LossMove) {
   )
   right = move.told(qualifiers, if is_larger { larger } else { smaller })
   wrong = move.told(qualifiers, if is_larger { smaller } else { larger })
-  expect (right, outcomes(right)) == (right, [:agrees])
-  expect (wrong, outcomes(wrong)) == (wrong, [:flagged(:direction)])
+  expect (right, passage_outcomes(right)) == (right, [:agrees])
+  expect (wrong, passage_outcomes(wrong)) == (wrong, [:flagged(:direction)])
 }
 
 test "a loss that's only mentioned doesn't make another figure move by its size" {
   opening = each("Losses mounted, and", "While losses in Europe mounted,", "Credit losses aside,")
-  expect outcomes("{opening} cash flow rose to $(3)m from $(5)m.") == [:agrees]
-  expect outcomes("Losses {each("caused", "led")} cash flow to fall to $(5)m from $(3)m.")
+  expect passage_outcomes("{opening} cash flow rose to $(3)m from $(5)m.") == [:agrees]
+  expect passage_outcomes("Losses {each("caused", "led")} cash flow to fall to $(5)m from $(3)m.")
     == [:agrees]
 }
 
 test "after a move, what a loss is attributable to is still its causes" {
-  expect outcomes("Sales fell $9m, a loss attributable to $3m from price and $1m from mix.")
+  expect passage_outcomes("Sales fell $9m, a loss attributable to $3m from price and $1m from mix.")
     == [:flagged(:causes)]
 }
 
 test "a loss for a period that ends on a date moves by its size" {
   right = "Net loss for the three months ended June 30, 2026 decreased to $(3.0)m from $(5.0)m."
-  expect outcomes(right) == [:agrees]
-  expect outcomes(right.replace("decreased", "increased")) == [:flagged(:direction)]
+  expect passage_outcomes(right) == [:agrees]
+  expect passage_outcomes(right.replace("decreased", "increased")) == [:flagged(:direction)]
 }
 
 const periods = """
@@ -117,16 +118,16 @@ test "naming a period doesn't change how a negative figure moves" (
   subject = pick("{losses}|Accumulated deficit|Net cash outflow|Net income|Tax expense", picks[0])
   move = move_between(-from, -to, each("increased", "decreased", "improved"))
   text = "{subject} {pick(periods, picks[1])} {move}."
-  expect (text, outcomes(text)) == (text, outcomes("{subject} {move}."))
+  expect (text, passage_outcomes(text)) == (text, passage_outcomes("{subject} {move}."))
 }
 
 test "an increase in a loss goes by size, even if the loss is named again" {
   both = "Net loss was $5.0m, compared with a net loss of $3.0m"
   wrong = each("{both}. The decrease was due to price.", "{both}, a decrease of $2.0m.")
   right = wrong.replace("a decrease", "an increase").replace("decrease", "increase")
-  expect outcomes(wrong) == [:flagged(:direction)]
+  expect passage_outcomes(wrong) == [:flagged(:direction)]
   expect first_fix(wrong) == some(right)
-  expect outcomes(right) == [:agrees]
+  expect passage_outcomes(right) == [:agrees]
 }
 
 test "naming a loss again makes no difference to an increase or a decrease" (
@@ -138,7 +139,7 @@ test "naming a loss again makes no difference to an increase or a decrease" (
   opening = "{pick(losses, subject)} was {accounted(sign * to)}, compared with"
   closing = "{accounted(sign * from)}. The {each("increase", "decrease")} was due to price."
   text = "{opening} a loss of {closing}"
-  expect (text, outcomes(text)) == (text, outcomes("{opening} {closing}"))
+  expect (text, passage_outcomes(text)) == (text, passage_outcomes("{opening} {closing}"))
 }
 
 test "it's still open if a figure isn't a loss, or with another word" {
@@ -147,10 +148,10 @@ test "it's still open if a figure isn't a loss, or with another word" {
     "Net loss was $5.0m, down $2.0m from a net loss of $3.0m.",
     "Net loss was $5.0m, compared with a net loss of $3.0m, a decline of $2.0m.",
   )
-  expect outcomes(text) == [:word_unchecked]
+  expect passage_outcomes(text) == [:word_unchecked]
 }
 
 test "income that's a loss still goes by its sign" {
   text = "Net income was a loss of $5.0m, compared with a loss of $3.0m, a decrease of $2.0m."
-  expect outcomes(text) == [:agrees]
+  expect passage_outcomes(text) == [:agrees]
 }

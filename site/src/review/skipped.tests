@@ -1,7 +1,7 @@
 // Amounts that follow a move, and that the page gave no part.
-import ./better_or_worse { Tenths, millions, outcomes, pick }
 import ./check { checks_in }
 import ./explanation { explanation, headline }
+import ./helpers { Tenths, millions, passage_outcomes, pick }
 
 const move = "Revenue rose $0.5m, or 14%, to $4.1m"
 
@@ -35,11 +35,11 @@ test "it still adds up beside a figure that can't be its start" {
     ", and costs were $3.0m.",
     " as we signed a $2.0m contract.",
   )
-  expect outcomes(move + ending) == [:agrees]
+  expect passage_outcomes(move + ending) == [:agrees]
 }
 
 test "a warning stays a warning" {
-  expect outcomes("Revenue rose $0.5m, or 40%, to $4.1m from a restated $3.6m.")
+  expect passage_outcomes("Revenue rose $0.5m, or 40%, to $4.1m from a restated $3.6m.")
     == [:flagged(:percent)]
 }
 
@@ -71,7 +71,7 @@ test "however its start is worded, a fall is flagged or has that amount named" (
     "Revenue was {to}, up {by}, or 100%{ending} for the year.",
     "Revenue rose {by} to {to}{ending}, driven by {by} from price.",
   )
-  is_flagged = outcomes(text)[0] is :flagged(_)
+  is_flagged = passage_outcomes(text)[0] is :flagged(_)
   expect (text, is_flagged or is_unchecked_for(text, start)) == (text, true)
 }
 
@@ -117,5 +117,5 @@ test "an amount doesn't count if it's tinted or left out, or follows a reason or
     ", and in Europe costs were $3.0m, versus a restated $2.9m",
     ". This was before a $1.0m refund",
   )
-  expect outcomes("{move}{ending}.")[0] == :agrees
+  expect passage_outcomes("{move}{ending}.")[0] == :agrees
 }

@@ -1,26 +1,26 @@
 // A start that isn't given, which for revenue can't be below zero.
-import ./better_or_worse { Tenths, millions, outcomes, pick }
 import ./check { checks_in }
 import ./explanation { explanation }
 import ./fixes { fixes_for }
+import ./helpers { Tenths, millions, passage_outcomes, pick }
 
 fn offers(text: Str) -> List<Text> { fixes_for(text, 0, :exact).map(fix => fix.proposal.offered) }
 
 test "revenue that would start below zero is flagged, with figures that would fit" {
   slip = "Revenue rose $500 million to $4.6 million."
-  expect outcomes(slip) == [:flagged(:change)]
+  expect passage_outcomes(slip) == [:flagged(:change)]
   expect offers(slip) == ["fell", "$0.5 million", "$4.6 billion"]
   expect explanation(checks_in(slip, :exact)[0], slip)
     == "To end at $4.6 million, it would have had to start below zero, which revenue and sales can’t."
 
   // 4.0 less 4.0 / 2.8 is 2.57, and 9.0 / 1.8 plus 9.0 is 14.
-  expect outcomes("Sales rose $9.0m, or 180%, to $4.0m.") == [:flagged(:change)]
+  expect passage_outcomes("Sales rose $9.0m, or 180%, to $4.0m.") == [:flagged(:change)]
   expect offers("Sales rose $9.0m, or 180%, to $4.0m.") == ["$2.6m", "$14.0m", "fell"]
 }
 
 test "a start of zero will do" {
-  expect outcomes("Sales rose $4.1m to $4.0m.") == [:unchecked]
-  expect outcomes("Sales rose $4.2m to $4.0m.") == [:flagged(:change)]
+  expect passage_outcomes("Sales rose $4.1m to $4.0m.") == [:unchecked]
+  expect passage_outcomes("Sales rose $4.2m to $4.0m.") == [:flagged(:change)]
 }
 
 test "any other start may be below zero" {
@@ -33,13 +33,13 @@ test "any other start may be below zero" {
     "Sales rose $4.0m, or 100%, to $0.0m.",
     "Sales rose 9.0 points, or 180%, to 4.0%.",
   )
-  expect outcomes(text) == [:agrees]
+  expect passage_outcomes(text) == [:agrees]
 }
 
 test "a price or a place isn't taken for where revenue ended" {
   text = each("Sales rose $50m at $20 per unit.", "Sales rose 5,001 at 400 stores.")
-  expect outcomes(text) == [:unchecked]
-  expect outcomes("Sales were up $500m at $4.6m.") == [:flagged(:change)]
+  expect passage_outcomes(text) == [:unchecked]
+  expect passage_outcomes("Sales were up $500m at $4.6m.") == [:flagged(:change)]
 }
 
 const revenues = "Revenue|Net sales|In Q3, revenues|Year to date sales|Revenue from tea"
@@ -63,7 +63,7 @@ test "a rise in revenue is flagged just when it's larger than its end, and can b
 
   // Each figure may be out by half a tenth.
   is_too_large = first + second > end + 1
-  expect (text, outcomes(text) is [:flagged(_)]) == (text, is_too_large)
+  expect (text, passage_outcomes(text) is [:flagged(_)]) == (text, is_too_large)
   mends_end =
     fixes_for(text, 0, :exact).any(fix => fix.is_enough and fix.proposal.suspect == :figure(:end))
   expect (text, mends_end) == (text, is_too_large)

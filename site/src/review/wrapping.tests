@@ -1,15 +1,10 @@
 // Text that's pasted from a PDF or an e-mail has line breaks in the middle of its sentences.
-import ./better_or_worse { first_fix, pick }
-import ./check { Outcome }
 import ./findings { findings_in }
-
-fn outcomes(text: Str) -> List<Outcome> {
-  findings_in(text, :in_long_numbers).map(finding => finding.check.outcome)
-}
+import ./helpers { draft_outcomes, first_fix, pick }
 
 test "a scale word on the next line still counts" {
-  expect outcomes("Sales rose to $4.6 million from $4.9\nmillion.") == [:flagged(:direction)]
-  expect outcomes("Sales rose 12% to $4.6\nmillion from $4.1 million.") == [:agrees]
+  expect draft_outcomes("Sales rose to $4.6 million from $4.9\nmillion.") == [:flagged(:direction)]
+  expect draft_outcomes("Sales rose 12% to $4.6\nmillion from $4.1 million.") == [:agrees]
 }
 
 const sentences = [
@@ -45,9 +40,9 @@ test "a sentence reads the same wherever its lines break" (breaks: [Bool; 20]) {
 }
 
 test "lines that are notes of their own stay apart" {
-  expect outcomes("Sales rose\nCosts $2m versus $3m, down 33%\nTax rose to $2m from $1m")
+  expect draft_outcomes("Sales rose\nCosts $2m versus $3m, down 33%\nTax rose to $2m from $1m")
     == [:agrees, :agrees]
-  expect outcomes("a) sales rose 50% from $200 to $300\nb) costs were steady") == [:agrees]
+  expect draft_outcomes("a) sales rose 50% from $200 to $300\nb) costs were steady") == [:agrees]
 }
 
 test "a fix for a figure that's split over two lines keeps its words" {
@@ -58,12 +53,13 @@ test "a fix for a figure that's split over two lines keeps its words" {
 test "a list isn't flagged because a name in it seems to end the sentence" {
   name = each("North America", "North\nAmerica", "St. Louis")
   text = "Revenue rose $5.0m, driven by $3.0m from {name} and $2.0m from Asia."
-  expect outcomes(text) == [if name == "North America" { :agrees } else { :unchecked }]
+  expect draft_outcomes(text) == [if name == "North America" { :agrees } else { :unchecked }]
 }
 
 test "a list on one line is still held to its total" {
-  expect outcomes("Revenue rose $5.0m, driven by $3.0m from North America and $1.0m from Asia.")
-    == [:flagged(:causes)]
+  expect draft_outcomes(
+    "Revenue rose $5.0m, driven by $3.0m from North America and $1.0m from Asia."
+  ) == [:flagged(:causes)]
 }
 
 const names = """
@@ -88,7 +84,7 @@ test "a true list is never flagged, whatever it names and wherever its lines bre
 ) {
   list = named_lists[each(0..7)].replace("X", "<>").replace("Y", pick(names, picks[1]))
   text = wrapped_at(list.replace("<>", pick(names, picks[0])), breaks.map(at => at % 4 == 1))
-  expect (text, outcomes(text).any(outcome => outcome is :flagged(_))) == (text, false)
+  expect (text, draft_outcomes(text).any(outcome => outcome is :flagged(_))) == (text, false)
 }
 
 test "a list that has plainly ended is added up, whatever follows" {
@@ -104,5 +100,6 @@ test "a list that has plainly ended is added up, whatever follows" {
     "\nCosts fell $1.0m",
     "\nCosts were steady",
   )
-  expect outcomes("Sales rose $5.0m, driven by $3.0m from {name}{ending}")[0] == :flagged(:causes)
+  expect draft_outcomes("Sales rose $5.0m, driven by $3.0m from {name}{ending}")[0]
+    == :flagged(:causes)
 }
