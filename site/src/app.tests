@@ -1,11 +1,12 @@
 import test_tabs { css, open_tab }
 import ./examples
+import ./views/helpers { tally }
 
 with test_tabs
 
 test "the first screen checks a sample that has one mistake of each kind" {
   tab = open_tab("/")
-  expect tab.texts(css("hgroup > *")) == ["4 warnings", "2 add up"]
+  expect tally(tab) == ["4 warnings", "2 add up"]
   expect tab.texts(css(".subject"))
     == ["Revenue", "Operating profit", "Gross margin", "Operating expenses", "Cash", "Net debt"]
   expect tab.texts(css(".headline")) == [
@@ -40,7 +41,7 @@ test "the tally doesn't count a doubtful or unchecked statement as adding up" {
     "Commentary",
     "Sales rose 5%. Tax rose 2%. Cash rose to $4.6m from $5m. Debt fell to 1 from 3.",
   )
-  expect tab.texts(css("hgroup > *")) == ["No warnings", "1 in doubt · 1 adds up · 2 not checked"]
+  expect tally(tab) == ["No warnings", "1 in doubt · 1 adds up · 2 not checked"]
   tab.type("Commentary", "")
   expect tab.is_visible("Nothing to check yet") and tab.count(css("article")) == 0
 }
@@ -60,7 +61,7 @@ test "a card says that its word wasn't checked, even when it isn't selected" {
     "Commentary",
     "SG&A as a percentage of sales improved 80 basis points to 27.5% from 28.3%. That is all.",
   )
-  expect tab.texts(css("hgroup > *")) == ["No warnings", "1 not checked"]
+  expect tally(tab) == ["No warnings", "1 not checked"]
   expect tab.texts(css(".headline")) == ["Not checked"]
   expect tab.texts(css("article:not(.selected) .explanation")) == [
     "The figures agree, but the word wasn’t checked. The page can’t tell which way is better here.",
@@ -70,7 +71,7 @@ test "a card says that its word wasn't checked, even when it isn't selected" {
 test "a sentence that hangs on a shared scale word is in doubt, and its card says why" {
   tab = open_tab("/")
   tab.type("Commentary", "Sales rose from $500 to $100k.")
-  expect tab.texts(css("hgroup > *")) == ["No warnings", "1 in doubt"]
+  expect tally(tab) == ["No warnings", "1 in doubt"]
   expect tab.texts(css(".headline")) == ["Scale unclear"]
   expect tab.texts(css(".explanation")) == [
     "Whether this is true depends on whether $500 and $100k share a scale word. Writing both in the same way would settle it.",
@@ -92,7 +93,7 @@ test "Next goes round the warnings, and the first fix for each clears the sample
     tab.click(css("article.selected .choice:first-of-type"))
   }
 
-  expect tab.texts(css("hgroup > *")) == ["No warnings", "6 add up"]
+  expect tally(tab) == ["No warnings", "6 add up"]
   expect not tab.is_visible("Next warning")
 }
 
@@ -120,11 +121,11 @@ test "a long draft is checked to its end, and can still be typed in" {
   tab = open_tab("/")
   tab.type("Commentary", "")
   tab.paste("Commentary", "{examples.quarter_end}\n\n".repeat(40) + "Tax rose to 5 from ")
-  expect tab.texts(css("hgroup > *")) == ["160 warnings", "80 add up · 1 not checked"]
+  expect tally(tab) == ["160 warnings", "80 add up · 1 not checked"]
   tab.press("3")
-  expect tab.texts(css("hgroup > *")) == ["160 warnings", "81 add up"]
+  expect tally(tab) == ["160 warnings", "81 add up"]
   tab.press("0")
-  expect tab.texts(css("hgroup > *")) == ["161 warnings", "80 add up"]
+  expect tally(tab) == ["161 warnings", "80 add up"]
 }
 
 test "random clicking, typing and reloading never breaks the page" {

@@ -1,19 +1,12 @@
 // The period of an abbreviation, which may or may not end its sentence.
-import ./cards { cards_in }
-import ./findings { findings_in }
-import ./helpers { pick }
-import ./tie_out { tie_out_of }
-
-pub fn cards(text: Str) -> List<Text> {
-  cards_in(findings_in(text, :in_long_numbers), tie_out_of(text, :in_long_numbers))
-    .map(card => "{card.title()}: {card.headline()}")
-}
+import ./helpers { card_headings, pick }
 
 test "a sentence that ends in an abbreviation doesn't run into the next" {
   place = each("in the U.S.", "at Acme Ltd.")
-  expect cards("Revenue rose 12% {place} Costs fell to $3.0m from $3.3m.")
+  expect card_headings("Revenue rose 12% {place} Costs fell to $3.0m from $3.3m.")
     == ["Revenue: Not checked", "Costs: Adds up"]
-  expect cards("Revenue was $4.6m {place} Costs rose 50% from $2.0m.") == ["Costs: Not checked"]
+  expect card_headings("Revenue was $4.6m {place} Costs rose 50% from $2.0m.")
+    == ["Costs: Not checked"]
 }
 
 test "a name that goes on after its abbreviation leaves one statement" {
@@ -22,7 +15,7 @@ test "a name that goes on after its abbreviation leaves one statement" {
     "Revenue rose 12% in the U.S. Retail segment to $4.6m from $4.1m.",
     "Revenue rose $0.5m, driven by $0.3m from U.S. Retail and $0.2m from Asia.",
   )
-  expect cards(text) is [card] and card.starts_with("Revenue") and card.ends_with("Adds up")
+  expect card_headings(text) is [card] and card.starts_with("Revenue") and card.ends_with("Adds up")
 }
 
 const names =
@@ -51,8 +44,8 @@ test "two statements read the same whether the first ends in an abbreviation or 
   template = "{pick(endings, picks[0])} {pick(statements, picks[1])}"
   name = pick(names, picks[2])
   text = template.replace("<>", name)
-  expect (text, cards(text))
-    == (text, cards(template.replace("<>", name.replace(".", "") + " Europe.")))
+  expect (text, card_headings(text))
+    == (text, card_headings(template.replace("<>", name.replace(".", "") + " Europe.")))
 }
 
 test "one statement reads the same whether or not a name in it has an abbreviation" (choice: u8) {
@@ -70,6 +63,6 @@ test "one statement reads the same whether or not a name in it has an abbreviati
     "Revenue rose 12%, led by <> growing to $3.3m from $3.0m.",
   )
   text = template.replace("<>", "U.S. {name}")
-  expect (text, cards(text).map(card => card.replace("U.S.", "US")))
-    == (text, cards(text.replace("U.S.", "US")))
+  expect (text, card_headings(text).map(card => card.replace("U.S.", "US")))
+    == (text, card_headings(text.replace("U.S.", "US")))
 }

@@ -1,7 +1,4 @@
-import ./cards { cards_in }
-import ./findings { findings_in }
-import ./helpers { pick }
-import ./tie_out { tie_out_of }
+import ./helpers { cards_of, pick }
 
 const expenses =
   "Operating expenses were $12.0m, up from $10.0m, reflecting $0.5m of restructuring charges."
@@ -14,20 +11,18 @@ const cloud = """
 
 data Draft { text: Text, asides: List<Warning> = [] }
 
-fn Draft.cards(self) -> List<Card> {
-  cards_in(findings_in(@text, :in_long_numbers), tie_out_of(@text, :in_long_numbers))
+fn Draft.statuses(self) -> List<Status> { statuses_of(cards_of(@text), @asides, @text) }
+
+fn Draft.set_aside(edit self, index: Int) {
+  @asides = with_aside(@asides, cards_of(@text)[index], @text)
 }
 
-fn Draft.statuses(self) -> List<Status> { statuses_of(@cards(), @asides, @text) }
-
-fn Draft.set_aside(edit self, index: Int) { @asides = with_aside(@asides, @cards()[index], @text) }
-
 fn Draft.bring_back(edit self, index: Int) {
-  @asides = without_aside(@asides, @cards()[index], @text)
+  @asides = without_aside(@asides, cards_of(@text)[index], @text)
 }
 
 fn Draft.rewrite(edit self, text: Str, caret: Int? = none) {
-  @asides = carried_over(@asides, @cards(), @text, text, caret)
+  @asides = carried_over(@asides, cards_of(@text), @text, text, caret)
   @text = text
 }
 
@@ -56,7 +51,7 @@ fn Draft.change(edit self, old_words: Str, new_words: Str, is_typed: Bool) {
 fn Draft.warnings(self) -> List<Text> {
   var warnings = List<Text>()
   statuses = @statuses()
-  for index, card in @cards() {
+  for index, card in cards_of(@text) {
     if statuses[index] is :flagged | :doubt { warnings.push(card.headline()) }
     if statuses[index] == :aside { warnings.push("Aside") }
   }
@@ -66,7 +61,7 @@ fn Draft.warnings(self) -> List<Text> {
 
 fn all_aside(text: Str) -> Draft {
   var draft = Draft { text }
-  for index in 0..draft.cards().size { draft.set_aside(index) }
+  for index in 0..cards_of(draft.text).size { draft.set_aside(index) }
   draft
 }
 
@@ -353,9 +348,9 @@ test "a card stays aside just when its warning is the same, and its word says no
   )
   (old_word, new_word) = (pick(sayings[was], picks[0]), pick(sayings[now], picks[1]))
   var draft = all_aside(template.replace("<>", old_word))
-  warning = draft.cards()[0].headline()
+  warning = cards_of(draft.text)[0].headline()
   draft.change(old_word, new_word, each(true, false))
-  stays = draft.cards()[0].headline() == warning and (now == was or now == sayings.size - 1)
+  stays = cards_of(draft.text)[0].headline() == warning and (now == was or now == sayings.size - 1)
   expect (old_word, draft.text, draft.warnings() == ["Aside"]) == (old_word, draft.text, stays)
 }
 
@@ -369,7 +364,7 @@ fn Draft.reopened(self) -> Draft {
     knows_initials: false,
   })
 
-  Draft { text, asides: up_to_date(saved, Draft { text }.cards(), text, :in_long_numbers) }
+  Draft { text, asides: up_to_date(saved, cards_of(text), text, :in_long_numbers) }
 }
 
 const cut_short = "Revenue rose $5.0m, or 14%, to $4.1m in the U-K. from $3.6m."

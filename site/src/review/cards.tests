@@ -1,11 +1,6 @@
-import ./findings { findings_in }
-import ./helpers { pick }
+import ./helpers { cards_of, pick }
 import ./tie_out { tie_out_of }
 import ./tie_working { tie_explanation }
-
-fn cards_of(text: Str) -> List<Card> {
-  cards_in(findings_in(text, :in_long_numbers), tie_out_of(text, :in_long_numbers))
-}
 
 fn headlines(text: Str) -> List<Text> { cards_of(text).map(card => Text(card.headline())) }
 

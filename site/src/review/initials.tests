@@ -1,10 +1,9 @@
 // Initials such as "U.K.", and "plc.".
-import ./abbreviations { cards }
 import ./fixes { fixes_for }
-import ./helpers { pick }
+import ./helpers { card_headings, pick }
 
 test "a region's results have their own cards" {
-  expect cards(
+  expect card_headings(
     "Revenue rose 12% to $46.0m from $41.0m. U.S. revenue rose 10% to $33.0m from $30.0m. U.K. revenue rose 18% to $13.0m from $11.0m."
   ) == ["Revenue: Adds up", "U.S. revenue: Adds up", "U.K. revenue: Adds up"]
 }
@@ -18,8 +17,8 @@ test "a region's values are tied to each other, and not to the company's" {
     "Revenue was $10.0m.\n\nResults in the U.K.\n\nRevenue was $3.0m.",
     "Revenue was $10.0m.\n\nAcme plc.\nRevenue was $3.0m.",
   )
-  expect cards(text).all(card => card.ends_with("Not checked"))
-  expect cards("Revenue was $10.0m. U.K. revenue was $3.0m. U.K. revenue was $3.5m.")
+  expect card_headings(text).all(card => card.ends_with("Not checked"))
+  expect card_headings("Revenue was $10.0m. U.K. revenue was $3.0m. U.K. revenue was $3.5m.")
     == ["U.K. revenue: Two values"]
 }
 
@@ -34,28 +33,29 @@ test "a move is read past initials" {
       "Adds up",
     ),
   )
-  expect cards(text) is [card] and card.ends_with(headline)
+  expect card_headings(text) is [card] and card.ends_with(headline)
 }
 
 test "a list is added up past initials" {
   name = each("the U.K.", "Acme S.A.", "Acme N.V.", "Acme L.P.", "Acme plc.")
   right = "Revenue rose $0.9m, driven by $0.3m from {name} and $0.6m from Asia."
   wrong = right.replace("$0.9m", "$1.5m")
-  expect cards(right) == ["Revenue: Adds up"]
-  expect cards(wrong) == ["Revenue: Causes miss the total"]
+  expect card_headings(right) == ["Revenue: Adds up"]
+  expect card_headings(wrong) == ["Revenue: Causes miss the total"]
   expect fixes_for(wrong, 0, :in_long_numbers)
     .any(fix => fix.proposal.replacement.applied_to(wrong) == some(right))
 }
 
 test "a list that may go on past initials and a capital isn't flagged" {
   name = each("U.K.", "Acme S.p.A.", "Acme S.r.l.", "Acme plc.", "Acme PLC.")
-  expect cards("Revenue rose $0.9m, driven by $0.3m from {name} Retail and $0.6m from Asia.")
-    == ["Revenue: Not checked"]
+  expect card_headings(
+    "Revenue rose $0.9m, driven by $0.3m from {name} Retail and $0.6m from Asia."
+  ) == ["Revenue: Not checked"]
 }
 
 test "a sentence can end in initials" {
   name = each("the U.K.", "the U.A.E.", "Acme A.G.", "Acme plc.")
-  expect cards("Revenue rose 12% in {name} Costs fell to $3.0m from $3.3m.")
+  expect card_headings("Revenue rose 12% in {name} Costs fell to $3.0m from $3.3m.")
     == ["Revenue: Not checked", "Costs: Adds up"]
 }
 
@@ -67,12 +67,13 @@ test "so can one with no figure, or one that ends in a lone letter" {
     "We chose Plan B.",
     "We filed our 10-K.",
   )
-  expect cards("{before} Revenue improved to $4.1m from $4.6m.") == ["Revenue: Wrong direction"]
+  expect card_headings("{before} Revenue improved to $4.1m from $4.6m.")
+    == ["Revenue: Wrong direction"]
 }
 
 test "a statement that ends its line in initials is no heading" {
   gap = each("\n\n", "\n- ")
-  expect cards("Revenue was $10.0m.\n\nDemand was weak in the U.K.{gap}Revenue was $3.0m.")
+  expect card_headings("Revenue was $10.0m.\n\nDemand was weak in the U.K.{gap}Revenue was $3.0m.")
     == ["Revenue: Two values"]
 }
 
@@ -109,7 +110,9 @@ const settled = """
   """
 
 // The titles are left out, since they have the name in them.
-fn verdicts(text: Str) -> List<Text> { cards(text).map(card => Text(card.cut_last(':').1 else "")) }
+fn verdicts(text: Str) -> List<Text> {
+  card_headings(text).map(card => Text(card.cut_last(':').1 else ""))
+}
 
 fn expect_as_us(template: Str, name: Str) {
   text = template.replace("<>", name)
@@ -150,5 +153,5 @@ test "before a capital, other initials end a sentence as a word's period does" (
     picks[1],
   )
   text = "{first} {name} {second}"
-  expect (text, cards(text)) == (text, cards("{first} Europe. {second}"))
+  expect (text, card_headings(text)) == (text, card_headings("{first} Europe. {second}"))
 }

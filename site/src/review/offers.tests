@@ -1,36 +1,10 @@
-import ./cards { Card, cards_in }
-import ./findings { Finding, findings_in }
-import ./helpers { Tenths, millions, pick, pick_untrimmed }
+import ./cards { cards_in }
+import ./findings { findings_in }
+import ./helpers { Tenths, cards_of, choices_for, choices_given, millions, pick, pick_untrimmed }
 import ./tie_out { tie_out_of }
 import ./tie_working { rows_of, tie_explanation }
 
 const zeros = Zeros.in_long_numbers
-
-pub data Choice { at: Int, before: Text, after: Text, mended: Text, is_enough: Bool, broken: Int }
-
-fn cards_of(text: Str) -> List<Card> { cards_in(findings_in(text, zeros), tie_out_of(text, zeros)) }
-
-// The choices on a tie's card, put together as the page does.
-pub fn choices_for(tie: Tie, text: Str) -> List<Choice> {
-  choices_given(tie, findings_in(text, zeros), tie_out_of(text, zeros), text)
-}
-
-fn choices_given(tie: Tie, findings: [Finding], tie_out: TieOut, text: Str) -> List<Choice> {
-  candidates_for(tie, tie_out, text.size).filter_map(candidate => {
-    passage = candidate.passage_in(findings)
-    Offer { replacement, effect } = try offer_for(candidate.wish(passage, text), zeros)
-    revision = effect.revision(passage.start, tie_out)
-    at = passage.start + replacement.at
-    some(Choice {
-      at,
-      before: replacement.before,
-      after: replacement.after,
-      mended: Replacement { ..replacement, at }.applied_to(text) else panic("it applies"),
-      is_enough: try is_enough(revision, tie, tie_out),
-      broken: effect.broken.size + revision.broken(tie_out).size,
-    })
-  })
-}
 
 // What the first tie with a warning offers.
 fn offered(text: Str) -> List<Text> {

@@ -1,16 +1,8 @@
 // The margins of a part of the business, or of someone else, beside the whole's figures.
-import ../reading/figure { Zeros }
-import ./cards { Card, cards_in }
-import ./findings { findings_in }
-import ./helpers { Tenths, millions, pick }
-import ./offers { choices_for }
+import ./helpers { Tenths, cards_of, choices_for, heading_of, millions, pick }
 import ./tie_out { tie_out_of }
 
-const zeros = Zeros.in_long_numbers
-
 const whole = "Revenue was $100.0m. Gross profit was $40.0m. Operating income was $19.0m."
-
-fn cards_of(text: Str) -> List<Card> { cards_in(findings_in(text, zeros), tie_out_of(text, zeros)) }
 
 // The headline of each card that has a verdict, with the first offer of a share that's off.
 fn verdicts(said: Str) -> List<Text> {
@@ -126,9 +118,7 @@ fn whole_with(revenue: Int, gross: Int, operating: Int) -> Text {
 }
 
 fn tie_verdicts(text: Str) -> List<Text> {
-  cards_of(text)
-    .filter(card => card is :tie(_) and card.status() != :unchecked)
-    .map(card => "{card.title()}: {card.headline()}")
+  cards_of(text).filter(card => card is :tie(_) and card.status() != :unchecked).map(heading_of)
 }
 
 test "whatever the whole's figures are, they give a part's margin no verdict" (
@@ -159,7 +149,7 @@ test "the same words about the whole are checked" (wording: Wording) {
     "we|the company|our group",
     "revenue|our total net sales|consolidated revenue|the company's revenue|revenue for the group",
   )
-  fits = tie_out_of("{whole}\n\n{said}", zeros).shares.map(check => check.fit)
+  fits = tie_out_of("{whole}\n\n{said}", :in_long_numbers).shares.map(check => check.fit)
   expect (said, fits.first() is some(:agrees | :off)) == (said, true)
 }
 

@@ -1,20 +1,15 @@
 // The figures that a card quotes, where it compares two of them.
-import ./cards { cards_in }
 import ./explanation { explanation }
-import ./findings { findings_in }
-import ./helpers { Tenths, millions, pick }
+import ./helpers { Tenths, cards_of, millions, pick }
 import ./tie_out { tie_out_of }
 import ./tie_working { tie_explanation }
 
 // That of the first card that's flagged or in doubt.
 fn warning(text: Str) -> Text {
-  tie_out = tie_out_of(text, :in_long_numbers)
-  card = cards_in(findings_in(text, :in_long_numbers), tie_out)
-      .first_where(it => it.status() is :flagged | :doubt)
-    else return ""
+  card = cards_of(text).first_where(it => it.status() is :flagged | :doubt) else return ""
   match card {
     :statement(finding) => explanation(finding.check, finding.passage)
-    :tie(tie) => tie_explanation(tie, tie_out, text)
+    :tie(tie) => tie_explanation(tie, tie_out_of(text, :in_long_numbers), text)
   }
 }
 

@@ -1,5 +1,6 @@
 // Setting a warning aside, as the page shows it.
 import test_tabs { BrowserTab, css, open_tab, wait }
+import ./helpers { tally }
 
 with test_tabs
 
@@ -11,8 +12,6 @@ const commentary = """
   Headcount rose 30% to 220 from 200.
   """
 const headcount = "Headcount rose 30% to 220 from 200"
-
-fn tally(tab: BrowserTab) -> List<Text> { tab.texts(css("hgroup > *")) }
 
 fn underlined(tab: BrowserTab) -> Text {
   tab.texts(css(".marks [data-status=flagged], .marks [data-status=doubt]"))

@@ -1,12 +1,7 @@
-import test_tabs { BrowserTab, css, open_tab }
+import test_tabs { BrowserTab, css }
+import ./helpers { tab_with }
 
 with test_tabs
-
-fn tab_with(text: Str) -> BrowserTab {
-  tab = open_tab("/")
-  tab.type("Commentary", text)
-  tab
-}
 
 fn bar(tab: BrowserTab, selector: Str) -> Text {
   tab.attribute(css(selector), "style") else "no bar"

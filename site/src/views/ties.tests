@@ -1,13 +1,8 @@
 // Shares and two values, as the page shows them.
-import test_tabs { BrowserTab, css, open_tab }
+import test_tabs { css }
+import ./helpers { tab_with, tally }
 
 with test_tabs
-
-fn tab_with(text: Str) -> BrowserTab {
-  tab = open_tab("/")
-  tab.type("Commentary", text)
-  tab
-}
 
 const note = """
   Revenue was $164.2m, compared with $151.9m a year ago. This represents an increase of 8.1%. The increase of $12.3m was due to price.
@@ -26,7 +21,7 @@ const stale_share =
 
 test "a true note has no warning, and each of its shares adds up" {
   tab = tab_with(note)
-  expect tab.texts(css("hgroup > *")) == ["No warnings", "6 add up"]
+  expect tally(tab) == ["No warnings", "6 add up"]
   expect tab.texts(css("article[data-status=agrees] .subject")) == [
     "Revenue",
     "Gross profit",
@@ -43,7 +38,7 @@ test "a compared margin has just its two shares' cards, and both figures are tin
   tab = tab_with(
     "Revenue rose to $100.0m from $80.0m. Gross profit rose to $40.0m from $28.0m. Gross margin was 40%, compared with 35%."
   )
-  expect tab.texts(css("hgroup > *")) == ["No warnings", "4 add up"]
+  expect tally(tab) == ["No warnings", "4 add up"]
   expect tab.texts(css(".subject"))
     == ["Revenue", "Gross profit", "Gross margin", "Gross margin, at the start"]
   expect tab.texts(css(".marks [data-mark=share]")) == ["40%", "35%"]
@@ -65,7 +60,7 @@ test "a share shows its working, and marks its figures wherever they stand" {
 
 test "two values are in doubt, and each statement keeps its verdict" {
   tab = tab_with(note.replace("of $164.2m", "of $146.2m"))
-  expect tab.texts(css("hgroup > *")) == ["No warnings", "1 in doubt · 6 add up"]
+  expect tally(tab) == ["No warnings", "1 in doubt · 6 add up"]
   expect tab.texts(css("article.selected .title > span")) == ["Revenue", "Two values"]
   expect tab.texts(css("article.selected .explanation"))[0]
     .starts_with("$164.2m and $146.2m can’t be equal")
@@ -75,7 +70,7 @@ test "two values are in doubt, and each statement keeps its verdict" {
 
 test "a share that isn't checked says what's missing" {
   tab = tab_with("Revenue was $10.0m.\n\nEurope\n\nGross profit was $4.0m, or 50% of revenue.")
-  expect tab.texts(css("hgroup > *")) == ["No warnings", "1 not checked"]
+  expect tally(tab) == ["No warnings", "1 not checked"]
   expect tab.texts(css(".explanation"))
     == ["Found no value for revenue that’s tied to this by its section, period and currency."]
 }
@@ -84,7 +79,7 @@ test "a division's margin has no warning and no offer, and its card says why" {
   tab = tab_with(
     "Revenue was $100.0m. Gross profit was $40.0m.\n\nCloud revenue rose 20% to $30.0m from $25.0m, with a gross margin of 70%."
   )
-  expect tab.texts(css("hgroup > *")) == ["No warnings", "1 adds up · 1 not checked"]
+  expect tally(tab) == ["No warnings", "1 adds up · 1 not checked"]
   tab.click(css("article[data-status=unchecked] .title"))
   expect tab.texts(css(".explanation"))[0]
     .starts_with("This may be the margin of part of the business")
@@ -136,7 +131,7 @@ test "each slip in the note gives one warning, which offers the original figure"
     ("13.6%", "15.6%"),
   )
   tab = tab_with(note.replace(right, wrong))
-  expect tab.texts(css("hgroup > *")) == ["1 warning", "5 add up"]
+  expect tally(tab) == ["1 warning", "5 add up"]
   tab.click(css(".choice ins", text: right))
   expect tab.value("Commentary") == note
 }
@@ -185,12 +180,12 @@ test "a card with many values offers the likeliest, and all of them once it's op
 test "a long draft is tied out to its end, and a late warning has its choices once it's open" {
   set_time_limit(120s)
   tab = tab_with("{stale_share}\n\n".repeat(12))
-  expect tab.texts(css("hgroup > *")) == ["12 warnings", "12 add up"]
+  expect tally(tab) == ["12 warnings", "12 add up"]
   expect tab.count(css("#card-21 .choice")) == 0
   expect tab.is_visible("Open the card to choose which figure is wrong.")
   tab.click(css("#card-21 .title"))
   tab.click(css("#card-21 .choice ins", text: "43%"))
-  expect tab.texts(css("hgroup > *")) == ["11 warnings", "13 add up"]
+  expect tally(tab) == ["11 warnings", "13 add up"]
 }
 
 test "two values that differ by a loss are told apart, in words and in the chart" {
