@@ -1,6 +1,6 @@
 import test_tabs { css, open_tab }
 import ./examples
-import ./views/helpers { tally }
+import ./views/helpers { tab_with, tally }
 
 with test_tabs
 
@@ -133,22 +133,40 @@ test "random clicking, typing and reloading never breaks the page" {
   open_tab("/").run_random_steps(60)
 }
 
-test "the page shows what it left out, what it couldn't check and what it tied together" {
-  tab = open_tab("/")
-  tab.type(
-    "Commentary",
-    """
-      Interest expense increased $2.0 million, or 67%, to $(5.0) million.
-      Margin rose to 42%, compared with 45% for peers.
-      Revenue fell to $4.0m from $4.5m, which was a decrease of 11%.
-      Revenue was flat at $4.6m versus $4.4m, up 5%.
-      """,
-  )
-  expect tab.texts(css(".headline"))
-    == ["Not checked", "Not checked", "Adds up", "Two values", "Wrong direction"]
+test "a lone cost in brackets has its change tinted, but its word isn't checked" {
+  tab = tab_with("Interest expense increased $2.0 million, or 67%, to $(5.0) million.")
+  expect tab.texts(css(".headline")) == ["Not checked"]
   expect tab.texts(css(".explanation"))[0].contains("the word wasn’t checked")
-  expect tab.texts(css(".marks [data-mark=start]")) == ["$4.5m", "$4.4m"]
-  expect tab.texts(css(".marks [data-mark=change]")) == ["$2.0 million", "67%", "11%", "5%"]
+  expect tab.count(css(".marks [data-mark=start]")) == 0
+  expect tab.texts(css(".marks [data-mark=change]")) == ["$2.0 million", "67%"]
+}
+
+test "a figure for peers is left out, and has no tint" {
+  tab = tab_with("Margin rose to 42%, compared with 45% for peers.")
+  expect tab.texts(css(".headline")) == ["Not checked"]
+  expect tab.count(css(".marks [data-mark=start], .marks [data-mark=change]")) == 0
+}
+
+test "a closing phrase is checked with the figures before it" {
+  tab = tab_with("Revenue fell to $4.0m from $4.5m, which was a decrease of 11%.")
+  expect tab.texts(css(".headline")) == ["Adds up"]
+  expect tab.texts(css(".marks [data-mark=start]")) == ["$4.5m"]
+  expect tab.texts(css(".marks [data-mark=change]")) == ["11%"]
+}
+
+test "flat and up are checked as one statement" {
+  tab = tab_with("Revenue was flat at $4.6m versus $4.4m, up 5%.")
+  expect tab.texts(css(".headline")) == ["Wrong direction"]
+  expect tab.texts(css(".marks [data-mark=start]")) == ["$4.4m"]
+  expect tab.texts(css(".marks [data-mark=change]")) == ["5%"]
+}
+
+test "statements on two lines keep their verdicts beside the card for their two values" {
+  tab = tab_with("""
+    Revenue fell to $4.0m from $4.5m, which was a decrease of 11%.
+    Revenue was flat at $4.6m versus $4.4m, up 5%.
+    """)
+  expect tab.texts(css(".headline")) == ["Adds up", "Two values", "Wrong direction"]
 }
 
 test "a slip of scale in revenue is mended by a button" {

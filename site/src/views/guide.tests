@@ -26,13 +26,6 @@ test "a warning that the choice brings about has its fixes" with test_tabs {
   expect tab.texts(css(".choice ins")) == ["77", "1,150", "1,173"]
 }
 
-test "it gives the rule for better and worse, and that rule's limit" with test_tabs {
-  tab = open_tab("/")
-  tab.click("How it reads")
-  expect tab.screen().contains("Higher is better for revenue")
-  expect tab.screen().contains("For any other subject the figures are checked and the word isn’t.")
-}
-
 test "on a phone it opens at its top" with test_tabs {
   tab = open_tab("/")
   tab.resize(390, 800)
@@ -41,43 +34,41 @@ test "on a phone it opens at its top" with test_tabs {
   expect tab.bounding_box(css("dialog h2")).y > 0.0
 }
 
-test "it gives the rules for flat, for subjects with to, and for revenue's start" with test_tabs {
-  tab = open_tab("/")
-  tab.click("How it reads")
-  rule = each("up to 0.5% of the start", "has “to”, “on” or “with”", "don’t start below zero")
-  expect tab.screen().contains(rule)
-}
+// When the guide gains a rule, add a few of its words here.
+const words_of_rules = [
+  // Setting a warning aside.
+  "choose “Set aside” on its card",
+  "a figure with a new value",
+  "a word for a new direction",
+  "“Bring back”",
 
-test "it gives the rules for a sentence that explains the one before" with test_tabs {
-  tab = open_tab("/")
-  tab.click("How it reads")
-  rule = each("belongs to the statement before it", "left out, with its causes", "a bare “Growth”")
-  expect tab.screen().contains(rule)
-}
+  // Moves and their causes.
+  "“net of” in brackets",
+  "up to 0.5% of the start",
+  "don’t start below zero",
+  "an amount that was skipped",
 
-test "it gives the rules for tying figures out" with test_tabs {
-  tab = open_tab("/")
-  tab.click("How it reads")
-  rules = [
-    "is checked alone",
-    "“Two values”",
-    "A heading starts a section",
-    "A margin’s base is revenue",
-    "A part’s margin never uses tied values",
-  ]
-  expect rules.all(rule => tab.screen().contains(rule))
-}
+  // The next sentence.
+  "belongs to the statement before it",
+  "left out, with its causes",
+  "a bare “Growth”",
+  "is checked alone",
 
-test "it says how to set a warning aside, and when that comes back" with test_tabs {
-  tab = open_tab("/")
-  tab.click("How it reads")
-  rules = ["choose “Set aside” on its card", "a figure with a new value", "“Bring back”"]
-  expect rules.all(rule => tab.screen().contains(rule))
-}
+  // Better and worse.
+  "Higher is better for revenue",
+  "For any other subject the figures are checked and the word isn’t.",
+  "has “to”, “on” or “with”",
 
-test "it gives the rules for a skipped amount, brackets and a new direction" with test_tabs {
+  // Values, shares and margins.
+  "“Two values”",
+  "A heading starts a section",
+  "A margin’s base is revenue",
+  "A part’s margin never uses tied values",
+]
+
+test "it gives the page's rules" with test_tabs {
   tab = open_tab("/")
   tab.click("How it reads")
-  rules = ["an amount that was skipped", "“net of” in brackets", "a word for a new direction"]
-  expect rules.all(rule => tab.screen().contains(rule))
+  screen = tab.screen()
+  for words in words_of_rules { expect screen.contains(words) }
 }
