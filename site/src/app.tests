@@ -20,6 +20,22 @@ test "the first screen checks a sample that has one mistake of each kind" {
   expect tab.texts(css("article.selected .subject")) == ["Operating profit"]
 }
 
+test "the example in README.md runs as it's shown there" {
+  text = "Revenue rose 21% to $4.6m from $4.1m."
+  tab = tab_with(text)
+  expect tab.texts(css(".headline")) == ["Can’t all be true"]
+  expect tab.texts(css(".explanation"))
+    == ["The other figures make it 12%. Rounding allows 9.6% to 14.8%, but not 21%."]
+  expect tab.texts(css(".suspect")) == ["Percentage", "Starting value", "Ending value"]
+  expect tab.texts(css(".choice ins")) == ["12%", "$3.8m", "$5.0m"]
+  tab.click(css(".choice ins", text: "12%"))
+  expect tab.texts(css(".headline")) == ["Adds up"]
+  tab.press_in("Commentary", "ctrl+z")
+  expect tab.value("Commentary") == text
+  tab.press_in("Commentary", "ctrl+y")
+  expect tab.value("Commentary") == text.replace("21%", "12%")
+}
+
 test "each figure is marked with its part, and only a false statement is underlined" {
   tab = open_tab("/")
   tab.type(
@@ -95,6 +111,19 @@ test "Next goes round the warnings, and the first fix for each clears the sample
 
   expect tally(tab) == ["No warnings", "6 add up"]
   expect not tab.is_visible("Next warning")
+}
+
+test "Next and Copy text pass over a card that's only in doubt" {
+  tab = tab_with("Revenue was $5.0m. Revenue was $4.6m. Costs fell to $3.3m from $3.0m.")
+  expect tally(tab) == ["1 warning", "1 in doubt"]
+  expect tab.texts(css(".headline")) == ["Two values", "Wrong direction"]
+  for _ in 0..3 {
+    tab.click("Next warning")
+    expect tab.texts(css("article.selected .subject")) == ["Costs"]
+  }
+
+  tab.click("Copy text")
+  expect tab.is_visible("Copied, with 1 warning still open.")
 }
 
 test "a click in a sentence opens its card, even after wide characters" {

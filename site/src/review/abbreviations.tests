@@ -18,6 +18,15 @@ test "a name that goes on after its abbreviation leaves one statement" {
   expect card_headings(text) is [card] and card.starts_with("Revenue") and card.ends_with("Adds up")
 }
 
+test "a sentence goes on past e.g. and i.e., even into a capital" {
+  lead_in = each("e.g.", "i.e.")
+  causes = "driven by $0.3m from Asia ({lead_in} Japan) and $0.6m from Europe."
+  expect card_headings("Revenue rose $0.9m, {causes}") == ["Revenue: Adds up"]
+  expect card_headings("Revenue rose $1.5m, {causes}") == ["Revenue: Causes miss the total"]
+  expect card_headings("Revenue rose 12% in some markets, {lead_in} Japan, to $4.1m from $4.6m.")
+    == ["Revenue: Wrong direction"]
+}
+
 const names =
   "the U.S.|Acme Ltd.|Acme Inc.|Acme, Inc.|Acme Corp.|Acme Co. Ltd.|U.S. Holdings Inc.|Dec."
 

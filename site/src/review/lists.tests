@@ -1,7 +1,7 @@
 // Lists of causes, from the draft through to the verdict.
 import ./findings { Status, findings_in }
 import ./fixes { fixes_for }
-import ./helpers { Tenths, millions, pick }
+import ./helpers { Tenths, card_headings, millions, pick }
 
 // A sentence with no move and no list to add up gets no card.
 fn status_of(text: Str) -> Status {
@@ -144,6 +144,12 @@ test "an offset in brackets ends with them, and what a cause is net of is left o
   expect status_of("Revenue rose $1.0m, {net}") == :flagged
   unbracketed = "driven by $6.0m from pricing, offset by $1.0m of rebates and $2.0m of returns."
   expect status_of("Revenue rose $3.0m, {unbracketed}") == :agrees
+}
+
+test "outside brackets, an amount after net of is taken off" {
+  causes = "driven by $1.2m from price, net of $0.3m of returns."
+  expect card_headings("Revenue rose $0.9m, {causes}") == ["Revenue: Adds up"]
+  expect card_headings("Revenue rose $1.5m, {causes}") == ["Revenue: Causes miss the total"]
 }
 
 // Each has an amount N, and the number of times that X is then to be taken off.

@@ -1,11 +1,16 @@
 // One figure has a scale word and the other has none, which it may or may not share.
 import ./check { Outcome, checks_in }
-import ./helpers { Tenths, millions, passage_outcomes }
+import ./helpers { Tenths, card_headings, millions, passage_outcomes }
 import ./working { comparisons_of }
 
 test "a guess about a scale word neither flags a true sentence nor ticks a false one" {
   expect passage_outcomes("Sales rose from $500 to $100k.") is not [:flagged(_)]
   expect passage_outcomes("Sales rose to $4.1 million from $4.6.") != [:agrees]
+}
+
+test "a t after a number means trillions" {
+  expect card_headings("Assets rose $200bn to $1.2t from $1.0t.") == ["Assets: Adds up"]
+  expect card_headings("Assets rose $500bn to $1.2t from $1.0t.") == ["Assets: Can’t all be true"]
 }
 
 type Whole = Int where 1 <= it <= 999
