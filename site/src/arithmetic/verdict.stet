@@ -110,7 +110,7 @@ fn is_possible(direction: Direction, facts: Facts) -> Bool {
 }
 
 // Two figures that are written alike can hide a small move either way.
-pub fn is_as_written(direction: Direction, facts: Facts) -> Bool {
+fn is_as_written(direction: Direction, facts: Facts) -> Bool {
   (some(start), some(end)) = (facts.start, facts.end) else return true
   match direction {
     :rise => end.written >= start.written

@@ -93,7 +93,7 @@ pub fn opens_statement(tokens: [Token], text: Str) -> Bool {
   }
 
   var has_opening = is_preposition(first, text)
-    or first.meaning is :contrast | :aside | :basis(_)
+    or first.meaning is :contrast | :side_clause | :basis(_)
     or first.text == "overall"
   for at in 1..tokens.size {
     match tokens[at].meaning {

@@ -140,7 +140,7 @@ fn Clause.absorb(edit self, phrase: Clause) {
 fn starts_phrase(tokens: [Token], at: Int, phrase: Clause) -> Bool {
   match tokens[at].meaning {
     _ if is_inside_phrase(tokens, at) => false
-    :comma | :colon | :joiner | :aside => true
+    :comma | :colon | :joiner | :side_clause => true
     :versus => meaning_at(tokens, at - 1) is not :direction(_)
     :direction(wording) => phrase.has_figure
       and (wording.form == :verb
@@ -162,7 +162,7 @@ pub fn is_break(meaning: Meaning) -> Bool {
 }
 
 pub fn is_pause(token: Token) -> Bool {
-  token.meaning is :comma | :colon | :joiner | :aside or is_break(token.meaning)
+  token.meaning is :comma | :colon | :joiner | :side_clause or is_break(token.meaning)
 }
 
 fn is_sequel(tokens: [Token], first: Int) -> Bool {

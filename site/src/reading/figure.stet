@@ -174,7 +174,8 @@ pub fn figure_at(pieces: [Piece], first: Int) -> (Figure, Int)? {
   after_number = number_at + if has_bracket { 2 } else { 1 }
   (suffix, next) = suffix_at(pieces, after_number, currency)
 
-  // "(1)" numbers an item, "($5)" may be an aside, and "three items" and "3rd" aren't amounts.
+  // "(1)" numbers an item, "($5)" may be a parenthetical, and "three items" and "3rd" aren't
+  // amounts.
   if pieces[first].text == "(" and next == after_number { return none }
   if number.kind == :word and next == after_number { return none }
   if pieces.get(next) is some(after) and after.kind == :word and after.is_attached { return none }

@@ -247,14 +247,14 @@ pub fn outside_brackets(tokens: [Token]) -> List<Token> {
 fn subject_in(lead: [Token], text: Str) -> List<Token> {
   last = lead.find_last_where(is_noun) else return []
   first = lead[..last].find_last_where(starts_afresh).map(at => at + 1) else 0
-  without_aside(without_opening(beside_was(lead[first..]), text))
+  without_parenthetical(without_opening(beside_was(lead[first..]), text))
 }
 
 // As in "Sales lagged, but margin" and "Lower cost of sales lifted margin".
 fn starts_afresh(token: Token) -> Bool {
   token.meaning is :stop | :bullet | :semicolon | :contrast
     or token.text == ":"
-    or (token.meaning is :aside
+    or (token.meaning is :side_clause
       and token.text is not "as" | "with" | "after" | "excluding" | "which" | "that" | "where")
 }
 
@@ -297,7 +297,7 @@ fn is_period(token: Token) -> Bool {
 }
 
 // As in "Churn, a drag on revenue, improved".
-fn without_aside(subject: [Token]) -> List<Token> {
+fn without_parenthetical(subject: [Token]) -> List<Token> {
   closing = subject.find_last_where(token => token.meaning is :comma) else return subject
   if subject[closing..].any(token => is_noun(token) or token.text is "net" | "which") {
     return subject

@@ -28,7 +28,7 @@ test "the usual ways to report a move are all read alike" {
   expect readings("Revenue: $4.6m (+12%) vs. $4.1m") == ["Revenue: $4.1m | $4.6m | _ | +12%"]
 }
 
-test "asides aren't taken for the statement's own figures" {
+test "parentheticals aren't taken for the statement's own figures" {
   expect readings(
     "Income rose $0.5m, or 10%, to $5.5m, or $0.55 per share, from $5.0m, or $0.50 per share."
   ) == ["Income: $5.0m | $5.5m | $0.5m | 10%"]

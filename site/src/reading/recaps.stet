@@ -73,7 +73,7 @@ fn parts_of(sentence: [Token]) -> (List<Token>, List<Token>)? {
     return none
   }
 
-  (without_aside(head[..link else cue]), head[(link else cue)..cue])
+  (up_to_side_clause(head[..link else cue]), head[(link else cue)..cue])
 }
 
 // "The increase was offset by savings and was due to…" gives more than an offset.
@@ -86,10 +86,10 @@ fn second_link(head: [Token]) -> Int? {
 
 // As in "The increase, despite FX,". One that's ", net of fees," or ", excluding FX," is another
 // thing's increase, so those stay.
-fn without_aside(opening: [Token]) -> List<Token> {
+fn up_to_side_clause(opening: [Token]) -> List<Token> {
   for at in 1..opening.size {
-    is_aside = opening[at].meaning is :aside | :contrast or opening[at].text == "despite"
-    if is_aside and opening[at].text != "excluding" and opening[at - 1].meaning is :comma {
+    opens_one = opening[at].meaning is :side_clause | :contrast or opening[at].text == "despite"
+    if opens_one and opening[at].text != "excluding" and opening[at - 1].meaning is :comma {
       return opening[..at - 1]
     }
   }

@@ -52,9 +52,9 @@ pub fn starts_reason(sentence: [Token], at: Int, follows_move: Bool) -> Bool {
   match token.meaning {
     :including | :comprising => true
     :offset => token.text != "net"
-    :aside if token.text == "as" =>
+    :side_clause if token.text == "as" =>
       meaning_at(rest, 0) is not :of | :to | :basis(:plan) and rest.get(1)?.text != "percentage"
-    :aside => token.text != "excluding"
+    :side_clause => token.text != "excluding"
     :by | :from => not leads_to_figure(rest) and not begins_with_basis(rest)
     _ if token.text == "on" => not begins_with_basis(rest)
     else => token.text is "amid" | "following" | "given" | "through" | "result" | "related"

@@ -81,7 +81,7 @@ fn gives_reason(tokens: [Token], at: Int) -> Bool {
     "when" => meaning_at(rest, 0) is not :versus
     "with" => not tokens[max(at - 2, 0)..at].any(may_compare)
     "as" => not is_part_of_date(tokens, at)
-      and token.meaning is :aside | :because
+      and token.meaning is :side_clause | :because
       and meaning_at(rest, 0) is not :versus | :basis(_)
       and next is not "reported" | "restated" | "adjusted" | "previously" | "opposed"
     "on" if ends_at_figure(rest) => false

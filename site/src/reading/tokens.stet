@@ -186,7 +186,7 @@ fn join_hedge(edit tokens: List<Token>) {
   }
 }
 
-// Brackets make a minus in "fell to ($0.05)", where they can't be an aside.
+// Brackets make a minus in "fell to ($0.05)", where they can't be a parenthetical.
 fn join_brackets(edit tokens: List<Token>) {
   [.., cue, opening, inside, closing] = tokens[..] else return
   :figure(figure) = inside.meaning else return

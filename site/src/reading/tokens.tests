@@ -27,7 +27,7 @@ test "a hedge belongs to its figure" {
   expect tokens_of("up 10% over $4m")[2].meaning is :versus
 }
 
-test "brackets are a minus only where they can't be an aside" {
+test "brackets are a minus only where they can't be a parenthetical" {
   expect figures_in("fell to ($0.05), driven by tax ($0.02)") == ["($0.05)", "$0.02"]
 }
 

@@ -32,6 +32,7 @@ pub fn Wording.direction_given(self, better: Direction?) -> Direction? {
 // What a figure is compared with. An adjusted percentage isn't that of the reported figures.
 pub type Basis = year | quarter | plan | adjusted
 
+// A word such as "which", "as" or "bringing" opens a `side_clause`.
 pub type Meaning =
   | figure(Figure)
   | direction(Wording)
@@ -55,7 +56,7 @@ pub type Meaning =
   | subtracted
   | offset
   | joiner
-  | aside
+  | side_clause
   | contrast
   | comma
   | colon
@@ -139,8 +140,11 @@ fn all_meanings() -> Map<Text, Meaning> {
     (:offset, "offset, offsetting, partly offset, partially offset, offset in part, despite"),
     (:offset, "largely offset, mostly offset, more than offset, less, net of, minus"),
     (:joiner, "and, plus, as well as, along with, together with"),
-    (:aside, "which, that, where, when, as, with, after, excluding, so"),
-    (:aside, "took, taking, brought, bringing, lifted, lifting, pushed, pushing, drove, leaving"),
+    (:side_clause, "which, that, where, when, as, with, after, excluding, so"),
+    (
+      :side_clause,
+      "took, taking, brought, bringing, lifted, lifting, pushed, pushing, drove, leaving",
+    ),
     (:contrast, "while, whilst, whereas, but, although, though, however, meanwhile"),
     (:colon, ":, —"),
     (:semicolon, ";"),

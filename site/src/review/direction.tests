@@ -14,7 +14,7 @@ test "a move doesn't add up if its verb wasn't read" {
 // The last two aren't words that the page knows.
 const rises = "rose|grew|were up|surged|leapt|spiked|rocketed|ballooned|are firming"
 const falls = "fell|shrank|were down|slid|slumped|plummeted|dived|cratered|are sagging"
-const asides = "|, as expected,|, driven by price,| with volume| in Q3| 5% in Asia and"
+const parentheticals = "|, as expected,|, driven by price,| with volume| in Q3| 5% in Asia and"
 
 data Move { picks: [u8; 3], low: Tenths, gap: Tenths, is_rise: Bool }
 
@@ -26,7 +26,7 @@ fn Move.told_with(self, verbs: Str) -> Text {
     "by {change} to {end} from {start}|from {start} to {end}, due to {change} from mix",
     @picks[0],
   )
-  "Sales {pick(verbs, @picks[1])} {pick(asides, @picks[2])} {figures}."
+  "Sales {pick(verbs, @picks[1])} {pick(parentheticals, @picks[2])} {figures}."
 }
 
 test "a wrong verb never adds up, whether or not it's known, and a right one isn't flagged" (

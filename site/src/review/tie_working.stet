@@ -92,7 +92,7 @@ pub fn nearest_first(amounts: [Amount], near: Amount) -> List<Amount> {
   amounts.sorted_by(amount => (amount.figure.span.start - near.figure.span.start).abs())
 }
 
-pub fn finest(amounts: [Amount], zeros: Zeros) -> Amount {
+fn finest(amounts: [Amount], zeros: Zeros) -> Amount {
   amounts.min_by(amount => {
     range = amount.figure.size(zeros).range
     range.high - range.low

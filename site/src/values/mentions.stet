@@ -179,7 +179,7 @@ fn subject_of(clause: Clause, measure: Measure, sentence: Sentence, text: Str) -
   // As in "Demand was weak and revenue fell".
   while lead.find_where(is_link) is some(link)
       and lead[link..].find_where(is_pause) is some(pause) {
-    if lead[link + pause].meaning is :aside { return none }
+    if lead[link + pause].meaning is :side_clause { return none }
     start = lead[link + pause].span.start
     lead = lead[link + pause..]
   }

@@ -14,7 +14,7 @@ pub data Opening {
   base: Name? = none,
 }
 
-const asides = Set.of(
+const stock_phrases = Set.of(
   """
     in summary, in short, in brief, in sum, in total, in all, in aggregate, in conclusion, in closing,
     in addition, in contrast, in comparison, in particular, in general, in fact, in turn,
@@ -48,14 +48,18 @@ pub fn opening_of(words: [Token], text: Str) -> Opening {
   // With no comma, as in "In Europe sales rose", there's no telling where the name ends.
   rest = words[opening.size..]
   if rest is [first, _, ..] and is_place_word(first) {
-    if is_aside(rest[..2], text) { opening.size += 2 } else { opening.name = words_of(rest, text) }
+    if is_stock_phrase(rest[..2], text) {
+      opening.size += 2
+    } else {
+      opening.name = words_of(rest, text)
+    }
   }
 
   opening
 }
 
 fn Opening.add(edit self, phrase: [Token], is_label: Bool, text: Str) {
-  if phrase.is_empty() or is_aside(phrase, text) { return }
+  if phrase.is_empty() or is_stock_phrase(phrase, text) { return }
   if share_phrase_in(phrase) is some(at) {
     @base = name_of(phrase[at + share_phrase_size..], text)
     @is_left_out = @is_left_out or @base is none or phrase.any(is_qualifier)
@@ -89,7 +93,7 @@ fn phrase_size(words: [Token], text: Str) -> Int? {
   phrase = words[..at]
   if words[at].is_figure() { return none }
   first = phrase.first() else return at
-  is_opening = is_aside(phrase, text)
+  is_opening = is_stock_phrase(phrase, text)
     or gives_context(phrase)
     or is_qualifier(first) and first.text is not "organic" | "underlying"
     or (phrase.all(token => token.meaning is not :was and not token.is_verb())
@@ -101,8 +105,9 @@ fn phrase_size(words: [Token], text: Str) -> Int? {
   if is_opening { at } else { none }
 }
 
-fn is_aside(phrase: [Token], text: Str) -> Bool {
-  asides.has(phrase.map(token => token.text).join(" ")) or asides.has(words_of(phrase, text))
+fn is_stock_phrase(phrase: [Token], text: Str) -> Bool {
+  stock_phrases.has(phrase.map(token => token.text).join(" "))
+    or stock_phrases.has(words_of(phrase, text))
 }
 
 // As in "At constant currency,".
@@ -123,7 +128,7 @@ fn gives_context(phrase: [Token]) -> Bool {
   match first.meaning {
     :because | :offset | :contrast | :versus | :joiner => true
     :partly => phrase.size == 1 or meaning_at(phrase, 1) is :because
-    :aside => second is not "for" | "to"
+    :side_clause => second is not "for" | "to"
     _ if first.text.ends_with("ly") and phrase.size == 1 => not is_noun(first)
       and first.text is not "internationally" | "domestically" | "regionally" | "locally"
         | "nationally" | "italy" | "supply" | "assembly"

@@ -25,7 +25,7 @@ pub fn owner_at(sentence: Sentence, byte: Int) -> Owner {
   loop {
     first = words[..next].find_last_where(is_pause).map(pause => pause + 1) else 0
     phrase = Phrase { words, first, next, is_own: first <= at < next }
-    if phrase.owner() is some(owner) and not phrase.is_aside(owner) { return owner }
+    if phrase.owner() is some(owner) and not phrase.is_only_a_reason(owner) { return owner }
     if first == 0 { return :other }
     next = first - 1
   }
@@ -123,7 +123,7 @@ fn Phrase.unnamed_owner(self, name: [Token]) -> Owner? {
 
 // In "Retail grew as we cut prices, with a margin of", the subject is still Retail. But a part
 // that's given a figure there may have the margin too.
-fn Phrase.is_aside(self, owner: Owner) -> Bool {
+fn Phrase.is_only_a_reason(self, owner: Owner) -> Bool {
   not @is_own
     and @word_at(@first - 1) is "as" | "when" | "after" | "because"
     and (owner == :whole or not @has_figure())

@@ -29,9 +29,9 @@ pub fn tail_of(sentence: Sentence, clause: Clause, start: Int, limit: Int) -> Ta
   for at, word in words {
     rest = words[at + 1..]
     if is_break(word.meaning) {
-      is_aside =
+      changes_scope =
         word.text is "including" | "net" | "less" and not rest.any(later => later.is_figure())
-      if is_aside and bearing != :elsewhere { tail.is_qualified = true }
+      if changes_scope and bearing != :elsewhere { tail.is_qualified = true }
       tail.end = word.span.start
       break
     }
@@ -66,7 +66,7 @@ fn Tail.end_attachment(edit self, word: Token, rest: [Token]) {
     }
 
     if word.meaning is :was and is_part(rest) { @is_qualified = true }
-  } else if not (word.meaning is :versus | :joiner | :aside | :colon
+  } else if not (word.meaning is :versus | :joiner | :side_clause | :colon
       or word.text is "on" | "amid" | "following" | "given"
       or leads_to_margin(word, rest)) {
     // "Versus $4.5m expected" still has an end, but "was $12m in our forecast" doesn't.
