@@ -2,7 +2,7 @@
 import ./closings { is_degree_word }
 import ./figure { Figure }
 import ./periods { is_period_word }
-import ./recaps { Recap, is_article, is_cue, is_lead_in, is_link, is_offset, recap_from }
+import ./recap { Recap, is_article, is_cue, is_lead_in, is_link, is_offset, recap_from }
 import ./tokens { Token, meaning_at }
 import ./vocabulary { Wording }
 

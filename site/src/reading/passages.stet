@@ -7,12 +7,12 @@ import ./cause { is_naming }
 import ./causes { Causes, announced_in, causes_after }
 import ./clauses { Clause, clauses_of }
 import ./endings { may_run_on, plainly_begins }
+import ./joining { join_recaps }
 import ./measure { measures_of }
-import ./recaps { recap_in }
+import ./recaps { keep_names_whole, recap_in, recaps_in }
 import ./skipped { note_skipped }
 import ./span { Span }
 import ./statement { Statement, statement_of }
-import ./ties { keep_names_whole, sequels_in, tie }
 import ./tokens { Token, meaning_at, tokens_of }
 
 // One that may be cut short keeps its period or line break, so that its reader can tell.
@@ -112,8 +112,8 @@ pub fn statements_in(passage: Str) -> List<Statement> {
   // Its figures are paired by their order, and not by the words beside them.
   if tokens.any(token => token.text == "respectively") { return [] }
 
-  sequels = sequels_in(sentences_of(tokens))
-  keep_names_whole(edit tokens, sequels)
+  recaps = recaps_in(sentences_of(tokens))
+  keep_names_whole(edit tokens, recaps)
   var statements = List<Statement>(), subject = "Statement", read_to = 0
   clauses = clauses_of(tokens, passage)
   measures = measures_of(clauses, tokens, passage)
@@ -125,7 +125,7 @@ pub fn statements_in(passage: Str) -> List<Statement> {
     // A cause can be a statement too, as in "driven by cloud, which rose $1m to $3m from $2m".
     is_a_cause = statement.span.start < read_to
     if is_a_cause and (statement.start is none or statement.end is none) { continue }
-    left_out = tie(edit statement, sequels, clause, measures[index], tokens, passage)
+    left_out = join_recaps(edit statement, recaps, clause, measures[index], tokens, passage)
     if is_a_cause {
       statement.drop_moves_per_share(tokens)
       statements.push(statement)

@@ -8,7 +8,7 @@ import ./clauses { is_pause }
 import ./cues { is_for_others, is_per_share }
 import ./measure { is_measure_word, is_noun, is_preposition }
 import ./periods { begins_with_period, is_part_of_date, is_period_word }
-import ./recaps { is_cue }
+import ./recap { is_cue }
 import ./rivals { starts_reason }
 import ./span { Span }
 import ./statement { Statement }

@@ -6,7 +6,7 @@ import ./clauses { Clause, Level, Word, is_pause }
 import ./cues { is_per_share, wording_at }
 import ./figure { Figure }
 import ./measure { Measure, names_a_loss }
-import ./recaps { Recap }
+import ./recap { Recap }
 import ./remarks { remarks_in }
 import ./span { Span }
 import ./tokens { Token }

@@ -1,60 +1,28 @@
-// Ties a statement to the recaps after it, as far as they're about it.
+// Joins a statement to the recaps after it, as far as they're about it.
 import ../arithmetic/facts { Direction }
 import ./clauses { Clause, Word }
 import ./figure { Figure }
-import ./figure_recaps { restates }
 import ./measure { Measure, is_same_thing }
-import ./recaps { Recap, is_link, recap_in }
+import ./recap { Recap }
+import ./recaps { PlacedRecap }
 import ./rivals { has_rival }
 import ./span { Span }
 import ./statement { Statement, statement_of }
 import ./tokens { Token }
 
-// A recap, with where its sentence is and the sentence `before` that.
-pub data Sequel { recap: Recap, span: Span, before: List<Token> }
-
-pub fn sequels_in(sentences: [List<Token>]) -> List<Sequel> {
-  var sequels = List<Sequel>(), is_in_list = false
-  for index in 1..sentences.size {
-    (before, sentence) = (sentences[index - 1], sentences[index])
-    is_in_list = is_in_list or before[before.size - 1].meaning is :colon
-    if is_item(sentence, is_in_list) and not restates(sentence) { continue }
-    recap = recap_in(sentence) else continue
-    span = sentence[0].span.through(sentence[sentence.size - 1].span)
-    sequels.push(Sequel { recap, span, before })
-  }
-
-  sequels
-}
-
-// "Growth in Asia, driven by new stores, added $3m" is one of the statement's own causes.
-fn is_item(sentence: [Token], is_in_list: Bool) -> Bool {
-  gives_share = is_in_list or sentence.any(token => token.meaning is :contributed | :subtracted)
-  sentence[0].meaning is :bullet or (gives_share and not sentence.any(is_link))
-}
-
-// In "The increase in net loss attributable to Acme was due to…", the causes only begin at "due".
-pub fn keep_names_whole(edit tokens: List<Token>, sequels: [Sequel]) {
-  for sequel in sequels {
-    for word in sequel.recap.name.filter(word => word.meaning is :because) {
-      tokens[tokens.partition_point(token => token.span.start < word.span.start)].meaning = :other
-    }
-  }
-}
-
 // Gives the statement the next sentence's word and figures, if they can only be about it, and so on
 // in turn. The result is the first sentence that's about something else, where the statement's
 // causes have to stop.
-pub fn tie(
+pub fn join_recaps(
   edit statement: Statement,
-  sequels: [Sequel],
+  recaps: [PlacedRecap],
   clause: Clause,
   measure: Measure,
   tokens: [Token],
   text: Str,
 ) -> Span? {
   var last = tokens[clause.next - 1].span, joined = List<Recap>()
-  for Sequel { recap, span, before } in sequels {
+  for PlacedRecap { recap, span, before } in recaps {
     if span.start < last.end { continue }
 
     // A sentence with a figure is checked alone if it doesn't join, and isn't left out.
