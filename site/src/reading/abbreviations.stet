@@ -1,128 +1,51 @@
-// Tells when the period of an abbreviation, which is no token of its own, also ends a sentence.
-import unicode
-import ./clauses { is_inside_phrase, is_pause }
-import ./cues { wording_at }
-import ./measure { is_preposition }
-import ./pieces { Piece, is_initial }
-import ./span { Span }
-import ./tokens { Token, bullet_end, meaning_at }
+// How abbreviations and initials are spelled. sentence_ends.stet says when they end a sentence.
+import ./units { word_set }
 
-// Wording can't tell "in the U.K. Costs ballooned" from "in the U.K. Retail segment". So before a
-// capital, the period of initials or "plc." ends any sentence that they don't open. Initials that
-// end in one of five letters are left to the next rule, as "U.S." is. The last token is the piece
-// `at` this position.
-pub fn end_at_initials(edit tokens: List<Token>, pieces: [Piece], at: Int, text: Str) {
-  last = pieces[at]
-  if not is_initial_or_plc(last.text) { return }
-  if last.text[last.text.size - 2] is 'e' | 'g' | 'i' | 's' | 'u' { return }
-  boundary = tokens.last_where(token => token.meaning is :stop | :bullet)
-  word_before = pieces[..at].last_where(piece => piece.kind != :mark and not is_initial(piece.text))
-  if (word_before?.span.end else 0) > (boundary?.span.end else 0)
-      and text.bytes.get(last.span.end) == some('.')
-      and leads_to_capital(pieces, at, boundary?.meaning is some(:bullet), text) {
-    tokens.push(stop_at(last.span.end))
-  }
+// These always lead on to something.
+const lead_ins = "vs. approx. e.g. i.e."
+
+const others =
+  "u.s. inc. corp. co. ltd. plc. no. jan. feb. mar. apr. jun. jul. aug. sep. sept. oct. nov. dec."
+
+// Text is cut at each period before these are looked up, so each letter of "e.g.", "i.e." and
+// "U.S." counts even by itself, as in "Series E." and "U. S.". An older draft is opened by way of
+// those five letters, so see review/saved_asides.stet before you change them.
+const parts = word_set("{lead_ins} {others}".replace(".", " "))
+
+const lead_in_spellings = word_set(lead_ins)
+
+const lead_in_ends =
+  Set.of(lead_ins.words().map(lead_in => Text(lead_in.split('.').list().reversed()[1])))
+
+// The words here are in lower case, with no periods but those of initials.
+pub fn is_abbreviation(word: Str) -> Bool { parts.has(word) }
+
+pub fn ends_lead_in(word: Str) -> Bool { lead_in_ends.has(word) }
+
+// Whether this is the text of a piece or a token that's part of initials.
+pub fn is_initial(word: Str) -> Bool { word.size > 1 and word.ends_with(".") }
+
+// Whether a period after this word is part of it. A "K" that stands alone may end "U. K.", but one
+// that `is_attached` to what's before it, as in "$40k." and "10-K.", is no abbreviation.
+pub fn owns_period(word: Str, is_attached: Bool) -> Bool {
+  is_initial(word) or is_abbreviation(word) or (word == "k" and not is_attached)
 }
 
-pub fn is_initial_or_plc(word: Str) -> Bool { is_initial(word) or word == "plc" }
-
-// It looks past quotes, brackets and line breaks. A sentence plainly goes on in "U.K., Canada" and
-// "U.K.-Based", and so does a list from one bullet to the next.
-fn leads_to_capital(pieces: [Piece], at: Int, is_in_bullet: Bool, text: Str) -> Bool {
-  for next in at + 1..pieces.size {
-    piece = pieces[next]
-    if piece.text is "," | ";" | ":" | "/" | "&" { break }
-    if is_in_bullet and bullet_end(pieces, next) is not none { break }
-    if piece.kind == :mark { continue }
-    return not (next == at + 1 and piece.is_attached)
-      and unicode.is_upper(piece.span.text_in(text).chars.list()[0])
-  }
-
-  false
-}
-
-// Any abbreviation ends one if its clause already has a figure, and a capital then opens a new
-// statement. It works backward, so that only the last period in "Acme Co. Ltd. Costs fell" does.
-pub fn end_at_abbreviations(edit tokens: List<Token>, text: Str) {
-  for next in reverse 1..tokens.size {
-    period = tokens[next - 1].span.end
-    if may_end_before(tokens, next, text)
-        and clause_has_figure(tokens[..next], text)
-        and opens_statement(tokens[next..], text) {
-      tokens.insert(next, stop_at(period))
-    }
-  }
-}
-
-fn stop_at(period: Int) -> Token {
-  Token { meaning: :stop, span: Span { start: period, end: period + 1 }, text: "." }
-}
-
-// "Vs.", "e.g." and "i.e." always lead on to something.
-fn may_end_before(tokens: [Token], next: Int, text: Str) -> Bool {
-  (period, start) = (tokens[next - 1].span.end, tokens[next].span.start)
-  start > period + 1
-    and text[period] == '.'
-    and text[start] is 'A'..='Z'
-    and tokens[next - 1].text is not "vs" | "approx" | "g" | "e"
-}
-
-// The clause goes on through ", mainly in", ", driven by" and ", Inc.", which bring no new subject.
-fn clause_has_figure(tokens: [Token], text: Str) -> Bool {
-  for at, token in reverse tokens {
-    next = tokens.get(at + 1) else token
-    match token.meaning {
-      :figure(_) => return true
-      :comma
-        if is_preposition(next, text) or next.meaning is :partly or next.text is "inc" | "ltd" =>
-          continue
-      :because | :including | :offset if token.text != "because" or next.meaning is :of => continue
-      else => if parts_clause(tokens, at) { return false }
-    }
+// Initials are two or more letters, each with its period, that aren't "e.g." or "i.e.". A passage
+// or a name may stop just short of the last period. The "m." of "$4.6m." begins none. If none begin
+// at `first`, that's the result.
+pub fn end_of_initials(chars: [Char], first: Int) -> Int {
+  var next = first
+  while next < chars.size and is_letter(chars[next]) and (chars.get(next + 1) else '.') == '.' {
+    next += 2
   }
 
-  false
+  if next < first + 4 or (chars.get(first - 1)?.is_digit() else false) { return first }
+  is_lead_in =
+    next == first + 4 and lead_in_spellings.has("{chars[first]}.{chars[first + 2]}.".lower_ascii())
+  if is_lead_in { first } else { next }
 }
 
-// Its subject has to lead to a verb, with nothing in between but an opening such as "In Q3," or a
-// value, as in "Costs of $3.0m were".
-pub fn opens_statement(tokens: [Token], text: Str) -> Bool {
-  first = tokens[0]
-  if first.span.text_in(text) is "The" | "This" | "That" | "These" | "It" | "We" | "Our" {
-    return true
-  }
-
-  var has_opening = is_preposition(first, text)
-    or first.meaning is :contrast | :side_clause | :basis(_)
-    or first.text == "overall"
-  for at in 1..tokens.size {
-    match tokens[at].meaning {
-      _ if is_main_verb(tokens, at, text) => return true
-      :comma if has_opening and parts_clause(tokens, at) => has_opening = false
-      :figure(_) => if tokens[at - 1].meaning is not :of { break }
-      :comma
-        if tokens[at - 1].text == "net" or text[tokens[at].span.start..].starts_with(", net,") =>
-          continue
-      else => if parts_clause(tokens, at) { break }
-    }
-  }
-
-  false
-}
-
-fn parts_clause(tokens: [Token], at: Int) -> Bool {
-  is_pause(tokens[at]) and not is_inside_phrase(tokens, at)
-}
-
-// Those in "Value Added Services", "stores hit by storms" and "led by Retail growing 5%" aren't.
-fn is_main_verb(tokens: [Token], at: Int, text: Str) -> Bool {
-  token = tokens[at]
-  if text[token.span.start] is 'A'..='Z' or token.text.ends_with("ing") { return false }
-  if token.meaning is :contributed or token.text == "hit" {
-    return meaning_at(tokens, at + 1) is :figure(_)
-  }
-
-  token.meaning is :was
-    or wording_at(tokens, at)?.form == some(:verb)
-    or token.text is "has" | "have" | "had" | "came" | "stood" | "remained" | "doubled" | "halved"
+pub fn is_letter(char: Char) -> Bool {
+  char is 'a'..='z' | 'A'..='Z' | 'À'..='Ö' | 'Ø'..='\u{1fff}'
 }

@@ -4,8 +4,8 @@ import ../arithmetic/rounded { hundred_percent }
 import ./cause { Cause, cause_in, is_naming, may_be_level, may_be_size, share_positions }
 import ./clauses { Clause }
 import ./cues { wording_at }
-import ./endings { may_run_on }
 import ./items { Item, items_of }
+import ./sentence_ends { has_doubtful_stop }
 import ./span { Span }
 import ./tokens { Token, meaning_at }
 import ./units { number_words }
@@ -90,7 +90,9 @@ fn Causes.read_items(edit self, tokens: [Token], move: Direction?, text: Str) {
   }
 
   last = tokens.last_where(token => token.meaning is not :stop) else return
-  if may_run_on(last, text.size, text) { @is_complete = false }
+
+  // A passage only keeps its last stop if it may have been cut short there.
+  if has_doubtful_stop(last, text.size, text) { @is_complete = false }
 }
 
 // If only some of the figures are in brackets, those may be an accountant's negatives. Under a

@@ -152,8 +152,12 @@ fn starts_phrase(tokens: [Token], at: Int, phrase: Clause) -> Bool {
 }
 
 // Whether this only looks like a pause, as in "as of June 30, 2026" and "profit after tax".
-pub fn is_inside_phrase(tokens: [Token], at: Int) -> Bool {
+fn is_inside_phrase(tokens: [Token], at: Int) -> Bool {
   is_part_of_date(tokens, at) or is_after_tax(tokens, at)
+}
+
+pub fn parts_clause(tokens: [Token], at: Int) -> Bool {
+  is_pause(tokens[at]) and not is_inside_phrase(tokens, at)
 }
 
 pub fn is_break(meaning: Meaning) -> Bool {

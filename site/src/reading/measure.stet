@@ -1,8 +1,9 @@
 // Works out what kind of thing a clause is about, from one deciding word of its subject.
 import ../arithmetic/facts { Direction }
+import ./abbreviations { is_initial }
 import ./clauses { Clause, is_break, is_pause }
 import ./periods { is_within_period }
-import ./pieces { is_initial, pieces_of }
+import ./pieces { pieces_of }
 import ./tokens { Token, meaning_at }
 import ./units { by_spelling }
 

@@ -2,20 +2,19 @@
 // sentences or bullets after it that go on about its move, so it can be read with nothing around
 // it.
 import ../arithmetic/facts { Direction }
-import ./abbreviations { opens_statement }
 import ./cause { is_naming }
 import ./causes { Causes, announced_in, causes_after }
 import ./clauses { Clause, clauses_of }
-import ./endings { may_run_on, plainly_begins }
 import ./joining { join_recaps }
 import ./measure { measures_of }
 import ./recaps { keep_names_whole, recap_in, recaps_in }
+import ./sentence_ends { may_be_cut_short, sentences_of }
 import ./skipped { note_skipped }
 import ./span { Span }
 import ./statement { Statement, statement_of }
 import ./tokens { Token, meaning_at, tokens_of }
 
-// One that may be cut short keeps its period or line break, so that its reader can tell.
+// One that may be cut short keeps its period or line break, so that its list can be left open.
 pub fn passages_of(text: Str) -> List<Span> {
   var passages = List<List<Token>>()
   for sentence in sentences_of(tokens_of(text)) {
@@ -30,10 +29,7 @@ pub fn passages_of(text: Str) -> List<Span> {
   for index, tokens in passages {
     last = tokens[tokens.size - 1]
     var span = tokens[0].span.through(last.span)
-    if passages.get(index + 1) is some(next)
-        and may_run_on(last, next[0].span.start, text)
-        and not plainly_begins(next)
-        and not (text[last.span.end] == '.' and opens_statement(next, text)) {
+    if passages.get(index + 1) is some(next) and may_be_cut_short(last, next, text) {
       span.end = next[0].span.start
     }
 
@@ -41,17 +37,6 @@ pub fn passages_of(text: Str) -> List<Span> {
   }
 
   spans
-}
-
-pub fn sentences_of(tokens: [Token]) -> List<List<Token>> {
-  var sentences = List<List<Token>>()
-  for at, token in tokens {
-    if token.meaning is :stop { continue }
-    if meaning_at(tokens, at - 1) is :stop { sentences.push([]) }
-    sentences[sentences.size - 1].push(token)
-  }
-
-  sentences
 }
 
 fn gives_causes(passage: [Token], sentence: [Token], text: Str) -> Bool {

@@ -1,4 +1,5 @@
 // Cuts text into words, numbers and marks.
+import ./abbreviations { end_of_initials, is_letter, owns_period }
 import ./span { Span }
 
 pub type Kind = word | number | mark
@@ -7,11 +8,6 @@ pub type Kind = word | number | mark
 // space before it. Initials keep their last period in their text, though not in their span, so that
 // the "A" of "S.A." is no article and the "p" of "p.a." isn't pence.
 pub data Piece { kind: Kind, text: Text, span: Span, is_attached: Bool }
-
-const abbreviations = Set.of(
-  "vs approx inc corp co ltd plc no e g i u s k jan feb mar apr jun jul aug sep sept oct nov dec".words()
-    .map(word => Text(word))
-)
 
 pub fn pieces_of(text: Str) -> List<Piece> {
   chars = text.chars.list()
@@ -59,24 +55,19 @@ pub fn pieces_of(text: Str) -> List<Piece> {
   pieces
 }
 
-// Whether this is the text of a piece or a token that's part of initials.
-pub fn is_initial(text: Str) -> Bool { text.size > 1 and text.ends_with(".") }
-
-// Initials are two or more letters, each with its period. A passage or a name may stop just short
-// of the last. The "m." of "$4.6m." begins none, and "e.g." and "i.e." have their own rule.
-fn end_of_initials(chars: [Char], first: Int) -> Int {
-  var next = first
-  while next < chars.size and is_letter(chars[next]) and (chars.get(next + 1) else '.') == '.' {
-    next += 2
-  }
-
-  if next < first + 4 or (chars.get(first - 1)?.is_digit() else false) { return first }
-  letters = (chars[first].lower_ascii(), chars[first + 2].lower_ascii())
-  if next == first + 4 and letters is ('e', 'g') | ('i', 'e') { first } else { next }
-}
-
 // The text of the piece at this position, or "" past either end.
 pub fn text_at(pieces: [Piece], at: Int) -> Text { pieces.get(at)?.text else "" }
+
+pub fn is_attached(pieces: [Piece], at: Int) -> Bool { pieces.get(at)?.is_attached else false }
+
+// The position after the bullet or the item number that begins here.
+pub fn bullet_end(pieces: [Piece], at: Int) -> Int? {
+  if text_at(pieces, at - 1) is not "" | "\n" { return none }
+  is_numbered = pieces[at].kind == :number and text_at(pieces, at + 1) is "." | ")"
+  next = at + if is_numbered { 2 } else { 1 }
+  is_bullet = is_numbered or pieces[at].text is "-" | "*" | "•" | "·"
+  if is_bullet and not is_attached(pieces, next) { next } else { none }
+}
 
 // The longest phrase of up to four pieces that starts here, as its meaning and its length.
 pub fn phrase_at<T: Copy>(pieces: [Piece], at: Int, phrases: Map<Text, T>) -> (T, Int)? {
@@ -106,11 +97,8 @@ fn continues(kind: Kind, char: Char, next: Char) -> Bool {
 // The hyphens in "50-basis-point" and the period in "vs." add nothing.
 fn is_silent(char: Char, last: Piece, next: Char) -> Bool {
   (char == '-' and last.kind != :mark and is_letter(next))
-    or (char == '.' and is_initial(last.text))
-    or (char == '.' and abbreviations.has(last.text) and (last.text != "k" or not last.is_attached))
+    or (char == '.' and owns_period(last.text, last.is_attached))
 }
-
-fn is_letter(char: Char) -> Bool { char is 'a'..='z' | 'A'..='Z' | 'À'..='Ö' | 'Ø'..='\u{1fff}' }
 
 fn is_blank(char: Char) -> Bool {
   char is ' ' | '\t' | '\r' | '\u{a0}' | '\u{2000}'..='\u{200b}' | '\u{202f}'

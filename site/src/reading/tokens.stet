@@ -1,11 +1,13 @@
 // Gives each word, phrase, figure and mark its meaning.
-import ./abbreviations { end_at_abbreviations, end_at_initials }
 import ./closings { simplify_closings }
 import ./figure { Figure, Hedge, figure_at }
 import ./fragments { is_fragment }
-import ./pieces { Piece, phrase_at, pieces_of, text_at }
+import ./pieces { Piece, bullet_end, is_attached, phrase_at, pieces_of, text_at }
+import ./sentence_ends {
+  end_at_abbreviations, end_at_initials, is_stop, is_wrapped_line, unwrapped,
+}
 import ./span { Span }
-import ./units { currencies, word_set }
+import ./units { word_set }
 import ./vocabulary { Meaning, Wording, meanings }
 
 // The text is that of the token's first piece.
@@ -90,59 +92,6 @@ fn hedge_after(pieces: [Piece], at: Int) -> (Hedge, Int) {
     ("or", "less" | "fewer") => (:at_most, 2)
     ("+", _) if is_attached(pieces, at) and figure_at(pieces, at + 1) is none => (:at_least, 1)
     else => (:plain, 0)
-  }
-}
-
-pub fn bullet_end(pieces: [Piece], at: Int) -> Int? {
-  if text_at(pieces, at - 1) is not "" | "\n" { return none }
-  is_numbered = pieces[at].kind == :number and text_at(pieces, at + 1) is "." | ")"
-  next = at + if is_numbered { 2 } else { 1 }
-  is_bullet = is_numbered or pieces[at].text is "-" | "*" | "•" | "·"
-  if is_bullet and not is_attached(pieces, next) { next } else { none }
-}
-
-fn is_attached(pieces: [Piece], at: Int) -> Bool { pieces.get(at)?.is_attached else false }
-
-fn is_stop(pieces: [Piece], at: Int) -> Bool {
-  is_mid_word = is_attached(pieces, at + 1) and pieces[at + 1].kind != :mark
-  pieces[at].text == "\n" or (pieces[at].text is "." | "!" | "?" and not is_mid_word)
-}
-
-// Text that's pasted from a PDF has line breaks in the middle of its sentences. Those that could
-// split a figure or a phrase, as in "$4.6" and then "million", have to go before either is read.
-fn unwrapped(pieces: [Piece], text: Str) -> List<Piece> {
-  var kept = List<Piece>()
-  for at, piece in pieces {
-    if piece.text != "\n" or not carries_on(pieces, at + 1, text) { kept.push(piece) }
-  }
-
-  kept
-}
-
-// Whether the line that starts at this piece plainly belongs with the one before.
-fn carries_on(pieces: [Piece], first: Int, text: Str) -> Bool {
-  piece = pieces.get(first) else return false
-  if text_at(pieces, first - 2) == "\n" { return false }
-  is_lettered_item = piece.text.size == 1 and text_at(pieces, first + 1) == ")"
-  (text[piece.span.start] is 'a'..='z' | '%' and not is_lettered_item)
-    or (piece.kind == :number and currencies.has(text_at(pieces, first - 2)))
-}
-
-// A line with a capital or a figure first carries on if the one before can't end as it does. A note
-// can end with "rose" or "total", so those only lead on to a figure.
-fn is_wrapped_line(pieces: [Piece], at: Int, text: Str, before: Meaning) -> Bool {
-  next = pieces.get(at + 1) else return false
-  if pieces[at].text != "\n" or next.text == "\n" or bullet_end(pieces, at + 1) is not none {
-    return false
-  }
-
-  match before {
-    _ if text[next.span.start] is 'a'..='z' => true
-    :to | :from | :versus | :by | :was | :of | :also_called | :joiner | :comma | :hedge(_) => true
-    :because | :comprising | :including | :offset => true
-    :filler if text_at(pieces, at - 1) is "a" | "an" | "the" => true
-    :filler | :direction(_) | :contributed | :subtracted => text[next.span.start] is not 'A'..='Z'
-    else => false
   }
 }
 

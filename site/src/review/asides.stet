@@ -1,7 +1,8 @@
 // The warnings that the analyst has set aside, and how each card stands once they're allowed for.
 import json { Json }
+import ../reading/abbreviations { is_initial }
 import ../reading/figure { Figure, Zeros }
-import ../reading/pieces { is_initial, pieces_of }
+import ../reading/pieces { pieces_of }
 import ../reading/span { Span }
 import ./cards { Card, cards_in }
 import ./edits { edits_up_to, followed }

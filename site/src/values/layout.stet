@@ -1,8 +1,7 @@
 // Sees how a draft is laid out: its paragraphs, bullets, headings and lists of causes.
-import ../reading/abbreviations { is_initial_or_plc, opens_statement }
 import ../reading/causes { announced_in }
 import ../reading/measure { outside_brackets }
-import ../reading/passages { sentences_of }
+import ../reading/sentence_ends { ends_line_unclosed, sentences_of }
 import ../reading/tokens { Token, meaning_at, tokens_of }
 import ./mentions { Mention, mentions_in }
 import ./names { words_of }
@@ -45,7 +44,9 @@ pub fn lines_of(text: Str) -> List<Line> {
     edit line = lines[first]
     line.starts_paragraph = starts_paragraph
     if is_bullet { line.indent = gap.cut_last('\n').1?.size else gap.size }
-    is_set_off = ends_line(own, tokens, text) or (not is_bullet and is_capitalized(own, text))
+    after = tokens[position_of(tokens, own[own.size - 1].span.end)..]
+    is_set_off =
+      ends_line_unclosed(own, after, text) or (not is_bullet and is_capitalized(own, text))
     if (index == 0 or line_breaks > 0) and is_set_off and list != :open and is_title(own, line) {
       is_numbered =
         own[0].text[0].is_digit() and meaning_at(sentences.get(index + 1) else [], 0) is not :bullet
@@ -57,18 +58,6 @@ pub fn lines_of(text: Str) -> List<Line> {
   }
 
   lines
-}
-
-// Whether a line break follows, with no closing period. That in "Results in the U.K." is only part
-// of a name, but that in "Demand was weak in the U.K." closes a statement.
-fn ends_line(sentence: [Token], tokens: [Token], text: Str) -> Bool {
-  last = sentence[sentence.size - 1]
-  match tokens[position_of(tokens, last.span.end)..] {
-    [next, ..] if next.text == "\n" => true
-    [period, next, ..] if period.text == "." and next.text == "\n" =>
-      is_initial_or_plc(last.text) and not opens_statement(sentence, text)
-    else => false
-  }
 }
 
 // Whether the lines that follow are causes or parts. If they're only `announced`, as by "driven by
