@@ -5,6 +5,7 @@ import ./cause { Cause, cause_in, is_naming, may_be_level, may_be_size, share_po
 import ./clauses { Clause }
 import ./cues { wording_at }
 import ./items { Item, items_of }
+import ./new_statements { turns_from_causes }
 import ./sentence_ends { has_doubtful_stop }
 import ./span { Span }
 import ./tokens { Token, meaning_at }
@@ -66,7 +67,7 @@ pub fn causes_after(clause: Clause, move: Direction?, tokens: [Token], text: Str
 
 fn Causes.read_items(edit self, tokens: [Token], move: Direction?, text: Str) {
   for Item { tokens: item, side } in items_of(tokens) {
-    if is_new_subject(item) {
+    if turns_from_causes(item) {
       if may_go_on(item) { @is_complete = false }
       return
     }
@@ -165,13 +166,6 @@ pub fn announced_in(tokens: [Token]) -> Announced? {
     span: number.span,
     count: number_words.find(number.text) else try number.text.to_int(),
   }
-}
-
-// As in "…, while costs fell 3%".
-fn is_new_subject(item: [Token]) -> Bool {
-  item[0].meaning is :contrast
-    and item.any(is_naming)
-    and item.all(token => token.meaning is not :contributed | :subtracted)
 }
 
 // "…, but FX took away $4m" has no verb that's known, so it may be one more cause.

@@ -2,7 +2,8 @@
 import ./closings { is_degree_word }
 import ./figure { Figure }
 import ./periods { is_period_word }
-import ./recap { Recap, is_article, is_cue, is_lead_in, is_link, is_offset, recap_from }
+import ./reasons { introduces_causes }
+import ./recap { Recap, is_article, is_lead_in, is_link, is_offset, recap_from }
 import ./tokens { Token, meaning_at }
 import ./vocabulary { Wording }
 
@@ -41,7 +42,7 @@ fn opening_end(words: [Token]) -> Int {
       "including" => meaning_at(words, at + 1) is :figure(_)
       "which" | "as" | "despite" => meaning_at(words, at - 1) is :comma
       else => is_link(token)
-        or is_cue(token)
+        or introduces_causes(token)
         or is_offset(token)
         or token.meaning is :contrast | :semicolon | :colon
     }
@@ -84,7 +85,8 @@ fn without_figures(opening: [Token]) -> (List<Token>, List<Figure>)? {
 // "Was from price" gives a cause, but "was from $4.1m" gives a start.
 fn causes_start(rest: [Token]) -> Int {
   for at, token in rest {
-    if is_cue(token) or (token.meaning is :from and meaning_at(rest, at + 1) is not :figure(_)) {
+    if introduces_causes(token)
+        or (token.meaning is :from and meaning_at(rest, at + 1) is not :figure(_)) {
       return at
     }
   }

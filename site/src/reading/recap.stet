@@ -54,14 +54,6 @@ pub fn is_article(token: Token) -> Bool {
   token.text is "the" | "this" | "that" | "these" | "our" | "a" | "an"
 }
 
-// The page only reads a list after some of these, but they all give causes.
-pub fn is_cue(token: Token) -> Bool {
-  token.meaning is :because | :including | :comprising
-    or token.text is "result" | "results" | "resulted" | "related" | "relates" | "came" | "comes"
-      | "stemmed" | "stems" | "arose" | "reflect" | "attributed" | "fueled" | "fuelled"
-      | "supported" | "aided" | "boosted"
-}
-
 pub fn is_link(token: Token) -> Bool {
   token.meaning is :was
     or token.text is "has" | "have" | "had" | "can" | "reflects" | "reflected" | "resulted"

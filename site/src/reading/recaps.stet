@@ -1,6 +1,7 @@
 // Finds the sentences that are recaps. joining.stet says which statement each is about.
 import ./figure_recaps { figure_recap_in, restates }
-import ./recap { Recap, is_article, is_cue, is_link, is_offset, recap_from }
+import ./reasons { introduces_causes }
+import ./recap { Recap, is_article, is_link, is_offset, recap_from }
 import ./span { Span }
 import ./tokens { Token, meaning_at }
 
@@ -51,7 +52,9 @@ fn parts_of(sentence: [Token]) -> (List<Token>, List<Token>)? {
   link = head.find_where(is_link)
   first = second_link(head) else link else 0
   cue = first + try head[first..].find_where(
-    token => is_cue(token) or is_offset(token) or (token.meaning is :from and link is not none)
+    token => introduces_causes(token)
+      or is_offset(token)
+      or (token.meaning is :from and link is not none)
   )
 
   // The first word of "The improved margin" is no verb.
@@ -66,7 +69,7 @@ fn parts_of(sentence: [Token]) -> (List<Token>, List<Token>)? {
 // "The increase was offset by savings and was due to…" gives more than an offset.
 fn second_link(head: [Token]) -> Int? {
   offset = try head.find_where(is_offset)
-  if head[..offset].any(is_cue) { return none }
+  if head[..offset].any(introduces_causes) { return none }
   joiner = offset + try head[offset..].find_last_where(token => token.meaning is :joiner)
   if meaning_at(head, joiner + 1) is :was { joiner + 1 } else { none }
 }
