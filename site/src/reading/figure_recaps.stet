@@ -2,8 +2,9 @@
 import ./closings { is_degree_word }
 import ./figure { Figure }
 import ./periods { is_period_word }
+import ./qualifiers { qualifies_move }
 import ./reasons { introduces_causes }
-import ./recap { Recap, is_article, is_lead_in, is_link, is_offset, recap_from }
+import ./recap { Recap, is_article, is_lead_in, is_offset, is_recap_verb, recap_from }
 import ./tokens { Token, meaning_at }
 import ./vocabulary { Wording }
 
@@ -21,7 +22,7 @@ pub fn figure_recap_in(sentence: [Token]) -> Recap? {
   (opening, figures) = try without_figures(words[..next])
   rest = words[next..]
   verb = rest[..causes_start(rest)]
-  if verb.any(is_qualifier) or (not is_restated and not is_plain_verb(verb)) { return none }
+  if verb.any(qualifies_move) or (not is_restated and not is_plain_verb(verb)) { return none }
   recap = try recap_from(opening, if is_restated { [] } else { verb })
   if (try recap.word).wording.form == :noun { Recap { ..recap, figures } } else { none }
 }
@@ -38,10 +39,10 @@ fn opening_end(words: [Token]) -> Int {
   for at, token in words {
     is_ending = match token.text {
       // These may be part of a name, or qualify the figure.
-      "attributable" => not words[at..].any(is_link)
+      "attributable" => not words[at..].any(is_recap_verb)
       "including" => meaning_at(words, at + 1) is :figure(_)
       "which" | "as" | "despite" => meaning_at(words, at - 1) is :comma
-      else => is_link(token)
+      else => is_recap_verb(token)
         or introduces_causes(token)
         or is_offset(token)
         or token.meaning is :contrast | :semicolon | :colon
@@ -92,11 +93,6 @@ fn causes_start(rest: [Token]) -> Int {
   }
 
   rest.size
-}
-
-fn is_qualifier(token: Token) -> Bool {
-  token.meaning is :basis(:adjusted)
-    or token.text is "excluding" | "excludes" | "excluded" | "adjusted" | "restated" | "per"
 }
 
 // Whether it says nothing more of the move, as "was in Europe" and "was offset by" do.

@@ -2,7 +2,7 @@
 import ../arithmetic/facts { Direction }
 import ./abbreviations { is_initial }
 import ./clauses { Clause, is_break, is_pause }
-import ./periods { is_within_period }
+import ./periods { hints_at_period, is_within_period }
 import ./pieces { pieces_of }
 import ./tokens { Token, meaning_at }
 import ./units { by_spelling }
@@ -82,11 +82,11 @@ pub fn measure_of(clause: Clause, first: Int, tokens: [Token], text: Str) -> Mea
   }
 }
 
-// What's left of a subject without its qualifiers, or the owners that a loss is attributable to.
+// A subject up to a word such as "of", or up to the owners that a loss is attributable to.
 fn name_in(subject: [Token], text: Str) -> List<Token> {
   for at, token in subject {
     is_owner = token.text == "attributable" and meaning_at(subject, at - 1) is :loss
-    if is_owner or is_qualifier(token, text) { return subject[..at] }
+    if is_owner or ends_name(token, text) { return subject[..at] }
   }
 
   subject
@@ -111,7 +111,7 @@ fn is_cost_word(token: Token, text: Str) -> Bool {
   measures.get(token.text)?.is_cost == some(true) and not is_joined(token, text)
 }
 
-// A loss may have a comma in its qualifiers, as in "before interest, tax and fees" or "attributable
+// A loss may have a comma after its name, as in "before interest, tax and fees" or "attributable
 // to Acme, Inc.". "Losses mounted, and cash flow" and "Losses caused cash flow" lead to something
 // else.
 fn is_one_name(subject: [Token], measure: Measure) -> Bool {
@@ -193,7 +193,8 @@ fn measure_named(name: [Token], text: Str) -> Measure? {
   if measure.better == some(:rise) { loss } else { none }
 }
 
-fn is_qualifier(token: Token, text: Str) -> Bool {
+// The deciding word comes before any of these, as in "cost of sales".
+fn ends_name(token: Token, text: Str) -> Bool {
   token.text is "as" | "of" | "for" | "in" | "from" | "per" | "before" | "after" | "excluding"
     and not is_joined(token, text)
 }
@@ -218,7 +219,7 @@ pub fn is_noun(token: Token) -> Bool {
 // Whether this begins a phrase about the move, such as "in Q3" or "despite higher costs".
 pub fn is_preposition(token: Token, text: Str) -> Bool {
   if is_joined(token, text) { return false }
-  is_qualifier(token, text)
+  ends_name(token, text)
     or token.meaning is :to | :by | :versus | :because | :including | :offset
     or token.text is "on" | "with" | "during" | "over" | "since" | "across" | "amid" | "following"
       | "given" | "within" | "unlike" | "turning" | "looking"
@@ -282,19 +283,14 @@ fn without_opening(lead: [Token], text: Str) -> List<Token> {
     } else if is_preposition(opening, text) {
       // With no comma after "Due to sales in Europe", there's no telling where the subject begins.
       rest = lead[first + 1..]
-      qualifier = rest.find_where(token => is_qualifier(token, text)) else return rest
-      return if rest[..qualifier].any(is_period) { rest } else { [] }
+      name_end = rest.find_where(token => ends_name(token, text)) else return rest
+      return if rest[..name_end].any(hints_at_period) { rest } else { [] }
     } else {
       break
     }
   }
 
   lead[first..]
-}
-
-// As in "Q3", "2026" and "the year".
-fn is_period(token: Token) -> Bool {
-  token.text is "quarter" | "half" | "year" or token.text.bytes.any(byte => byte.is_digit())
 }
 
 // As in "Churn, a drag on revenue, improved".

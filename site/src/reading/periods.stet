@@ -58,6 +58,12 @@ pub fn is_period_word(token: Token) -> Bool {
     or calendar_words.has(token.text)
 }
 
+// A rougher test than `is_period_word`, for an opening with no comma such as "In Q3 sales". It
+// takes any word with a digit in it, but no month.
+pub fn hints_at_period(token: Token) -> Bool {
+  token.text is "quarter" | "half" | "year" or token.text.bytes.any(byte => byte.is_digit())
+}
+
 const period_qualifiers = word_set("""
   same like comparable corresponding equivalent respective linked prior previous preceding earlier
   past last trailing this current latest first second third fourth st nd rd th final full whole all

@@ -54,7 +54,8 @@ pub fn is_article(token: Token) -> Bool {
   token.text is "the" | "this" | "that" | "these" | "our" | "a" | "an"
 }
 
-pub fn is_link(token: Token) -> Bool {
+// The verb after a recap's opening, as in "The increase was" and "The increase reflects".
+pub fn is_recap_verb(token: Token) -> Bool {
   token.meaning is :was
     or token.text is "has" | "have" | "had" | "can" | "reflects" | "reflected" | "resulted"
 }

@@ -1,7 +1,7 @@
 // Finds the sentences that are recaps. joining.stet says which statement each is about.
 import ./figure_recaps { figure_recap_in, restates }
 import ./reasons { introduces_causes }
-import ./recap { Recap, is_article, is_link, is_offset, recap_from }
+import ./recap { Recap, is_article, is_offset, is_recap_verb, recap_from }
 import ./span { Span }
 import ./tokens { Token, meaning_at }
 
@@ -25,7 +25,7 @@ pub fn recaps_in(sentences: [List<Token>]) -> List<PlacedRecap> {
 // "Growth in Asia, driven by new stores, added $3m" is one of the statement's own causes.
 fn is_item(sentence: [Token], is_in_list: Bool) -> Bool {
   gives_share = is_in_list or sentence.any(token => token.meaning is :contributed | :subtracted)
-  sentence[0].meaning is :bullet or (gives_share and not sentence.any(is_link))
+  sentence[0].meaning is :bullet or (gives_share and not sentence.any(is_recap_verb))
 }
 
 // In "The increase in net loss attributable to Acme was due to…", the causes only begin at "due".
@@ -49,7 +49,7 @@ fn parts_of(sentence: [Token]) -> (List<Token>, List<Token>)? {
   head = sentence[..sentence.find_where(token => token.is_figure()) else sentence.size]
 
   // In "costs attributable to rent were due to", the first cue is part of the name.
-  link = head.find_where(is_link)
+  link = head.find_where(is_recap_verb)
   first = second_link(head) else link else 0
   cue = first + try head[first..].find_where(
     token => introduces_causes(token)

@@ -1,6 +1,7 @@
 // Looks in a statement's sentence for anything else that "The increase" might go on to be about.
 import ./cause { is_naming }
 import ./new_statements { may_start_clause }
+import ./plans { is_plan_or_actual }
 import ./reasons { may_begin_reason }
 import ./statement { Statement }
 import ./tokens { Token }
@@ -44,14 +45,12 @@ fn has_reason_as_subject(sentence: [Token], at: Int) -> Bool {
 
 // "Pension plan costs fell", "Guidance rose" and "as expected" compare with nothing.
 fn compares_with_plan(sentence: [Token], at: Int, follows_move: Bool) -> Bool {
-  is_plan = sentence[at].meaning is :basis(:plan)
-    or sentence[at].text is "actual" | "actuals" | "budgets" | "plans" | "forecasts" | "forecasted"
-      | "guided" | "projected" | "projection" | "projections" | "targets"
+  if not is_plan_or_actual(sentence[at]) { return false }
   is_in_subject = sentence.get(at + 1) is some(next) and (is_naming(next) or next.is_verb())
   is_compared = follows_move
     or not is_in_subject
     or sentence[..at].any(token => token.meaning is :versus or token.text == "relative")
-  is_plan and is_compared and sentence.get(at - 1)?.text != "as"
+  is_compared and sentence.get(at - 1)?.text != "as"
 }
 
 // As in "Growth was 8%, down from 12%" and "Sales grew 8% versus 12%", but not "Sales were $4.6m

@@ -6,6 +6,7 @@ import ./amounts { amount_end }
 import ./clauses { is_pause }
 import ./cues { is_for_others, is_per_share }
 import ./new_statements { surely_starts_clause }
+import ./plans { is_plan_basis }
 import ./reasons { begins_reason_not_start }
 import ./span { Span }
 import ./statement { Statement }
@@ -80,13 +81,11 @@ fn is_left_out(statement: Statement, tokens: [Token], at: Int) -> Bool {
   if lead.any(token => token.meaning is :from or token.text == "to") { return false }
   is_for_others(tokens, at)
     or (lead[0].meaning is :offset and lead[0].text == "net")
-    or (tokens[first..min(at + 2, tokens.size)].any(is_plan) and not is_about_plan(statement))
+    or (tokens[first..min(at + 2, tokens.size)].any(is_plan_basis) and not is_about_plan(statement))
 }
 
 fn may_be_per_share(statement: Statement) -> Bool {
   statement.figures().all(((_, figure)) => figure.value < 1000 * one)
 }
 
-fn is_plan(token: Token) -> Bool { token.meaning is :basis(:plan) }
-
-fn is_about_plan(statement: Statement) -> Bool { tokens_of(statement.subject).any(is_plan) }
+fn is_about_plan(statement: Statement) -> Bool { tokens_of(statement.subject).any(is_plan_basis) }

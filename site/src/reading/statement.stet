@@ -154,6 +154,14 @@ pub fn Statement.level(self) -> Figure? {
   if @end is none { @start } else { @end }
 }
 
+// The start in "from $500 to $100k" may or may not be in thousands. Money shares "million" or a
+// larger word for certain.
+pub fn Statement.is_unsure_of_shared_scale(self) -> Bool {
+  @bare_start is not none
+    and @start is some(start)
+    and (start.unit != :money or start.scale == :thousand)
+}
+
 // Whether the thing that moved is a percentage itself, as a margin is.
 pub fn Statement.is_about_rate(self) -> Bool { @level()?.unit == some(:percent) }
 

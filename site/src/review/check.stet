@@ -1,7 +1,7 @@
 // Checks a statement, and names what's wrong with it.
 import ../arithmetic/facts { Direction, Facts, could_be_true, is_slight }
 import ../arithmetic/room { implied }
-import ../arithmetic/verdict { Stage, Verdict, goes_against, judge }
+import ../arithmetic/verdict { Stage, Verdict, judge }
 import ../reading/clauses { Word }
 import ../reading/figure { Figure, Zeros }
 import ../reading/passages { statements_in }
@@ -178,9 +178,8 @@ fn fits_with_bare_start(statement: Statement, zeros: Zeros) -> Bool {
 // Whether a start that was given the end's scale word may have been meant without it. Nobody sets
 // $46 beside $41 million.
 fn may_be_bare(statement: Statement) -> Bool {
-  (some(bare), some(start), some(end)) =
-    (statement.bare_start, statement.start, statement.end) else return false
-  bare.may_stand_beside(end) and (start.unit != :money or start.scale == :thousand)
+  (some(bare), some(end)) = (statement.bare_start, statement.end) else return false
+  statement.is_unsure_of_shared_scale() and bare.may_stand_beside(end)
 }
 
 // Whether the start and the end, as they're written, go some other way.
@@ -245,7 +244,7 @@ fn outcome_of(statement: Statement, facts: Facts, verdict: Verdict, is_excused: 
 
   if has_stray_points(statement) { return :flagged(:means_percent) }
   if is_miscounted(statement) { return :flagged(:count) }
-  if verdict is :conflict(_) or may_lack_scale(statement) { return :scale_unclear }
+  if verdict is :conflict(_) or seems_to_omit_scale_word(statement) { return :scale_unclear }
   if verdict is :too_rounded { return :doubt(:direction) }
   if looks_like_points(statement, facts) { return :doubt(:means_points) }
   has_move = facts.start is not none and facts.end is not none
@@ -291,7 +290,7 @@ fn is_miscounted(statement: Statement) -> Bool {
 
 // "Rose to $4.1 million from $4.6" is a rise as it stands, but far more likely lacks a word. A
 // change that fits would show that it doesn't.
-fn may_lack_scale(statement: Statement) -> Bool {
+fn seems_to_omit_scale_word(statement: Statement) -> Bool {
   (some(start), some(end)) = (statement.start, statement.end) else return false
   (bare, scaled) = if start.scale == :unit { (start, end) } else { (end, start) }
   shared = bare.sharing_scale(scaled).value

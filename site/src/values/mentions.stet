@@ -4,12 +4,11 @@
 import ../reading/clauses { Clause, is_break, is_pause }
 import ../reading/figure { Figure }
 import ../reading/measure { Measure, is_measure_word, measures_of }
+import ../reading/qualifiers { qualifies_value }
 import ../reading/span { Span }
 import ../reading/statement { Statement, statement_of }
 import ../reading/tokens { Token, meaning_at }
-import ./names {
-  Name, is_forecast, is_past, is_qualifier, name_of, share_phrase_in, share_phrase_size,
-}
+import ./names { Name, is_forecast, is_past, name_of, share_phrase_in, share_phrase_size }
 import ./owners { is_whole_profit, opens_with_part }
 import ./sentence { Sentence }
 import ./subjects { owner_at }
@@ -107,13 +106,13 @@ fn mention_of(
   statement = statement_of(subject.clause, subject.measure, sentence.tokens, text)
     else panic("it has a figure")
   span = Span { start: subject.start, end: tail.end }
-  has_qualified_name = subject.words[1..].any(is_qualifier) or subject.words[0].text == "per"
+  has_qualified_name = subject.words[1..].any(qualifies_value) or subject.words[0].text == "per"
   ratio = ratio_named(subject.words, text)
   Mention {
     name: subject.name,
     span,
     period: sentence.period_in(span),
-    start: if sentence.has_other_start or may_lack_scale(statement) {
+    start: if sentence.has_other_start or statement.is_unsure_of_shared_scale() {
       none
     } else {
       statement.start.map(figure => as_value(figure, statement, subject.measure))
@@ -143,13 +142,6 @@ fn ratio_named(words: [Token], text: Str) -> (Name, Name?)? {
   (try name_of(words[..=last], text), some(try name_of(words[at + share_phrase_size..], text)))
 }
 
-// The start in "from $500 to $100k" may or may not be in thousands.
-fn may_lack_scale(statement: Statement) -> Bool {
-  statement.bare_start is not none
-    and statement.start is some(start)
-    and (start.unit != :money or start.scale == :thousand)
-}
-
 fn as_value(figure: Figure, statement: Statement, measure: Measure) -> Figure {
   goes_by_size = measure.is_cost or measure.may_be_cost or measure.is_loss or measure.names_loss
   is_negative = not goes_by_size and (statement.is_by_size or figure.sign == :minus)
@@ -177,7 +169,7 @@ fn subject_of(clause: Clause, measure: Measure, sentence: Sentence, text: Str) -
   if start > sentence.body and not is_joined { return none }
 
   // As in "Demand was weak and revenue fell".
-  while lead.find_where(is_link) is some(link)
+  while lead.find_where(is_value_verb) is some(link)
       and lead[link..].find_where(is_pause) is some(pause) {
     if lead[link + pause].meaning is :side_clause { return none }
     start = lead[link + pause].span.start
@@ -204,14 +196,15 @@ fn subject_of(clause: Clause, measure: Measure, sentence: Sentence, text: Str) -
   }
 }
 
-fn is_link(token: Token) -> Bool {
+// The verb after a measure's name, as in "Revenue was" and "Tax represented".
+fn is_value_verb(token: Token) -> Bool {
   token.meaning is :was or token.text is "represented" | "represents"
 }
 
 // Leaves off "was a loss of" and "came in at". It's none for "is expected to be".
 fn name_size(lead: [Token]) -> Int? {
   var size = lead.size
-  if lead.find_where(is_link) is some(link) {
+  if lead.find_where(is_value_verb) is some(link) {
     odd = lead[link + 1..].filter(
       token => not is_idle(token) and token.meaning is not :loss | :profit
     )

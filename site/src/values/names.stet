@@ -1,6 +1,7 @@
 // The name of a measure, and the words that keep a value from being tied to others.
 import ../reading/clauses { is_break }
 import ../reading/measure { words_in }
+import ../reading/plans { is_plan_or_estimate }
 import ../reading/tokens { Token, meaning_at }
 
 // Two names are the same if their `words` are. The `label` is as it was written.
@@ -44,22 +45,8 @@ pub fn share_phrase_in(tokens: [Token]) -> Int? {
   none
 }
 
-// A value that's worded with one of these may be only part of its measure, or another version of
-// it.
-pub fn is_qualifier(token: Token) -> Bool {
-  token.meaning is :basis(:adjusted)
-    or token.text is "per" | "/" | "excluding" | "excludes" | "excluded" | "excl" | "ex" | "without"
-      | "except" | "forma" | "basis" | "restated" | "adjusting"
-}
-
-pub fn is_plan(token: Token) -> Bool {
-  token.meaning is :basis(:plan)
-    or token.text is "budgets" | "plans" | "forecasts" | "forecasted" | "targets" | "targeted"
-      | "guided" | "projected" | "projection" | "projections" | "anticipated" | "estimated" | "goal"
-}
-
 pub fn is_forecast(token: Token) -> Bool {
-  is_plan(token)
+  is_plan_or_estimate(token)
     or token.text is "will" | "would" | "should" | "could" | "may" | "might" | "if" | "assuming"
       | "expect" | "expects" | "anticipate" | "anticipates" | "aim" | "aims" | "hope" | "likely"
       | "targeting" | "forecasting" | "next" | "looking" | "going"

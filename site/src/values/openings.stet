@@ -1,9 +1,8 @@
 // Reads the phrases that open a sentence, such as "In Europe," and "In summary,".
 import ../reading/measure { is_noun }
+import ../reading/qualifiers { qualifies_value }
 import ../reading/tokens { Token, meaning_at }
-import ./names {
-  Name, is_forecast, is_qualifier, name_of, share_phrase_in, share_phrase_size, words_of,
-}
+import ./names { Name, is_forecast, name_of, share_phrase_in, share_phrase_size, words_of }
 
 // They take up the first `size` words. A `name` starts a section apart. After "Excluding Acme," the
 // sentence `is_left_out`, and "As a percentage of sales," gives it a `base`.
@@ -62,12 +61,12 @@ fn Opening.add(edit self, phrase: [Token], is_label: Bool, text: Str) {
   if phrase.is_empty() or is_stock_phrase(phrase, text) { return }
   if share_phrase_in(phrase) is some(at) {
     @base = name_of(phrase[at + share_phrase_size..], text)
-    @is_left_out = @is_left_out or @base is none or phrase.any(is_qualifier)
+    @is_left_out = @is_left_out or @base is none or phrase.any(qualifies_value)
   } else if is_label
       or (is_place_word(phrase[0]) and not gives_context(phrase) and not is_on_basis(phrase)) {
     @name = words_of(phrase, text)
     @is_left_out = @is_left_out or phrase.any(is_forecast)
-  } else if phrase.any(token => is_qualifier(token) or token.text == "tax")
+  } else if phrase.any(token => qualifies_value(token) or token.text == "tax")
       or phrase[0].text is "including" | "before" | "net" {
     @is_left_out = true
   } else if not gives_context(phrase) {
@@ -95,7 +94,7 @@ fn phrase_size(words: [Token], text: Str) -> Int? {
   first = phrase.first() else return at
   is_opening = is_stock_phrase(phrase, text)
     or gives_context(phrase)
-    or is_qualifier(first) and first.text is not "organic" | "underlying"
+    or qualifies_value(first) and first.text is not "organic" | "underlying"
     or (phrase.all(token => token.meaning is not :was and not token.is_verb())
       and (is_place_word(first)
         or (at == 1 and first.text.ends_with("ly"))

@@ -2,13 +2,12 @@
 import ../reading/clauses { is_break, is_pause }
 import ../reading/figure { Figure }
 import ../reading/measure { is_noun }
+import ../reading/qualifiers { qualifies_value }
 import ../reading/span { Span }
 import ../reading/tokens { Token, meaning_at }
 import ./margins { is_profit_or_margin, revenue_names }
 import ./mentions { Mention }
-import ./names {
-  Name, is_forecast, is_past, is_qualifier, name_of, share_phrase_in, share_phrase_size,
-}
+import ./names { Name, is_forecast, is_past, name_of, share_phrase_in, share_phrase_size }
 import ./owners { is_whole_profit, names_company }
 import ./sentence { Sentence }
 import ./subjects { owner_at }
@@ -116,7 +115,7 @@ fn is_in_name(words: [Token], at: Int) -> Bool {
 pub fn stands_clear(after: [Token]) -> Bool {
   next = after.first() else return true
   said = after.first_where(word => word.meaning is not :comma and word.text != "(") else next
-  not is_qualifier(said)
+  not qualifies_value(said)
     and not after[..min(4, after.size)].any(word => word.text == "basis")
     and (is_pause(next)
       or next.meaning is :versus | :also_called | :was | :direction(_)
@@ -141,8 +140,8 @@ pub fn base_in(after: [Token], text: Str) -> Base? {
   while size < rest.size and not ends_base(rest, size) { size += 1 }
   phrase = rest[..size]
   next = rest[size..].first_where(word => word.meaning is not :comma and word.text != "(")
-  if phrase.any(word => is_forecast(word) or is_qualifier(word) or word.meaning is :direction(_))
-      or (next is some(word) and is_qualifier(word)) {
+  if phrase.any(word => is_forecast(word) or qualifies_value(word) or word.meaning is :direction(_))
+      or (next is some(word) and qualifies_value(word)) {
     return none
   }
 

@@ -2,6 +2,7 @@
 import ../reading/clauses { is_pause }
 import ../reading/figure { Figure }
 import ../reading/measure { is_noun, singular }
+import ../reading/qualifiers { qualifies_value }
 import ../reading/span { Span }
 import ../reading/tokens { Token, meaning_at }
 import ./layout { Line }
@@ -10,7 +11,7 @@ import ./margins {
   profits_for, revenue_names,
 }
 import ./mentions { Mention }
-import ./names { Name, is_forecast, is_past, is_qualifier, name_of, words_of }
+import ./names { Name, is_forecast, is_past, name_of, words_of }
 import ./operands {
   Base, Named, base_in, is_amount, leads_to_base, named_amounts, stands_clear, without_the_whole,
 }
@@ -122,7 +123,7 @@ fn site_of(
     period: if is_within { mention?.period else "" } else { sentence.period_in(reach) },
     is_apart: mention?.standing is some(:left_out | :qualified)
       or sentence.leaves_out(percent.span.start)
-      or unread.any(word => is_qualifier(word) or is_forecast(word)),
+      or unread.any(word => qualifies_value(word) or is_forecast(word)),
     mention,
     follows_ratio,
   }

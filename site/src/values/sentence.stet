@@ -1,9 +1,10 @@
 // Takes a sentence apart, for those that read its values and its shares.
 import ../reading/clauses { Clause, clauses_of }
 import ../reading/cues { is_for_others }
+import ../reading/plans { is_plan_or_estimate }
 import ../reading/span { Span }
 import ../reading/tokens { Token, meaning_at }
-import ./names { is_comparing, is_forecast, is_plan }
+import ./names { is_comparing, is_forecast }
 import ./openings { Opening, opening_of }
 import ./owners { opens_with_part }
 import ./timing { Period, compared_spans, periods_in, without_periods }
@@ -81,7 +82,7 @@ fn other_comparisons(tokens: [Token]) -> List<Text> {
   if not tokens.any(is_comparing) { return [] }
   var names = List<Text>()
   for at, token in tokens {
-    if is_plan(token) and tokens.get(at - 1)?.text != "as" { names.push("a plan") }
+    if is_plan_or_estimate(token) and tokens.get(at - 1)?.text != "as" { names.push("a plan") }
     if is_for_others(tokens, at) and tokens[..at].any(before => before.meaning is :versus) {
       names.push("others")
     }
@@ -126,8 +127,9 @@ pub fn Sentence.period_in(self, part: Span) -> Text {
 pub fn Sentence.leaves_out(self, byte: Int) -> Bool {
   before = @words_in(@body, byte)
   for at, word in before {
-    is_verb =
-      not is_plan(word) or meaning_at(before, at + 1) is :to or meaning_at(before, at - 1) is :was
+    is_verb = not is_plan_or_estimate(word)
+      or meaning_at(before, at + 1) is :to
+      or meaning_at(before, at - 1) is :was
     if is_forecast(word) and is_verb { return true }
   }
 

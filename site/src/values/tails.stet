@@ -1,8 +1,10 @@
 // Reads what's said after a subject, to see whether its figures are the measure's own.
 import ../reading/clauses { Clause, is_break }
+import ../reading/plans { is_plan_or_estimate }
+import ../reading/qualifiers { qualifies_value }
 import ../reading/tokens { Token, meaning_at }
 import ./margins { is_margin_word }
-import ./names { is_comparing, is_forecast, is_plan, is_qualifier }
+import ./names { is_comparing, is_forecast }
 import ./operands { leads_to_base }
 import ./sentence { Sentence }
 
@@ -45,7 +47,7 @@ pub fn tail_of(sentence: Sentence, clause: Clause, start: Int, limit: Int) -> Ta
       bearing = if is_share_at(words, at) { :loose } else { :elsewhere }
     } else if word.meaning is :comma or word.text == ")" {
       bearing = :loose
-    } else if bearing != :elsewhere and qualifies(word, rest) {
+    } else if bearing != :elsewhere and qualifies_in_tail(word, rest) {
       tail.is_qualified = true
     } else if bearing == :attached and not is_plain(word, rest) {
       bearing = :loose
@@ -70,7 +72,7 @@ fn Tail.end_attachment(edit self, word: Token, rest: [Token]) {
       or word.text is "on" | "amid" | "following" | "given"
       or leads_to_margin(word, rest)) {
     // "Versus $4.5m expected" still has an end, but "was $12m in our forecast" doesn't.
-    if not is_plan(word) { @is_qualified = true }
+    if not is_plan_or_estimate(word) { @is_qualified = true }
   }
 }
 
@@ -101,8 +103,8 @@ fn is_verb_of_report(word: Token) -> Bool {
 }
 
 // "After tax" qualifies a profit, but "after a strike" gives a reason.
-fn qualifies(word: Token, rest: [Token]) -> Bool {
-  is_qualifier(word)
+fn qualifies_in_tail(word: Token, rest: [Token]) -> Bool {
+  qualifies_value(word)
     or word.text == "before"
     or (word.text == "after" and meaning_at(rest, 0) is not :filler)
 }
