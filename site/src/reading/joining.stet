@@ -3,11 +3,12 @@ import ../arithmetic/facts { Direction }
 import ./clauses { Clause, Word }
 import ./figure { Figure }
 import ./measure { Measure, is_same_thing }
+import ./moves { statement_of }
 import ./recap { Recap }
 import ./recaps { PlacedRecap }
 import ./rivals { has_rival }
 import ./span { Span }
-import ./statement { Statement, statement_of }
+import ./statement { Statement }
 import ./tokens { Token }
 
 // Gives the statement the next sentence's word and figures, if they can only be about it, and so on

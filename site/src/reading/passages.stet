@@ -7,11 +7,12 @@ import ./causes { Causes, announced_in, causes_after }
 import ./clauses { Clause, clauses_of }
 import ./joining { join_recaps }
 import ./measure { measures_of }
+import ./moves { statement_of }
 import ./recaps { keep_names_whole, recap_in, recaps_in }
 import ./sentence_ends { may_be_cut_short, sentences_of }
 import ./skipped { note_skipped }
 import ./span { Span }
-import ./statement { Statement, statement_of }
+import ./statement { Statement }
 import ./tokens { Token, meaning_at, tokens_of }
 
 // One that may be cut short keeps its period or line break, so that its list can be left open.

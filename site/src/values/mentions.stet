@@ -4,9 +4,10 @@
 import ../reading/clauses { Clause, is_break, is_pause }
 import ../reading/figure { Figure }
 import ../reading/measure { Measure, is_measure_word, measures_of }
+import ../reading/moves { statement_of }
 import ../reading/qualifiers { qualifies_value }
 import ../reading/span { Span }
-import ../reading/statement { Statement, statement_of }
+import ../reading/statement { Statement }
 import ../reading/tokens { Token, meaning_at }
 import ./names { Name, is_forecast, is_past, name_of, share_phrase_in, share_phrase_size }
 import ./owners { is_whole_profit, opens_with_part }
