@@ -1,7 +1,8 @@
-import ./passages { passages_of, statements_in }
+import ./passages { passages_of }
+import ./statements { Passage }
 
 fn causes_of(text: Str) -> Causes {
-  statements_in(passages_of(text)[0].text_in(text))[0].causes else panic("{text} has causes")
+  Passage(passages_of(text)[0].text_in(text)).statements()[0].causes else panic("{text} has causes")
 }
 
 fn listed(text: Str) -> List<Text> {
@@ -52,7 +53,7 @@ test "causes can be announced and never listed" {
 
 test "a cause with a start and an end of its own is a statement too" {
   text = "Sales rose $1m, driven by cloud, which rose $1m to $3m from $2m."
-  expect statements_in(text).map(statement => statement.subject) == ["Sales", "cloud"]
+  expect Passage(text).statements().map(statement => statement.subject) == ["Sales", "cloud"]
 }
 
 test "other sentences and bullets are passages of their own" {

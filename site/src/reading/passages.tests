@@ -1,6 +1,8 @@
+import ./statements { Passage }
+
 // Each statement as its subject, and then its start, end, change and percentage.
 fn readings(text: Str) -> List<Text> {
-  statements_in(text).map(statement => {
+  Passage(text).statements().map(statement => {
     figures = [statement.start, statement.end, statement.change, statement.percent].map(figure => {
       given = figure else return "_"
       "{if given.sign == :minus { "minus " } else { "" }}{given.span.text_in(text)}"
@@ -73,6 +75,8 @@ test "figures that can't be compared aren't" {
 }
 
 test "one scale word can serve two figures" {
-  expect statements_in("Sales rose from $4.1 to $4.6 million.")[0].start?.scale == some(:million)
-  expect statements_in("Sales rose from $900 to $1.2 million.")[0].start?.scale == some(:unit)
+  expect Passage("Sales rose from $4.1 to $4.6 million.").statements()[0].start?.scale
+    == some(:million)
+  expect Passage("Sales rose from $900 to $1.2 million.").statements()[0].start?.scale
+    == some(:unit)
 }

@@ -1,7 +1,6 @@
 // Looks for an amount that may be the start or the end that a move lacks, in words that the page
 // doesn't know. Where it's in doubt the amount counts, since that only costs an "Adds up".
 import ../arithmetic/rounded { one }
-import ../values/outline { outline_of }
 import ./amounts { amount_end }
 import ./clauses { is_pause }
 import ./cues { is_for_others, is_per_share }
@@ -12,30 +11,14 @@ import ./span { Span }
 import ./statement { Statement }
 import ./tokens { Token, tokens_of }
 
-// These are all of one passage's statements.
-pub fn note_skipped(edit statements: List<Statement>, tokens: [Token], text: Str) {
+// For each of a passage's statements, the amounts after it that none of them has given a part.
+pub fn unread_amounts(statements: [Statement], tokens: [Token], text: Str) -> List<List<Span>> {
   own = statements.flat_map(statement => statement.figures().map(((_, figure)) => figure.span))
-  unread = statements.map(statement => without(amounts_after(statement, tokens, text), own))
-  if unread.all(amounts => amounts.is_empty()) { return }
-  in_shares = amounts_in_shares(text)
-  for index, edit statement in statements {
-    statement.skipped = without(unread[index], in_shares).first()
-  }
+  statements.map(statement => apart_from(amounts_after(statement, tokens, text), own))
 }
 
-fn without(amounts: [Span], tinted: [Span]) -> List<Span> {
+pub fn apart_from(amounts: [Span], tinted: [Span]) -> List<Span> {
   amounts.filter(amount => not tinted.any(span => span.overlaps(amount)))
-}
-
-fn amounts_in_shares(text: Str) -> List<Span> {
-  var spans = List<Span>()
-  for share in outline_of(text).shares {
-    for source in [share.part, share.base] {
-      if source is :own(amount) { spans.push(amount.figure.span) }
-    }
-  }
-
-  spans
 }
 
 // Those that follow the move, in any sentence that has one of its figures, before a reason or a new

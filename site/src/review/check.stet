@@ -4,10 +4,10 @@ import ../arithmetic/room { implied }
 import ../arithmetic/verdict { Stage, Verdict, judge }
 import ../reading/clauses { Word }
 import ../reading/figure { Figure, Zeros }
-import ../reading/passages { statements_in }
 import ../reading/statement { Statement }
 import ./meaning { is_reading_of }
 import ./readings { fairest, readings_of, stages_passed, total_to_explain }
+import ./skipped { statements_in }
 
 pub type Problem =
   | direction

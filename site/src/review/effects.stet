@@ -1,6 +1,6 @@
 // Works out what a replacement would do, by making it on a copy of its passage.
 import ../reading/figure { Figure, Zeros }
-import ../reading/passages { statements_in }
+import ../reading/statements { Passage }
 import ../reading/tokens { tokens_of }
 import ../values/layout { lines_of }
 import ../values/outline { Amount, Key, Source }
@@ -36,7 +36,7 @@ pub fn effect_of(replacement: Replacement, passage: Str, zeros: Zeros) -> Effect
 
 // Every figure in a passage, with any scale or sign that it gets from the words around it.
 pub fn figures_read(passage: Str) -> List<Figure> {
-  levels = statements_in(passage).filter_map(statement => statement.start)
+  levels = Passage(passage).statements().filter_map(statement => statement.start)
     + lines_of(passage)
       .flat_map(line => line.mentions)
       .flat_map(mention => [mention.start, mention.end].filter_map(level => level))
