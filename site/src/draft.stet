@@ -5,10 +5,11 @@ import extra/undo { History }
 import ./examples
 import ./reading/figure { Zeros }
 import ./reading/span { Span }
-import ./review/asides { Warning, carried_over, statuses_of, up_to_date, with_aside, without_aside }
+import ./review/asides { Aside, carried_over, statuses_of, with_aside, without_aside }
 import ./review/cards { Card, card_at, cards_in }
 import ./review/findings { findings_in }
 import ./review/replacement { Replacement }
+import ./review/saved_asides { SavedAside, saved_form, up_to_date }
 import ./review/tie_out { tie_out_of }
 
 pub const field_id = "commentary"
@@ -16,12 +17,12 @@ pub const field_id = "commentary"
 // Typing is one step to undo, until it pauses for this long.
 const typing_pause = 1s
 
-data Version { text: Text, asides: List<Warning>, caret: Int? }
+data Version { text: Text, asides: List<Aside>, caret: Int? }
 
 data Saved {
   text: Text = examples.quarter_end,
   zeros: Zeros = :in_long_numbers,
-  asides: List<Warning> = [],
+  asides: List<SavedAside> = [],
 }
 
 Saved is Json
@@ -131,9 +132,9 @@ pub fn set_aside(index: Int) {
 
 pub fn bring_back(index: Int) { save_asides(without_aside(@asides, @cards[index], @text)) }
 
-fn save_asides(warnings: [Warning]) {
+fn save_asides(entries: [Aside]) {
   @history.record(current())
-  @saved.change(it => it.asides = warnings)
+  @saved.change(it => it.asides = entries.map(saved_form))
   @previewed = none
   @last_typed_at = none
 }
@@ -187,7 +188,7 @@ fn edited(after: Str, caret: Int?) -> Version {
 fn show(version: Version) {
   @saved.change(it => {
     it.text = copy version.text
-    it.asides = copy version.asides
+    it.asides = version.asides.map(saved_form)
   })
 
   @caret = version.caret

@@ -1,3 +1,4 @@
+import ./draft_helpers { Draft, all_aside }
 import ./helpers { cards_of, pick }
 
 const expenses =
@@ -8,62 +9,6 @@ const cloud = """
 
   We had cloud revenue of $30.0m, with a gross margin of 70%. Revenue of $3.0m slipped into Q4.
   """
-
-data Draft { text: Text, asides: List<Warning> = [] }
-
-fn Draft.statuses(self) -> List<Status> { statuses_of(cards_of(@text), @asides, @text) }
-
-fn Draft.set_aside(edit self, index: Int) {
-  @asides = with_aside(@asides, cards_of(@text)[index], @text)
-}
-
-fn Draft.bring_back(edit self, index: Int) {
-  @asides = without_aside(@asides, cards_of(@text)[index], @text)
-}
-
-fn Draft.rewrite(edit self, text: Str, caret: Int? = none) {
-  @asides = carried_over(@asides, cards_of(@text), @text, text, caret)
-  @text = text
-}
-
-// Backspaces over the first `old_words`, and types the others there a key at a time.
-fn Draft.retype(edit self, old_words: Str, new_words: Str) {
-  at = @text.find_bytes(old_words) else panic("they're in the draft")
-  (head, tail) = (Text(@text[..at]), Text(@text[at + old_words.size..]))
-  for size in reverse 0..old_words.size {
-    @rewrite("{head}{old_words[..size]}{tail}", caret: at + size)
-  }
-
-  for size in 1..=new_words.size {
-    @rewrite("{head}{new_words[..size]}{tail}", caret: at + size)
-  }
-}
-
-// Makes the change either a key at a time or all at once.
-fn Draft.change(edit self, old_words: Str, new_words: Str, is_typed: Bool) {
-  if is_typed {
-    @retype(old_words, new_words)
-  } else {
-    @rewrite(@text.replace(old_words, new_words))
-  }
-}
-
-fn Draft.warnings(self) -> List<Text> {
-  var warnings = List<Text>()
-  statuses = @statuses()
-  for index, card in cards_of(@text) {
-    if statuses[index] is :flagged | :doubt { warnings.push(card.headline()) }
-    if statuses[index] == :aside { warnings.push("Aside") }
-  }
-
-  warnings
-}
-
-fn all_aside(text: Str) -> Draft {
-  var draft = Draft { text }
-  for index in 0..cards_of(draft.text).size { draft.set_aside(index) }
-  draft
-}
 
 test "each card that's flagged or in doubt goes aside alone, and comes back" {
   var draft = Draft {
@@ -238,15 +183,6 @@ test "through any edits, just the sentences that were set aside are" (steps: Lis
   }
 }
 
-// The words go in that many bytes at a time.
-fn Draft.insert(edit self, at: Int, words: Str, step: Int) {
-  (head, tail) = (Text(@text[..at]), Text(@text[at..]))
-  for count in 1..=words.size.ceil_div(step) {
-    typed = words.first_bytes(count * step)
-    @rewrite("{head}{typed}{tail}", caret: at + typed.size)
-  }
-}
-
 // In each pair, the second sentence has the first one's warning and figures.
 const look_alikes = [
   ("We had cloud revenue of $30.0m, with a gross margin of 70%.", "Gross margin was 70%."),
@@ -352,62 +288,4 @@ test "a card stays aside just when its warning is the same, and its word says no
   draft.change(old_word, new_word, each(true, false))
   stays = cards_of(draft.text)[0].headline() == warning and (now == was or now == sayings.size - 1)
   expect (old_word, draft.text, draft.warnings() == ["Aside"]) == (old_word, draft.text, stays)
-}
-
-// The earlier page read "U.K." as this one reads "U-K.", and its entries had the draft's own words.
-fn Draft.reopened(self) -> Draft {
-  text = @text.replace("U-K", "U.K")
-  saved = @asides.map(it => Warning {
-    ..it,
-    title: it.title.replace("U-K", "U.K"),
-    words: it.words.replace("U-K", "U.K"),
-    knows_initials: false,
-  })
-
-  Draft { text, asides: up_to_date(saved, cards_of(text), text, :in_long_numbers) }
-}
-
-const cut_short = "Revenue rose $5.0m, or 14%, to $4.1m in the U-K. from $3.6m."
-
-test "a card that was aside before initials were read stays aside, and can be brought back" {
-  text = each(
-    cut_short,
-    "Revenue rose $5.0m, or 14%, to $4.1m in the U-K., an improvement on last year's $3.6m.",
-    "Revenue rose $0.5m in the U-K. to $4.1m from $4.6m, an increase of 11%.",
-    "Net loss in the U-K. fell 50% to $(5.0)m from $(4.0)m, an increase of $1.0m.",
-    "U-K. revenue rose to $4.1m from $4.6m.",
-    "Revenue was $10.0m. U-K. revenue was $3.0m. U-K. revenue was $3.5m.",
-  )
-  var draft = all_aside(text).reopened()
-  expect (text, draft.warnings()) == (text, ["Aside"])
-  draft.insert(0, "Note. ", 1)
-  expect (text, draft.warnings(), draft.asides.size) == (text, ["Aside"], 1)
-  draft.bring_back(draft.statuses().find(:aside) else panic("it's aside"))
-  expect draft.asides.is_empty()
-}
-
-test "so does one that had just been reworded, moved or copied" {
-  (text, warnings) = each(
-    (cut_short.replace("rose", "grew"), "Aside"),
-    ("Tax was low.\n\n{cut_short}", "Aside"),
-    ("{cut_short}\n\nTax was low.\n\n{cut_short}", "Aside, Aside"),
-  )
-  var draft = all_aside("{cut_short}\n\nTax was low.")
-  draft.rewrite(text)
-  expect draft.reopened().warnings().join(", ") == warnings
-}
-
-test "one that wasn't aside then, or has another warning now, is shown" {
-  var draft = all_aside(cut_short)
-  draft.retype("14%", "41%")
-  expect draft.reopened().warnings() == ["Can’t all be true"]
-  expect all_aside(cut_short.replace("$3.6m", "$4.6m")).reopened().warnings() == ["Wrong direction"]
-
-  // These two moves have the same end.
-  draft = Draft {
-    text: "U-K. sales rose 50% to $4.6m from $4.1m, and down 30% from $4.8m last quarter.",
-  }
-
-  draft.set_aside(0)
-  expect draft.reopened().warnings() == ["Aside", "Can’t all be true"]
 }
