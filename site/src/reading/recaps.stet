@@ -2,13 +2,18 @@
 import ./figure_recaps { figure_recap_in, restates }
 import ./reasons { introduces_causes }
 import ./recap { Recap, is_article, is_offset, is_recap_verb, recap_from }
+import ./sentence_ends { sentences_of }
 import ./span { Span }
 import ./tokens { Token, meaning_at }
 
 // A recap, with where its sentence is and the sentence `before` that.
 pub data PlacedRecap { recap: Recap, span: Span, before: List<Token> }
 
-pub fn recaps_in(sentences: [List<Token>]) -> List<PlacedRecap> {
+pub fn recaps_in(tokens: [Token]) -> List<PlacedRecap> {
+  // Most passages are one sentence, and needn't be copied to find that out.
+  if not tokens.any(token => token.meaning is :stop) { return [] }
+
+  sentences = sentences_of(tokens)
   var recaps = List<PlacedRecap>(), is_in_list = false
   for index in 1..sentences.size {
     (before, sentence) = (sentences[index - 1], sentences[index])

@@ -19,7 +19,7 @@ pub fn Passage.new(text: Str) -> Passage {
   // Its figures are paired by their order, and not by the words beside them, so none of it is read.
   if tokens.any(token => token.text == "respectively") { tokens.clear() }
 
-  recaps = recaps_in(sentences_of(tokens))
+  recaps = recaps_in(tokens)
   keep_names_whole(edit tokens, recaps)
   Passage { text, tokens, recaps }
 }
